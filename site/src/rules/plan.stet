@@ -1,0 +1,192 @@
+// Everything that the engineer decides: the plant, the recipes and the batches. No time but a
+// batch's earliest start is kept here, since the rest are worked out.
+import json { Json }
+import unicode
+import ./recipe { Kind, Name, Recipe, Stage }
+import ./units { BatchId, RecipeId, VesselId, minutes_a_week }
+
+// These limits keep the chart readable, and quick enough to work out again during a drag.
+pub const max_vessels = 16
+pub const max_batches = 40
+
+pub type Pumps = Int where 1 <= it <= 4
+pub type Due = Int where 0 <= it <= minutes_a_week
+
+pub data Vessel { name: Name, kind: Kind }
+
+// `route` has a vessel for each of the recipe's stages.
+pub data Batch { recipe: RecipeId, due: Due, route: List<VesselId> }
+
+fn suits(route: [VesselId], stages: [Stage], vessels: Map<VesselId, Vessel>) -> Bool {
+  route.size == stages.size
+    and every i in 0..route.size { vessels.get(route[i])?.kind == stages[i].kind }
+}
+
+pub type Plan {
+  pub readonly vessels: Map<VesselId, Vessel>,
+  pub readonly pumps: Pumps,
+  pub readonly recipes: Map<RecipeId, Recipe>,
+  pub readonly batches: Map<BatchId, Batch>,
+}
+  // Every stage of every batch has a vessel that exists and is of the kind that it needs.
+  claim every _, batch in @batches {
+    @recipes.get(batch.recipe) is some(recipe) and suits(batch.route, recipe.stages, @vessels)
+  }
+  // There's a mixer and a tank, so any recipe can be made.
+  claim @vessels.any((_, vessel) => vessel.kind == :mixer)
+  claim @vessels.any((_, vessel) => vessel.kind == :tank)
+  claim @vessels.size <= max_vessels and @batches.size <= max_batches
+
+pub Plan is Json
+
+pub fn Plan.new() -> Plan {
+  var vessels = Map<VesselId, Vessel>()
+  vessels[1] = Vessel { name: "Mixer 1", kind: :mixer }
+  vessels[2] = Vessel { name: "Tank 1", kind: :tank }
+  Plan { vessels, pumps: 1, recipes: Map(), batches: Map() }
+}
+
+fn unused_id<T>(items: Map<Int, T>) -> Int {
+  claim not items.has(result)
+
+  (items.keys().max() else 0) + 1
+}
+
+pub fn Plan.vessel(self, id: VesselId) -> read Vessel {
+  @vessels.get(id) else panic("there's no such vessel")
+}
+
+pub fn Plan.batch(self, id: BatchId) -> read Batch {
+  @batches.get(id) else panic("there's no such batch")
+}
+
+pub fn Plan.recipe_of(self, batch: BatchId) -> read Recipe {
+  @recipes.get(@batch(batch).recipe) else panic("there's no such recipe")
+}
+
+pub fn Plan.vessels_of(self, kind: Kind) -> List<VesselId> {
+  @vessels.keys().filter(id => @vessels.get(id)?.kind == kind)
+}
+
+pub fn Plan.set_pumps(edit self, pumps: Pumps) { @pumps = pumps }
+
+pub fn Plan.vessel_named(self, name: Str) -> VesselId? {
+  @vessels.keys().first_where(id => unicode.name_key(@vessel(id).name) == unicode.name_key(name))
+}
+
+fn Plan.unused_name(self, kind: Kind) -> Name {
+  var number = 1
+  while @vessel_named("{kind.label} {number}") is not none { number += 1 }
+  "{kind.label} {number}"
+}
+
+// Returns none if the plant is full.
+pub fn Plan.add_vessel(edit self, kind: Kind) -> ignorable VesselId? {
+  if @vessels.size == max_vessels { return none }
+
+  id = unused_id(@vessels)
+  @vessels[id] = Vessel { name: @unused_name(kind), kind }
+  id
+}
+
+// Returns false if another vessel has that name, since reports couldn't tell the two apart.
+pub fn Plan.rename_vessel(edit self, id: VesselId, name: Name) -> Bool {
+  if @vessel_named(name) is some(other) and other != id { return false }
+
+  @vessels[id] = Vessel { name, kind: @vessel(id).kind }
+  true
+}
+
+pub fn Plan.is_last_of_its_kind(self, id: VesselId) -> Bool {
+  not @vessels.any((other, vessel) => other != id and vessel.kind == @vessel(id).kind)
+}
+
+// Its stages go to the first other vessel of its kind. If there's none, it stays.
+pub fn Plan.remove_vessel(edit self, id: VesselId) {
+  if @is_last_of_its_kind(id) { return }
+
+  @vessels.retain((other, _) => other != id)
+  for _, edit batch in @batches {
+    invariant every other, it in @batches {
+      @recipes.get(it.recipe) is some(recipe)
+        and (_rest.has(other) or suits(it.route, recipe.stages, @vessels))
+    }
+
+    made = @recipes.get(batch.recipe) else panic("there's no such recipe")
+    batch.route = fit_route(made.stages, batch.route.map(vessel => some(vessel)), @vessels)
+  }
+}
+
+pub fn Plan.add_recipe(edit self, take recipe: Recipe) -> ignorable RecipeId {
+  id = unused_id(@recipes)
+  @recipes[id] = recipe
+  id
+}
+
+// A route for these stages, which has the wanted vessel wherever that suits.
+fn fit_route(
+  stages: [Stage],
+  wanted: [VesselId?],
+  vessels: Map<VesselId, Vessel>,
+) -> List<VesselId> {
+  claim suits(result, stages, vessels)
+
+  List.filled_by(stages.size, i => fit_vessel(stages[i].kind, wanted.get(i) else none, vessels))
+}
+
+fn fit_vessel(kind: Kind, wanted: VesselId?, vessels: Map<VesselId, Vessel>) -> VesselId {
+  claim vessels.get(result)?.kind == kind
+
+  if wanted is some(id) and vessels.get(id)?.kind == kind { return id }
+  vessels.keys().first_where(id => vessels.get(id)?.kind == kind)
+    else panic("there's no such vessel")
+}
+
+// `origins` has the place that each stage had in the old recipe, so that batches keep their vessels
+// when stages are added, removed or reordered.
+pub fn Plan.revise_recipe(edit self, id: RecipeId, take recipe: Recipe, origins: [Size?]) {
+  for _, edit batch in @batches {
+    if batch.recipe != id { continue }
+    kept = origins.map(origin => batch.route.get(try origin))
+    batch.route = fit_route(recipe.stages, kept, @vessels)
+  }
+
+  @recipes[id] = recipe
+}
+
+// Its batches go with it.
+pub fn Plan.remove_recipe(edit self, id: RecipeId) {
+  @batches.retain((_, batch) => batch.recipe != id)
+  @recipes.retain((other, _) => other != id)
+}
+
+// Each stage gets the first vessel of its kind. Returns none if the chart is full.
+pub fn Plan.add_batch(edit self, recipe: RecipeId, due: Due) -> BatchId? {
+  claim every id, batch in old @batches { @batches.get(id) == batch }
+
+  if @batches.size == max_batches { return none }
+
+  route = fit_route(try @recipes.get(recipe)?.stages, [], @vessels)
+  id = unused_id(@batches)
+  @batches[id] = Batch { recipe, due, route }
+  id
+}
+
+pub fn Plan.remove_batch(edit self, id: BatchId) { @batches.retain((other, _) => other != id) }
+
+pub fn Plan.clear_batches(edit self) { @batches = Map() }
+
+// A time that's outside the week goes to its nearer end.
+pub fn Plan.set_due(edit self, id: BatchId, due: Int) {
+  if edit @batches.get(id) is some(batch) { batch.due = due.clamp(0, minutes_a_week) }
+}
+
+// Returns false, and changes nothing, if the vessel is of the wrong kind for the stage.
+pub fn Plan.set_vessel(edit self, id: BatchId, stage: Int, vessel: VesselId) -> ignorable Bool {
+  claim if not result { identical(self, old self) }
+
+  if @recipe_of(id).stages[stage].kind != @vessels.get(vessel)?.kind { return false }
+
+  if edit @batches.get(id) is some(batch) { batch.route[stage] = vessel }
+  true
+}

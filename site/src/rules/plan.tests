@@ -1,0 +1,61 @@
+fn recipe_in(kinds: [Kind]) -> Recipe {
+  stages = kinds.map(kind => Stage { name: "Stir", kind, work: 30, hold_limit: none, transfer: 10 })
+  Recipe { name: "Primer", paint: :oxide, stages }
+}
+
+// Vessels 1 and 3 are mixers, and 2 and 4 are tanks. Batch 1 goes from vessel 3 to vessel 4.
+fn small_plan() -> Plan {
+  var plan = Plan()
+  plan.add_vessel(:mixer)
+  plan.add_vessel(:tank)
+  _ = plan.add_batch(plan.add_recipe(recipe_in([:mixer, :tank])), 0)
+  plan.set_vessel(1, 0, 3)
+  plan.set_vessel(1, 1, 4)
+  plan
+}
+
+test "a stage can't be put in the wrong kind of vessel" {
+  var plan = small_plan()
+  expect not plan.set_vessel(1, 0, 2) and not plan.set_vessel(1, 0, 99)
+  expect plan.batch(1).route == [3, 4]
+}
+
+test "a removed vessel's stages go to another of its kind, and the last one stays" {
+  var plan = small_plan()
+  plan.remove_vessel(4)
+  expect plan.batch(1).route == [3, 2]
+  plan.remove_vessel(2)
+  expect plan.vessels_of(:tank) == [2]
+}
+
+test "no two vessels get the same name" {
+  var plan = small_plan()
+  expect not plan.rename_vessel(1, "tank 2")
+  expect plan.rename_vessel(1, "Tank 3")
+  expect plan.add_vessel(:tank).map(id => plan.vessel(id).name) == "Tank 4"
+}
+
+test "a batch keeps its vessels when its recipe's stages are added to and reordered" {
+  var plan = small_plan()
+  plan.revise_recipe(1, recipe_in([:mixer, :tank, :mixer]), [none, 1, 0])
+  expect plan.batch(1).route == [1, 4, 3]
+}
+
+test "removing a recipe removes its batches and no others" {
+  var plan = small_plan()
+  _ = plan.add_batch(plan.add_recipe(recipe_in([:tank])), 0)
+  plan.remove_recipe(1)
+  expect plan.batches.keys() == [2]
+}
+
+test "a full chart takes no more batches" {
+  var plan = small_plan()
+  for id in 2..=40 { expect plan.add_batch(1, 0) == id }
+  expect plan.add_batch(1, 0) is none
+}
+
+test "a plan reads back, unless its route has been tampered with" {
+  text = json.encode(small_plan())
+  expect json.try_decode<Plan>(text) == small_plan()
+  expect json.try_decode<Plan>(text.replace("[3,4]", each("[4,3]", "[3]", "[3,9]"))) is none
+}
