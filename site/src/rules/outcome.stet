@@ -1,0 +1,115 @@
+// What comes of a plan: its stays, its holdups and circles, and their totals.
+import ./circles
+import ./holdups { Holdup }
+import ./plan { Plan }
+import ./schedule { Job, Schedule, Stall }
+import ./timeline { Stay, Step }
+import ./units { BatchId, Minute }
+
+// `behind` are the batches that aren't in the circle, but can never get past it.
+pub data Circle { batches: List<BatchId>, closes_at: Minute, behind: List<BatchId> }
+
+// `blocked` and `queued` add up the waits that end, in a vessel and before the first one.
+// `last_move` is when the plant falls still, whether it has finished or stuck.
+pub data Totals {
+  stuck: List<BatchId> = [],
+  stages_undone: Int = 0,
+  held_too_long: List<(BatchId, Int)> = [],
+  blocked: Int = 0,
+  queued: Int = 0,
+  last_move: Minute = 0,
+}
+
+pub data Outcome {
+  stays: List<Stay>,
+  stalls: Map<BatchId, Stall>,
+  holdups: List<Holdup>,
+  circles: List<Circle>,
+  totals: Totals,
+}
+
+pub fn Outcome.new(plan: Plan) -> Outcome {
+  played = play(plan)
+  Outcome {
+    stays: played.timeline.stays.sorted_by(stay => (stay.batch, stay.stage)),
+    stalls: played.stalls,
+    holdups: holdups_in(plan, played.timeline.stays),
+    circles: circles_in(played.stalls),
+    totals: add_up(plan, played),
+  }
+}
+
+// This is much quicker than a whole Outcome, for a search that tries many plans.
+pub fn Totals.new(plan: Plan) -> Totals { add_up(plan, play(plan)) }
+
+pub fn Outcome.stay(self, batch: BatchId, stage: Int) -> Stay? {
+  @stays.first_where(stay => stay.batch == batch and stay.stage == stage)
+}
+
+pub fn Outcome.holdup(self, batch: BatchId, stage: Int) -> Holdup? {
+  @holdups.first_where(holdup => holdup.batch == batch and holdup.stage == stage)
+}
+
+fn play(plan: Plan) -> Schedule {
+  schedule.run(plan.batches.keys().sorted().map(id => job_for(plan, id)), plan.pumps)
+}
+
+fn job_for(plan: Plan, id: BatchId) -> Job {
+  batch = plan.batch(id)
+  stages = plan.recipe_of(id).stages
+  steps = List.filled_by(stages.size, i => Step {
+    vessel: batch.route[i],
+    work: stages[i].work,
+    transfer: stages[i].transfer,
+  })
+
+  Job { batch: id, due: batch.due, steps }
+}
+
+fn hold_limit(plan: Plan, stay: Stay) -> Int? {
+  plan.recipe_of(stay.batch).stages[stay.stage].hold_limit
+}
+
+fn holdups_in(plan: Plan, stays: [Stay]) -> List<Holdup> {
+  found = stays.filter_map(stay => {
+    wants = plan.batch(stay.batch).route.get(stay.stage + 1)
+    holdups.explain(stay, wants, hold_limit(plan, stay), stays)
+  })
+
+  found.sorted_by(holdup => (holdup.from, holdup.batch))
+}
+
+fn circles_in(stalls: Map<BatchId, Stall>) -> List<Circle> {
+  var waits = Map<BatchId, BatchId>()
+  for batch, stall in stalls { waits[batch] = stall.holder }
+
+  circles.find(waits).map(batches => {
+    behind = waits.keys()
+      .filter(batch => not batches.has(batch) and circles.chain_from(waits, batch).has(batches[0]))
+    closes_at =
+      batches.filter_map(batch => stalls.get(batch)?.since).max() else panic("a circle is empty")
+    Circle { batches, closes_at, behind }
+  })
+}
+
+fn add_up(plan: Plan, played: Schedule) -> Totals {
+  var totals = Totals { stuck: played.stalls.keys() }
+  for batch, stall in played.stalls {
+    totals.stages_undone += plan.batch(batch).route.size - stall.stage
+  }
+
+  for stay in played.timeline.stays {
+    if stay.stage == 0 {
+      totals.queued += stay.entry.from - plan.batch(stay.batch).due
+    }
+
+    if stay.exit is some(exit) { totals.blocked += exit.span.from - stay.ready }
+    if holdups.expiry(stay, hold_limit(plan, stay)) is not none {
+      totals.held_too_long.push((stay.batch, stay.stage))
+    }
+
+    totals.last_move = max(totals.last_move, stay.exit?.span.to else stay.ready)
+  }
+
+  totals
+}

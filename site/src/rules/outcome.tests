@@ -1,0 +1,67 @@
+import ./fixtures {
+  blue, circle_of_three, green, mixer_1, mixer_2, plan_with, queue_for_the_tank, red, tank_1,
+}
+
+test "a queue for one tank is added up, and each holdup names the batch in the way" {
+  outcome = Outcome(queue_for_the_tank())
+  expect outcome.totals
+    == Totals { held_too_long: [(2, 0), (3, 0)], blocked: 120, queued: 60, last_move: 270 }
+  expect outcome.holdups.map(it => (it.batch, it.from, it.to, it.expiry))
+    == [(2, 30, 110, 50), (3, 150, 190, 170)]
+  expect outcome.holdups.map(it => it.holders) == [[1], [2]]
+  expect outcome.holdups.all(it => it.pumpers.is_empty())
+}
+
+test "a mix may wait for exactly its limit, and not a minute more" {
+  due = each(59, 60)
+  totals = Totals(plan_with([(red, 0, [mixer_1, tank_1]), (red, due, [mixer_2, tank_1])]))
+  expect totals.blocked == 80 - due
+  expect totals.held_too_long.is_empty() == (due == 60)
+}
+
+test "a wait for a vessel and then for the pump names both batches" {
+  // B1 is pumped out of the tank by 110, and B2, which has waited longer than B3, then gets the
+  // pump.
+  var plan = plan_with([
+    (red, 0, [mixer_1, tank_1]),
+    (green, 41, [mixer_2, mixer_2]),
+    (red, 75, [mixer_1, tank_1]),
+  ])
+  holdup = Outcome(plan).holdup(3, 0) else panic("B3 isn't held up")
+  expect (holdup.from, holdup.to) == (105, 120)
+  expect holdup.holders == [1] and holdup.pumpers == [2]
+
+  plan.set_pumps(2)
+  expect Outcome(plan).holdups.map(it => (it.batch, it.minutes())) == [(3, 5)]
+}
+
+test "a circle has all of its batches, apart from those behind it" {
+  outcome = Outcome(circle_of_three())
+  expect outcome.circles == [Circle { batches: [1, 2, 3], closes_at: 45, behind: [4] }]
+  expect outcome.totals
+    == Totals { stuck: [1, 2, 3, 4], stages_undone: 5, held_too_long: [(1, 0)], last_move: 45 }
+}
+
+type Small = Int where 0 <= it <= 30
+
+test "every stuck batch is in or behind one circle, and every holdup has a cause" (
+  draws: List<(Small, Small, Bool, Bool)>,
+) {
+  var plan = plan_with([])
+  plan.add_vessel(:tank)
+  for (recipe, due, first, second) in draws[..min(draws.size, 12)] {
+    id = plan.add_batch([red, blue, green][recipe % 3], due * 10) else panic("the chart is full")
+    for stage, is_other in [first, second] {
+      choices = plan.vessels_of(plan.recipe_of(id).stages[stage].kind)
+      plan.set_vessel(id, stage, choices[if is_other { 1 } else { 0 }])
+    }
+  }
+
+  outcome = Outcome(plan)
+  expect outcome.circles.flat_map(it => it.batches + it.behind).sorted() == outcome.totals.stuck
+  expect outcome.holdups.sum(it => it.minutes() else 0) == outcome.totals.blocked
+  for holdup in outcome.holdups {
+    others = holdup.holders + holdup.pumpers
+    expect not others.is_empty() and not others.has(holdup.batch)
+  }
+}
