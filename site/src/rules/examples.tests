@@ -1,0 +1,13 @@
+import ./outcome { Outcome }
+
+fn circles_of(example: Example) -> List<List<Int>> {
+  Outcome(example.plan()).circles.map(circle => circle.batches)
+}
+
+test "each example shows what its title says" {
+  expect circles_of(:busy_day) == [[6, 7]]
+  expect circles_of(:trade) == [[1, 2]]
+  expect circles_of(:circle) == [[1, 2, 3]]
+  expect circles_of(:one_pump).is_empty()
+  expect Outcome(Example.one_pump.plan()).holdups.all(holdup => not holdup.pumpers.is_empty())
+}
