@@ -1,0 +1,27 @@
+.bar, .queued, .transfer { position: absolute; min-width: 0; min-height: 0; padding: 0; border-radius: 0; }
+
+.bar { z-index: 1; display: flex; align-items: stretch; gap: 0; height: 40px; margin-top: 7px; background: none; }
+.bar span { flex-basis: 0; min-width: 0; overflow: hidden; }
+.bar .working {
+  display: flex; flex-direction: column; justify-content: center;
+  color: var(--ink); line-height: 1.2; text-align: left; text-indent: 5px; white-space: nowrap;
+}
+.bar b { font-size: 0.8rem; }
+.bar small { overflow: hidden; color: inherit; font-size: 0.7rem; text-overflow: ellipsis; }
+
+.stalled {
+  position: absolute; top: 50%; right: 6px; translate: 0 -50%; padding: 1px 7px; border-radius: 1rem;
+  background: var(--card); color: var(--alarm); font-size: 0.7rem; font-style: normal; font-weight: 600;
+  white-space: nowrap;
+}
+
+.transfer { background: color-mix(in srgb, var(--paint) 15%, transparent); clip-path: inset(7px 0 6px); }
+.transfer::after { content: ""; position: absolute; inset: auto 0.5px 6px; height: 17px; background: var(--paint); }
+
+.queued {
+  container-type: inline-size; display: block; height: 20px; margin-top: 4px; overflow: hidden;
+  background: color-mix(in srgb, var(--paint) 16%, transparent); box-shadow: inset 3px 0 var(--paint);
+  font-size: 0.7rem; line-height: 20px; text-align: left; text-indent: 7px; text-overflow: ellipsis; white-space: nowrap;
+}
+@container (max-width: 70px) { .queued span { font-size: 0; } }
+@container (max-width: 26px) { .queued b { font-size: 0; } }

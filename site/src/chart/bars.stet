@@ -1,0 +1,80 @@
+// What's drawn on the lanes: stays, transfers and the queue.
+import ../desk
+import ../rules/clock
+import ../rules/recipe { Recipe }
+import ../rules/timeline { Stay }
+import ./layout { Layout, Queued, segments, thin_height }
+
+pub view Bars(lanes: Layout) {
+  for stay in desk.outcome.stays key (stay.batch, stay.stage) {
+    made = desk.plan.recipe_of(stay.batch)
+    <Transfer stay={stay} made={made} lanes={lanes}/>
+    <StayBar stay={stay} made={made} lanes={lanes}/>
+  }
+  for queued in lanes.queue {
+    <QueueBar queued={queued} made={desk.plan.recipe_of(queued.batch)} lanes={lanes}/>
+  }
+}
+
+view StayBar(stay: Stay, made: Recipe, lanes: Layout) {
+  live holdup = desk.outcome.holdup(stay.batch, stay.stage)
+  live parts = segments(stay, @holdup?.expiry, lanes.horizon)
+
+  stage = made.stages.get(stay.stage) else return
+
+  <button
+    class="bar plain"
+    id="bar-{stay.batch}-{stay.stage}"
+    aria-label="B{stay.batch} {stage.name}"
+    style.--paint={made.paint.color}
+    style.--ink={made.paint.ink}
+    style.top="{lanes.vessel_top(stay.step.vessel)}px"
+    style.left="{lanes.percent(stay.entry.from)}%"
+    style.width="{lanes.percent(@parts.sum(part => part.span.minutes()))}%"
+  >
+    for part in @parts {
+      <span class="{part.phase.name}" style.flex-grow={part.span.minutes()}>
+        if part.phase == :working { <b>"B{stay.batch}"</b> <small>{stage.name}</small> }
+      </span>
+    }
+    if stay.exit is none and desk.outcome.stalls.get(stay.batch) is some(stall) {
+      <em class="stalled">"waits for B{stall.holder}"</em>
+    }
+  </button>
+}
+
+// A band runs from the higher vessel down to the pump, since the transfer has all three at once.
+view Transfer(stay: Stay, made: Recipe, lanes: Layout) {
+  exit = stay.exit else return
+  pump = exit.pump else return
+  destination = desk.outcome.stay(stay.batch, stay.stage + 1)?.step.vessel else stay.step.vessel
+  top = min(lanes.vessel_top(stay.step.vessel), lanes.vessel_top(destination))
+
+  <div
+    class="transfer"
+    id="transfer-{stay.batch}-{stay.stage}"
+    style.--paint={made.paint.color}
+    style.top="{top}px"
+    style.height="{lanes.pump_top(pump) + thin_height - top}px"
+    style.left="{lanes.percent(exit.span.from)}%"
+    style.width="{lanes.percent(exit.span.minutes())}%"
+  ></div>
+}
+
+view QueueBar(queued: Queued, made: Recipe, lanes: Layout) {
+  never_starts = desk.outcome.stay(queued.batch, 0) is none
+
+  <button
+    class="queued plain"
+    id="queued-{queued.batch}"
+    style.--paint={made.paint.color}
+    style.top="{lanes.queue_top(queued.row)}px"
+    style.left="{lanes.percent(queued.span.from)}%"
+    style.width="{lanes.percent(queued.span.minutes())}%"
+  >
+    <b>"B{queued.batch} "</b>
+    <span>
+      if never_starts { "never starts" } else { "{clock.length(queued.span.minutes())} late" }
+    </span>
+  </button>
+}

@@ -1,0 +1,40 @@
+.chart { --axis-height: 32px; display: flex; user-select: none; }
+.scroller { flex: 1; min-width: 0; overflow-x: auto; border-left: 1px solid var(--border); }
+.canvas { position: relative; min-width: 760px; overflow: clip; }
+#tracks { position: relative; isolation: isolate; border-top: 1px solid var(--border); box-sizing: content-box; }
+
+.lane-names { flex: none; width: 7.75rem; margin: 0; padding: var(--axis-height) 0 0; list-style: none; }
+.lane-names li {
+  display: flex; align-items: center; gap: 0.5rem; margin: 0; padding: 0 0.25rem 0 1rem;
+  border-top: 1px solid var(--border); color: var(--muted-foreground); font-size: 0.75rem;
+}
+.lane-names span { overflow: hidden; max-height: 2.5em; line-height: 1.25; overflow-wrap: anywhere; }
+.lane-names .vessel-name span { color: var(--foreground); font-size: 0.85rem; font-weight: 600; }
+
+.axis { position: relative; height: var(--axis-height); color: var(--muted-foreground); font-size: 0.72rem; }
+.axis span { position: absolute; bottom: 3px; padding-left: 4px; line-height: 1.1; white-space: nowrap; }
+.axis small { display: block; font-size: 0.62rem; }
+
+.lane { border-bottom: 1px solid var(--border); }
+.lane.tank { background: color-mix(in srgb, var(--foreground) 3%, transparent); }
+.hour { position: absolute; inset-block: 0; margin-left: -1px; border-left: 1px solid var(--border); opacity: 0.55; }
+
+footer {
+  display: flex; flex-wrap: wrap; align-items: center; justify-content: space-between; gap: 0.5rem;
+  padding: 0.4rem 1rem; border-top: 1px solid var(--border);
+}
+.legend {
+  --paint: #7d8794;
+  display: flex; flex-wrap: wrap; gap: 0.25rem 1.1rem; margin: 0; padding: 0;
+  color: var(--muted-foreground); font-size: 0.78rem;
+}
+.legend li { display: flex; align-items: center; margin: 0; }
+.legend i { width: 24px; height: 14px; }
+.legend .filling, .legend .emptying { width: 12px; }
+.legend i:last-of-type { margin-right: 0.4rem; }
+
+@media (max-width: 640px) {
+  .lane-names { width: 4.9rem; }
+  .lane-names li { padding-left: 0.5rem; }
+  .lane-names :global(svg) { display: none; }
+}

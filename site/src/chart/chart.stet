@@ -1,0 +1,76 @@
+// The chart's frame: the lanes, their names and the time axis.
+import icons { Icon }
+import ../desk
+import ../rules/clock
+import ./bars { Bars }
+import ./layout { Layout, horizon_for, thin_height, vessel_height }
+
+live lanes = Layout(desk.plan, desk.outcome, horizon_for(desk.plan, desk.outcome))
+
+pub view Chart() {
+  <div class="chart">
+    <LaneNames/>
+    <div class="scroller">
+      <div class="canvas">
+        <Axis/>
+        <div id="tracks" style.height="{@lanes.height()}px">
+          <Grid/>
+          <Bars lanes={@lanes}/>
+        </div>
+      </div>
+    </div>
+  </div>
+  <footer><Legend/></footer>
+}
+
+view LaneNames() {
+  <ul class="lane-names" aria-label="Lanes">
+    for id in @lanes.vessels {
+      vessel = desk.plan.vessels.get(id) else continue
+      <li class="vessel-name" style.height="{vessel_height}px">
+        <Icon name={if vessel.kind == :mixer { icons.fan } else { icons.cylinder }}/>
+        <span>{vessel.name}</span>
+      </li>
+    }
+    for pump in 1..=@lanes.pumps {
+      <li style.height="{thin_height}px">
+        <Icon name={icons.circle_gauge}/><span>"Pump {pump}"</span>
+      </li>
+    }
+    <li style.height="{thin_height}px"><Icon name={icons.hourglass}/><span>"Not started"</span></li>
+  </ul>
+}
+
+view Axis() {
+  <div class="axis" aria-hidden="true">
+    for minute in @lanes.ticks(16) {
+      <span style.left="{@lanes.percent(minute)}%">
+        if clock.day(minute) > 1 { <small>"day {clock.day(minute)}"</small> }
+        {clock.time_of_day(minute)}
+      </span>
+    }
+  </div>
+}
+
+view Grid() {
+  for id in @lanes.vessels {
+    <div
+      class="lane"
+      class.tank={desk.plan.vessels.get(id)?.kind == :tank}
+      style.height="{vessel_height}px"
+    ></div>
+  }
+  for _pump in 0..@lanes.pumps { <div class="lane" style.height="{thin_height}px"></div> }
+  for minute in @lanes.ticks(16) {
+    <div class="hour" style.left="{@lanes.percent(minute)}%"></div>
+  }
+}
+
+view Legend() {
+  <ul class="legend" aria-label="Key">
+    <li><i class="working"></i>"Working"</li>
+    <li><i class="filling"></i><i class="emptying"></i>"Pumping in, out"</li>
+    <li><i class="blocked"></i>"Blocked"</li>
+    <li><i class="overdue"></i>"Held too long"</li>
+  </ul>
+}
