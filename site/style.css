@@ -20,6 +20,7 @@ h2 { margin: 0; font-size: 0.95rem; }
 .masthead hgroup { flex: 1 1 14rem; margin: 0; }
 .masthead h1 { margin: 0; font-size: 1.2rem; line-height: 1.25; }
 .masthead hgroup p { margin: 0; color: var(--muted-foreground); font-size: 0.85rem; }
+.toolbar { --gap: 0.15rem; }
 .logo {
   display: grid; place-items: center; width: 2.5rem; height: 2.5rem; border-radius: 10px;
   background: #b9553a; color: #fff; font-size: 1.2rem;

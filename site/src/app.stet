@@ -1,5 +1,9 @@
 import icons { Icon }
+import widgets/dialog
+import widgets/tooltips
 import ./chart/chart { Chart }
+import ./desk
+import ./toolbar { Toolbar }
 
 view Page() {
   <div class="app">
@@ -9,11 +13,19 @@ view Page() {
         <h1>"Batches Waiting for Vessels"</h1>
         <p>"A finished mix has nowhere to wait but the vessel that it’s in."</p>
       </hgroup>
+      <Toolbar/>
     </header>
     <main>
+      if desk.is_unreadable {
+        <p class="alert warning" role="alert">
+          "The plan saved in this browser couldn’t be read, so this is an example."
+        </p>
+      }
       <section class="sheet board" aria-label="Chart of vessels">
         <Chart/>
       </section>
     </main>
+    <dialog.ConfirmDialog/>
+    <tooltips.Tooltips/>
   </div>
 }

@@ -1,6 +1,41 @@
 // The plan that's being worked on, and what comes of it.
+import storage
+import extra/undo
 import ./rules/examples { Example }
 import ./rules/outcome { Outcome }
+import ./rules/plan { Plan }
 
-pub live plan = Example.busy_day.plan()
+live saved = storage.slot("plan", Example.busy_day.plan(), on.outside_change: follow_other_tab())
+var history = undo.History<Plan>.new(max_steps: 200)
+
+pub live plan = @saved.value
 pub live outcome = Outcome(@plan)
+pub live is_unreadable = @saved.is_unreadable
+pub live can_undo = @history.can_undo()
+pub live can_redo = @history.can_redo()
+
+// Makes a change as one step for Undo.
+pub fn commit(next: Plan) {
+  if next == @saved.value { return }
+  @history.record(@saved.value)
+  @saved.set(next)
+}
+
+pub fn change(make_change: fn(edit Plan)) {
+  var next = copy @saved.value
+  make_change(edit next)
+  commit(next)
+}
+
+pub fn step_back() {
+  var earlier = copy @saved.value
+  if @history.undo(edit earlier) { @saved.set(earlier) }
+}
+
+pub fn step_forward() {
+  var later = copy @saved.value
+  if @history.redo(edit later) { @saved.set(later) }
+}
+
+// Anything that's based on the old plan would erase the other tab's work.
+fn follow_other_tab() { @history.clear() }

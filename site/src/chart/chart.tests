@@ -1,0 +1,36 @@
+import test_tabs { css }
+import ../pages { drawn_over, lane_of, open_with }
+import ../rules/fixtures { circle_of_three, green, mixer_1, mixer_2, plan_with, queue_for_the_tank }
+
+with test_tabs
+
+test "a blocked stage is stretched and hatched, and its transfer is on both vessels and the pump" {
+  tab = open_with(queue_for_the_tank())
+  expect tab.texts(css(".axis span")) == ["06:00", "07:00", "08:00", "09:00", "10:00", "11:00"]
+  expect ["#bar-2-0", "#bar-2-1", "#transfer-2-0"].map(it => lane_of(tab, it))
+    == ["Mixer 2", "Tank 1", "Pump 1"]
+  expect drawn_over(tab, "#bar-2-0 .working") == (0, 30)
+  expect drawn_over(tab, "#bar-2-0 .blocked") == (30, 50)
+  expect drawn_over(tab, "#bar-2-0 .overdue") == (50, 110)
+  for part in ["#bar-2-0 .emptying", "#bar-2-1 .filling", "#transfer-2-0"] {
+    expect drawn_over(tab, part) == (110, 120)
+  }
+
+  expect drawn_over(tab, "#queued-3") == (60, 120)
+  expect tab.texts(css(".queued")) == ["B3 1 h late"]
+  expect tab.count(css(".bar .blocked")) == 2
+}
+
+test "a stuck batch is hatched to the end of the chart" {
+  tab = open_with(circle_of_three())
+  expect drawn_over(tab, "#bar-2-0 .blocked") == (45, 360)
+  expect tab.texts(css(".stalled")) == ["waits for B2", "waits for B3", "waits for B1"]
+  expect tab.texts(css(".queued")) == ["B4 never starts"]
+}
+
+test "two transfers at once are on different pumps" {
+  var plan = plan_with([(green, 0, [mixer_1, mixer_1]), (green, 0, [mixer_2, mixer_2])])
+  plan.set_pumps(2)
+  tab = open_with(plan)
+  expect ["#transfer-1-1", "#transfer-2-1"].map(it => lane_of(tab, it)) == ["Pump 1", "Pump 2"]
+}
