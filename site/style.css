@@ -27,7 +27,15 @@ h2 { margin: 0; font-size: 0.95rem; }
 }
 
 .sheet { min-width: 0; border: 1px solid var(--border); border-radius: 12px; background: var(--card); }
+.panel { display: flex; flex-direction: column; gap: 0.6rem; padding: 0.9rem 1rem 1rem; }
 .board { overflow: clip; }
+.board > header {
+  display: flex; flex-wrap: wrap; align-items: center; gap: 0.5rem;
+  padding: 0.7rem 1rem; border-bottom: 1px solid var(--border);
+}
+
+.alarm { color: var(--alarm); font-weight: 600; }
+.batch-tag { padding: 0.1em 0.45em; border-radius: 4px; background: var(--paint); color: var(--ink); font-size: 0.78rem; }
 
 /* The phases of a stay, in the bars and in their key. A ramp is the vessel's level as it's pumped. */
 .working { background: var(--paint); }

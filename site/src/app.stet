@@ -3,6 +3,9 @@ import widgets/dialog
 import widgets/tooltips
 import ./chart/chart { Chart }
 import ./desk
+import ./report/figures { Figures }
+import ./report/problems { Problems }
+import ./report/waits { Waits }
 import ./toolbar { Toolbar }
 
 view Page() {
@@ -22,8 +25,11 @@ view Page() {
         </p>
       }
       <section class="sheet board" aria-label="Chart of vessels">
+        <header><Figures/></header>
         <Chart/>
       </section>
+      <Problems/>
+      <Waits/>
     </main>
     <dialog.ConfirmDialog/>
     <tooltips.Tooltips/>

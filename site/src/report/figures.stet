@@ -1,0 +1,46 @@
+import ../desk
+import ../rules/clock
+import ../rules/outcome { Totals }
+
+table Figure | label: Str        | tip: Str {
+  finish     | "All canned by"   | "When the last batch has been pumped out to the filling line"
+  blocked    | "Vessels blocked" | "Time that finished mixes wait in their vessels, not counting waits that never end"
+  queued     | "Late starts"     | "Time that batches wait for their first vessel, not counting waits that never end"
+  overdue    | "Held too long"   | "Batches that wait past a stage’s limit"
+  stuck      | "Stuck"           | "Batches in a circular wait, or behind one"
+}
+
+fn reading(figure: Figure, totals: Totals) -> Text {
+  match figure {
+    :finish if not totals.stuck.is_empty() => "Never"
+    :finish => if totals.last_move == 0 { "–" } else { clock.moment(totals.last_move) }
+    :blocked => clock.length(totals.blocked)
+    :queued => clock.length(totals.queued)
+    :overdue => batch_count(Set.of(totals.held_too_long.map(held => held.0)).size)
+    :stuck => batch_count(totals.stuck.size)
+  }
+}
+
+fn batch_count(count: Int) -> Text {
+  if count == 0 { "None" } else { count.with_noun("batch", "batches") }
+}
+
+fn is_alarming(figure: Figure, totals: Totals) -> Bool {
+  match figure {
+    :finish | :stuck => not totals.stuck.is_empty()
+    :overdue => not totals.held_too_long.is_empty()
+    :blocked | :queued => false
+  }
+}
+
+pub view Figures() {
+  <dl class="figures">
+    for figure in Figure.all {
+      now = reading(figure, desk.outcome.totals)
+      <div data-tip={figure.tip}>
+        <dt>{figure.label}</dt>
+        <dd><strong class.alarm={is_alarming(figure, desk.outcome.totals)}>{now}</strong></dd>
+      </div>
+    }
+  </dl>
+}

@@ -1,0 +1,70 @@
+// The circular waits and the mixes that are held too long.
+import icons { Icon }
+import ../desk
+import ../rules/clock
+import ../rules/holdups { Holdup }
+import ../rules/outcome { Circle }
+import ./tag { BatchTag }
+import ./words
+
+pub view Problems() {
+  live overdue = desk.outcome.holdups.filter(holdup => holdup.expiry is not none)
+
+  <section class="sheet panel" aria-label="What goes wrong">
+    <h2>"What goes wrong"</h2>
+    for circle in desk.outcome.circles key circle.batches[0] { <CircularWait circle={circle}/> }
+    for holdup in @overdue key (holdup.batch, holdup.stage) { <HeldTooLong holdup={holdup}/> }
+    if desk.plan.batches.is_empty() {
+      <p class="calm muted">"There are no batches yet."</p>
+    } else if desk.outcome.circles.is_empty() and @overdue.is_empty() {
+      <p class="calm">
+        <Icon name={icons.circle_check}/>"Every batch gets through, and no mix is held too long."
+      </p>
+    }
+  </section>
+}
+
+view CircularWait(circle: Circle) {
+  <article class="circle">
+    <header>
+      <Icon name={icons.refresh_cw}/>
+      <h3>
+        "Circular wait from {clock.moment(circle.closes_at)}: {words.batch_list(circle.batches)}"
+      </h3>
+    </header>
+    <ul>
+      for batch in circle.batches {
+        stall = desk.outcome.stalls.get(batch) else continue
+        here = desk.plan.vessel(desk.plan.batch(batch).route[stall.stage - 1])
+        <li>
+          <BatchTag batch={batch}/>
+          " is in {here.name} and needs {desk.plan.vessel(stall.vessel).name}, which holds "
+          <BatchTag batch={stall.holder}/>
+        </li>
+      }
+    </ul>
+    <p>
+      if circle.batches.size == 2 {
+        "Two full vessels can’t trade contents."
+      } else {
+        "None can move until another does."
+      }
+      if not circle.behind.is_empty() { " Stuck behind them: {words.batch_list(circle.behind)}." }
+    </p>
+  </article>
+}
+
+view HeldTooLong(holdup: Holdup) {
+  made = desk.plan.recipe_of(holdup.batch)
+
+  <article class="held">
+    <header>
+      <Icon name={icons.timer}/>
+      <h3>
+        <BatchTag batch={holdup.batch}/>
+        " {made.name} is held too long after {made.stages[holdup.stage].name}"
+      </h3>
+    </header>
+    <p>{words.overstay(desk.plan, holdup) else ""}</p>
+  </article>
+}

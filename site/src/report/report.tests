@@ -1,0 +1,61 @@
+import test_tabs { css }
+import ../pages { open_with }
+import ../rules/fixtures {
+  blue, circle_of_three, green, mixer_1, mixer_2, plan_with, queue_for_the_tank, red, tank_1,
+}
+
+with test_tabs
+
+test "a queue for one tank is totaled, flagged and listed" {
+  tab = open_with(queue_for_the_tank())
+  expect tab.texts(css(".figures strong")) == ["10:30", "2 h", "1 h", "2 batches", "None"]
+  expect tab.texts(css(".held h3"))
+    == ["B2 Red is held too long after Mix", "B3 Red is held too long after Mix"]
+  expect tab.texts(css(".held p"))[0]
+    == "It waits 1 h 20 min in Mixer 2 for Tank 1 (held by B1)."
+      + " It keeps for 20 min, which runs out at 06:50."
+  expect tab.texts(css(".waits td")).chunks(6).map(row => row.join(" | ")) == [
+    "B2 | Mix | Mixer 2 | 06:30 | 1 h 20 min | Tank 1 (held by B1)",
+    "B3 | Mix | Mixer 2 | 08:30 | 40 min | Tank 1 (held by B2)",
+  ]
+}
+
+test "a circular wait names every batch in it, and those behind it" {
+  tab = open_with(circle_of_three())
+  expect tab.texts(css(".figures strong")) == ["Never", "0 min", "0 min", "1 batch", "4 batches"]
+  expect tab.texts(css(".circle h3")) == ["Circular wait from 06:45: B1, B2 and B3"]
+  expect tab.texts(css(".circle li")) == [
+    "B1 is in Mixer 1 and needs Tank 1, which holds B2",
+    "B2 is in Tank 1 and needs Mixer 2, which holds B3",
+    "B3 is in Mixer 2 and needs Mixer 1, which holds B1",
+  ]
+  expect tab.has_text(css(".circle p"), "Stuck behind them: B4.")
+}
+
+test "two circles are reported apart" {
+  var plan = plan_with([
+    (red, 0, [mixer_1, tank_1]),
+    (blue, 0, [tank_1, mixer_1]),
+    (green, 0, [mixer_2, mixer_2]),
+    (green, 0, [mixer_2, mixer_2]),
+  ])
+  mixer_3 = plan.add_vessel(:mixer) else panic("the plant is full")
+  plan.set_vessel(3, 1, mixer_3)
+  plan.set_vessel(4, 0, mixer_3)
+  expect open_with(plan).texts(css(".circle h3"))
+    == ["Circular wait from 06:40: B1 and B2", "Circular wait from 06:30: B3 and B4"]
+}
+
+test "a short wait for the pump is listed, but isn't a problem" {
+  tab = open_with(plan_with([(green, 0, [mixer_1, mixer_1]), (green, 3, [mixer_2, mixer_2])]))
+  expect tab.texts(css(".waits td"))
+    == ["B2", "Thin", "Mixer 2", "07:03", "7 min", "the pump (busy with B1)"]
+  expect tab.is_visible("Every batch gets through, and no mix is held too long.")
+}
+
+test "an empty chart says so" {
+  tab = open_with(plan_with([]))
+  expect tab.texts(css(".figures strong")) == ["–", "0 min", "0 min", "None", "None"]
+  expect tab.is_visible("There are no batches yet.")
+    and tab.is_visible("No finished mix has to wait.")
+}
