@@ -1,8 +1,10 @@
 import icons { Icon }
 import widgets/dialog
+import widgets/toasts
 import widgets/tooltips
 import ./chart/chart { Chart }
 import ./desk
+import ./recipes/shelf { Shelf }
 import ./report/figures { Figures }
 import ./report/problems { Problems }
 import ./report/waits { Waits }
@@ -24,6 +26,7 @@ view Page() {
           "The plan saved in this browser couldn’t be read, so this is an example."
         </p>
       }
+      <Shelf/>
       <section class="sheet board" aria-label="Chart of vessels">
         <header><Figures/></header>
         <Chart/>
@@ -32,6 +35,7 @@ view Page() {
       <Waits/>
     </main>
     <dialog.ConfirmDialog/>
+    <toasts.ToastList/>
     <tooltips.Tooltips/>
   </div>
 }

@@ -2,6 +2,7 @@
 import icons { Icon }
 import ../desk
 import ../rules/clock
+import ../symbols { KindIcon }
 import ./bars { Bars }
 import ./layout { Layout, horizon_for, thin_height, vessel_height }
 
@@ -28,7 +29,7 @@ view LaneNames() {
     for id in @lanes.vessels {
       vessel = desk.plan.vessels.get(id) else continue
       <li class="vessel-name" style.height="{vessel_height}px">
-        <Icon name={if vessel.kind == :mixer { icons.fan } else { icons.cylinder }}/>
+        <KindIcon kind={vessel.kind}/>
         <span>{vessel.name}</span>
       </li>
     }

@@ -20,8 +20,7 @@ pub fn Layout.new(plan: Plan, outcome: Outcome, horizon: Minute) -> Layout {
 
 // The axis ends on an hour, and leaves room after the last batch to drop another.
 pub fn horizon_for(plan: Plan, outcome: Outcome) -> Minute {
-  last_due = plan.batches.values().map(batch => Int(batch.due)).max() else 0
-  max(6, (max(outcome.totals.last_move, last_due) + 90).ceil_div(60)) * 60
+  max(6, (max(outcome.totals.last_move, plan.last_due()) + 90).ceil_div(60)) * 60
 }
 
 pub fn Layout.vessel_top(self, vessel: VesselId) -> Int {

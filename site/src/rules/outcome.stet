@@ -42,6 +42,12 @@ pub fn Outcome.new(plan: Plan) -> Outcome {
 // This is much quicker than a whole Outcome, for a search that tries many plans.
 pub fn Totals.new(plan: Plan) -> Totals { add_up(plan, play(plan)) }
 
+// Less is better. A stuck batch matters most, then a spoiled one, then waiting, and then the
+// finish.
+pub fn Totals.trouble(self) -> (Int, Int, Int, Int, Int) {
+  (@stuck.size, @stages_undone, @held_too_long.size, @blocked + @queued, @last_move)
+}
+
 pub fn Outcome.stay(self, batch: BatchId, stage: Int) -> Stay? {
   @stays.first_where(stay => stay.batch == batch and stay.stage == stage)
 }

@@ -68,6 +68,8 @@ pub fn Plan.vessels_of(self, kind: Kind) -> List<VesselId> {
   @vessels.keys().filter(id => @vessels.get(id)?.kind == kind)
 }
 
+pub fn Plan.last_due(self) -> Int { @batches.values().map(batch => batch.due).max() else 0 }
+
 pub fn Plan.set_pumps(edit self, pumps: Pumps) { @pumps = pumps }
 
 pub fn Plan.vessel_named(self, name: Str) -> VesselId? {
@@ -189,4 +191,10 @@ pub fn Plan.set_vessel(edit self, id: BatchId, stage: Int, vessel: VesselId) -> 
 
   if edit @batches.get(id) is some(batch) { batch.route[stage] = vessel }
   true
+}
+
+pub fn Plan.with_vessel(self, id: BatchId, stage: Int, vessel: VesselId) -> Plan {
+  var plan = copy self
+  plan.set_vessel(id, stage, vessel)
+  plan
 }

@@ -1,0 +1,58 @@
+// The recipes, as paint chips from which batches are made.
+import icons { Icon }
+import widgets/toasts
+import ../desk
+import ../rules/clock
+import ../rules/placing
+import ../rules/plan { max_batches }
+import ../rules/recipe { Recipe }
+import ../rules/units { RecipeId }
+import ../symbols { KindIcon }
+
+fn add_batch(recipe: RecipeId) {
+  if placing.append(desk.plan, recipe) is some(placed) {
+    desk.commit(placed.plan)
+  } else {
+    toasts.show("The chart is full, at {max_batches} batches.")
+  }
+}
+
+pub view Shelf() {
+  <section class="shelf" aria-label="Recipes">
+    <header>
+      <h2>"Recipes"</h2>
+    </header>
+    <ul>
+      for id, made in desk.plan.recipes key id { <Chip id={id} made={made}/> }
+    </ul>
+  </section>
+}
+
+view Chip(id: RecipeId, made: Recipe) {
+  <li
+    class="sheet recipe"
+    id="recipe-{id}"
+    style.--paint={made.paint.color}
+    style.--ink={made.paint.ink}
+  >
+    <span class="swatch"><Icon name={icons.grip_vertical}/></span>
+    <div class="about">
+      <h3>{made.name}" "<small>{clock.length(made.unhindered_minutes())}</small></h3>
+      <ol>
+        for index, stage in made.stages key index {
+          <li><KindIcon kind={stage.kind}/>{stage.name}</li>
+        }
+      </ol>
+    </div>
+    <div class="buttons">
+      <button
+        class="ghost icon small"
+        aria-label="Add a batch of {made.name}"
+        data-tip="Add a batch after the others"
+        on.click={add_batch(id)}
+      >
+        <Icon name={icons.plus}/>
+      </button>
+    </div>
+  </li>
+}

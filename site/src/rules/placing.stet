@@ -1,0 +1,36 @@
+// Chooses vessels and times for a new batch.
+import ./outcome { Outcome, Totals }
+import ./plan { Plan }
+import ./units { BatchId, Minute, RecipeId, VesselId }
+
+pub data Placed { plan: Plan, batch: BatchId }
+
+// Each stage in turn takes the vessel that causes least trouble. Returns none if the chart is full,
+// or if `first_vessel` is of the wrong kind.
+pub fn place(plan: Plan, recipe: RecipeId, due: Minute, first_vessel: VesselId?) -> Placed? {
+  var next = copy plan
+  batch = try next.add_batch(recipe, 0)
+  next.set_due(batch, due)
+  if first_vessel is some(vessel) and not next.set_vessel(batch, 0, vessel) { return none }
+
+  for stage, needed in copy next.recipe_of(batch).stages {
+    if stage == 0 and first_vessel is not none { continue }
+    choices = next.vessels_of(needed.kind).map(vessel => next.with_vessel(batch, stage, vessel))
+    next = try choices.min_by(choice => Totals(choice).trouble())
+  }
+
+  Placed { plan: next, batch }
+}
+
+// A batch that's added after the others only needs to try the last few times that a vessel empties.
+const openings_to_try = 12
+
+// Starts a batch no earlier than the others, at whichever opening causes least trouble.
+pub fn append(plan: Plan, recipe: RecipeId) -> Placed? {
+  emptied = Outcome(plan).stays.filter_map(stay => stay.exit?.span.to)
+  openings = [plan.last_due()] + emptied.filter(minute => minute > plan.last_due()).sorted()
+  choices = openings[max(0, openings.size - openings_to_try)..].filter_map(
+    due => place(plan, recipe, due, none)
+  )
+  choices.min_by(choice => Totals(choice.plan).trouble())
+}
