@@ -14,6 +14,7 @@ html, body { background: var(--paper); font-variant-numeric: tabular-nums; }
 h2 { margin: 0; font-size: 0.95rem; }
 
 .app { max-width: 110rem; margin: 0 auto; padding: 0 1.25rem 2rem; }
+.app.dragging, .app.dragging * { cursor: grabbing !important; user-select: none; }
 .app > main { display: grid; grid-template-columns: minmax(0, 1fr); gap: 0.9rem; }
 
 .masthead { display: flex; flex-wrap: wrap; align-items: center; gap: 0.5rem 0.75rem; padding: 0.9rem 0; }

@@ -3,6 +3,7 @@ import widgets/dialog
 import widgets/toasts
 import widgets/tooltips
 import ./chart/chart { Chart }
+import ./chart/gesture
 import ./desk
 import ./recipes/shelf { Shelf }
 import ./report/figures { Figures }
@@ -11,7 +12,12 @@ import ./report/waits { Waits }
 import ./toolbar { Toolbar }
 
 view Page() {
-  <div class="app">
+  <div
+    class="app"
+    class.dragging={gesture.is_dragging}
+    on.keydown.escape={gesture.cancel()}
+    on.touchmove={if gesture.is_dragging { event.prevent_default() }}
+  >
     <header class="masthead">
       <span class="logo"><Icon name={icons.paint_bucket}/></span>
       <hgroup>
@@ -34,6 +40,7 @@ view Page() {
       <Problems/>
       <Waits/>
     </main>
+    <gesture.DragNote/>
     <dialog.ConfirmDialog/>
     <toasts.ToastList/>
     <tooltips.Tooltips/>

@@ -8,11 +8,21 @@ import ./rules/plan { Plan }
 live saved = storage.slot("plan", Example.busy_day.plan(), on.outside_change: follow_other_tab())
 var history = undo.History<Plan>.new(max_steps: 200)
 
-pub live plan = @saved.value
-pub live outcome = Outcome(@plan)
+// The plan as it would be if what's being dragged were let go now.
+var dragged: Plan? = none
+
+pub live resting_plan = @saved.value
+pub live resting_outcome = Outcome(@resting_plan)
+
+// These two are what the page shows.
+pub live plan = @dragged else @resting_plan
+pub live outcome = if @dragged is some(moved) { Outcome(moved) } else { @resting_outcome }
+
 pub live is_unreadable = @saved.is_unreadable
 pub live can_undo = @history.can_undo()
 pub live can_redo = @history.can_redo()
+
+pub fn show_dragged(take next: Plan?) { @dragged = next }
 
 // Makes a change as one step for Undo.
 pub fn commit(next: Plan) {

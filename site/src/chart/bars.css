@@ -25,3 +25,5 @@
 }
 @container (max-width: 70px) { .queued span { font-size: 0; } }
 @container (max-width: 26px) { .queued b { font-size: 0; } }
+
+.bar, .queued { cursor: grab; -webkit-touch-callout: none; }

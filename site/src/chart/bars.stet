@@ -3,6 +3,7 @@ import ../desk
 import ../rules/clock
 import ../rules/recipe { Recipe }
 import ../rules/timeline { Stay }
+import ./gesture
 import ./layout { Layout, Queued, segments, thin_height }
 
 pub view Bars(lanes: Layout) {
@@ -31,6 +32,7 @@ view StayBar(stay: Stay, made: Recipe, lanes: Layout) {
     style.top="{lanes.vessel_top(stay.step.vessel)}px"
     style.left="{lanes.percent(stay.entry.from)}%"
     style.width="{lanes.percent(@parts.sum(part => part.span.minutes()))}%"
+    on.pointerdown={gesture.press_stage(stay.batch, stay.stage, event)}
   >
     for part in @parts {
       <span class="{part.phase.name}" style.flex-grow={part.span.minutes()}>
@@ -71,6 +73,7 @@ view QueueBar(queued: Queued, made: Recipe, lanes: Layout) {
     style.top="{lanes.queue_top(queued.row)}px"
     style.left="{lanes.percent(queued.span.from)}%"
     style.width="{lanes.percent(queued.span.minutes())}%"
+    on.pointerdown={gesture.press_stage(queued.batch, 0, event)}
   >
     <b>"B{queued.batch} "</b>
     <span>

@@ -1,17 +1,19 @@
 // The chart's frame: the lanes, their names and the time axis.
+import browser
 import icons { Icon }
 import ../desk
 import ../rules/clock
 import ../symbols { KindIcon }
 import ./bars { Bars }
-import ./layout { Layout, horizon_for, thin_height, vessel_height }
+import ./gesture
+import ./layout { thin_height, vessel_height }
 
-live lanes = Layout(desk.plan, desk.outcome, horizon_for(desk.plan, desk.outcome))
+live lanes = gesture.lanes
 
 pub view Chart() {
-  <div class="chart">
+  <div class="chart" id="chart">
     <LaneNames/>
-    <div class="scroller">
+    <div class="scroller" on.mount={await gesture.scroll_during_drags(element)}>
       <div class="canvas">
         <Axis/>
         <div id="tracks" style.height="{@lanes.height()}px">

@@ -27,6 +27,8 @@ pub fn Layout.vessel_top(self, vessel: VesselId) -> Int {
   (@vessels.find(vessel) else panic("that vessel has no lane")) * vessel_height
 }
 
+pub fn Layout.vessel_at(self, y: Int) -> VesselId? { @vessels.get(y / vessel_height) }
+
 pub fn Layout.pump_top(self, pump: Int) -> Int {
   @vessels.size * vessel_height + pump * thin_height
 }

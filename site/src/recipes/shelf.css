@@ -2,7 +2,7 @@
 .shelf > header p { flex: 1; margin: 0; color: var(--muted-foreground); font-size: 0.85rem; }
 ul { display: grid; grid-template-columns: repeat(auto-fill, minmax(18.5rem, 1fr)); gap: 0.6rem; margin: 0; padding: 0; }
 
-.recipe { display: flex; margin: 0; overflow: clip; user-select: none; }
+.recipe { display: flex; margin: 0; overflow: clip; user-select: none; cursor: grab; }
 .swatch { display: grid; flex: none; place-items: center; width: 2rem; background: var(--paint); color: var(--ink); }
 .about { flex: 1; align-self: center; min-width: 0; padding: 0.55rem 0 0.55rem 0.6rem; overflow-wrap: anywhere; }
 h3 { margin: 0; font-size: 0.92rem; }

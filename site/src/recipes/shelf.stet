@@ -1,10 +1,11 @@
 // The recipes, as paint chips from which batches are made.
 import icons { Icon }
 import widgets/toasts
+import ../chart/aim { chart_is_full }
+import ../chart/gesture
 import ../desk
 import ../rules/clock
 import ../rules/placing
-import ../rules/plan { max_batches }
 import ../rules/recipe { Recipe }
 import ../rules/units { RecipeId }
 import ../symbols { KindIcon }
@@ -13,7 +14,7 @@ fn add_batch(recipe: RecipeId) {
   if placing.append(desk.plan, recipe) is some(placed) {
     desk.commit(placed.plan)
   } else {
-    toasts.show("The chart is full, at {max_batches} batches.")
+    toasts.show(chart_is_full)
   }
 }
 
@@ -21,6 +22,7 @@ pub view Shelf() {
   <section class="shelf" aria-label="Recipes">
     <header>
       <h2>"Recipes"</h2>
+      <p>"Drag one onto a vessel to start a batch."</p>
     </header>
     <ul>
       for id, made in desk.plan.recipes key id { <Chip id={id} made={made}/> }
@@ -34,6 +36,7 @@ view Chip(id: RecipeId, made: Recipe) {
     id="recipe-{id}"
     style.--paint={made.paint.color}
     style.--ink={made.paint.ink}
+    on.pointerdown={gesture.press_recipe(id, event)}
   >
     <span class="swatch"><Icon name={icons.grip_vertical}/></span>
     <div class="about">

@@ -1,0 +1,55 @@
+// What letting go of a drag would do.
+import ../rules/placing
+import ../rules/plan { Plan, max_batches }
+import ../rules/recipe { Stage }
+import ../rules/units { BatchId, Minute, RecipeId, VesselId }
+
+pub const snap_minutes = 5
+
+// `grabbed_at` is the minute that was under the pointer when the stage was picked up.
+pub type Grip = recipe(RecipeId) | stage(batch: BatchId, stage: Int, grabbed_at: Minute)
+
+// `vessel` is none over the lanes of the pumps and the queue.
+pub data Spot { minute: Minute, vessel: VesselId? }
+
+pub type Aim = outside | refused(Text) | lands(placing.Placed)
+
+pub fn aim(plan: Plan, grip: Grip, spot: Spot) -> Aim {
+  match grip {
+    :recipe(recipe) => aim_recipe(plan, recipe, spot)
+    :stage(batch, stage, grabbed_at) =>
+      aim_stage(plan, batch, stage, snap(spot.minute - grabbed_at), spot.vessel)
+  }
+}
+
+fn aim_recipe(plan: Plan, recipe: RecipeId, spot: Spot) -> Aim {
+  made = plan.recipes.get(recipe) else return :outside
+  if plan.batches.size == max_batches { return :refused(chart_is_full) }
+
+  if spot.vessel is not none
+      and placing.place(plan, recipe, snap(spot.minute), spot.vessel) is some(placed) {
+    return :lands(placed)
+  }
+
+  :refused(needs(made.stages[0]))
+}
+
+fn aim_stage(plan: Plan, batch: BatchId, stage: Int, shift: Int, vessel: VesselId?) -> Aim {
+  made = plan.recipes.get(plan.batches.get(batch)?.recipe else return :outside)
+  needed = made?.stages.get(stage) else return :outside
+
+  var next = copy plan
+  if vessel is some(id) and not next.set_vessel(batch, stage, id) { return :refused(needs(needed)) }
+  next.set_due(batch, plan.batch(batch).due + shift)
+  :lands(placing.Placed { plan: next, batch })
+}
+
+pub const chart_is_full: Text = "The chart is full, at {max_batches} batches."
+
+fn needs(stage: Stage) -> Text { "{stage.name} needs a {stage.kind.name}." }
+
+fn snap(minutes: Int) -> Int {
+  (minutes + snap_minutes / 2).floor_div(snap_minutes) * snap_minutes
+}
+
+expect [-3, -2, 2, 3].map(snap) == [-5, 0, 0, 5]

@@ -1,0 +1,120 @@
+// Dragging a recipe onto the chart, or a stage across it.
+import browser
+import page
+import extra/sortable/dragging
+import widgets/toasts
+import ../desk
+import ../rules/clock
+import ../rules/units { BatchId, Minute, RecipeId }
+import ./aim { Aim, Grip, Spot, aim }
+import ./layout { Layout, horizon_for }
+
+// The axis ignores a drag, or it would slide about under the pointer.
+live horizon = horizon_for(desk.resting_plan, desk.resting_outcome)
+pub live lanes = Layout(desk.plan, desk.outcome, @horizon)
+
+var grip: Grip? = none
+var aimed: Aim = :outside
+
+live drag = dragging.drag<Grip>(
+  on.lift: lift(value),
+  on.follow: follow(),
+  on.drop: drop(),
+  on.cancel: let_go(),
+)
+
+pub live is_dragging = @grip is not none
+
+pub fn press_recipe(recipe: RecipeId, press: PointerEvent) {
+  @drag.begin(:recipe(recipe), press.handle)
+}
+
+pub fn press_stage(batch: BatchId, stage: Int, press: PointerEvent) {
+  @drag.begin(:stage(batch, stage, minute_at(press.client_x) else return), press.handle)
+}
+
+fn minute_at(client_x: F64) -> Minute? {
+  tracks = try page.rect("#tracks")
+  ((client_x - tracks.x) / tracks.width * F64(@horizon)).round().to_int()
+}
+
+// The lanes' names count as part of the chart, which makes its first minute easy to hit.
+fn spot_under_pointer() -> Spot? {
+  chart = try page.rect("#chart")
+  tracks = try page.rect("#tracks")
+  (x, y) = (@drag.pointer.x, @drag.pointer.y - tracks.y)
+  if not (chart.x <= x <= chart.x + chart.width and 0.0 <= y <= tracks.height) { return none }
+
+  Spot { minute: try minute_at(x), vessel: @lanes.vessel_at(try y.floor().to_int()) }
+}
+
+fn lift(held: Grip) {
+  @grip = held
+  follow()
+}
+
+fn follow() {
+  held = @grip else return
+  @aimed = if spot_under_pointer() is some(spot) {
+    aim(desk.resting_plan, held, spot)
+  } else {
+    :outside
+  }
+
+  desk.show_dragged(if @aimed is :lands(placed) { placed.plan } else { none })
+}
+
+fn drop() {
+  follow()
+  match copy @aimed {
+    :lands(placed) => desk.commit(placed.plan)
+    :refused(reason) => toasts.show(reason)
+    :outside => {}
+  }
+
+  let_go()
+}
+
+pub fn cancel() {
+  @drag.stop()
+  let_go()
+}
+
+fn let_go() {
+  @grip = none
+  @aimed = :outside
+  desk.show_dragged(none)
+}
+
+// A chart that's wider than its box scrolls while something is dragged near an edge.
+pub fn scroll_during_drags(scroller: HTMLElement) {
+  loop {
+    await until @is_dragging
+    var last_frame = await Window.next_frame()
+    while @is_dragging {
+      now = await Window.next_frame()
+      before = scroller.scroll_left
+      @drag.scroll_near_edges(scroller, now - last_frame)
+      if scroller.scroll_left != before { follow() }
+      last_frame = now
+    }
+  }
+}
+
+// Says beside the pointer what letting go would do.
+pub view DragNote() {
+  if not @is_dragging { return }
+
+  <div
+    class="drag-note"
+    class.refused={@aimed is :refused(_)}
+    style.--x="{@drag.pointer.x}px"
+    style.top="{@drag.pointer.y}px"
+  >
+    match @aimed {
+      :lands(placed) => "B{placed.batch} due at {clock.moment(placed.plan.batch(placed.batch).due)}"
+      :refused(reason) => "{reason}"
+      :outside => "Drop it on a vessel’s lane."
+    }
+  </div>
+}

@@ -1,0 +1,86 @@
+import test_tabs { BrowserTab, css, wait }
+import ../pages { drawn_over, lane_of, open_with, pixels_a_minute, saved_plan }
+import ../rules/fixtures { mixer_1, mixer_2, plan_with, queue_for_the_tank, red, tank_1 }
+
+with test_tabs
+
+// How far down the middle of each lane is.
+const at_mixer_1 = 27.0
+const at_mixer_2 = 81.0
+const at_tank_1 = 135.0
+const at_queue = 204.0
+
+fn point(tab: BrowserTab, minute: F64, y: F64) {
+  tab.point_at(css("#tracks"), minute * pixels_a_minute(tab), y)
+}
+
+fn carry_red(tab: BrowserTab, minute: F64, y: F64) {
+  tab.hover(css("#recipe-1 h3"))
+  tab.pointer_down()
+  point(tab, minute, y)
+}
+
+test "a recipe shows its holdups while it's dragged, and is only saved when it's dropped" {
+  tab = open_with(plan_with([(red, 0, [mixer_1, tank_1])]))
+  carry_red(tab, 21.0, at_mixer_2)
+  expect tab.is_visible("B2 due at 06:20")
+  expect drawn_over(tab, "#bar-2-0 .overdue") == (70, 110)
+  expect saved_plan(tab).batches.size == 1
+
+  tab.pointer_up()
+  expect saved_plan(tab) == plan_with([(red, 0, [mixer_1, tank_1]), (red, 20, [mixer_2, tank_1])])
+}
+
+test "a drop on the wrong kind of vessel says why it's refused" {
+  tab = open_with(plan_with([]))
+  carry_red(tab, 60.0, each(at_tank_1, at_queue))
+  tab.pointer_up()
+  expect tab.is_visible("Mix needs a mixer.") and tab.count(css(".bar")) == 0
+}
+
+test "a stage is dragged to another time and vessel in one step" {
+  tab = open_with(queue_for_the_tank())
+  point(tab, 130.0, at_mixer_2)
+  tab.pointer_down()
+  point(tab, 180.0, at_mixer_2)
+  point(tab, 230.0, at_mixer_1)
+  tab.pointer_up()
+  expect drawn_over(tab, "#bar-3-0 .working") == (160, 190)
+    and lane_of(tab, "#bar-3-0") == "Mixer 1"
+
+  tab.click("Undo")
+  expect saved_plan(tab) == queue_for_the_tank() and tab.is_disabled("Undo")
+}
+
+test "a batch can be dragged by its place in the queue, which goes as it moves" {
+  tab = open_with(queue_for_the_tank())
+  point(tab, 70.0, at_queue)
+  tab.pointer_down()
+  point(tab, 160.0, at_queue)
+  point(tab, 190.0, at_queue)
+  tab.pointer_up()
+  expect saved_plan(tab).batch(3).due == 180
+}
+
+test "Escape, or a drop off the chart or on a tank, leaves a mixer's stage where it was" {
+  tab = open_with(queue_for_the_tank())
+  for last_y in [at_mixer_1, 500.0, at_tank_1] {
+    point(tab, 10.0, at_mixer_1)
+    tab.pointer_down()
+    point(tab, 250.0, at_mixer_1)
+    expect drawn_over(tab, "#bar-1-0 .working") == (240, 270)
+    if last_y == at_mixer_1 { tab.press("escape") } else { point(tab, 250.0, last_y) }
+    tab.pointer_up()
+    expect drawn_over(tab, "#bar-1-0 .working") == (0, 30) and tab.is_disabled("Undo")
+  }
+}
+
+test "a finger drags a stage after resting on it" {
+  tab = open_with(queue_for_the_tank())
+  scale = pixels_a_minute(tab)
+  tab.finger_down(css("#tracks"), 10.0 * scale, at_mixer_1)
+  wait(1s)
+  tab.finger_move(css("#tracks"), 250.0 * scale, at_mixer_1)
+  tab.finger_up()
+  expect saved_plan(tab).batch(1).due == 240
+}
