@@ -36,7 +36,10 @@ h2 { margin: 0; font-size: 0.95rem; }
 }
 
 .alarm { color: var(--alarm); font-weight: 600; }
-.batch-tag { padding: 0.1em 0.45em; border-radius: 4px; background: var(--paint); color: var(--ink); font-size: 0.78rem; }
+.batch-tag {
+  display: inline-block; width: auto; min-height: 0; padding: 0.1em 0.45em; border-radius: 4px;
+  background: var(--paint); color: var(--ink); font-size: 0.78rem; font-weight: 700; line-height: 1.4;
+}
 
 /* The phases of a stay, in the bars and in their key. A ramp is the vessel's level as it's pumped. */
 .working { background: var(--paint); }

@@ -5,6 +5,8 @@ import widgets/tooltips
 import ./chart/chart { Chart }
 import ./chart/gesture
 import ./desk
+import ./inspector { Inspector }
+import ./keys
 import ./recipes/shelf { Shelf }
 import ./report/figures { Figures }
 import ./report/problems { Problems }
@@ -15,7 +17,7 @@ view Page() {
   <div
     class="app"
     class.dragging={gesture.is_dragging}
-    on.keydown.escape={gesture.cancel()}
+    on.keydown={keys.press(event)}
     on.touchmove={if gesture.is_dragging { event.prevent_default() }}
   >
     <header class="masthead">
@@ -36,6 +38,7 @@ view Page() {
       <section class="sheet board" aria-label="Chart of vessels">
         <header><Figures/></header>
         <Chart/>
+        if desk.selected is some(batch) { <Inspector key={batch} batch={batch}/> }
       </section>
       <Problems/>
       <Waits/>

@@ -4,6 +4,7 @@ import extra/undo
 import ./rules/examples { Example }
 import ./rules/outcome { Outcome }
 import ./rules/plan { Plan }
+import ./rules/units { BatchId }
 
 live saved = storage.slot("plan", Example.busy_day.plan(), on.outside_change: follow_other_tab())
 var history = undo.History<Plan>.new(max_steps: 200)
@@ -18,9 +19,14 @@ pub live resting_outcome = Outcome(@resting_plan)
 pub live plan = @dragged else @resting_plan
 pub live outcome = if @dragged is some(moved) { Outcome(moved) } else { @resting_outcome }
 
+var chosen: BatchId? = none
+pub live selected = if @chosen is some(batch) and @plan.batches.has(batch) { @chosen } else { none }
+
 pub live is_unreadable = @saved.is_unreadable
 pub live can_undo = @history.can_undo()
 pub live can_redo = @history.can_redo()
+
+pub fn select(batch: BatchId?) { @chosen = batch }
 
 pub fn show_dragged(take next: Plan?) { @dragged = next }
 
@@ -35,6 +41,12 @@ pub fn change(make_change: fn(edit Plan)) {
   var next = copy @saved.value
   make_change(edit next)
   commit(next)
+}
+
+pub fn remove_selected() {
+  batch = @selected else return
+  change(next => next.remove_batch(batch))
+  @chosen = none
 }
 
 pub fn step_back() {

@@ -14,6 +14,7 @@ action replace_plan(next: Plan) {
     if not await dialog.confirm("Replace your plan?", detail: detail, accept: "Replace") { return }
   }
 
+  desk.select(none)
   desk.commit(next)
 }
 

@@ -27,3 +27,4 @@
 @container (max-width: 26px) { .queued b { font-size: 0; } }
 
 .bar, .queued { cursor: grab; -webkit-touch-callout: none; }
+.faded:not(:hover, :focus-visible) { opacity: 0.45; }

@@ -1,10 +1,18 @@
 // What's drawn on the lanes: stays, transfers and the queue.
 import ../desk
+import ../keys
+import ../report/words
 import ../rules/clock
 import ../rules/recipe { Recipe }
 import ../rules/timeline { Stay }
+import ../rules/units { BatchId }
 import ./gesture
 import ./layout { Layout, Queued, segments, thin_height }
+
+// A drag is about what happens to the other batches, so they don't fade during one.
+fn is_faded(batch: BatchId) -> Bool {
+  desk.selected is not none and desk.selected != batch and not gesture.is_dragging
+}
 
 pub view Bars(lanes: Layout) {
   for stay in desk.outcome.stays key (stay.batch, stay.stage) {
@@ -22,9 +30,12 @@ view StayBar(stay: Stay, made: Recipe, lanes: Layout) {
   live parts = segments(stay, @holdup?.expiry, lanes.horizon)
 
   stage = made.stages.get(stay.stage) else return
+  story = words.stage_story(desk.plan, desk.outcome, stay.batch, stay.stage)
 
   <button
     class="bar plain"
+    class.faded={is_faded(stay.batch)}
+    data-tip={if not gesture.is_dragging { "{made.name}. {story}" } else { none }}
     id="bar-{stay.batch}-{stay.stage}"
     aria-label="B{stay.batch} {stage.name}"
     style.--paint={made.paint.color}
@@ -33,6 +44,8 @@ view StayBar(stay: Stay, made: Recipe, lanes: Layout) {
     style.left="{lanes.percent(stay.entry.from)}%"
     style.width="{lanes.percent(@parts.sum(part => part.span.minutes()))}%"
     on.pointerdown={gesture.press_stage(stay.batch, stay.stage, event)}
+    on.click={desk.select(stay.batch)}
+    on.keydown={keys.press_on_stage(stay.batch, stay.stage, event)}
   >
     for part in @parts {
       <span class="{part.phase.name}" style.flex-grow={part.span.minutes()}>
@@ -54,6 +67,7 @@ view Transfer(stay: Stay, made: Recipe, lanes: Layout) {
 
   <div
     class="transfer"
+    class.faded={is_faded(stay.batch)}
     id="transfer-{stay.batch}-{stay.stage}"
     style.--paint={made.paint.color}
     style.top="{top}px"
@@ -68,12 +82,15 @@ view QueueBar(queued: Queued, made: Recipe, lanes: Layout) {
 
   <button
     class="queued plain"
+    class.faded={is_faded(queued.batch)}
     id="queued-{queued.batch}"
     style.--paint={made.paint.color}
     style.top="{lanes.queue_top(queued.row)}px"
     style.left="{lanes.percent(queued.span.from)}%"
     style.width="{lanes.percent(queued.span.minutes())}%"
     on.pointerdown={gesture.press_stage(queued.batch, 0, event)}
+    on.click={desk.select(queued.batch)}
+    on.keydown={keys.press_on_stage(queued.batch, 0, event)}
   >
     <b>"B{queued.batch} "</b>
     <span>

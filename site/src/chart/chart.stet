@@ -59,6 +59,7 @@ view Grid() {
   for id in @lanes.vessels {
     <div
       class="lane"
+      on.pointerdown={desk.select(none)}
       class.tank={desk.plan.vessels.get(id)?.kind == :tank}
       style.height="{vessel_height}px"
     ></div>

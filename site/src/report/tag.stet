@@ -1,9 +1,22 @@
 import ../desk
 import ../rules/units { BatchId }
 
-// A batch's number, on a dab of its paint.
+// A batch's number, on a dab of its paint. Pressing it picks the batch out on the chart.
 pub view BatchTag(batch: BatchId) {
   paint = desk.plan.recipe_of(batch).paint
 
-  <b class="batch-tag" style.--paint={paint.color} style.--ink={paint.ink}>"B{batch}"</b>
+  <button
+    class="plain batch-tag"
+    aria-label="Show B{batch}"
+    style.--paint={paint.color}
+    style.--ink={paint.ink}
+    on.click={show(batch)}
+  >
+    "B{batch}"
+  </button>
+}
+
+fn show(batch: BatchId) {
+  desk.select(batch)
+  Window.scroll_into_view("chart")
 }

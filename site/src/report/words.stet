@@ -1,6 +1,7 @@
 // The sentences that describe an outcome.
 import ../rules/clock
 import ../rules/holdups { Holdup }
+import ../rules/outcome { Outcome }
 import ../rules/plan { Plan }
 import ../rules/units { BatchId }
 
@@ -33,4 +34,34 @@ pub fn overstay(plan: Plan, holdup: Holdup) -> Text? {
   wait =
     "It waits {wait_length(holdup)} in {plan.vessel(holdup.vessel).name} for {cause(plan, holdup)}."
   "{wait} It keeps for {clock.length(try holdup.hold_limit)}, which runs out at {clock.moment(try holdup.expiry)}."
+}
+
+pub fn stage_story(plan: Plan, outcome: Outcome, batch: BatchId, stage: Int) -> Text {
+  stay = outcome.stay(batch, stage) else {
+    if outcome.stalls.get(batch) is some(stall) and stall.stage == stage {
+      return "Never starts, since B{stall.holder} never leaves {plan.vessel(stall.vessel).name}."
+    }
+
+    return "Never reached."
+  }
+
+  var sentences = List<Text>()
+  late = stay.entry.from - plan.batch(batch).due
+  if stage == 0 and late > 0 { sentences.push("Starts {clock.length(late)} late.") }
+  sentences.push("Works from {clock.moment(stay.entry.to)} to {clock.moment(stay.ready)}.")
+  if outcome.holdup(batch, stage) is some(holdup) {
+    sentences.push("Waits {wait_length(holdup)} for {cause(plan, holdup)}.")
+  }
+
+  if stay.exit is some(exit) {
+    sentences.push(
+      if exit.pump is none {
+        "Stays here for its next stage."
+      } else {
+        "Pumped out by {clock.moment(exit.span.to)}."
+      }
+    )
+  }
+
+  sentences.join(" ")
 }

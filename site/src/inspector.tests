@@ -1,0 +1,56 @@
+import test_tabs { css }
+import ./pages { open_with, saved_plan }
+import ./rules/fixtures { circle_of_three, mixer_1, queue_for_the_tank, tank_1 }
+
+with test_tabs
+
+test "a selected batch tells what happens at each stage" {
+  tab = open_with(queue_for_the_tank())
+  tab.click("B3 Mix")
+  expect tab.texts(css(".inspector li p")) == [
+    "Starts 1 h late. Works from 08:00 to 08:30. Waits 40 min for Tank 1 (held by B2). Pumped out by 09:20.",
+    "Works from 09:20 to 10:20. Pumped out by 10:30.",
+  ]
+}
+
+test "a batch that never starts can still be selected and removed" {
+  tab = open_with(circle_of_three())
+  tab.click("B4 never starts")
+  expect tab.texts(css(".inspector li p"))
+    == ["Never starts, since B3 never leaves Mixer 2.", "Never reached."]
+  tab.click("Remove batch")
+  expect saved_plan(tab).batches.keys() == [1, 2, 3] and tab.count(css(".inspector")) == 0
+}
+
+test "the fields move a batch" {
+  tab = open_with(queue_for_the_tank())
+  tab.click("B3 Mix")
+  tab.type("Vessel for Mix", "Mixer 1")
+  tab.type("Due", "13:07")
+  tab.press("enter")
+  tab.type("Due day", "Day 2")
+  expect saved_plan(tab).batch(3).route == [mixer_1, tank_1]
+  expect saved_plan(tab).batch(3).due == 31 * 60 + 7
+}
+
+test "a time that's left typed goes to its own batch, and can't be before the first shift" {
+  tab = open_with(queue_for_the_tank())
+  tab.click("B3 Mix")
+  tab.type("Due", "04:00")
+  tab.click("B1 Mix")
+  expect saved_plan(tab).batch(3).due == 0
+  tab.type("Due", "05:00")
+  tab.press("enter")
+  expect tab.value("Due") == "06:00"
+}
+
+test "the keys move, remove and bring back a batch" {
+  tab = open_with(queue_for_the_tank())
+  tab.focus("B3 Mix")
+  for key in ["up", "up", "shift+right", "left"] { tab.press(key) }
+  expect saved_plan(tab).batch(3).route == [mixer_1, tank_1] and tab.value("Due") == "07:55"
+  tab.press("delete")
+  expect saved_plan(tab).batches.size == 2
+  tab.press("ctrl+z")
+  expect saved_plan(tab).batch(3).due == 115
+}

@@ -1,0 +1,59 @@
+import widgets/shortcuts { Command, Listener }
+import ./chart/aim { snap_minutes }
+import ./chart/gesture
+import ./desk
+import ./rules/units { BatchId }
+
+pub type Shortcut = undo | redo | remove | deselect
+
+pub live commands = [
+  Command { id: Shortcut.undo, label: "Undo", keys: "mod+z" },
+  Command { id: Shortcut.redo, label: "Redo", keys: "mod+shift+z" },
+  Command { id: Shortcut.remove, label: "Remove the selected batch", keys: "delete" },
+  Command { id: Shortcut.deselect, label: "Cancel a drag, or select nothing", keys: "escape" },
+]
+
+var listener = Listener()
+
+pub fn press(key: KeyEvent) {
+  if gesture.is_dragging {
+    if key.key == "Escape" { gesture.cancel() }
+    return
+  }
+
+  shortcut = @listener.press(key, @commands) else return
+  match shortcut {
+    :undo => desk.step_back()
+    :redo => desk.step_forward()
+    :remove => desk.remove_selected()
+    :deselect => desk.select(none)
+  }
+}
+
+// The arrow keys move the stage that has the focus.
+pub fn press_on_stage(batch: BatchId, stage: Int, key: KeyEvent) {
+  if gesture.is_dragging or key.alt or key.ctrl or key.meta { return }
+
+  minutes = if key.shift { 60 } else { snap_minutes }
+  match key.key {
+    "ArrowLeft" => shift(batch, -minutes)
+    "ArrowRight" => shift(batch, minutes)
+    "ArrowUp" => change_lane(batch, stage, -1)
+    "ArrowDown" => change_lane(batch, stage, 1)
+    else => return
+  }
+
+  key.prevent_default()
+  desk.select(batch)
+}
+
+fn shift(batch: BatchId, minutes: Int) {
+  desk.change(plan => plan.set_due(batch, plan.batch(batch).due + minutes))
+}
+
+fn change_lane(batch: BatchId, stage: Int, step: Int) {
+  vessel = desk.plan.batch(batch).route[stage]
+  choices = desk.plan.vessels_of(desk.plan.vessel(vessel).kind)
+  neighbor = choices.get((choices.find(vessel) else return) + step) else return
+  desk.commit(desk.plan.with_vessel(batch, stage, neighbor))
+}
