@@ -1,5 +1,6 @@
 import ./fixtures {
-  blue, circle_of_three, green, mixer_1, mixer_2, plan_with, queue_for_the_tank, red, tank_1,
+  Draw, circle_of_three, drawn_plan, green, mixer_1, mixer_2, plan_with, queue_for_the_tank, red,
+  tank_1,
 }
 
 test "a queue for one tank is added up, and each holdup names the batch in the way" {
@@ -42,22 +43,10 @@ test "a circle has all of its batches, apart from those behind it" {
     == Totals { stuck: [1, 2, 3, 4], stages_undone: 5, held_too_long: [(1, 0)], last_move: 45 }
 }
 
-type Small = Int where 0 <= it <= 30
-
 test "every stuck batch is in or behind one circle, and every holdup has a cause" (
-  draws: List<(Small, Small, Bool, Bool)>,
+  draws: List<Draw>,
 ) {
-  var plan = plan_with([])
-  plan.add_vessel(:tank)
-  for (recipe, due, first, second) in draws[..min(draws.size, 12)] {
-    id = plan.add_batch([red, blue, green][recipe % 3], due * 10) else panic("the chart is full")
-    for stage, is_other in [first, second] {
-      choices = plan.vessels_of(plan.recipe_of(id).stages[stage].kind)
-      plan.set_vessel(id, stage, choices[if is_other { 1 } else { 0 }])
-    }
-  }
-
-  outcome = Outcome(plan)
+  outcome = Outcome(drawn_plan(draws))
   expect outcome.circles.flat_map(it => it.batches + it.behind).sorted() == outcome.totals.stuck
   expect outcome.holdups.sum(it => it.minutes() else 0) == outcome.totals.blocked
   for holdup in outcome.holdups {

@@ -1,0 +1,39 @@
+import ./fixtures {
+  Draw, circle_of_three, drawn_plan, green, mixer_1, mixer_2, plan_with, queue_for_the_tank,
+}
+
+fn enlarge(plan: Plan) -> Plan { add(plan) else panic("the plant is full") }
+
+test "a second tank clears a queue for the first" {
+  enlarged = enlarge(queue_for_the_tank())
+
+  // B2 waits 10 minutes for the pump. B3 waits from 90 to 110 for B1's tank, and B2 for its pump.
+  expect Totals(enlarged) == Totals { blocked: 40, last_move: 190 }
+  expect spare(queue_for_the_tank(), enlarged) is none
+}
+
+test "a tank breaks a circle that goes through a tank, but not one of mixers" {
+  expect Totals(enlarge(circle_of_three())).stuck.is_empty()
+
+  trade = plan_with([(green, 0, [mixer_1, mixer_2]), (green, 0, [mixer_2, mixer_1])])
+  expect enlarge(trade).batches == trade.batches
+}
+
+test "an idle tank is pointed out" {
+  var plan = queue_for_the_tank()
+  idle = plan.add_vessel(:tank)
+  expect spare(plan, enlarge(plan)) == idle
+}
+
+test "the preview is never worse, and only sends stages to its one new tank" (draws: List<Draw>) {
+  plan = drawn_plan(draws)
+  enlarged = enlarge(plan)
+  expect Totals(enlarged).trouble() <= Totals(plan).trouble()
+  expect enlarged.vessels.size == plan.vessels.size + 1
+  for id, batch in enlarged.batches {
+    expect batch.due == plan.batch(id).due
+    for stage, vessel in batch.route {
+      expect vessel == plan.batch(id).route[stage] or not plan.vessels.has(vessel)
+    }
+  }
+}
