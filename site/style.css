@@ -7,6 +7,7 @@
   --radius: 8px;
   --paper: light-dark(#f4f0e8, #151312);
   --alarm: light-dark(#c81e45, #ff7591);
+  --trial: light-dark(#dff3f2, #12302f);
   --good: light-dark(#17753f, #6ad795);
 }
 
@@ -30,6 +31,7 @@ h2 { margin: 0; font-size: 0.95rem; }
 .sheet { min-width: 0; border: 1px solid var(--border); border-radius: 12px; background: var(--card); }
 .panel { display: flex; flex-direction: column; gap: 0.6rem; padding: 0.9rem 1rem 1rem; }
 .board { overflow: clip; }
+.board.previewing { outline: 2px dashed var(--primary-text); outline-offset: 2px; }
 .board > header {
   display: flex; flex-wrap: wrap; align-items: center; gap: 0.5rem;
   padding: 0.7rem 1rem; border-bottom: 1px solid var(--border);

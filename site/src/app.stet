@@ -7,6 +7,7 @@ import ./chart/gesture
 import ./desk
 import ./inspector { Inspector }
 import ./keys
+import ./preview { PreviewBanner, TankButton }
 import ./recipes/shelf { Shelf }
 import ./report/figures { Figures }
 import ./report/problems { Problems }
@@ -35,8 +36,13 @@ view Page() {
         </p>
       }
       <Shelf/>
-      <section class="sheet board" aria-label="Chart of vessels">
-        <header><Figures/></header>
+      <section
+        class="sheet board"
+        class.previewing={desk.is_previewing}
+        aria-label="Chart of vessels"
+      >
+        <header><Figures/><TankButton/></header>
+        if desk.is_previewing { <PreviewBanner/> }
         <Chart/>
         if desk.selected is some(batch) { <Inspector key={batch} batch={batch}/> }
       </section>

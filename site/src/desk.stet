@@ -12,7 +12,12 @@ var history = undo.History<Plan>.new(max_steps: 200)
 // The plan as it would be if what's being dragged were let go now.
 var dragged: Plan? = none
 
-pub live resting_plan = @saved.value
+// A plan that's being tried. While there's one, changes go to it and nothing is saved.
+var preview: Plan? = none
+pub live is_previewing = @preview is not none
+
+pub live saved_plan = @saved.value
+pub live resting_plan = @preview else @saved_plan
 pub live resting_outcome = Outcome(@resting_plan)
 
 // These two are what the page shows.
@@ -23,8 +28,8 @@ var chosen: BatchId? = none
 pub live selected = if @chosen is some(batch) and @plan.batches.has(batch) { @chosen } else { none }
 
 pub live is_unreadable = @saved.is_unreadable
-pub live can_undo = @history.can_undo()
-pub live can_redo = @history.can_redo()
+pub live can_undo = @history.can_undo() and not @is_previewing
+pub live can_redo = @history.can_redo() and not @is_previewing
 
 pub fn select(batch: BatchId?) { @chosen = batch }
 
@@ -32,32 +37,53 @@ pub fn show_dragged(take next: Plan?) { @dragged = next }
 
 // Makes a change as one step for Undo.
 pub fn commit(next: Plan) {
-  if next == @saved.value { return }
-  @history.record(@saved.value)
-  @saved.set(next)
+  if @is_previewing {
+    @preview = next
+  } else if next != @saved.value {
+    @history.record(@saved.value)
+    @saved.set(next)
+  }
 }
 
 pub fn change(make_change: fn(edit Plan)) {
-  var next = copy @saved.value
+  var next = copy @resting_plan
   make_change(edit next)
   commit(next)
 }
 
+pub fn begin_preview(take trial: Plan) {
+  @chosen = none
+  @preview = trial
+}
+
+pub fn discard_preview() { @preview = none }
+
+pub fn keep_preview() {
+  if @preview.take() is some(trial) { commit(trial) }
+}
+
+// A preview keeps the same batches, or its figures couldn't be compared with the plan's.
 pub fn remove_selected() {
+  if @is_previewing { return }
   batch = @selected else return
   change(next => next.remove_batch(batch))
   @chosen = none
 }
 
 pub fn step_back() {
+  if not @can_undo { return }
   var earlier = copy @saved.value
   if @history.undo(edit earlier) { @saved.set(earlier) }
 }
 
 pub fn step_forward() {
+  if not @can_redo { return }
   var later = copy @saved.value
   if @history.redo(edit later) { @saved.set(later) }
 }
 
 // Anything that's based on the old plan would erase the other tab's work.
-fn follow_other_tab() { @history.clear() }
+fn follow_other_tab() {
+  @history.clear()
+  @preview = none
+}

@@ -15,7 +15,11 @@ pub view Inspector(batch: BatchId) {
     <header>
       <h2><BatchTag batch={batch}/>" {made.name}"</h2>
       <DueFields due={due} on.change={desk.change(plan => plan.set_due(batch, value))}/>
-      <button class="ghost small remove" on.click={desk.remove_selected()}>
+      <button
+        class="ghost small remove"
+        disabled={desk.is_previewing}
+        on.click={desk.remove_selected()}
+      >
         <Icon name={icons.trash_2}/>"Remove batch"
       </button>
       <button class="ghost icon small" aria-label="Close batch" on.click={desk.select(none)}>

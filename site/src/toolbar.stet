@@ -38,13 +38,13 @@ pub view Toolbar() {
     >
       <Icon name={icons.redo_2}/>
     </button>
-    <menus.Menu class="ghost">
+    <menus.Menu class="ghost" disabled={desk.is_previewing}>
       view label() { "Examples" <Icon name={icons.chevron_down}/> }
       for example in Example.all {
         <menus.MenuItem on.click={replace_plan(example.plan())}>{example.title}</menus.MenuItem>
       }
     </menus.Menu>
-    <menus.Menu class="ghost">
+    <menus.Menu class="ghost" disabled={desk.is_previewing}>
       view label() { "Plan" <Icon name={icons.chevron_down}/> }
       <menus.MenuItem on.click={desk.change(plan => plan.clear_batches())}>
         "Remove all batches"

@@ -17,6 +17,7 @@
 
 .lane { border-bottom: 1px solid var(--border); }
 .lane.tank { background: color-mix(in srgb, var(--foreground) 3%, transparent); }
+.lane.trial, .vessel-name.trial { background: var(--trial); }
 .hour { position: absolute; inset-block: 0; margin-left: -1px; border-left: 1px solid var(--border); opacity: 0.55; }
 
 footer {

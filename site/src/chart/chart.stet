@@ -3,12 +3,15 @@ import browser
 import icons { Icon }
 import ../desk
 import ../rules/clock
+import ../rules/units { VesselId }
 import ../symbols { KindIcon }
 import ./bars { Bars }
 import ./gesture
 import ./layout { thin_height, vessel_height }
 
 live lanes = gesture.lanes
+
+fn is_on_trial(vessel: VesselId) -> Bool { not desk.saved_plan.vessels.has(vessel) }
 
 pub view Chart() {
   <div class="chart" id="chart">
@@ -30,7 +33,7 @@ view LaneNames() {
   <ul class="lane-names" aria-label="Lanes">
     for id in @lanes.vessels {
       vessel = desk.plan.vessels.get(id) else continue
-      <li class="vessel-name" style.height="{vessel_height}px">
+      <li class="vessel-name" class.trial={is_on_trial(id)} style.height="{vessel_height}px">
         <KindIcon kind={vessel.kind}/>
         <span>{vessel.name}</span>
       </li>
@@ -60,6 +63,7 @@ view Grid() {
     <div
       class="lane"
       on.pointerdown={desk.select(none)}
+      class.trial={is_on_trial(id)}
       class.tank={desk.plan.vessels.get(id)?.kind == :tank}
       style.height="{vessel_height}px"
     ></div>

@@ -1,3 +1,5 @@
+.shelf { display: block; min-width: 0; margin: 0; padding: 0; border: 0; }
+.shelf:disabled { opacity: 0.5; pointer-events: none; }
 .shelf > header { display: flex; align-items: center; gap: 0.6rem; margin-bottom: 0.35rem; }
 .shelf > header p { flex: 1; margin: 0; color: var(--muted-foreground); font-size: 0.85rem; }
 ul { display: grid; grid-template-columns: repeat(auto-fill, minmax(18.5rem, 1fr)); gap: 0.6rem; margin: 0; padding: 0; }

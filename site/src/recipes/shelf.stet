@@ -19,7 +19,7 @@ fn add_batch(recipe: RecipeId) {
 }
 
 pub view Shelf() {
-  <section class="shelf" aria-label="Recipes">
+  <fieldset class="shelf" aria-label="Recipes" disabled={desk.is_previewing}>
     <header>
       <h2>"Recipes"</h2>
       <p>"Drag one onto a vessel to start a batch."</p>
@@ -27,7 +27,7 @@ pub view Shelf() {
     <ul>
       for id, made in desk.plan.recipes key id { <Chip id={id} made={made}/> }
     </ul>
-  </section>
+  </fieldset>
 }
 
 view Chip(id: RecipeId, made: Recipe) {

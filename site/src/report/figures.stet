@@ -34,12 +34,21 @@ fn is_alarming(figure: Figure, totals: Totals) -> Bool {
 }
 
 pub view Figures() {
+  live before = if desk.is_previewing { Totals(desk.saved_plan) } else { none }
+
   <dl class="figures">
     for figure in Figure.all {
       now = reading(figure, desk.outcome.totals)
       <div data-tip={figure.tip}>
         <dt>{figure.label}</dt>
         <dd><strong class.alarm={is_alarming(figure, desk.outcome.totals)}>{now}</strong></dd>
+        if @before.map(totals => reading(figure, totals)) is some(was) {
+          <dd>
+            <small>
+              if was == now { "no change" } else { "was {was.lower_ascii()}" }
+            </small>
+          </dd>
+        }
       </div>
     }
   </dl>

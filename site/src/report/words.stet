@@ -65,3 +65,23 @@ pub fn stage_story(plan: Plan, outcome: Outcome, batch: BatchId, stage: Int) -> 
 
   sentences.join(" ")
 }
+
+// How the same batches differ between two plans.
+pub fn changes(before: Plan, after: Plan) -> List<Text> {
+  var sentences = List<Text>()
+  for id, batch in after.batches {
+    earlier = before.batches.get(id) else continue
+    delay = batch.due - earlier.due
+    if delay != 0 {
+      shift = "{clock.length(delay.abs())} {if delay > 0 { "later" } else { "earlier" }}"
+      sentences.push("B{id} is due {shift}, at {clock.moment(batch.due)}.")
+    }
+
+    for index, stage in after.recipe_of(id).stages {
+      if earlier.route.get(index) == batch.route[index] { continue }
+      sentences.push("B{id}’s {stage.name} moves to {after.vessel(batch.route[index]).name}.")
+    }
+  }
+
+  sentences
+}

@@ -7,7 +7,7 @@ fn enlarge(plan: Plan) -> Plan { add(plan) else panic("the plant is full") }
 test "a second tank clears a queue for the first" {
   enlarged = enlarge(queue_for_the_tank())
 
-  // B2 waits 10 minutes for the pump. B3 waits from 90 to 110 for B1's tank, and B2 for its pump.
+  // B2 twice waits 10 minutes for the pump, and B3 waits 20 for B1's tank.
   expect Totals(enlarged) == Totals { blocked: 40, last_move: 190 }
   expect spare(queue_for_the_tank(), enlarged) is none
 }

@@ -1,0 +1,57 @@
+// Trying a change on the chart before it's made.
+import icons { Icon }
+import widgets/toasts
+import ./desk
+import ./report/words
+import ./rules/extra_tank
+import ./rules/plan { Plan, max_vessels }
+
+fn open(trial: Plan) {
+  desk.begin_preview(trial)
+  Window.focus("preview")
+}
+
+fn preview_tank() {
+  if extra_tank.add(desk.plan) is some(enlarged) {
+    open(enlarged)
+  } else {
+    toasts.show("The plant is full, at {max_vessels} vessels.")
+  }
+}
+
+pub view TankButton() {
+  <button class="primary" disabled={desk.is_previewing} on.click={preview_tank()}>
+    <Icon name={icons.cylinder}/>"Preview one more tank"
+  </button>
+}
+
+pub view PreviewBanner() {
+  live adds_tank = desk.resting_plan.vessels.size > desk.saved_plan.vessels.size
+  live changes = words.changes(desk.saved_plan, desk.resting_plan)
+  live spare = extra_tank.spare(desk.saved_plan, desk.resting_plan)
+
+  <section id="preview" tabindex="-1" aria-label="Preview">
+    <div>
+      <h2>
+        if @adds_tank { "Preview with one more tank" } else { "Preview of a fix" }
+      </h2>
+      <p class="changes">
+        if not @changes.is_empty() {
+          {@changes.join(" ")}
+        } else if @adds_tank {
+          "No stage uses the new tank. A stage is only sent there if that helps."
+        } else {
+          "Nothing is changed."
+        }
+        if @spare is some(tank) {
+          <strong>" {desk.plan.vessel(tank).name} would do as well as a new tank."</strong>
+        }
+      </p>
+      <small>"Drag stages to try more. Nothing is saved until you keep it."</small>
+    </div>
+    <button on.click={desk.discard_preview()}>"Discard"</button>
+    <button class="primary" on.click={desk.keep_preview()}>
+      if @adds_tank { "Keep the tank" } else { "Keep the fix" }
+    </button>
+  </section>
+}

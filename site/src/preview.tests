@@ -1,0 +1,55 @@
+import test_tabs { css, open_tab }
+import ./pages { lane_of, open_with, saved_plan }
+import ./rules/fixtures { green, mixer_1, mixer_2, plan_with, queue_for_the_tank }
+
+with test_tabs
+
+test "a previewed tank is compared with the plan, and leaves no trace if it's discarded" {
+  tab = open_with(queue_for_the_tank())
+  tab.click("Preview one more tank")
+  expect tab.texts(css(".changes")) == ["B1’s Rest moves to Tank 2. B3’s Rest moves to Tank 2."]
+  expect lane_of(tab, "#bar-1-1") == "Tank 2"
+  expect tab.texts(css(".figures strong")) == ["09:10", "40 min", "0 min", "None", "None"]
+  expect tab.texts(css(".figures small"))
+    == ["was 10:30", "was 2 h", "was 1 h", "was 2 batches", "no change"]
+  expect tab.is_disabled("Preview one more tank") and tab.is_disabled("Add a batch of Red")
+
+  tab.click("Discard")
+  expect saved_plan(tab) == queue_for_the_tank() and tab.is_disabled("Undo")
+  expect tab.texts(css(".vessel-name")) == ["Mixer 1", "Mixer 2", "Tank 1"]
+}
+
+test "moves in a preview are kept with it, as one step" {
+  tab = open_with(queue_for_the_tank())
+  tab.click("Preview one more tank")
+  tab.press_in("B3 Mix", "shift+right")
+  tab.press("delete")
+  expect tab.has_text(css(".changes"), "B3 is due 1 h later, at 08:00.")
+  expect saved_plan(tab) == queue_for_the_tank()
+
+  tab.click("Keep the tank")
+  expect saved_plan(tab).vessels.size == 4 and saved_plan(tab).batch(3).due == 120
+  tab.click("Undo")
+  expect saved_plan(tab) == queue_for_the_tank()
+}
+
+test "the preview says when a new tank is no use" {
+  tab = open_with(plan_with([(green, 0, [mixer_1, mixer_2]), (green, 0, [mixer_2, mixer_1])]))
+  tab.click("Preview one more tank")
+  expect tab.has_text(css(".changes"), "No stage uses the new tank.")
+}
+
+test "the preview says when an idle tank would do" {
+  var plan = queue_for_the_tank()
+  plan.add_vessel(:tank)
+  tab = open_with(plan)
+  tab.click("Preview one more tank")
+  expect tab.has_text(css(".changes"), "Tank 2 would do as well as a new tank.")
+}
+
+test "a preview ends when another tab changes the plan" {
+  tab = open_with(queue_for_the_tank())
+  tab.click("Preview one more tank")
+  open_tab("/").click("Add a batch of Blue")
+  expect tab.count(css("#preview")) == 0 and tab.is_visible("B4 Soak")
+}
