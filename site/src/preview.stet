@@ -4,6 +4,7 @@ import widgets/toasts
 import ./desk
 import ./report/words
 import ./rules/extra_tank
+import ./rules/fixes { Problem }
 import ./rules/plan { Plan, max_vessels }
 
 fn open(trial: Plan) {
@@ -17,6 +18,20 @@ fn preview_tank() {
   } else {
     toasts.show("The plant is full, at {max_vessels} vessels.")
   }
+}
+
+fn preview_fix(problem: Problem) {
+  if fixes.find(desk.plan, problem) is some(fixed) {
+    open(fixed)
+  } else {
+    toasts.show("No single move or delay was found that ends this and harms no other batch.")
+  }
+}
+
+pub view FixButton(problem: Problem, subject: Str) {
+  <button class="small" aria-label="Find a fix for {subject}" on.click={preview_fix(problem)}>
+    <Icon name={icons.wand_sparkles}/>"Find a fix"
+  </button>
 }
 
 pub view TankButton() {

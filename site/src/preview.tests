@@ -53,3 +53,15 @@ test "a preview ends when another tab changes the plan" {
   open_tab("/").click("Add a batch of Blue")
   expect tab.count(css("#preview")) == 0 and tab.is_visible("B4 Soak")
 }
+
+test "a fix that ends two problems is preferred, and can be kept" {
+  tab = open_with(queue_for_the_tank())
+  tab.click("Find a fix for B3’s Mix")
+
+  // B3 then goes second, and waits 20 minutes for the tank. B2 waits 10.
+  expect tab.texts(css(".changes")) == ["B2 is due 2 h 30 min later, at 08:30."]
+  expect tab.texts(css(".figures strong")) == ["10:30", "30 min", "0 min", "None", "None"]
+  tab.click("Keep the fix")
+  tab.reload()
+  expect tab.is_visible("Every batch gets through, and no mix is held too long.")
+}

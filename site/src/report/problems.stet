@@ -1,6 +1,7 @@
 // The circular waits and the mixes that are held too long.
 import icons { Icon }
 import ../desk
+import ../preview { FixButton }
 import ../rules/clock
 import ../rules/holdups { Holdup }
 import ../rules/outcome { Circle }
@@ -31,6 +32,7 @@ view CircularWait(circle: Circle) {
       <h3>
         "Circular wait from {clock.moment(circle.closes_at)}: {words.batch_list(circle.batches)}"
       </h3>
+      <FixButton problem={:circle(circle.batches)} subject={words.batch_list(circle.batches)}/>
     </header>
     <ul>
       for batch in circle.batches {
@@ -56,14 +58,16 @@ view CircularWait(circle: Circle) {
 
 view HeldTooLong(holdup: Holdup) {
   made = desk.plan.recipe_of(holdup.batch)
+  stage = made.stages[holdup.stage]
 
   <article class="held">
     <header>
       <Icon name={icons.timer}/>
       <h3>
         <BatchTag batch={holdup.batch}/>
-        " {made.name} is held too long after {made.stages[holdup.stage].name}"
+        " {made.name} is held too long after {stage.name}"
       </h3>
+      <FixButton problem={:held_too_long(holdup)} subject="B{holdup.batch}’s {stage.name}"/>
     </header>
     <p>{words.overstay(desk.plan, holdup) else ""}</p>
   </article>

@@ -1,0 +1,74 @@
+// Looks for one small change that ends a problem: another vessel for a stage, or a later start.
+import ./holdups { Holdup }
+import ./outcome { Totals }
+import ./plan { Plan }
+import ./units { BatchId }
+
+pub type Problem = circle(List<BatchId>) | held_too_long(Holdup)
+
+const delays: List<Int> = [
+  5, 10, 15, 20, 25, 30, 40, 50, 60, 75, 90, 105, 120, 150, 180, 210, 240, 300, 360, 480,
+]
+
+const max_suspects = 6
+
+// Of the changes that work, this takes the one that leaves fewest problems, and then the one with
+// the shortest delay.
+pub fn find(plan: Plan, problem: Problem) -> Plan? {
+  before = Totals(plan)
+  cures = suspects(problem).flat_map(batch => trials(plan, batch, before)).filter_map(trial => {
+    after = Totals(trial)
+    if not is_solved(problem, after) or does_harm(before, after) { return none }
+    lateness = trial.batches.values().sum(batch => Int(batch.due))
+    (trial, (after.stuck.size, after.held_too_long.size, lateness, after.trouble()))
+  })
+
+  (fixed, _) = try cures.min_by(((_, rank)) => rank)
+  fixed
+}
+
+fn suspects(problem: Problem) -> List<BatchId> {
+  var batches = match problem {
+    :circle(members) => members
+    :held_too_long(holdup) => [holdup.batch] + holdup.holders + holdup.pumpers
+  }
+
+  batches.truncate(max_suspects)
+  batches
+}
+
+fn trials(plan: Plan, batch: BatchId, totals: Totals) -> List<Plan> {
+  var found = List<Plan>()
+  for index, stage in plan.recipe_of(batch).stages {
+    for vessel in plan.vessels_of(stage.kind) { found.push(plan.with_vessel(batch, index, vessel)) }
+  }
+
+  // The last resort is to start once all the others have finished.
+  var others = copy plan
+  others.remove_batch(batch)
+  last_resort = max(Totals(others).last_move, totals.last_move)
+  for due in delays.map(delay => plan.batch(batch).due + delay) + [last_resort] {
+    var delayed = copy plan
+    delayed.set_due(batch, due)
+    found.push(delayed)
+  }
+
+  found
+}
+
+fn is_solved(problem: Problem, after: Totals) -> Bool {
+  match problem {
+    :circle(members) => not members.any(batch => after.stuck.has(batch))
+    :held_too_long(holdup) => not after.stuck.has(holdup.batch)
+      and not after.held_too_long.has((holdup.batch, holdup.stage))
+  }
+}
+
+// A batch that was stuck had nothing to lose. Any other mustn't get stuck, or be newly held too
+// long.
+fn does_harm(before: Totals, after: Totals) -> Bool {
+  after.stuck.any(batch => not before.stuck.has(batch))
+    or after.held_too_long.any(
+      held => not before.held_too_long.has(held) and not before.stuck.has(held.0)
+    )
+}
