@@ -9,6 +9,11 @@ import ../rules/placing
 import ../rules/recipe { Recipe }
 import ../rules/units { RecipeId }
 import ../symbols { KindIcon }
+import ./editor { RecipeEditor }
+
+type Editing = nothing | new_recipe | recipe(RecipeId)
+
+var editing = Editing.nothing
 
 fn add_batch(recipe: RecipeId) {
   if placing.append(desk.plan, recipe) is some(placed) {
@@ -22,12 +27,26 @@ pub view Shelf() {
   <fieldset class="shelf" aria-label="Recipes" disabled={desk.is_previewing}>
     <header>
       <h2>"Recipes"</h2>
-      <p>"Drag one onto a vessel to start a batch."</p>
+      <p>
+        if desk.plan.recipes.is_empty() {
+          "Write one to make batches from."
+        } else {
+          "Drag one onto a vessel to start a batch."
+        }
+      </p>
+      <button class="ghost small" on.click={@editing = :new_recipe}>
+        <Icon name={icons.plus}/>"New recipe"
+      </button>
     </header>
     <ul>
       for id, made in desk.plan.recipes key id { <Chip id={id} made={made}/> }
     </ul>
   </fieldset>
+  match @editing {
+    :nothing => {}
+    :new_recipe => <RecipeEditor id={none} on.close={@editing = :nothing}/>
+    :recipe(id) => <RecipeEditor id={id} on.close={@editing = :nothing}/>
+  }
 }
 
 view Chip(id: RecipeId, made: Recipe) {
@@ -55,6 +74,14 @@ view Chip(id: RecipeId, made: Recipe) {
         on.click={add_batch(id)}
       >
         <Icon name={icons.plus}/>
+      </button>
+      <button
+        class="ghost icon small"
+        aria-label="Edit {made.name}"
+        data-tip="Edit the recipe"
+        on.click={@editing = :recipe(id)}
+      >
+        <Icon name={icons.pencil}/>
       </button>
     </div>
   </li>

@@ -1,0 +1,57 @@
+// A recipe while it's being typed, when any of it may be missing.
+import ../rules/recipe { HoldLimit, Kind, Name, Paint, Recipe, Stage, max_stages }
+import ../rules/units { Length }
+
+// `origin` is the place that the stage has in the saved recipe.
+pub data DraftStage {
+  key id: Int,
+  origin: Size? = none,
+  name: Text = "",
+  kind: Kind,
+  work: Length? = 60,
+  hold_limit: HoldLimit? = none,
+  transfer: Length? = 15,
+}
+
+pub data Draft { name: Text, paint: Paint, stages: List<DraftStage> }
+
+pub fn blank(others: [Recipe]) -> Draft {
+  paint = Paint.all.first_where(it => others.all(other => other.paint != it)) else :slate
+  stages: List<DraftStage> = [
+    DraftStage { id: 0, name: "Mix", kind: :mixer },
+    DraftStage { id: 1, name: "Hold", kind: :tank },
+  ]
+  Draft { name: "", paint, stages }
+}
+
+pub fn Draft.new(saved: Recipe) -> Draft {
+  var stages = List<DraftStage>()
+  for id, stage in saved.stages {
+    Stage { name, kind, work, hold_limit, transfer } = stage
+    stages.push(DraftStage { id, origin: id, name, kind, work, hold_limit, transfer })
+  }
+
+  Draft { name: saved.name, paint: saved.paint, stages }
+}
+
+// A new stage is in the other kind of vessel from the last, as it most often is.
+pub fn Draft.add_stage(edit self) {
+  id = (@stages.map(stage => stage.id).max() else 0) + 1
+  @stages.push(DraftStage { id, kind: if @stages.last()?.kind == :mixer { :tank } else { :mixer } })
+}
+
+pub fn Draft.finish(self) -> Recipe? {
+  var stages = List<Stage>()
+  for stage in @stages {
+    stages.push(Stage {
+      name: try Name.of(stage.name.trim()),
+      kind: stage.kind,
+      work: try stage.work,
+      hold_limit: stage.hold_limit,
+      transfer: try stage.transfer,
+    })
+  }
+
+  if not (1 <= stages.size <= max_stages) { return none }
+  Recipe { name: try Name.of(@name.trim()), paint: @paint, stages }
+}

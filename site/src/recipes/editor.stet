@@ -1,0 +1,165 @@
+import icons { Icon }
+import extra/sortable { Sortable }
+import widgets/dialog
+import ../desk
+import ../rules/recipe { Kind, Paint, max_stages }
+import ../rules/units { RecipeId }
+import ./draft { Draft, DraftStage, blank }
+
+// `id` is none for a new recipe.
+pub view RecipeEditor(id: RecipeId?, on.close) {
+  var typed = first_draft(id)
+  var was_refused = false
+
+  fn save() {
+    made = @typed.finish() else {
+      @was_refused = true
+      return
+    }
+
+    origins = @typed.stages.map(stage => stage.origin)
+    desk.change(plan => if id is some(known) {
+      plan.revise_recipe(known, made, origins)
+    } else {
+      _ = plan.add_recipe(made)
+    })
+
+    on.close()
+  }
+
+  fn remove(known: RecipeId) {
+    desk.change(plan => plan.remove_recipe(known))
+    on.close()
+  }
+
+  <dialog.AlertDialog class="editor" aria-label="Recipe" on.close={on.close()}>
+    <form on.submit={save()}>
+      <h2>
+        if id is none { "New recipe" } else { "Edit recipe" }
+      </h2>
+      <label>"Recipe name" <input required maxlength="40" value={edit @typed.name}/></label>
+      <Paints chosen={edit @typed.paint}/>
+      <Stages typed={edit @typed}/>
+      if @was_refused and @typed.finish() is none {
+        <p class="alarm" role="alert">"The recipe and each of its stages need a name."</p>
+      }
+      <footer>
+        if id is some(known) {
+          count = desk.plan.batches.count((_, batch) => batch.recipe == known)
+          <button type="button" class="ghost danger delete" on.click={remove(known)}>
+            "Delete recipe"
+            if count > 0 { " and its {count.with_noun("batch", "batches")}" }
+          </button>
+        }
+        <button type="button" on.click={on.close()}>"Cancel"</button>
+        <button class="primary">"Save recipe"</button>
+      </footer>
+    </form>
+  </dialog.AlertDialog>
+}
+
+fn first_draft(id: RecipeId?) -> Draft {
+  if id is some(known) and desk.plan.recipes.get(known) is some(saved) { return Draft(saved) }
+  blank(desk.plan.recipes.values())
+}
+
+view Paints(edit chosen: Paint) {
+  <div class="paints" role="group" aria-label="Color">
+    for paint in Paint.all {
+      <button
+        type="button"
+        class="plain"
+        aria-label={paint.label}
+        aria-pressed={paint == @chosen}
+        style.background-color={paint.color}
+        on.click={@chosen = paint}
+      ></button>
+    }
+  </div>
+}
+
+view Stages(edit typed: Draft) {
+  <Sortable
+    class="stages"
+    items={@typed.stages}
+    id={stage => stage.id}
+    name={stage => stage.name}
+    label="Stages"
+    by_handle_only
+    on.move={value.apply(edit @typed.stages, stage => stage.id)}
+  >
+    view row(stage) {
+      index = @typed.stages.find_where(other => other.id == stage.id) else return
+      <StageFields
+        stage={edit @typed.stages[index]}
+        number={index + 1}
+        is_only={@typed.stages.size == 1}
+        on.remove={@typed.stages.retain(other => other.id != stage.id)}
+      />
+    }
+  </Sortable>
+  <div class="more">
+    <button
+      type="button"
+      class="small"
+      disabled={@typed.stages.size >= max_stages}
+      on.click={@typed.add_stage()}
+    >
+      <Icon name={icons.plus}/>"Add a stage"
+    </button>
+    <small>
+      "Times are in minutes. “Keeps for” is how long the finished mix may wait, or blank for no limit."
+    </small>
+  </div>
+}
+
+view StageFields(edit stage: DraftStage, number: Int, is_only: Bool, on.remove) {
+  <div class="stage" role="group" aria-label="Stage {number}">
+    <label>
+      "Stage {number}"
+      <input aria-label="Stage {number} name" required maxlength="40" value={edit @stage.name}/>
+    </label>
+    <label>
+      "Vessel"
+      <select aria-label="Stage {number} vessel" value={edit @stage.kind}>
+        for kind in Kind.all { <option value={kind.name}>{kind.label}</option> }
+      </select>
+    </label>
+    <label>
+      "Work"
+      <input
+        aria-label="Stage {number} work"
+        required
+        inputmode="numeric"
+        value={edit @stage.work}
+      />
+    </label>
+    <label>
+      "Keeps for"
+      <input
+        aria-label="Stage {number} keeps for"
+        placeholder="no limit"
+        inputmode="numeric"
+        value={edit @stage.hold_limit}
+      />
+    </label>
+    <label>
+      "Pump out"
+      <input
+        aria-label="Stage {number} pump out"
+        required
+        inputmode="numeric"
+        value={edit @stage.transfer}
+      />
+    </label>
+    <button
+      type="button"
+      class="ghost icon"
+      aria-label="Remove stage {number}"
+      disabled={is_only}
+      on.click={on.remove()}
+    >
+      <Icon name={icons.x}/>
+    </button>
+  </div>
+}

@@ -1,0 +1,65 @@
+import test_tabs { css, role }
+import ../pages { drawn_over, lane_of, open_with, saved_plan }
+import ../rules/fixtures { plan_with, queue_for_the_tank }
+
+with test_tabs
+
+test "a new recipe's batch is drawn as it was typed" {
+  tab = open_with(plan_with([]))
+  tab.click("New recipe")
+  tab.type("Recipe name", " Varnish ")
+  tab.click("Add a stage")
+  tab.click("Remove stage 1")
+  tab.type("Stage 1 work", "25")
+  tab.type("Stage 1 pump out", "5")
+  tab.type("Stage 2 name", "Filter")
+  tab.click("Save recipe")
+  tab.click("Add a batch of Varnish")
+  expect drawn_over(tab, "#bar-1-0") == (0, 30) and lane_of(tab, "#bar-1-0") == "Tank 1"
+  expect drawn_over(tab, "#bar-1-1") == (25, 105) and lane_of(tab, "#bar-1-1") == "Mixer 1"
+}
+
+test "a longer limit clears the flags that it covers" {
+  tab = open_with(queue_for_the_tank())
+  tab.click("Edit Red")
+  tab.type("Stage 1 keeps for", "40")
+  tab.click("Save recipe")
+  expect tab.texts(css(".held h3")) == ["B2 Red is held too long after Mix"]
+}
+
+test "batches keep their vessels when stages are reordered" {
+  tab = open_with(queue_for_the_tank())
+  tab.click("Edit Red")
+  tab.focus("Move Mix")
+  for key in ["space", "down", "space"] { tab.press(key) }
+  tab.click("Save recipe")
+  expect saved_plan(tab).batch(2).route == queue_for_the_tank().batch(2).route.reversed()
+}
+
+test "a half-filled recipe isn't saved, and Cancel forgets it" {
+  tab = open_with(queue_for_the_tank())
+  for (field, text) in [
+    ("Stage 1 work", ""), ("Stage 2 pump out", "0"), ("Stage 1 keeps for", "soon"),
+  ] {
+    tab.click("Edit Red")
+    tab.type(field, text)
+    tab.click("Save recipe")
+    tab.click("Cancel")
+  }
+
+  tab.click("Edit Red")
+  tab.type("Recipe name", "  ")
+  tab.click("Save recipe")
+  expect tab.has_text(role(:alert), "need a name")
+  expect saved_plan(tab) == queue_for_the_tank()
+}
+
+test "deleting a recipe takes its batches, and can be undone" {
+  tab = open_with(queue_for_the_tank())
+  tab.click("B2 Mix")
+  tab.click("Edit Red")
+  tab.click("Delete recipe and its 3 batches")
+  expect tab.count(css(".bar")) == 0 and tab.count(css(".recipe")) == 2
+  tab.click("Undo")
+  expect saved_plan(tab) == queue_for_the_tank()
+}
