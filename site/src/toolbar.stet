@@ -2,6 +2,7 @@ import icons { Icon }
 import widgets/dialog
 import widgets/menus
 import ./desk
+import ./plant { PlantEditor }
 import ./rules/examples { Example }
 import ./rules/plan { Plan }
 
@@ -19,6 +20,8 @@ action replace_plan(next: Plan) {
 }
 
 pub view Toolbar() {
+  var is_editing_plant = false
+
   <div class="row toolbar">
     <button
       class="ghost icon"
@@ -38,6 +41,9 @@ pub view Toolbar() {
     >
       <Icon name={icons.redo_2}/>
     </button>
+    <button class="ghost" disabled={desk.is_previewing} on.click={@is_editing_plant = true}>
+      <Icon name={icons.factory}/>"Plant"
+    </button>
     <menus.Menu class="ghost" disabled={desk.is_previewing}>
       view label() { "Examples" <Icon name={icons.chevron_down}/> }
       for example in Example.all {
@@ -51,4 +57,5 @@ pub view Toolbar() {
       </menus.MenuItem>
     </menus.Menu>
   </div>
+  if @is_editing_plant { <PlantEditor on.close={@is_editing_plant = false}/> }
 }

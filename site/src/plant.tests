@@ -1,0 +1,32 @@
+import test_tabs { css }
+import ./pages { lane_of, open_with }
+import ./rules/fixtures { queue_for_the_tank }
+
+with test_tabs
+
+test "the chart's lanes follow the plant" {
+  tab = open_with(queue_for_the_tank())
+  tab.click("Plant")
+  expect tab.is_disabled("Remove Tank 1")
+  tab.click("Add a tank")
+  tab.type("Name of Mixer 1", "Cowles")
+  tab.click("Remove Mixer 2")
+  tab.type("Transfer pumps", "2")
+  tab.click("Done")
+  expect tab.texts(css(".lane-names li"))
+    == ["Cowles", "Tank 1", "Tank 2", "Pump 1", "Pump 2", "Not started"]
+  expect lane_of(tab, "#bar-2-0") == "Cowles"
+}
+
+test "a blank or repeated name is turned down" {
+  tab = open_with(queue_for_the_tank())
+  tab.click("Plant")
+  for (name, reason) in [
+    (" ", "A vessel needs a name."),
+    ("tank 1", "Another vessel is called tank 1."),
+  ] {
+    tab.type("Name of Mixer 1", name)
+    tab.press("enter")
+    expect tab.is_visible(reason) and tab.value("Name of Mixer 1") == "Mixer 1"
+  }
+}
