@@ -29,6 +29,7 @@ h2 { margin: 0; font-size: 0.95rem; }
 }
 
 .sheet { min-width: 0; border: 1px solid var(--border); border-radius: 12px; background: var(--card); }
+.pair { display: grid; grid-template-columns: repeat(auto-fit, minmax(min(28rem, 100%), 1fr)); gap: 0.9rem; }
 .panel { display: flex; flex-direction: column; gap: 0.6rem; padding: 0.9rem 1rem 1rem; }
 .board { overflow: clip; }
 .board.previewing { outline: 2px dashed var(--primary-text); outline-offset: 2px; }

@@ -5,6 +5,7 @@ import widgets/tooltips
 import ./chart/chart { Chart }
 import ./chart/gesture
 import ./desk
+import ./floor/floor { Floor }
 import ./inspector { Inspector }
 import ./keys
 import ./preview { PreviewBanner, TankButton }
@@ -46,7 +47,7 @@ view Page() {
         <Chart/>
         if desk.selected is some(batch) { <Inspector key={batch} batch={batch}/> }
       </section>
-      <Problems/>
+      <div class="pair"><Problems/><Floor/></div>
       <Waits/>
     </main>
     <gesture.DragNote/>

@@ -2,6 +2,7 @@ import icons { Icon }
 import widgets/dialog
 import widgets/menus
 import ./desk
+import ./floor/playhead
 import ./plant { PlantEditor }
 import ./rules/examples { Example }
 import ./rules/plan { Plan }
@@ -16,6 +17,7 @@ action replace_plan(next: Plan) {
   }
 
   desk.select(none)
+  playhead.reset()
   desk.commit(next)
 }
 

@@ -35,8 +35,8 @@ fn aim_recipe(plan: Plan, recipe: RecipeId, spot: Spot) -> Aim {
 }
 
 fn aim_stage(plan: Plan, batch: BatchId, stage: Int, shift: Int, vessel: VesselId?) -> Aim {
-  made = plan.recipes.get(plan.batches.get(batch)?.recipe else return :outside)
-  needed = made?.stages.get(stage) else return :outside
+  if not plan.batches.has(batch) { return :outside }
+  needed = plan.recipe_of(batch).stages.get(stage) else return :outside
 
   var next = copy plan
   if vessel is some(id) and not next.set_vessel(batch, stage, id) { return :refused(needs(needed)) }

@@ -14,6 +14,10 @@
 .axis { position: relative; height: var(--axis-height); color: var(--muted-foreground); font-size: 0.72rem; }
 .axis span { position: absolute; bottom: 3px; padding-left: 4px; line-height: 1.1; white-space: nowrap; }
 .axis small { display: block; font-size: 0.62rem; }
+.axis { cursor: ew-resize; touch-action: pan-y; }
+
+.playhead { position: absolute; inset-block: 0; z-index: 2; border-left: 1px solid var(--foreground); opacity: 0.7; pointer-events: none; }
+.playhead::before { content: ""; position: absolute; top: -3px; left: -6.5px; border: 6px solid transparent; border-top: 8px solid var(--foreground); }
 
 .lane { border-bottom: 1px solid var(--border); }
 .lane.tank { background: color-mix(in srgb, var(--foreground) 3%, transparent); }

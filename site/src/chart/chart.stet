@@ -2,6 +2,7 @@
 import browser
 import icons { Icon }
 import ../desk
+import ../floor/playhead
 import ../rules/clock
 import ../rules/units { VesselId }
 import ../symbols { KindIcon }
@@ -22,6 +23,7 @@ pub view Chart() {
         <div id="tracks" style.height="{@lanes.height()}px">
           <Grid/>
           <Bars lanes={@lanes}/>
+          <div class="playhead" style.left="{@lanes.percent(playhead.minute)}%"></div>
         </div>
       </div>
     </div>
@@ -48,7 +50,24 @@ view LaneNames() {
 }
 
 view Axis() {
-  <div class="axis" aria-hidden="true">
+  var is_scrubbing = false
+
+  fn scrub(pointer: PointerEvent) {
+    minute = pointer.x / pointer.width * F64(@lanes.horizon)
+    playhead.move_to(minute.round().to_int_clamped(0, @lanes.horizon))
+  }
+
+  <div
+    class="axis"
+    aria-hidden="true"
+    on.pointerdown={
+      @is_scrubbing = event.button == 0
+      scrub(event)
+    }
+    on.pointermove={if @is_scrubbing { scrub(event) }}
+    on.pointerup={@is_scrubbing = false}
+    on.pointercancel={@is_scrubbing = false}
+  >
     for minute in @lanes.ticks(16) {
       <span style.left="{@lanes.percent(minute)}%">
         if clock.day(minute) > 1 { <small>"day {clock.day(minute)}"</small> }

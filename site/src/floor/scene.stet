@@ -38,6 +38,12 @@ pub fn flows(plan: Plan, outcome: Outcome, minute: Minute) -> List<Flow> {
   })
 }
 
+// The batches that have been pumped out to the filling line, in the order that they got there.
+pub fn canned(outcome: Outcome, minute: Minute) -> List<BatchId> {
+  last_stays = outcome.stays.filter(stay => stay.is_over_by(minute) and stay.exit?.next is none)
+  last_stays.sorted_by(stay => stay.exit?.span.to else minute).map(stay => stay.batch)
+}
+
 // The minute that best shows what's wrong with a plan.
 pub fn telling_minute(outcome: Outcome) -> Minute {
   outcome.circles.map(circle => circle.closes_at).min()

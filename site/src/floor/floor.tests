@@ -1,0 +1,45 @@
+import test_tabs { css, wait }
+import ../pages { drawn_over, open_with, pixels_a_minute }
+import ../rules/fixtures { circle_of_three, queue_for_the_tank }
+
+with test_tabs
+
+test "the floor opens on the circle" {
+  tab = open_with(circle_of_three())
+  expect tab.is_visible("On the floor at 06:45")
+  expect tab.texts(css("#floor .batch")) == ["B1", "B3", "B2"]
+  expect tab.count(css("#floor .circular")) == 3
+
+  tab.type("Time", "44")
+  expect tab.count(css("#floor .wait")) == 2 and tab.count(css("#floor .circular")) == 0
+}
+
+test "pressing the axis shows the floor at that time" {
+  tab = open_with(queue_for_the_tank())
+  tab.point_at(css(".axis"), 115.0 * pixels_a_minute(tab), 5.0)
+  tab.pointer_down()
+  tab.pointer_up()
+  tab.point_at(css(".axis"), 10.0, 5.0)
+  expect tab.texts(css("#floor .caption")) == ["empty", "emptying", "filling", "1 of 3"]
+  expect drawn_over(tab, ".playhead").0 == 115
+
+  // Mixer 2's column is at 156, and Tank 1's is at 260.
+  expect tab.attribute(css(".stream"), "d") == "M 156 172 V 188 H 260 V 172"
+  tab.type("Time", "60")
+  expect tab.attribute(css(".wait path"), "d") == "M 134 76 C 134 -14 282 -14 282 68"
+}
+
+test "playing runs from the start, pauses, and stops at the end" {
+  tab = open_with(queue_for_the_tank())
+  tab.set_frame_rate(4)
+  tab.click("Play")
+  wait(1s)
+  tab.click("Pause")
+  wait(5s)
+  expect tab.texts(css("#floor .caption")) == ["Mix", "Mix", "empty", "0 of 3"]
+  tab.click("Play")
+  wait(25s)
+  expect tab.is_visible("On the floor at 12:00")
+    and tab.is_visible("Play")
+    and tab.is_visible("3 of 3")
+}

@@ -1,0 +1,17 @@
+g { --steel: light-dark(#4c4943, #aaa59c); }
+.inside { fill: var(--paper); }
+.wall { fill: none; stroke: var(--steel); stroke-width: 2.5; stroke-linejoin: round; }
+.mix { clip-path: inset(var(--room) 0 0); }
+.agitator { fill: var(--steel); }
+.plate { fill: var(--card); stroke: var(--steel); }
+.can { fill: var(--border); stroke: var(--steel); }
+
+text { fill: var(--foreground); font-size: 13px; font-weight: 600; text-anchor: middle; }
+.caption { fill: var(--muted-foreground); font-size: 12px; font-weight: 400; }
+.spoiling .wall { stroke: var(--alarm); }
+.spoiling .caption { fill: var(--alarm); font-weight: 600; }
+
+@media (prefers-reduced-motion: no-preference) {
+  .turning { animation: turn 0.25s ease-in-out infinite alternate; }
+}
+@keyframes turn { to { scale: -1 1; } }
