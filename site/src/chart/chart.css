@@ -1,6 +1,6 @@
 .chart { --axis-height: 32px; display: flex; user-select: none; }
 .scroller { flex: 1; min-width: 0; overflow-x: auto; border-left: 1px solid var(--border); }
-.canvas { position: relative; min-width: 760px; overflow: clip; }
+.canvas { position: relative; width: calc(max(100%, 760px) * var(--zoom)); overflow: clip; }
 #tracks { position: relative; isolation: isolate; border-top: 1px solid var(--border); box-sizing: content-box; }
 
 .lane-names { flex: none; width: 7.75rem; margin: 0; padding: var(--axis-height) 0 0; list-style: none; }
@@ -25,9 +25,10 @@
 .hour { position: absolute; inset-block: 0; margin-left: -1px; border-left: 1px solid var(--border); opacity: 0.55; }
 
 footer {
-  display: flex; flex-wrap: wrap; align-items: center; justify-content: space-between; gap: 0.5rem;
-  padding: 0.4rem 1rem; border-top: 1px solid var(--border);
+  display: flex; align-items: center; justify-content: space-between; gap: 0.5rem;
+  padding: 0.2rem 0.5rem 0.2rem 1rem; border-top: 1px solid var(--border);
 }
+.zoom { display: flex; }
 .legend {
   --paint: #7d8794;
   display: flex; flex-wrap: wrap; gap: 0.25rem 1.1rem; margin: 0; padding: 0;

@@ -9,8 +9,14 @@ import ../symbols { KindIcon }
 import ./bars { Bars }
 import ./gesture
 import ./layout { thin_height, vessel_height }
+import ./loops { Loop }
+
+const max_zoom = 16
+
+var zoom = 1
 
 live lanes = gesture.lanes
+live ticks = @lanes.ticks(16 * @zoom)
 
 fn is_on_trial(vessel: VesselId) -> Bool { not desk.saved_plan.vessels.has(vessel) }
 
@@ -18,17 +24,20 @@ pub view Chart() {
   <div class="chart" id="chart">
     <LaneNames/>
     <div class="scroller" on.mount={await gesture.scroll_during_drags(element)}>
-      <div class="canvas">
+      <div class="canvas" style.--zoom={@zoom}>
         <Axis/>
         <div id="tracks" style.height="{@lanes.height()}px">
           <Grid/>
           <Bars lanes={@lanes}/>
+          for circle in desk.outcome.circles key circle.batches[0] {
+            <Loop circle={circle} lanes={@lanes}/>
+          }
           <div class="playhead" style.left="{@lanes.percent(playhead.minute)}%"></div>
         </div>
       </div>
     </div>
   </div>
-  <footer><Legend/></footer>
+  <footer><Legend/><ZoomButtons/></footer>
 }
 
 view LaneNames() {
@@ -68,7 +77,7 @@ view Axis() {
     on.pointerup={@is_scrubbing = false}
     on.pointercancel={@is_scrubbing = false}
   >
-    for minute in @lanes.ticks(16) {
+    for minute in @ticks {
       <span style.left="{@lanes.percent(minute)}%">
         if clock.day(minute) > 1 { <small>"day {clock.day(minute)}"</small> }
         {clock.time_of_day(minute)}
@@ -88,7 +97,7 @@ view Grid() {
     ></div>
   }
   for _pump in 0..@lanes.pumps { <div class="lane" style.height="{thin_height}px"></div> }
-  for minute in @lanes.ticks(16) {
+  for minute in @ticks {
     <div class="hour" style.left="{@lanes.percent(minute)}%"></div>
   }
 }
@@ -100,4 +109,25 @@ view Legend() {
     <li><i class="blocked"></i>"Blocked"</li>
     <li><i class="overdue"></i>"Held too long"</li>
   </ul>
+}
+
+view ZoomButtons() {
+  <div class="zoom">
+    <button
+      class="ghost icon small"
+      aria-label="Zoom out"
+      disabled={@zoom == 1}
+      on.click={@zoom /= 2}
+    >
+      <Icon name={icons.zoom_out}/>
+    </button>
+    <button
+      class="ghost icon small"
+      aria-label="Zoom in"
+      disabled={@zoom == max_zoom}
+      on.click={@zoom *= 2}
+    >
+      <Icon name={icons.zoom_in}/>
+    </button>
+  </div>
 }

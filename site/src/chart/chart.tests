@@ -34,3 +34,19 @@ test "two transfers at once are on different pumps" {
   tab = open_with(plan)
   expect ["#transfer-1-1", "#transfer-2-1"].map(it => lane_of(tab, it)) == ["Pump 1", "Pump 2"]
 }
+
+test "a circle's arrows go from each vessel to the one that it wants" {
+  tab = open_with(circle_of_three())
+  expect drawn_over(tab, ".loop").0 == 45
+  starts = [1, 2, 3].map(nth => lane_of(tab, ".loop circle:nth-of-type({nth})"))
+  ends = [1, 2, 3].map(nth => lane_of(tab, ".loop polygon:nth-of-type({nth})"))
+  expect starts == ["Mixer 1", "Tank 1", "Mixer 2"] and ends == ["Tank 1", "Mixer 2", "Mixer 1"]
+}
+
+test "zooming in spreads the same minutes over more room" {
+  tab = open_with(queue_for_the_tank())
+  expect not tab.overflows_horizontally(css(".scroller"))
+  tab.click("Zoom in")
+  expect tab.overflows_horizontally(css(".scroller"))
+  expect drawn_over(tab, "#bar-2-0 .overdue") == (50, 110)
+}
