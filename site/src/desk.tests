@@ -5,7 +5,6 @@ with test_tabs
 test "a change can be undone and redone, and outlasts a reload" {
   tab = open_tab("/")
   expect tab.is_disabled("Undo")
-  tab.click("Plan")
   tab.click("Remove all batches")
   expect tab.count(css(".bar")) == 0
   tab.click("Undo")
@@ -21,7 +20,6 @@ test "an example only replaces someone's own plan once they agree" {
   tab.click("Two vessels try to trade")
   expect tab.count(css(".bar")) == 2
 
-  tab.click("Plan")
   tab.click("Remove all batches")
   for (answer, bars) in [("Cancel", 0), ("Replace", 15)] {
     tab.click("Examples")
@@ -36,7 +34,6 @@ test "Undo can't erase what another tab has saved" {
   other = open_tab("/")
   tab.click("Examples")
   tab.click("Two vessels try to trade")
-  other.click("Plan")
   other.click("Remove all batches")
   expect tab.count(css(".bar")) == 0 and tab.is_disabled("Undo")
 }
@@ -46,4 +43,18 @@ test "a damaged save is reported" {
   tab.store(:local, "plan", "[")
   tab.reload()
   expect tab.has_text(role(:alert), "couldn’t be read")
+}
+
+test "a downloaded plan opens again, and any other file is turned down" {
+  tab = open_tab("/")
+  tab.click("Add a batch of Ochre epoxy")
+  tab.click("Download the plan")
+
+  other = open_tab("/", browser: "laptop")
+  other.add_file("plan.json", "application/json", tab.downloads()[0].body)
+  other.add_file("notes.json", "application/json", "[]".bytes)
+  other.type(css("input[type=file]"), "notes.json")
+  expect other.is_visible("notes.json isn’t a plan that this page can read.")
+  other.type(css("input[type=file]"), "plan.json")
+  expect other.stored(:local, "plan") == tab.stored(:local, "plan") and other.is_visible("B8 Warm")
 }

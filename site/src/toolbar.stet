@@ -1,8 +1,13 @@
+import browser
 import icons { Icon }
+import json
+import uploads
 import widgets/dialog
 import widgets/menus
+import widgets/toasts
 import ./desk
 import ./floor/playhead
+import ./help { Help }
 import ./plant { PlantEditor }
 import ./rules/examples { Example }
 import ./rules/plan { Plan }
@@ -21,28 +26,31 @@ action replace_plan(next: Plan) {
   desk.commit(next)
 }
 
+action open_file(file: File) {
+  queue if running
+
+  if json.try_decode<Plan>(await Files.read_text(file) else "") is some(opened) {
+    replace_plan(opened)
+  } else {
+    toasts.show("{Files.name(file)} isn’t a plan that this page can read.", kind: :error)
+  }
+}
+
+fn download() {
+  Files.download(File([json.encode(desk.saved_plan)], "plan.json"))
+}
+
 pub view Toolbar() {
   var is_editing_plant = false
+  var shows_help = false
 
   <div class="row toolbar">
-    <button
-      class="ghost icon"
-      aria-label="Undo"
-      data-tip="Undo"
-      disabled={not desk.can_undo}
-      on.click={desk.step_back()}
-    >
+    <IconButton label="Undo" disabled={not desk.can_undo} on.click={desk.step_back()}>
       <Icon name={icons.undo_2}/>
-    </button>
-    <button
-      class="ghost icon"
-      aria-label="Redo"
-      data-tip="Redo"
-      disabled={not desk.can_redo}
-      on.click={desk.step_forward()}
-    >
+    </IconButton>
+    <IconButton label="Redo" disabled={not desk.can_redo} on.click={desk.step_forward()}>
       <Icon name={icons.redo_2}/>
-    </button>
+    </IconButton>
     <button class="ghost" disabled={desk.is_previewing} on.click={@is_editing_plant = true}>
       <Icon name={icons.factory}/>"Plant"
     </button>
@@ -52,12 +60,32 @@ pub view Toolbar() {
         <menus.MenuItem on.click={replace_plan(example.plan())}>{example.title}</menus.MenuItem>
       }
     </menus.Menu>
-    <menus.Menu class="ghost" disabled={desk.is_previewing}>
-      view label() { "Plan" <Icon name={icons.chevron_down}/> }
-      <menus.MenuItem on.click={desk.change(plan => plan.clear_batches())}>
-        "Remove all batches"
-      </menus.MenuItem>
-    </menus.Menu>
+    <FileButtons/>
+    <IconButton label="Help" on.click={@shows_help = true}>
+      <Icon name={icons.circle_help}/>
+    </IconButton>
   </div>
   if @is_editing_plant { <PlantEditor on.close={@is_editing_plant = false}/> }
+  if @shows_help { <Help on.close={@shows_help = false}/> }
+}
+
+view FileButtons() {
+  <uploads.FileButton
+    class="ghost icon"
+    aria-label="Open a plan"
+    data-tip="Open a plan"
+    accept=".json"
+    multiple={false}
+    disabled={desk.is_previewing}
+    on.files={for file in value { open_file(file) }}
+  >
+    <Icon name={icons.folder_open}/>
+  </uploads.FileButton>
+  <IconButton label="Download the plan" disabled={desk.is_previewing} on.click={download()}>
+    <Icon name={icons.download}/>
+  </IconButton>
+}
+
+view IconButton(label: Str, children: view(), ...button) {
+  <button class="ghost icon" aria-label={label} data-tip={label} ...>children()</button>
 }

@@ -25,13 +25,13 @@
 .hour { position: absolute; inset-block: 0; margin-left: -1px; border-left: 1px solid var(--border); opacity: 0.55; }
 
 footer {
-  display: flex; align-items: center; justify-content: space-between; gap: 0.5rem;
+  display: flex; flex-wrap: wrap; align-items: center; justify-content: end; gap: 0.2rem 0.5rem;
   padding: 0.2rem 0.5rem 0.2rem 1rem; border-top: 1px solid var(--border);
 }
 .zoom { display: flex; }
 .legend {
   --paint: #7d8794;
-  display: flex; flex-wrap: wrap; gap: 0.25rem 1.1rem; margin: 0; padding: 0;
+  display: flex; flex: 1 1 20rem; flex-wrap: wrap; gap: 0.25rem 1.1rem; margin: 0; padding: 0;
   color: var(--muted-foreground); font-size: 0.78rem;
 }
 .legend li { display: flex; align-items: center; margin: 0; }

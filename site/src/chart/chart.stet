@@ -37,7 +37,17 @@ pub view Chart() {
       </div>
     </div>
   </div>
-  <footer><Legend/><ZoomButtons/></footer>
+  <footer>
+    <Legend/>
+    <button
+      class="ghost small"
+      disabled={desk.is_previewing or desk.plan.batches.is_empty()}
+      on.click={desk.change(plan => plan.clear_batches())}
+    >
+      "Remove all batches"
+    </button>
+    <ZoomButtons/>
+  </footer>
 }
 
 view LaneNames() {
