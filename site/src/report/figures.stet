@@ -4,8 +4,8 @@ import ../rules/outcome { Totals }
 
 table Figure | label: Str        | tip: Str {
   finish     | "All canned by"   | "When the last batch has been pumped out to the filling line"
-  blocked    | "Vessels blocked" | "Time that finished mixes wait in their vessels, not counting waits that never end"
-  queued     | "Late starts"     | "Time that batches wait for their first vessel, not counting waits that never end"
+  blocked    | "Vessels blocked" | "Time that finished mixes wait in their vessels. ∞ is a wait that never ends."
+  queued     | "Late starts"     | "Time that batches wait for their first vessel. ∞ is a wait that never ends."
   overdue    | "Held too long"   | "Batches that wait past a stage’s limit"
   stuck      | "Stuck"           | "Batches in a circular wait, or behind one"
 }
@@ -14,11 +14,17 @@ fn reading(figure: Figure, totals: Totals) -> Text {
   match figure {
     :finish if not totals.stuck.is_empty() => "Never"
     :finish => if totals.last_move == 0 { "–" } else { clock.moment(totals.last_move) }
-    :blocked => clock.length(totals.blocked)
-    :queued => clock.length(totals.queued)
+    :blocked => waiting_time(totals.blocked, not totals.stuck.is_empty())
+    :queued => waiting_time(totals.queued, totals.never_started > 0)
     :overdue => batch_count(Set.of(totals.held_too_long.map(held => held.0)).size)
     :stuck => batch_count(totals.stuck.size)
   }
+}
+
+// Without the ∞, a plant that's stuck would seem to wait less than one that finishes.
+fn waiting_time(minutes: Int, has_endless_wait: Bool) -> Text {
+  if not has_endless_wait { return clock.length(minutes) }
+  if minutes == 0 { "∞" } else { "{clock.length(minutes)} + ∞" }
 }
 
 fn batch_count(count: Int) -> Text {

@@ -22,7 +22,7 @@ test "a queue for one tank is totaled, flagged and listed" {
 
 test "a circular wait names every batch in it, and those behind it" {
   tab = open_with(circle_of_three())
-  expect tab.texts(css(".figures strong")) == ["Never", "0 min", "0 min", "1 batch", "4 batches"]
+  expect tab.texts(css(".figures strong")) == ["Never", "∞", "∞", "1 batch", "4 batches"]
   expect tab.texts(css(".circle h3")) == ["Circular wait from 06:45: B1, B2 and B3"]
   expect tab.texts(css(".circle li")) == [
     "B1 is in Mixer 1 and needs Tank 1, which holds B2",

@@ -13,6 +13,7 @@ pub data Circle { batches: List<BatchId>, closes_at: Minute, behind: List<BatchI
 // `last_move` is when the plant falls still, whether it has finished or stuck.
 pub data Totals {
   stuck: List<BatchId> = [],
+  never_started: Int = 0,
   stages_undone: Int = 0,
   held_too_long: List<(BatchId, Int)> = [],
   blocked: Int = 0,
@@ -101,6 +102,7 @@ fn circles_in(stalls: Map<BatchId, Stall>) -> List<Circle> {
 fn add_up(plan: Plan, played: Schedule) -> Totals {
   var totals = Totals { stuck: played.stalls.keys() }
   for batch, stall in played.stalls {
+    if stall.stage == 0 { totals.never_started += 1 }
     totals.stages_undone += plan.batch(batch).route.size - stall.stage
   }
 

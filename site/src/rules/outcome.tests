@@ -39,8 +39,13 @@ test "a wait for a vessel and then for the pump names both batches" {
 test "a circle has all of its batches, apart from those behind it" {
   outcome = Outcome(circle_of_three())
   expect outcome.circles == [Circle { batches: [1, 2, 3], closes_at: 45, behind: [4] }]
-  expect outcome.totals
-    == Totals { stuck: [1, 2, 3, 4], stages_undone: 5, held_too_long: [(1, 0)], last_move: 45 }
+  expect outcome.totals == Totals {
+    stuck: [1, 2, 3, 4],
+    never_started: 1,
+    stages_undone: 5,
+    held_too_long: [(1, 0)],
+    last_move: 45,
+  }
 }
 
 test "every stuck batch is in or behind one circle, and every holdup has a cause" (
