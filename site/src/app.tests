@@ -1,4 +1,6 @@
 import test_tabs { css, open_tab }
+import ./pages { open_with }
+import ./rules/fixtures { largest_plan }
 
 with test_tabs
 
@@ -17,4 +19,31 @@ test "the help gives the rules" {
   expect tab.has_text(css("dialog"), "No vessel holds two batches")
   tab.click("Close")
   expect tab.count(css("dialog")) == 0
+}
+
+test "the largest plan is drawn and previewed" {
+  set_time_limit(120s)
+  tab = open_with(largest_plan())
+  expect tab.count(css(".bar")) == 320
+  tab.click("Preview one more tank")
+  expect tab.count(css(".vessel-name")) == 16
+  tab.click("Keep the tank")
+  tab.click("Preview one more tank")
+  expect tab.is_visible("The plant is full, at 16 vessels.")
+}
+
+test "the page fits a phone" {
+  tab = open_tab("/")
+  tab.resize(360, 740)
+  tab.click("Preview one more tank")
+  tab.click("B1 Disperse")
+  expect not tab.overflows_horizontally(css("html"))
+  tab.click("Discard")
+  tab.click("Edit Oxide primer")
+  expect not tab.overflows_horizontally(css("dialog"))
+}
+
+test "random use breaks nothing" {
+  set_time_limit(120s)
+  open_tab("/").run_random_steps(60)
 }

@@ -1,6 +1,6 @@
 // Small plans for tests, whose times are easy to work out by hand.
 import ./plan { Due, Plan }
-import ./recipe { Recipe, Stage }
+import ./recipe { Kind, Recipe, Stage }
 import ./units { RecipeId, VesselId }
 
 pub const mixer_1 = 1
@@ -82,6 +82,32 @@ pub fn drawn_plan(draws: [Draw]) -> Plan {
     for stage, is_other in [first, second] {
       choices = plan.vessels_of(plan.recipe_of(id).stages[stage].kind)
       plan.set_vessel(id, stage, choices[if is_other { 1 } else { 0 }])
+    }
+  }
+
+  plan
+}
+
+// As many batches and stages as there can be, with room for one more vessel. Every route runs the
+// same way through the plant, so nothing gets stuck.
+pub fn largest_plan() -> Plan {
+  var plan = Plan()
+  for count in 0..13 { plan.add_vessel(Kind.all[count % 2]) }
+  stages = List.filled_by(8, i => Stage {
+    name: "Stage {i + 1}",
+    kind: Kind.all[i % 2],
+    work: 40 + i * 15,
+    hold_limit: 60,
+    transfer: 10,
+  })
+
+  recipe = plan.add_recipe(Recipe { name: "Long", paint: :violet, stages })
+
+  for count in 0..40 {
+    id = plan.add_batch(recipe, count * 100) else panic("the chart is full")
+    for index, stage in stages {
+      choices = plan.vessels_of(stage.kind)
+      plan.set_vessel(id, index, choices[min(index / 2 * 2 + count % 2, choices.size - 1)])
     }
   }
 
