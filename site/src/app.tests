@@ -9,7 +9,7 @@ test "the page opens on a busy day" {
   expect tab.texts(css(".lane-names li"))
     == ["Mixer 1", "Mixer 2", "Mixer 3", "Tank 1", "Tank 2", "Pump 1", "Not started"]
   expect tab.texts(css(".figures strong"))
-    == ["Never", "2 h 25 min + ∞", "15 min", "2 batches", "2 batches"]
+    == ["Never", "2 h 10 min + ∞", "10 min", "2 batches", "2 batches"]
   expect tab.texts(css(".stalled")) == ["waits for B7", "waits for B6"]
 }
 

@@ -3,7 +3,7 @@
 .bar { z-index: 1; display: flex; align-items: stretch; gap: 0; height: 40px; margin-top: 7px; background: none; }
 .bar span { flex-basis: 0; min-width: 0; overflow: hidden; }
 .bar .working {
-  display: flex; flex-direction: column; justify-content: center;
+  container-type: inline-size; display: flex; flex-direction: column; justify-content: center;
   color: var(--ink); line-height: 1.2; text-align: left; text-indent: 5px; white-space: nowrap;
 }
 .bar b { font-size: 0.8rem; }
@@ -23,8 +23,10 @@
   background: color-mix(in srgb, var(--paint) 16%, transparent); box-shadow: inset 3px 0 var(--paint);
   font-size: 0.7rem; line-height: 20px; text-align: left; text-indent: 7px; text-overflow: ellipsis; white-space: nowrap;
 }
+
+/* A label that doesn't fit is left out, since half of B23 would read as B2. */
 @container (max-width: 70px) { .queued span { font-size: 0; } }
-@container (max-width: 26px) { .queued b { font-size: 0; } }
+@container (max-width: 29px) { .queued b, .bar b, .bar small { font-size: 0; } }
 
 .bar, .queued { cursor: grab; -webkit-touch-callout: none; }
 .faded:not(:hover, :focus-visible) { opacity: 0.45; }

@@ -53,7 +53,7 @@ view Drawing() {
   <svg
     id="floor"
     viewBox="0 0 {width} {label_y + 22}"
-    style.min-width="{width * 2 / 3}px"
+    style.min-width="{width - 3 * column_width}px"
     role="img"
     aria-label="The vessels and their contents"
   >
@@ -107,11 +107,11 @@ view Stream(flow: Flow) {
   />
 }
 
-// An arrow that points right goes over one that points back, so a circle of waits looks like a
+// An arrow that points back goes over one that points on, so a circle of waits looks like a
 // loop.
 view WaitArrow(from: VesselId, to: VesselId, is_circular: Bool) {
-  (start, end) = (center(from) - 22, center(to) + 22)
-  top = if center(from) < center(to) { -14 } else { 24 }
+  (start, end) = (center(from) + 22, center(to) - 22)
+  top = if center(from) < center(to) { 24 } else { -14 }
 
   <g class="wait" class.circular={is_circular}>
     <title>"{desk.plan.vessel(from).name} waits for {desk.plan.vessel(to).name}"</title>

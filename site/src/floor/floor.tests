@@ -26,7 +26,7 @@ test "pressing the axis shows the floor at that time" {
   // Mixer 2's column is at 156, and Tank 1's is at 260.
   expect tab.attribute(css(".stream"), "d") == "M 156 172 V 188 H 260 V 172"
   tab.type("Time", "60")
-  expect tab.attribute(css(".wait path"), "d") == "M 134 76 C 134 -14 282 -14 282 68"
+  expect tab.attribute(css(".wait path"), "d") == "M 178 76 C 178 24 238 24 238 68"
 }
 
 test "playing runs from the start, pauses, and stops at the end" {

@@ -11,6 +11,9 @@ text { fill: var(--foreground); font-size: 13px; font-weight: 600; text-anchor: 
 .spoiling .wall { stroke: var(--alarm); }
 .spoiling .caption { fill: var(--alarm); font-weight: 600; }
 
+@media (max-width: 640px) {
+  text, .caption { font-size: 15px; }
+}
 @media (prefers-reduced-motion: no-preference) {
   .turning { animation: turn 0.25s ease-in-out infinite alternate; }
 }

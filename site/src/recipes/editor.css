@@ -6,7 +6,7 @@ h2 { font-size: 1.15rem; }
 .paints button { width: 1.9rem; height: 1.9rem; min-height: 0; padding: 0; border-radius: 50%; }
 .paints [aria-pressed="true"] { box-shadow: 0 0 0 2px var(--card), 0 0 0 4px var(--foreground); }
 
-.stage { display: grid; flex: 1; grid-template-columns: 2fr 1.2fr 1fr 1fr 1fr auto; align-items: end; gap: 0.5rem; }
+.stage { display: grid; flex: 1; grid-template-columns: 2fr 1.2fr 1fr 1fr 1fr auto; align-items: end; gap: 0.5rem; padding-block: 0.15rem 0.35rem; }
 .stage label { min-width: 0; margin: 0; gap: 0.15rem; font-size: 0.75rem; }
 .stage input, .stage select { width: 100%; min-width: 0; font-size: 0.9rem; }
 input:user-invalid { border-color: var(--alarm); }

@@ -11,7 +11,7 @@ h3 { margin: 0; font-size: 0.92rem; }
 h3 small { margin-left: 0.25rem; color: var(--muted-foreground); font-size: 0.75rem; font-weight: 400; white-space: nowrap; }
 ol { display: flex; flex-wrap: wrap; gap: 0 0.5rem; margin: 0.2rem 0 0; padding: 0; color: var(--muted-foreground); font-size: 0.75rem; }
 ol li { display: flex; align-items: center; gap: 0.2rem; margin: 0; }
-.buttons { display: grid; align-content: center; padding: 0.15rem; }
+.buttons { display: grid; align-content: center; padding: 0.15rem 0.4rem; }
 
 @media (max-width: 640px) {
   ul { display: flex; overflow-x: auto; }

@@ -1,3 +1,5 @@
+section { max-height: 26rem; overflow-y: auto; }
+
 article { padding: 0.6rem 0.8rem 0.7rem; border: 1px solid var(--border); border-radius: var(--radius); font-size: 0.85rem; }
 .circle {
   border-color: color-mix(in srgb, var(--alarm) 40%, transparent);

@@ -38,11 +38,11 @@ fn row_for(plan: Plan, holdup: Holdup) -> Row {
 pub view Waits() {
   live rows = desk.outcome.holdups.map(holdup => row_for(desk.plan, holdup))
   live columns = [
-    column("batch", "Batch"),
-    column("stage", "After"),
-    column("vessel", "Blocks"),
-    column("from", "From"),
-    column("minutes", "For"),
+    column("batch", "Batch", width: 90),
+    column("stage", "After", width: 190),
+    column("vessel", "Blocks", width: 170),
+    column("from", "From", width: 130),
+    column("minutes", "For", width: 150),
     column("cause", "Waiting for", cell_class: "wrap"),
   ]
   live table = data_table.table(

@@ -21,7 +21,7 @@ pub fn Example.plan(self) -> Plan {
     :busy_day => plant(3, 2, [
       (primer, 0, [1, 2, 1]),
       (emulsion, 0, [3, 2]),
-      (enamel, 70, [3, 1, 2]),
+      (enamel, 90, [3, 1, 2]),
       (emulsion, 90, [1, 2]),
       (primer, 200, [1, 3, 2]),
       (emulsion, 370, [1, 1]),
