@@ -86,16 +86,16 @@ fn let_go() {
   desk.show_dragged(none)
 }
 
-// A chart that's wider than its box scrolls while something is dragged near an edge.
+// A chart that doesn't fit scrolls while something is dragged near an edge.
 pub fn scroll_during_drags(scroller: HTMLElement) {
   loop {
     await until @is_dragging
     var last_frame = await Window.next_frame()
     while @is_dragging {
       now = await Window.next_frame()
-      before = scroller.scroll_left
+      before = page.rect("#tracks")
       @drag.scroll_near_edges(scroller, now - last_frame)
-      if scroller.scroll_left != before { follow() }
+      if page.rect("#tracks") != before { follow() }
       last_frame = now
     }
   }

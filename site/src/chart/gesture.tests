@@ -1,3 +1,4 @@
+import json
 import test_tabs { BrowserTab, css, wait }
 import ../pages { drawn_over, lane_of, open_with, pixels_a_minute, saved_plan }
 import ../rules/fixtures { mixer_1, mixer_2, plan_with, queue_for_the_tank, red, tank_1 }
@@ -83,4 +84,24 @@ test "a finger drags a stage after resting on it" {
   tab.finger_move(css("#tracks"), 250.0 * scale, at_mixer_1)
   tab.finger_up()
   expect saved_plan(tab).batch(1).due == 240
+}
+
+test "a zoomed chart scrolls under a drag, and the drop is where the note said" {
+  tab = open_with(plan_with([]))
+  tab.click("Zoom in")
+  carry_red(tab, 178.0, at_mixer_1)
+  wait(4s)
+  expect tab.is_visible("B1 due at 12:00")
+  tab.pointer_up()
+  expect saved_plan(tab).batch(1).due == 360
+}
+
+test "a batch that another tab removes during a drag stays removed" {
+  tab = open_with(queue_for_the_tank())
+  point(tab, 10.0, at_mixer_1)
+  tab.pointer_down()
+  point(tab, 250.0, at_mixer_1)
+  tab.store(:local, "plan", json.encode(plan_with([])))
+  tab.pointer_up()
+  expect saved_plan(tab).batches.is_empty() and tab.count(css(".bar")) == 0
 }
