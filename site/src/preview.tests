@@ -65,3 +65,11 @@ test "a fix that ends two problems is preferred, and can be kept" {
   tab.reload()
   expect tab.is_visible("Every batch gets through, and no mix is held too long.")
 }
+
+test "the undo key can't change the plan behind a preview" {
+  tab = open_with(queue_for_the_tank())
+  tab.click("Add a batch of Blue")
+  tab.click("Preview one more tank")
+  tab.press("ctrl+z")
+  expect saved_plan(tab).batches.size == 4
+}

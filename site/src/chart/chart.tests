@@ -16,6 +16,7 @@ test "a blocked stage is stretched and hatched, and its transfer is on both vess
     expect drawn_over(tab, part) == (110, 120)
   }
 
+  expect tab.bounding_box(css("#transfer-2-0")).overlaps(tab.bounding_box(css("#bar-2-0")))
   expect drawn_over(tab, "#queued-3") == (60, 120)
   expect tab.texts(css(".queued")) == ["B3 1 h late"]
   expect tab.count(css(".bar .blocked")) == 2

@@ -25,6 +25,12 @@ test "pressing the axis shows the floor at that time" {
 
   // Mixer 2's column is at 156, and Tank 1's is at 260.
   expect tab.attribute(css(".stream"), "d") == "M 156 172 V 188 H 260 V 172"
+
+  // Two minutes into the transfer, the mixer is still 80% full and the tank is 20% full.
+  tab.type("Time", "112")
+  levels = [2, 3].map(nth => tab.attribute(css(":nth-child({nth} of .vessel) .mix"), "style"))
+  expect levels == ["--room: 32%;", "--room: 83%;"]
+
   tab.type("Time", "60")
   expect tab.attribute(css(".wait path"), "d") == "M 178 76 C 178 24 238 24 238 68"
 }

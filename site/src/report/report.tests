@@ -59,3 +59,27 @@ test "an empty chart says so" {
   expect tab.is_visible("There are no batches yet.")
     and tab.is_visible("No finished mix has to wait.")
 }
+
+test "only waits that are past their limit are marked" {
+  tab = open_with(plan_with([
+    (red, 0, [mixer_1, tank_1]),
+    (red, 60, [mixer_2, tank_1]),
+    (red, 130, [mixer_1, tank_1]),
+  ]))
+  expect tab.is_visible("20 min") and tab.texts(css(".waits .alarm")) == ["30 min"]
+}
+
+test "a batch that's held too long at two stages is counted once" {
+  // B2 waits for the tank after its first stage, and for the pump after its second.
+  var plan = plan_with([
+    (red, 0, [mixer_1, tank_1]),
+    (red, 0, [mixer_2, tank_1]),
+    (green, 115, [mixer_1, mixer_1]),
+  ])
+  var fragile = copy plan.recipe_of(1)
+  fragile.stages[1].hold_limit = 0
+  plan.revise_recipe(red, fragile, [0, 1])
+
+  tab = open_with(plan)
+  expect tab.count(css(".held")) == 2 and tab.texts(css(".figures strong"))[3] == "1 batch"
+}

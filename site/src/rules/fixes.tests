@@ -27,3 +27,9 @@ test "a fix frees its whole circle, and ruins no batch that was sound" (draws: L
     expect plan.batches.all((batch, _) => is_sound(after, batch) or not is_sound(before, batch))
   }
 }
+
+test "a change that would only spoil another batch isn't offered" {
+  // The week has five minutes left. Delaying B1 would let B2 go first, but B1 would then spoil.
+  plan = plan_with([(red, 10_075, [mixer_1, tank_1]), (red, 10_075, [mixer_2, tank_1])])
+  expect find(plan, :held_too_long(Outcome(plan).holdups[0])) is none
+}
