@@ -1,6 +1,5 @@
-import ./fixtures {
-  Draw, circle_of_three, drawn_plan, green, mixer_1, mixer_2, plan_with, queue_for_the_tank,
-}
+import ./drawn { Draw, drawn_plan }
+import ./fixtures { circle_of_three, green, mixer_1, mixer_2, plan_with, queue_for_the_tank }
 
 fn enlarge(plan: Plan) -> Plan { add(plan) else panic("the plant is full") }
 
@@ -25,8 +24,8 @@ test "an idle tank is pointed out" {
   expect spare(plan, enlarge(plan)) == idle
 }
 
-test "the preview is never worse, and only sends stages to its one new tank" (draws: List<Draw>) {
-  plan = drawn_plan(draws)
+test "the preview is never worse, and only sends stages to its one new tank" (draw: Draw) {
+  plan = drawn_plan(draw)
   enlarged = enlarge(plan)
   expect Totals(enlarged).trouble() <= Totals(plan).trouble()
   expect enlarged.vessels.size == plan.vessels.size + 1

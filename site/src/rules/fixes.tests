@@ -1,4 +1,5 @@
-import ./fixtures { Draw, blue, drawn_plan, mixer_1, mixer_2, plan_with, red, tank_1 }
+import ./drawn { Draw, drawn_plan }
+import ./fixtures { blue, mixer_1, mixer_2, plan_with, red, tank_1 }
 import ./outcome { Outcome }
 
 test "a free vessel is preferred to a delay" {
@@ -18,8 +19,8 @@ fn is_sound(outcome: Outcome, batch: BatchId) -> Bool {
     and outcome.holdups.all(it => it.batch != batch or it.expiry is none)
 }
 
-test "a fix frees its whole circle, and ruins no batch that was sound" (draws: List<Draw>) {
-  plan = drawn_plan(draws[..min(draws.size, 6)])
+test "a fix frees its whole circle, and ruins no batch that was sound" (draw: Draw) {
+  plan = drawn_plan(draw)
   before = Outcome(plan)
   for circle in before.circles {
     after = Outcome(find(plan, :circle(circle.batches)) else continue)

@@ -69,25 +69,6 @@ pub fn circle_of_three() -> Plan {
   ])
 }
 
-pub type Small = Int where 0 <= it <= 30
-
-// A generated batch: its recipe, its time, and which of two vessels each stage has.
-pub type Draw = (Small, Small, Bool, Bool)
-
-pub fn drawn_plan(draws: [Draw]) -> Plan {
-  var plan = plan_with([])
-  plan.add_vessel(:tank)
-  for (recipe, due, first, second) in draws[..min(draws.size, 12)] {
-    id = plan.add_batch([red, blue, green][recipe % 3], due * 10) else panic("the chart is full")
-    for stage, is_other in [first, second] {
-      choices = plan.vessels_of(plan.recipe_of(id).stages[stage].kind)
-      plan.set_vessel(id, stage, choices[if is_other { 1 } else { 0 }])
-    }
-  }
-
-  plan
-}
-
 // As many batches and stages as there can be, with room for one more vessel. Every route runs the
 // same way through the plant, so nothing gets stuck.
 pub fn largest_plan() -> Plan {

@@ -1,6 +1,6 @@
+import ./drawn { Draw, drawn_plan }
 import ./fixtures {
-  Draw, circle_of_three, drawn_plan, green, mixer_1, mixer_2, plan_with, queue_for_the_tank, red,
-  tank_1,
+  circle_of_three, green, mixer_1, mixer_2, plan_with, queue_for_the_tank, red, tank_1,
 }
 
 test "a queue for one tank is added up, and each holdup names the batch in the way" {
@@ -48,10 +48,8 @@ test "a circle has all of its batches, apart from those behind it" {
   }
 }
 
-test "every stuck batch is in or behind one circle, and every holdup has a cause" (
-  draws: List<Draw>,
-) {
-  outcome = Outcome(drawn_plan(draws))
+test "every stuck batch is in or behind one circle, and every holdup has a cause" (draw: Draw) {
+  outcome = Outcome(drawn_plan(draw))
   expect outcome.circles.flat_map(it => it.batches + it.behind).sorted() == outcome.totals.stuck
   expect outcome.holdups.sum(it => it.minutes() else 0) == outcome.totals.blocked
   for holdup in outcome.holdups {
