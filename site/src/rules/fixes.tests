@@ -1,4 +1,4 @@
-import ./drawn { Draw, drawn_plan }
+import ./drawn { Draw, drawn_plan, fixed_draws }
 import ./fixtures { blue, mixer_1, mixer_2, plan_with, red, tank_1 }
 import ./outcome { Outcome }
 
@@ -33,4 +33,109 @@ test "a change that would only spoil another batch isn't offered" {
   // The week has five minutes left. Delaying B1 would let B2 go first, but B1 would then spoil.
   plan = plan_with([(red, 10_075, [mixer_1, tank_1]), (red, 10_075, [mixer_2, tank_1])])
   expect find(plan, :held_too_long(Outcome(plan).holdups[0])) is none
+}
+
+fn problems_in(outcome: Outcome) -> List<Problem> {
+  outcome.circles.map(circle => Problem.circle(circle.batches))
+    + outcome.holdups.filter(it => it.expiry is not none).map(it => Problem.held_too_long(it))
+}
+
+// This reads the holdups and stalls that the page shows, where `find` reads the totals.
+fn is_cure(problem: Problem, before: Outcome, after: Outcome) -> Bool {
+  is_ended = match problem {
+    :circle(members) => members.all(batch => not after.stalls.has(batch))
+    :held_too_long(it) =>
+      not after.stalls.has(it.batch) and after.holdup(it.batch, it.stage)?.expiry is none
+  }
+
+  is_ended
+    and after.stalls.all((batch, _) => before.stalls.has(batch))
+    and after.holdups.all(it => {
+      it.expiry is none
+        or before.stalls.has(it.batch)
+        or before.holdup(it.batch, it.stage)?.expiry is not none
+    })
+}
+
+// Returns the minutes of delay, which is 0 for a move.
+fn expect_one_change(plan: Plan, fixed: Plan) -> Int {
+  expect (fixed.vessels, fixed.pumps, fixed.recipes) == (plan.vessels, plan.pumps, plan.recipes)
+  expect fixed.batches.keys() == plan.batches.keys()
+
+  changed = plan.batches.keys().filter(id => fixed.batch(id) != plan.batch(id))
+  expect changed.size == 1
+  (was, now) = (plan.batch(changed[0]), fixed.batch(changed[0]))
+  moves = List.filled_by(was.route.size, i => i).count(i => was.route[i] != now.route[i])
+  expect now.recipe == was.recipe
+  expect (moves == 1 and now.due == was.due) or (moves == 0 and now.due > was.due)
+  now.due - was.due
+}
+
+// Changes that the search mustn't overlook, each with its delay.
+fn plain_changes(plan: Plan, problem: Problem) -> List<(Plan, Int)> {
+  involved = match problem {
+    :circle(members) => members
+    :held_too_long(it) => [it.batch] + it.holders + it.pumpers
+  }
+
+  var changes = List<(Plan, Int)>()
+  for batch in involved[..min(involved.size, 6)] {
+    for index, stage in plan.recipe_of(batch).stages {
+      for vessel in plan.vessels_of(stage.kind) {
+        changes.push((plan.with_vessel(batch, index, vessel), 0))
+      }
+    }
+
+    for delay in [5, 30, 120, 480] {
+      var delayed = copy plan
+      delayed.set_due(batch, plan.batch(batch).due + delay)
+      changes.push((delayed, delay))
+    }
+  }
+
+  changes
+}
+
+fn expect_best_fix(plan: Plan, problem: Problem) {
+  before = Outcome(plan)
+  var found: (Int, Int, Int)? = none
+  if find(plan, problem) is some(fixed) {
+    after = Outcome(fixed)
+    expect is_cure(problem, before, after)
+    found = (after.stalls.size, after.totals.held_too_long.size, expect_one_change(plan, fixed))
+  }
+
+  for (changed, delay) in plain_changes(plan, problem) {
+    after = Outcome(changed)
+    if not is_cure(problem, before, after) { continue }
+    expect found is some(best)
+      and best <= (after.stalls.size, after.totals.held_too_long.size, delay)
+  }
+}
+
+test "a fix is one change that ends its problem, and no plain change does better" (
+  draw: Draw,
+  pick: u8,
+) {
+  plan = drawn_plan(draw)
+  problems = problems_in(Outcome(plan))
+  if not problems.is_empty() { expect_best_fix(plan, problems[Int(pick) % problems.size]) }
+}
+
+test "that's true of every circle and every overlong hold in the fixed draws" {
+  for draw in fixed_draws() {
+    plan = drawn_plan(draw)
+    for problem in problems_in(Outcome(plan)) { expect_best_fix(plan, problem) }
+  }
+}
+
+test "if no short delay will do, a batch is put off until the others have finished" {
+  // B1 has the tank until minute 1,050, and B2 would be canned by 2,070.
+  var plan = plan_with([(red, 0, [mixer_1, tank_1]), (red, 0, [mixer_2, tank_1])])
+  var slow = copy plan.recipe_of(1)
+  slow.stages[1].work = 1000
+  plan.revise_recipe(red, slow, [0, 1])
+
+  fixed = find(plan, :held_too_long(Outcome(plan).holdups[0])) else panic("there's no fix")
+  expect fixed.last_due() >= 1050 and Outcome(fixed).holdups.is_empty()
 }
