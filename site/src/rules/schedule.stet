@@ -1,6 +1,8 @@
 // Plays batches through the plant, by always making whichever move can begin soonest.
-import ./timeline { Step, Timeline }
+import ./timeline { Stay, Step, Timeline }
 import ./units { BatchId, Minute, VesselId }
+
+part proofs/schedule
 
 pub data Job { batch: BatchId, due: Minute, steps: List<Step> }
 
@@ -12,13 +14,87 @@ pub data Schedule { timeline: Timeline, stalls: Map<BatchId, Stall> }
 // Where a job has got to. `stay` is none until it starts, and `stage` is the one that it does next.
 data Progress { stay: Size? = none, stage: Size = 0, ready: Minute, is_canned: Bool = false }
 
+pub spec fn has_stay(stays: [Stay], batch: BatchId, stage: Int) -> Bool {
+  any stay in stays { stay.batch == batch and stay.stage == stage }
+}
+
+pub spec fn has_no_repeats(stays: [Stay]) -> Bool {
+  every j, later in stays {
+    every i in 0..j {
+      stays[i].batch != later.batch or stays[i].stage != later.stage
+    }
+  }
+}
+
+spec fn are_distinct(jobs: [Job]) -> Bool {
+  every j, later in jobs {
+    every i in 0..j { jobs[i].batch != later.batch }
+  }
+}
+
+// The stay is one of the job's steps, isn't early, and only ends in canning if it's the last.
+spec fn is_step_of(stay: Stay, job: Job) -> Bool {
+  0 <= stay.stage < job.steps.size
+    and stay.step == job.steps[stay.stage]
+    and job.due <= stay.entry.from
+    and (if stay.exit is some(exit) {
+      (exit.next is none) == (stay.stage == job.steps.size - 1)
+    } else {
+      true
+    })
+}
+
+// A job makes one move into each of its stages, and one more to be canned.
+spec fn has_made(stays: [Stay], job: Job, moves: Int) -> Bool {
+  (every stage in 0..min(moves, job.steps.size) { has_stay(stays, job.batch, stage) })
+    and every stay in stays {
+      if stay.batch == job.batch {
+        is_step_of(stay, job)
+          and stay.stage < moves
+          and (stay.exit is none) == (stay.stage == moves - 1)
+      }
+    }
+}
+
 pub fn run(jobs: [Job], pumps: Size) -> Schedule {
   proved require pumps > 0
+  proved require are_distinct(jobs)
+
+  // Every job goes through its steps, once each, to the end or to its stall. Nothing else is there.
+  claim has_no_repeats(result.timeline.stays)
+  claim every stay in result.timeline.stays {
+    any job in jobs { job.batch == stay.batch }
+  }
+
+  claim every batch, stall in result.stalls {
+    any job in jobs { job.batch == batch and 0 <= stall.stage < job.steps.size }
+  }
+
+  claim every job in jobs {
+    has_made(
+      result.timeline.stays,
+      job,
+      result.stalls.get(job.batch)?.stage else (job.steps.size + 1),
+    )
+  }
 
   var timeline = Timeline(pumps)
   var progress = jobs.map(job => Progress { ready: job.due, is_canned: job.steps.is_empty() })
   while next_to_move(timeline, jobs, progress) is some(index) {
+    invariant progress.size == jobs.size and has_no_repeats(timeline.stays)
+    invariant every stay in timeline.stays {
+      any job in jobs { job.batch == stay.batch }
+    }
+
+    invariant every i, job in jobs { is_at(timeline.stays, job, progress[i]) }
+
+    spec before = timeline.stays
     advance(edit timeline, jobs[index], edit progress[index])
+    prove every i, job in jobs {
+      if i != index { is_at(timeline.stays, job, progress[i]) }
+    } by {
+      others_stay_put(before, timeline.stays, jobs[index].batch, job, progress[i])
+    }
   }
 
   var stalls = Map<BatchId, Stall>()
@@ -41,8 +117,13 @@ fn move_time(timeline: Timeline, job: Job, progress: Progress) -> Minute? {
 // In a tie, a mix that's already in a vessel goes before a new batch, since only it can spoil.
 // After that, the one that has waited longest goes first, and then the one that's listed first.
 fn next_to_move(timeline: Timeline, jobs: [Job], progress: [Progress]) -> Size? {
+  proved require progress.size == jobs.size
+  claim if result is some(index) { index < jobs.size and not progress[index].is_canned }
+
   var first: (Minute, Bool, Minute, Size)? = none
   for index, job in jobs {
+    invariant if first is some(turn) { turn.3 < jobs.size and not progress[turn.3].is_canned }
+
     minute = move_time(timeline, job, progress[index]) else continue
     turn = (minute, progress[index].stay is none, progress[index].ready, index)
     if first is some(earlier) and earlier < turn { continue }
@@ -53,6 +134,12 @@ fn next_to_move(timeline: Timeline, jobs: [Job], progress: [Progress]) -> Size? 
 }
 
 fn advance(edit timeline: Timeline, job: Job, edit progress: Progress) {
+  proved require is_at(timeline.stays, job, progress) and not progress.is_canned
+  proved require has_no_repeats(timeline.stays)
+  claim is_at(timeline.stays, job, progress)
+  claim has_no_repeats(timeline.stays)
+  claim only_moves(old timeline.stays, timeline.stays, job.batch)
+
   progress.stay = match progress.stay {
     some(stay) => timeline.move_on(stay, job.steps.get(progress.stage))
     none => timeline.start(job.batch, job.steps[0], job.due)

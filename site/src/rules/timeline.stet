@@ -73,6 +73,14 @@ pub type Timeline {
       next < @stays.size and follows(@stays[next], stay, exit)
     }
   }
+  // Only a first stage is charged. Every other stay is entered by an earlier one's exit.
+  claim every j, stay in @stays {
+    if stay.stage == 0 {
+      stay.entry.from == stay.entry.to
+    } else {
+      stay.stage > 0 and any i in 0..j { @stays[i].exit is some(exit) and exit.next == j }
+    }
+  }
   // A mix only leaves a vessel through one of the plant's pumps, which it has for the whole
   // transfer.
   claim every stay in @stays {
