@@ -56,6 +56,27 @@ spec fn has_made(stays: [Stay], job: Job, moves: Int) -> Bool {
     }
 }
 
+// The batch is in the vessel, and never leaves it.
+pub spec fn is_left_in(stays: [Stay], batch: BatchId, vessel: VesselId) -> Bool {
+  any stay in stays {
+    stay.batch == batch and stay.step.vessel == vessel and stay.exit is none
+  }
+}
+
+// The job's next vessel has another batch in it for good.
+spec fn is_real(stall: Stall, job: Job, stays: [Stay]) -> Bool {
+  job.steps.get(stall.stage)?.vessel == stall.vessel
+    and stall.holder != job.batch
+    and is_left_in(stays, stall.holder, stall.vessel)
+    and (if stall.stage == 0 {
+      stall.since == job.due
+    } else {
+      any stay in stays {
+        stay.batch == job.batch and stay.stage == stall.stage - 1 and stay.ready == stall.since
+      }
+    })
+}
+
 pub fn run(jobs: [Job], pumps: Size) -> Schedule {
   proved require pumps > 0
   proved require are_distinct(jobs)
@@ -67,7 +88,9 @@ pub fn run(jobs: [Job], pumps: Size) -> Schedule {
   }
 
   claim every batch, stall in result.stalls {
-    any job in jobs { job.batch == batch and 0 <= stall.stage < job.steps.size }
+    any job in jobs {
+      job.batch == batch and is_real(stall, job, result.timeline.stays)
+    }
   }
 
   claim every job in jobs {
@@ -119,10 +142,16 @@ fn move_time(timeline: Timeline, job: Job, progress: Progress) -> Minute? {
 fn next_to_move(timeline: Timeline, jobs: [Job], progress: [Progress]) -> Size? {
   proved require progress.size == jobs.size
   claim if result is some(index) { index < jobs.size and not progress[index].is_canned }
+  claim if result is none {
+    every i, job in jobs { move_time(timeline, job, progress[i]) is none }
+  }
 
   var first: (Minute, Bool, Minute, Size)? = none
   for index, job in jobs {
     invariant if first is some(turn) { turn.3 < jobs.size and not progress[turn.3].is_canned }
+    invariant if first is none {
+      every i in 0..index { move_time(timeline, jobs[i], progress[i]) is none }
+    }
 
     minute = move_time(timeline, job, progress[index]) else continue
     turn = (minute, progress[index].stay is none, progress[index].ready, index)
@@ -153,6 +182,10 @@ fn advance(edit timeline: Timeline, job: Job, edit progress: Progress) {
 }
 
 fn stall(timeline: Timeline, job: Job, progress: Progress) -> Stall {
+  proved require is_at(timeline.stays, job, progress) and not progress.is_canned
+  proved require move_time(timeline, job, progress) is none
+  claim result.stage == progress.stage and is_real(result, job, timeline.stays)
+
   vessel = job.steps[progress.stage].vessel
   holder = timeline.holder(vessel) else panic("a batch stopped although its next vessel is free")
   Stall { stage: progress.stage, vessel, holder, since: progress.ready }
