@@ -1,4 +1,7 @@
 // Plays batches through the plant, by always making whichever move can begin soonest.
+import ./reading {
+  has_no_repeats, has_started, has_stay, is_blocked, is_full, is_left_in, is_pumping, is_waiting,
+}
 import ./timeline { Stay, Step, Timeline }
 import ./units { BatchId, Minute, VesselId }
 
@@ -13,18 +16,6 @@ pub data Schedule { timeline: Timeline, stalls: Map<BatchId, Stall> }
 
 // Where a job has got to. `stay` is none until it starts, and `stage` is the one that it does next.
 data Progress { stay: Size? = none, stage: Size = 0, ready: Minute, is_canned: Bool = false }
-
-pub spec fn has_stay(stays: [Stay], batch: BatchId, stage: Int) -> Bool {
-  any stay in stays { stay.batch == batch and stay.stage == stage }
-}
-
-pub spec fn has_no_repeats(stays: [Stay]) -> Bool {
-  every j, later in stays {
-    every i in 0..j {
-      stays[i].batch != later.batch or stays[i].stage != later.stage
-    }
-  }
-}
 
 spec fn are_distinct(jobs: [Job]) -> Bool {
   every j, later in jobs {
@@ -56,13 +47,6 @@ spec fn has_made(stays: [Stay], job: Job, moves: Int) -> Bool {
     }
 }
 
-// The batch is in the vessel, and never leaves it.
-pub spec fn is_left_in(stays: [Stay], batch: BatchId, vessel: VesselId) -> Bool {
-  any stay in stays {
-    stay.batch == batch and stay.step.vessel == vessel and stay.exit is none
-  }
-}
-
 // The job's next vessel has another batch in it for good.
 spec fn is_real(stall: Stall, job: Job, stays: [Stay]) -> Bool {
   job.steps.get(stall.stage)?.vessel == stall.vessel
@@ -77,9 +61,21 @@ spec fn is_real(stall: Stall, job: Job, stays: [Stay]) -> Bool {
     })
 }
 
+spec fn waits_only_if_blocked(stays: [Stay], pumps: Int, job: Job, minute: Minute) -> Bool {
+  (job.steps.is_empty()
+      or minute < job.due
+      or has_started(stays, job.batch, minute)
+      or is_full(stays, job.steps[0].vessel, minute))
+    and every stay in stays {
+      if stay.batch == job.batch and is_waiting(stay, minute) {
+        is_blocked(stays, pumps, stay, job.steps.get(stay.stage + 1)?.vessel, minute)
+      }
+    }
+}
+
 pub fn run(jobs: [Job], pumps: Size) -> Schedule {
   proved require pumps > 0
-  proved require are_distinct(jobs)
+  proved require are_distinct(jobs) and every job in jobs { job.due >= 0 }
 
   // Every job goes through its steps, once each, to the end or to its stall. Nothing else is there.
   claim has_no_repeats(result.timeline.stays)
@@ -101,23 +97,35 @@ pub fn run(jobs: [Job], pumps: Size) -> Schedule {
     )
   }
 
+  // Nothing waits for a minute longer than it has to.
+  claim every job in jobs {
+    every minute: Minute {
+      waits_only_if_blocked(result.timeline.stays, pumps, job, minute)
+    }
+  }
+
+  claim result.timeline.pumps_idle_from.size == pumps
+
+  spec var now: Minute = 0
   var timeline = Timeline(pumps)
   var progress = jobs.map(job => Progress { ready: job.due, is_canned: job.steps.is_empty() })
   while next_to_move(timeline, jobs, progress) is some(index) {
-    invariant progress.size == jobs.size and has_no_repeats(timeline.stays)
-    invariant every stay in timeline.stays {
-      any job in jobs { job.batch == stay.batch }
-    }
+    invariant is_played_to(now, timeline, jobs, progress) and timeline.pumps_idle_from.size == pumps
 
-    invariant every i, job in jobs { is_at(timeline.stays, job, progress[i]) }
-
-    spec before = timeline.stays
+    spec (before, progress_before) = (timeline, progress)
+    spec soonest = move_time(timeline, jobs[index], progress[index]) else now
     advance(edit timeline, jobs[index], edit progress[index])
-    prove every i, job in jobs {
-      if i != index { is_at(timeline.stays, job, progress[i]) }
-    } by {
-      others_stay_put(before, timeline.stays, jobs[index].batch, job, progress[i])
+    proof plant_is_still_until(soonest, now, before, jobs, progress_before, index)
+    proof move_is_played(soonest, before, timeline, jobs, progress_before, progress, index)
+    spec now = soonest
+  }
+
+  prove every i, job in jobs {
+    every minute: Minute {
+      if now <= minute { waits_only_if_blocked(timeline.stays, pumps, job, minute) }
     }
+  } by {
+    is_blocked_until_it_moves(timeline, job, progress[i], minute)
   }
 
   var stalls = Map<BatchId, Stall>()
@@ -141,16 +149,28 @@ fn move_time(timeline: Timeline, job: Job, progress: Progress) -> Minute? {
 // After that, the one that has waited longest goes first, and then the one that's listed first.
 fn next_to_move(timeline: Timeline, jobs: [Job], progress: [Progress]) -> Size? {
   proved require progress.size == jobs.size
-  claim if result is some(index) { index < jobs.size and not progress[index].is_canned }
-  claim if result is none {
-    every i, job in jobs { move_time(timeline, job, progress[i]) is none }
+  claim if result is some(index) {
+    index < jobs.size and move_time(timeline, jobs[index], progress[index]) is not none
+  }
+
+  claim every i, job in jobs {
+    if move_time(timeline, job, progress[i]) is some(minute) {
+      result is some(index)
+        and move_time(timeline, jobs[index], progress[index]) is some(soonest)
+        and soonest <= minute
+    }
   }
 
   var first: (Minute, Bool, Minute, Size)? = none
   for index, job in jobs {
-    invariant if first is some(turn) { turn.3 < jobs.size and not progress[turn.3].is_canned }
-    invariant if first is none {
-      every i in 0..index { move_time(timeline, jobs[i], progress[i]) is none }
+    invariant if first is some(turn) {
+      turn.3 < jobs.size and move_time(timeline, jobs[turn.3], progress[turn.3]) == turn.0
+    }
+
+    invariant every i in 0..index {
+      if move_time(timeline, jobs[i], progress[i]) is some(later) {
+        first is some(turn) and turn.0 <= later
+      }
     }
 
     minute = move_time(timeline, job, progress[index]) else continue
@@ -167,7 +187,8 @@ fn advance(edit timeline: Timeline, job: Job, edit progress: Progress) {
   proved require has_no_repeats(timeline.stays)
   claim is_at(timeline.stays, job, progress)
   claim has_no_repeats(timeline.stays)
-  claim only_moves(old timeline.stays, timeline.stays, job.batch)
+  claim move_time(old timeline, job, old progress) is some(now)
+    and only_moves(old timeline.stays, timeline.stays, job.batch, now)
 
   progress.stay = match progress.stay {
     some(stay) => timeline.move_on(stay, job.steps.get(progress.stage))

@@ -82,15 +82,21 @@ pub type Timeline {
     }
   }
   // A mix only leaves a vessel through one of the plant's pumps, which it has for the whole
-  // transfer.
+  // transfer. Staying for the next stage takes no time.
   claim every stay in @stays {
     if stay.exit is some(exit) {
       match exit.pump {
         some(pump) => pump < @pumps_idle_from.size
           and exit.span.to <= @pumps_idle_from[pump]
           and exit.span.to == exit.span.from + stay.step.transfer
-        none => exit.next is not none
+        none => exit.next is not none and exit.span.to == exit.span.from
       }
+    }
+  }
+  // A pump is only taken to be busy until the end of a transfer that it makes.
+  claim every pump, idle in @pumps_idle_from {
+    idle == 0 or any stay in @stays {
+      stay.exit is some(exit) and exit.pump == pump and exit.span.to == idle
     }
   }
   claim @pumps_idle_from.size > 0
