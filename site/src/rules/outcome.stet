@@ -2,6 +2,10 @@
 import ./circles
 import ./holdups { Holdup }
 import ./plan { Plan }
+import ./promises {
+  has_no_needless_wait, has_only_planned_stays, leaves_nothing_out, no_vessel_holds_two,
+  stalls_are_real, transfers_have_pumps, transfers_join_stages,
+}
 import ./schedule { Job, Schedule, Stall }
 import ./timeline { Stay, Step }
 import ./units { BatchId, Minute }
@@ -30,6 +34,14 @@ pub data Outcome {
 }
 
 pub fn Outcome.new(plan: Plan) -> Outcome {
+  claim has_only_planned_stays(plan, result.stays)
+  claim leaves_nothing_out(plan, result.stays, result.stalls)
+  claim stalls_are_real(plan, result.stays, result.stalls)
+  claim transfers_join_stages(plan, result.stays)
+  claim transfers_have_pumps(plan, result.stays)
+  claim every minute: Minute { no_vessel_holds_two(result.stays, minute) }
+  claim every minute: Minute { has_no_needless_wait(plan, result.stays, minute) }
+
   played = play(plan)
   Outcome {
     stays: played.timeline.stays.sorted_by(stay => (stay.batch, stay.stage)),
@@ -58,10 +70,38 @@ pub fn Outcome.holdup(self, batch: BatchId, stage: Int) -> Holdup? {
 }
 
 fn play(plan: Plan) -> Schedule {
-  schedule.run(plan.batches.keys().sorted().map(id => job_for(plan, id)), plan.pumps)
+  claim has_only_planned_stays(plan, result.timeline.stays)
+  claim leaves_nothing_out(plan, result.timeline.stays, result.stalls)
+  claim stalls_are_real(plan, result.timeline.stays, result.stalls)
+  claim transfers_join_stages(plan, result.timeline.stays)
+  claim transfers_have_pumps(plan, result.timeline.stays)
+  claim every minute: Minute { no_vessel_holds_two(result.timeline.stays, minute) }
+  claim every minute: Minute { has_no_needless_wait(plan, result.timeline.stays, minute) }
+
+  jobs = plan.batches.keys().sorted().map(id => job_for(plan, id))
+  prove every job in jobs { is_planned_job(plan, job) }
+  prove every id, _ in plan.batches {
+    any job in jobs { job.batch == id }
+  }
+
+  schedule.run(jobs, plan.pumps)
+}
+
+spec fn is_planned_job(plan: Plan, job: Job) -> Bool {
+  plan.batches.get(job.batch) is some(batch)
+    and plan.recipes.get(batch.recipe) is some(made)
+    and job.due == batch.due
+    and job.steps.size == made.stages.size
+    and every i, step in job.steps {
+      step.vessel == batch.route[i]
+        and step.work == made.stages[i].work
+        and step.transfer == made.stages[i].transfer
+    }
 }
 
 fn job_for(plan: Plan, id: BatchId) -> Job {
+  claim result.batch == id and is_planned_job(plan, result)
+
   batch = plan.batch(id)
   stages = plan.recipe_of(id).stages
   steps = List.filled_by(stages.size, i => Step {

@@ -28,13 +28,13 @@ pub fn Stay.occupies(self, minute: Minute) -> Bool {
   @entry.from <= minute and not @is_over_by(minute)
 }
 
-spec fn is_fully_worked(stay: Stay) -> Bool {
+pub spec fn is_fully_worked(stay: Stay) -> Bool {
   stay.entry.from <= stay.entry.to
     and stay.ready == stay.entry.to + stay.step.work
     and (if stay.exit is some(exit) { stay.ready <= exit.span.from <= exit.span.to } else { true })
 }
 
-spec fn share_a_pump(a: Stay, b: Stay) -> Bool {
+pub spec fn share_a_pump(a: Stay, b: Stay) -> Bool {
   a.exit is some(one)
     and b.exit is some(other)
     and one.pump is not none
@@ -43,7 +43,7 @@ spec fn share_a_pump(a: Stay, b: Stay) -> Bool {
     and other.span.from < one.span.to
 }
 
-spec fn follows(next: Stay, stay: Stay, exit: Exit) -> Bool {
+pub spec fn follows(next: Stay, stay: Stay, exit: Exit) -> Bool {
   next.batch == stay.batch
     and next.stage == stay.stage + 1
     and next.entry == exit.span

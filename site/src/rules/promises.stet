@@ -1,0 +1,128 @@
+// The rules that an Outcome keeps, in terms of the plan and of the stays that the page draws. They
+// read the plan for themselves, so a slip in turning it into jobs can't hide in both.
+import ./plan { Plan }
+import ./reading {
+  has_no_repeats, has_started, has_stay, is_blocked, is_full, is_left_in, is_waiting,
+}
+import ./recipe { Stage }
+import ./schedule { Stall }
+import ./timeline { Stay, follows, is_fully_worked, share_a_pump }
+import ./units { BatchId, Minute, VesselId }
+
+pub spec fn planned_stage(plan: Plan, stay: Stay) -> Stage? {
+  batch = try plan.batches.get(stay.batch)
+  made = try plan.recipes.get(batch.recipe)
+  made.stages.get(stay.stage)
+}
+
+// This is none after a batch's last stage.
+pub spec fn planned_vessel(plan: Plan, id: BatchId, stage: Int) -> VesselId? {
+  batch = try plan.batches.get(id)
+  batch.route.get(stage)
+}
+
+// Each stay is a different stage of the plan, with that stage's vessel and times, and isn't early.
+pub spec fn has_only_planned_stays(plan: Plan, stays: [Stay]) -> Bool {
+  has_no_repeats(stays) and every stay in stays {
+    planned_stage(plan, stay) is some(stage)
+      and planned_vessel(plan, stay.batch, stay.stage) == stay.step.vessel
+      and stay.step.work == stage.work
+      and stay.step.transfer == stage.transfer
+      and plan.batches[stay.batch].due <= stay.entry.from
+      and is_fully_worked(stay)
+  }
+}
+
+// A batch does all its stages, or all those before its stall. It leaves each vessel but the one
+// that it stalls in.
+pub spec fn leaves_nothing_out(plan: Plan, stays: [Stay], stalls: Map<BatchId, Stall>) -> Bool {
+  (every id, batch in plan.batches {
+    every stage in 0..(stalls.get(id)?.stage else batch.route.size) { has_stay(stays, id, stage) }
+  })
+    and every stay in stays {
+      match stalls.get(stay.batch) {
+        some(stall) =>
+          stay.stage < stall.stage and (stay.exit is none) == (stay.stage + 1 == stall.stage)
+        none => stay.exit is not none
+      }
+    }
+}
+
+// A stall is for the batch's next vessel, which another batch never leaves. It dates from when the
+// batch was due, or from when its work was done.
+pub spec fn stalls_are_real(plan: Plan, stays: [Stay], stalls: Map<BatchId, Stall>) -> Bool {
+  every id, stall in stalls {
+    planned_vessel(plan, id, stall.stage) == stall.vessel
+      and stall.holder != id
+      and is_left_in(stays, stall.holder, stall.vessel)
+      and (if stall.stage == 0 {
+        stall.since == plan.batches[id].due
+      } else {
+        any stay in stays {
+          stay.batch == id and stay.stage == stall.stage - 1 and stay.ready == stall.since
+        }
+      })
+  }
+}
+
+// Rule 1.
+pub spec fn no_vessel_holds_two(stays: [Stay], minute: Minute) -> Bool {
+  every a in stays {
+    every b in stays {
+      if a.step.vessel == b.step.vessel and a.occupies(minute) and b.occupies(minute) { a == b }
+    }
+  }
+}
+
+// Rule 2. A stage is left over the very minutes that the next is entered, and no stage but the
+// first is entered in any other way.
+pub spec fn transfers_join_stages(plan: Plan, stays: [Stay]) -> Bool {
+  every stay in stays {
+    (if stay.stage == 0 {
+      stay.entry.from == stay.entry.to
+    } else {
+      any earlier in stays { earlier.exit is some(exit) and follows(stay, earlier, exit) }
+    })
+      and (if stay.exit is some(exit)
+          and planned_vessel(plan, stay.batch, stay.stage + 1) is not none {
+            any next in stays { follows(next, stay, exit) }
+          } else {
+            true
+          })
+  }
+}
+
+// Rule 2. Unless a mix stays put, it has one of the plant's pumps to itself for its whole transfer.
+pub spec fn transfers_have_pumps(plan: Plan, stays: [Stay]) -> Bool {
+  every stay in stays {
+    if stay.exit is some(exit) {
+      if planned_vessel(plan, stay.batch, stay.stage + 1) == stay.step.vessel {
+        exit.pump is none and exit.span.to == exit.span.from
+      } else {
+        exit.pump is some(pump)
+          and pump < plan.pumps
+          and exit.span.to == exit.span.from + stay.step.transfer
+          and every other in stays { other == stay or not share_a_pump(stay, other) }
+      }
+    }
+  }
+}
+
+// Rule 3. A batch that's due only waits while its first vessel is full, and a finished mix only
+// waits while its next vessel is full or every pump is busy.
+pub spec fn has_no_needless_wait(plan: Plan, stays: [Stay], minute: Minute) -> Bool {
+  (every id, batch in plan.batches {
+    minute < batch.due or has_started(stays, id, minute) or is_full(stays, batch.route[0], minute)
+  })
+    and every stay in stays {
+      if is_waiting(stay, minute) {
+        is_blocked(
+          stays,
+          plan.pumps,
+          stay,
+          planned_vessel(plan, stay.batch, stay.stage + 1),
+          minute,
+        )
+      }
+    }
+}
