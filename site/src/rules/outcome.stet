@@ -131,11 +131,9 @@ fn circles_in(stalls: Map<BatchId, Stall>) -> List<Circle> {
   for batch, stall in stalls { waits[batch] = stall.holder }
 
   circles.find(waits).map(batches => {
-    behind = waits.keys()
-      .filter(batch => not batches.has(batch) and circles.chain_from(waits, batch).has(batches[0]))
     closes_at =
       batches.filter_map(batch => stalls.get(batch)?.since).max() else panic("a circle is empty")
-    Circle { batches, closes_at, behind }
+    Circle { batches, closes_at, behind: circles.behind(waits, batches) }
   })
 }
 
