@@ -1,14 +1,17 @@
 // What comes of a plan: its stays, its holdups and circles, and their totals.
-import ./circles
+import ./circles { have_same_batches, is_chain, is_circle, leads_to }
 import ./holdups { Holdup }
 import ./plan { Plan }
 import ./promises {
-  has_no_needless_wait, has_only_planned_stays, leaves_nothing_out, no_vessel_holds_two,
-  stalls_are_real, transfers_have_pumps, transfers_join_stages,
+  closes_with_its_last_stall, has_no_needless_wait, has_only_planned_stays, is_circular_wait,
+  is_queue, leaves_nothing_out, lists_those_behind, reports_every_circle, waits_on,
+  no_vessel_holds_two, stalls_are_real, transfers_have_pumps, transfers_join_stages,
 }
 import ./schedule { Job, Schedule, Stall }
 import ./timeline { Stay, Step }
 import ./units { BatchId, Minute }
+
+part proofs/outcome
 
 // `behind` are the batches that aren't in the circle, but can never get past it.
 pub data Circle { batches: List<BatchId>, closes_at: Minute, behind: List<BatchId> }
@@ -25,12 +28,14 @@ pub data Totals {
   last_move: Minute = 0,
 }
 
-pub data Outcome {
-  stays: List<Stay>,
-  stalls: Map<BatchId, Stall>,
-  holdups: List<Holdup>,
-  circles: List<Circle>,
-  totals: Totals,
+// Other files can't build or change an Outcome, so whichever the page shows came from
+// `Outcome.new`.
+pub type Outcome {
+  pub readonly stays: List<Stay>,
+  pub readonly stalls: Map<BatchId, Stall>,
+  pub readonly holdups: List<Holdup>,
+  pub readonly circles: List<Circle>,
+  pub readonly totals: Totals,
 }
 
 pub fn Outcome.new(plan: Plan) -> Outcome {
@@ -42,12 +47,30 @@ pub fn Outcome.new(plan: Plan) -> Outcome {
   claim every minute: Minute { no_vessel_holds_two(result.stays, minute) }
   claim every minute: Minute { has_no_needless_wait(plan, result.stays, minute) }
 
+  claim reports_every_circle(plan, result.stays, result.circles)
+  claim every circle in result.circles { lists_those_behind(plan, result.stays, circle) }
+  claim every circle in result.circles { closes_with_its_last_stall(result.stalls, circle) }
+
+  // No batch is stuck without a circle being reported that says so.
+  claim every id: BatchId {
+    result.stalls.has(id)
+      == any circle in result.circles { circle.batches.has(id) or circle.behind.has(id) }
+  }
+
+  claim result.totals.stuck == result.stalls.keys()
+
   played = play(plan)
+  stays = played.timeline.stays.sorted_by(stay => (stay.batch, stay.stage))
+  waits = waits_in(played.stalls)
+  found = circles_in(waits, played.stalls)
+  proof stalls_give_the_real_waits(plan, stays, played.stalls, waits)
+  proof real_waits_give_the_real_circles(plan, stays, waits, found)
+  proof circles_name_just_the_stuck(waits, found)
   Outcome {
-    stays: played.timeline.stays.sorted_by(stay => (stay.batch, stay.stage)),
+    stays,
     stalls: played.stalls,
     holdups: holdups_in(plan, played.timeline.stays),
-    circles: circles_in(played.stalls),
+    circles: found,
     totals: add_up(plan, played),
   }
 }
@@ -87,18 +110,6 @@ fn play(plan: Plan) -> Schedule {
   schedule.run(jobs, plan.pumps)
 }
 
-spec fn is_planned_job(plan: Plan, job: Job) -> Bool {
-  plan.batches.get(job.batch) is some(batch)
-    and plan.recipes.get(batch.recipe) is some(made)
-    and job.due == batch.due
-    and job.steps.size == made.stages.size
-    and every i, step in job.steps {
-      step.vessel == batch.route[i]
-        and step.work == made.stages[i].work
-        and step.transfer == made.stages[i].transfer
-    }
-}
-
 fn job_for(plan: Plan, id: BatchId) -> Job {
   claim result.batch == id and is_planned_job(plan, result)
 
@@ -126,9 +137,17 @@ fn holdups_in(plan: Plan, stays: [Stay]) -> List<Holdup> {
   found.sorted_by(holdup => (holdup.from, holdup.batch))
 }
 
-fn circles_in(stalls: Map<BatchId, Stall>) -> List<Circle> {
+fn waits_in(stalls: Map<BatchId, Stall>) -> Map<BatchId, BatchId> {
+  claim every id: BatchId { result.get(id) == stalls.get(id)?.holder }
+
   var waits = Map<BatchId, BatchId>()
   for batch, stall in stalls { waits[batch] = stall.holder }
+  waits
+}
+
+fn circles_in(waits: Map<BatchId, BatchId>, stalls: Map<BatchId, Stall>) -> List<Circle> {
+  claim are_circles_of(waits, result)
+  claim every circle in result { closes_with_its_last_stall(stalls, circle) }
 
   circles.find(waits).map(batches => {
     closes_at =

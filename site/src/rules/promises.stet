@@ -1,5 +1,7 @@
 // The rules that an Outcome keeps, in terms of the plan and of the stays that the page draws. They
 // read the plan for themselves, so a slip in turning it into jobs can't hide in both.
+import ./circles { have_same_batches }
+import ./outcome { Circle }
 import ./plan { Plan }
 import ./reading {
   has_no_repeats, has_started, has_stay, is_blocked, is_full, is_left_in, is_waiting,
@@ -124,5 +126,61 @@ pub spec fn has_no_needless_wait(plan: Plan, stays: [Stay], minute: Minute) -> B
           minute,
         )
       }
+    }
+}
+
+// A batch never gets past the point where it needs a vessel that the holder never leaves.
+pub spec fn waits_on(plan: Plan, stays: [Stay], id: BatchId, holder: BatchId) -> Bool {
+  (not has_stay(stays, id, 0)
+      and planned_vessel(plan, id, 0) is some(first)
+      and is_left_in(stays, holder, first))
+    or any stay in stays {
+      stay.batch == id
+        and stay.exit is none
+        and planned_vessel(plan, id, stay.stage + 1) is some(next)
+        and is_left_in(stays, holder, next)
+    }
+}
+
+// Each of these batches waits on the next, and none comes twice.
+pub spec fn is_queue(plan: Plan, stays: [Stay], batches: [BatchId]) -> Bool {
+  batches.size > 0
+    and (every i in 1..batches.size { waits_on(plan, stays, batches[i - 1], batches[i]) })
+    and batches.all_distinct(batch => batch)
+}
+
+pub spec fn is_circular_wait(plan: Plan, stays: [Stay], batches: [BatchId]) -> Bool {
+  is_queue(plan, stays, batches) and waits_on(plan, stays, batches[batches.size - 1], batches[0])
+}
+
+// Rule 4. Each circle that's reported is a circular wait, and each circular wait is reported with
+// all its batches. It's reported once, since it's written from its lowest.
+pub spec fn reports_every_circle(plan: Plan, stays: [Stay], reported: [Circle]) -> Bool {
+  (every circle in reported {
+    is_circular_wait(plan, stays, circle.batches)
+      and every batch in circle.batches { circle.batches[0] <= batch }
+  })
+    and reported.all_distinct(circle => circle.batches.first())
+    and every batches: List<BatchId> {
+      if is_circular_wait(plan, stays, batches) {
+        any circle in reported { have_same_batches(circle.batches, batches) }
+      }
+    }
+}
+
+// Rule 4. Those behind a circle are just the other batches that have a queue leading into it.
+pub spec fn lists_those_behind(plan: Plan, stays: [Stay], circle: Circle) -> Bool {
+  circle.batches.first() is some(member) and every id: BatchId {
+    circle.behind.has(id)
+      == (not circle.batches.has(id) and any queue: List<BatchId> {
+        is_queue(plan, stays, queue) and queue[0] == id and queue.has(member)
+      })
+  }
+}
+
+pub spec fn closes_with_its_last_stall(stalls: Map<BatchId, Stall>, circle: Circle) -> Bool {
+  (any id in circle.batches { stalls.get(id)?.since == circle.closes_at })
+    and every id in circle.batches {
+      if stalls.get(id) is some(stall) { stall.since <= circle.closes_at }
     }
 }

@@ -1,0 +1,86 @@
+// Carries what's proved of jobs, and of a map of waits, over to the plan and its stays.
+part of outcome
+
+spec fn is_planned_job(plan: Plan, job: Job) -> Bool {
+  plan.batches.get(job.batch) is some(batch)
+    and plan.recipes.get(batch.recipe) is some(made)
+    and job.due == batch.due
+    and job.steps.size == made.stages.size
+    and every i, step in job.steps {
+      step.vessel == batch.route[i]
+        and step.work == made.stages[i].work
+        and step.transfer == made.stages[i].transfer
+    }
+}
+
+spec fn are_circles_of(waits: Map<BatchId, BatchId>, found: [Circle]) -> Bool {
+  found.map(circle => circle.batches) == circles.find(waits) and every circle in found {
+    circle.batches.first() is some(member) and every id: BatchId {
+      circle.behind.has(id) == (not circle.batches.has(id) and leads_to(waits, id, member))
+    }
+  }
+}
+
+spec fn are_the_real_waits(plan: Plan, stays: [Stay], waits: Map<BatchId, BatchId>) -> Bool {
+  every id: BatchId {
+    every holder: BatchId {
+      (waits.get(id) == holder) == waits_on(plan, stays, id, holder)
+    }
+  }
+}
+
+proof fn stalls_give_the_real_waits(
+  plan: Plan,
+  stays: [Stay],
+  stalls: Map<BatchId, Stall>,
+  waits: Map<BatchId, BatchId>,
+) {
+  require has_only_planned_stays(plan, stays) and leaves_nothing_out(plan, stays, stalls)
+  require stalls_are_real(plan, stays, stalls)
+  require every minute: Minute { no_vessel_holds_two(stays, minute) }
+  require every id: BatchId { waits.get(id) == stalls.get(id)?.holder }
+  claim are_the_real_waits(plan, stays, waits)
+  claim every _, holder in waits { waits.has(holder) }
+
+  // Only one batch is left in a vessel, so a batch waits on just one other.
+  prove every a in stays {
+    every b in stays {
+      if a.step.vessel == b.step.vessel and a.exit is none and b.exit is none { a == b }
+    }
+  } by {
+    prove no_vessel_holds_two(stays, max(a.entry.from, b.entry.from))
+  }
+}
+
+proof fn real_waits_give_the_real_circles(
+  plan: Plan,
+  stays: [Stay],
+  waits: Map<BatchId, BatchId>,
+  found: [Circle],
+) {
+  require are_the_real_waits(plan, stays, waits) and are_circles_of(waits, found)
+  claim reports_every_circle(plan, stays, found)
+  claim every circle in found { lists_those_behind(plan, stays, circle) }
+
+  prove every batches: List<BatchId> { is_queue(plan, stays, batches) == is_chain(waits, batches) }
+  prove every batches: List<BatchId> {
+    if is_circular_wait(plan, stays, batches) {
+      any circle in found { have_same_batches(circle.batches, batches) }
+    }
+  } by {
+    circles.every_circle_is_found(waits, batches)
+  }
+}
+
+proof fn circles_name_just_the_stuck(waits: Map<BatchId, BatchId>, found: [Circle]) {
+  require are_circles_of(waits, found) and every _, holder in waits { waits.has(holder) }
+  claim every id: BatchId {
+    waits.has(id) == any circle in found { circle.batches.has(id) or circle.behind.has(id) }
+  }
+
+  prove every id, _ in waits {
+    any circle in found { circle.batches.has(id) or circle.behind.has(id) }
+  } by {
+    circles.every_wait_leads_to_a_circle(waits, id)
+  }
+}
