@@ -33,6 +33,16 @@ pub fn expiry(stay: Stay, hold_limit: Int?) -> Minute? {
 }
 
 pub fn explain(stay: Stay, wants: VesselId?, hold_limit: Int?, stays: [Stay]) -> Holdup? {
+  claim (result is none) == (stay.exit?.span.from == stay.ready)
+  claim if result is some(it) {
+    (it.batch, it.stage, it.vessel) == (stay.batch, stay.stage, stay.step.vessel)
+      and it.wants == wants
+      and it.from == stay.ready
+      and it.to == stay.exit?.span.from
+      and it.hold_limit == hold_limit
+      and it.expiry == expiry(stay, hold_limit)
+  }
+
   to = stay.exit?.span.from
   if to == stay.ready { return none }
 

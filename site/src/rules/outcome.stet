@@ -4,8 +4,8 @@ import ./holdups { Holdup }
 import ./plan { Plan }
 import ./promises {
   closes_with_its_last_stall, has_no_needless_wait, has_only_planned_stays, is_circular_wait,
-  is_queue, leaves_nothing_out, lists_those_behind, reports_every_circle, waits_on,
-  no_vessel_holds_two, stalls_are_real, transfers_have_pumps, transfers_join_stages,
+  is_queue, leaves_nothing_out, lists_every_holdup, lists_those_behind, reports_every_circle,
+  waits_on, no_vessel_holds_two, stalls_are_real, transfers_have_pumps, transfers_join_stages,
 }
 import ./schedule { Job, Schedule, Stall }
 import ./timeline { Stay, Step }
@@ -47,6 +47,7 @@ pub fn Outcome.new(plan: Plan) -> Outcome {
   claim every minute: Minute { no_vessel_holds_two(result.stays, minute) }
   claim every minute: Minute { has_no_needless_wait(plan, result.stays, minute) }
 
+  claim lists_every_holdup(plan, result.stays, result.holdups)
   claim reports_every_circle(plan, result.stays, result.circles)
   claim every circle in result.circles { lists_those_behind(plan, result.stays, circle) }
   claim every circle in result.circles { closes_with_its_last_stall(result.stalls, circle) }
@@ -129,10 +130,16 @@ fn hold_limit(plan: Plan, stay: Stay) -> Int? {
 }
 
 fn holdups_in(plan: Plan, stays: [Stay]) -> List<Holdup> {
-  found = stays.filter_map(stay => {
+  proved require has_only_planned_stays(plan, stays)
+  claim lists_every_holdup(plan, stays, result)
+
+  var found = List<Holdup>()
+  for at, stay in stays {
+    invariant lists_every_holdup(plan, stays[..at], found)
+
     wants = plan.batch(stay.batch).route.get(stay.stage + 1)
-    holdups.explain(stay, wants, hold_limit(plan, stay), stays)
-  })
+    found.push(holdups.explain(stay, wants, hold_limit(plan, stay), stays) else continue)
+  }
 
   found.sorted_by(holdup => (holdup.from, holdup.batch))
 }

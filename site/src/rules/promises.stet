@@ -1,10 +1,11 @@
 // The rules that an Outcome keeps, in terms of the plan and of the stays that the page draws. They
 // read the plan for themselves, so a slip in turning it into jobs can't hide in both.
 import ./circles { have_same_batches }
+import ./holdups { Holdup }
 import ./outcome { Circle }
 import ./plan { Plan }
 import ./reading {
-  has_no_repeats, has_started, has_stay, is_blocked, is_full, is_left_in, is_waiting,
+  has_no_repeats, has_started, has_stay, is_blocked, is_full, is_left_in, is_waiting, waits_over,
 }
 import ./recipe { Stage }
 import ./schedule { Stall }
@@ -126,6 +127,33 @@ pub spec fn has_no_needless_wait(plan: Plan, stays: [Stay], minute: Minute) -> B
           minute,
         )
       }
+    }
+}
+
+// The holdup is this stay's wait. It's flagged just if the mix is still waiting once its stage's
+// limit has run out.
+pub spec fn describes(plan: Plan, holdup: Holdup, stay: Stay) -> Bool {
+  (holdup.batch, holdup.stage, holdup.vessel) == (stay.batch, stay.stage, stay.step.vessel)
+    and holdup.wants == planned_vessel(plan, stay.batch, stay.stage + 1)
+    and holdup.from == stay.ready
+    and holdup.to == stay.exit?.span.from
+    and planned_stage(plan, stay) is some(stage)
+    and holdup.hold_limit == stage.hold_limit
+    and (if stage.hold_limit is some(limit) and waits_over(stay, limit) {
+      holdup.expiry is some(minute) and minute - stay.ready == limit
+    } else {
+      holdup.expiry is none
+    })
+}
+
+pub spec fn lists_every_holdup(plan: Plan, stays: [Stay], listed: [Holdup]) -> Bool {
+  (every stay in stays {
+    if waits_over(stay, 0) {
+      any holdup in listed { describes(plan, holdup, stay) }
+    }
+  })
+    and every holdup in listed {
+      any stay in stays { waits_over(stay, 0) and describes(plan, holdup, stay) }
     }
 }
 

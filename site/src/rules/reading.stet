@@ -42,6 +42,10 @@ pub spec fn is_waiting(stay: Stay, minute: Minute) -> Bool {
   stay.ready <= minute and (if stay.exit is some(exit) { minute < exit.span.from } else { true })
 }
 
+pub spec fn waits_over(stay: Stay, minutes: Int) -> Bool {
+  if stay.exit is some(exit) { exit.span.from - stay.ready > minutes } else { true }
+}
+
 // It needs a transfer, and its next vessel is full or every pump is busy. `next` is none for the
 // filling line.
 pub spec fn is_blocked(
