@@ -94,6 +94,8 @@ pub fn Outcome.holdup(self, batch: BatchId, stage: Int) -> Holdup? {
 }
 
 fn play(plan: Plan) -> Schedule {
+  claim terminates
+  claim never panics
   claim has_only_planned_stays(plan, result.timeline.stays)
   claim leaves_nothing_out(plan, result.timeline.stays, result.stalls)
   claim stalls_are_real(plan, result.timeline.stays, result.stalls)
@@ -112,7 +114,9 @@ fn play(plan: Plan) -> Schedule {
 }
 
 fn job_for(plan: Plan, id: BatchId) -> Job {
+  proved require plan.batches.has(id)
   claim result.batch == id and is_planned_job(plan, result)
+  claim never panics
 
   batch = plan.batch(id)
   stages = plan.recipe_of(id).stages

@@ -1,9 +1,11 @@
 // Plays batches through the plant, by always making whichever move can begin soonest.
+import ./plan { max_batches }
 import ./reading {
   has_no_repeats, has_started, has_stay, is_blocked, is_full, is_left_in, is_pumping, is_waiting,
 }
+import ./recipe { max_stages }
 import ./timeline { Stay, Step, Timeline }
-import ./units { BatchId, Minute, VesselId }
+import ./units { BatchId, Minute, VesselId, minutes_a_week }
 
 part proofs/schedule
 
@@ -20,6 +22,12 @@ data Progress { stay: Size? = none, stage: Size = 0, ready: Minute, is_canned: B
 spec fn are_distinct(jobs: [Job]) -> Bool {
   every j, later in jobs {
     every i in 0..j { jobs[i].batch != later.batch }
+  }
+}
+
+spec fn fit_a_plan(jobs: [Job]) -> Bool {
+  jobs.size <= max_batches and every job in jobs {
+    0 <= job.due <= minutes_a_week and job.steps.size <= max_stages
   }
 }
 
@@ -74,8 +82,12 @@ spec fn waits_only_if_blocked(stays: [Stay], pumps: Int, job: Job, minute: Minut
 }
 
 pub fn run(jobs: [Job], pumps: Size) -> Schedule {
-  proved require pumps > 0
-  proved require are_distinct(jobs) and every job in jobs { job.due >= 0 }
+  proved require 1 <= pumps <= 4
+  proved require are_distinct(jobs) and fit_a_plan(jobs)
+
+  // It never gives up, whatever the jobs are.
+  claim terminates
+  claim never panics
 
   // Every job goes through its steps, once each, to the end or to its stall. Nothing else is there.
   claim has_no_repeats(result.timeline.stays)
@@ -111,12 +123,16 @@ pub fn run(jobs: [Job], pumps: Size) -> Schedule {
   var progress = jobs.map(job => Progress { ready: job.due, is_canned: job.steps.is_empty() })
   while next_to_move(timeline, jobs, progress) is some(index) {
     invariant is_played_to(now, timeline, jobs, progress) and timeline.pumps_idle_from.size == pumps
+    invariant now <= 2 * minutes_a_week * moves_made(progress)
+    invariant moves_made(progress) <= max_batches * (max_stages + 1)
+    decreases max_batches * (max_stages + 1) - moves_made(progress)
 
     spec (before, progress_before) = (timeline, progress)
     spec soonest = move_time(timeline, jobs[index], progress[index]) else now
+    proof plant_is_still_until(soonest, now, timeline, jobs, progress, index)
     advance(edit timeline, jobs[index], edit progress[index])
-    proof plant_is_still_until(soonest, now, before, jobs, progress_before, index)
     proof move_is_played(soonest, before, timeline, jobs, progress_before, progress, index)
+    proof moves_are_few(timeline.stays, jobs, progress)
     spec now = soonest
   }
 
@@ -185,7 +201,7 @@ fn next_to_move(timeline: Timeline, jobs: [Job], progress: [Progress]) -> Size? 
 fn advance(edit timeline: Timeline, job: Job, edit progress: Progress) {
   proved require is_at(timeline.stays, job, progress) and not progress.is_canned
   proved require has_no_repeats(timeline.stays)
-  claim is_at(timeline.stays, job, progress)
+  claim is_at(timeline.stays, job, progress) and progress.stage == old progress.stage + 1
   claim has_no_repeats(timeline.stays)
   claim move_time(old timeline, job, old progress) is some(now)
     and only_moves(old timeline.stays, timeline.stays, job.batch, now)

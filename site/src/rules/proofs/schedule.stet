@@ -77,7 +77,11 @@ proof fn plant_is_still_until(
     if move_time(timeline, job, progress[i]) is some(minute) { soonest <= minute }
   }
 
+  require fit_a_plan(jobs)
   claim is_played_to(soonest, timeline, jobs, progress)
+
+  // A transfer and the work after it take at most a week each, so the clock can't overflow.
+  claim soonest <= now + 2 * minutes_a_week
 
   is_free_to_move(timeline, jobs[index], progress[index], soonest)
 
@@ -183,4 +187,15 @@ proof fn is_blocked_until_it_moves(
 proof fn is_free_to_move(timeline: Timeline, job: Job, progress: Progress, minute: Minute) {
   require is_at(timeline.stays, job, progress) and move_time(timeline, job, progress) == minute
   claim not waits_only_if_blocked(timeline.stays, timeline.pumps_idle_from.size, job, minute)
+}
+
+spec fn moves_made(progress: [Progress]) -> Int { progress.sum(it => Int(it.stage)) }
+
+proof fn moves_are_few(stays: [Stay], jobs: [Job], progress: [Progress]) {
+  require fit_a_plan(jobs) and progress.size == jobs.size
+  require every i, job in jobs { is_at(stays, job, progress[i]) }
+  claim moves_made(progress) <= max_batches * (max_stages + 1)
+
+  prove every it in progress { it.stage <= max_stages + 1 }
+  prove moves_made(progress) <= progress.size * (max_stages + 1)
 }
