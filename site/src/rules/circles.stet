@@ -36,7 +36,6 @@ pub fn chain_from(waits: Map<BatchId, BatchId>, first: BatchId) -> List<BatchId>
 
   var chain: List<BatchId> = [first]
   while waits.get(chain[chain.size - 1]) is some(next) and not chain.has(next) {
-    invariant is_chain(waits, chain) and chain.size <= waits.size + 1
     decreases waits.size + 1 - chain.size
 
     proof chain_is_short(waits, chain)

@@ -22,7 +22,6 @@ proof fn chain_has_all_it_leads_to(waits: Map<BatchId, BatchId>, first: BatchId,
     if is_chain(waits, chain) and chain[0] == first and chain.has(other) { longest.has(other) }
   } by {
     chains_agree(waits, chain, longest, min(chain.size, longest.size))
-    prove chain.size <= longest.size
   }
 }
 

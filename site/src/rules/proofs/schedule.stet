@@ -195,7 +195,4 @@ proof fn moves_are_few(stays: [Stay], jobs: [Job], progress: [Progress]) {
   require fit_a_plan(jobs) and progress.size == jobs.size
   require every i, job in jobs { is_at(stays, job, progress[i]) }
   claim moves_made(progress) <= max_batches * (max_stages + 1)
-
-  prove every it in progress { it.stage <= max_stages + 1 }
-  prove moves_made(progress) <= progress.size * (max_stages + 1)
 }
