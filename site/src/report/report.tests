@@ -1,7 +1,8 @@
 import test_tabs { css }
 import ../pages { open_with }
 import ../rules/fixtures {
-  blue, circle_of_three, green, mixer_1, mixer_2, plan_with, queue_for_the_tank, red, tank_1,
+  blue, circle_of_fifteen, circle_of_three, green, mixer_1, mixer_2, plan_with, queue_for_the_tank,
+  red, tank_1,
 }
 
 with test_tabs
@@ -30,6 +31,19 @@ test "a circular wait names every batch in it, and those behind it" {
     "B3 is in Mixer 2 and needs Mixer 1, which holds B1",
   ]
   expect tab.has_text(css(".circle p"), "Stuck behind them: B4.")
+}
+
+test "a long circle at a later stage is shown whole, with where each batch has got to" {
+  tab = open_with(circle_of_fifteen())
+  expect tab.texts(css(".circle h3")) == [
+    "Circular wait from 16:00: B1, B2, B3, B4, B5, B6, B7, B8, B9, B10, B11, B12, B13, B14 and B15",
+  ]
+  expect tab.texts(css(".circle li")) == List.filled_by(15, i => {
+    (batch, next) = (i + 1, (i + 1) % 15 + 1)
+    "B{batch} is in Mixer {batch} and needs Mixer {next}, which holds B{next}"
+  })
+
+  expect tab.has_text(css(".circle p"), "Stuck behind them: B16 and B17.")
 }
 
 test "two circles are reported apart" {

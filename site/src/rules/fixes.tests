@@ -139,3 +139,17 @@ test "if no short delay will do, a batch is put off until the others have finish
   fixed = find(plan, :held_too_long(Outcome(plan).holdups[0])) else panic("there's no fix")
   expect fixed.last_due() >= 1050 and Outcome(fixed).holdups.is_empty()
 }
+
+test "a batch that's put off to end a circle waits for the finish, and not just for the stall" {
+  // The circle closes at minute 1,000. By itself, B2 would be canned by 1,040.
+  var plan = plan_with([(red, 0, [mixer_1, tank_1]), (blue, 0, [tank_1, mixer_1])])
+  plan.remove_vessel(mixer_2)
+  for batch in 1..=2 {
+    var slow = copy plan.recipe_of(batch)
+    slow.stages[0].work = 1000
+    plan.revise_recipe(plan.batch(batch).recipe, slow, [0, 1])
+  }
+
+  fixed = find(plan, :circle([1, 2])) else panic("there's no fix")
+  expect (fixed.batch(1).due, fixed.batch(2).due) == (1040, 0)
+}

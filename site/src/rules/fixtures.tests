@@ -69,6 +69,25 @@ pub fn circle_of_three() -> Plan {
   ])
 }
 
+// B1 to B15 go through the tank, 20 minutes apart, into a mixer each. Each then wants the next
+// one's mixer, the last of them from minute 600. B16 is left in the tank, and B17 never starts.
+pub fn circle_of_fifteen() -> Plan {
+  var plan = Plan()
+  for _ in 1..15 { plan.add_vessel(:mixer) }
+  soak = Stage { name: "Soak", kind: :tank, work: 10, hold_limit: none, transfer: 10 }
+  mix = Stage { ..soak, name: "Mix", kind: :mixer, work: 300 }
+  recipe = plan.add_recipe(Recipe { name: "Round", paint: :rose, stages: [soak, mix, mix] })
+
+  mixers = plan.vessels_of(:mixer)
+  for count in 0..17 {
+    id = plan.add_batch(recipe, 0) else panic("the chart is full")
+    plan.set_vessel(id, 1, mixers[count % 15])
+    plan.set_vessel(id, 2, mixers[(count + 1) % 15])
+  }
+
+  plan
+}
+
 // As many batches and stages as there can be, with room for one more vessel. Every route runs the
 // same way through the plant, so nothing gets stuck.
 pub fn largest_plan() -> Plan {

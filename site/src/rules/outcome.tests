@@ -1,3 +1,4 @@
+import json
 import ./drawn { Draw, drawn_plan }
 import ./fixtures {
   circle_of_three, green, mixer_1, mixer_2, plan_with, queue_for_the_tank, red, tank_1,
@@ -56,4 +57,11 @@ test "every stuck batch is in or behind one circle, and every holdup has a cause
     others = holdup.holders + holdup.pumpers
     expect not others.is_empty() and not others.has(holdup.batch)
   }
+}
+
+test "a tie goes to the lowest number, even if an opened file lists it last" {
+  text = json.encode(plan_with([(red, 0, [mixer_1, tank_1]), (red, 0, [mixer_2, tank_1])]))
+  plan = json.decode<Plan>(text.replace(`"batches":[[1,`, `"batches":[[9,`))
+  expect plan.batches.keys() == [9, 2]
+  expect Outcome(plan).holdups.map(it => (it.batch, it.holders[0])) == [(9, 2)]
 }
