@@ -36,18 +36,32 @@ The brief leaves these open, and the page decides them as follows.
 
 ## What's proved
 
-These hold for every input, for calls that return. The claims are in site/src/rules.
+These hold for every plan, of the `Outcome` that the chart and the reports are drawn from. They're the claims on `Outcome.new`, and site/src/rules/promises.stet spells them out.
 
-- **In any timeline** (timeline.stet), no vessel has two batches at the same minute, and two batches that are in the plant together never each go straight into the other's vessel. A mix leaves one vessel and enters the next over the same minutes, through a pump that nothing else is using. No stage's work is cut short. A move that's impossible panics, and isn't recorded.
-- **Given who waits on whom** (circles.stet), each circle that's found is a whole one, and none is missed. Working out who waits on whom is only tested.
-- **Given a stay and its limit** (holdups.stet), it's flagged just when it waits past the limit or forever. Looking up the limit is only tested.
-- **After any edit** (plan.stet), every stage of every batch has a vessel that exists and is of the right kind. A saved or opened plan is checked for that as it's read.
+- **The chart follows the plan.** Each batch does each of its stages once and in order, up to any that it's stuck before, in the planned vessel and for the planned time. None starts before it's due, and nothing else is there.
+- **Rule 1.** No vessel has two batches at the same minute. Two that are in the plant together never each go straight into the other's vessel (timeline.stet).
+- **Rule 2.** A mix leaves one vessel and enters the next over the same minutes, through one of the plant's pumps that nothing else is using. A later stage is only entered in that way, or by staying in the same vessel.
+- **Rule 3.** At every minute that a finished mix waits, its next vessel is full or every pump is busy. It never waits for a stage in the vessel that it's in. A batch that's due only waits while its first vessel is full.
+- **Rule 4.** Each circle that's reported is a real one, in which every batch needs a vessel that the next never leaves. Each real one is reported once, with all its batches, from the minute when the last of them is ready. Those behind it are just the others whose waits lead into it. A batch is called stuck just when it never finishes, and then it's in or behind a reported circle.
+- **Holds.** Every wait of a finished mix is listed with its times, and is flagged just when it goes past its own stage's limit.
+
+The scheduler always ends, and never panics. After any edit, every stage of every batch has a vessel that exists and is of the right kind (plan.stet).
+
+The proofs stop in these places.
+
+- They end at the `Outcome`. No claim says what a view draws from it, or which plan it's given.
+- The code that explains the waits, dates the circles and adds up the totals isn't proved to return. A panic there would give no outcome, and not a wrong one.
+- `stet prove` lists `move_time` and `expiry` as assumed to return. The functions whose claims name them make those same calls.
+- A saved or opened plan is checked at run time, as it's read, against the claims on `Plan`.
 
 ## What's only tested
 
-- That each batch follows its route, moves as soon as it can, and is called stuck only if it is. The scheduler is compared with a minute-by-minute model on generated plants.
-- The totals, and the batches that are named as the cause of each wait.
+Generated plans have 1 to 4 pumps, up to 12 batches of up to 8 stages, and their own work, transfer and hold limit for each stage (drawn.tests).
+
+- Who goes first in a tie. The scheduler is compared with a minute-by-minute model on generated jobs.
+- The batches that are named as the cause of each wait, that a wait is listed only once, and all the totals but the stuck batches. These are compared with a minute-by-minute watch of generated plans.
 - The searches for vessels, for the new tank's stages and for fixes. They try one change at a time, so they can miss a better plan. They put fewer stuck batches first, then fewer spoiled mixes, so a preview can add waiting time.
+- That a fix, for a circle or for a mix that's held too long, is one move or delay that ends it and harms no batch that wasn't stuck. The search only tries changing the first six batches that a problem names.
 - Everything on the page: its drawings, words, dragging, undo and saving.
 
 ## Stet's parts

@@ -4,8 +4,8 @@ import ./holdups { Holdup }
 import ./plan { Plan }
 import ./promises {
   closes_with_its_last_stall, has_no_needless_wait, has_only_planned_stays, is_circular_wait,
-  is_queue, leaves_nothing_out, lists_every_holdup, lists_those_behind, reports_every_circle,
-  waits_on, no_vessel_holds_two, stalls_are_real, transfers_have_pumps, transfers_join_stages,
+  is_queue, leaves_nothing_out, lists_every_holdup, lists_those_behind, no_vessel_holds_two,
+  reports_every_circle, stalls_are_real, transfers_have_pumps, transfers_join_stages, waits_on,
 }
 import ./schedule { Job, Schedule, Stall }
 import ./timeline { Stay, Step }
