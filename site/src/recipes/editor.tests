@@ -63,3 +63,13 @@ test "deleting a recipe takes its batches, and can be undone" {
   tab.click("Undo")
   expect saved_plan(tab) == queue_for_the_tank()
 }
+
+test "a mistyped limit isn't saved as no limit" {
+  tab = open_with(queue_for_the_tank())
+  tab.click("Edit Red")
+  tab.type("Stage 1 keeps for", "25 min")
+  tab.click("Sky")
+  tab.click("Save recipe")
+  expect tab.count(css(".held")) == 2
+  expect tab.has_text(css("dialog [role=alert]"), "Stage 1 has to keep for 0 to 10,080 minutes")
+}
