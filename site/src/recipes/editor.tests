@@ -73,3 +73,31 @@ test "a mistyped limit isn't saved as no limit" {
   expect tab.count(css(".held")) == 2
   expect tab.has_text(css("dialog [role=alert]"), "Stage 1 has to keep for 0 to 10,080 minutes")
 }
+
+test "text that's no number of minutes stops the save, whatever is pressed in between" {
+  set_time_limit(120s)
+  tab = open_with(queue_for_the_tank())
+  for field in ["work", "keeps for", "pump out"] {
+    for text in ["2h", "1,5", "-5", "10081"] {
+      for button in ["Rose", "Remove stage 2"] {
+        tab.click("Edit Red")
+        tab.type("Stage 1 {field}", text)
+        tab.click(button)
+        tab.click("Save recipe")
+        expect saved_plan(tab).recipe_of(1) == queue_for_the_tank().recipe_of(1)
+        tab.click("Cancel")
+      }
+    }
+  }
+}
+
+test "a limit is saved as it was typed, and only a blank one is none" {
+  tab = open_with(queue_for_the_tank())
+  cases: List<(Text, Int?)> = [("0", 0), ("", none), (" 45 ", 45), ("10,080", 10_080), (" ", none)]
+  for (text, limit) in cases {
+    tab.click("Edit Red")
+    tab.type("Stage 1 keeps for", text)
+    tab.click("Save recipe")
+    expect saved_plan(tab).recipe_of(1).stages[0].hold_limit == limit
+  }
+}
