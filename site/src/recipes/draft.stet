@@ -2,14 +2,15 @@
 import ../rules/recipe { HoldLimit, Kind, Name, Paint, Recipe, Stage, max_stages }
 import ../rules/units { Length }
 
-// `origin` is the place that the stage has in the saved recipe.
+// `origin` is the place that the stage has in the saved recipe. `hold_limit` is text, since a field
+// that's tied to an optional number gives none for a mistake too, and that would mean no limit.
 pub data DraftStage {
   key id: Int,
   origin: Size? = none,
   name: Text = "",
   kind: Kind,
   work: Length? = 60,
-  hold_limit: HoldLimit? = none,
+  hold_limit: Text = "",
   transfer: Length? = 15,
 }
 
@@ -28,7 +29,8 @@ pub fn Draft.new(saved: Recipe) -> Draft {
   var stages = List<DraftStage>()
   for id, stage in saved.stages {
     Stage { name, kind, work, hold_limit, transfer } = stage
-    stages.push(DraftStage { id, origin: id, name, kind, work, hold_limit, transfer })
+    typed = hold_limit.map(minutes => "{minutes}") else ""
+    stages.push(DraftStage { id, origin: id, name, kind, work, hold_limit: typed, transfer })
   }
 
   Draft { name: saved.name, paint: saved.paint, stages }
@@ -40,14 +42,26 @@ pub fn Draft.add_stage(edit self) {
   @stages.push(DraftStage { id, kind: if @stages.last()?.kind == :mixer { :tank } else { :mixer } })
 }
 
+fn read_limit(text: Str) -> HoldLimit? {
+  typed = text.trim()
+  minutes = try typed.replace(",", "").to_int()
+  if typed.has(',') and typed != minutes.with_commas() { return none }
+  HoldLimit.of(minutes)
+}
+
+pub fn DraftStage.has_mistyped_limit(self) -> Bool {
+  not @hold_limit.is_blank() and read_limit(@hold_limit) is none
+}
+
 pub fn Draft.finish(self) -> Recipe? {
   var stages = List<Stage>()
   for stage in @stages {
+    if stage.has_mistyped_limit() { return none }
     stages.push(Stage {
       name: try Name.of(stage.name.trim()),
       kind: stage.kind,
       work: try stage.work,
-      hold_limit: stage.hold_limit,
+      hold_limit: read_limit(stage.hold_limit),
       transfer: try stage.transfer,
     })
   }

@@ -41,7 +41,7 @@ pub view RecipeEditor(id: RecipeId?, on.close) {
       <Paints chosen={edit @typed.paint}/>
       <Stages typed={edit @typed}/>
       if @was_refused and @typed.finish() is none {
-        <p class="alarm" role="alert">"The recipe and each of its stages need a name."</p>
+        <p class="alarm" role="alert">{refusal(@typed)}</p>
       }
       <footer>
         if id is some(known) {
@@ -61,6 +61,13 @@ pub view RecipeEditor(id: RecipeId?, on.close) {
 fn first_draft(id: RecipeId?) -> Draft {
   if id is some(known) and desk.plan.recipes.get(known) is some(saved) { return Draft(saved) }
   blank(desk.plan.recipes.values())
+}
+
+// The browser stops a form whose other numbers are wrong.
+fn refusal(typed: Draft) -> Text {
+  index = typed.stages.find_where(stage => stage.has_mistyped_limit())
+    else return "The recipe and each of its stages need a name."
+  "Stage {index + 1} has to keep for 0 to 10,080 minutes. Enter just the number, or leave it blank."
 }
 
 view Paints(edit chosen: Paint) {
@@ -138,6 +145,7 @@ view StageFields(edit stage: DraftStage, number: Int, is_only: Bool, on.remove) 
       "Keeps for"
       <input
         aria-label="Stage {number} keeps for"
+        aria-invalid={@stage.has_mistyped_limit()}
         placeholder="no limit"
         inputmode="numeric"
         value={edit @stage.hold_limit}
