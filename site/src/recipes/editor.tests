@@ -1,4 +1,4 @@
-import test_tabs { css, role }
+import test_tabs { css, open_tab, role }
 import ../pages { drawn_over, lane_of, open_with, saved_plan }
 import ../rules/fixtures { plan_with, queue_for_the_tank }
 
@@ -100,4 +100,24 @@ test "a limit is saved as it was typed, and only a blank one is none" {
     tab.click("Save recipe")
     expect saved_plan(tab).recipe_of(1).stages[0].hold_limit == limit
   }
+}
+
+test "an editor that was left open doesn't overwrite another tab's new recipe" {
+  tab = open_with(queue_for_the_tank())
+  tab.click("Edit Green")
+
+  // Varnish gets the id that Green had.
+  other = open_tab("/")
+  other.click("Edit Green")
+  other.click("Delete recipe")
+  other.click("New recipe")
+  other.type("Recipe name", "Varnish")
+  other.click("Save recipe")
+
+  warnings = tab.texts(css("dialog [role=alert]"))
+  tab.click("Save recipe")
+  expect saved_plan(tab).recipes.values().map(it => "{it.name}")
+    == ["Red", "Blue", "Varnish", "Green"]
+  expect warnings
+    == ["Another tab has changed or deleted this recipe, so yours will be saved as a new one."]
 }
