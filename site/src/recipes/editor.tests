@@ -1,6 +1,9 @@
+import json
 import test_tabs { css, open_tab, role }
 import ../pages { drawn_over, lane_of, open_with, saved_plan }
-import ../rules/fixtures { plan_with, queue_for_the_tank }
+import ../rules/examples { Example }
+import ../rules/fixtures { blue, plan_with, queue_for_the_tank, red }
+import ../rules/plan { Plan }
 
 with test_tabs
 
@@ -120,4 +123,41 @@ test "an editor that was left open doesn't overwrite another tab's new recipe" {
     == ["Red", "Blue", "Varnish", "Green"]
   expect warnings
     == ["Another tab has changed or deleted this recipe, so yours will be saved as a new one."]
+}
+
+// What another tab can do while Red is open in this one.
+type Meanwhile = revises_red | deletes_red | replaces_plan | deletes_blue | moves_a_batch
+
+fn plan_after(meanwhile: Meanwhile) -> Plan {
+  var theirs = queue_for_the_tank()
+  var turned = copy theirs.recipe_of(1)
+  turned.stages.reverse()
+  match meanwhile {
+    :revises_red => theirs.revise_recipe(red, turned, [1, 0])
+    :deletes_red => theirs.remove_recipe(red)
+    :replaces_plan => theirs = Example.busy_day.plan()
+    :deletes_blue => theirs.remove_recipe(blue)
+    :moves_a_batch => theirs.set_due(1, 300)
+  }
+
+  theirs
+}
+
+test "a save keeps both tabs' work, whatever the other has done meanwhile" {
+  meanwhile = Meanwhile.all[each(0..Meanwhile.all.size)]
+  theirs = plan_after(meanwhile)
+  is_red_untouched = meanwhile is :deletes_blue | :moves_a_batch
+
+  tab = open_with(queue_for_the_tank())
+  tab.click("Edit Red")
+  tab.type("Recipe name", "Mine")
+  tab.store(:local, "plan", json.encode(theirs))
+  can_delete = tab.count(css("dialog .delete")) == 1
+  tab.click("Save recipe")
+
+  saved = saved_plan(tab)
+  expect saved.recipes.values().filter(it => it.name != "Mine")
+    == theirs.recipes.values().filter(it => not (is_red_untouched and it.name == "Red"))
+  expect saved.recipes.count((_, it) => it.name == "Mine") == 1
+  expect saved.batches == theirs.batches and can_delete == is_red_untouched
 }
