@@ -2,14 +2,18 @@ import icons { Icon }
 import extra/sortable { Sortable }
 import widgets/dialog
 import ../desk
-import ../rules/recipe { Kind, Paint, max_stages }
+import ../rules/recipe { Kind, Paint, Recipe, max_stages }
 import ../rules/units { RecipeId }
 import ./draft { Draft, DraftStage, blank }
 
 // `id` is none for a new recipe.
 pub view RecipeEditor(id: RecipeId?, on.close) {
+  var opened = saved_recipe(id)
   var typed = first_draft(id)
   var was_refused = false
+
+  // The recipe that Save replaces. There's none once another tab has changed it, or reused its id.
+  live target = if saved_recipe(id) == @opened { id } else { none }
 
   fn save() {
     made = @typed.finish() else {
@@ -18,7 +22,7 @@ pub view RecipeEditor(id: RecipeId?, on.close) {
     }
 
     origins = @typed.stages.map(stage => stage.origin)
-    desk.change(plan => if id is some(known) {
+    desk.change(plan => if @target is some(known) {
       plan.revise_recipe(known, made, origins)
     } else {
       _ = plan.add_recipe(made)
@@ -43,8 +47,13 @@ pub view RecipeEditor(id: RecipeId?, on.close) {
       if @was_refused and @typed.finish() is none {
         <p class="alarm" role="alert">{refusal(@typed)}</p>
       }
+      if @target != id {
+        <p class="alert warning" role="alert">
+          "Another tab has changed or deleted this recipe, so yours will be saved as a new one."
+        </p>
+      }
       <footer>
-        if id is some(known) {
+        if @target is some(known) {
           count = desk.plan.batches.count((_, batch) => batch.recipe == known)
           <button type="button" class="ghost danger delete" on.click={remove(known)}>
             "Delete recipe"
@@ -58,8 +67,10 @@ pub view RecipeEditor(id: RecipeId?, on.close) {
   </dialog.AlertDialog>
 }
 
+fn saved_recipe(id: RecipeId?) -> Recipe? { desk.plan.recipes.get(try id) }
+
 fn first_draft(id: RecipeId?) -> Draft {
-  if id is some(known) and desk.plan.recipes.get(known) is some(saved) { return Draft(saved) }
+  if saved_recipe(id) is some(saved) { return Draft(saved) }
   blank(desk.plan.recipes.values())
 }
 
