@@ -161,3 +161,19 @@ test "a save keeps both tabs' work, whatever the other has done meanwhile" {
   expect saved.recipes.count((_, it) => it.name == "Mine") == 1
   expect saved.batches == theirs.batches and can_delete == is_red_untouched
 }
+
+test "Escape only throws a typed recipe away once its writer agrees" {
+  tab = open_with(queue_for_the_tank())
+  tab.click("New recipe")
+  tab.type("Recipe name", "Varnish")
+  tab.press("escape")
+  tab.click("Keep editing")
+
+  // Every second press turns the question down.
+  for _ in 0..4 { tab.press("escape") }
+  expect tab.value("Recipe name") == "Varnish"
+
+  tab.press("escape")
+  tab.click("Discard")
+  expect tab.count(css("dialog")) == 0 and saved_plan(tab) == queue_for_the_tank()
+}
