@@ -1,0 +1,54 @@
+// Work that isn't in the saved plan yet mustn't go without a question.
+import test_tabs { BrowserTab, css }
+import ./pages { open_with }
+import ./rules/fixtures { queue_for_the_tank }
+
+with test_tabs
+
+type Work = nothing | name | paint | number | mistyped_limit | stages | move_in_a_preview
+
+fn begin(work: Work) -> BrowserTab {
+  tab = open_with(queue_for_the_tank())
+  tab.click(if work == :move_in_a_preview { "Preview one more tank" } else { "Edit Red" })
+  match work {
+    :nothing => {}
+    :name => tab.type("Recipe name", "Crimson")
+    :paint => tab.click("Rose")
+    :number => tab.type("Stage 2 work", "75")
+    :mistyped_limit => tab.type("Stage 2 keeps for", "2h")
+    :stages => tab.click("Add a stage")
+    :move_in_a_preview => tab.press_in("B3 Mix", "right")
+  }
+
+  tab
+}
+
+test "the browser asks before a reload just if there's unsaved work" {
+  set_time_limit(120s)
+  work = Work.all[each(0..Work.all.size)]
+  tab = begin(work)
+  tab.reload()
+  expect tab.browser_messages().has("Leave site?") == (work != :nothing)
+}
+
+test "Escape only closes what has no unsaved work" {
+  set_time_limit(120s)
+  work = Work.all[each(0..Work.all.size)]
+  tab = begin(work)
+  tab.press("escape")
+  expect (tab.count(css(".editor, #preview")) == 0) == (work == :nothing)
+}
+
+test "nothing is asked once the work has been saved or given up" {
+  set_time_limit(120s)
+  (work, button) = each(
+    (Work.name, "Save recipe"),
+    (Work.name, "Cancel"),
+    (Work.move_in_a_preview, "Keep the tank"),
+    (Work.move_in_a_preview, "Discard"),
+  )
+  tab = begin(work)
+  tab.click(button)
+  tab.reload()
+  expect tab.browser_messages().is_empty()
+}
