@@ -1,5 +1,6 @@
 // Trying a change on the chart before it's made.
 import icons { Icon }
+import router
 import widgets/toasts
 import ./desk
 import ./report/words
@@ -44,6 +45,10 @@ pub view PreviewBanner() {
   live adds_tank = desk.resting_plan.vessels.size > desk.saved_plan.vessels.size
   live changes = words.changes(desk.saved_plan, desk.resting_plan)
   live spare = extra_tank.spare(desk.saved_plan, desk.resting_plan)
+
+  task guard_preview {
+    await router.ask_before_leaving("Leave without keeping this preview?")
+  }
 
   <section id="preview" tabindex="-1" aria-label="Preview">
     <div>

@@ -7,8 +7,7 @@ with test_tabs
 
 type Work = nothing | name | paint | number | mistyped_limit | stages | move_in_a_preview
 
-fn begin(work: Work) -> BrowserTab {
-  tab = open_with(queue_for_the_tank())
+fn begin(tab: BrowserTab, work: Work) {
   tab.click(if work == :move_in_a_preview { "Preview one more tank" } else { "Edit Red" })
   match work {
     :nothing => {}
@@ -19,36 +18,42 @@ fn begin(work: Work) -> BrowserTab {
     :stages => tab.click("Add a stage")
     :move_in_a_preview => tab.press_in("B3 Mix", "right")
   }
-
-  tab
 }
 
 test "the browser asks before a reload just if there's unsaved work" {
   set_time_limit(120s)
-  work = Work.all[each(0..Work.all.size)]
-  tab = begin(work)
-  tab.reload()
-  expect tab.browser_messages().has("Leave site?") == (work != :nothing)
+  tab = open_with(queue_for_the_tank())
+  for work in Work.all {
+    asked_before = tab.browser_messages().size
+    begin(tab, work)
+    tab.reload()
+    expect tab.browser_messages()[asked_before..].has("Leave site?") == (work != :nothing)
+  }
 }
 
 test "Escape only closes what has no unsaved work" {
   set_time_limit(120s)
-  work = Work.all[each(0..Work.all.size)]
-  tab = begin(work)
-  tab.press("escape")
-  expect (tab.count(css(".editor, #preview")) == 0) == (work == :nothing)
+  tab = open_with(queue_for_the_tank())
+  for work in Work.all {
+    begin(tab, work)
+    tab.press("escape")
+    expect (tab.count(css(".editor, #preview")) == 0) == (work == :nothing)
+    tab.reload()
+  }
 }
 
 test "nothing is asked once the work has been saved or given up" {
   set_time_limit(120s)
-  (work, button) = each(
-    (Work.name, "Save recipe"),
+  tab = open_with(queue_for_the_tank())
+  for (work, button) in [
     (Work.name, "Cancel"),
-    (Work.move_in_a_preview, "Keep the tank"),
+    (Work.name, "Save recipe"),
     (Work.move_in_a_preview, "Discard"),
-  )
-  tab = begin(work)
-  tab.click(button)
-  tab.reload()
-  expect tab.browser_messages().is_empty()
+    (Work.move_in_a_preview, "Keep the tank"),
+  ] {
+    begin(tab, work)
+    tab.click(button)
+    tab.reload()
+    expect tab.browser_messages().is_empty()
+  }
 }

@@ -1,4 +1,5 @@
 import icons { Icon }
+import router
 import extra/sortable { Sortable }
 import widgets/dialog
 import ../desk
@@ -9,11 +10,25 @@ import ./draft { Draft, DraftStage, blank }
 // `id` is none for a new recipe.
 pub view RecipeEditor(id: RecipeId?, on.close) {
   var opened = saved_recipe(id)
+  var untouched = first_draft(id)
   var typed = first_draft(id)
   var was_refused = false
 
   // The recipe that Save replaces. There's none once another tab has changed it, or reused its id.
   live target = if saved_recipe(id) == @opened { id } else { none }
+  live has_changes = @typed != @untouched
+
+  task guard_changes {
+    run while @has_changes
+    await router.ask_before_leaving("Leave without saving this recipe?")
+  }
+
+  // Unlike Cancel, Escape is easily pressed once too often.
+  action dismiss() {
+    skip if running
+
+    if not @has_changes or await confirm_discard() { await on.close() }
+  }
 
   fn save() {
     made = @typed.finish() else {
@@ -36,7 +51,7 @@ pub view RecipeEditor(id: RecipeId?, on.close) {
     on.close()
   }
 
-  <dialog.AlertDialog class="editor" aria-label="Recipe" on.close={on.close()}>
+  <dialog.AlertDialog class="editor" aria-label="Recipe" on.close={dismiss()}>
     <form on.submit={save()}>
       <h2>
         if id is none { "New recipe" } else { "Edit recipe" }
@@ -65,6 +80,10 @@ pub view RecipeEditor(id: RecipeId?, on.close) {
       </footer>
     </form>
   </dialog.AlertDialog>
+}
+
+fn confirm_discard() -> Bool {
+  await dialog.confirm("Discard your changes to this recipe?", accept: "Discard", decline: "Keep editing", is_destructive: true)
 }
 
 fn saved_recipe(id: RecipeId?) -> Recipe? { desk.plan.recipes.get(try id) }
