@@ -54,3 +54,13 @@ test "the keys move, remove and bring back a batch" {
   tab.press("ctrl+z")
   expect saved_plan(tab).batch(3).due == 115
 }
+
+test "a typed time is kept when a press on the empty chart closes its field" {
+  tab = open_with(queue_for_the_tank())
+  tab.click("B3 Mix")
+  tab.type("Due", "09:00")
+  tab.point_at(css("#tracks"), 1100.0, 27.0)
+  tab.pointer_down()
+  tab.pointer_up()
+  expect saved_plan(tab).batch(3).due == 180 and tab.count(css(".inspector")) == 0
+}
