@@ -64,3 +64,23 @@ test "a typed time is kept when a press on the empty chart closes its field" {
   tab.pointer_up()
   expect saved_plan(tab).batch(3).due == 180 and tab.count(css(".inspector")) == 0
 }
+
+test "a typed time is kept wherever the next click or tap is" {
+  set_time_limit(120s)
+  tab = open_with(queue_for_the_tank())
+  places: List<Text> = [
+    "h1", ".axis", ".lane-names", "#bar-1-0", "#bar-3-1", "#queued-3", "#recipe-1 h3",
+    ".held:first-of-type .batch-tag", "[aria-label='Close batch']", ".lane:first-child",
+  ]
+  var due = 0
+  for place in places {
+    for by_finger in [false, true] {
+      due += 1
+      tab.click("B3 Mix")
+      tab.type("Due", clock.time_of_day(due))
+      if by_finger { tab.tap(css(place)) } else { tab.click(css(place)) }
+      expect (place, saved_plan(tab).batches.values().map(it => Int(it.due)))
+        == (place, [0, 0, due])
+    }
+  }
+}
