@@ -100,7 +100,7 @@ view Grid() {
   for id in @lanes.vessels {
     <div
       class="lane"
-      on.pointerdown={desk.select(none)}
+      on.click={desk.select(none)}
       class.trial={is_on_trial(id)}
       class.tank={desk.plan.vessels.get(id)?.kind == :tank}
       style.height="{vessel_height}px"
