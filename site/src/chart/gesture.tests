@@ -1,7 +1,9 @@
 import json
 import test_tabs { BrowserTab, css, wait }
 import ../pages { drawn_over, lane_of, open_with, pixels_a_minute, saved_plan }
-import ../rules/fixtures { mixer_1, mixer_2, plan_with, queue_for_the_tank, red, tank_1 }
+import ../rules/examples { Example }
+import ../rules/fixtures { green, mixer_1, mixer_2, plan_with, queue_for_the_tank, red, tank_1 }
+import ../rules/plan { Plan }
 
 with test_tabs
 
@@ -10,6 +12,7 @@ const at_mixer_1 = 27.0
 const at_mixer_2 = 81.0
 const at_tank_1 = 135.0
 const at_queue = 204.0
+const at_second_in_queue = 232.0
 
 fn point(tab: BrowserTab, minute: F64, y: F64) {
   tab.point_at(css("#tracks"), minute * pixels_a_minute(tab), y)
@@ -104,4 +107,31 @@ test "a batch that another tab removes during a drag stays removed" {
   tab.store(:local, "plan", json.encode(plan_with([])))
   tab.pointer_up()
   expect saved_plan(tab).batches.is_empty() and tab.count(css(".bar")) == 0
+}
+
+// B2 and B3 have a row of the queue each.
+fn three_for_one_mixer() -> Plan {
+  route: List<Int> = [mixer_1, mixer_1]
+  plan_with([(green, 0, route), (green, 0, route), (green, 0, route)])
+}
+
+test "a batch can be dragged out of the queue's last row" {
+  tab = open_with(three_for_one_mixer())
+  point(tab, 20.0, at_second_in_queue)
+  tab.pointer_down()
+  point(tab, 60.0, at_second_in_queue)
+  point(tab, 200.0, at_second_in_queue)
+  expect tab.is_visible("B3 due at 09:00")
+  tab.pointer_up()
+  expect saved_plan(tab).batch(3).due == 180
+}
+
+test "a scrolled page stays still when a drag ends a circle" {
+  tab = open_with(Example.busy_day.plan())
+  tab.scroll_by(css("html"), 0, 250)
+  top = tab.bounding_box(css("#tracks")).y
+  point(tab, 390.0, 189.0)
+  tab.pointer_down()
+  point(tab, 520.0, 189.0)
+  expect tab.count(css(".circle")) == 0 and tab.bounding_box(css("#tracks")).y == top
 }
