@@ -135,3 +135,28 @@ test "a scrolled page stays still when a drag ends a circle" {
   point(tab, 520.0, 189.0)
   expect tab.count(css(".circle")) == 0 and tab.bounding_box(css("#tracks")).y == top
 }
+
+test "the chart never moves or shrinks during a drag, and the drop is what it showed" {
+  set_time_limit(120s)
+  (plan, grabbed_at, y) = each(
+    (three_for_one_mixer(), 20.0, at_second_in_queue),
+    (queue_for_the_tank(), 10.0, at_mixer_2),
+    (Example.circle.plan(), 10.0, at_mixer_1),
+  )
+  tab = open_with(plan)
+  tab.scroll_by(css("html"), 0, 250)
+  var before = tab.bounding_box(css("#chart"))
+  point(tab, grabbed_at, y)
+  tab.pointer_down()
+  for minute in [50.0, 340.0, 90.0, 160.0, 300.0] {
+    point(tab, minute, y)
+    now = tab.bounding_box(css("#chart"))
+    expect (now.x, now.y, now.width) == (before.x, before.y, before.width)
+    expect now.height >= before.height
+    before = now
+  }
+
+  shown = tab.texts(css(".figures strong, .queued"))
+  tab.pointer_up()
+  expect tab.texts(css(".figures strong, .queued")) == shown and saved_plan(tab) != plan
+}
