@@ -19,6 +19,7 @@ view Page() {
   <div
     class="app"
     class.dragging={gesture.is_dragging}
+    style.min-height="{gesture.least_page_height}px"
     on.keydown={keys.press(event)}
     on.touchmove={if gesture.is_dragging { event.prevent_default() }}
   >

@@ -21,7 +21,7 @@ live ticks = @lanes.ticks(16 * @zoom)
 fn is_on_trial(vessel: VesselId) -> Bool { not desk.saved_plan.vessels.has(vessel) }
 
 pub view Chart() {
-  <div class="chart" id="chart">
+  <div class="chart" id="chart" style.min-height="{gesture.least_chart_height}px">
     <LaneNames/>
     <div class="scroller" on.mount={await gesture.scroll_during_drags(element)}>
       <div class="canvas" style.--zoom={@zoom}>

@@ -16,6 +16,11 @@ pub live lanes = Layout(desk.plan, desk.outcome, @horizon)
 var grip: Grip? = none
 var aimed: Aim = :outside
 
+// Nothing gets shorter during a drag. A shorter chart could leave the pointer outside it, and a
+// shorter page would scroll, and bring another lane under the pointer.
+pub var least_chart_height = 0.0
+pub var least_page_height = 0.0
+
 live drag = dragging.drag<Grip>(
   on.lift: lift(value),
   on.follow: follow(),
@@ -42,10 +47,16 @@ fn minute_at(client_x: F64) -> Minute? {
 fn spot_under_pointer() -> Spot? {
   chart = try page.rect("#chart")
   tracks = try page.rect("#tracks")
-  (x, y) = (@drag.pointer.x, @drag.pointer.y - tracks.y)
-  if not (chart.x <= x <= chart.x + chart.width and 0.0 <= y <= tracks.height) { return none }
+  (x, y) = (@drag.pointer.x, @drag.pointer.y)
+  if not (chart.x <= x <= chart.x + chart.width and tracks.y <= y <= chart.y + chart.height) {
+    return none
+  }
 
-  Spot { minute: try minute_at(x), vessel: @lanes.vessel_at(try y.floor().to_int()) }
+  Spot { minute: try minute_at(x), vessel: @lanes.vessel_at(try (y - tracks.y).floor().to_int()) }
+}
+
+fn height_of(selector: Str) -> F64 {
+  page.rect(selector)?.height else panic("that part of the page is missing")
 }
 
 fn lift(held: Grip) {
@@ -55,6 +66,8 @@ fn lift(held: Grip) {
 
 fn follow() {
   held = @grip else return
+  @least_chart_height = height_of("#chart")
+  @least_page_height = height_of(".app")
   @aimed = if spot_under_pointer() is some(spot) {
     aim(desk.resting_plan, held, spot)
   } else {
@@ -83,6 +96,8 @@ pub fn cancel() {
 fn let_go() {
   @grip = none
   @aimed = :outside
+  @least_chart_height = 0.0
+  @least_page_height = 0.0
   desk.show_dragged(none)
 }
 
