@@ -1,5 +1,7 @@
 import ./drawn { Draw, drawn_plan }
-import ./fixtures { circle_of_three, green, mixer_1, mixer_2, plan_with, queue_for_the_tank }
+import ./fixtures {
+  blue, circle_of_three, green, mixer_1, mixer_2, plan_with, queue_for_the_tank, tank_1,
+}
 
 fn enlarge(plan: Plan) -> Plan { add(plan) else panic("the plant is full") }
 
@@ -35,4 +37,18 @@ test "the preview is never worse, and only sends stages to its one new tank" (dr
       expect vessel == plan.batch(id).route[stage] or not plan.vessels.has(vessel)
     }
   }
+}
+
+test "a batch isn't started in the new tank just to spoil there" {
+  // B1 and B2 have both mixers for good. B3 spoils in the tank, and B4 never starts.
+  var plan = plan_with([
+    (green, 0, [mixer_1, mixer_2]),
+    (green, 0, [mixer_2, mixer_1]),
+    (blue, 0, [tank_1, mixer_1]),
+    (blue, 0, [tank_1, mixer_1]),
+  ])
+  var fragile = copy plan.recipe_of(3)
+  fragile.stages[0].hold_limit = 30
+  plan.revise_recipe(blue, fragile, [0, 1])
+  expect Totals(enlarge(plan)).held_too_long == [(3, 0)]
 }
