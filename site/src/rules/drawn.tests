@@ -57,6 +57,13 @@ pub fn fixed_draws() -> List<Draw> {
   List.filled_by(300, seed => Draw { seed: u32(seed), batches: 5 + seed % 8 })
 }
 
+// The stuck batches and then the overlong holds that the page lists. Tests judge a search by this,
+// since its own ranking could be wrong.
+pub fn losses(plan: Plan) -> (Int, Int) {
+  outcome = Outcome(plan)
+  (outcome.stalls.size, outcome.holdups.count(it => it.expiry is not none))
+}
+
 test "the fixed draws have every kind of trouble" {
   plans = fixed_draws().map(drawn_plan)
   outcomes = plans.map(plan => Outcome(plan))

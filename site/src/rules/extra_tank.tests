@@ -1,4 +1,4 @@
-import ./drawn { Draw, drawn_plan }
+import ./drawn { Draw, drawn_plan, fixed_draws, losses }
 import ./fixtures {
   blue, circle_of_three, green, mixer_1, mixer_2, plan_with, queue_for_the_tank, tank_1,
 }
@@ -30,6 +30,7 @@ test "the preview is never worse, and only sends stages to its one new tank" (dr
   plan = drawn_plan(draw)
   enlarged = enlarge(plan)
   expect Totals(enlarged).trouble() <= Totals(plan).trouble()
+  expect losses(enlarged) <= losses(plan)
   expect enlarged.vessels.size == plan.vessels.size + 1
   for id, batch in enlarged.batches {
     expect batch.due == plan.batch(id).due
@@ -51,4 +52,8 @@ test "a batch isn't started in the new tank just to spoil there" {
   fragile.stages[0].hold_limit = 30
   plan.revise_recipe(blue, fragile, [0, 1])
   expect Totals(enlarge(plan)).held_too_long == [(3, 0)]
+}
+
+test "no preview of a fixed draw loses more than its plan" {
+  for plan in fixed_draws().map(drawn_plan) { expect losses(enlarge(plan)) <= losses(plan) }
 }
