@@ -1,16 +1,22 @@
 // What one more tank would do for a plan.
 import ./outcome { Totals }
 import ./plan { Plan }
+import ./steering { Steering, best_of }
 import ./units { BatchId, VesselId }
 
 const max_rounds = 3
 
-// Adds a tank, and sends stages to it one at a time, keeping each move that lessens the trouble. A
-// later round may take a move back. Returns none if the plant has no room.
+// Adds a tank, and gives it the stages that lessen the trouble. Returns none if the plant is full.
 pub fn add(plan: Plan) -> Plan? {
+  var enlarged = copy plan
+  tank = try enlarged.add_vessel(:tank)
+  best_of(steering => send_stages(enlarged, tank, steering))
+}
+
+// Tries the stages one at a time, and keeps each move that helps. A later round may take one back.
+fn send_stages(plan: Plan, tank: VesselId, steering: Steering) -> Plan {
   var best = copy plan
-  tank = try best.add_vessel(:tank)
-  var least = Totals(best).trouble()
+  var least = steering.rank(best)
 
   for _ in 0..max_rounds {
     before = least
@@ -18,10 +24,10 @@ pub fn add(plan: Plan) -> Plan? {
       is_moved = best.batch(batch).route[stage] == tank
       trial =
         best.with_vessel(batch, stage, if is_moved { plan.batch(batch).route[stage] } else { tank })
-      trouble = Totals(trial).trouble()
-      if trouble < least or (is_moved and trouble == least) {
+      rank = steering.rank(trial)
+      if rank < least or (is_moved and rank == least) {
         best = trial
-        least = trouble
+        least = rank
       }
     }
 

@@ -81,8 +81,10 @@ pub fn Totals.new(plan: Plan) -> Totals { add_up(plan, play(plan)) }
 
 // Less is better. A stuck batch matters most, then a spoiled one, then waiting, and then the
 // finish.
-pub fn Totals.trouble(self) -> (Int, Int, Int, Int, Int) {
-  (@stuck.size, @stages_undone, @held_too_long.size, @blocked + @queued, @last_move)
+pub type Trouble = (Int, Int, Int, Int)
+
+pub fn Totals.trouble(self) -> Trouble {
+  (@stuck.size, @held_too_long.size, @blocked + @queued, @last_move)
 }
 
 pub fn Outcome.stay(self, batch: BatchId, stage: Int) -> Stay? {

@@ -1,6 +1,7 @@
 // Chooses vessels and times for a new batch.
 import ./outcome { Outcome, Totals }
 import ./plan { Plan }
+import ./steering { Steering, best_of }
 import ./units { BatchId, Minute, RecipeId, VesselId }
 
 pub data Placed { plan: Plan, batch: BatchId }
@@ -13,13 +14,19 @@ pub fn place(plan: Plan, recipe: RecipeId, due: Minute, first_vessel: VesselId?)
   next.set_due(batch, due)
   if first_vessel is some(vessel) and not next.set_vessel(batch, 0, vessel) { return none }
 
-  for stage, needed in copy next.recipe_of(batch).stages {
-    if stage == 0 and first_vessel is not none { continue }
+  first_stage = if first_vessel is none { 0 } else { 1 }
+  Placed { plan: best_of(steering => choose_vessels(next, batch, first_stage, steering)), batch }
+}
+
+fn choose_vessels(plan: Plan, batch: BatchId, first_stage: Int, steering: Steering) -> Plan {
+  var next = copy plan
+  for stage, needed in plan.recipe_of(batch).stages {
+    if stage < first_stage { continue }
     choices = next.vessels_of(needed.kind).map(vessel => next.with_vessel(batch, stage, vessel))
-    next = try choices.min_by(choice => Totals(choice).trouble())
+    next = choices.min_by(choice => steering.rank(choice)) else panic("a plant has both kinds")
   }
 
-  Placed { plan: next, batch }
+  next
 }
 
 // A batch that's added after the others only needs to try the last few times that a vessel empties.
