@@ -1,5 +1,5 @@
 import ./drawn { Draw, drawn_plan, fixed_draws }
-import ./fixtures { blue, mixer_1, mixer_2, plan_with, red, tank_1 }
+import ./fixtures { blue, green, mixer_1, mixer_2, plan_with, red, tank_1 }
 import ./outcome { Outcome }
 
 test "a free vessel is preferred to a delay" {
@@ -152,4 +152,23 @@ test "a batch that's put off to end a circle waits for the finish, and not just 
 
   fixed = find(plan, :circle([1, 2])) else panic("there's no fix")
   expect (fixed.batch(1).due, fixed.batch(2).due) == (1040, 0)
+}
+
+test "a mix that's far behind a circle is freed by a change to the circle" {
+  // B4 waits for B3's tank, and then needs both of the mixers that B1 and B2 are stuck in.
+  var plan = plan_with([
+    (green, 0, [mixer_1, mixer_2]),
+    (green, 0, [mixer_2, mixer_1]),
+    (blue, 0, [tank_1, mixer_1]),
+    (red, 0, [mixer_1, tank_1]),
+  ])
+  var longer = copy plan.recipe_of(4)
+  longer.stages += plan.recipe_of(1).stages
+  plan.revise_recipe(red, longer, [0, 1])
+  mixer_3 = plan.add_vessel(:mixer) else panic("the plant is full")
+  plan.set_vessel(4, 0, mixer_3)
+  plan.set_vessel(4, 3, mixer_2)
+
+  holdup = Outcome(plan).holdup(4, 0) else panic("B4 isn't held up")
+  expect find(plan, :held_too_long(holdup)).map(fixed => Totals(fixed).stuck.size) == 0
 }
