@@ -71,15 +71,19 @@ fn expect_one_change(plan: Plan, fixed: Plan) -> Int {
   now.due - was.due
 }
 
-// Changes that the search mustn't overlook, each with its delay.
-fn plain_changes(plan: Plan, problem: Problem) -> List<(Plan, Int)> {
+fn first_six_named(problem: Problem) -> List<BatchId> {
   involved = match problem {
     :circle(members) => members
     :held_too_long(it) => [it.batch] + it.holders + it.pumpers
   }
 
+  involved[..min(involved.size, 6)]
+}
+
+// Changes that the search mustn't overlook, each with its delay.
+fn plain_changes(plan: Plan, batches: [BatchId]) -> List<(Plan, Int)> {
   var changes = List<(Plan, Int)>()
-  for batch in involved[..min(involved.size, 6)] {
+  for batch in batches {
     for index, stage in plan.recipe_of(batch).stages {
       for vessel in plan.vessels_of(stage.kind) {
         changes.push((plan.with_vessel(batch, index, vessel), 0))
@@ -105,7 +109,9 @@ fn expect_best_fix(plan: Plan, problem: Problem) {
     found = (after.stalls.size, after.totals.held_too_long.size, expect_one_change(plan, fixed))
   }
 
-  for (changed, delay) in plain_changes(plan, problem) {
+  // It may settle for a fix among the batches that are named, but mustn't give up on any.
+  batches = if found is none { plan.batches.keys() } else { first_six_named(problem) }
+  for (changed, delay) in plain_changes(plan, batches) {
     after = Outcome(changed)
     if not is_cure(problem, before, after) { continue }
     expect found is some(best)
@@ -123,6 +129,7 @@ test "a fix is one change that ends its problem, and no plain change does better
 }
 
 test "that's true of every circle and every overlong hold in the fixed draws" {
+  set_time_limit(120s)
   for draw in fixed_draws() {
     plan = drawn_plan(draw)
     for problem in problems_in(Outcome(plan)) { expect_best_fix(plan, problem) }
