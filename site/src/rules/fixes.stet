@@ -12,11 +12,24 @@ const delays: List<Int> = [
 
 const max_suspects = 6
 
+// Trying every batch is slow in a large plan, so the others only get a turn if no suspect will do.
+pub fn find(plan: Plan, problem: Problem) -> Plan? {
+  likeliest = suspects(problem)
+  if best_change(plan, problem, likeliest) is some(fixed) { return fixed }
+
+  for batch, _ in plan.batches {
+    if likeliest.has(batch) { continue }
+    if best_change(plan, problem, [batch]) is some(fixed) { return fixed }
+  }
+
+  none
+}
+
 // Of the changes that work, this takes the one that leaves fewest problems, and then the one with
 // the shortest delay.
-pub fn find(plan: Plan, problem: Problem) -> Plan? {
+fn best_change(plan: Plan, problem: Problem, batches: [BatchId]) -> Plan? {
   before = Totals(plan)
-  cures = suspects(problem).flat_map(batch => trials(plan, batch, before)).filter_map(trial => {
+  cures = batches.flat_map(batch => trials(plan, batch, before)).filter_map(trial => {
     after = Totals(trial)
     if not is_solved(problem, after) or does_harm(before, after) { return none }
     lateness = trial.batches.values().sum(batch => Int(batch.due))
