@@ -59,3 +59,9 @@ test "a plan reads back, unless its route has been tampered with" {
   expect json.try_decode<Plan>(text) == small_plan()
   expect json.try_decode<Plan>(text.replace("[3,4]", each("[4,3]", "[3]", "[3,9]"))) is none
 }
+
+test "a batch can be added to an opened plan that uses the highest number" {
+  text = json.encode(small_plan())
+  var plan = json.decode<Plan>(text.replace(`"batches":[[1,`, `"batches":[[9223372036854775807,`))
+  expect plan.add_batch(1, 0) == 1
+}
