@@ -65,3 +65,22 @@ test "a batch can be added to an opened plan that uses the highest number" {
   var plan = json.decode<Plan>(text.replace(`"batches":[[1,`, `"batches":[[9223372036854775807,`))
   expect plan.add_batch(1, 0) == 1
 }
+
+test "an opened plan takes more of everything, whatever its numbers are" (drawn: Int) {
+  id = each(drawn, Int.max_value(), Int.max_value() - 1, Int.min_value())
+  text =
+    json.encode(small_plan()).replace("[[1,", "[[{id},").replace(`"recipe":1`, "\"recipe\":{id}")
+
+  // Those are the other vessels' numbers.
+  var plan = json.try_decode<Plan>(text) else {
+    expect 2 <= id <= 4
+    return
+  }
+
+  for _ in 0..2 {
+    plan.add_vessel(:tank)
+    _ = plan.add_batch(plan.add_recipe(recipe_in([:tank])), 0)
+  }
+
+  expect (plan.vessels.size, plan.recipes.size, plan.batches.size) == (6, 3, 3)
+}
