@@ -49,7 +49,12 @@ pub fn Plan.new() -> Plan {
 fn unused_id<T>(items: Map<Int, T>) -> Int {
   claim not items.has(result)
 
-  (items.keys().max() else 0) + 1
+  if (items.keys().max() else 0).checked_add(1) is some(next) { return next }
+
+  // An opened file has used the highest number that there is.
+  var id = 1
+  while items.has(id) { id += 1 }
+  id
 }
 
 pub fn Plan.vessel(self, id: VesselId) -> read Vessel {
