@@ -1,4 +1,6 @@
+import json
 import test_tabs { css, open_tab, role }
+import ./rules/fixtures { queue_for_the_tank }
 
 with test_tabs
 
@@ -57,4 +59,13 @@ test "a downloaded plan opens again, and any other file is turned down" {
   expect other.is_visible("notes.json isn’t a plan that this page can read.")
   other.type(css("input[type=file]"), "plan.json")
   expect other.stored(:local, "plan") == tab.stored(:local, "plan") and other.is_visible("B8 Warm")
+}
+
+test "a file with two vessels of one name is turned down" {
+  tab = open_tab("/")
+  text = json.encode(queue_for_the_tank()).replace("Mixer 2", "Mixer 1")
+  tab.add_file("twins.json", "application/json", text.bytes)
+  tab.type(css("input[type=file]"), "twins.json")
+  expect tab.stored(:local, "plan") is none
+  expect tab.is_visible("twins.json has more than one vessel called Mixer 1.")
 }
