@@ -1,6 +1,7 @@
 import json
 import test_tabs { css, open_tab, role }
-import ./rules/fixtures { queue_for_the_tank }
+import ./rules/fixtures { mixer_2, queue_for_the_tank }
+import ./rules/recipe { Name }
 
 with test_tabs
 
@@ -68,4 +69,18 @@ test "a file with two vessels of one name is turned down" {
   tab.type(css("input[type=file]"), "twins.json")
   expect tab.stored(:local, "plan") is none
   expect tab.is_visible("twins.json has more than one vessel called Mixer 1.")
+}
+
+test "a file may have just the vessel names that a rename would accept" {
+  tab = open_tab("/")
+  for index, name in ["Cowles", "Mixer 12", "mixer 2", "MIXER 1", " Tank 1 ", " "] {
+    var renamed = queue_for_the_tank()
+    is_accepted = Name.of(name) is some(valid) and renamed.rename_vessel(mixer_2, valid)
+
+    text = json.encode(queue_for_the_tank()).replace("Mixer 2", name)
+    tab.add_file("{index}.json", "application/json", text.bytes)
+    tab.type(css("input[type=file]"), "{index}.json")
+    expect (name, tab.is_visible("Edit Red")) == (name, is_accepted)
+    if is_accepted { tab.click("Undo") }
+  }
 }
