@@ -29,10 +29,15 @@ action replace_plan(next: Plan) {
 action open_file(file: File) {
   queue if running
 
-  if json.try_decode<Plan>(await Files.read_text(file) else "") is some(opened) {
-    replace_plan(opened)
-  } else {
+  opened = json.try_decode<Plan>(await Files.read_text(file) else "") else {
     toasts.show("{Files.name(file)} isn’t a plan that this page can read.", kind: :error)
+    return
+  }
+
+  if opened.repeated_name() is some(name) {
+    toasts.show("{Files.name(file)} has more than one vessel called {name}.", kind: :error)
+  } else {
+    replace_plan(opened)
   }
 }
 

@@ -81,6 +81,15 @@ pub fn Plan.vessel_named(self, name: Str) -> VesselId? {
   @vessels.keys().first_where(id => unicode.name_key(@vessel(id).name) == unicode.name_key(name))
 }
 
+// No edit makes one of these, but a file that was written by hand can have one.
+pub fn Plan.repeated_name(self) -> Name? {
+  for id, vessel in @vessels {
+    if @vessel_named(vessel.name) != id { return vessel.name }
+  }
+
+  none
+}
+
 fn Plan.unused_name(self, kind: Kind) -> Name {
   var number = 1
   while @vessel_named("{kind.label} {number}") is not none { number += 1 }
