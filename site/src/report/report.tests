@@ -1,4 +1,4 @@
-import test_tabs { css }
+import test_tabs { css, role, wait }
 import ../pages { open_with }
 import ../rules/fixtures {
   blue, circle_of_fifteen, circle_of_three, green, mixer_1, mixer_2, plan_with, queue_for_the_tank,
@@ -96,4 +96,13 @@ test "a batch that's held too long at two stages is counted once" {
 
   tab = open_with(plan)
   expect tab.count(css(".held")) == 2 and tab.texts(css(".figures strong"))[3] == "1 batch"
+}
+
+test "the keyboard can find out what a figure's ∞ means" {
+  tab = open_with(circle_of_three())
+  tab.focus("Edit Green")
+  for _ in 0..2 { tab.press("tab") }
+  wait(1s)
+  expect tab.texts(role(:tooltip))
+    == ["Time that finished mixes wait in their vessels. ∞ is a wait that never ends."]
 }
