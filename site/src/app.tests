@@ -47,3 +47,12 @@ test "random use breaks nothing" {
   set_time_limit(120s)
   open_tab("/").run_random_steps(60)
 }
+
+test "everything that has a tooltip can be reached with Tab" {
+  tab = open_tab("/")
+  for button in ["B1 Disperse", "Preview one more tank", "Discard", "Plant", "Done", "New recipe"] {
+    tab.click(button)
+    reachable = css("[data-tip]:is(button, input, [tabindex='0'], :has(input))")
+    expect tab.count(reachable) == tab.count(css("[data-tip]")) and tab.count(reachable) > 0
+  }
+}
