@@ -45,7 +45,7 @@ pub view Figures() {
   <dl class="figures">
     for figure in Figure.all {
       now = reading(figure, desk.outcome.totals)
-      <div data-tip={figure.tip}>
+      <div tabindex="0" data-tip={figure.tip}>
         <dt>{figure.label}</dt>
         <dd><strong class.alarm={is_alarming(figure, desk.outcome.totals)}>{now}</strong></dd>
         if @before.map(totals => reading(figure, totals)) is some(was) {
