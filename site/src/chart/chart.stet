@@ -100,6 +100,7 @@ view Grid() {
   for id in @lanes.vessels {
     <div
       class="lane"
+      role="presentation"
       on.click={desk.select(none)}
       class.trial={is_on_trial(id)}
       class.tank={desk.plan.vessels.get(id)?.kind == :tank}
