@@ -117,8 +117,18 @@ pub fn Plan.is_last_of_its_kind(self, id: VesselId) -> Bool {
   not @vessels.any((other, vessel) => other != id and vessel.kind == @vessel(id).kind)
 }
 
+spec fn is_only_moved_from(vessel: VesselId, was: Batch, now: Batch) -> Bool {
+  (now.recipe, now.due) == (was.recipe, was.due)
+    and every i, planned in was.route { planned == vessel or now.route.get(i) == planned }
+}
+
 // Its stages go to the first other vessel of its kind. If there's none, it stays.
 pub fn Plan.remove_vessel(edit self, id: VesselId) {
+  // No batch is lost or put off, and no other vessel's stage moves.
+  claim every other, was in old @batches {
+    @batches.get(other) is some(now) and is_only_moved_from(id, was, now)
+  }
+
   if @is_last_of_its_kind(id) { return }
 
   @vessels.retain((other, _) => other != id)
@@ -128,7 +138,16 @@ pub fn Plan.remove_vessel(edit self, id: VesselId) {
         and (_rest.has(other) or suits(it.route, recipe.stages, @vessels))
     }
 
+    invariant every other, was in old @batches {
+      @batches.get(other) is some(now)
+        and (if _rest.has(other) { now == was } else { is_only_moved_from(id, was, now) })
+    }
+
     made = @recipes.get(batch.recipe) else panic("there's no such recipe")
+    prove every i, planned in batch.route {
+      planned == id or (i < made.stages.size and @vessels.get(planned)?.kind == made.stages[i].kind)
+    }
+
     batch.route = fit_route(made.stages, batch.route.map(vessel => some(vessel)), @vessels)
   }
 }
@@ -146,6 +165,11 @@ fn fit_route(
   vessels: Map<VesselId, Vessel>,
 ) -> List<VesselId> {
   claim suits(result, stages, vessels)
+  claim every i, stage in stages {
+    if (wanted.get(i) else none) is some(id) and vessels.get(id)?.kind == stage.kind {
+      result[i] == id
+    }
+  }
 
   List.filled_by(stages.size, i => fit_vessel(stages[i].kind, wanted.get(i) else none, vessels))
 }
@@ -161,6 +185,14 @@ fn fit_vessel(kind: Kind, wanted: VesselId?, vessels: Map<VesselId, Vessel>) -> 
 // `origins` has the place that each stage had in the old recipe, so that batches keep their vessels
 // when stages are added, removed or reordered.
 pub fn Plan.revise_recipe(edit self, id: RecipeId, take recipe: Recipe, origins: [Size?]) {
+  claim @recipes.get(id) == recipe
+  claim every other, was in old @recipes { other == id or @recipes.get(other) == was }
+  claim every other, was in old @batches {
+    @batches.get(other) is some(now)
+      and (now.recipe, now.due) == (was.recipe, was.due)
+      and (was.recipe == id or now.route == was.route)
+  }
+
   for _, edit batch in @batches {
     if batch.recipe != id { continue }
     kept = origins.map(origin => batch.route.get(try origin))
@@ -172,6 +204,10 @@ pub fn Plan.revise_recipe(edit self, id: RecipeId, take recipe: Recipe, origins:
 
 // Its batches go with it.
 pub fn Plan.remove_recipe(edit self, id: RecipeId) {
+  claim not @recipes.has(id)
+  claim every other, was in old @recipes { other == id or @recipes.get(other) == was }
+  claim every other, was in old @batches { was.recipe == id or @batches.get(other) == was }
+
   @batches.retain((_, batch) => batch.recipe != id)
   @recipes.retain((other, _) => other != id)
 }
@@ -179,6 +215,12 @@ pub fn Plan.remove_recipe(edit self, id: RecipeId) {
 // Each stage gets the first vessel of its kind. Returns none if the chart is full.
 pub fn Plan.add_batch(edit self, recipe: RecipeId, due: Due) -> BatchId? {
   claim every id, batch in old @batches { @batches.get(id) == batch }
+  claim (result is none) == (old @batches.size == max_batches or not @recipes.has(recipe))
+  claim if result is some(id) {
+    not old @batches.has(id)
+      and @batches.get(id) is some(it)
+      and (it.recipe, it.due) == (recipe, due)
+  }
 
   if @batches.size == max_batches { return none }
 
@@ -188,18 +230,37 @@ pub fn Plan.add_batch(edit self, recipe: RecipeId, due: Due) -> BatchId? {
   id
 }
 
-pub fn Plan.remove_batch(edit self, id: BatchId) { @batches.retain((other, _) => other != id) }
+pub fn Plan.remove_batch(edit self, id: BatchId) {
+  claim not @batches.has(id)
+  claim every other, was in old @batches { other == id or @batches.get(other) == was }
+
+  @batches.retain((other, _) => other != id)
+}
 
 pub fn Plan.clear_batches(edit self) { @batches = Map() }
 
 // A time that's outside the week goes to its nearer end.
 pub fn Plan.set_due(edit self, id: BatchId, due: Int) {
+  claim every other, was in old @batches {
+    @batches.get(other) is some(now)
+      and now.recipe == was.recipe
+      and now.route == was.route
+      and now.due == (if other == id { max(0, min(due, minutes_a_week)) } else { was.due })
+  }
+
   if edit @batches.get(id) is some(batch) { batch.due = due.clamp(0, minutes_a_week) }
 }
 
 // Returns false, and changes nothing, if the vessel is of the wrong kind for the stage.
 pub fn Plan.set_vessel(edit self, id: BatchId, stage: Int, vessel: VesselId) -> ignorable Bool {
   claim if not result { identical(self, old self) }
+  claim every other, was in old @batches {
+    @batches.get(other) is some(now)
+      and (now.recipe, now.due) == (was.recipe, was.due)
+      and every i, planned in was.route {
+        now.route.get(i) == (if result and (other, i) == (id, stage) { vessel } else { planned })
+      }
+  }
 
   if @recipe_of(id).stages[stage].kind != @vessels.get(vessel)?.kind { return false }
 
