@@ -25,6 +25,13 @@ pub fn Stay.is_over_by(self, minute: Minute) -> Bool {
 
 // A stay has its vessel from the first drop in to the last drop out.
 pub fn Stay.occupies(self, minute: Minute) -> Bool {
+  // The claim that no vessel holds two batches calls this, and would weaken with it.
+  claim if @exit is some(exit) {
+    result == (@entry.from <= minute < exit.span.to)
+  } else {
+    result == (@entry.from <= minute)
+  }
+
   @entry.from <= minute and not @is_over_by(minute)
 }
 
