@@ -84,3 +84,20 @@ test "an opened plan takes more of everything, whatever its numbers are" (drawn:
 
   expect (plan.vessels.size, plan.recipes.size, plan.batches.size) == (6, 3, 3)
 }
+
+test "a file is held to the limits that the page keeps" {
+  text = json.encode(small_plan())
+  for more in [12, 13] {
+    vessels = List.filled_by(more, i => "[{i + 5}," + "\{\"name\":\"V{i}\",\"kind\":\"tank\"\}],")
+    larger = text.replace(`"vessels":[`, `"vessels":[` + vessels.join(""))
+    expect (json.try_decode<Plan>(larger) is none) == (more == 13)
+  }
+
+  for more in [39, 40] {
+    batches = List.filled_by(more, i => "[{i + 2}," + `{"recipe":1,"due":0,"route":[3,4]}],`)
+    busier = text.replace(`"batches":[`, `"batches":[` + batches.join(""))
+    expect (json.try_decode<Plan>(busier) is none) == (more == 40)
+  }
+
+  expect json.try_decode<Plan>(json.encode(Plan()).replace(`"tank"`, `"mixer"`)) is none
+}
