@@ -9,13 +9,25 @@ It's written in Stet, whose pages are experimental. It has only been tried in Ch
     stet test           # runs the tests, which need Chromium
     stet release        # writes the site to site/dist
 
+## Questions for the owner
+
+The brief doesn't settle these. Each says what the page does today.
+
+1. **Should a mix take any free vessel of the right kind?** It waits for its planned one, so a circle can be reported while other mixers stand empty, as in "A busy day".
+2. **Should the previewed tank be somewhere to park a finished mix?** It only takes stages that need a tank, so it can't break a circle that's all mixers. Its search also leaves it unused if only two moves together would help.
+3. **May the page spoil one batch to save others?** The tank's preview, and its choices for a new batch, go by the totals, so they may. A fix may free a stuck batch that then spoils, or make a spoiled mix wait longer. The reports show the result, but don't point out the trade.
+4. **Should "Who waits for whom" list late starts?** It only lists finished mixes. A batch that starts late says by how much, but not who had its vessel.
+5. **Should more be done to keep work?** Another tab's change ends a preview, with any moves made in it. A browser that's killed can lose its last minute of saves. A save that can't be read is set aside, but the page has no way to get it back.
+6. **Should a due time before 06:00 on day 1 mean that night?** It becomes 06:00, so for a night shift the day has to be chosen first.
+
 ## Using it
 
 - **Drag a recipe** onto a vessel to start a batch. Its later stages are given vessels for you.
 - **Drag a stage** sideways to change when its batch is due, or up and down to change its vessel. The arrow keys do the same, and so do the fields that open when you click it.
 - **Preview one more tank** draws the chart with it, beside the old figures, to keep or discard. **Find a fix** previews one move or delay that ends a problem.
 - **Play**, or press the time axis, to see what's in each vessel at any minute.
-- **New recipe** and **Plant** describe your own works. The plan is saved in the browser, and can be downloaded and opened as a file.
+- **New recipe** and **Plant** describe your own works. The plan is saved in the browser, and can be downloaded and opened as a file. No two vessels may share a name.
+- **Unsaved work.** The page asks before Escape or a reload loses a recipe's changes, and before a reload loses a preview. If another tab changes a recipe that you're editing, yours is saved as a new one.
 
 ## The rules
 
@@ -31,7 +43,6 @@ The brief leaves these open, and the page decides them as follows.
 - Two stages in a row may use the same vessel, with no transfer between them.
 - In a tie, a mix in a vessel goes before a new batch, then the longest wait, and then the lowest number.
 - A hold runs from the end of the work to the start of the transfer. A wait of exactly the limit is allowed.
-- The previewed tank only takes stages that need a tank, so it can't break a circle that's all mixers by giving a mix somewhere to park.
 - A plan starts at 06:00. It has up to 16 vessels, 4 pumps and 40 batches of 8 stages, all due within a week, and at least one mixer and one tank.
 
 ## What's proved
@@ -45,7 +56,7 @@ These hold for every plan, of the `Outcome` that the chart and the reports are d
 - **Rule 4.** Each circle that's reported is a real one, in which every batch needs a vessel that the next never leaves. Each real one is reported once, with all its batches, from the minute when the last of them is ready. Those behind it are just the others whose waits lead into it. A batch is called stuck just when it never finishes, and then it's in or behind a reported circle.
 - **Holds.** Every wait of a finished mix is listed with its times, and is flagged just when it goes past its own stage's limit.
 
-The scheduler always ends, and never panics. After any edit, every stage of every batch has a vessel that exists and is of the right kind (plan.stet).
+The scheduler always ends, and never panics. After any edit, every stage of every batch has a vessel that exists and is of the right kind (plan.stet). Adding, moving or removing a batch leaves every other batch's time and vessels as they were planned, and changing or deleting a recipe does the same for other recipes' batches. Removing a vessel only moves its own stages.
 
 The proofs stop in these places.
 
@@ -60,8 +71,9 @@ Generated plans have 1 to 4 pumps, up to 12 batches of up to 8 stages, and their
 
 - Who goes first in a tie. The scheduler is compared with a minute-by-minute model on generated jobs.
 - The batches that are named as the cause of each wait, that a wait is listed only once, and all the totals but the stuck batches. These are compared with a minute-by-minute watch of generated plans.
-- The searches for vessels, for the new tank's stages and for fixes. They try one change at a time, so they can miss a better plan. They put fewer stuck batches first, then fewer spoiled mixes, so a preview can add waiting time.
-- That a fix, for a circle or for a mix that's held too long, is one move or delay that ends it and harms no batch that wasn't stuck. The search only tries changing the first six batches that a problem names.
+- The searches for vessels, for the new tank's stages and for fixes. They try one change at a time, so they can miss a better plan. They put fewer stuck batches first, then fewer overlong holds, so a preview can add waiting time. A batch that's held too long at two stages counts twice there, and once in the figures.
+- That a fix, for a circle or for a mix that's held too long, is one move or delay that ends it. No batch that wasn't stuck gets stuck, or is held too long at a stage where it wasn't, though it may wait longer. The search takes the best change to the first six batches that a problem names, and only tries the others if none of those works.
+- That a batch keeps its vessels when its own recipe's stages are changed, and that vessels' names differ.
 - Everything on the page: its drawings, words, dragging, undo and saving.
 
 ## Stet's parts
