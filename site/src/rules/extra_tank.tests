@@ -57,3 +57,13 @@ test "a batch isn't started in the new tank just to spoil there" {
 test "no preview of a fixed draw loses more than its plan" {
   for plan in fixed_draws().map(drawn_plan) { expect losses(enlarge(plan)) <= losses(plan) }
 }
+
+test "each way of steering frees batches that the other leaves stuck" {
+  for steering in Steering.all {
+    expect fixed_draws().map(drawn_plan).any(plan => {
+      var start = copy plan
+      tank = start.add_vessel(:tank) else panic("the plant is full")
+      losses(enlarge(plan)).0 < losses(send_stages(start, tank, steering)).0
+    })
+  }
+}
