@@ -83,7 +83,12 @@ pub view RecipeEditor(id: RecipeId?, on.close) {
 }
 
 fn confirm_discard() -> Bool {
-  await dialog.confirm("Discard your changes to this recipe?", accept: "Discard", decline: "Keep editing", is_destructive: true)
+  await dialog.confirm(
+    "Discard your changes to this recipe?",
+    accept: "Discard",
+    decline: "Keep editing",
+    is_destructive: true,
+  )
 }
 
 fn saved_recipe(id: RecipeId?) -> Recipe? { desk.plan.recipes.get(try id) }
