@@ -9,17 +9,6 @@ It's written in Stet, whose pages are experimental. It has only been tried in Ch
     stet test           # runs the tests, which need Chromium
     stet release        # writes the site to site/dist
 
-## Questions for the owner
-
-The brief doesn't settle these. Each says what the page does today.
-
-1. **Should a mix take any free vessel of the right kind?** It waits for its planned one, so a circle can be reported while other mixers stand empty, as in "A busy day".
-2. **Should the previewed tank be somewhere to park a finished mix?** It only takes stages that need a tank, so it can't break a circle that's all mixers. Its search also leaves it unused if only two moves together would help.
-3. **May the page spoil one batch to save others?** The tank's preview, and its choices for a new batch, go by the totals, so they may. A fix may free a stuck batch that then spoils, or make a spoiled mix wait longer. The reports show the result, but don't point out the trade.
-4. **Should "Who waits for whom" list late starts?** It only lists finished mixes. A batch that starts late says by how much, but not who had its vessel.
-5. **Should more be done to keep work?** Another tab's change ends a preview, with any moves made in it. A browser that's killed can lose its last minute of saves. A save that can't be read is set aside, but the page has no way to get it back.
-6. **Should a due time before 06:00 on day 1 mean that night?** It becomes 06:00, so for a night shift the day has to be chosen first.
-
 ## Using it
 
 - **Drag a recipe** onto a vessel to start a batch. Its later stages are given vessels for you.
@@ -27,7 +16,8 @@ The brief doesn't settle these. Each says what the page does today.
 - **Preview one more tank** draws the chart with it, beside the old figures, to keep or discard. **Find a fix** previews one move or delay that ends a problem.
 - **Play**, or press the time axis, to see what's in each vessel at any minute.
 - **New recipe** and **Plant** describe your own works. The plan is saved in the browser, and can be downloaded and opened as a file. No two vessels may share a name.
-- **Unsaved work.** The page asks before Escape or a reload loses a recipe's changes, and before a reload loses a preview. If another tab changes a recipe that you're editing, yours is saved as a new one.
+- **Unsaved work.** The page asks before Escape or a reload loses a recipe's changes, and before a reload loses a preview. If another tab changes a recipe that you're editing, yours is saved as a new one. If another tab's change ends a preview, the page says so.
+- **A saved plan that can't be read** is offered as a download, byte for byte. The offer stays through edits and reloads, until you dismiss it.
 
 ## The rules
 
@@ -38,12 +28,27 @@ The brief doesn't settle these. Each says what the page does today.
 
 The brief leaves these open, and the page decides them as follows.
 
-- Each stage of a batch has one vessel, and waits for it even if another is free. Nothing is reserved ahead.
+- Each stage of a batch has one vessel, and waits for it even if another is free, so a circle can be reported while other mixers stand empty. Nothing is reserved ahead.
 - Charging the first vessel is part of its work, and needs no pump. The last stage is pumped to a filling line that's always free. Any pump can serve any vessel.
 - Two stages in a row may use the same vessel, with no transfer between them.
 - In a tie, a mix in a vessel goes before a new batch, then the longest wait, and then the lowest number.
 - A hold runs from the end of the work to the start of the transfer. A wait of exactly the limit is allowed.
 - A plan starts at 06:00. It has up to 16 vessels, 4 pumps and 40 batches of 8 stages, all due within a week, and at least one mixer and one tank.
+- A due time before 06:00 that's typed while the day is 1 means that night, on day 2.
+
+## Harm
+
+A change **harms** a batch that's already in the plan if the batch gets stuck when it wasn't, or if it finishes and at some stage goes further past its hold limit than before. A stage that wasn't reached, or wasn't held too long, was 0 minutes past. A wait that never ended was further past than any other.
+
+- **The + button never harms a batch.** The new batch is due no earlier than the others. If it finds no harmless place within the week, it adds nothing and says why. It always finds one if the plant falls still within the week.
+- **A preview names every batch that keeping it would harm, and no other,** against the saved plan and lowest number first. The tank and a fix may still spoil one batch to save others.
+- Dragging may harm a batch, since you choose the place and watch the chart.
+
+## Limits
+
+- The new tank only takes stages that need a tank, so it can't break a circle that's all mixers. Its search may miss two moves that only help together.
+- "Who waits for whom" only lists finished mixes. A batch that starts late says by how much, but not who had its vessel.
+- A browser that's killed can lose its last minute of saves.
 
 ## What's proved
 
