@@ -1,6 +1,7 @@
 import test_tabs { css }
 import ../pages { open_with, saved_plan }
 import ../rules/fixtures { green, plan_with }
+import ../rules/trades { end_of_the_week, three_mixers }
 
 with test_tabs
 
@@ -18,4 +19,23 @@ test "a full chart says why it takes no more" {
   tab = open_with(plan)
   tab.click("Add a batch of Red")
   expect tab.is_visible("The chart is full, at 40 batches.") and saved_plan(tab) == plan
+}
+
+test "a recipe's button doesn't spoil a sound batch to save a spoiled one" {
+  tab = open_with(three_mixers())
+  problems = tab.texts(css(".held"))
+  expect tab.texts(css(".held h3")) == ["B3 Blue is held too long after Mix"]
+
+  tab.click("Add a batch of Red")
+  expect saved_plan(tab).batches.keys() == [1, 2, 3, 4]
+  expect tab.texts(css(".held")) == problems and tab.count(css(".circle")) == 0
+}
+
+test "a recipe's button adds nothing, and says why, if it finds no harmless place" {
+  tab = open_with(end_of_the_week())
+  tab.click("Add a batch of Blue")
+  expect saved_plan(tab) == end_of_the_week() and tab.is_disabled("Undo")
+  expect tab.is_visible(
+    "Nothing was added. No place was found within the week that harms no other batch."
+  )
 }
