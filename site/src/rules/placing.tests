@@ -1,5 +1,8 @@
-import ./drawn { drawn_plan, fixed_draws, losses }
+import json
+import ./drawn { Draw, drawn_plan, fixed_draws, losses }
 import ./fixtures { blue, mixer_1, mixer_2, plan_with, red, tank_1 }
+import ./tally { harmed_batches }
+import ./units { minutes_a_week }
 
 test "a dropped batch keeps its first vessel, and its later stages steer clear of a circle" {
   placed =
@@ -25,4 +28,63 @@ test "the vessels that are chosen never lose more than the first of each kind wo
       expect losses(placed.plan) <= losses(unsearched)
     }
   }
+}
+
+// Returns whether a batch was added.
+fn expect_harmless_append(plan: Plan, recipe: RecipeId) -> Bool {
+  placed = append(plan, recipe) else {
+    for stay in Outcome(plan).stays {
+      if (stay.exit?.span.to else stay.ready) > minutes_a_week { return false }
+    }
+
+    panic("nothing was added, though the plant falls still within the week")
+  }
+
+  expect harmed_batches(plan, placed.plan) == []
+  added = placed.plan.batch(placed.batch)
+  expect added.recipe == recipe and plan.batches.all((_, other) => other.due <= added.due)
+
+  var others = copy placed.plan
+  others.remove_batch(placed.batch)
+  expect others == plan
+  true
+}
+
+// The same plan, put off so that its last batch is due this long before the week ends.
+fn near_the_end(plan: Plan, minutes_left: Int) -> Plan {
+  var late = copy plan
+  for id, batch in plan.batches {
+    late.set_due(id, minutes_a_week - minutes_left - (plan.last_due() - batch.due))
+  }
+
+  late
+}
+
+// B1 gets the highest number that there is, so the next batch is B1 and goes first in a tie.
+fn with_highest_number(plan: Plan) -> Plan {
+  text = json.encode(plan).replace(`"batches":[[1,`, "\"batches\":[[{Int.max_value()},")
+  json.try_decode<Plan>(text) else panic("that isn't a plan")
+}
+
+test "an appended batch harms no other, and is only refused if the plant runs past the week" (
+  draw: Draw,
+  minutes_left: u8,
+) {
+  plan = drawn_plan(draw)
+  for variant in [plan, near_the_end(plan, minutes_left), with_highest_number(plan)] {
+    for recipe in plan.recipes.keys() { _ = expect_harmless_append(variant, recipe) }
+  }
+}
+
+test "that's true of the fixed draws, of which some are refused at the end of the week" {
+  set_time_limit(120s)
+  var added_late = List<Bool>()
+  for index, plan in fixed_draws().map(drawn_plan) {
+    for recipe in plan.recipes.keys() {
+      expect expect_harmless_append(plan, recipe)
+      added_late.push(expect_harmless_append(near_the_end(plan, index), recipe))
+    }
+  }
+
+  expect added_late.has(true) and added_late.has(false)
 }
