@@ -131,7 +131,7 @@ fn job_for(plan: Plan, id: BatchId) -> Job {
   Job { batch: id, due: batch.due, steps }
 }
 
-fn hold_limit(plan: Plan, stay: Stay) -> Int? {
+pub fn hold_limit(plan: Plan, stay: Stay) -> Int? {
   plan.recipe_of(stay.batch).stages[stay.stage].hold_limit
 }
 

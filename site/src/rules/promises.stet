@@ -2,7 +2,7 @@
 // read the plan for themselves, so a slip in turning it into jobs can't hide in both.
 import ./circles { have_same_batches }
 import ./holdups { Holdup }
-import ./outcome { Circle }
+import ./outcome { Circle, Outcome }
 import ./plan { Plan }
 import ./reading {
   has_no_repeats, has_started, has_stay, is_blocked, is_full, is_left_in, is_waiting, waits_over,
@@ -211,4 +211,31 @@ pub spec fn closes_with_its_last_stall(stalls: Map<BatchId, Stall>, circle: Circ
     and every id in circle.batches {
       if stalls.get(id) is some(stall) { stall.since <= circle.closes_at }
     }
+}
+
+// How far a mix is held past its stage's limit. This is none if it's past it for good.
+pub spec fn past_its_limit(plan: Plan, stay: Stay) -> Int? {
+  limit = planned_stage(plan, stay)?.hold_limit else return 0
+  exit = try stay.exit
+  max(0, exit.span.from - stay.ready - limit)
+}
+
+// The stay is past its limit, and by more than the same stage was, if that was reached at all.
+pub spec fn is_further_past(before: Plan, earlier: [Stay], after: Plan, stay: Stay) -> Bool {
+  past_its_limit(after, stay) is some(now) and now > 0 and every other in earlier {
+    if other.batch == stay.batch and other.stage == stay.stage {
+      past_its_limit(before, other) is some(was) and was < now
+    }
+  }
+}
+
+// A change harms a batch that's already in the plan if it gets stuck when it wasn't, or if it
+// finishes and at some stage goes further past its hold limit than before.
+pub spec fn is_harmed(before: Plan, after: Plan, id: BatchId) -> Bool {
+  (was, now) = (Outcome(before), Outcome(after))
+  before.batches.has(id) and (if now.stalls.has(id) {
+    not was.stalls.has(id)
+  } else {
+    any stay in now.stays { stay.batch == id and is_further_past(before, was.stays, after, stay) }
+  })
 }

@@ -10,7 +10,7 @@ pub fn finishes(plan: Plan, outcome: Outcome, batch: BatchId) -> Bool {
   outcome.stay(batch, plan.batch(batch).route.size - 1)?.exit is not none
 }
 
-pub fn minutes_past(plan: Plan, outcome: Outcome, batch: BatchId, stage: Int) -> Int {
+pub fn count_past(plan: Plan, outcome: Outcome, batch: BatchId, stage: Int) -> Int {
   stay = outcome.stay(batch, stage) else return 0
   limit = plan.recipe_of(batch).stages[stage].hold_limit else return 0
   exit = stay.exit else return forever
@@ -29,7 +29,7 @@ pub fn harmed_batches(before: Plan, after: Plan) -> List<BatchId> {
     if not finishes(after, now, batch) { return finishes(before, was, batch) }
 
     List.filled_by(before.batch(batch).route.size, stage => stage).any(
-      stage => minutes_past(after, now, batch, stage) > minutes_past(before, was, batch, stage)
+      stage => count_past(after, now, batch, stage) > count_past(before, was, batch, stage)
     )
   })
 }
