@@ -6,6 +6,7 @@ import ../chart/gesture
 import ../desk
 import ../rules/clock
 import ../rules/placing
+import ../rules/plan { max_batches }
 import ../rules/recipe { Recipe }
 import ../rules/units { RecipeId }
 import ../symbols { KindIcon }
@@ -18,8 +19,10 @@ var editing = Editing.nothing
 fn add_batch(recipe: RecipeId) {
   if placing.append(desk.plan, recipe) is some(placed) {
     desk.commit(placed.plan)
-  } else {
+  } else if desk.plan.batches.size == max_batches {
     toasts.show(chart_is_full)
+  } else {
+    toasts.show("Nothing was added. No place was found within the week that harms no other batch.")
   }
 }
 

@@ -1,6 +1,8 @@
 // Chooses vessels and times for a new batch.
+import ./harm { harms }
 import ./outcome { Outcome, Totals }
 import ./plan { Plan }
+import ./promises { is_harmed }
 import ./steering { Steering, best_of }
 import ./units { BatchId, Minute, RecipeId, VesselId }
 
@@ -32,12 +34,26 @@ fn choose_vessels(plan: Plan, batch: BatchId, first_stage: Int, steering: Steeri
 // A batch that's added after the others only needs to try the last few times that a vessel empties.
 const openings_to_try = 12
 
-// Starts a batch no earlier than the others, at whichever opening causes least trouble.
+// Starts a batch no earlier than the others, at whichever harmless opening causes least trouble.
+// Returns none if the chart is full, or if it finds no such opening within the week.
 pub fn append(plan: Plan, recipe: RecipeId) -> Placed? {
-  emptied = Outcome(plan).stays.filter_map(stay => stay.exit?.span.to)
+  claim if result is some(placed) {
+    every id: BatchId { not is_harmed(plan, placed.plan, id) }
+  }
+
+  outcome = Outcome(plan)
+  emptied = outcome.stays.filter_map(stay => stay.exit?.span.to)
   openings = [plan.last_due()] + emptied.filter(minute => minute > plan.last_due()).sorted()
-  choices = openings[max(0, openings.size - openings_to_try)..].filter_map(
-    due => place(plan, recipe, due, none)
-  )
-  choices.min_by(choice => Totals(choice.plan).trouble())
+
+  // Once the plant has fallen still, there's nothing left for a new batch to get in the way of.
+  still = max(plan.last_due(), outcome.totals.last_move)
+  best_harmless(plan, recipe, openings[max(0, openings.size - openings_to_try)..])
+    else best_harmless(plan, recipe, [still])
+}
+
+fn best_harmless(plan: Plan, recipe: RecipeId, times: [Minute]) -> Placed? {
+  times
+    .filter_map(due => place(plan, recipe, due, none))
+    .sorted_by(choice => Totals(choice.plan).trouble())
+    .first_where(choice => harms(plan, choice.plan).is_empty())
 }

@@ -1,6 +1,6 @@
 import json
 import ./drawn { Draw, drawn_plan, fixed_draws, losses }
-import ./fixtures { blue, mixer_1, mixer_2, plan_with, red, tank_1 }
+import ./fixtures { blue, green, mixer_1, mixer_2, plan_with, red, tank_1 }
 import ./tally { harmed_batches }
 import ./units { minutes_a_week }
 
@@ -87,4 +87,17 @@ test "that's true of the fixed draws, of which some are refused at the end of th
   }
 
   expect added_late.has(true) and added_late.has(false)
+}
+
+test "a batch that would free a circle, and so spoil a mix, waits until the plant is still" {
+  // B2 and B3 are stuck from minute 40. Once they're freed, the other Red waits 40 minutes for the
+  // tank, and it only keeps for 20.
+  var plan = with_highest_number(plan_with([
+    (red, 10, [mixer_1, tank_1]),
+    (blue, 0, [tank_1, mixer_1]),
+    (red, 10, [mixer_1, tank_1]),
+  ]))
+  plan.remove_vessel(mixer_2)
+  expect expect_harmless_append(plan, green)
+  expect append(plan, green).map(placed => placed.plan.batch(1).due) == 40
 }
