@@ -1,6 +1,7 @@
 import test_tabs { css, open_tab }
 import ./pages { lane_of, open_with, saved_plan }
 import ./rules/fixtures { green, mixer_1, mixer_2, plan_with, queue_for_the_tank }
+import ./rules/trades { all_three_stuck, opposite_ways, soak_behind_a_rest, three_reds }
 
 with test_tabs
 
@@ -72,4 +73,46 @@ test "the undo key can't change the plan behind a preview" {
   tab.click("Preview one more tank")
   tab.press("ctrl+z")
   expect saved_plan(tab).batches.size == 4
+}
+
+test "the tank's preview names the batch that it spoils, until that move is taken back" {
+  tab = open_with(soak_behind_a_rest())
+  tab.click("Preview one more tank")
+  expect tab.texts(css(".changes")) == ["B1’s Soak moves to Tank 2."]
+  expect tab.texts(css("#harms h3, #harms li")) == [
+    "Keeping this harms 1 batch.",
+    "B1 is 10 min past its limit after Soak, where it was within it.",
+  ]
+
+  tab.press_in("B1 Soak", "up")
+  expect tab.texts(css("#harms")) == ["No batch is harmed."]
+}
+
+test "a fix's preview names a spoiled mix that has to wait longer" {
+  tab = open_with(three_reds())
+  tab.click("Find a fix for B3’s Mix")
+  expect tab.texts(css(".changes")) == ["B3 is due 3 h later, at 09:20."]
+  expect tab.texts(css("#harms li"))
+    == ["B2 is 1 h past its limit after Mix, where it was 30 min past."]
+}
+
+test "a fix's preview names a batch that's freed only to spoil" {
+  tab = open_with(all_three_stuck())
+  tab.click("Find a fix for B1 and B2")
+  expect tab.texts(css(".changes")) == ["B1 is due 2 h 30 min later, at 08:50."]
+  expect tab.texts(css("#harms li"))
+    == ["B3 is freed, but is 1 h 20 min past its limit after Mix, where it was within it."]
+}
+
+test "a preview names the batches that a move in it gets stuck" {
+  tab = open_with(opposite_ways())
+  tab.click("Preview one more tank")
+  expect tab.has_text(css(".changes"), "No stage uses the new tank.")
+  expect tab.texts(css("#harms")) == ["No batch is harmed."]
+
+  tab.click("B2 Soak")
+  tab.type("Due", "06:00")
+  tab.press("enter")
+  expect tab.texts(css("#harms h3, #harms li"))
+    == ["Keeping this harms 2 batches.", "B1 gets stuck.", "B2 gets stuck."]
 }

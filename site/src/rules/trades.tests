@@ -51,3 +51,54 @@ pub fn end_of_the_week() -> Plan {
   _ = plan.add_batch(red, minutes_a_week)
   plan
 }
+
+// A second tank lets B1 start on time, and it then waits for the pump.
+pub fn soak_behind_a_rest() -> Plan {
+  var plan = plant(
+    2,
+    1,
+    [stage("Soak", :tank, 50, 20, keeps: 10)],
+    [stage("Mix", :mixer, 60, 30, keeps: 20), stage("Rest", :tank, 90, 20)],
+  )
+  add(edit plan, red, "06:30")
+  add(edit plan, blue, "06:10", ["Mixer 2"])
+  plan
+}
+
+// B3 and B2 are both held too long. Putting off B3 lets B2 start sooner, and so wait longer.
+pub fn three_reds() -> Plan {
+  var plan = plant(2, 1, [stage("Mix", :mixer, 10, 30, keeps: 30), stage("Rest", :tank, 60, 10)])
+  add(edit plan, red, "06:20", ["Mixer 1"])
+  add(edit plan, red, "06:30", ["Mixer 2"])
+  add(edit plan, red, "06:20", ["Mixer 2"])
+  plan
+}
+
+// B1 and B2 are in a circle, and B3 never starts.
+pub fn all_three_stuck() -> Plan {
+  var plan = plant(
+    1,
+    1,
+    [
+      stage("Mix", :mixer, 70, 30, keeps: 0),
+      stage("Rest", :tank, 50, 20),
+      stage("Tint", :mixer, 90, 20),
+    ],
+    [stage("Mix", :mixer, 10, 10, keeps: 0), stage("Rest", :tank, 70, 20)],
+  )
+  for recipe in [red, blue, blue] { add(edit plan, recipe, "06:20") }
+  plan
+}
+
+// B1 and B2 go opposite ways, three hours apart.
+pub fn opposite_ways() -> Plan {
+  var plan = plant(
+    1,
+    1,
+    [stage("Mix", :mixer, 30, 10), stage("Rest", :tank, 60, 10)],
+    [stage("Soak", :tank, 40, 10), stage("Tint", :mixer, 20, 10)],
+  )
+  add(edit plan, red, "06:00")
+  add(edit plan, blue, "09:00")
+  plan
+}
