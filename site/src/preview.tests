@@ -1,6 +1,8 @@
 import test_tabs { css, open_tab }
 import ./pages { lane_of, open_with, saved_plan }
+import ./rules/drawn { drawn_plan, fixed_draws }
 import ./rules/fixtures { green, mixer_1, mixer_2, plan_with, queue_for_the_tank }
+import ./rules/tally { harmed_batches }
 import ./rules/trades { all_three_stuck, opposite_ways, soak_behind_a_rest, three_reds }
 
 with test_tabs
@@ -115,4 +117,28 @@ test "a preview names the batches that a move in it gets stuck" {
   tab.press("enter")
   expect tab.texts(css("#harms h3, #harms li"))
     == ["Keeping this harms 2 batches.", "B1 gets stuck.", "B2 gets stuck."]
+}
+
+test "whatever is done in a preview, it names just the batches that keeping it harms" {
+  set_time_limit(120s)
+  var counts = List<Int>()
+  for plan in fixed_draws()[..12].map(drawn_plan) {
+    tab = open_with(plan)
+    tab.click("Preview one more tank")
+    tab.press_in(css("#bar-1-0"), "shift+right")
+
+    // A fix that's found in a preview adds to it.
+    fix = css("article:first-of-type [aria-label^='Find a fix']")
+    if tab.count(fix) > 0 { tab.click(fix) }
+
+    named = tab.texts(css("#harms li")).map(line => Text(line.cut(' ').0))
+    says_none = tab.is_visible("No batch is harmed.")
+    tab.click("Keep the tank")
+    expect named == harmed_batches(plan, saved_plan(tab)).map(batch => "B{batch}")
+    expect says_none == named.is_empty()
+    counts.push(named.size)
+    tab.close()
+  }
+
+  expect counts.has(0) and counts.any(count => count > 1)
 }
