@@ -6,6 +6,7 @@ import ./desk
 import ./report/words
 import ./rules/extra_tank
 import ./rules/fixes { Problem }
+import ./rules/harm { harms }
 import ./rules/plan { Plan, max_vessels }
 
 fn open(trial: Plan) {
@@ -69,9 +70,30 @@ pub view PreviewBanner() {
       </p>
       <small>"Drag stages to try more. Nothing is saved until you keep it."</small>
     </div>
-    <button on.click={desk.discard_preview()}>"Discard"</button>
-    <button class="primary" on.click={desk.keep_preview()}>
-      if @adds_tank { "Keep the tank" } else { "Keep the fix" }
-    </button>
+    <footer>
+      <Harms/>
+      <div class="row">
+        <button on.click={desk.discard_preview()}>"Discard"</button>
+        <button class="primary" aria-describedby="harms" on.click={desk.keep_preview()}>
+          if @adds_tank { "Keep the tank" } else { "Keep the fix" }
+        </button>
+      </div>
+    </footer>
   </section>
+}
+
+// This waits for a drag's drop, or its height would move the chart under the pointer.
+view Harms() {
+  live found = harms(desk.saved_plan, desk.resting_plan)
+
+  <div id="harms" aria-live="polite">
+    if @found.is_empty() {
+      <h3>"No batch is harmed."</h3>
+    } else {
+      <h3 class="alarm">"Keeping this harms {@found.size.with_noun("batch", "batches")}."</h3>
+      <ul tabindex="0" aria-label="Harmed batches">
+        for harm in @found key harm.batch { <li>{words.harm_story(desk.resting_plan, harm)}</li> }
+      </ul>
+    }
+  </div>
 }

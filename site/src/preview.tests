@@ -1,7 +1,7 @@
 import test_tabs { css, open_tab }
-import ./pages { lane_of, open_with, saved_plan }
+import ./pages { lane_of, open_with, pixels_a_minute, saved_plan }
 import ./rules/drawn { drawn_plan, fixed_draws }
-import ./rules/fixtures { green, mixer_1, mixer_2, plan_with, queue_for_the_tank }
+import ./rules/fixtures { green, mixer_1, mixer_2, plan_with, queue_for_the_tank, red }
 import ./rules/tally { harmed_batches }
 import ./rules/trades { all_three_stuck, opposite_ways, soak_behind_a_rest, three_reds }
 
@@ -141,4 +141,33 @@ test "whatever is done in a preview, it names just the batches that keeping it h
   }
 
   expect counts.has(0) and counts.any(count => count > 1)
+}
+
+test "the list waits for a drop, so the chart holds still during a drag" {
+  tab = open_with(opposite_ways())
+  tab.click("Preview one more tank")
+  top = tab.bounding_box(css("#tracks")).y
+  tab.point_at(css("#tracks"), 190.0 * pixels_a_minute(tab), 81.0)
+  tab.pointer_down()
+  tab.point_at(css("#tracks"), 10.0 * pixels_a_minute(tab), 81.0)
+  expect tab.count(css(".circle")) == 1 and tab.bounding_box(css("#tracks")).y == top
+  tab.pointer_up()
+  expect tab.texts(css("#harms li")) == ["B1 gets stuck.", "B2 gets stuck."]
+}
+
+test "a long list scrolls just above the Keep button, and leaves a phone room for the chart" {
+  var plan = opposite_ways()
+  for hour in 3..=40 { _ = plan.add_batch(red, hour * 120) }
+  tab = open_with(plan)
+  tab.resize(360, 740)
+  tab.click("Preview one more tank")
+  tab.click("B2 Soak")
+  tab.type("Due", "06:00")
+  tab.press("enter")
+  expect tab.texts(css("#harms li")) == List.filled_by(40, i => "B{i + 1} gets stuck.")
+
+  (list, keep) = (tab.bounding_box(css("#harms")), tab.bounding_box("Keep the tank"))
+  expect 0.0 <= keep.y - (list.y + list.height) <= 20.0
+  expect tab.bounding_box(css("#preview")).height < 740.0 * 0.4
+  expect not tab.overflows_horizontally(css("html"))
 }

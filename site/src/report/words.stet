@@ -1,5 +1,6 @@
 // The sentences that describe an outcome.
 import ../rules/clock
+import ../rules/harm { Harm, Overstay }
 import ../rules/holdups { Holdup }
 import ../rules/outcome { Outcome }
 import ../rules/plan { Plan }
@@ -84,4 +85,22 @@ pub fn changes(before: Plan, after: Plan) -> List<Text> {
   }
 
   sentences
+}
+
+pub fn harm_story(plan: Plan, harm: Harm) -> Text {
+  match harm.fate {
+    :stuck => "B{harm.batch} gets stuck."
+    :held_longer(worse) => "B{harm.batch} is {overstay_list(plan, harm.batch, worse)}."
+    :freed(worse) => "B{harm.batch} is freed, but is {overstay_list(plan, harm.batch, worse)}."
+  }
+}
+
+fn overstay_list(plan: Plan, batch: BatchId, worse: [Overstay]) -> Text {
+  worse
+    .map(it => {
+      stage = plan.recipe_of(batch).stages[it.stage]
+      was = if it.was == 0 { "within it" } else { "{clock.length(it.was)} past" }
+      "{clock.length(it.now)} past its limit after {stage.name}, where it was {was}"
+    })
+    .join("; and ")
 }

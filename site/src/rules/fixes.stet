@@ -31,7 +31,7 @@ fn best_change(plan: Plan, problem: Problem, batches: [BatchId]) -> Plan? {
   before = Totals(plan)
   cures = batches.flat_map(batch => trials(plan, batch, before)).filter_map(trial => {
     after = Totals(trial)
-    if not is_solved(problem, after) or does_harm(before, after) { return none }
+    if not is_solved(problem, after) or adds_a_loss(before, after) { return none }
     lateness = trial.batches.values().sum(batch => Int(batch.due))
     (trial, (after.stuck.size, after.held_too_long.size, lateness, after.trouble()))
   })
@@ -78,8 +78,8 @@ fn is_solved(problem: Problem, after: Totals) -> Bool {
 }
 
 // A batch that was stuck had nothing to lose. Any other mustn't get stuck, or be newly held too
-// long.
-fn does_harm(before: Totals, after: Totals) -> Bool {
+// long. That still allows some harm, which the preview names.
+fn adds_a_loss(before: Totals, after: Totals) -> Bool {
   after.stuck.any(batch => not before.stuck.has(batch))
     or after.held_too_long.any(
       held => not before.held_too_long.has(held) and not before.stuck.has(held.0)
