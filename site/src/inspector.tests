@@ -1,6 +1,7 @@
 import test_tabs { css }
 import ./pages { open_with, saved_plan }
 import ./rules/fixtures { circle_of_three, mixer_1, queue_for_the_tank, tank_1 }
+import ./rules/trades { soak_behind_a_rest }
 
 with test_tabs
 
@@ -83,4 +84,20 @@ test "a typed time is kept wherever the next click or tap is" {
         == (place, [0, 0, due])
     }
   }
+}
+
+test "a time before 06:00 that's typed on day 1 means that night" {
+  tab = open_with(soak_behind_a_rest())
+  tab.click("B1 Soak")
+  for (time, hours) in [("03:00", 21), ("04:00", 22)] {
+    tab.type("Due", time)
+    tab.press("enter")
+    expect saved_plan(tab).batch(1).due == hours * 60
+    expect tab.value("Due") == time and tab.texts(css(".inspector header :checked")) == ["Day 2"]
+  }
+
+  tab.click("B2 Mix")
+  tab.type("Due", "06:00")
+  tab.press("enter")
+  expect saved_plan(tab).batch(2).due == 0
 }
