@@ -33,3 +33,16 @@ expect read(1, "") is none
 test "a time reads back" (minute: u16) {
   expect read(day(minute), time_of_day(minute)) == Int(minute)
 }
+
+test "every time is read as it's typed, on its own day unless that's before the plan starts" {
+  for on_day in 1..=8 {
+    for hour in 0..24 {
+      for minutes in 0..60 {
+        typed = "{hour.zero_pad(2)}:{minutes.zero_pad(2)}"
+        minute = read(on_day, typed) else panic("it isn't read")
+        expect minute >= 0 and time_of_day(minute) == typed
+        expect day(minute) == if on_day == 1 and hour < 6 { 2 } else { on_day }
+      }
+    }
+  }
+}
