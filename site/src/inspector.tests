@@ -34,15 +34,22 @@ test "the fields move a batch" {
   expect saved_plan(tab).batch(3).due == 31 * 60 + 7
 }
 
-test "a time that's left typed goes to its own batch, and can't be before the first shift" {
+test "a time that's left typed goes to its own batch, and can't be outside the week" {
   tab = open_with(queue_for_the_tank())
   tab.click("B3 Mix")
-  tab.type("Due", "04:00")
+  tab.type("Due", "06:00")
   tab.click("B1 Mix")
   expect saved_plan(tab).batch(3).due == 0
   tab.type("Due", "05:00")
+  tab.click(css("h1"))
+  expect saved_plan(tab).batch(1).due == 23 * 60
+  tab.type("Due day", "Day 1")
+  expect saved_plan(tab).batch(1).due == 0 and tab.value("Due") == "06:00"
+
+  tab.type("Due day", "Day 8")
+  tab.type("Due", "07:00")
   tab.press("enter")
-  expect tab.value("Due") == "06:00"
+  expect saved_plan(tab).batch(1).due == 7 * 24 * 60 and tab.value("Due") == "06:00"
 }
 
 test "the keys move, remove and bring back a batch" {

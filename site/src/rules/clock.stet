@@ -15,10 +15,12 @@ pub fn moment(minute: Minute) -> Text {
   if day(minute) == 1 { time_of_day(minute) } else { "{time_of_day(minute)} day {day(minute)}" }
 }
 
-// Reads a time such as "08:15".
+// Reads a time such as "08:15". On day 1, a time before the first shift means that night.
 pub fn read(on_day: Int, text: Str) -> Minute? {
   (hours, some(minutes)) = text.cut(':') else return none
-  (on_day - 1) * minutes_a_day + (try hours.to_int()) * 60 + (try minutes.to_int()) - shift_start
+  since_midnight = (try hours.to_int()) * 60 + (try minutes.to_int())
+  minute = (on_day - 1) * minutes_a_day + since_midnight - shift_start
+  if minute < 0 { minute + minutes_a_day } else { minute }
 }
 
 pub fn length(minutes: Int) -> Text {
