@@ -1,6 +1,7 @@
 // The plan that's being worked on, and what comes of it.
 import storage
 import extra/undo
+import widgets/toasts
 import ./rules/examples { Example }
 import ./rules/outcome { Outcome }
 import ./rules/plan { Plan }
@@ -85,5 +86,8 @@ pub fn step_forward() {
 // Anything that's based on the old plan would erase the other tab's work.
 fn follow_other_tab() {
   @history.clear()
-  @preview = none
+  if @preview.take() is none { return }
+
+  // This stays until it's dismissed, since the engineer is looking at the other tab.
+  toasts.show("The preview ended because another tab changed the plan.", duration: 0s)
 }

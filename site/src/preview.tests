@@ -1,4 +1,4 @@
-import test_tabs { css, open_tab }
+import test_tabs { css, open_tab, wait }
 import ./pages { lane_of, open_with, pixels_a_minute, saved_plan }
 import ./rules/drawn { drawn_plan, fixed_draws }
 import ./rules/fixtures { green, mixer_1, mixer_2, plan_with, queue_for_the_tank, red }
@@ -50,11 +50,20 @@ test "the preview says when an idle tank would do" {
   expect tab.has_text(css(".changes"), "Tank 2 would do as well as a new tank.")
 }
 
-test "a preview ends when another tab changes the plan" {
+test "a preview ends when another tab changes the plan, and only then is that said" {
+  why = "The preview ended because another tab changed the plan."
   tab = open_with(queue_for_the_tank())
+  other = open_tab("/")
   tab.click("Preview one more tank")
-  open_tab("/").click("Add a batch of Blue")
+  other.click("Add a batch of Blue")
   expect tab.count(css("#preview")) == 0 and tab.is_visible("B4 Soak")
+  wait(1m)
+  expect tab.is_visible(why) and not other.is_visible(why)
+
+  tab.click("Dismiss")
+  other.click("Add a batch of Blue")
+  wait(1s)
+  expect tab.is_visible("B5 Soak") and not tab.is_visible(why)
 }
 
 test "a fix that ends two problems is preferred, and can be kept" {
