@@ -14,6 +14,7 @@ import ./report/figures { Figures }
 import ./report/problems { Problems }
 import ./report/waits { Waits }
 import ./toolbar { Toolbar }
+import ./unread { UnreadNotice }
 
 view Page() {
   <div
@@ -32,11 +33,7 @@ view Page() {
       <Toolbar/>
     </header>
     <main>
-      if desk.is_unreadable {
-        <p class="alert warning" role="alert">
-          "The plan saved in this browser couldn’t be read, so this is an example."
-        </p>
-      }
+      <UnreadNotice/>
       <Shelf/>
       <section
         class="sheet board"

@@ -7,7 +7,9 @@ import ./rules/outcome { Outcome }
 import ./rules/plan { Plan }
 import ./rules/units { BatchId }
 
-live saved = storage.slot("plan", Example.busy_day.plan(), on.outside_change: follow_other_tab())
+pub const plan_key = "plan"
+
+live saved = storage.slot(plan_key, Example.busy_day.plan(), on.outside_change: follow_other_tab())
 var history = undo.History<Plan>.new(max_steps: 200)
 
 // The plan as it would be if what's being dragged were let go now.
@@ -15,6 +17,7 @@ var dragged: Plan? = none
 
 // A plan that's being tried. While there's one, changes go to it and nothing is saved.
 var preview: Plan? = none
+var previewed_from: Plan? = none
 pub live is_previewing = @preview is not none
 
 pub live saved_plan = @saved.value
@@ -55,6 +58,7 @@ pub fn change(make_change: fn(edit Plan)) {
 pub fn begin_preview(take trial: Plan) {
   @chosen = none
   @preview = trial
+  @previewed_from = @saved.value
 }
 
 pub fn discard_preview() { @preview = none }
@@ -83,10 +87,22 @@ pub fn step_forward() {
   if @history.redo(edit later) { @saved.set(later) }
 }
 
+// Saves the plan in place of a text that couldn't be read. That's removed first, since there may be
+// no room for the slot to copy it.
+pub fn replace_unreadable() {
+  standing_in = copy @saved.value
+  _ = Storage.set(:local, plan_key, none)
+  @saved.set(standing_in)
+}
+
 // Anything that's based on the old plan would erase the other tab's work.
 fn follow_other_tab() {
   @history.clear()
-  if @preview.take() is none { return }
+
+  // A tab that replaces an unreadable save writes the same plan that this one has.
+  if not @is_previewing or @previewed_from == @saved.value { return }
+
+  discard_preview()
 
   // This stays until it's dismissed, since the engineer is looking at the other tab.
   toasts.show("The preview ended because another tab changed the plan.", duration: 0s)
