@@ -11,13 +11,13 @@ It's written in Stet, whose pages are experimental. It has only been tried in Ch
 
 ## Using it
 
-- **Drag a recipe** onto a vessel to start a batch. Its later stages are given vessels for you.
+- **Drag a recipe** onto a vessel to start a batch. Its later stages are given vessels for you. Or press its **+** to add a batch after the others.
 - **Drag a stage** sideways to change when its batch is due, or up and down to change its vessel. The arrow keys do the same, and so do the fields that open when you click it.
 - **Preview one more tank** draws the chart with it, beside the old figures, to keep or discard. **Find a fix** previews one move or delay that ends a problem.
 - **Play**, or press the time axis, to see what's in each vessel at any minute.
 - **New recipe** and **Plant** describe your own works. The plan is saved in the browser, and can be downloaded and opened as a file. No two vessels may share a name.
 - **Unsaved work.** The page asks before Escape or a reload loses a recipe's changes, and before a reload loses a preview. If another tab changes a recipe that you're editing, yours is saved as a new one. If another tab's change ends a preview, the page says so.
-- **A saved plan that can't be read** is offered as a download, byte for byte. The offer stays through edits and reloads, until you dismiss it.
+- **A saved plan that can't be read** is offered as a download, byte for byte. The offer stays through edits and reloads, until you dismiss it, which deletes that text.
 
 ## The rules
 
@@ -40,8 +40,8 @@ The brief leaves these open, and the page decides them as follows.
 
 A change **harms** a batch that's already in the plan if the batch gets stuck when it wasn't, or if it finishes and at some stage goes further past its hold limit than before. A stage that wasn't reached, or wasn't held too long, was 0 minutes past. A wait that never ended was further past than any other.
 
-- **The + button never harms a batch.** The new batch is due no earlier than the others. If it finds no harmless place within the week, it adds nothing and says why. It always finds one if the plant falls still within the week.
-- **A preview names every batch that keeping it would harm, and no other,** against the saved plan and lowest number first. The tank and a fix may still spoil one batch to save others.
+- **The + button never harms a batch.** The new batch is due no earlier than the others. If it finds no harmless place within the week, it adds nothing and says why. It always finds one if the plant falls still within the week, and otherwise may miss one.
+- **A preview names every batch that keeping it would harm, and no other,** against the saved plan and lowest number first. The list follows each change, and a drag once it's dropped. The tank and a fix may still spoil one batch to save others.
 - Dragging may harm a batch, since you choose the place and watch the chart.
 
 ## Limits
@@ -61,13 +61,18 @@ These hold for every plan, of the `Outcome` that the chart and the reports are d
 - **Rule 4.** Each circle that's reported is a real one, in which every batch needs a vessel that the next never leaves. Each real one is reported once, with all its batches, from the minute when the last of them is ready. Those behind it are just the others whose waits lead into it. A batch is called stuck just when it never finishes, and then it's in or behind a reported circle.
 - **Holds.** Every wait of a finished mix is listed with its times, and is flagged just when it goes past its own stage's limit.
 
+Harm is proved too, from the charts of the plan before and after a change (`is_harmed`, in promises.stet).
+
+- **The list of harmed batches** has every batch that the change harms, once and lowest number first, and no other (harm.stet).
+- **A batch that the + button adds harms no other** (placing.stet). That's because each place is checked against that list on every press. That it finds a place is only tested.
+
 The scheduler always ends, and never panics. After any edit, every stage of every batch has a vessel that exists and is of the right kind (plan.stet). Adding, moving or removing a batch leaves every other batch's time and vessels as they were planned, and changing or deleting a recipe does the same for other recipes' batches. Removing a vessel only moves its own stages.
 
 The proofs stop in these places.
 
-- They end at the `Outcome`. No claim says what a view draws from it, or which plan it's given.
+- They end at the `Outcome` and the list of harmed batches. No claim says what a view draws from those, or which plans they're given.
 - The code that explains the waits, dates the circles and adds up the totals isn't proved to return. A panic there would give no outcome, and not a wrong one.
-- `stet prove` lists `move_time` and `expiry` as assumed to return. The functions whose claims name them make those same calls.
+- `stet prove` lists `move_time`, `expiry` and `Outcome.new` as assumed to return. The functions whose claims name them make those same calls.
 - A saved or opened plan is checked at run time, as it's read, against the claims on `Plan`.
 
 ## What's only tested
@@ -76,8 +81,10 @@ Generated plans have 1 to 4 pumps, up to 12 batches of up to 8 stages, and their
 
 - Who goes first in a tie. The scheduler is compared with a minute-by-minute model on generated jobs.
 - The batches that are named as the cause of each wait, that a wait is listed only once, and all the totals but the stuck batches. These are compared with a minute-by-minute watch of generated plans.
+- What's said of each harmed batch: that it's stuck or freed, its stages and their minutes. These are compared with a slow count (tally.tests).
+- That the + button finds a place whenever the plant falls still within the week, that its batch is due no earlier than the others, and that it changes nothing else in the plan.
 - The searches for vessels, for the new tank's stages and for fixes. They try one change at a time, so they can miss a better plan. They put fewer stuck batches first, then fewer overlong holds, so a preview can add waiting time. A batch that's held too long at two stages counts twice there, and once in the figures.
-- That a fix, for a circle or for a mix that's held too long, is one move or delay that ends it. No batch that wasn't stuck gets stuck, or is held too long at a stage where it wasn't, though it may wait longer. The search takes the best change to the first six batches that a problem names, and only tries the others if none of those works.
+- That a fix, for a circle or for a mix that's held too long, is one move or delay that ends it. No batch that wasn't stuck gets stuck, or is held too long at a stage where it wasn't, though it may wait longer, and its preview then says so. The search takes the best change to the first six batches that a problem names, and only tries the others if none of those works.
 - That a batch keeps its vessels when its own recipe's stages are changed, and that vessels' names differ.
 - Everything on the page: its drawings, words, dragging, undo and saving.
 
