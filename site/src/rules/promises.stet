@@ -233,9 +233,12 @@ pub spec fn is_further_past(before: Plan, earlier: [Stay], after: Plan, stay: St
 // finishes and at some stage goes further past its hold limit than before.
 pub spec fn is_harmed(before: Plan, after: Plan, id: BatchId) -> Bool {
   (was, now) = (Outcome(before), Outcome(after))
-  before.batches.has(id) and (if now.stalls.has(id) {
-    not was.stalls.has(id)
-  } else {
-    any stay in now.stays { stay.batch == id and is_further_past(before, was.stays, after, stay) }
-  })
+  before.batches.has(id)
+    and (if now.stalls.has(id) {
+      not was.stalls.has(id)
+    } else {
+      any stay in now.stays {
+        stay.batch == id and is_further_past(before, was.stays, after, stay)
+      }
+    })
 }

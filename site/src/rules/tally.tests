@@ -28,8 +28,8 @@ pub fn harmed_batches(before: Plan, after: Plan) -> List<BatchId> {
   before.batches.keys().sorted().filter(batch => {
     if not finishes(after, now, batch) { return finishes(before, was, batch) }
 
-    List.filled_by(before.batch(batch).route.size, stage => stage).any(
-      stage => count_past(after, now, batch, stage) > count_past(before, was, batch, stage)
-    )
+    List
+      .filled_by(before.batch(batch).route.size, stage => stage)
+      .any(stage => count_past(after, now, batch, stage) > count_past(before, was, batch, stage))
   })
 }

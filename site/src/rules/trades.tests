@@ -5,7 +5,13 @@ import ./plan { Plan }
 import ./recipe { HoldLimit, Kind, Name, Recipe, Stage }
 import ./units { Length, RecipeId, minutes_a_week }
 
-fn stage(name: Name, kind: Kind, work: Length, transfer: Length, keeps: HoldLimit? = none) -> Stage {
+fn stage(
+  name: Name,
+  kind: Kind,
+  work: Length,
+  transfer: Length,
+  keeps: HoldLimit? = none,
+) -> Stage {
   Stage { name, kind, work, hold_limit: keeps, transfer }
 }
 
