@@ -23,18 +23,35 @@ It's written in Stet, whose pages are experimental. It has only been tried in Ch
 
 1. No vessel holds two batches, so two full vessels never trade contents.
 2. A transfer occupies its source, its destination and a pump together.
-3. A stage is stretched until its next vessel and a pump are free, and no longer.
+3. A stage is stretched until a vessel that would do for the next and a pump are free, and no longer.
 4. A circular wait is reported with every batch in the circle. Those stuck behind it are listed apart.
+5. No stage is ever planned or charted in a vessel that can't do it.
 
 The brief leaves these open, and the page decides them as follows.
 
-- Each stage of a batch has one vessel, and waits for it even if another is free, so a circle can be reported while other mixers stand empty. Nothing is reserved ahead.
+- Nothing is reserved ahead, even for a pinned stage.
 - Charging the first vessel is part of its work, and needs no pump. The last stage is pumped to a filling line that's always free. Any pump can serve any vessel.
 - Two stages in a row may use the same vessel, with no transfer between them.
 - In a tie, a mix in a vessel goes before a new batch, then the longest wait, and then the lowest number.
 - A hold runs from the end of the work to the start of the transfer. A wait of exactly the limit is allowed.
 - A plan starts at 06:00. It has up to 16 vessels, 4 pumps and 40 batches of 8 stages, all due within a week, and at least one mixer and one tank.
 - A due time before 06:00 that's typed while the day is 1 means that night, on day 2.
+
+## Which vessels can do a stage
+
+- A recipe's stage may be **limited** to one or more vessels of its kind. Otherwise any of its kind can do it, including those added later. Changing its kind lifts the limit, and renaming or reordering doesn't.
+- Drops, drags, arrow keys, menus, + and fixes only use vessels that can do the stage. A refused drop names those that can.
+- A vessel can't be removed while it's the only one that can do some stage, even of a recipe that has no batches. The page says which. Any other leaves every limit when it's removed.
+- A file that breaks a limit, or has a limit with no vessel or an unsuitable one, is turned down.
+
+## Pinned and first free
+
+- A **pinned** stage has one vessel, and waits for it even if another is free, so a circle can be reported while other mixers stand empty. A new batch's stages are pinned, as are all those in a plan that was saved before there was a choice.
+- A **first-free** stage stays in its batch's vessel, with no transfer, if that can do it. Otherwise, at the minute when it can move, it takes the chart's topmost empty vessel that can do it. While it waits for a vessel, reports name every vessel that would do, and the batches that held them.
+- Dropping it in the lane where it was picked up leaves it first free. Moving it to another lane, by a drag or a key, pins it there.
+- A stage that's added to an existing batch, or whose vessel is removed or can no longer do it, becomes first free in the same Undo step.
+- A stuck batch waits on the batch in each vessel that would do for it. A **circle** is a group of stuck batches that wait only on each other, with no smaller such group inside it. Every other stuck batch is listed behind each circle that its waits lead to.
+- **The previewed tank** can do every tank stage, and keeping it adds it to each limited one's vessels. The preview names the first-free stages that take it, with the pinned ones that it moves. An existing tank is only said to do as well if it can do all of those.
 
 ## Harm
 
