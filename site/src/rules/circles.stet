@@ -1,53 +1,81 @@
-// Finds circular waits. `waits` gives, for each stalled batch, the batch that it's waiting on.
+// Finds circular waits.
 import ./units { BatchId }
 
 part proofs/circles
 
-pub spec fn is_chain(waits: Map<BatchId, BatchId>, batches: [BatchId]) -> Bool {
-  batches.size > 0
-    and every i in 1..batches.size { waits.get(batches[i - 1]) == batches[i] }
-    and every j in 0..batches.size {
-      every i in 0..j { batches[i] != batches[j] }
+// For each stuck batch, the batches that it's waiting on.
+pub type Waits = Map<BatchId, List<BatchId>>
+
+// Each of these batches waits on some other, which is waiting too.
+pub spec fn are_all_stuck(waits: Waits) -> Bool {
+  every _, holders in waits {
+    holders.size > 0 and every holder in holders { waits.has(holder) }
+  }
+}
+
+// None of the group waits on a batch that's outside it.
+pub spec fn is_closed(waits: Waits, group: [BatchId]) -> Bool {
+  every batch in group {
+    if waits.get(batch) is some(holders) { is_among(holders, group) }
+  }
+}
+
+pub spec fn is_circle(waits: Waits, group: [BatchId]) -> Bool {
+  group.size > 0
+    and (every batch in group { waits.has(batch) })
+    and is_closed(waits, group)
+    and every inner: List<BatchId> {
+      if inner.size > 0 and is_among(inner, group) and is_closed(waits, inner) {
+        is_among(group, inner)
+      }
     }
 }
 
-// Each batch waits on the next and the last waits on the first, so none can have been left out.
-pub spec fn is_circle(waits: Map<BatchId, BatchId>, batches: [BatchId]) -> Bool {
-  is_chain(waits, batches) and waits.get(batches[batches.size - 1]) == batches[0]
+// The first batch waits on the other, directly or through others, or is the other. So no group
+// that has the first can be closed without it.
+pub spec fn leads_to(waits: Waits, first: BatchId, other: BatchId) -> Bool {
+  every group: List<BatchId> {
+    if group.has(first) and is_closed(waits, group) { group.has(other) }
+  }
 }
 
-// The first batch waits on the other, directly or through others, or is the other.
-pub spec fn leads_to(waits: Map<BatchId, BatchId>, first: BatchId, other: BatchId) -> Bool {
-  any chain: List<BatchId> {
-    is_chain(waits, chain) and chain[0] == first and chain.has(other)
-  }
+pub spec fn is_among(some_of: [BatchId], all: [BatchId]) -> Bool {
+  every batch in some_of { all.has(batch) }
 }
 
 pub spec fn have_same_batches(a: [BatchId], b: [BatchId]) -> Bool {
-  (every batch in a { b.has(batch) }) and every batch in b { a.has(batch) }
+  is_among(a, b) and is_among(b, a)
 }
 
-// Follows the waits from one batch, until they end or come to a batch for the second time.
-pub fn chain_from(waits: Map<BatchId, BatchId>, first: BatchId) -> List<BatchId> {
-  claim is_chain(waits, result) and result[0] == first
-  claim if waits.get(result[result.size - 1]) is some(next) { result.has(next) }
+// A batch and all those that its waits lead to, nearest first.
+fn reached_from(waits: Waits, first: BatchId) -> List<BatchId> {
+  proved require are_all_stuck(waits) and waits.has(first)
+  claim result.first() == first and result.all_distinct(batch => batch)
+  claim is_closed(waits, result)
+  claim every batch in result { waits.has(batch) and leads_to(waits, first, batch) }
   claim terminates
   claim never panics
 
-  var chain: List<BatchId> = [first]
-  while waits.get(chain[chain.size - 1]) is some(next) and not chain.has(next) {
-    decreases waits.size + 1 - chain.size
+  var found: List<BatchId> = [first]
+  var followed = 0
+  while followed < found.size {
+    for holder in waits[found[followed]] {
+      if not found.has(holder) { found.push(holder) }
+    }
 
-    proof chain_is_short(waits, chain)
-    chain.push(next)
+    followed += 1
   }
 
-  chain
+  found
 }
 
 // Every circle, written from its lowest batch.
-pub fn find(waits: Map<BatchId, BatchId>) -> List<List<BatchId>> {
-  claim every circle in result { is_circle(waits, circle) }
+pub fn find(waits: Waits) -> List<List<BatchId>> {
+  proved require are_all_stuck(waits)
+  claim every circle in result {
+    is_circle(waits, circle) and circle.all_distinct(batch => batch)
+  }
+
   claim every circle in result {
     every batch in circle { circle[0] <= batch }
   }
@@ -56,55 +84,28 @@ pub fn find(waits: Map<BatchId, BatchId>) -> List<List<BatchId>> {
   claim terminates
   claim never panics
 
-  waits.keys().map(batch => chain_from(waits, batch)).filter(chain => {
-    waits.get(chain[chain.size - 1]) == chain[0] and chain.all(batch => chain[0] <= batch)
+  waits.keys().map(batch => reached_from(waits, batch)).filter(group => {
+    group.all(batch => group[0] <= batch)
+      and group.all(batch => reached_from(waits, batch).has(group[0]))
   })
 }
 
-pub proof fn no_circle_is_missed(waits: Map<BatchId, BatchId>, circle: [BatchId]) {
-  require is_circle(waits, circle) and every batch in circle { circle[0] <= batch }
-  claim find(waits).has(circle)
-
-  spec chain = chain_from(waits, circle[0])
-  chains_agree(waits, chain, circle, min(chain.size, circle.size))
-  prove chain == circle
-}
-
-// It's found whichever batch it's written from.
-pub proof fn every_circle_is_found(waits: Map<BatchId, BatchId>, circle: [BatchId]) {
-  require is_circle(waits, circle)
+pub proof fn every_circle_is_found(waits: Waits, circle: [BatchId]) {
+  require are_all_stuck(waits) and is_circle(waits, circle)
   claim any found in find(waits) { have_same_batches(found, circle) }
-
-  if circle.min() is some(lowest) and circle.find(lowest) is some(at) {
-    spec turned = circle[at..] + circle[..at]
-    a_circle_can_be_turned(waits, circle, at)
-    no_circle_is_missed(waits, turned)
-  }
 }
 
-// If each batch that's waited on is waiting too, then every wait leads to a circle.
-pub proof fn every_wait_leads_to_a_circle(waits: Map<BatchId, BatchId>, batch: BatchId) {
-  require waits.has(batch) and every _, holder in waits { waits.has(holder) }
+pub proof fn every_wait_leads_to_a_circle(waits: Waits, batch: BatchId) {
+  require are_all_stuck(waits) and waits.has(batch)
   claim any found in find(waits) { leads_to(waits, batch, found[0]) }
-
-  spec chain = chain_from(waits, batch)
-  if chain.find(waits[chain[chain.size - 1]]) is some(at) {
-    every_circle_is_found(waits, chain[at..])
-  }
 }
 
-// The batches that aren't in a circle, but can never get past it.
-pub fn behind(waits: Map<BatchId, BatchId>, circle: [BatchId]) -> List<BatchId> {
-  proved require circle.size > 0
+// The batches that aren't in a circle, but whose waits lead to it.
+pub fn behind(waits: Waits, circle: [BatchId]) -> List<BatchId> {
+  proved require are_all_stuck(waits) and circle.size > 0
   claim every batch: BatchId {
     result.has(batch) == (not circle.has(batch) and leads_to(waits, batch, circle[0]))
   }
 
-  prove every batch: BatchId {
-    leads_to(waits, batch, circle[0]) == chain_from(waits, batch).has(circle[0])
-  } by {
-    chain_has_all_it_leads_to(waits, batch, circle[0])
-  }
-
-  waits.keys().filter(batch => not circle.has(batch) and chain_from(waits, batch).has(circle[0]))
+  waits.keys().filter(batch => not circle.has(batch) and reached_from(waits, batch).has(circle[0]))
 }

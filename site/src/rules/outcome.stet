@@ -1,11 +1,12 @@
 // What comes of a plan: its stays, its holdups and circles, and their totals.
-import ./circles { have_same_batches, is_chain, is_circle, leads_to }
+import ./circles { Waits, are_all_stuck, have_same_batches, is_circle, is_closed, leads_to }
 import ./holdups { Holdup }
 import ./plan { Plan }
 import ./promises {
   closes_with_its_last_stall, has_no_needless_wait, has_only_planned_stays, is_circular_wait,
-  is_queue, leaves_nothing_out, lists_every_holdup, lists_those_behind, no_vessel_holds_two,
-  reports_every_circle, stalls_are_real, transfers_have_pumps, transfers_join_stages, waits_on,
+  leaves_nothing_out, lists_every_holdup, lists_those_behind, no_vessel_holds_two,
+  reports_every_circle, stalls_are_real, transfers_have_pumps, transfers_join_stages,
+  wait_only_on_each_other, waits_on,
 }
 import ./schedule { Job, Schedule, Stall }
 import ./timeline { Stay, Step }
@@ -150,15 +151,18 @@ fn holdups_in(plan: Plan, stays: [Stay]) -> List<Holdup> {
   found.sorted_by(holdup => (holdup.from, holdup.batch))
 }
 
-fn waits_in(stalls: Map<BatchId, Stall>) -> Map<BatchId, BatchId> {
-  claim every id: BatchId { result.get(id) == stalls.get(id)?.holder }
+fn waits_in(stalls: Map<BatchId, Stall>) -> Waits {
+  claim every id: BatchId {
+    result.get(id) == stalls.get(id).map(stall => [stall.holder])
+  }
 
-  var waits = Map<BatchId, BatchId>()
-  for batch, stall in stalls { waits[batch] = stall.holder }
+  var waits = Waits()
+  for batch, stall in stalls { waits[batch] = [stall.holder] }
   waits
 }
 
-fn circles_in(waits: Map<BatchId, BatchId>, stalls: Map<BatchId, Stall>) -> List<Circle> {
+fn circles_in(waits: Waits, stalls: Map<BatchId, Stall>) -> List<Circle> {
+  proved require are_all_stuck(waits)
   claim are_circles_of(waits, result)
   claim every circle in result { closes_with_its_last_stall(stalls, circle) }
 

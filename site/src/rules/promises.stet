@@ -1,6 +1,6 @@
 // The rules that an Outcome keeps, in terms of the plan and of the stays that the page draws. They
 // read the plan for themselves, so a slip in turning it into jobs can't hide in both.
-import ./circles { have_same_batches }
+import ./circles { have_same_batches, is_among }
 import ./holdups { Holdup }
 import ./outcome { Circle, Outcome }
 import ./plan { Plan }
@@ -170,15 +170,26 @@ pub spec fn waits_on(plan: Plan, stays: [Stay], id: BatchId, holder: BatchId) ->
     }
 }
 
-// Each of these batches waits on the next, and none comes twice.
-pub spec fn is_queue(plan: Plan, stays: [Stay], batches: [BatchId]) -> Bool {
-  batches.size > 0
-    and (every i in 1..batches.size { waits_on(plan, stays, batches[i - 1], batches[i]) })
-    and batches.all_distinct(batch => batch)
+pub spec fn wait_only_on_each_other(plan: Plan, stays: [Stay], group: [BatchId]) -> Bool {
+  every id in group {
+    every holder: BatchId {
+      if waits_on(plan, stays, id, holder) { group.has(holder) }
+    }
+  }
 }
 
+// A group of stuck batches that wait only on each other, with no smaller such group inside it.
 pub spec fn is_circular_wait(plan: Plan, stays: [Stay], batches: [BatchId]) -> Bool {
-  is_queue(plan, stays, batches) and waits_on(plan, stays, batches[batches.size - 1], batches[0])
+  batches.size > 0
+    and (every id in batches {
+      any holder: BatchId { waits_on(plan, stays, id, holder) }
+    })
+    and wait_only_on_each_other(plan, stays, batches)
+    and every inner: List<BatchId> {
+      if inner.size > 0 and is_among(inner, batches) and wait_only_on_each_other(plan, stays, inner) {
+        is_among(batches, inner)
+      }
+    }
 }
 
 // Rule 4. Each circle that's reported is a circular wait, and each circular wait is reported with
@@ -186,6 +197,7 @@ pub spec fn is_circular_wait(plan: Plan, stays: [Stay], batches: [BatchId]) -> B
 pub spec fn reports_every_circle(plan: Plan, stays: [Stay], reported: [Circle]) -> Bool {
   (every circle in reported {
     is_circular_wait(plan, stays, circle.batches)
+      and circle.batches.all_distinct(batch => batch)
       and every batch in circle.batches { circle.batches[0] <= batch }
   })
     and reported.all_distinct(circle => circle.batches.first())
@@ -196,12 +208,13 @@ pub spec fn reports_every_circle(plan: Plan, stays: [Stay], reported: [Circle]) 
     }
 }
 
-// Rule 4. Those behind a circle are just the other batches that have a queue leading into it.
+// Rule 4. Those behind a circle are just the other batches whose waits lead into it. That is, any
+// group that has one of them, and all whom its batches wait on, reaches the circle.
 pub spec fn lists_those_behind(plan: Plan, stays: [Stay], circle: Circle) -> Bool {
   circle.batches.first() is some(member) and every id: BatchId {
     circle.behind.has(id)
-      == (not circle.batches.has(id) and any queue: List<BatchId> {
-        is_queue(plan, stays, queue) and queue[0] == id and queue.has(member)
+      == (not circle.batches.has(id) and every group: List<BatchId> {
+        if group.has(id) and wait_only_on_each_other(plan, stays, group) { group.has(member) }
       })
   }
 }

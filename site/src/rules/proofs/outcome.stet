@@ -13,7 +13,7 @@ spec fn is_planned_job(plan: Plan, job: Job) -> Bool {
     }
 }
 
-spec fn are_circles_of(waits: Map<BatchId, BatchId>, found: [Circle]) -> Bool {
+spec fn are_circles_of(waits: Waits, found: [Circle]) -> Bool {
   found.map(circle => circle.batches) == circles.find(waits) and every circle in found {
     circle.batches.first() is some(member) and every id: BatchId {
       circle.behind.has(id) == (not circle.batches.has(id) and leads_to(waits, id, member))
@@ -21,10 +21,10 @@ spec fn are_circles_of(waits: Map<BatchId, BatchId>, found: [Circle]) -> Bool {
   }
 }
 
-spec fn are_the_real_waits(plan: Plan, stays: [Stay], waits: Map<BatchId, BatchId>) -> Bool {
+spec fn are_the_real_waits(plan: Plan, stays: [Stay], waits: Waits) -> Bool {
   every id: BatchId {
     every holder: BatchId {
-      (waits.get(id) == holder) == waits_on(plan, stays, id, holder)
+      (waits.get(id) is some(holders) and holders.has(holder)) == waits_on(plan, stays, id, holder)
     }
   }
 }
@@ -33,14 +33,14 @@ proof fn stalls_give_the_real_waits(
   plan: Plan,
   stays: [Stay],
   stalls: Map<BatchId, Stall>,
-  waits: Map<BatchId, BatchId>,
+  waits: Waits,
 ) {
   require has_only_planned_stays(plan, stays) and leaves_nothing_out(plan, stays, stalls)
   require stalls_are_real(plan, stays, stalls)
   require every minute: Minute { no_vessel_holds_two(stays, minute) }
-  require every id: BatchId { waits.get(id) == stalls.get(id)?.holder }
+  require every id: BatchId { waits.get(id) == stalls.get(id).map(stall => [stall.holder]) }
   claim are_the_real_waits(plan, stays, waits)
-  claim every _, holder in waits { waits.has(holder) }
+  claim are_all_stuck(waits)
 
   // Only one batch is left in a vessel, so a batch waits on just one other.
   prove every a in stays {
@@ -55,14 +55,18 @@ proof fn stalls_give_the_real_waits(
 proof fn real_waits_give_the_real_circles(
   plan: Plan,
   stays: [Stay],
-  waits: Map<BatchId, BatchId>,
+  waits: Waits,
   found: [Circle],
 ) {
+  require are_all_stuck(waits)
   require are_the_real_waits(plan, stays, waits) and are_circles_of(waits, found)
   claim reports_every_circle(plan, stays, found)
   claim every circle in found { lists_those_behind(plan, stays, circle) }
 
-  prove every batches: List<BatchId> { is_queue(plan, stays, batches) == is_chain(waits, batches) }
+  prove every batches: List<BatchId> {
+    wait_only_on_each_other(plan, stays, batches) == is_closed(waits, batches)
+  }
+
   prove every batches: List<BatchId> {
     if is_circular_wait(plan, stays, batches) {
       any circle in found { have_same_batches(circle.batches, batches) }
@@ -72,8 +76,8 @@ proof fn real_waits_give_the_real_circles(
   }
 }
 
-proof fn circles_name_just_the_stuck(waits: Map<BatchId, BatchId>, found: [Circle]) {
-  require are_circles_of(waits, found) and every _, holder in waits { waits.has(holder) }
+proof fn circles_name_just_the_stuck(waits: Waits, found: [Circle]) {
+  require are_circles_of(waits, found) and are_all_stuck(waits)
   claim every id: BatchId {
     waits.has(id) == any circle in found { circle.batches.has(id) or circle.behind.has(id) }
   }
