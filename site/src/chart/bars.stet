@@ -53,7 +53,7 @@ view StayBar(stay: Stay, made: Recipe, lanes: Layout) {
       </span>
     }
     if stay.exit is none and desk.outcome.stalls.get(stay.batch) is some(stall) {
-      <em class="stalled">"waits for B{stall.holder}"</em>
+      <em class="stalled">"waits for {words.batch_list(stall.holders)}"</em>
     }
   </button>
 }
@@ -62,7 +62,7 @@ view StayBar(stay: Stay, made: Recipe, lanes: Layout) {
 view Transfer(stay: Stay, made: Recipe, lanes: Layout) {
   exit = stay.exit else return
   pump = exit.pump else return
-  destination = desk.outcome.stay(stay.batch, stay.stage + 1)?.step.vessel else stay.step.vessel
+  destination = desk.outcome.vessel(stay.batch, stay.stage + 1) else stay.step.vessel
   top = min(lanes.vessel_top(stay.step.vessel), lanes.vessel_top(destination))
 
   <div

@@ -1,4 +1,4 @@
-// A circular wait, drawn where it closes as arrows from each vessel to the one that it wants.
+// A circular wait, drawn where it closes as arrows from each vessel to those that it wants.
 import ../desk
 import ../rules/outcome { Circle }
 import ./layout { Layout, vessel_height }
@@ -13,11 +13,13 @@ pub view Loop(circle: Circle, lanes: Layout) {
   >
     for batch in circle.batches {
       stall = desk.outcome.stalls.get(batch) else continue
-      here = desk.plan.batch(batch).route[stall.stage - 1]
-      <Arrow
-        from={lanes.vessel_top(here) + vessel_height / 2}
-        to={lanes.vessel_top(stall.vessel) + vessel_height / 2}
-      />
+      here = desk.outcome.vessel(batch, stall.stage - 1) else continue
+      for wanted in stall.vessels {
+        <Arrow
+          from={lanes.vessel_top(here) + vessel_height / 2}
+          to={lanes.vessel_top(wanted) + vessel_height / 2}
+        />
+      }
     }
   </svg>
 }

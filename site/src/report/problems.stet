@@ -37,11 +37,15 @@ view CircularWait(circle: Circle) {
     <ul>
       for batch in circle.batches {
         stall = desk.outcome.stalls.get(batch) else continue
-        here = desk.plan.vessel(desk.plan.batch(batch).route[stall.stage - 1])
+        here = desk.outcome.vessel(batch, stall.stage - 1) else continue
         <li>
           <BatchTag batch={batch}/>
-          " is in {here.name} and needs {desk.plan.vessel(stall.vessel).name}, which holds "
-          <BatchTag batch={stall.holder}/>
+          " is in {desk.plan.vessel(here).name} and needs "
+          for index, wanted in stall.vessels key wanted {
+            if index > 0 { ", or " }
+            "{desk.plan.vessel(wanted).name}, which holds "
+            <BatchTag batch={stall.holders[index]}/>
+          }
         </li>
       }
     </ul>

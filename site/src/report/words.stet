@@ -6,11 +6,12 @@ import ../rules/outcome { Outcome }
 import ../rules/plan { Plan }
 import ../rules/units { BatchId }
 
-pub fn batch_list(batches: [BatchId]) -> Text {
-  var names = batches.map(batch => "B{batch}")
-  last = names.pop() else return ""
-  if names.is_empty() { last } else { "{names.join(", ")} and {last}" }
+fn listed(names: [Text], last_joint: Str) -> Text {
+  last = names.last() else return ""
+  if names.size == 1 { last } else { "{names[..names.size - 1].join(", ")} {last_joint} {last}" }
 }
+
+pub fn batch_list(batches: [BatchId]) -> Text { listed(batches.map(batch => "B{batch}"), "and") }
 
 expect batch_list([4]) == "B4" and batch_list([4, 1, 2]) == "B4, B1 and B2"
 
@@ -40,7 +41,11 @@ pub fn overstay(plan: Plan, holdup: Holdup) -> Text? {
 pub fn stage_story(plan: Plan, outcome: Outcome, batch: BatchId, stage: Int) -> Text {
   stay = outcome.stay(batch, stage) else {
     if outcome.stalls.get(batch) is some(stall) and stall.stage == stage {
-      return "Never starts, since B{stall.holder} never leaves {plan.vessel(stall.vessel).name}."
+      reasons = List.filled_by(
+        stall.vessels.size,
+        i => "B{stall.holders[i]} never leaves {plan.vessel(stall.vessels[i]).name}",
+      )
+      return "Never starts, since {listed(reasons, "and")}."
     }
 
     return "Never reached."

@@ -4,13 +4,13 @@ import ./holdups { Holdup }
 import ./plan { Plan }
 import ./promises {
   closes_with_its_last_stall, has_no_needless_wait, has_only_planned_stays, is_circular_wait,
-  leaves_nothing_out, lists_every_holdup, lists_those_behind, no_vessel_holds_two,
+  planned_vessels, leaves_nothing_out, lists_every_holdup, lists_those_behind, no_vessel_holds_two,
   reports_every_circle, stalls_are_real, transfers_have_pumps, transfers_join_stages,
   wait_only_on_each_other, waits_on,
 }
-import ./schedule { Job, Schedule, Stall }
-import ./timeline { Stay, Step }
-import ./units { BatchId, Minute }
+import ./schedule { Job, Need, Schedule, Stall }
+import ./timeline { Stay }
+import ./units { BatchId, Minute, VesselId }
 
 part proofs/outcome
 
@@ -92,6 +92,11 @@ pub fn Outcome.stay(self, batch: BatchId, stage: Int) -> Stay? {
   @stays.first_where(stay => stay.batch == batch and stay.stage == stage)
 }
 
+// This is none for a stage that's never reached.
+pub fn Outcome.vessel(self, batch: BatchId, stage: Int) -> VesselId? {
+  @stay(batch, stage)?.step.vessel
+}
+
 pub fn Outcome.holdup(self, batch: BatchId, stage: Int) -> Holdup? {
   @holdups.first_where(holdup => holdup.batch == batch and holdup.stage == stage)
 }
@@ -123,8 +128,8 @@ fn job_for(plan: Plan, id: BatchId) -> Job {
 
   batch = plan.batch(id)
   stages = plan.recipe_of(id).stages
-  steps = List.filled_by(stages.size, i => Step {
-    vessel: batch.route[i],
+  steps = List.filled_by(stages.size, i => Need {
+    vessels: [batch.route[i]],
     work: stages[i].work,
     transfer: stages[i].transfer,
   })
@@ -152,12 +157,10 @@ fn holdups_in(plan: Plan, stays: [Stay]) -> List<Holdup> {
 }
 
 fn waits_in(stalls: Map<BatchId, Stall>) -> Waits {
-  claim every id: BatchId {
-    result.get(id) == stalls.get(id).map(stall => [stall.holder])
-  }
+  claim every id: BatchId { result.get(id) == stalls.get(id)?.holders }
 
   var waits = Waits()
-  for batch, stall in stalls { waits[batch] = [stall.holder] }
+  for batch, stall in stalls { waits[batch] = stall.holders }
   waits
 }
 

@@ -5,7 +5,8 @@ import ./holdups { Holdup }
 import ./outcome { Circle, Outcome }
 import ./plan { Plan }
 import ./reading {
-  has_no_repeats, has_started, has_stay, is_blocked, is_full, is_left_in, is_waiting, waits_over,
+  are_full, are_left_in, has_no_repeats, has_started, has_stay, is_blocked, is_left_in, is_waiting,
+  waits_over,
 }
 import ./recipe { Stage }
 import ./schedule { Stall }
@@ -18,17 +19,19 @@ pub spec fn planned_stage(plan: Plan, stay: Stay) -> Stage? {
   made.stages.get(stay.stage)
 }
 
-// This is none after a batch's last stage.
-pub spec fn planned_vessel(plan: Plan, id: BatchId, stage: Int) -> VesselId? {
-  batch = try plan.batches.get(id)
-  batch.route.get(stage)
+// The vessels that would do for a stage. There are none after a batch's last.
+pub spec fn planned_vessels(plan: Plan, id: BatchId, stage: Int) -> [VesselId] {
+  batch = plan.batches.get(id) else return []
+  vessel = batch.route.get(stage) else return []
+  [vessel]
 }
 
-// Each stay is a different stage of the plan, with that stage's vessel and times, and isn't early.
+// Each stay is a different stage of the plan, in a vessel that would do and for that stage's times,
+// and isn't early.
 pub spec fn has_only_planned_stays(plan: Plan, stays: [Stay]) -> Bool {
   has_no_repeats(stays) and every stay in stays {
     planned_stage(plan, stay) is some(stage)
-      and planned_vessel(plan, stay.batch, stay.stage) == stay.step.vessel
+      and planned_vessels(plan, stay.batch, stay.stage).has(stay.step.vessel)
       and stay.step.work == stage.work
       and stay.step.transfer == stage.transfer
       and plan.batches[stay.batch].due <= stay.entry.from
@@ -51,13 +54,14 @@ pub spec fn leaves_nothing_out(plan: Plan, stays: [Stay], stalls: Map<BatchId, S
     }
 }
 
-// A stall is for the batch's next vessel, which another batch never leaves. It dates from when the
-// batch was due, or from when its work was done.
+// A stall is for the vessels that would do next, each of which another batch never leaves. It dates
+// from when the batch was due, or from when its work was done.
 pub spec fn stalls_are_real(plan: Plan, stays: [Stay], stalls: Map<BatchId, Stall>) -> Bool {
   every id, stall in stalls {
-    planned_vessel(plan, id, stall.stage) == stall.vessel
-      and stall.holder != id
-      and is_left_in(stays, stall.holder, stall.vessel)
+    planned_vessels(plan, id, stall.stage) == stall.vessels
+      and stall.vessels.size > 0
+      and are_left_in(stays, stall.holders, stall.vessels)
+      and not stall.holders.has(id)
       and (if stall.stage == 0 {
         stall.since == plan.batches[id].due
       } else {
@@ -87,7 +91,7 @@ pub spec fn transfers_join_stages(plan: Plan, stays: [Stay]) -> Bool {
       any earlier in stays { earlier.exit is some(exit) and follows(stay, earlier, exit) }
     })
       and (if stay.exit is some(exit)
-          and planned_vessel(plan, stay.batch, stay.stage + 1) is not none {
+          and planned_vessels(plan, stay.batch, stay.stage + 1).size > 0 {
             any next in stays { follows(next, stay, exit) }
           } else {
             true
@@ -95,11 +99,12 @@ pub spec fn transfers_join_stages(plan: Plan, stays: [Stay]) -> Bool {
   }
 }
 
-// Rule 2. Unless a mix stays put, it has one of the plant's pumps to itself for its whole transfer.
+// Rule 2. A mix stays put if its vessel would do for its next stage. Otherwise it has one of the
+// plant's pumps to itself for its whole transfer.
 pub spec fn transfers_have_pumps(plan: Plan, stays: [Stay]) -> Bool {
   every stay in stays {
     if stay.exit is some(exit) {
-      if planned_vessel(plan, stay.batch, stay.stage + 1) == stay.step.vessel {
+      if planned_vessels(plan, stay.batch, stay.stage + 1).has(stay.step.vessel) {
         exit.pump is none and exit.span.to == exit.span.from
       } else {
         exit.pump is some(pump)
@@ -111,11 +116,13 @@ pub spec fn transfers_have_pumps(plan: Plan, stays: [Stay]) -> Bool {
   }
 }
 
-// Rule 3. A batch that's due only waits while its first vessel is full, and a finished mix only
-// waits while its next vessel is full or every pump is busy.
+// Rule 3. A batch that's due only waits while every vessel that would do is full, and a finished
+// mix only waits while that's so or every pump is busy.
 pub spec fn has_no_needless_wait(plan: Plan, stays: [Stay], minute: Minute) -> Bool {
   (every id, batch in plan.batches {
-    minute < batch.due or has_started(stays, id, minute) or is_full(stays, batch.route[0], minute)
+    minute < batch.due
+      or has_started(stays, id, minute)
+      or are_full(stays, planned_vessels(plan, id, 0), minute)
   })
     and every stay in stays {
       if is_waiting(stay, minute) {
@@ -123,7 +130,7 @@ pub spec fn has_no_needless_wait(plan: Plan, stays: [Stay], minute: Minute) -> B
           stays,
           plan.pumps,
           stay,
-          planned_vessel(plan, stay.batch, stay.stage + 1),
+          planned_vessels(plan, stay.batch, stay.stage + 1),
           minute,
         )
       }
@@ -134,7 +141,7 @@ pub spec fn has_no_needless_wait(plan: Plan, stays: [Stay], minute: Minute) -> B
 // limit has run out.
 pub spec fn describes(plan: Plan, holdup: Holdup, stay: Stay) -> Bool {
   (holdup.batch, holdup.stage, holdup.vessel) == (stay.batch, stay.stage, stay.step.vessel)
-    and holdup.wants == planned_vessel(plan, stay.batch, stay.stage + 1)
+    and holdup.wants == planned_vessels(plan, stay.batch, stay.stage + 1).first()
     and holdup.from == stay.ready
     and holdup.to == stay.exit?.span.from
     and planned_stage(plan, stay) is some(stage)
@@ -157,16 +164,16 @@ pub spec fn lists_every_holdup(plan: Plan, stays: [Stay], listed: [Holdup]) -> B
     }
 }
 
-// A batch never gets past the point where it needs a vessel that the holder never leaves.
+// A batch never gets as far as some stage, and the holder never leaves a vessel that would do.
 pub spec fn waits_on(plan: Plan, stays: [Stay], id: BatchId, holder: BatchId) -> Bool {
   (not has_stay(stays, id, 0)
-      and planned_vessel(plan, id, 0) is some(first)
-      and is_left_in(stays, holder, first))
+      and any first in planned_vessels(plan, id, 0) { is_left_in(stays, holder, first) })
     or any stay in stays {
       stay.batch == id
         and stay.exit is none
-        and planned_vessel(plan, id, stay.stage + 1) is some(next)
-        and is_left_in(stays, holder, next)
+        and any next in planned_vessels(plan, id, stay.stage + 1) {
+          is_left_in(stays, holder, next)
+        }
     }
 }
 
@@ -186,7 +193,9 @@ pub spec fn is_circular_wait(plan: Plan, stays: [Stay], batches: [BatchId]) -> B
     })
     and wait_only_on_each_other(plan, stays, batches)
     and every inner: List<BatchId> {
-      if inner.size > 0 and is_among(inner, batches) and wait_only_on_each_other(plan, stays, inner) {
+      if inner.size > 0
+          and is_among(inner, batches)
+          and wait_only_on_each_other(plan, stays, inner) {
         is_among(batches, inner)
       }
     }

@@ -21,8 +21,17 @@ pub spec fn is_left_in(stays: [Stay], batch: BatchId, vessel: VesselId) -> Bool 
   }
 }
 
+pub spec fn are_left_in(stays: [Stay], batches: [BatchId], vessels: [VesselId]) -> Bool {
+  batches.size == vessels.size
+    and every i, vessel in vessels { is_left_in(stays, batches[i], vessel) }
+}
+
 pub spec fn is_full(stays: [Stay], vessel: VesselId, minute: Minute) -> Bool {
   any stay in stays { stay.step.vessel == vessel and stay.occupies(minute) }
+}
+
+pub spec fn are_full(stays: [Stay], vessels: [VesselId], minute: Minute) -> Bool {
+  vessels.size > 0 and every vessel in vessels { is_full(stays, vessel, minute) }
 }
 
 pub spec fn is_pumping(stays: [Stay], pump: Int, minute: Minute) -> Bool {
@@ -46,16 +55,16 @@ pub spec fn waits_over(stay: Stay, minutes: Int) -> Bool {
   if stay.exit is some(exit) { exit.span.from - stay.ready > minutes } else { true }
 }
 
-// It needs a transfer, and its next vessel is full or every pump is busy. `next` is none for the
-// filling line.
+// It needs a transfer, and every vessel that would do is full or every pump is busy. `next` is
+// empty for the filling line.
 pub spec fn is_blocked(
   stays: [Stay],
   pumps: Int,
   stay: Stay,
-  next: VesselId?,
+  next: [VesselId],
   minute: Minute,
 ) -> Bool {
-  next != stay.step.vessel
-    and ((next is some(vessel) and is_full(stays, vessel, minute))
+  not next.has(stay.step.vessel)
+    and (are_full(stays, next, minute)
       or every pump in 0..pumps { is_pumping(stays, pump, minute) })
 }

@@ -1,23 +1,31 @@
 // Plays batches through the plant, by always making whichever move can begin soonest.
 import ./plan { max_batches }
 import ./reading {
-  has_no_repeats, has_started, has_stay, is_blocked, is_full, is_left_in, is_pumping, is_waiting,
+  are_full, are_left_in, has_no_repeats, has_started, has_stay, is_blocked, is_full, is_left_in,
+  is_pumping, is_waiting,
 }
 import ./recipe { max_stages }
 import ./timeline { Stay, Step, Timeline }
-import ./units { BatchId, Minute, VesselId, minutes_a_week }
+import ./units { BatchId, Length, Minute, VesselId, minutes_a_week }
 
 part proofs/schedule
 
-pub data Job { batch: BatchId, due: Minute, steps: List<Step> }
+// One stage of a job. `vessels` are those that would do, in the order that they're preferred.
+pub data Need { vessels: List<VesselId>, work: Length, transfer: Length }
 
-// A wait that never ends: `stage` needs `vessel`, and `holder` never leaves it.
-pub data Stall { stage: Int, vessel: VesselId, holder: BatchId, since: Minute }
+pub data Job { batch: BatchId, due: Minute, steps: List<Need> }
+
+// A wait that never ends: `stage` needs one of `vessels`, and `holders` has the batch that never
+// leaves each.
+pub data Stall { stage: Int, vessels: List<VesselId>, holders: List<BatchId>, since: Minute }
 
 pub data Schedule { timeline: Timeline, stalls: Map<BatchId, Stall> }
 
 // Where a job has got to. `stay` is none until it starts, and `stage` is the one that it does next.
 data Progress { stay: Size? = none, stage: Size = 0, ready: Minute, is_canned: Bool = false }
+
+// `into` is none for the filling line.
+data Move { minute: Minute, into: VesselId? }
 
 spec fn are_distinct(jobs: [Job]) -> Bool {
   every j, later in jobs {
@@ -27,17 +35,26 @@ spec fn are_distinct(jobs: [Job]) -> Bool {
 
 spec fn fit_a_plan(jobs: [Job]) -> Bool {
   jobs.size <= max_batches and every job in jobs {
-    0 <= job.due <= minutes_a_week and job.steps.size <= max_stages
+    0 <= job.due <= minutes_a_week
+      and job.steps.size <= max_stages
+      and every need in job.steps { need.vessels.size > 0 }
   }
 }
 
-// The stay is one of the job's steps, isn't early, and only ends in canning if it's the last.
+// There are none after a job's last stage.
+spec fn vessels_at(job: Job, stage: Int) -> [VesselId] { job.steps.get(stage)?.vessels else [] }
+
+// The stay is one of the job's steps, isn't early, and only ends in canning if it's the last. It's
+// pumped out just if its vessel won't do for the next.
 spec fn is_step_of(stay: Stay, job: Job) -> Bool {
   0 <= stay.stage < job.steps.size
-    and stay.step == job.steps[stay.stage]
+    and job.steps[stay.stage].vessels.has(stay.step.vessel)
+    and stay.step.work == job.steps[stay.stage].work
+    and stay.step.transfer == job.steps[stay.stage].transfer
     and job.due <= stay.entry.from
     and (if stay.exit is some(exit) {
       (exit.next is none) == (stay.stage == job.steps.size - 1)
+        and (exit.pump is none) == vessels_at(job, stay.stage + 1).has(stay.step.vessel)
     } else {
       true
     })
@@ -55,11 +72,11 @@ spec fn has_made(stays: [Stay], job: Job, moves: Int) -> Bool {
     }
 }
 
-// The job's next vessel has another batch in it for good.
+// Each vessel that would do for the job's next stage has another batch in it for good.
 spec fn is_real(stall: Stall, job: Job, stays: [Stay]) -> Bool {
-  job.steps.get(stall.stage)?.vessel == stall.vessel
-    and stall.holder != job.batch
-    and is_left_in(stays, stall.holder, stall.vessel)
+  job.steps.get(stall.stage)?.vessels == stall.vessels
+    and are_left_in(stays, stall.holders, stall.vessels)
+    and not stall.holders.has(job.batch)
     and (if stall.stage == 0 {
       stall.since == job.due
     } else {
@@ -73,10 +90,10 @@ spec fn waits_only_if_blocked(stays: [Stay], pumps: Int, job: Job, minute: Minut
   (job.steps.is_empty()
       or minute < job.due
       or has_started(stays, job.batch, minute)
-      or is_full(stays, job.steps[0].vessel, minute))
+      or are_full(stays, job.steps[0].vessels, minute))
     and every stay in stays {
       if stay.batch == job.batch and is_waiting(stay, minute) {
-        is_blocked(stays, pumps, stay, job.steps.get(stay.stage + 1)?.vessel, minute)
+        is_blocked(stays, pumps, stay, vessels_at(job, stay.stage + 1), minute)
       }
     }
 }
@@ -152,13 +169,39 @@ pub fn run(jobs: [Job], pumps: Size) -> Schedule {
   Schedule { timeline, stalls }
 }
 
-fn move_time(timeline: Timeline, job: Job, progress: Progress) -> Minute? {
+fn Need.step_in(self, vessel: VesselId) -> Step {
+  Step { vessel, work: @work, transfer: @transfer }
+}
+
+// A job's next move, if no other job moves first. A mix stays where it is if that vessel would do.
+fn next_move(timeline: Timeline, job: Job, progress: Progress) -> Move? {
   if progress.is_canned { return none }
 
-  match progress.stay {
-    some(stay) => timeline.exit_time(stay, job.steps.get(progress.stage))
-    none => timeline.empty_from(job.steps[0].vessel, job.due)
+  index = progress.stay else return first_empty(timeline, job.steps[0].vessels, job.due)
+  pumpable = try timeline.exit_time(index, none)
+  need = job.steps.get(progress.stage) else return Move { minute: pumpable, into: none }
+  stay = timeline.stays[index]
+  if need.vessels.has(stay.step.vessel) {
+    return Move { minute: stay.ready, into: stay.step.vessel }
   }
+
+  first_empty(timeline, need.vessels, pumpable)
+}
+
+// The first minute from `due` on when any of the vessels is empty, and the first that's empty then.
+fn first_empty(timeline: Timeline, vessels: [VesselId], due: Minute) -> Move? {
+  var first: Move? = none
+  for vessel in vessels {
+    minute = timeline.empty_from(vessel, due) else continue
+    if first is some(earlier) and earlier.minute <= minute { continue }
+    first = Move { minute, into: vessel }
+  }
+
+  first
+}
+
+fn move_time(timeline: Timeline, job: Job, progress: Progress) -> Minute? {
+  next_move(timeline, job, progress)?.minute
 }
 
 // In a tie, a mix that's already in a vessel goes before a new batch, since only it can spoil.
@@ -206,9 +249,11 @@ fn advance(edit timeline: Timeline, job: Job, edit progress: Progress) {
   claim move_time(old timeline, job, old progress) is some(now)
     and only_moves(old timeline.stays, timeline.stays, job.batch, now)
 
+  move = next_move(timeline, job, progress) else panic("the batch has nowhere to go")
+  next = move.into.map(vessel => job.steps[progress.stage].step_in(vessel))
   progress.stay = match progress.stay {
-    some(stay) => timeline.move_on(stay, job.steps.get(progress.stage))
-    none => timeline.start(job.batch, job.steps[0], job.due)
+    some(stay) => timeline.move_on(stay, next)
+    none => timeline.start(job.batch, next else panic("a batch has no stages"), job.due)
   }
 
   progress.stage += 1
@@ -223,7 +268,10 @@ fn stall(timeline: Timeline, job: Job, progress: Progress) -> Stall {
   proved require move_time(timeline, job, progress) is none
   claim result.stage == progress.stage and is_real(result, job, timeline.stays)
 
-  vessel = job.steps[progress.stage].vessel
-  holder = timeline.holder(vessel) else panic("a batch stopped although its next vessel is free")
-  Stall { stage: progress.stage, vessel, holder, since: progress.ready }
+  vessels = job.steps[progress.stage].vessels
+  holders = vessels.map(vessel => {
+    timeline.holder(vessel) else panic("a batch stopped although a vessel is free")
+  })
+
+  Stall { stage: progress.stage, vessels, holders, since: progress.ready }
 }

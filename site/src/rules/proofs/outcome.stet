@@ -7,7 +7,8 @@ spec fn is_planned_job(plan: Plan, job: Job) -> Bool {
     and job.due == batch.due
     and job.steps.size == made.stages.size
     and every i, step in job.steps {
-      step.vessel == batch.route[i]
+      step.vessels == planned_vessels(plan, job.batch, i)
+        and step.vessels.size > 0
         and step.work == made.stages[i].work
         and step.transfer == made.stages[i].transfer
     }
@@ -38,11 +39,11 @@ proof fn stalls_give_the_real_waits(
   require has_only_planned_stays(plan, stays) and leaves_nothing_out(plan, stays, stalls)
   require stalls_are_real(plan, stays, stalls)
   require every minute: Minute { no_vessel_holds_two(stays, minute) }
-  require every id: BatchId { waits.get(id) == stalls.get(id).map(stall => [stall.holder]) }
+  require every id: BatchId { waits.get(id) == stalls.get(id)?.holders }
   claim are_the_real_waits(plan, stays, waits)
   claim are_all_stuck(waits)
 
-  // Only one batch is left in a vessel, so a batch waits on just one other.
+  // Only one batch is left in a vessel, so a stall names all that its batch waits on.
   prove every a in stays {
     every b in stays {
       if a.step.vessel == b.step.vessel and a.exit is none and b.exit is none { a == b }
