@@ -73,7 +73,8 @@ view Stop(batch: BatchId, index: Int, stage: Stage) {
         value={vessel}
         on.change={desk.commit(desk.plan.with_vessel(batch, index, value))}
       >
-        for id in desk.plan.vessels_of(stage.kind) {
+        <option value="">"First free"</option>
+        for id in desk.plan.vessels_for(stage) {
           <option value={id}>{desk.plan.vessel(id).name}</option>
         }
       </select>

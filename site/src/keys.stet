@@ -51,9 +51,12 @@ fn shift(batch: BatchId, minutes: Int) {
   desk.change(plan => plan.set_due(batch, plan.batch(batch).due + minutes))
 }
 
+// A first-free stage that never starts is only in the queue, which is below every vessel.
 fn change_lane(batch: BatchId, stage: Int, step: Int) {
-  vessel = desk.plan.batch(batch).route[stage]
-  choices = desk.plan.vessels_of(desk.plan.vessel(vessel).kind)
-  neighbor = choices.get((choices.find(vessel) else return) + step) else return
+  choices = desk.plan.vessels_for(desk.plan.recipe_of(batch).stages[stage])
+  pin = desk.plan.batch(batch).route[stage]
+  lane = if pin is none { desk.outcome.vessel(batch, stage) } else { pin }
+  neighbor =
+    choices.get((choices.find_where(id => id == lane) else choices.size) + step) else return
   desk.commit(desk.plan.with_vessel(batch, stage, neighbor))
 }

@@ -14,9 +14,7 @@ pub view PlantEditor(on.close) {
     <div class="kinds">
       for kind in Kind.all { <Vessels kind={kind}/> }
     </div>
-    <p>
-      "A removed vessel’s stages go to the first other one of its kind. One of each kind has to stay."
-    </p>
+    <p>"A removed vessel’s stages become first free. One of each kind has to stay."</p>
     <footer>
       <label>
         "Transfer pumps"

@@ -1,5 +1,5 @@
 import test_tabs { css }
-import ./pages { lane_of, open_with }
+import ./pages { lane_of, open_with, saved_plan }
 import ./rules/fixtures { queue_for_the_tank }
 
 with test_tabs
@@ -15,7 +15,7 @@ test "the chart's lanes follow the plant" {
   tab.click("Done")
   expect tab.texts(css(".lane-names li"))
     == ["Cowles", "Tank 1", "Tank 2", "Pump 1", "Pump 2", "Not started"]
-  expect lane_of(tab, "#bar-2-0") == "Cowles"
+  expect lane_of(tab, "#bar-2-0") == "Cowles" and saved_plan(tab).is_first_free(2, 0)
 }
 
 test "a blank or repeated name is turned down" {

@@ -53,7 +53,7 @@ view StayBar(stay: Stay, made: Recipe, lanes: Layout) {
       </span>
     }
     if stay.exit is none and desk.outcome.stalls.get(stay.batch) is some(stall) {
-      <em class="stalled">"waits for {words.batch_list(stall.holders)}"</em>
+      <em class="stalled">"waits for {words.batch_choice(stall.holders)}"</em>
     }
   </button>
 }

@@ -69,11 +69,12 @@ view Drawing() {
       </pattern>
     </defs>
     <Pipes/>
-    for flow in scene.flows(desk.plan, desk.outcome, playhead.minute) { <Stream flow={flow}/> }
+    for flow in scene.flows(desk.outcome, playhead.minute) { <Stream flow={flow}/> }
     for id in @order {
       held = scene.contents(desk.plan, desk.outcome, id, playhead.minute)
       <VesselDrawing vessel={desk.plan.vessel(id)} held={held} x={center(id)} label_y={label_y}/>
-      if held is some(mix) and mix.awaits is some(next) {
+      mix = held else continue
+      for next in mix.awaits {
         <WaitArrow
           from={id}
           to={next}

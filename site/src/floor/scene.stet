@@ -1,11 +1,18 @@
 // What's in each vessel at one minute.
 import ../chart/layout { Phase, segments }
+import ../rules/holdups { holders_at }
 import ../rules/outcome { Outcome }
 import ../rules/plan { Plan }
 import ../rules/units { BatchId, Minute, VesselId }
 
-// `level` is a percentage. `awaits` is the mix's next vessel, while another batch is in that.
-pub data Contents { batch: BatchId, phase: Phase, level: Int, caption: Text, awaits: VesselId? }
+// `level` is a percentage. `awaits` has the vessels that would do next, while they're all full.
+pub data Contents {
+  batch: BatchId,
+  phase: Phase,
+  level: Int,
+  caption: Text,
+  awaits: List<VesselId>,
+}
 
 // A transfer that's under way. `to` is none if it goes to the filling line.
 pub data Flow { key pump: Int, batch: BatchId, from: VesselId, to: VesselId? }
@@ -16,8 +23,9 @@ pub fn contents(plan: Plan, outcome: Outcome, vessel: VesselId, minute: Minute) 
   part = try segments(stay, holdup?.expiry, minute + 1).first_where(it => it.span.has(minute))
   done = (minute - part.span.from) * 100 / part.span.minutes()
 
-  is_next_taken = outcome.stays.any(it => it.step.vessel == holdup?.wants and it.occupies(minute))
-  awaits = if part.phase is :blocked | :overdue and is_next_taken { holdup?.wants } else { none }
+  wants = holdup?.wants else []
+  is_next_taken = holders_at(outcome.stays, wants, minute) is not none
+  awaits = if part.phase is :blocked | :overdue and is_next_taken { wants } else { [] }
   (level, caption): (Int, Text) = match part.phase {
     :filling => (done, "filling")
     :working => (100, "{plan.recipe_of(stay.batch).stages[stay.stage].name}")
@@ -29,11 +37,11 @@ pub fn contents(plan: Plan, outcome: Outcome, vessel: VesselId, minute: Minute) 
   Contents { batch: stay.batch, phase: part.phase, level, caption, awaits }
 }
 
-pub fn flows(plan: Plan, outcome: Outcome, minute: Minute) -> List<Flow> {
+pub fn flows(outcome: Outcome, minute: Minute) -> List<Flow> {
   outcome.stays.filter_map(stay => {
     exit = try stay.exit
     if not exit.span.has(minute) { return none }
-    to = plan.batch(stay.batch).route.get(stay.stage + 1)
+    to = outcome.vessel(stay.batch, stay.stage + 1)
     Flow { pump: try exit.pump, batch: stay.batch, from: stay.step.vessel, to }
   })
 }

@@ -1,5 +1,6 @@
 import test_tabs { css, role, wait }
 import ../pages { open_with }
+import ../rules/choices { both_tanks_taken, twin_tanks, two_pairs }
 import ../rules/fixtures {
   blue, circle_of_fifteen, circle_of_three, green, mixer_1, mixer_2, plan_with, queue_for_the_tank,
   red, tank_1,
@@ -105,4 +106,53 @@ test "the keyboard can find out what a figure's ∞ means" {
   wait(1s)
   expect tab.texts(role(:tooltip))
     == ["Time that finished mixes wait in their vessels. ∞ is a wait that never ends."]
+}
+
+test "a first-free stage's wait names every vessel that would do, and who held them" {
+  tab = open_with(twin_tanks())
+  expect tab.texts(css(".figures strong")) == ["09:10", "1 h", "40 min", "1 batch", "None"]
+  expect tab.texts(css(".waits td")).chunks(6).map(row => row.join(" | ")) == [
+    "B3 | Mix | Mixer 1 | 07:10 | 40 min | Tank 1 or Tank 2 (held by B1 and B2)",
+    "B2 | Mix | Mixer 2 | 06:30 | 10 min | the pump (busy with B1)",
+    "B2 | Rest | Tank 2 | 07:50 | 10 min | the pump (busy with B3)",
+  ]
+  expect tab.has_text(css(".held p"), "It keeps for 15 min, which runs out at 07:25.")
+
+  tab.click("B3 Mix")
+  expect tab.texts(css(".inspector li p"))[0]
+    .starts_with("Starts 40 min late, waiting for Mixer 1 or Mixer 2 (held by B1 and B2).")
+}
+
+test "a circle has the batch in each vessel that would do, until the stage is pinned" {
+  tab = open_with(both_tanks_taken(blue))
+  expect tab.texts(css(".circle h3, .circle li")) == [
+    "Circular wait from 06:50: B1, B2 and B3",
+    "B1 is in Mixer 1 and needs Tank 1, which holds B2, or Tank 2, which holds B3",
+    "B2 is in Tank 1 and needs Mixer 1, which holds B1",
+    "B3 is in Tank 2 and needs Mixer 1, which holds B1",
+  ]
+  expect tab.texts(css(".stalled")) == ["waits for B2 or B3", "waits for B1", "waits for B1"]
+  expect tab.count(css(".loop path")) == 4 and tab.count(css("#floor .circular")) == 4
+
+  tab.click("B1 Mix")
+  tab.type("Vessel for Rest", "Tank 1")
+  expect tab.texts(css(".circle h3")) == ["Circular wait from 06:40: B1 and B2"]
+  expect tab.has_text(css(".circle p"), "Stuck behind them: B3.")
+  expect tab.count(css(".loop path")) == 2 and tab.count(css("#floor .circular")) == 2
+}
+
+test "a batch is listed behind each circle that its waits lead to" {
+  tab = open_with(two_pairs())
+  expect tab.texts(css(".circle h3")) == ["Circular wait from 06:40: B1 and B2"]
+  expect tab.has_text(css(".circle p"), "Stuck behind them: B3, B4 and B5.")
+  tab.click("B5 never starts")
+  expect tab.texts(css(".inspector li p"))[0]
+    == "Never starts, since B1 never leaves Mixer 1 and B3 never leaves Mixer 2."
+
+  tab.click("B3 Mix")
+  tab.type("Vessel for Rest", "Tank 2")
+  expect tab.texts(css(".circle h3"))
+    == ["Circular wait from 06:40: B1 and B2", "Circular wait from 06:40: B3 and B4"]
+  expect tab.texts(css(".circle p"))
+    == List.filled(2, "Two full vessels can’t trade contents. Stuck behind them: B5.")
 }

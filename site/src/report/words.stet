@@ -1,10 +1,10 @@
 // The sentences that describe an outcome.
 import ../rules/clock
 import ../rules/harm { Harm, Overstay }
-import ../rules/holdups { Holdup }
+import ../rules/holdups { Holdup, holders_during }
 import ../rules/outcome { Outcome }
 import ../rules/plan { Plan }
-import ../rules/units { BatchId }
+import ../rules/units { BatchId, Span, VesselId }
 
 fn listed(names: [Text], last_joint: Str) -> Text {
   last = names.last() else return ""
@@ -13,14 +13,22 @@ fn listed(names: [Text], last_joint: Str) -> Text {
 
 pub fn batch_list(batches: [BatchId]) -> Text { listed(batches.map(batch => "B{batch}"), "and") }
 
+pub fn batch_choice(batches: [BatchId]) -> Text { listed(batches.map(batch => "B{batch}"), "or") }
+
 expect batch_list([4]) == "B4" and batch_list([4, 1, 2]) == "B4, B1 and B2"
+
+pub fn vessel_choice(plan: Plan, vessels: [VesselId]) -> Text {
+  listed(vessels.map(id => "{plan.vessel(id).name}"), "or")
+}
+
+fn held_by(plan: Plan, vessels: [VesselId], holders: [BatchId]) -> Text {
+  "{vessel_choice(plan, vessels)} (held by {batch_list(holders)})"
+}
 
 // This can follow "waits for".
 pub fn cause(plan: Plan, holdup: Holdup) -> Text {
   var parts = List<Text>()
-  if holdup.wants is some(vessel) and not holdup.holders.is_empty() {
-    parts.push("{plan.vessel(vessel).name} (held by {batch_list(holdup.holders)})")
-  }
+  if not holdup.holders.is_empty() { parts.push(held_by(plan, holdup.wants, holdup.holders)) }
 
   if not holdup.pumpers.is_empty() {
     pump = if plan.pumps == 1 { "the pump" } else { "a pump" }
@@ -52,8 +60,11 @@ pub fn stage_story(plan: Plan, outcome: Outcome, batch: BatchId, stage: Int) -> 
   }
 
   var sentences = List<Text>()
-  late = stay.entry.from - plan.batch(batch).due
-  if stage == 0 and late > 0 { sentences.push("Starts {clock.length(late)} late.") }
+  queued = Span { from: plan.batch(batch).due, to: stay.entry.from }
+  if stage == 0 and queued.minutes() > 0 {
+    sentences.push(late_start(plan, outcome, batch, queued))
+  }
+
   sentences.push("Works from {clock.moment(stay.entry.to)} to {clock.moment(stay.ready)}.")
   if outcome.holdup(batch, stage) is some(holdup) {
     sentences.push("Waits {wait_length(holdup)} for {cause(plan, holdup)}.")
@@ -72,6 +83,14 @@ pub fn stage_story(plan: Plan, outcome: Outcome, batch: BatchId, stage: Int) -> 
   sentences.join(" ")
 }
 
+fn late_start(plan: Plan, outcome: Outcome, batch: BatchId, queued: Span) -> Text {
+  late = "Starts {clock.length(queued.minutes())} late"
+  if not plan.is_first_free(batch, 0) { return "{late}." }
+
+  wants = plan.would_do(batch, 0)
+  "{late}, waiting for {held_by(plan, wants, holders_during(outcome.stays, wants, queued))}."
+}
+
 // How the same batches differ between two plans.
 pub fn changes(before: Plan, after: Plan) -> List<Text> {
   var sentences = List<Text>()
@@ -84,8 +103,15 @@ pub fn changes(before: Plan, after: Plan) -> List<Text> {
     }
 
     for index, stage in after.recipe_of(id).stages {
-      if earlier.route.get(index) == batch.route[index] { continue }
-      sentences.push("B{id}’s {stage.name} moves to {after.vessel(batch.route[index]).name}.")
+      (was, now) = (earlier.route.get(index) else none, batch.route[index])
+      if was == now { continue }
+      change = match now {
+        none => "becomes first free"
+        some(pin) if was is none => "is pinned to {after.vessel(pin).name}"
+        some(pin) => "moves to {after.vessel(pin).name}"
+      }
+
+      sentences.push("B{id}’s {stage.name} {change}.")
     }
   }
 

@@ -8,7 +8,8 @@ import ./recipe { Kind, Recipe, Stage, max_stages }
 pub type BatchCount = Int where 0 <= it <= 12
 
 // A draw with fewer batches has the same plant and the same first batches, so failures shrink.
-pub data Draw { seed: u32, batches: BatchCount }
+// Unless it `has_choices`, every stage is pinned.
+pub data Draw { seed: u32, batches: BatchCount, has_choices: Bool }
 
 pub fn drawn_plan(draw: Draw) -> Plan {
   var rng = random.new(draw.seed)
@@ -37,7 +38,18 @@ pub fn drawn_plan(draw: Draw) -> Plan {
 
   // This leaves a gap, so that a batch's number isn't always its place in the plan.
   if draw.seed % 3 == 0 { plan.remove_batch(2) }
+  if draw.has_choices { add_choices(edit plan, draw.seed) }
   plan
+}
+
+fn add_choices(edit plan: Plan, seed: u32) {
+  var rng = random.new(u64(seed) + 1)
+  share = [0.3, 0.7, 1.0][rng.below(3)]
+  for id, batch in copy plan.batches {
+    for index in 0..batch.route.size {
+      if rng.chance(share) { plan.set_vessel(id, index, none) }
+    }
+  }
 }
 
 fn drawn_recipe(edit rng: Rng, tick: Int) -> Recipe {
@@ -54,7 +66,11 @@ fn drawn_recipe(edit rng: Rng, tick: Int) -> Recipe {
 
 // The same busy plans on every run, for a test to try as well as those that are generated for it.
 pub fn fixed_draws() -> List<Draw> {
-  List.filled_by(300, seed => Draw { seed: u32(seed), batches: 5 + seed % 8 })
+  List.filled_by(450, seed => Draw {
+    seed: u32(seed),
+    batches: 5 + seed % 8,
+    has_choices: seed >= 300,
+  })
 }
 
 // The stuck batches and then the overlong holds that the page lists. Tests judge a search by this,
@@ -81,7 +97,15 @@ test "the fixed draws have every kind of trouble" {
   expect holdups.any(it => it.to is none and it.holders.size > 1)
   expect holdups.any(it => it.to is not none and it.minutes() == it.hold_limit)
   expect holdups.any(it => it.expiry is not none and it.stage > 2)
-  expect holdups.any(it => it.expiry is not none and it.wants is none)
+  expect holdups.any(it => it.expiry is not none and it.wants.is_empty())
   expect circles.any(it => it.batches.size > 3 and not it.behind.is_empty())
   expect outcomes.any(outcome => outcome.circles.size > 1)
+
+  expect holdups.any(it => it.wants.size > 1 and it.holders.size > it.wants.size)
+  expect holdups.any(
+    it => it.wants.size > 1 and not it.holders.is_empty() and not it.pumpers.is_empty()
+  )
+  expect outcomes.any(outcome => outcome.circles.any(circle => {
+    circle.batches.any(batch => outcome.stalls[batch].holders.size > 1)
+  }))
 }

@@ -21,9 +21,13 @@ fn send_stages(plan: Plan, tank: VesselId, steering: Steering) -> Plan {
   for _ in 0..max_rounds {
     before = least
     for (batch, stage) in tank_stages(plan) {
+      if plan.is_first_free(batch, stage) { continue }
       is_moved = best.batch(batch).route[stage] == tank
-      trial =
-        best.with_vessel(batch, stage, if is_moved { plan.batch(batch).route[stage] } else { tank })
+      trial = best.with_vessel(
+        batch,
+        stage,
+        if is_moved { plan.batch(batch).route[stage] } else { some(tank) },
+      )
       rank = steering.rank(trial)
       if rank < least or (is_moved and rank == least) {
         best = trial
@@ -39,8 +43,10 @@ fn send_stages(plan: Plan, tank: VesselId, steering: Steering) -> Plan {
 
 // A tank that the plant already has, and that could do the new one's work at least as well.
 pub fn spare(plan: Plan, enlarged: Plan) -> VesselId? {
-  moved = tank_stages(enlarged)
-    .filter(((batch, stage)) => not plan.vessels.has(enlarged.batch(batch).route[stage]))
+  moved = tank_stages(enlarged).filter(
+    ((batch, stage)) => enlarged.batch(batch).route[stage] is some(pin)
+      and not plan.vessels.has(pin)
+  )
   if moved.is_empty() { return none }
 
   target = Totals(enlarged).trouble()

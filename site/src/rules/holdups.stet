@@ -1,15 +1,15 @@
 // Explains each stretch of time that a finished mix spends blocking its vessel.
 import ./timeline { Stay }
-import ./units { BatchId, Minute, VesselId }
+import ./units { BatchId, Minute, Span, VesselId }
 
-// `to` is none if the wait never ends, and `wants` is none if the mix is only waiting to be canned.
-// `holders` are in the vessel that it wants. `pumpers` have the pumps when nothing else is in its
-// way.
+// `to` is none if the wait never ends, and `wants` has the vessels that would do, of which there
+// are none if the mix is only waiting to be canned. `holders` are in those while they're all full.
+// `pumpers` have the pumps when nothing else is in its way.
 pub data Holdup {
   batch: BatchId,
   stage: Int,
   vessel: VesselId,
-  wants: VesselId?,
+  wants: List<VesselId>,
   from: Minute,
   to: Minute?,
   hold_limit: Int?,
@@ -32,7 +32,7 @@ pub fn expiry(stay: Stay, hold_limit: Int?) -> Minute? {
   if stay.exit is some(exit) and exit.span.from <= deadline { none } else { deadline }
 }
 
-pub fn explain(stay: Stay, wants: VesselId?, hold_limit: Int?, stays: [Stay]) -> Holdup? {
+pub fn explain(stay: Stay, wants: [VesselId], hold_limit: Int?, stays: [Stay]) -> Holdup? {
   claim (result is none) == (stay.exit?.span.from == stay.ready)
   claim if result is some(it) {
     (it.batch, it.stage, it.vessel) == (stay.batch, stay.stage, stay.step.vessel)
@@ -58,9 +58,8 @@ pub fn explain(stay: Stay, wants: VesselId?, hold_limit: Int?, stays: [Stay]) ->
   }
 
   for minute in turning_points(stays, stay.ready, to) {
-    if stays.first_where(other => other.step.vessel == wants and other.occupies(minute))
-        is some(holder) {
-      add_once(edit holdup.holders, holder.batch)
+    if holders_at(stays, wants, minute) is some(holders) {
+      for holder in holders { add_once(edit holdup.holders, holder) }
     } else {
       for other in stays {
         if other.exit is some(exit) and exit.span.has(minute) {
@@ -71,6 +70,30 @@ pub fn explain(stay: Stay, wants: VesselId?, hold_limit: Int?, stays: [Stay]) ->
   }
 
   holdup
+}
+
+// The batch in each of the vessels, if they're all full at that minute.
+pub fn holders_at(stays: [Stay], vessels: [VesselId], minute: Minute) -> List<BatchId>? {
+  var holders = List<BatchId>()
+  for vessel in vessels {
+    holder = try stays.first_where(stay => stay.step.vessel == vessel and stay.occupies(minute))
+    holders.push(holder.batch)
+  }
+
+  if holders.is_empty() { none } else { holders }
+}
+
+// The batches that keep the vessels full, while another waits to start in one.
+pub fn holders_during(stays: [Stay], vessels: [VesselId], wait: Span) -> List<BatchId> {
+  var holders = List<BatchId>()
+  for minute in turning_points(stays, wait.from, wait.to) {
+    for holder in holders_at(stays, vessels, minute)
+        else panic("a batch waits for an empty vessel") {
+      add_once(edit holders, holder)
+    }
+  }
+
+  holders
 }
 
 // What's in the way can only change when some stay begins or ends.

@@ -5,12 +5,11 @@ import ./plan { Plan }
 // A plain model, which watches a stay once a minute and notes who's in its way. It shares no helper
 // with `explain`.
 fn watch(plan: Plan, stay: Stay, stays: [Stay]) -> Holdup? {
-  route = plan.batch(stay.batch).route
   var seen = Holdup {
     batch: stay.batch,
     stage: stay.stage,
-    vessel: route[stay.stage],
-    wants: route.get(stay.stage + 1),
+    vessel: stay.step.vessel,
+    wants: vessels_that_would_do(plan, stay.batch, stay.stage + 1),
     from: stay.ready,
     to: stay.exit?.span.from,
     hold_limit: plan.recipe_of(stay.batch).stages[stay.stage].hold_limit,
@@ -21,10 +20,11 @@ fn watch(plan: Plan, stay: Stay, stays: [Stay]) -> Holdup? {
   end = seen.to else (still_from(stays) + (seen.hold_limit else 0) + 1)
   for minute in stay.ready..end {
     if minute - stay.ready == seen.hold_limit { seen.expiry = minute }
-    holders = stays.filter(it => {
-      it.step.vessel == seen.wants and it.entry.from <= minute < (it.exit?.span.to else end)
-    })
+    var holders = seen.wants.flat_map(vessel => stays.filter(it => {
+      it.step.vessel == vessel and it.entry.from <= minute < (it.exit?.span.to else end)
+    }))
 
+    if holders.size < seen.wants.size { holders.clear() }
     for holder in holders {
       if not seen.holders.has(holder.batch) { seen.holders.push(holder.batch) }
     }
@@ -38,6 +38,12 @@ fn watch(plan: Plan, stay: Stay, stays: [Stay]) -> Holdup? {
   }
 
   if end == stay.ready { none } else { seen }
+}
+
+fn vessels_that_would_do(plan: Plan, batch: BatchId, index: Int) -> List<VesselId> {
+  stage = plan.recipe_of(batch).stages.get(index) else return []
+  pin = plan.batch(batch).route[index]
+  plan.vessels_of(stage.kind).filter(vessel => pin is none or pin == vessel)
 }
 
 fn still_from(stays: [Stay]) -> Minute {
@@ -56,6 +62,20 @@ fn expect_watched_holdups(plan: Plan) {
     == watched.sorted_by(it => (it.from, it.batch)).map(with_sorted_pumpers)
 
   starts = outcome.stays.filter(stay => stay.stage == 0)
+  for start in starts {
+    wait = Span { from: plan.batch(start.batch).due, to: start.entry.from }
+    if wait.minutes() == 0 { continue }
+    wants = vessels_that_would_do(plan, start.batch, 0)
+    in_the_way = outcome.stays.filter(it => {
+      wants.has(it.step.vessel)
+        and it.entry.from < wait.to
+        and wait.from < (it.exit?.span.to else wait.to)
+    })
+
+    expect holders_during(outcome.stays, wants, wait).sorted()
+      == plan.batches.keys().filter(id => in_the_way.any(it => it.batch == id))
+  }
+
   expected = Totals {
     stuck: plan.batches.keys()
       .filter(id => outcome.stay(id, plan.batch(id).route.size - 1) is none),

@@ -129,7 +129,7 @@ fn job_for(plan: Plan, id: BatchId) -> Job {
   batch = plan.batch(id)
   stages = plan.recipe_of(id).stages
   steps = List.filled_by(stages.size, i => Need {
-    vessels: [batch.route[i]],
+    vessels: plan.would_do(id, i),
     work: stages[i].work,
     transfer: stages[i].transfer,
   })
@@ -149,7 +149,7 @@ fn holdups_in(plan: Plan, stays: [Stay]) -> List<Holdup> {
   for at, stay in stays {
     invariant lists_every_holdup(plan, stays[..at], found)
 
-    wants = plan.batch(stay.batch).route.get(stay.stage + 1)
+    wants = plan.would_do(stay.batch, stay.stage + 1)
     found.push(holdups.explain(stay, wants, hold_limit(plan, stay), stays) else continue)
   }
 

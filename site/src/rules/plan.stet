@@ -14,12 +14,17 @@ pub type Due = Int where 0 <= it <= minutes_a_week
 
 pub data Vessel { name: Name, kind: Kind }
 
-// `route` has a vessel for each of the recipe's stages.
-pub data Batch { recipe: RecipeId, due: Due, route: List<VesselId> }
+// `route` has the vessel that each of the recipe's stages is pinned to, or none if it's first free.
+pub data Batch { recipe: RecipeId, due: Due, route: List<VesselId?> }
 
-fn suits(route: [VesselId], stages: [Stage], vessels: Map<VesselId, Vessel>) -> Bool {
-  route.size == stages.size
-    and every i in 0..route.size { vessels.get(route[i])?.kind == stages[i].kind }
+fn can_do(vessels: Map<VesselId, Vessel>, id: VesselId, stage: Stage) -> Bool {
+  vessels.get(id)?.kind == stage.kind
+}
+
+fn suits(route: [VesselId?], stages: [Stage], vessels: Map<VesselId, Vessel>) -> Bool {
+  route.size == stages.size and every i in 0..route.size {
+    if route[i] is some(id) { can_do(vessels, id, stages[i]) } else { true }
+  }
 }
 
 pub type Plan {
@@ -28,7 +33,7 @@ pub type Plan {
   pub readonly recipes: Map<RecipeId, Recipe>,
   pub readonly batches: Map<BatchId, Batch>,
 }
-  // Every stage of every batch has a vessel that exists and is of the kind that it needs.
+  // Every stage of every batch is first free, or is pinned to a vessel that can do it.
   claim every _, batch in @batches {
     @recipes.get(batch.recipe) is some(recipe) and suits(batch.route, recipe.stages, @vessels)
   }
@@ -72,6 +77,19 @@ pub fn Plan.recipe_of(self, batch: BatchId) -> read Recipe {
 pub fn Plan.vessels_of(self, kind: Kind) -> List<VesselId> {
   @vessels.keys().filter(id => @vessels.get(id)?.kind == kind)
 }
+
+// The vessels that can do a stage, from the top of the chart down.
+pub fn Plan.vessels_for(self, stage: Stage) -> List<VesselId> {
+  @vessels.keys().filter(id => can_do(@vessels, id, stage))
+}
+
+// The vessels that a batch's stage may take. There are none after its last.
+pub fn Plan.would_do(self, id: BatchId, stage: Int) -> List<VesselId> {
+  planned = @batch(id).route.get(stage) else return []
+  if planned is some(pin) { [pin] } else { @vessels_for(@recipe_of(id).stages[stage]) }
+}
+
+pub fn Plan.is_first_free(self, id: BatchId, stage: Int) -> Bool { @batch(id).route[stage] is none }
 
 pub fn Plan.last_due(self) -> Int { @batches.values().map(batch => batch.due).max() else 0 }
 
@@ -119,14 +137,21 @@ pub fn Plan.is_last_of_its_kind(self, id: VesselId) -> Bool {
 
 spec fn is_only_moved_from(vessel: VesselId, was: Batch, now: Batch) -> Bool {
   (now.recipe, now.due) == (was.recipe, was.due)
-    and every i, planned in was.route { planned == vessel or now.route.get(i) == planned }
+    and now.route.size == was.route.size
+    and every i, planned in was.route {
+      now.route[i] == (if planned == vessel { none } else { planned })
+    }
 }
 
-// Its stages go to the first other vessel of its kind. If there's none, it stays.
+// The stages that were pinned to it become first free. If it's the last of its kind, it stays.
 pub fn Plan.remove_vessel(edit self, id: VesselId) {
   // No batch is lost or put off, and no other vessel's stage moves.
-  claim every other, was in old @batches {
-    @batches.get(other) is some(now) and is_only_moved_from(id, was, now)
+  claim if @vessels.has(id) {
+    identical(self, old self)
+  } else {
+    every other, was in old @batches {
+      @batches.get(other) is some(now) and is_only_moved_from(id, was, now)
+    }
   }
 
   if @is_last_of_its_kind(id) { return }
@@ -143,12 +168,7 @@ pub fn Plan.remove_vessel(edit self, id: VesselId) {
         and (if _rest.has(other) { now == was } else { is_only_moved_from(id, was, now) })
     }
 
-    made = @recipes.get(batch.recipe) else panic("there's no such recipe")
-    prove every i, planned in batch.route {
-      planned == id or (i < made.stages.size and @vessels.get(planned)?.kind == made.stages[i].kind)
-    }
-
-    batch.route = fit_route(made.stages, batch.route.map(vessel => some(vessel)), @vessels)
+    batch.route = batch.route.map(planned => if planned == id { none } else { planned })
   }
 }
 
@@ -158,28 +178,29 @@ pub fn Plan.add_recipe(edit self, take recipe: Recipe) -> ignorable RecipeId {
   id
 }
 
-// A route for these stages, which has the wanted vessel wherever that suits.
+// A route for these stages, which has the wanted vessel wherever that can do it, and is otherwise
+// first free.
 fn fit_route(
   stages: [Stage],
   wanted: [VesselId?],
   vessels: Map<VesselId, Vessel>,
-) -> List<VesselId> {
+) -> List<VesselId?> {
   claim suits(result, stages, vessels)
   claim every i, stage in stages {
-    if (wanted.get(i) else none) is some(id) and vessels.get(id)?.kind == stage.kind {
+    if (wanted.get(i) else none) is some(id) and can_do(vessels, id, stage) {
       result[i] == id
+    } else {
+      result[i] is none
     }
   }
 
-  List.filled_by(stages.size, i => fit_vessel(stages[i].kind, wanted.get(i) else none, vessels))
-}
-
-fn fit_vessel(kind: Kind, wanted: VesselId?, vessels: Map<VesselId, Vessel>) -> VesselId {
-  claim vessels.get(result)?.kind == kind
-
-  if wanted is some(id) and vessels.get(id)?.kind == kind { return id }
-  vessels.keys().first_where(id => vessels.get(id)?.kind == kind)
-    else panic("there's no such vessel")
+  List.filled_by(stages.size, i => {
+    if (wanted.get(i) else none) is some(id) and can_do(vessels, id, stages[i]) {
+      some(id)
+    } else {
+      none
+    }
+  })
 }
 
 // `origins` has the place that each stage had in the old recipe, so that batches keep their vessels
@@ -195,7 +216,7 @@ pub fn Plan.revise_recipe(edit self, id: RecipeId, take recipe: Recipe, origins:
 
   for _, edit batch in @batches {
     if batch.recipe != id { continue }
-    kept = origins.map(origin => batch.route.get(try origin))
+    kept = origins.map(origin => try batch.route.get(try origin))
     batch.route = fit_route(recipe.stages, kept, @vessels)
   }
 
@@ -212,7 +233,7 @@ pub fn Plan.remove_recipe(edit self, id: RecipeId) {
   @recipes.retain((other, _) => other != id)
 }
 
-// Each stage gets the first vessel of its kind. Returns none if the chart is full.
+// Each stage is pinned to the first vessel that can do it. Returns none if the chart is full.
 pub fn Plan.add_batch(edit self, recipe: RecipeId, due: Due) -> BatchId? {
   claim every id, batch in old @batches { @batches.get(id) == batch }
   claim (result is none) == (old @batches.size == max_batches or not @recipes.has(recipe))
@@ -224,7 +245,8 @@ pub fn Plan.add_batch(edit self, recipe: RecipeId, due: Due) -> BatchId? {
 
   if @batches.size == max_batches { return none }
 
-  route = fit_route(try @recipes.get(recipe)?.stages, [], @vessels)
+  made = try @recipes.get(recipe)
+  route = made.stages.map(stage => some(@vessels_for(stage)[0]))
   id = unused_id(@batches)
   @batches[id] = Batch { recipe, due, route }
   id
@@ -251,24 +273,27 @@ pub fn Plan.set_due(edit self, id: BatchId, due: Int) {
   if edit @batches.get(id) is some(batch) { batch.due = due.clamp(0, minutes_a_week) }
 }
 
-// Returns false, and changes nothing, if the vessel is of the wrong kind for the stage.
-pub fn Plan.set_vessel(edit self, id: BatchId, stage: Int, vessel: VesselId) -> ignorable Bool {
+// Pins a stage, or with none makes it first free. Returns false, and changes nothing, if the vessel
+// can't do it.
+pub fn Plan.set_vessel(edit self, id: BatchId, stage: Int, vessel: VesselId?) -> ignorable Bool {
   claim if not result { identical(self, old self) }
   claim every other, was in old @batches {
     @batches.get(other) is some(now)
       and (now.recipe, now.due) == (was.recipe, was.due)
       and every i, planned in was.route {
-        now.route.get(i) == (if result and (other, i) == (id, stage) { vessel } else { planned })
+        now.route.get(i)
+          == some(if result and (other, i) == (id, stage) { vessel } else { planned })
       }
   }
 
-  if @recipe_of(id).stages[stage].kind != @vessels.get(vessel)?.kind { return false }
+  needed = @recipe_of(id).stages[stage]
+  if vessel is some(pin) and not can_do(@vessels, pin, needed) { return false }
 
   if edit @batches.get(id) is some(batch) { batch.route[stage] = vessel }
   true
 }
 
-pub fn Plan.with_vessel(self, id: BatchId, stage: Int, vessel: VesselId) -> Plan {
+pub fn Plan.with_vessel(self, id: BatchId, stage: Int, vessel: VesselId?) -> Plan {
   var plan = copy self
   plan.set_vessel(id, stage, vessel)
   plan

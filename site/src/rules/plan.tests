@@ -20,10 +20,10 @@ test "a stage can't be put in the wrong kind of vessel" {
   expect plan.batch(1).route == [3, 4]
 }
 
-test "a removed vessel's stages go to another of its kind, and the last one stays" {
+test "a removed vessel's stages become first free, and the last of a kind stays" {
   var plan = small_plan()
   plan.remove_vessel(4)
-  expect plan.batch(1).route == [3, 2]
+  expect plan.batch(1).route == [3, none]
   plan.remove_vessel(2)
   expect plan.vessels_of(:tank) == [2]
 }
@@ -38,7 +38,7 @@ test "no two vessels get the same name" {
 test "a batch keeps its vessels when its recipe's stages are added to and reordered" {
   var plan = small_plan()
   plan.revise_recipe(1, recipe_in([:mixer, :tank, :mixer]), [none, 1, 0])
-  expect plan.batch(1).route == [1, 4, 3]
+  expect plan.batch(1).route == [none, 4, 3]
 }
 
 test "removing a recipe removes its batches and no others" {

@@ -19,11 +19,18 @@ pub spec fn planned_stage(plan: Plan, stay: Stay) -> Stage? {
   made.stages.get(stay.stage)
 }
 
-// The vessels that would do for a stage. There are none after a batch's last.
+pub spec fn is_able(plan: Plan, vessel: VesselId, stage: Stage) -> Bool {
+  plan.vessels.get(vessel)?.kind == stage.kind
+}
+
+// The vessels that would do for a stage: the one that it's pinned to, or else all that are able, in
+// the chart's order. There are none after a batch's last stage.
 pub spec fn planned_vessels(plan: Plan, id: BatchId, stage: Int) -> [VesselId] {
   batch = plan.batches.get(id) else return []
-  vessel = batch.route.get(stage) else return []
-  [vessel]
+  made = plan.recipes.get(batch.recipe) else return []
+  needed = made.stages.get(stage) else return []
+  if batch.route[stage] is some(pin) { return [pin] }
+  plan.vessels.keys().filter(vessel => is_able(plan, vessel, needed))
 }
 
 // Each stay is a different stage of the plan, in a vessel that would do and for that stage's times,
@@ -141,7 +148,7 @@ pub spec fn has_no_needless_wait(plan: Plan, stays: [Stay], minute: Minute) -> B
 // limit has run out.
 pub spec fn describes(plan: Plan, holdup: Holdup, stay: Stay) -> Bool {
   (holdup.batch, holdup.stage, holdup.vessel) == (stay.batch, stay.stage, stay.step.vessel)
-    and holdup.wants == planned_vessels(plan, stay.batch, stay.stage + 1).first()
+    and holdup.wants == planned_vessels(plan, stay.batch, stay.stage + 1)
     and holdup.from == stay.ready
     and holdup.to == stay.exit?.span.from
     and planned_stage(plan, stay) is some(stage)

@@ -5,7 +5,7 @@ import ./plan { Plan }
 import ./recipe { HoldLimit, Kind, Name, Recipe, Stage }
 import ./units { Length, RecipeId, minutes_a_week }
 
-fn stage(
+pub fn stage(
   name: Name,
   kind: Kind,
   work: Length,
@@ -15,7 +15,12 @@ fn stage(
   Stage { name, kind, work, hold_limit: keeps, transfer }
 }
 
-fn plant(mixers: Int, tanks: Int, red_stages: List<Stage>, blue_stages: List<Stage> = []) -> Plan {
+pub fn plant(
+  mixers: Int,
+  tanks: Int,
+  red_stages: List<Stage>,
+  blue_stages: List<Stage> = [],
+) -> Plan {
   var plan = Plan()
   for _ in 1..mixers { plan.add_vessel(:mixer) }
   for _ in 1..tanks { plan.add_vessel(:tank) }
@@ -27,12 +32,15 @@ fn plant(mixers: Int, tanks: Int, red_stages: List<Stage>, blue_stages: List<Sta
   plan
 }
 
-// The time is on day 1. Stages after the route's end get the first vessel of their kind.
-fn add(edit plan: Plan, recipe: RecipeId, time: Str, route: [Str] = []) {
+pub const free = "first free"
+
+// The time is on day 1. Stages after the route's end get the first vessel that can do them.
+pub fn add(edit plan: Plan, recipe: RecipeId, time: Str, route: [Str] = []) {
   id = plan.add_batch(recipe, 0) else panic("the chart is full")
   plan.set_due(id, clock.read(1, time) else panic("that isn't a time"))
   for index, name in route {
-    vessel = plan.vessel_named(name) else panic("there's no such vessel")
+    vessel = plan.vessel_named(name)
+    if vessel is none and name != free { panic("there's no such vessel") }
     if not plan.set_vessel(id, index, vessel) { panic("that vessel doesn't suit") }
   }
 }
