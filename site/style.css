@@ -60,6 +60,12 @@ h2 { margin: 0; font-size: 0.95rem; }
   box-shadow: inset 0 0 0 2px var(--alarm);
 }
 
+/* A first-free stage has a dashed line around it. */
+.first-free::after {
+  content: ""; position: absolute; inset: -3px 0; border: 1.5px dashed var(--foreground);
+  border-radius: 3px; pointer-events: none;
+}
+
 @media (max-width: 640px) {
   .app { padding-inline: 0.6rem; }
 }

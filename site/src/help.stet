@@ -6,12 +6,15 @@ pub view Help(on.close) {
   <dialog.Dialog class="help" aria-label="How it works" on.close={on.close()}>
     <h2 tabindex="-1" autofocus>"How it works"</h2>
     <p>
-      "You choose when each batch is due, and a vessel for each of its stages. The page works out the rest."
+      "You choose when each batch is due, and whether each of its stages is pinned to one vessel or takes the first that’s free. The page works out the rest."
     </p>
     <ul>
       <li>"A finished mix stays in its vessel until its next vessel and a pump are both free."</li>
       <li>
         "A transfer has the source, the destination and a pump together. The last one goes to the filling line, which is always free."
+      </li>
+      <li>
+        "A first-free stage stays in its batch’s vessel if that can do it, and otherwise takes the topmost empty one that can. Nothing is reserved."
       </li>
       <li>"No vessel holds two batches, so two full vessels can’t trade contents."</li>
       <li>
@@ -20,7 +23,7 @@ pub view Help(on.close) {
     </ul>
     <h3>"Moving things"</h3>
     <p>
-      "Drag a stage sideways to change when its batch is due, or up and down to change its vessel. On a touch screen, hold it for a moment first."
+      "Drag a stage sideways to change when its batch is due, or up and down to pin it to another vessel. Click it to make it first free. On a touch screen, hold it for a moment first."
     </p>
     <p>
       "The arrow keys move the stage that has the focus, by five minutes, or with Shift by an hour."

@@ -1,6 +1,7 @@
 import test_tabs { css }
 import ./pages { open_with, saved_plan }
-import ./rules/fixtures { circle_of_three, mixer_1, queue_for_the_tank, tank_1 }
+import ./rules/choices { twin_tanks, two_pairs }
+import ./rules/fixtures { circle_of_three, mixer_1, mixer_2, queue_for_the_tank, tank_1 }
 import ./rules/trades { soak_behind_a_rest }
 
 with test_tabs
@@ -107,4 +108,34 @@ test "a time before 06:00 that's typed on day 1 means that night" {
   tab.type("Due", "06:00")
   tab.press("enter")
   expect saved_plan(tab).batch(2).due == 0
+}
+
+test "a stage is made first free in its menu, and the chart shows which are" {
+  tab = open_with(queue_for_the_tank())
+  expect tab.count(css("#tracks .first-free")) == 0
+  tab.click("B3 Mix")
+  tab.type("Vessel for Mix", "First free")
+  tab.reload()
+  expect saved_plan(tab).batch(3).route == [none, tank_1]
+  expect tab.count(css("#tracks .first-free")) == 1 and tab.count(css("#bar-3-0.first-free")) == 1
+  expect (tab.attribute(css("#bar-3-0"), "data-tip") else "").starts_with("Red, first free.")
+
+  tab.click("B3 Mix")
+  expect tab.texts(css(".stop :checked")) == ["First free", "Tank 1"]
+}
+
+test "a key only pins a first-free stage if it moves it to another lane" {
+  tab = open_with(twin_tanks())
+  for key in ["down", "right", "left"] { tab.press_in("B2 Mix", key) }
+  expect saved_plan(tab) == twin_tanks()
+  tab.press_in("B2 Mix", "up")
+  expect saved_plan(tab) == twin_tanks().with_vessel(2, 0, mixer_1)
+}
+
+test "the up key takes a first-free batch that never starts to the lowest vessel that would do" {
+  tab = open_with(two_pairs())
+  tab.press_in("B5 never starts", "down")
+  expect saved_plan(tab) == two_pairs() and tab.count(css("#queued-5.first-free")) == 1
+  tab.press_in("B5 never starts", "up")
+  expect saved_plan(tab).batch(5).route == [mixer_2, none]
 }

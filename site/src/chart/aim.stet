@@ -6,8 +6,8 @@ import ../rules/units { BatchId, Minute, RecipeId, VesselId }
 
 pub const snap_minutes = 5
 
-// `grabbed_at` is the minute that was under the pointer when the stage was picked up.
-pub type Grip = recipe(RecipeId) | stage(batch: BatchId, stage: Int, grabbed_at: Minute)
+// `grabbed_at` is where the stage was picked up.
+pub type Grip = recipe(RecipeId) | stage(batch: BatchId, stage: Int, grabbed_at: Spot)
 
 // `vessel` is none over the lanes of the pumps and the queue.
 pub data Spot { minute: Minute, vessel: VesselId? }
@@ -17,8 +17,7 @@ pub type Aim = outside | refused(Text) | lands(placing.Placed)
 pub fn aim(plan: Plan, grip: Grip, spot: Spot) -> Aim {
   match grip {
     :recipe(recipe) => aim_recipe(plan, recipe, spot)
-    :stage(batch, stage, grabbed_at) =>
-      aim_stage(plan, batch, stage, snap(spot.minute - grabbed_at), spot.vessel)
+    :stage(batch, stage, grabbed_at) => aim_stage(plan, batch, stage, grabbed_at, spot)
   }
 }
 
@@ -34,13 +33,17 @@ fn aim_recipe(plan: Plan, recipe: RecipeId, spot: Spot) -> Aim {
   :refused(needs(made.stages[0]))
 }
 
-fn aim_stage(plan: Plan, batch: BatchId, stage: Int, shift: Int, vessel: VesselId?) -> Aim {
+fn aim_stage(plan: Plan, batch: BatchId, stage: Int, from: Spot, to: Spot) -> Aim {
   if not plan.batches.has(batch) { return :outside }
   needed = plan.recipe_of(batch).stages.get(stage) else return :outside
 
   var next = copy plan
-  if vessel is some(id) and not next.set_vessel(batch, stage, id) { return :refused(needs(needed)) }
-  next.set_due(batch, plan.batch(batch).due + shift)
+  stays_free = plan.is_first_free(batch, stage) and to.vessel == from.vessel
+  if not stays_free and to.vessel is some(id) and not next.set_vessel(batch, stage, id) {
+    return :refused(needs(needed))
+  }
+
+  next.set_due(batch, plan.batch(batch).due + snap(to.minute - from.minute))
   :lands(placing.Placed { plan: next, batch })
 }
 

@@ -23,6 +23,7 @@
   background: color-mix(in srgb, var(--paint) 16%, transparent); box-shadow: inset 3px 0 var(--paint);
   font-size: 0.7rem; line-height: 20px; text-align: left; text-indent: 7px; text-overflow: ellipsis; white-space: nowrap;
 }
+.queued.first-free::after { inset: 0; }
 
 /* A label that doesn't fit is left out, since half of B23 would read as B2. */
 @container (max-width: 70px) { .queued span { font-size: 0; } }

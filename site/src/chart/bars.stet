@@ -31,11 +31,14 @@ view StayBar(stay: Stay, made: Recipe, lanes: Layout) {
 
   stage = made.stages.get(stay.stage) else return
   story = words.stage_story(desk.plan, desk.outcome, stay.batch, stay.stage)
+  is_first_free = desk.plan.is_first_free(stay.batch, stay.stage)
+  title = if is_first_free { "{made.name}, first free" } else { "{made.name}" }
 
   <button
     class="bar plain"
+    class.first-free={is_first_free}
     class.faded={is_faded(stay.batch)}
-    data-tip={if not gesture.is_dragging { "{made.name}. {story}" } else { none }}
+    data-tip={if not gesture.is_dragging { "{title}. {story}" } else { none }}
     id="bar-{stay.batch}-{stay.stage}"
     aria-label="B{stay.batch} {stage.name}"
     style.--paint={made.paint.color}
@@ -43,7 +46,7 @@ view StayBar(stay: Stay, made: Recipe, lanes: Layout) {
     style.top="{lanes.vessel_top(stay.step.vessel)}px"
     style.left="{lanes.percent(stay.entry.from)}%"
     style.width="{lanes.percent(@parts.sum(part => part.span.minutes()))}%"
-    on.pointerdown={gesture.press_stage(stay.batch, stay.stage, event)}
+    on.pointerdown={gesture.press_stage(stay.batch, stay.stage, stay.step.vessel, event)}
     on.click={desk.select(stay.batch)}
     on.keydown={keys.press_on_stage(stay.batch, stay.stage, event)}
   >
@@ -82,13 +85,14 @@ view QueueBar(queued: Queued, made: Recipe, lanes: Layout) {
 
   <button
     class="queued plain"
+    class.first-free={desk.plan.is_first_free(queued.batch, 0)}
     class.faded={is_faded(queued.batch)}
     id="queued-{queued.batch}"
     style.--paint={made.paint.color}
     style.top="{lanes.queue_top(queued.row)}px"
     style.left="{lanes.percent(queued.span.from)}%"
     style.width="{lanes.percent(queued.span.minutes())}%"
-    on.pointerdown={gesture.press_stage(queued.batch, 0, event)}
+    on.pointerdown={gesture.press_stage(queued.batch, 0, none, event)}
     on.click={desk.select(queued.batch)}
     on.keydown={keys.press_on_stage(queued.batch, 0, event)}
   >

@@ -35,7 +35,7 @@ footer {
   color: var(--muted-foreground); font-size: 0.78rem;
 }
 .legend li { display: flex; align-items: center; margin: 0; }
-.legend i { width: 24px; height: 14px; }
+.legend i { position: relative; width: 24px; height: 14px; }
 .legend .filling, .legend .emptying { width: 12px; }
 .legend i:last-of-type { margin-right: 0.4rem; }
 

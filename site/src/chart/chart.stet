@@ -119,6 +119,7 @@ view Legend() {
     <li><i class="filling"></i><i class="emptying"></i>"Pumping in, out"</li>
     <li><i class="blocked"></i>"Blocked"</li>
     <li><i class="overdue"></i>"Held too long"</li>
+    <li><i class="working first-free"></i>"First free (the rest are pinned)"</li>
   </ul>
 }
 

@@ -5,7 +5,7 @@ import extra/sortable/dragging
 import widgets/toasts
 import ../desk
 import ../rules/clock
-import ../rules/units { BatchId, Minute, RecipeId }
+import ../rules/units { BatchId, Minute, RecipeId, VesselId }
 import ./aim { Aim, Grip, Spot, aim }
 import ./layout { Layout, horizon_for }
 
@@ -34,8 +34,10 @@ pub fn press_recipe(recipe: RecipeId, press: PointerEvent) {
   @drag.begin(:recipe(recipe), press.handle)
 }
 
-pub fn press_stage(batch: BatchId, stage: Int, press: PointerEvent) {
-  @drag.begin(:stage(batch, stage, minute_at(press.client_x) else return), press.handle)
+// `lane` is none for a bar in the queue.
+pub fn press_stage(batch: BatchId, stage: Int, lane: VesselId?, press: PointerEvent) {
+  grabbed_at = Spot { minute: minute_at(press.client_x) else return, vessel: lane }
+  @drag.begin(:stage(batch, stage, grabbed_at), press.handle)
 }
 
 fn minute_at(client_x: F64) -> Minute? {

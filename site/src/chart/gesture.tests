@@ -1,6 +1,7 @@
 import json
 import test_tabs { BrowserTab, css, wait }
 import ../pages { drawn_over, lane_of, open_with, pixels_a_minute, saved_plan }
+import ../rules/choices { twin_tanks }
 import ../rules/examples { Example }
 import ../rules/fixtures { green, mixer_1, mixer_2, plan_with, queue_for_the_tank, red, tank_1 }
 import ../rules/plan { Plan }
@@ -159,4 +160,26 @@ test "the chart never moves or shrinks during a drag, and the drop is what it sh
   shown = tab.texts(css(".figures strong, .queued"))
   tab.pointer_up()
   expect tab.texts(css(".figures strong, .queued")) == shown and saved_plan(tab) != plan
+}
+
+test "a first-free stage that's dropped in its own lane stays first free, wherever it then runs" {
+  tab = open_with(twin_tanks())
+  point(tab, 10.0, at_mixer_2)
+  tab.pointer_down()
+  point(tab, 100.0, at_mixer_1)
+  point(tab, 200.0, at_mixer_2)
+  expect lane_of(tab, "#bar-2-0") == "Mixer 1"
+  point(tab, 210.0, at_mixer_2)
+  tab.pointer_up()
+  expect saved_plan(tab).batch(2).route == [none, none] and saved_plan(tab).batch(2).due == 200
+}
+
+test "a first-free stage that's dragged to another lane is pinned there, even from the queue" {
+  (batch, y) = each((2, at_mixer_2), (3, at_queue + 54.0))
+  tab = open_with(twin_tanks())
+  point(tab, 10.0, y)
+  tab.pointer_down()
+  point(tab, 10.0, at_mixer_1)
+  tab.pointer_up()
+  expect saved_plan(tab) == twin_tanks().with_vessel(batch, 0, mixer_1)
 }
