@@ -1,5 +1,6 @@
 import json
-import test_tabs { css, open_tab, role }
+import test_tabs { css, open_tab, role, wait }
+import ./rules/choices { black_on_disperser_b }
 import ./rules/fixtures { mixer_2, queue_for_the_tank }
 import ./rules/recipe { Name }
 
@@ -83,4 +84,23 @@ test "a file may have just the vessel names that a rename would accept" {
     expect (name, tab.is_visible("Edit Red")) == (name, is_accepted)
     if is_accepted { tab.click("Undo") }
   }
+}
+
+test "a file that breaks a limit, or has an empty or unsuitable one, is turned down" {
+  tab = open_tab("/")
+  text = json.encode(black_on_disperser_b())
+  for index, (right, wrong) in [
+    ("[3,4,2]", "[3,1,2]"), ("[4]", "[]"), ("[4]", "[4,2]"), ("[4]", "[4,9]"),
+  ] {
+    tab.add_file("{index}.json", "application/json", text.replace(right, wrong).bytes)
+    tab.type(css("input[type=file]"), "{index}.json")
+    expect tab.is_visible("{index}.json isn’t a plan that this page can read.")
+    tab.click("Dismiss")
+    wait(1s)
+  }
+
+  expect tab.stored(:local, "plan") is none
+  tab.add_file("black.json", "application/json", text.bytes)
+  tab.type(css("input[type=file]"), "black.json")
+  expect tab.stored(:local, "plan") == text
 }

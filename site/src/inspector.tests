@@ -1,6 +1,8 @@
 import test_tabs { css }
-import ./pages { open_with, saved_plan }
-import ./rules/choices { twin_tanks, two_pairs }
+import ./pages { lane_of, open_with, saved_plan }
+import ./rules/choices {
+  black, black_on_disperser_b, disperser_a, limit, mill, twin_tanks, two_pairs,
+}
 import ./rules/fixtures { circle_of_three, mixer_1, mixer_2, queue_for_the_tank, tank_1 }
 import ./rules/trades { soak_behind_a_rest }
 
@@ -138,4 +140,17 @@ test "the up key takes a first-free batch that never starts to the lowest vessel
   expect saved_plan(tab) == two_pairs() and tab.count(css("#queued-5.first-free")) == 1
   tab.press_in("B5 never starts", "up")
   expect saved_plan(tab).batch(5).route == [mixer_2, none]
+}
+
+test "the keys and the menus only offer vessels that can do the stage" {
+  tab = open_with(black_on_disperser_b())
+  tab.press_in("B1 Premix", "down")
+  expect saved_plan(tab) == black_on_disperser_b()
+  expect tab.texts(css("[aria-label='Vessel for Grind'] option")) == ["First free", "Mill"]
+
+  var plan = black_on_disperser_b()
+  limit(edit plan, black, 1, [mill, disperser_a])
+  other = open_with(plan)
+  other.press_in("B1 Grind", "up")
+  expect lane_of(other, "#bar-1-1") == "Disperser A"
 }

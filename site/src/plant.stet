@@ -3,6 +3,7 @@ import icons { Icon }
 import widgets/dialog
 import widgets/toasts
 import ./desk
+import ./report/words
 import ./rules/plan { Pumps, Vessel, max_vessels }
 import ./rules/recipe { Kind, Name }
 import ./rules/units { VesselId }
@@ -68,10 +69,12 @@ view VesselRow(id: VesselId, vessel: Vessel) {
     <button
       class="ghost icon"
       aria-label="Remove {vessel.name}"
-      disabled={desk.plan.is_last_of_its_kind(id)}
+      aria-describedby="needed-{id}"
+      disabled={not desk.plan.can_remove(id)}
       on.click={desk.change(plan => plan.remove_vessel(id))}
     >
       <Icon name={icons.trash_2}/>
     </button>
+    <small id="needed-{id}">{words.sole_use(desk.plan, id) else ""}</small>
   </div>
 }

@@ -1,5 +1,6 @@
 import test_tabs { css }
 import ./pages { lane_of, open_with, saved_plan }
+import ./rules/choices { black_on_disperser_b }
 import ./rules/fixtures { queue_for_the_tank }
 
 with test_tabs
@@ -29,4 +30,25 @@ test "a blank or repeated name is turned down" {
     tab.press("enter")
     expect tab.is_visible(reason) and tab.value("Name of Mixer 1") == "Mixer 1"
   }
+}
+
+test "a vessel stays while a stage needs it, and one that's added doesn't join a limit" {
+  tab = open_with(black_on_disperser_b())
+  tab.click("Plant")
+  expect tab.is_disabled("Remove Mill") and tab.is_enabled("Remove Disperser A")
+  expect tab.is_visible("Mill has to stay, since only it can do Black’s Grind.")
+  expect tab.is_visible("Tank 1 has to stay, since only it can do Black’s Rest.")
+
+  tab.click("Remove Disperser B")
+  expect saved_plan(tab).is_first_free(1, 0) and lane_of(tab, "#bar-1-0") == "Disperser A"
+  expect tab.is_disabled("Remove Disperser A")
+
+  tab.click("Add a mixer")
+  tab.click("Done")
+  tab.click("B1 Premix")
+  expect tab.texts(css(".stop option"))
+    == ["First free", "Disperser A", "First free", "Mill", "First free", "Tank 1"]
+
+  for _ in 0..2 { tab.click("Undo") }
+  expect saved_plan(tab) == black_on_disperser_b()
 }

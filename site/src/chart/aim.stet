@@ -1,4 +1,5 @@
 // What letting go of a drag would do.
+import ../report/words
 import ../rules/placing
 import ../rules/plan { Plan, max_batches }
 import ../rules/recipe { Stage }
@@ -30,7 +31,7 @@ fn aim_recipe(plan: Plan, recipe: RecipeId, spot: Spot) -> Aim {
     return :lands(placed)
   }
 
-  :refused(needs(made.stages[0]))
+  :refused(needs(plan, made.stages[0]))
 }
 
 fn aim_stage(plan: Plan, batch: BatchId, stage: Int, from: Spot, to: Spot) -> Aim {
@@ -40,7 +41,7 @@ fn aim_stage(plan: Plan, batch: BatchId, stage: Int, from: Spot, to: Spot) -> Ai
   var next = copy plan
   stays_free = plan.is_first_free(batch, stage) and to.vessel == from.vessel
   if not stays_free and to.vessel is some(id) and not next.set_vessel(batch, stage, id) {
-    return :refused(needs(needed))
+    return :refused(needs(plan, needed))
   }
 
   next.set_due(batch, plan.batch(batch).due + snap(to.minute - from.minute))
@@ -49,7 +50,14 @@ fn aim_stage(plan: Plan, batch: BatchId, stage: Int, from: Spot, to: Spot) -> Ai
 
 pub const chart_is_full: Text = "The chart is full, at {max_batches} batches."
 
-fn needs(stage: Stage) -> Text { "{stage.name} needs a {stage.kind.name}." }
+fn needs(plan: Plan, stage: Stage) -> Text {
+  able = words.vessel_choice(plan, plan.vessels_for(stage))
+  if stage.limited_to is none {
+    "{stage.name} needs a {stage.kind.name}: {able}."
+  } else {
+    "{stage.name} is limited to {able}."
+  }
+}
 
 fn snap(minutes: Int) -> Int {
   (minutes + snap_minutes / 2).floor_div(snap_minutes) * snap_minutes

@@ -1,7 +1,7 @@
 import json
 import test_tabs { BrowserTab, css, wait }
 import ../pages { drawn_over, lane_of, open_with, pixels_a_minute, saved_plan }
-import ../rules/choices { twin_tanks }
+import ../rules/choices { black_on_disperser_b, mill_works, twin_tanks }
 import ../rules/examples { Example }
 import ../rules/fixtures { green, mixer_1, mixer_2, plan_with, queue_for_the_tank, red, tank_1 }
 import ../rules/plan { Plan }
@@ -19,7 +19,7 @@ fn point(tab: BrowserTab, minute: F64, y: F64) {
   tab.point_at(css("#tracks"), minute * pixels_a_minute(tab), y)
 }
 
-fn carry_red(tab: BrowserTab, minute: F64, y: F64) {
+fn carry_first_recipe(tab: BrowserTab, minute: F64, y: F64) {
   tab.hover(css("#recipe-1 h3"))
   tab.pointer_down()
   point(tab, minute, y)
@@ -27,7 +27,7 @@ fn carry_red(tab: BrowserTab, minute: F64, y: F64) {
 
 test "a recipe shows its holdups while it's dragged, and is only saved when it's dropped" {
   tab = open_with(plan_with([(red, 0, [mixer_1, tank_1])]))
-  carry_red(tab, 21.0, at_mixer_2)
+  carry_first_recipe(tab, 21.0, at_mixer_2)
   expect tab.is_visible("B2 due at 06:20")
   expect drawn_over(tab, "#bar-2-0 .overdue") == (70, 110)
   expect saved_plan(tab).batches.size == 1
@@ -38,9 +38,9 @@ test "a recipe shows its holdups while it's dragged, and is only saved when it's
 
 test "a drop on the wrong kind of vessel says why it's refused" {
   tab = open_with(plan_with([]))
-  carry_red(tab, 60.0, each(at_tank_1, at_queue))
+  carry_first_recipe(tab, 60.0, each(at_tank_1, at_queue))
   tab.pointer_up()
-  expect tab.is_visible("Mix needs a mixer.") and tab.count(css(".bar")) == 0
+  expect tab.is_visible("Mix needs a mixer: Mixer 1 or Mixer 2.") and tab.count(css(".bar")) == 0
 }
 
 test "a stage is dragged to another time and vessel in one step" {
@@ -93,7 +93,7 @@ test "a finger drags a stage after resting on it" {
 test "a zoomed chart scrolls under a drag, and the drop is where the note said" {
   tab = open_with(plan_with([]))
   tab.click("Zoom in")
-  carry_red(tab, 178.0, at_mixer_1)
+  carry_first_recipe(tab, 178.0, at_mixer_1)
   wait(4s)
   expect tab.is_visible("B1 due at 12:00")
   tab.pointer_up()
@@ -182,4 +182,25 @@ test "a first-free stage that's dragged to another lane is pinned there, even fr
   point(tab, 10.0, at_mixer_1)
   tab.pointer_up()
   expect saved_plan(tab) == twin_tanks().with_vessel(batch, 0, mixer_1)
+}
+
+test "a recipe is only dropped on a vessel that can do its first stage" {
+  // The lanes are Disperser A, Disperser B and Mill.
+  tab = open_with(mill_works())
+  carry_first_recipe(tab, 0.0, 135.0)
+  tab.pointer_up()
+  expect tab.is_visible("Premix is limited to Disperser A or Disperser B.")
+    and tab.count(css(".bar")) == 0
+
+  carry_first_recipe(tab, 0.0, 81.0)
+  tab.pointer_up()
+  expect saved_plan(tab) == black_on_disperser_b() and lane_of(tab, "#bar-1-1") == "Mill"
+  expect drawn_over(tab, "#bar-1-1 .working") == (50, 110)
+  expect tab.texts(css(".figures strong"))[0] == "08:40"
+
+  point(tab, 80.0, 135.0)
+  tab.pointer_down()
+  point(tab, 80.0, 27.0)
+  tab.pointer_up()
+  expect tab.is_visible("Grind is limited to Mill.") and saved_plan(tab) == black_on_disperser_b()
 }

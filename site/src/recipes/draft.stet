@@ -1,6 +1,6 @@
 // A recipe while it's being typed, when any of it may be missing.
 import ../rules/recipe { HoldLimit, Kind, Name, Paint, Recipe, Stage, max_stages }
-import ../rules/units { Length }
+import ../rules/units { Length, VesselId }
 
 // `origin` is the place that the stage has in the saved recipe. `hold_limit` is text, since a field
 // that's tied to an optional number gives none for a mistake too, and that would mean no limit.
@@ -12,6 +12,7 @@ pub data DraftStage {
   work: Length? = 60,
   hold_limit: Text = "",
   transfer: Length? = 15,
+  limited_to: List<VesselId>? = none,
 }
 
 pub data Draft { name: Text, paint: Paint, stages: List<DraftStage> }
@@ -28,12 +29,26 @@ pub fn blank(others: [Recipe]) -> Draft {
 pub fn Draft.new(saved: Recipe) -> Draft {
   var stages = List<DraftStage>()
   for id, stage in saved.stages {
-    Stage { name, kind, work, hold_limit, transfer } = stage
+    Stage { name, kind, work, hold_limit, transfer, limited_to } = stage
     typed = hold_limit.map(minutes => "{minutes}") else ""
-    stages.push(DraftStage { id, origin: id, name, kind, work, hold_limit: typed, transfer })
+    stages.push(DraftStage {
+      id,
+      origin: id,
+      name,
+      kind,
+      work,
+      hold_limit: typed,
+      transfer,
+      limited_to,
+    })
   }
 
   Draft { name: saved.name, paint: saved.paint, stages }
+}
+
+pub fn DraftStage.set_kind(edit self, kind: Kind) {
+  if kind != @kind { @limited_to = none }
+  @kind = kind
 }
 
 // A new stage is in the other kind of vessel from the last, as it most often is.
@@ -63,6 +78,7 @@ pub fn Draft.finish(self) -> Recipe? {
       work: try stage.work,
       hold_limit: read_limit(stage.hold_limit),
       transfer: try stage.transfer,
+      limited_to: stage.limited_to,
     })
   }
 

@@ -163,7 +163,11 @@ view StageFields(edit stage: DraftStage, number: Int, is_only: Bool, on.remove) 
     </label>
     <label>
       "Vessel"
-      <select aria-label="Stage {number} vessel" value={edit @stage.kind}>
+      <select
+        aria-label="Stage {number} vessel"
+        value={@stage.kind}
+        on.change={@stage.set_kind(value)}
+      >
         for kind in Kind.all { <option value={kind.name}>{kind.label}</option> }
       </select>
     </label>

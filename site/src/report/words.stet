@@ -21,6 +21,13 @@ pub fn vessel_choice(plan: Plan, vessels: [VesselId]) -> Text {
   listed(vessels.map(id => "{plan.vessel(id).name}"), "or")
 }
 
+// Why a vessel can't be removed, if that's because of some stage.
+pub fn sole_use(plan: Plan, vessel: VesselId) -> Text? {
+  stages = plan.stages_needing(vessel).map(((recipe, stage)) => "{recipe}’s {stage.name}")
+  if stages.is_empty() { return none }
+  "{plan.vessel(vessel).name} has to stay, since only it can do {listed(stages, "and")}."
+}
+
 fn held_by(plan: Plan, vessels: [VesselId], holders: [BatchId]) -> Text {
   "{vessel_choice(plan, vessels)} (held by {batch_list(holders)})"
 }

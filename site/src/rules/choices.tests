@@ -1,9 +1,49 @@
 // Plans in which stages have a choice of vessels. Each plant has one pump.
 import ./fixtures { blue, green, red }
 import ./plan { Plan }
-import ./recipe { Recipe }
+import ./recipe { Name, Recipe, Stage }
 import ./trades { add, free, plant, stage }
-import ./units { RecipeId }
+import ./units { RecipeId, VesselId }
+
+pub fn limit(edit plan: Plan, recipe: RecipeId, index: Int, vessels: List<VesselId>?) {
+  var made = copy plan.recipes[recipe]
+  made.stages[index].limited_to = vessels
+  plan.revise_recipe(recipe, made, List.filled_by(made.stages.size, i => some(Size(i))))
+}
+
+pub const black = 1
+pub const disperser_a = 1
+pub const disperser_b = 3
+pub const mill = 4
+
+// Black is premixed in either disperser, ground in the mill, and rested in Tank 1.
+pub fn mill_works() -> Plan {
+  var plan = Plan()
+  for _ in 0..2 { plan.add_vessel(:mixer) }
+  names: List<(VesselId, Name)> = [
+    (disperser_a, "Disperser A"),
+    (disperser_b, "Disperser B"),
+    (mill, "Mill"),
+  ]
+  for (id, name) in names { _ = plan.rename_vessel(id, name) }
+  plan.add_recipe(Recipe {
+    name: "Black",
+    paint: :slate,
+    stages: [
+      Stage { ..stage("Premix", :mixer, 40, 10), limited_to: [disperser_a, disperser_b] },
+      Stage { ..stage("Grind", :mixer, 60, 10), limited_to: [mill] },
+      stage("Rest", :tank, 30, 10),
+    ],
+  })
+
+  plan
+}
+
+pub fn black_on_disperser_b() -> Plan {
+  var plan = mill_works()
+  add(edit plan, black, "06:00", ["Disperser B"])
+  plan
+}
 
 fn works(mixers: Int, tanks: Int) -> Plan {
   var plan = plant(
@@ -16,9 +56,11 @@ fn works(mixers: Int, tanks: Int) -> Plan {
   plan
 }
 
-// Three Reds share two mixers and two tanks, and are all first free.
+// Three Reds share two mixers and two tanks, and are all first free. Rest is limited to those
+// tanks.
 pub fn twin_tanks() -> Plan {
   var plan = works(2, 2)
+  limit(edit plan, red, 1, plan.vessels_of(:tank))
   for _ in 0..3 { add(edit plan, red, "06:00", [free, free]) }
   plan
 }

@@ -8,7 +8,7 @@ import ./recipe { Kind, Recipe, Stage, max_stages }
 pub type BatchCount = Int where 0 <= it <= 12
 
 // A draw with fewer batches has the same plant and the same first batches, so failures shrink.
-// Unless it `has_choices`, every stage is pinned.
+// Unless it `has_choices`, every stage is pinned and none is limited.
 pub data Draw { seed: u32, batches: BatchCount, has_choices: Bool }
 
 pub fn drawn_plan(draw: Draw) -> Plan {
@@ -44,7 +44,19 @@ pub fn drawn_plan(draw: Draw) -> Plan {
 
 fn add_choices(edit plan: Plan, seed: u32) {
   var rng = random.new(u64(seed) + 1)
-  share = [0.3, 0.7, 1.0][rng.below(3)]
+  for id, recipe in copy plan.recipes {
+    var limited = copy recipe
+    for edit stage in limited.stages {
+      // A limit needn't be in the chart's order.
+      var suited = plan.vessels_of(stage.kind)
+      rng.shuffle(edit suited)
+      if rng.chance(0.4) { stage.limited_to = suited[..=rng.below(suited.size)] }
+    }
+
+    plan.revise_recipe(id, limited, List.filled_by(recipe.stages.size, i => some(Size(i))))
+  }
+
+  share = [0.0, 0.3, 0.7, 1.0][rng.below(4)]
   for id, batch in copy plan.batches {
     for index in 0..batch.route.size {
       if rng.chance(share) { plan.set_vessel(id, index, none) }

@@ -53,7 +53,7 @@ fn suspects(problem: Problem) -> List<BatchId> {
 fn trials(plan: Plan, batch: BatchId, totals: Totals) -> List<Plan> {
   var found = List<Plan>()
   for index, stage in plan.recipe_of(batch).stages {
-    for vessel in plan.vessels_of(stage.kind) { found.push(plan.with_vessel(batch, index, vessel)) }
+    for vessel in plan.vessels_for(stage) { found.push(plan.with_vessel(batch, index, vessel)) }
   }
 
   // The last resort is to start once all the others have finished.

@@ -85,7 +85,7 @@ fn plain_changes(plan: Plan, batches: [BatchId]) -> List<(Plan, Int)> {
   var changes = List<(Plan, Int)>()
   for batch in batches {
     for index, stage in plan.recipe_of(batch).stages {
-      for vessel in plan.vessels_of(stage.kind) {
+      for vessel in plan.vessels_for(stage) {
         changes.push((plan.with_vessel(batch, index, vessel), 0))
       }
     }

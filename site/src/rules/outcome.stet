@@ -6,7 +6,7 @@ import ./promises {
   closes_with_its_last_stall, has_no_needless_wait, has_only_planned_stays, is_circular_wait,
   planned_vessels, leaves_nothing_out, lists_every_holdup, lists_those_behind, no_vessel_holds_two,
   reports_every_circle, stalls_are_real, transfers_have_pumps, transfers_join_stages,
-  wait_only_on_each_other, waits_on,
+  uses_only_able_vessels, wait_only_on_each_other, waits_on,
 }
 import ./schedule { Job, Need, Schedule, Stall }
 import ./timeline { Stay }
@@ -41,6 +41,7 @@ pub type Outcome {
 
 pub fn Outcome.new(plan: Plan) -> Outcome {
   claim has_only_planned_stays(plan, result.stays)
+  claim uses_only_able_vessels(plan, result.stays)
   claim leaves_nothing_out(plan, result.stays, result.stalls)
   claim stalls_are_real(plan, result.stays, result.stalls)
   claim transfers_join_stages(plan, result.stays)

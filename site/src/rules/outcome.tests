@@ -97,3 +97,16 @@ test "the topmost vessel is the chart's, whatever its number is" {
   text = json.encode(both_tanks_taken(blue)).replace(`[2,{"name":"Tank 1"`, `[9,{"name":"Tank 1"`)
   expect Outcome(json.decode<Plan>(text)).vessel(2, 0) == 9
 }
+
+// The busy day, as the page saved it before there were limits or first-free stages.
+const earlier_save = `{"vessels":[[1,{"name":"Mixer 1","kind":"mixer"}],[2,{"name":"Tank 1","kind":"tank"}],[3,{"name":"Mixer 2","kind":"mixer"}],[4,{"name":"Mixer 3","kind":"mixer"}],[5,{"name":"Tank 2","kind":"tank"}]],"pumps":1,"recipes":[[1,{"name":"Oxide primer","paint":"oxide","stages":[{"name":"Disperse","kind":"mixer","work":70,"hold_limit":45,"transfer":15},{"name":"Let down","kind":"mixer","work":55,"hold_limit":90,"transfer":15},{"name":"Lab check","kind":"tank","work":60,"transfer":20}]}],[2,{"name":"Cobalt enamel","paint":"cobalt","stages":[{"name":"Grind","kind":"mixer","work":90,"hold_limit":30,"transfer":15},{"name":"Rest","kind":"tank","work":50,"hold_limit":120,"transfer":15},{"name":"Tint","kind":"mixer","work":45,"transfer":20}]}],[3,{"name":"Sage emulsion","paint":"sage","stages":[{"name":"Blend","kind":"mixer","work":55,"hold_limit":60,"transfer":20},{"name":"Deaerate","kind":"tank","work":90,"transfer":25}]}],[4,{"name":"Ochre epoxy","paint":"ochre","stages":[{"name":"Warm","kind":"tank","work":60,"transfer":15},{"name":"Pigment","kind":"mixer","work":60,"hold_limit":30,"transfer":20}]}]],"batches":[[1,{"recipe":1,"due":0,"route":[1,3,2]}],[2,{"recipe":3,"due":0,"route":[4,5]}],[3,{"recipe":2,"due":90,"route":[4,2,3]}],[4,{"recipe":3,"due":90,"route":[1,5]}],[5,{"recipe":1,"due":200,"route":[1,4,5]}],[6,{"recipe":3,"due":370,"route":[1,2]}],[7,{"recipe":4,"due":380,"route":[2,1]}]]}`
+
+test "an earlier save opens, and is charted as the earlier page charted it" {
+  plan = json.decode_saved<Plan>(earlier_save)
+  expect json.encode(plan) == earlier_save
+  expect entries(plan) == [
+    "B1 Mixer 1 0", "B1 Mixer 2 75", "B1 Tank 1 145", "B2 Mixer 3 0", "B2 Tank 2 55",
+    "B3 Mixer 3 90", "B3 Tank 1 240", "B3 Mixer 2 325", "B4 Mixer 1 90", "B4 Tank 2 190",
+    "B5 Mixer 1 210", "B5 Mixer 3 280", "B5 Tank 2 350", "B6 Mixer 1 370", "B7 Tank 1 380",
+  ]
+}

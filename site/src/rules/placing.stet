@@ -9,7 +9,7 @@ import ./units { BatchId, Minute, RecipeId, VesselId }
 pub data Placed { plan: Plan, batch: BatchId }
 
 // Each stage in turn takes the vessel that causes least trouble. Returns none if the chart is full,
-// or if `first_vessel` is of the wrong kind.
+// or if `first_vessel` can't do the first stage.
 pub fn place(plan: Plan, recipe: RecipeId, due: Minute, first_vessel: VesselId?) -> Placed? {
   var next = copy plan
   batch = try next.add_batch(recipe, 0)
@@ -24,8 +24,8 @@ fn choose_vessels(plan: Plan, batch: BatchId, first_stage: Int, steering: Steeri
   var next = copy plan
   for stage, needed in plan.recipe_of(batch).stages {
     if stage < first_stage { continue }
-    choices = next.vessels_of(needed.kind).map(vessel => next.with_vessel(batch, stage, vessel))
-    next = choices.min_by(choice => steering.rank(choice)) else panic("a plant has both kinds")
+    choices = next.vessels_for(needed).map(vessel => next.with_vessel(batch, stage, vessel))
+    next = choices.min_by(choice => steering.rank(choice)) else panic("no vessel can do a stage")
   }
 
   next

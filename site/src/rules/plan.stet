@@ -18,7 +18,18 @@ pub data Vessel { name: Name, kind: Kind }
 pub data Batch { recipe: RecipeId, due: Due, route: List<VesselId?> }
 
 fn can_do(vessels: Map<VesselId, Vessel>, id: VesselId, stage: Stage) -> Bool {
-  vessels.get(id)?.kind == stage.kind
+  vessels.get(id)?.kind == stage.kind and (stage.limited_to?.has(id) else true)
+}
+
+// Each limit has some vessels, which exist and are of its stage's kind.
+pub fn has_sound_limits(recipe: Recipe, vessels: Map<VesselId, Vessel>) -> Bool {
+  recipe.stages.all(stage => {
+    if stage.limited_to is some(limit) {
+      limit.size > 0 and limit.all(id => vessels.get(id)?.kind == stage.kind)
+    } else {
+      true
+    }
+  })
 }
 
 fn suits(route: [VesselId?], stages: [Stage], vessels: Map<VesselId, Vessel>) -> Bool {
@@ -37,7 +48,9 @@ pub type Plan {
   claim every _, batch in @batches {
     @recipes.get(batch.recipe) is some(recipe) and suits(batch.route, recipe.stages, @vessels)
   }
-  // There's a mixer and a tank, so any recipe can be made.
+  // There's a mixer, a tank and each vessel that a limit names, so any recipe can be made.
+  // allow(slow-guard): it looks up each vessel that a limit names just once.
+  claim every _, recipe in @recipes { has_sound_limits(recipe, @vessels) }
   claim @vessels.any((_, vessel) => vessel.kind == :mixer)
   claim @vessels.any((_, vessel) => vessel.kind == :tank)
   claim @vessels.size <= max_vessels and @batches.size <= max_batches
@@ -135,6 +148,31 @@ pub fn Plan.is_last_of_its_kind(self, id: VesselId) -> Bool {
   not @vessels.any((other, vessel) => other != id and vessel.kind == @vessel(id).kind)
 }
 
+// The stages that no other vessel can do, each with its recipe's name.
+pub fn Plan.stages_needing(self, id: VesselId) -> List<(Name, Stage)> {
+  var found = List<(Name, Stage)>()
+  for _, recipe in @recipes {
+    for stage in recipe.stages {
+      if @vessels_for(stage).all(able => able == id) { found.push((recipe.name, stage)) }
+    }
+  }
+
+  found
+}
+
+pub fn Plan.can_remove(self, id: VesselId) -> Bool {
+  not @is_last_of_its_kind(id) and @stages_needing(id).is_empty()
+}
+
+fn without_vessel(recipe: Recipe, id: VesselId) -> Recipe {
+  stages = recipe.stages.map(stage => Stage {
+    ..stage,
+    limited_to: stage.limited_to.map(limit => limit.filter(other => other != id)),
+  })
+
+  Recipe { ..recipe, stages }
+}
+
 spec fn is_only_moved_from(vessel: VesselId, was: Batch, now: Batch) -> Bool {
   (now.recipe, now.due) == (was.recipe, was.due)
     and now.route.size == was.route.size
@@ -143,7 +181,8 @@ spec fn is_only_moved_from(vessel: VesselId, was: Batch, now: Batch) -> Bool {
     }
 }
 
-// The stages that were pinned to it become first free. If it's the last of its kind, it stays.
+// The stages that were pinned to it become first free. It leaves every limit too, since a later
+// vessel may be given its id.
 pub fn Plan.remove_vessel(edit self, id: VesselId) {
   // No batch is lost or put off, and no other vessel's stage moves.
   claim if @vessels.has(id) {
@@ -154,9 +193,10 @@ pub fn Plan.remove_vessel(edit self, id: VesselId) {
     }
   }
 
-  if @is_last_of_its_kind(id) { return }
+  if not @can_remove(id) { return }
 
   @vessels.retain((other, _) => other != id)
+  for _, edit recipe in @recipes { recipe = without_vessel(recipe, id) }
   for _, edit batch in @batches {
     invariant every other, it in @batches {
       @recipes.get(it.recipe) is some(recipe)
@@ -173,6 +213,8 @@ pub fn Plan.remove_vessel(edit self, id: VesselId) {
 }
 
 pub fn Plan.add_recipe(edit self, take recipe: Recipe) -> ignorable RecipeId {
+  require has_sound_limits(recipe, @vessels)
+
   id = unused_id(@recipes)
   @recipes[id] = recipe
   id
@@ -206,6 +248,7 @@ fn fit_route(
 // `origins` has the place that each stage had in the old recipe, so that batches keep their vessels
 // when stages are added, removed or reordered.
 pub fn Plan.revise_recipe(edit self, id: RecipeId, take recipe: Recipe, origins: [Size?]) {
+  require has_sound_limits(recipe, @vessels)
   claim @recipes.get(id) == recipe
   claim every other, was in old @recipes { other == id or @recipes.get(other) == was }
   claim every other, was in old @batches {

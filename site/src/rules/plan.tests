@@ -1,3 +1,5 @@
+import ./choices { black, black_on_disperser_b, disperser_a, limit, mill, mill_works }
+
 fn recipe_in(kinds: [Kind]) -> Recipe {
   stages = kinds.map(kind => Stage { name: "Stir", kind, work: 30, hold_limit: none, transfer: 10 })
   Recipe { name: "Primer", paint: :oxide, stages }
@@ -100,4 +102,22 @@ test "a file is held to the limits that the page keeps" {
   }
 
   expect json.try_decode<Plan>(json.encode(Plan()).replace(`"tank"`, `"mixer"`)) is none
+}
+
+test "a vessel that a recipe needs stays, though the recipe has no batches" {
+  var plan = mill_works()
+  plan.remove_vessel(mill)
+  expect plan == mill_works()
+}
+
+test "a new vessel that's given a removed one's id doesn't get its place in a limit" {
+  var plan = black_on_disperser_b()
+  limit(edit plan, black, 1, [disperser_a, mill])
+  plan.remove_vessel(mill)
+  expect plan.add_vessel(:mixer) == mill
+  expect plan.would_do(1, 1) == [disperser_a]
+}
+
+test "a file's limit needs a vessel even if no batch uses it" {
+  expect json.try_decode<Plan>(json.encode(mill_works()).replace("[4]", each("[]", "[2]"))) is none
 }

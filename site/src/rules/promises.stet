@@ -21,6 +21,7 @@ pub spec fn planned_stage(plan: Plan, stay: Stay) -> Stage? {
 
 pub spec fn is_able(plan: Plan, vessel: VesselId, stage: Stage) -> Bool {
   plan.vessels.get(vessel)?.kind == stage.kind
+    and (if stage.limited_to is some(limit) { limit.has(vessel) } else { true })
 }
 
 // The vessels that would do for a stage: the one that it's pinned to, or else all that are able, in
@@ -43,6 +44,13 @@ pub spec fn has_only_planned_stays(plan: Plan, stays: [Stay]) -> Bool {
       and stay.step.transfer == stage.transfer
       and plan.batches[stay.batch].due <= stay.entry.from
       and is_fully_worked(stay)
+  }
+}
+
+// Rule 5.
+pub spec fn uses_only_able_vessels(plan: Plan, stays: [Stay]) -> Bool {
+  every stay in stays {
+    planned_stage(plan, stay) is some(stage) and is_able(plan, stay.step.vessel, stage)
   }
 }
 

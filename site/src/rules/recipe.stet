@@ -1,4 +1,4 @@
-import ./units { Length, minutes_a_week }
+import ./units { Length, VesselId, minutes_a_week }
 
 pub const max_stages = 8
 
@@ -28,7 +28,15 @@ pub type HoldLimit = Int
   where 0 <= it <= minutes_a_week, "Enter 0 to 10,080 minutes, or leave it blank."
 
 // `hold_limit` is how long the mix keeps once its work is done, and is none if it keeps for good.
-pub data Stage { name: Name, kind: Kind, work: Length, hold_limit: HoldLimit?, transfer: Length }
+// `limited_to` has the only vessels that can do it, and is none if any of its kind can.
+pub data Stage {
+  name: Name,
+  kind: Kind,
+  work: Length,
+  hold_limit: HoldLimit?,
+  transfer: Length,
+  limited_to: List<VesselId>? = none,
+}
 
 pub data Recipe { name: Name, paint: Paint, stages: List<Stage> }
   where 1 <= stages.size <= max_stages
