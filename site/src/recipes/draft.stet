@@ -1,4 +1,5 @@
 // A recipe while it's being typed, when any of it may be missing.
+import ../rules/plan { Plan }
 import ../rules/recipe { HoldLimit, Kind, Name, Paint, Recipe, Stage, max_stages }
 import ../rules/units { Length, VesselId }
 
@@ -68,10 +69,15 @@ pub fn DraftStage.has_mistyped_limit(self) -> Bool {
   not @hold_limit.is_blank() and read_limit(@hold_limit) is none
 }
 
-pub fn Draft.finish(self) -> Recipe? {
+// Another tab can change the plant while a recipe is being typed.
+pub fn DraftStage.has_lost_a_vessel(self, plan: Plan) -> Bool {
+  (@limited_to else []).any(id => plan.vessels.get(id)?.kind != @kind)
+}
+
+pub fn Draft.finish(self, plan: Plan) -> Recipe? {
   var stages = List<Stage>()
   for stage in @stages {
-    if stage.has_mistyped_limit() { return none }
+    if stage.has_mistyped_limit() or stage.has_lost_a_vessel(plan) { return none }
     stages.push(Stage {
       name: try Name.of(stage.name.trim()),
       kind: stage.kind,

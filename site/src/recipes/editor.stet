@@ -1,10 +1,12 @@
 import icons { Icon }
 import router
+import unicode
 import extra/sortable { Sortable }
+import widgets/combobox
 import widgets/dialog
 import ../desk
 import ../rules/recipe { Kind, Paint, Recipe, max_stages }
-import ../rules/units { RecipeId }
+import ../rules/units { RecipeId, VesselId }
 import ./draft { Draft, DraftStage, blank }
 
 // `id` is none for a new recipe.
@@ -31,7 +33,7 @@ pub view RecipeEditor(id: RecipeId?, on.close) {
   }
 
   fn save() {
-    made = @typed.finish() else {
+    made = @typed.finish(desk.plan) else {
       @was_refused = true
       return
     }
@@ -59,7 +61,7 @@ pub view RecipeEditor(id: RecipeId?, on.close) {
       <label>"Recipe name" <input required maxlength="40" value={edit @typed.name}/></label>
       <Paints chosen={edit @typed.paint}/>
       <Stages typed={edit @typed}/>
-      if @was_refused and @typed.finish() is none {
+      if @was_refused and @typed.finish(desk.plan) is none {
         <p class="alarm" role="alert">{refusal(@typed)}</p>
       }
       if @target != id {
@@ -100,6 +102,10 @@ fn first_draft(id: RecipeId?) -> Draft {
 
 // The browser stops a form whose other numbers are wrong.
 fn refusal(typed: Draft) -> Text {
+  if typed.stages.find_where(stage => stage.has_lost_a_vessel(desk.plan)) is some(lost) {
+    return "Stage {lost + 1} is limited to a vessel that another tab has removed. Take it off the list."
+  }
+
   index = typed.stages.find_where(stage => stage.has_mistyped_limit())
     else return "The recipe and each of its stages need a name."
   "Stage {index + 1} has to keep for 0 to 10,080 minutes. Enter just the number, or leave it blank."
@@ -208,5 +214,43 @@ view StageFields(edit stage: DraftStage, number: Int, is_only: Bool, on.remove) 
     >
       <Icon name={icons.x}/>
     </button>
+    <Limit stage={edit @stage} number={number}/>
   </div>
+}
+
+// Choosing no vessel lifts the limit.
+view Limit(edit stage: DraftStage, number: Int) {
+  var search = ""
+
+  // A file that was written by hand can name a vessel twice.
+  live chosen = Set.of(@stage.limited_to else []).map(id => option_for(id, @stage.kind))
+  live offered = desk.plan.vessels_of(@stage.kind)
+    .map(id => option_for(id, @stage.kind))
+    .filter(option => unicode.lower(option.label).contains(unicode.lower(@search.trim())))
+
+  fn choose(options: [combobox.Option]) {
+    ids = options.map(option => option.value.to_int() else panic("that isn't a vessel"))
+    @stage.limited_to = if ids.is_empty() { none } else { ids }
+  }
+
+  <div class="limit">
+    <span>"Limited to"</span>
+    <combobox.MultiSelect
+      aria-label="Stage {number} limited to"
+      placeholder={if @chosen.is_empty() { "Any {@stage.kind.name}" } else { "" }}
+      chosen={@chosen}
+      options={@offered}
+      no_options="No other {@stage.kind.name} matches."
+      on.search={@search = value}
+      on.change={choose(value)}
+    />
+  </div>
+}
+
+fn option_for(id: VesselId, kind: Kind) -> combobox.Option {
+  is_there = desk.plan.vessels.get(id)?.kind == kind
+  combobox.Option {
+    value: "{id}",
+    label: if is_there { "{desk.plan.vessel(id).name}" } else { "Removed vessel" },
+  }
 }

@@ -1,8 +1,9 @@
 import json
-import test_tabs { css, open_tab, role }
+import test_tabs { BrowserTab, css, open_tab, role }
 import ../pages { drawn_over, lane_of, open_with, saved_plan }
+import ../rules/choices { black, black_on_disperser_b, disperser_a, disperser_b, mill }
 import ../rules/examples { Example }
-import ../rules/fixtures { blue, plan_with, queue_for_the_tank, red }
+import ../rules/fixtures { blue, mixer_2, plan_with, queue_for_the_tank, red }
 import ../rules/plan { Plan }
 
 with test_tabs
@@ -176,4 +177,86 @@ test "Escape only throws a typed recipe away once its writer agrees" {
   tab.press("escape")
   tab.click("Discard")
   expect tab.count(css("dialog")) == 0 and saved_plan(tab) == queue_for_the_tank()
+}
+
+fn allow(tab: BrowserTab, stage: Int, vessel: Str) {
+  tab.type("Stage {stage} limited to", vessel)
+  tab.click(role(:option, vessel))
+}
+
+fn limits(tab: BrowserTab) -> List<List<Int>?> {
+  saved_plan(tab).recipes[black].stages.map(stage => stage.limited_to)
+}
+
+test "a limit is lifted and set, and a stage that it shuts out becomes first free in one step" {
+  tab = open_with(black_on_disperser_b())
+  tab.click("Edit Black")
+  tab.click("Remove: Mill")
+  tab.click("Save recipe")
+  expect limits(tab)[1] is none and saved_plan(tab).batch(1).route[1] == mill
+
+  tab.click("B1 Grind")
+  tab.type("Vessel for Grind", "First free")
+  expect lane_of(tab, "#bar-1-1") == "Disperser B"
+    and tab.texts(css(".figures strong"))[0] == "08:30"
+
+  before = saved_plan(tab)
+  tab.click("Edit Black")
+  allow(tab, 1, "Mill")
+  for name in ["Disperser A", "Disperser B"] { tab.click("Remove: {name}") }
+  tab.click("Save recipe")
+  expect limits(tab)[0] == some([mill]) and saved_plan(tab).is_first_free(1, 0)
+  expect ["#bar-1-0", "#bar-1-1"].map(bar => lane_of(tab, bar)) == ["Mill", "Mill"]
+  expect tab.texts(css(".figures strong"))[0] == "08:30"
+
+  tab.click("Undo")
+  expect saved_plan(tab) == before
+}
+
+test "a limit survives renaming and reordering, but not a change of kind" {
+  tab = open_with(black_on_disperser_b())
+  tab.click("Plant")
+  tab.type("Name of Mill", "Bead mill")
+  tab.click("Done")
+  tab.click("Edit Black")
+  tab.type("Stage 2 name", "Mill it")
+  tab.focus("Move Premix")
+  for key in ["space", "down", "space"] { tab.press(key) }
+  tab.click("Save recipe")
+  expect limits(tab) == [some([mill]), some([disperser_a, disperser_b]), none]
+  expect saved_plan(tab).batch(1).route
+    == black_on_disperser_b().batch(1).route[..2].reversed() + [2]
+
+  tab.click("Edit Black")
+  tab.type("Stage 1 vessel", "Tank")
+  tab.click("Save recipe")
+  expect limits(tab) == [none, some([disperser_a, disperser_b]), none]
+  expect saved_plan(tab).batch(1).route == [none, disperser_b, 2]
+}
+
+test "a limit to a vessel that another tab removes is neither saved nor silently lifted" {
+  tab = open_with(queue_for_the_tank())
+  tab.click("Edit Red")
+  allow(tab, 1, "Mixer 2")
+
+  // The new tank gets the id that Mixer 2 had.
+  var theirs = queue_for_the_tank()
+  theirs.remove_vessel(mixer_2)
+  theirs.add_vessel(:tank)
+  tab.store(:local, "plan", json.encode(theirs))
+  tab.click("Save recipe")
+  expect tab.has_text(css("dialog [role=alert]"), "Stage 1 is limited to a vessel that another tab")
+  expect saved_plan(tab) == theirs
+
+  tab.click("Remove: Removed vessel")
+  tab.click("Save recipe")
+  expect tab.count(css("dialog")) == 0
+}
+
+test "a limit that names a vessel twice shows it once" {
+  tab = open_with(json.decode<Plan>(json.encode(black_on_disperser_b()).replace("[4]", "[4,4]")))
+  tab.click("Edit Black")
+  tab.click("Remove: Mill")
+  tab.click("Save recipe")
+  expect limits(tab)[1] is none
 }
