@@ -43,8 +43,9 @@ pub view TankButton() {
 }
 
 pub view PreviewBanner() {
-  live adds_tank = desk.resting_plan.vessels.size > desk.saved_plan.vessels.size
-  live changes = words.changes(desk.saved_plan, desk.resting_plan)
+  live new_tank = extra_tank.added_tank(desk.saved_plan, desk.resting_plan)
+  live adds_tank = @new_tank is not none
+  live changes = words.changes(desk.saved_plan, desk.resting_plan, desk.resting_outcome)
   live spare = extra_tank.spare(desk.saved_plan, desk.resting_plan)
 
   task guard_preview {
@@ -56,11 +57,14 @@ pub view PreviewBanner() {
       <h2>
         if @adds_tank { "Preview with one more tank" } else { "Preview of a fix" }
       </h2>
+      if @new_tank is some(tank) {
+        <p>"{desk.resting_plan.vessel(tank).name} can do every tank stage."</p>
+      }
       <p class="changes">
         if not @changes.is_empty() {
           {@changes.join(" ")}
         } else if @adds_tank {
-          "No stage uses the new tank. A stage is only sent there if that helps."
+          "No stage uses the new tank. A pinned stage is only sent there if that helps."
         } else {
           "Nothing is changed."
         }

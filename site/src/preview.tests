@@ -1,5 +1,6 @@
 import test_tabs { css, open_tab, wait }
-import ./pages { lane_of, open_with, pixels_a_minute, saved_plan }
+import ./pages { drawn_over, lane_of, open_with, pixels_a_minute, saved_plan }
+import ./rules/choices { twin_tanks }
 import ./rules/drawn { drawn_plan, fixed_draws }
 import ./rules/fixtures { green, mixer_1, mixer_2, plan_with, queue_for_the_tank, red }
 import ./rules/tally { harmed_batches }
@@ -179,4 +180,21 @@ test "a long list scrolls just above the Keep button, and leaves a phone room fo
   expect 0.0 <= keep.y - (list.y + list.height) <= 20.0
   expect tab.bounding_box(css("#preview")).height < 740.0 * 0.4
   expect not tab.overflows_horizontally(css("html"))
+}
+
+test "first-free stages take the previewed tank, which joins their limit if it's kept" {
+  tab = open_with(twin_tanks())
+  tab.click("Preview one more tank")
+  expect tab.is_visible("Tank 3 can do every tank stage.")
+  expect tab.texts(css(".changes, #harms")) == ["B3’s Rest uses Tank 3.", "No batch is harmed."]
+  expect lane_of(tab, "#bar-3-1") == "Tank 3" and drawn_over(tab, "#bar-3-1").0 == 70
+  expect tab.texts(css(".figures strong")) == ["08:30", "10 min", "40 min", "None", "None"]
+  tab.click("Discard")
+  expect saved_plan(tab) == twin_tanks()
+
+  tab.click("Preview one more tank")
+  tab.click("Keep the tank")
+  kept = saved_plan(tab)
+  expect kept.recipes[red].stages.map(it => it.limited_to) == [none, some(kept.vessels_of(:tank))]
+  expect kept.vessels_of(:tank).size == 3 and kept.batches == twin_tanks().batches
 }

@@ -98,8 +98,8 @@ fn late_start(plan: Plan, outcome: Outcome, batch: BatchId, queued: Span) -> Tex
   "{late}, waiting for {held_by(plan, wants, holders_during(outcome.stays, wants, queued))}."
 }
 
-// How the same batches differ between two plans.
-pub fn changes(before: Plan, after: Plan) -> List<Text> {
+// How the same batches differ between two plans, and which first-free stages take a new vessel.
+pub fn changes(before: Plan, after: Plan, outcome: Outcome) -> List<Text> {
   var sentences = List<Text>()
   for id, batch in after.batches {
     earlier = before.batches.get(id) else continue
@@ -111,14 +111,21 @@ pub fn changes(before: Plan, after: Plan) -> List<Text> {
 
     for index, stage in after.recipe_of(id).stages {
       (was, now) = (earlier.route.get(index) else none, batch.route[index])
-      if was == now { continue }
-      change = match now {
-        none => "becomes first free"
-        some(pin) if was is none => "is pinned to {after.vessel(pin).name}"
-        some(pin) => "moves to {after.vessel(pin).name}"
+      if was != now {
+        change = match now {
+          none => "becomes first free"
+          some(pin) if was is none => "is pinned to {after.vessel(pin).name}"
+          some(pin) => "moves to {after.vessel(pin).name}"
+        }
+
+        sentences.push("B{id}’s {stage.name} {change}.")
       }
 
-      sentences.push("B{id}’s {stage.name} {change}.")
+      if now is none
+          and outcome.vessel(id, index) is some(taken)
+          and not before.vessels.has(taken) {
+        sentences.push("B{id}’s {stage.name} uses {after.vessel(taken).name}.")
+      }
     }
   }
 

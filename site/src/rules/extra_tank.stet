@@ -1,15 +1,16 @@
 // What one more tank would do for a plan.
-import ./outcome { Totals }
+import ./outcome { Outcome, Totals }
 import ./plan { Plan }
 import ./steering { Steering, best_of }
 import ./units { BatchId, VesselId }
 
 const max_rounds = 3
 
-// Adds a tank, and gives it the stages that lessen the trouble. Returns none if the plant is full.
+// Adds a tank, and gives it the pinned stages that lessen the trouble. First-free stages take it by
+// their own rule. Returns none if the plant is full.
 pub fn add(plan: Plan) -> Plan? {
   var enlarged = copy plan
-  tank = try enlarged.add_vessel(:tank)
+  tank = try enlarged.add_all_purpose_vessel(:tank)
   best_of(steering => send_stages(enlarged, tank, steering))
 }
 
@@ -41,19 +42,29 @@ fn send_stages(plan: Plan, tank: VesselId, steering: Steering) -> Plan {
   best
 }
 
+pub fn added_tank(plan: Plan, enlarged: Plan) -> VesselId? {
+  enlarged.vessels.keys().first_where(id => not plan.vessels.has(id))
+}
+
 // A tank that the plant already has, and that could do the new one's work at least as well.
 pub fn spare(plan: Plan, enlarged: Plan) -> VesselId? {
-  moved = tank_stages(enlarged).filter(
-    ((batch, stage)) => enlarged.batch(batch).route[stage] is some(pin)
-      and not plan.vessels.has(pin)
-  )
-  if moved.is_empty() { return none }
+  added = try added_tank(plan, enlarged)
+  outcome = Outcome(enlarged)
+  users = tank_stages(enlarged).filter(((batch, stage)) => {
+    enlarged.batch(batch).route[stage] == added or outcome.vessel(batch, stage) == added
+  })
 
-  target = Totals(enlarged).trouble()
+  if users.is_empty() { return none }
+
   plan.vessels_of(:tank).first_where(tank => {
     var trial = copy enlarged
-    for (batch, stage) in moved { trial.set_vessel(batch, stage, tank) }
-    Totals(trial).trouble() <= target
+    for (batch, stage) in users {
+      if not trial.set_vessel(batch, stage, tank) { return false }
+    }
+
+    // Otherwise other first-free stages could take it.
+    trial.remove_vessel(added)
+    Totals(trial).trouble() <= outcome.totals.trouble()
   })
 }
 

@@ -1,6 +1,7 @@
+import ./choices { limit }
 import ./drawn { Draw, drawn_plan, fixed_draws, losses }
 import ./fixtures {
-  blue, circle_of_three, green, mixer_1, mixer_2, plan_with, queue_for_the_tank, tank_1,
+  blue, circle_of_three, green, mixer_1, mixer_2, plan_with, queue_for_the_tank, red, tank_1,
 }
 
 fn enlarge(plan: Plan) -> Plan { add(plan) else panic("the plant is full") }
@@ -8,7 +9,7 @@ fn enlarge(plan: Plan) -> Plan { add(plan) else panic("the plant is full") }
 // What the search mustn't do worse than. First-free stages take the new tank even if that's worse.
 fn unsearched(draw: Draw) -> Plan {
   var plan = drawn_plan(draw)
-  if draw.has_choices { plan.add_vessel(:tank) }
+  if draw.has_choices { _ = plan.add_all_purpose_vessel(:tank) }
   plan
 }
 
@@ -73,8 +74,54 @@ test "each way of steering frees batches that the other leaves stuck" {
   for steering in Steering.all {
     expect fixed_draws().map(drawn_plan).any(plan => {
       var start = copy plan
-      tank = start.add_vessel(:tank) else panic("the plant is full")
+      tank = start.add_all_purpose_vessel(:tank) else panic("the plant is full")
       losses(enlarge(plan)).0 < losses(send_stages(start, tank, steering)).0
     })
   }
+}
+
+test "an idle tank isn't pointed out if it can't do the stages" {
+  var plan = queue_for_the_tank()
+  plan.add_vessel(:tank)
+  limit(edit plan, red, 1, [tank_1])
+  expect Totals(enlarge(plan)).blocked == 40 and spare(plan, enlarge(plan)) is none
+}
+
+test "nor is a tank that could only do the pinned stages that use the new one" {
+  // B2's Rest and B4's Soak both use the new tank, and Soak is limited to Tank 1.
+  var plan = plan_with([
+    (red, 0, [mixer_1, tank_1]),
+    (red, 0, [mixer_2, tank_1]),
+    (blue, 500, [tank_1, mixer_1]),
+    (blue, 500, [tank_1, mixer_2]),
+  ])
+  idle = plan.add_vessel(:tank)
+  plan.set_vessel(4, 0, none)
+  expect spare(plan, enlarge(plan)) == idle
+
+  limit(edit plan, blue, 0, [tank_1])
+  expect spare(plan, enlarge(plan)) is none
+}
+
+test "a tank that's said to do as well does so in the plant as it is" {
+  var count = 0
+  for plan in fixed_draws().map(drawn_plan) {
+    enlarged = enlarge(plan)
+    tank = spare(plan, enlarged) else continue
+    outcome = Outcome(enlarged)
+    var trial = copy plan
+    for id, batch in enlarged.batches {
+      for stage, pin in batch.route {
+        used = if pin is none { outcome.vessel(id, stage) } else { pin }
+        if used is some(it) and not plan.vessels.has(it) {
+          expect trial.set_vessel(id, stage, tank)
+        }
+      }
+    }
+
+    expect Totals(trial).trouble() <= outcome.totals.trouble()
+    if not plan.batches.all((_, batch) => not batch.route.has(none)) { count += 1 }
+  }
+
+  expect count > 0
 }

@@ -136,6 +136,33 @@ pub fn Plan.add_vessel(edit self, kind: Kind) -> ignorable VesselId? {
   id
 }
 
+// Adds a vessel that can do every stage of its kind, and so joins those stages' limits.
+pub fn Plan.add_all_purpose_vessel(edit self, kind: Kind) -> VesselId? {
+  claim identical(@batches, old @batches)
+  claim if result is some(id) {
+    every _, recipe in @recipes {
+      every stage in recipe.stages { can_do(@vessels, id, stage) == (stage.kind == kind) }
+    }
+  }
+
+  id = try @add_vessel(kind)
+  for _, edit recipe in @recipes { recipe = open_to_vessel(recipe, id, kind) }
+  id
+}
+
+fn open_to_vessel(recipe: Recipe, id: VesselId, kind: Kind) -> Recipe {
+  stages = recipe.stages.map(stage => Stage {
+    ..stage,
+    limited_to: stage.limited_to.map(limit => if stage.kind == kind {
+      limit + [id]
+    } else {
+      limit
+    }),
+  })
+
+  Recipe { ..recipe, stages }
+}
+
 // Returns false if another vessel has that name, since reports couldn't tell the two apart.
 pub fn Plan.rename_vessel(edit self, id: VesselId, name: Name) -> Bool {
   if @vessel_named(name) is some(other) and other != id { return false }
