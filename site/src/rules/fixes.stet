@@ -1,4 +1,4 @@
-// Looks for one small change that ends a problem: another vessel for a stage, or a later start.
+// Looks for one small change that ends a problem: pinning or freeing a stage, or a later start.
 import ./holdups { Holdup }
 import ./outcome { Totals }
 import ./plan { Plan }
@@ -51,8 +51,16 @@ fn suspects(problem: Problem) -> List<BatchId> {
 }
 
 fn trials(plan: Plan, batch: BatchId, totals: Totals) -> List<Plan> {
+  // Freeing a stage always ties with pinning it to the vessel that it would take. So it goes first,
+  // and wins, in a plan that has first-free stages already, and any other plan stays pinned.
+  prefers_free = plan.batches.any((_, it) => it.route.has(none))
+
   var found = List<Plan>()
   for index, stage in plan.recipe_of(batch).stages {
+    if prefers_free and not plan.is_first_free(batch, index) {
+      found.push(plan.with_vessel(batch, index, none))
+    }
+
     for vessel in plan.vessels_for(stage) { found.push(plan.with_vessel(batch, index, vessel)) }
   }
 

@@ -85,6 +85,7 @@ fn plain_changes(plan: Plan, batches: [BatchId]) -> List<(Plan, Int)> {
   var changes = List<(Plan, Int)>()
   for batch in batches {
     for index, stage in plan.recipe_of(batch).stages {
+      changes.push((plan.with_vessel(batch, index, none), 0))
       for vessel in plan.vessels_for(stage) {
         changes.push((plan.with_vessel(batch, index, vessel), 0))
       }
@@ -178,4 +179,26 @@ test "a mix that's far behind a circle is freed by a change to the circle" {
 
   holdup = Outcome(plan).holdup(4, 0) else panic("B4 isn't held up")
   expect find(plan, :held_too_long(holdup)).map(fixed => Totals(fixed).stuck.size) == 0
+}
+
+test "some fixes pin a first-free stage, and some free a pinned one" {
+  var changes = List<(Bool, Bool)>()
+  for plan in fixed_draws()[300..].map(drawn_plan) {
+    fixed = find(plan, problems_in(Outcome(plan)).first() else continue) else continue
+    for id, batch in plan.batches {
+      for stage in 0..batch.route.size {
+        changes.push((plan.is_first_free(id, stage), fixed.is_first_free(id, stage)))
+      }
+    }
+  }
+
+  expect changes.has((true, false)) and changes.has((false, true))
+}
+
+test "where freeing a stage would do, a plan that's all pinned gets a move" {
+  pinned = plan_with([(red, 0, [mixer_1, tank_1]), (blue, 0, [tank_1, mixer_1])])
+  expect find(pinned, :circle([1, 2])) == pinned.with_vessel(1, 0, mixer_2)
+
+  mixed = pinned.with_vessel(1, 0, none)
+  expect find(mixed, :circle([2, 1])) == mixed.with_vessel(2, 1, none)
 }
