@@ -8,7 +8,7 @@ import ./desk
 import ./floor/floor { Floor }
 import ./inspector { Inspector }
 import ./keys
-import ./preview { PreviewBanner, TankButton }
+import ./preview { FirstFreeButton, PreviewBanner, TankButton }
 import ./recipes/shelf { Shelf }
 import ./report/figures { Figures }
 import ./report/problems { Problems }
@@ -40,7 +40,7 @@ view Page() {
         class.previewing={desk.is_previewing}
         aria-label="Chart of vessels"
       >
-        <header><Figures/><TankButton/></header>
+        <header><Figures/><FirstFreeButton/><TankButton/></header>
         if desk.is_previewing { <PreviewBanner/> }
         <Chart/>
         if desk.selected is some(batch) { <Inspector key={batch} batch={batch}/> }

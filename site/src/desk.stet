@@ -9,6 +9,13 @@ import ./rules/units { BatchId }
 
 pub const plan_key = "plan"
 
+// What a preview began with.
+pub table Trial | title: Str                            | keep: Str {
+  tank          | "Preview with one more tank"          | "Keep the tank"
+  fix           | "Preview of a fix"                    | "Keep the fix"
+  first_free    | "Preview with every stage first free" | "Keep first free"
+}
+
 live saved = storage.slot(plan_key, Example.busy_day.plan(), on.outside_change: follow_other_tab())
 var history = undo.History<Plan>.new(max_steps: 200)
 
@@ -17,6 +24,7 @@ var dragged: Plan? = none
 
 // A plan that's being tried. While there's one, changes go to it and nothing is saved.
 var preview: Plan? = none
+pub var previewed = Trial.fix
 var previewed_from: Plan? = none
 pub live is_previewing = @preview is not none
 
@@ -55,7 +63,9 @@ pub fn change(make_change: fn(edit Plan)) {
   commit(next)
 }
 
-pub fn begin_preview(take trial: Plan) {
+// A fix that's found during a preview adds to it.
+pub fn begin_preview(kind: Trial, take trial: Plan) {
+  if not @is_previewing { @previewed = kind }
   @chosen = none
   @preview = trial
   @previewed_from = @saved.value

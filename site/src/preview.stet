@@ -9,22 +9,28 @@ import ./rules/fixes { Problem }
 import ./rules/harm { harms }
 import ./rules/plan { Plan, max_vessels }
 
-fn open(trial: Plan) {
-  desk.begin_preview(trial)
+fn open(kind: desk.Trial, trial: Plan) {
+  desk.begin_preview(kind, trial)
   Window.focus("preview")
 }
 
 fn preview_tank() {
   if extra_tank.add(desk.plan) is some(enlarged) {
-    open(enlarged)
+    open(:tank, enlarged)
   } else {
     toasts.show("The plant is full, at {max_vessels} vessels.")
   }
 }
 
+fn all_first_free(plan: Plan) -> Plan {
+  var freed = copy plan
+  freed.free_every_stage()
+  freed
+}
+
 fn preview_fix(problem: Problem) {
   if fixes.find(desk.plan, problem) is some(fixed) {
-    open(fixed)
+    open(:fix, fixed)
   } else {
     toasts.show("No single move or delay was found that ends this and harms no other batch.")
   }
@@ -36,6 +42,12 @@ pub view FixButton(problem: Problem, subject: Str) {
   </button>
 }
 
+pub view FirstFreeButton() {
+  <button disabled={desk.is_previewing} on.click={open(:first_free, all_first_free(desk.plan))}>
+    <Icon name={icons.shuffle}/>"Preview all first free"
+  </button>
+}
+
 pub view TankButton() {
   <button class="primary" disabled={desk.is_previewing} on.click={preview_tank()}>
     <Icon name={icons.cylinder}/>"Preview one more tank"
@@ -44,8 +56,11 @@ pub view TankButton() {
 
 pub view PreviewBanner() {
   live new_tank = extra_tank.added_tank(desk.saved_plan, desk.resting_plan)
-  live adds_tank = @new_tank is not none
-  live changes = words.changes(desk.saved_plan, desk.resting_plan, desk.resting_outcome)
+  live frees_all = desk.previewed == :first_free
+
+  // Freeing every stage takes one sentence, so only the changes on top of that are listed.
+  live base = if @frees_all { all_first_free(desk.saved_plan) } else { desk.saved_plan }
+  live changes = words.changes(@base, desk.resting_plan, desk.resting_outcome)
   live spare = extra_tank.spare(desk.saved_plan, desk.resting_plan)
 
   task guard_preview {
@@ -54,16 +69,17 @@ pub view PreviewBanner() {
 
   <section id="preview" tabindex="-1" aria-label="Preview">
     <div>
-      <h2>
-        if @adds_tank { "Preview with one more tank" } else { "Preview of a fix" }
-      </h2>
+      <h2>{desk.previewed.title}</h2>
       if @new_tank is some(tank) {
         <p>"{desk.resting_plan.vessel(tank).name} can do every tank stage."</p>
       }
       <p class="changes">
-        if not @changes.is_empty() {
+        if @frees_all {
+          which = if desk.resting_plan.has_pins() { "Every other stage" } else { "Every stage" }
+          {(@changes + ["{which} of every batch is first free."]).join(" ")}
+        } else if not @changes.is_empty() {
           {@changes.join(" ")}
-        } else if @adds_tank {
+        } else if @new_tank is not none {
           "No stage uses the new tank. A pinned stage is only sent there if that helps."
         } else {
           "Nothing is changed."
@@ -79,7 +95,7 @@ pub view PreviewBanner() {
       <div class="row">
         <button on.click={desk.discard_preview()}>"Discard"</button>
         <button class="primary" aria-describedby="harms" on.click={desk.keep_preview()}>
-          if @adds_tank { "Keep the tank" } else { "Keep the fix" }
+          {desk.previewed.keep}
         </button>
       </div>
     </footer>

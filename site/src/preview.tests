@@ -1,6 +1,6 @@
 import test_tabs { css, open_tab, wait }
 import ./pages { drawn_over, lane_of, open_with, pixels_a_minute, saved_plan }
-import ./rules/choices { twin_tanks }
+import ./rules/choices { a_tank_left_for_red, twin_tanks }
 import ./rules/drawn { drawn_plan, fixed_draws }
 import ./rules/fixtures { green, mixer_1, mixer_2, plan_with, queue_for_the_tank, red }
 import ./rules/tally { harmed_batches }
@@ -197,4 +197,35 @@ test "first-free stages take the previewed tank, which joins their limit if it's
   kept = saved_plan(tab)
   expect kept.recipes[red].stages.map(it => it.limited_to) == [none, some(kept.vessels_of(:tank))]
   expect kept.vessels_of(:tank).size == 3 and kept.batches == twin_tanks().batches
+}
+
+test "making every stage first free is previewed, with the batch that pays for it" {
+  tab = open_with(a_tank_left_for_red())
+  figures = tab.texts(css(".figures strong"))
+  expect (figures[0], figures[3]) == ("10:20", "None")
+
+  tab.click("Preview all first free")
+  expect lane_of(tab, "#bar-2-0") == "Tank 2" and drawn_over(tab, "#bar-2-0").0 == 10
+  expect tab.texts(css(".figures strong"))[0] == "09:30"
+  expect tab.texts(css(".changes, #harms li")) == [
+    "Every stage of every batch is first free.",
+    "B3 is 1 h 25 min past its limit after Mix, where it was within it.",
+  ]
+  expect saved_plan(tab) == a_tank_left_for_red() and tab.is_disabled("Preview all first free")
+
+  tab.click("Keep first free")
+  expect saved_plan(tab).batches.values().map(it => it.route) == [[none], [none], [none, none]]
+  tab.click("Undo")
+  expect saved_plan(tab) == a_tank_left_for_red()
+}
+
+test "a fix adds to the first-free preview, which says what stays pinned" {
+  tab = open_with(a_tank_left_for_red())
+  tab.click("Preview all first free")
+  tab.click("Find a fix for B3’s Mix")
+  expect tab.texts(css("#preview h2, .changes, #harms")) == [
+    "Preview with every stage first free",
+    "B2’s Stand is pinned to Tank 1. Every other stage of every batch is first free.",
+    "No batch is harmed.",
+  ]
 }

@@ -363,6 +363,20 @@ pub fn Plan.set_vessel(edit self, id: BatchId, stage: Int, vessel: VesselId?) ->
   true
 }
 
+pub fn Plan.free_every_stage(edit self) {
+  claim every id, was in old @batches {
+    @batches.get(id) is some(now)
+      and (now.recipe, now.due) == (was.recipe, was.due)
+      and every planned in now.route { planned is none }
+  }
+
+  for _, edit batch in @batches { batch.route = List.filled(batch.route.size, none) }
+}
+
+pub fn Plan.has_pins(self) -> Bool {
+  @batches.any((_, batch) => batch.route.any(planned => planned is not none))
+}
+
 pub fn Plan.with_vessel(self, id: BatchId, stage: Int, vessel: VesselId?) -> Plan {
   var plan = copy self
   plan.set_vessel(id, stage, vessel)
