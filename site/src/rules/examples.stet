@@ -8,6 +8,7 @@ pub table Example | title: Str {
   trade           | "Two vessels try to trade"
   circle          | "Three in a circle"
   one_pump        | "One pump for everything"
+  one_mill        | "Two dispersers and a mill"
 }
 
 // The recipes' ids, in the order that `plant` adds them.
@@ -38,14 +39,55 @@ pub fn Example.plan(self) -> Plan {
       (emulsion, 0, [1, 1]), (emulsion, 0, [2, 2]), (emulsion, 0, [3, 3]),
       (enamel, 100, [1, 1, 1]), (enamel, 125, [2, 2, 2]), (enamel, 150, [3, 3, 3]),
     ])
+    :one_mill => mill_works()
   }
+}
+
+// Every stage is first free, but only the mill can grind, so the premixes queue for it.
+fn mill_works() -> Plan {
+  var plan = empty_plant(3, 2)
+  mixers = plan.vessels_of(:mixer)
+  names: List<Name> = ["Disperser A", "Disperser B", "Bead mill"]
+  for index, name in names { _ = plan.rename_vessel(mixers[index], name) }
+
+  (dispersers, mill) = (mixers[..2], mixers[2..])
+
+  // allow(slow-guard): the example's limits are short.
+  gloss = plan.add_recipe(Recipe {
+    name: "Violet gloss",
+    paint: :violet,
+    stages: [
+      Stage { ..stage("Premix", :mixer, 40, keeps: 45), limited_to: dispersers },
+      Stage { ..stage("Grind", :mixer, 70), limited_to: mill },
+      stage("Let down", :tank, 60),
+    ],
+  })
+
+  matt = plan.add_recipe(Recipe {
+    name: "Ivory matt",
+    paint: :ivory,
+    stages: [
+      Stage { ..stage("Disperse", :mixer, 50, keeps: 90), limited_to: dispersers },
+      stage("Deaerate", :tank, 110),
+    ],
+  })
+
+  batches: List<(RecipeId, Due)> = [(gloss, 0), (gloss, 10), (matt, 30), (matt, 120), (gloss, 210)]
+  for (recipe, due) in batches { _ = plan.add_batch(recipe, due) }
+  plan.free_every_stage()
+  plan
+}
+
+fn empty_plant(mixers: Int, tanks: Int) -> Plan {
+  var plan = Plan()
+  for _ in 1..mixers { plan.add_vessel(:mixer) }
+  for _ in 1..tanks { plan.add_vessel(:tank) }
+  plan
 }
 
 // A route here counts from 1 among the vessels of each stage's kind, as their names do.
 fn plant(mixers: Int, tanks: Int, batches: [(RecipeId, Due, List<Int>)]) -> Plan {
-  var plan = Plan()
-  for _ in 1..mixers { plan.add_vessel(:mixer) }
-  for _ in 1..tanks { plan.add_vessel(:tank) }
+  var plan = empty_plant(mixers, tanks)
   for recipe in recipes() { plan.add_recipe(recipe) }
 
   for (recipe, due, route) in batches {
