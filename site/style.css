@@ -50,8 +50,8 @@ h2 { margin: 0; font-size: 0.95rem; }
 .filling { clip-path: polygon(0 100%, 100% 0, 100% 100%); }
 .emptying { clip-path: polygon(0 0, 100% 100%, 0 100%); }
 .blocked {
-  background: repeating-linear-gradient(135deg, var(--paint) 0 2px, var(--card) 2px 6px);
-  box-shadow: inset 0 0 0 1px var(--paint);
+  background: repeating-linear-gradient(135deg, var(--hatch) 0 2px, var(--card) 2px 6px);
+  box-shadow: inset 0 0 0 1px var(--hatch);
 }
 .overdue {
   background:

@@ -40,7 +40,7 @@ view Page() {
         class.previewing={desk.is_previewing}
         aria-label="Chart of vessels"
       >
-        <header><Figures/><FirstFreeButton/><TankButton/></header>
+        <header><Figures/><div class="row"><FirstFreeButton/><TankButton/></div></header>
         if desk.is_previewing { <PreviewBanner/> }
         <Chart/>
         if desk.selected is some(batch) { <Inspector key={batch} batch={batch}/> }

@@ -31,6 +31,7 @@ view StayBar(stay: Stay, made: Recipe, lanes: Layout) {
 
   stage = made.stages.get(stay.stage) else return
   story = words.stage_story(desk.plan, desk.outcome, stay.batch, stay.stage)
+  minutes = @parts.sum(part => part.span.minutes())
   is_first_free = desk.plan.is_first_free(stay.batch, stay.stage)
   title = if is_first_free { "{made.name}, first free" } else { "{made.name}" }
 
@@ -43,9 +44,12 @@ view StayBar(stay: Stay, made: Recipe, lanes: Layout) {
     aria-label="B{stay.batch} {stage.name}"
     style.--paint={made.paint.color}
     style.--ink={made.paint.ink}
+    style.--hatch={made.paint.hatch_color()}
+    style.--work-from="{F64(stay.entry.minutes()) * 100.0 / F64(minutes)}%"
+    style.--work-to="{F64(stay.ready - stay.entry.from) * 100.0 / F64(minutes)}%"
     style.top="{lanes.vessel_top(stay.step.vessel)}px"
     style.left="{lanes.percent(stay.entry.from)}%"
-    style.width="{lanes.percent(@parts.sum(part => part.span.minutes()))}%"
+    style.width="{lanes.percent(minutes)}%"
     on.pointerdown={gesture.press_stage(stay.batch, stay.stage, stay.step.vessel, event)}
     on.click={desk.select(stay.batch)}
     on.keydown={keys.press_on_stage(stay.batch, stay.stage, event)}
@@ -54,6 +58,9 @@ view StayBar(stay: Stay, made: Recipe, lanes: Layout) {
       <span class="{part.phase.name}" style.flex-grow={part.span.minutes()}>
         if part.phase == :working { <b>"B{stay.batch}"</b> <small>{stage.name}</small> }
       </span>
+    }
+    if @holdup is not none {
+      <div class="over-work"><b class="name-tag">"B{stay.batch}"</b></div>
     }
     if stay.exit is none and desk.outcome.stalls.get(stay.batch) is some(stall) {
       <em class="stalled">"waits for {words.batch_choice(stall.holders)}"</em>

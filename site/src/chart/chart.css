@@ -30,7 +30,7 @@ footer {
 }
 .zoom { display: flex; }
 .legend {
-  --paint: #7d8794;
+  --paint: #7d8794; --hatch: var(--paint);
   display: flex; flex: 1 1 20rem; flex-wrap: wrap; gap: 0.25rem 1.1rem; margin: 0; padding: 0;
   color: var(--muted-foreground); font-size: 0.78rem;
 }

@@ -1,6 +1,9 @@
 import test_tabs { css }
 import ../pages { drawn_over, lane_of, open_with }
-import ../rules/fixtures { circle_of_three, green, mixer_1, mixer_2, plan_with, queue_for_the_tank }
+import ../rules/recipe { Recipe }
+import ../rules/fixtures {
+  blue, circle_of_three, green, mixer_1, mixer_2, plan_with, queue_for_the_tank,
+}
 
 with test_tabs
 
@@ -50,4 +53,33 @@ test "zooming in spreads the same minutes over more room" {
   tab.click("Zoom in")
   expect tab.overflows_horizontally(css(".scroller"))
   expect drawn_over(tab, "#bar-2-0 .overdue") == (50, 110)
+}
+
+test "a blocked or stuck bar names its batch wherever that fits, though its work is too short to" {
+  // A late batch stretches the axis, until B2's 2 hours in its mixer are too narrow too.
+  for (due, tags) in [(300, ""), (2000, "B2"), (9000, "")] {
+    var plan = queue_for_the_tank()
+    plan.set_due(3, due)
+    tab = open_with(plan)
+    expect tab.texts(css(".name-tag")).join("") == tags
+    if due == 2000 {
+      (tag, bar) = (tab.bounding_box(css(".name-tag")), tab.bounding_box(css("#bar-2-0")))
+      expect bar.x <= tag.x and tag.x + tag.width <= bar.x + bar.width
+    }
+  }
+
+  var stuck = circle_of_three()
+  stuck.set_due(4, 9000)
+  tab = open_with(stuck)
+  expect tab.texts(css(".name-tag")) == ["B1", "B2", "B3"]
+  expect not tab.bounding_box(css("#bar-1-0 .name-tag"))
+    .overlaps(tab.bounding_box(css("#bar-1-0 .stalled")))
+}
+
+test "ivory is hatched in a darker shade, on the chart and on the floor" {
+  var plan = circle_of_three()
+  plan.revise_recipe(blue, Recipe { ..plan.recipes[blue], paint: :ivory }, [0, 1])
+  tab = open_with(plan)
+  expect (tab.attribute(css("#bar-2-0"), "style") else "").contains("--hatch: #98834d")
+  expect tab.count(css("#floor .mix [fill='#98834d']")) == 1
 }

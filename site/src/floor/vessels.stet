@@ -43,10 +43,13 @@ fn shortened(text: Str) -> Text {
 }
 
 view Mix(mix: Contents, kind: Kind) {
+  paint = desk.plan.recipe_of(mix.batch).paint
+  is_hatched = mix.phase is :blocked | :overdue
+
   // Even a full vessel has some room at the top.
   <g class="mix" style.--room="{100 - mix.level * 85 / 100}%">
-    <path d={outline(kind)} fill={desk.plan.recipe_of(mix.batch).paint.color}/>
-    if mix.phase is :blocked | :overdue { <path d={outline(kind)} fill="url(#hatch)"/> }
+    <path d={outline(kind)} fill={if is_hatched { paint.hatch_color() } else { paint.color }}/>
+    if is_hatched { <path d={outline(kind)} fill="url(#hatch)"/> }
   </g>
 }
 

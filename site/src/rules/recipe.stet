@@ -21,6 +21,11 @@ pub table Paint | label: Str  | color: Literal | ink: Literal {
   slate         | "Slate"     | "#66717f"      | "#fff"
 }
 
+// Ivory is too pale to be seen in thin stripes.
+pub fn Paint.hatch_color(self) -> Literal {
+  if self == :ivory { "#98834d" } else { @color }
+}
+
 pub type Name = Text
   where not it.is_blank() and it.char_count() <= 40, "Enter a name of up to 40 letters."
 
