@@ -29,6 +29,9 @@
 .transfer { background: color-mix(in srgb, var(--paint) 15%, transparent); clip-path: inset(7px 0 6px); }
 .transfer::after { content: ""; position: absolute; inset: auto 0.5px 6px; height: 17px; background: var(--paint); }
 
+/* The rows are as wide as the tracks, so a scroll bar can't squeeze their minutes. */
+.queue { position: absolute; inset-inline: 0; overflow: hidden auto; scrollbar-width: thin; }
+.queue > div { position: relative; width: 100cqw; }
 .queued {
   container-type: inline-size; display: block; height: 20px; margin-top: 4px; overflow: hidden;
   background: color-mix(in srgb, var(--paint) 16%, transparent); box-shadow: inset 3px 0 var(--paint);

@@ -20,9 +20,13 @@ pub view Bars(lanes: Layout) {
     <Transfer stay={stay} made={made} lanes={lanes}/>
     <StayBar stay={stay} made={made} lanes={lanes}/>
   }
-  for queued in lanes.queue {
-    <QueueBar queued={queued} made={desk.plan.recipe_of(queued.batch)} lanes={lanes}/>
-  }
+  <div class="queue" style.top="{lanes.queue_top()}px" style.height="{lanes.queue_height()}px">
+    <div style.height="{lanes.full_queue_height()}px">
+      for queued in lanes.queue {
+        <QueueBar queued={queued} made={desk.plan.recipe_of(queued.batch)} lanes={lanes}/>
+      }
+    </div>
+  </div>
 }
 
 view StayBar(stay: Stay, made: Recipe, lanes: Layout) {
@@ -88,15 +92,13 @@ view Transfer(stay: Stay, made: Recipe, lanes: Layout) {
 }
 
 view QueueBar(queued: Queued, made: Recipe, lanes: Layout) {
-  never_starts = desk.outcome.stay(queued.batch, 0) is none
-
   <button
     class="queued plain"
     class.first-free={desk.plan.is_first_free(queued.batch, 0)}
     class.faded={is_faded(queued.batch)}
     id="queued-{queued.batch}"
     style.--paint={made.paint.color}
-    style.top="{lanes.queue_top(queued.row)}px"
+    style.top="{queued.row * thin_height}px"
     style.left="{lanes.percent(queued.span.from)}%"
     style.width="{lanes.percent(queued.span.minutes())}%"
     on.pointerdown={gesture.press_stage(queued.batch, 0, none, event)}
@@ -105,7 +107,11 @@ view QueueBar(queued: Queued, made: Recipe, lanes: Layout) {
   >
     <b>"B{queued.batch} "</b>
     <span>
-      if never_starts { "never starts" } else { "{clock.length(queued.span.minutes())} late" }
+      if queued.never_starts {
+        "never starts"
+      } else {
+        "{clock.length(queued.span.minutes())} late"
+      }
     </span>
   </button>
 }

@@ -1,7 +1,7 @@
 .chart { --axis-height: 32px; display: flex; user-select: none; }
 .scroller { flex: 1; min-width: 0; overflow-x: auto; border-left: 1px solid var(--border); }
 .canvas { position: relative; width: calc(max(100%, 760px) * var(--zoom)); overflow: clip; }
-#tracks { position: relative; isolation: isolate; border-top: 1px solid var(--border); box-sizing: content-box; }
+#tracks { container-type: inline-size; position: relative; isolation: isolate; border-top: 1px solid var(--border); box-sizing: content-box; }
 
 .lane-names { flex: none; width: 7.75rem; margin: 0; padding: var(--axis-height) 0 0; list-style: none; }
 .lane-names li {
@@ -9,6 +9,7 @@
   border-top: 1px solid var(--border); color: var(--muted-foreground); font-size: 0.75rem;
 }
 .lane-names span { overflow: hidden; max-height: 2.5em; line-height: 1.25; overflow-wrap: anywhere; }
+.lane-names .never { border: 0; color: var(--alarm); }
 .lane-names .vessel-name span { color: var(--foreground); font-size: 0.85rem; font-weight: 600; }
 
 .axis { position: relative; height: var(--axis-height); color: var(--muted-foreground); font-size: 0.72rem; }

@@ -65,6 +65,9 @@ view LaneNames() {
       </li>
     }
     <li style.height="{thin_height}px"><Icon name={icons.hourglass}/><span>"Not started"</span></li>
+    if @lanes.queue_height() < @lanes.full_queue_height() {
+      <li class="never">"{@lanes.queue.count(it => it.never_starts)} never start"</li>
+    }
   </ul>
 }
 

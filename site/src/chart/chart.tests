@@ -1,5 +1,5 @@
 import test_tabs { css }
-import ../pages { drawn_over, lane_of, open_with }
+import ../pages { drawn_over, lane_of, open_with, saved_plan }
 import ../rules/recipe { Recipe }
 import ../rules/fixtures {
   blue, circle_of_three, green, mixer_1, mixer_2, plan_with, queue_for_the_tank,
@@ -82,4 +82,19 @@ test "ivory is hatched in a darker shade, on the chart and on the floor" {
   tab = open_with(plan)
   expect (tab.attribute(css("#bar-2-0"), "style") else "").contains("--hatch: #98834d")
   expect tab.count(css("#floor .mix [fill='#98834d']")) == 1
+}
+
+test "batches that never start scroll in their rows, and leave the reports on the screen" {
+  var plan = circle_of_three()
+  for _ in 4..40 { _ = plan.add_batch(green, 120) }
+  tab = open_with(plan)
+  tab.resize(1400, 800)
+  expect tab.count(css(".queued")) == 37 and tab.is_visible("37 never start")
+  report = tab.bounding_box(css(".circle ul"))
+  expect report.y + report.height < 800.0
+
+  tab.click("B40 never starts")
+  expect drawn_over(tab, "#queued-40") == (120, 360)
+  tab.click("Remove batch")
+  expect not saved_plan(tab).batches.has(40)
 }

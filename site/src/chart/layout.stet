@@ -8,7 +8,7 @@ pub const vessel_height = 54
 pub const thin_height = 28
 
 // A batch that's due, but whose first vessel isn't free. `row` keeps it clear of the others.
-pub data Queued { key batch: BatchId, span: Span, row: Int }
+pub data Queued { key batch: BatchId, span: Span, row: Int, never_starts: Bool }
 
 // From the top, the lanes are the mixers, the tanks, the pumps and the queue.
 pub data Layout { vessels: List<VesselId>, pumps: Int, queue: List<Queued>, horizon: Minute }
@@ -33,9 +33,22 @@ pub fn Layout.pump_top(self, pump: Int) -> Int {
   @vessels.size * vessel_height + pump * thin_height
 }
 
-pub fn Layout.queue_top(self, row: Int) -> Int { @pump_top(@pumps + row) }
+pub fn Layout.queue_top(self) -> Int { @pump_top(@pumps) }
 
-pub fn Layout.height(self) -> Int { @queue_top((@queue.map(it => it.row).max() else 0) + 1) }
+fn height_of(queue: [Queued]) -> Int { ((queue.map(it => it.row).max() else 0) + 1) * thin_height }
+
+pub fn Layout.full_queue_height(self) -> Int { height_of(@queue) }
+
+// Batches that never start can't share rows, so they only get a few more than the late ones need,
+// and the rest scroll. The half row shows that there's more.
+pub fn Layout.queue_height(self) -> Int {
+  min(
+    @full_queue_height(),
+    height_of(@queue.filter(it => not it.never_starts)) + thin_height * 5 / 2,
+  )
+}
+
+pub fn Layout.height(self) -> Int { @queue_top() + @queue_height() }
 
 pub fn Layout.percent(self, minutes: Int) -> F64 { F64(minutes) * 100.0 / F64(@horizon) }
 
@@ -49,13 +62,14 @@ pub fn Layout.ticks(self, most: Int) -> List<Minute> {
 
 fn queue_of(plan: Plan, outcome: Outcome, horizon: Minute) -> List<Queued> {
   var queue = List<Queued>()
-  for batch in plan.batches.keys().sorted_by(id => plan.batch(id).due) {
+  for batch in plan.batches.keys()
+      .sorted_by(id => (outcome.stay(id, 0) is none, plan.batch(id).due)) {
     span = Span { from: plan.batch(batch).due, to: outcome.stay(batch, 0)?.entry.from else horizon }
     if span.minutes() <= 0 { continue }
 
     var row = 0
     while queue.any(other => other.row == row and other.span.to > span.from) { row += 1 }
-    queue.push(Queued { batch, span, row })
+    queue.push(Queued { batch, span, row, never_starts: outcome.stay(batch, 0) is none })
   }
 
   queue

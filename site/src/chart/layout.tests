@@ -20,3 +20,9 @@ test "a long axis has fewer labels" {
   expect layout.ticks(7).size == 7
   expect layout.ticks(4) == [0, 120, 240, 360]
 }
+
+test "every late batch's row is shown, however many there are" {
+  var plan = plan_with([])
+  for _ in 0..10 { _ = plan.add_batch(green, 0) }
+  expect Layout(plan, Outcome(plan), 900).queue_height() == 9 * 28
+}
