@@ -10,7 +10,7 @@ test "the page opens on a busy day" {
     == ["Mixer 1", "Mixer 2", "Mixer 3", "Tank 1", "Tank 2", "Pump 1", "Not started"]
   expect tab.texts(css(".figures strong"))
     == ["Never", "2 h 10 min + ∞", "10 min", "2 batches", "2 batches"]
-  expect tab.texts(css(".stalled")) == ["waits for B7", "waits for B6"]
+  expect tab.texts(css(".stalled")) == ["B6 waits for B7", "B7 waits for B6"]
 }
 
 test "the help gives the rules" {

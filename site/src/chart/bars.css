@@ -43,7 +43,7 @@
 @container (max-width: 70px) { .queued span { font-size: 0; } }
 @container (max-width: 29px) { .queued b, .bar .working b, .bar small { font-size: 0; } .bar .name-tag { display: block; } }
 @container bar (max-width: 29px) { .bar .name-tag { display: none; } }
-@container bar (max-width: 100px) { .stalled { display: none; } }
+@container bar (max-width: 110px) { .stalled { display: none; } }
 
 .bar, .queued { cursor: grab; -webkit-touch-callout: none; }
 .faded:not(:hover, :focus-visible) { opacity: 0.45; }

@@ -67,7 +67,7 @@ view StayBar(stay: Stay, made: Recipe, lanes: Layout) {
       <div class="over-work"><b class="name-tag">"B{stay.batch}"</b></div>
     }
     if stay.exit is none and desk.outcome.stalls.get(stay.batch) is some(stall) {
-      <em class="stalled">"waits for {words.batch_choice(stall.holders)}"</em>
+      <em class="stalled">"B{stay.batch} waits for {words.batch_choice(stall.holders)}"</em>
     }
   </button>
 }

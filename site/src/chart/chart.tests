@@ -28,7 +28,7 @@ test "a blocked stage is stretched and hatched, and its transfer is on both vess
 test "a stuck batch is hatched to the end of the chart" {
   tab = open_with(circle_of_three())
   expect drawn_over(tab, "#bar-2-0 .blocked") == (45, 360)
-  expect tab.texts(css(".stalled")) == ["waits for B2", "waits for B3", "waits for B1"]
+  expect tab.texts(css(".stalled")) == ["B1 waits for B2", "B2 waits for B3", "B3 waits for B1"]
   expect tab.texts(css(".queued")) == ["B4 never starts"]
 }
 
@@ -76,12 +76,12 @@ test "a blocked or stuck bar names its batch wherever that fits, though its work
     .overlaps(tab.bounding_box(css("#bar-1-0 .stalled")))
 }
 
-test "ivory is hatched in a darker shade, on the chart and on the floor" {
+test "ivory is hatched in a darker shade in the light, on the chart and on the floor" {
   var plan = circle_of_three()
   plan.revise_recipe(blue, Recipe { ..plan.recipes[blue], paint: :ivory }, [0, 1])
   tab = open_with(plan)
-  expect (tab.attribute(css("#bar-2-0"), "style") else "").contains("--hatch: #98834d")
-  expect tab.count(css("#floor .mix [fill='#98834d']")) == 1
+  expect (tab.attribute(css("#bar-2-0"), "style") else "").contains("--hatch: light-dark(#98834d")
+  expect tab.count(css("#floor .mix [fill^='light-dark(#98834d']")) == 1
 }
 
 test "batches that never start scroll in their rows, and leave the reports on the screen" {

@@ -131,7 +131,8 @@ test "a circle has the batch in each vessel that would do, until the stage is pi
     "B2 is in Tank 1 and needs Mixer 1, which holds B1",
     "B3 is in Tank 2 and needs Mixer 1, which holds B1",
   ]
-  expect tab.texts(css(".stalled")) == ["waits for B2 or B3", "waits for B1", "waits for B1"]
+  expect tab.texts(css(".stalled"))
+    == ["B1 waits for B2 or B3", "B2 waits for B1", "B3 waits for B1"]
   expect tab.count(css(".loop path")) == 4 and tab.count(css("#floor .circular")) == 4
 
   tab.click("B1 Mix")

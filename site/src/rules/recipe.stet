@@ -21,9 +21,9 @@ pub table Paint | label: Str  | color: Literal | ink: Literal {
   slate         | "Slate"     | "#66717f"      | "#fff"
 }
 
-// Ivory is too pale to be seen in thin stripes.
+// Ivory is too pale to be seen in thin stripes on a light page.
 pub fn Paint.hatch_color(self) -> Literal {
-  if self == :ivory { "#98834d" } else { @color }
+  if self == :ivory { "light-dark(#98834d, #ddd0b0)" } else { @color }
 }
 
 pub type Name = Text
