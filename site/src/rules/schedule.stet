@@ -24,9 +24,6 @@ pub data Schedule { timeline: Timeline, stalls: Map<BatchId, Stall> }
 // Where a job has got to. `stay` is none until it starts, and `stage` is the one that it does next.
 data Progress { stay: Size? = none, stage: Size = 0, ready: Minute, is_canned: Bool = false }
 
-// `into` is none for the filling line.
-data Move { minute: Minute, into: VesselId? }
-
 spec fn are_distinct(jobs: [Job]) -> Bool {
   every j, later in jobs {
     every i in 0..j { jobs[i].batch != later.batch }
@@ -169,45 +166,60 @@ pub fn run(jobs: [Job], pumps: Size) -> Schedule {
   Schedule { timeline, stalls }
 }
 
-fn Need.step_in(self, vessel: VesselId) -> Step {
-  Step { vessel, work: @work, transfer: @transfer }
-}
-
-// A job's next move, if no other job moves first. A mix stays where it is if that vessel would do.
-fn next_move(timeline: Timeline, job: Job, progress: Progress) -> Move? {
+// When a job can next move, if no other job moves first.
+fn move_time(timeline: Timeline, job: Job, progress: Progress) -> Minute? {
   if progress.is_canned { return none }
 
-  index = progress.stay else return first_empty(timeline, job.steps[0].vessels, job.due)
+  index = progress.stay else return any_empty_from(timeline, job.steps[0].vessels, job.due)
   pumpable = try timeline.exit_time(index, none)
-  need = job.steps.get(progress.stage) else return Move { minute: pumpable, into: none }
+  need = job.steps.get(progress.stage) else return pumpable
   stay = timeline.stays[index]
-  if need.vessels.has(stay.step.vessel) {
-    return Move { minute: stay.ready, into: stay.step.vessel }
-  }
-
-  first_empty(timeline, need.vessels, pumpable)
+  if need.vessels.has(stay.step.vessel) { return stay.ready }
+  any_empty_from(timeline, need.vessels, pumpable)
 }
 
-// The first minute from `due` on when any of the vessels is empty, and the first that's empty then.
-fn first_empty(timeline: Timeline, vessels: [VesselId], due: Minute) -> Move? {
-  var first: Move? = none
+// The first minute from `due` on when any of the vessels is empty.
+fn any_empty_from(timeline: Timeline, vessels: [VesselId], due: Minute) -> Minute? {
+  claim if result is some(soonest) {
+    any vessel in vessels { timeline.empty_from(vessel, due) == soonest }
+  }
+
+  claim every vessel in vessels {
+    if timeline.empty_from(vessel, due) is some(minute) {
+      result is some(soonest) and soonest <= minute
+    }
+  }
+
+  var soonest: Minute? = none
   for vessel in vessels {
     minute = timeline.empty_from(vessel, due) else continue
-    if first is some(earlier) and earlier.minute <= minute { continue }
-    first = Move { minute, into: vessel }
+    if minute == due { return due }
+    soonest = min(minute, soonest else minute)
   }
 
-  first
+  soonest
 }
 
-fn move_time(timeline: Timeline, job: Job, progress: Progress) -> Minute? {
-  next_move(timeline, job, progress)?.minute
+// A mix stays where it is if that vessel would do, and otherwise takes the first that's empty when
+// it moves. This is none if it goes to be canned.
+fn next_step(timeline: Timeline, job: Job, progress: Progress, now: Minute) -> Step? {
+  need = try job.steps.get(progress.stage)
+  here = progress.stay.map(index => timeline.stays[index].step.vessel)
+  vessel = if here is some(own) and need.vessels.has(own) {
+    own
+  } else {
+    need.vessels.first_where(it => timeline.empty_from(it, now) == now)
+      else panic("no vessel is empty")
+  }
+
+  Step { vessel, work: need.work, transfer: need.transfer }
 }
 
 // In a tie, a mix that's already in a vessel goes before a new batch, since only it can spoil.
 // After that, the one that has waited longest goes first, and then the one that's listed first.
 fn next_to_move(timeline: Timeline, jobs: [Job], progress: [Progress]) -> Size? {
   proved require progress.size == jobs.size
+  proved require every i, job in jobs { is_at(timeline.stays, job, progress[i]) }
   claim if result is some(index) {
     index < jobs.size and move_time(timeline, jobs[index], progress[index]) is not none
   }
@@ -232,6 +244,9 @@ fn next_to_move(timeline: Timeline, jobs: [Job], progress: [Progress]) -> Size? 
       }
     }
 
+    // Most jobs aren't ready yet, and looking for their vessels is what takes the time.
+    if first is some(earlier) and earlier.0 < progress[index].ready { continue }
+
     minute = move_time(timeline, job, progress[index]) else continue
     turn = (minute, progress[index].stay is none, progress[index].ready, index)
     if first is some(earlier) and earlier < turn { continue }
@@ -249,8 +264,8 @@ fn advance(edit timeline: Timeline, job: Job, edit progress: Progress) {
   claim move_time(old timeline, job, old progress) is some(now)
     and only_moves(old timeline.stays, timeline.stays, job.batch, now)
 
-  move = next_move(timeline, job, progress) else panic("the batch has nowhere to go")
-  next = move.into.map(vessel => job.steps[progress.stage].step_in(vessel))
+  minute = move_time(timeline, job, progress) else panic("the batch has nowhere to go")
+  next = next_step(timeline, job, progress, minute)
   progress.stay = match progress.stay {
     some(stay) => timeline.move_on(stay, next)
     none => timeline.start(job.batch, next else panic("a batch has no stages"), job.due)
