@@ -59,7 +59,16 @@ fn reached_from(waits: Waits, first: BatchId) -> List<BatchId> {
   var found: List<BatchId> = [first]
   var followed = 0
   while followed < found.size {
-    for holder in waits[found[followed]] {
+    invariant is_partly_reached(waits, first, found, followed)
+    decreases waits.size - followed
+
+    proof pigeonhole(found, batch => batch, waits.keys())
+    holders = waits[found[followed]]
+    for at, holder in holders {
+      invariant is_partly_reached(waits, first, found, followed) and followed < found.size
+      invariant waits[found[followed]] == holders and is_among(holders[..at], found)
+
+      proof pigeonhole(found, batch => batch, waits.keys())
       if not found.has(holder) { found.push(holder) }
     }
 
@@ -80,24 +89,85 @@ pub fn find(waits: Waits) -> List<List<BatchId>> {
     every batch in circle { circle[0] <= batch }
   }
 
+  claim every lowest, _ in waits {
+    if is_lowest_of_a_circle(waits, lowest) { result.has(reached_from(waits, lowest)) }
+  }
+
   claim result.all_distinct(circle => circle[0])
   claim terminates
   claim never panics
 
-  waits.keys().map(batch => reached_from(waits, batch)).filter(group => {
-    group.all(batch => group[0] <= batch)
-      and group.all(batch => reached_from(waits, batch).has(group[0]))
-  })
+  var found = List<List<BatchId>>()
+  for first, _ in waits {
+    invariant found.size + _rest.size() <= waits.size and found.all_distinct(circle => circle[0])
+    invariant every circle in found {
+      is_circle(waits, circle)
+        and circle.all_distinct(batch => batch)
+        and not _rest.has(circle[0])
+        and every batch in circle { circle[0] <= batch }
+    }
+
+    invariant every lowest, _ in waits {
+      if not _rest.has(lowest) and is_lowest_of_a_circle(waits, lowest) {
+        found.has(reached_from(waits, lowest))
+      }
+    }
+
+    if not is_lowest_of_a_circle(waits, first) { continue }
+    proof those_reached_back_are_a_circle(waits, first)
+    found.push(reached_from(waits, first))
+  }
+
+  found
+}
+
+fn is_lowest_of_a_circle(waits: Waits, first: BatchId) -> Bool {
+  proved require are_all_stuck(waits) and waits.has(first)
+  claim result
+    == (is_reached_back(waits, first)
+      and every batch in reached_from(waits, first) { first <= batch })
+  claim terminates
+  claim never panics
+
+  group = reached_from(waits, first)
+  group.all(batch => first <= batch) and group.all(batch => reached_from(waits, batch).has(first))
 }
 
 pub proof fn every_circle_is_found(waits: Waits, circle: [BatchId]) {
   require are_all_stuck(waits) and is_circle(waits, circle)
   claim any found in find(waits) { have_same_batches(found, circle) }
+
+  spec lowest = lowest_of(circle)
+  prove every batch in circle { have_same_batches(reached_from(waits, batch), circle) } by {
+    a_circle_is_reached_from_each(waits, circle, batch)
+  }
+
+  prove is_lowest_of_a_circle(waits, lowest)
+  prove find(waits).has(reached_from(waits, lowest))
 }
 
 pub proof fn every_wait_leads_to_a_circle(waits: Waits, batch: BatchId) {
   require are_all_stuck(waits) and waits.has(batch)
   claim any found in find(waits) { leads_to(waits, batch, found[0]) }
+  decreases reached_from(waits, batch).size
+
+  spec reached = reached_from(waits, batch)
+  if reached.first_where(other => not reached_from(waits, other).has(batch)) is some(further) {
+    // That batch reaches fewer than this one does.
+    pigeonhole(reached_from(waits, further), other => other, reached)
+    every_wait_leads_to_a_circle(waits, further)
+  } else {
+    those_reached_back_are_a_circle(waits, batch)
+    every_circle_is_found(waits, reached)
+  }
+}
+
+pub proof fn only_the_stuck_wait(waits: Waits, batch: BatchId, other: BatchId) {
+  require not waits.has(batch) and leads_to(waits, batch, other)
+  claim batch == other
+
+  spec alone: List<BatchId> = [batch]
+  prove is_closed(waits, alone)
 }
 
 // The batches that aren't in a circle, but whose waits lead to it.
@@ -105,6 +175,16 @@ pub fn behind(waits: Waits, circle: [BatchId]) -> List<BatchId> {
   proved require are_all_stuck(waits) and circle.size > 0
   claim every batch: BatchId {
     result.has(batch) == (not circle.has(batch) and leads_to(waits, batch, circle[0]))
+  }
+
+  prove every batch: BatchId {
+    if not waits.has(batch) and leads_to(waits, batch, circle[0]) { batch == circle[0] }
+  } by {
+    only_the_stuck_wait(waits, batch, circle[0])
+  }
+
+  prove every batch, _ in waits {
+    leads_to(waits, batch, circle[0]) == reached_from(waits, batch).has(circle[0])
   }
 
   waits.keys().filter(batch => not circle.has(batch) and reached_from(waits, batch).has(circle[0]))

@@ -8,6 +8,7 @@ import ./promises {
   reports_every_circle, stalls_are_real, transfers_have_pumps, transfers_join_stages,
   uses_only_able_vessels, wait_only_on_each_other, waits_on,
 }
+import ./reading { is_full, is_pumping }
 import ./schedule { Job, Need, Schedule, Stall }
 import ./timeline { Stay }
 import ./units { BatchId, Minute, VesselId }
@@ -66,6 +67,8 @@ pub fn Outcome.new(plan: Plan) -> Outcome {
   stays = played.timeline.stays.sorted_by(stay => (stay.batch, stay.stage))
   waits = waits_in(played.stalls)
   found = circles_in(waits, played.stalls)
+  proof waits_ignore_order(plan, played.timeline.stays, stays)
+  proof planned_vessels_are_able(plan, stays)
   proof stalls_give_the_real_waits(plan, stays, played.stalls, waits)
   proof real_waits_give_the_real_circles(plan, stays, waits, found)
   proof circles_name_just_the_stuck(waits, found)

@@ -2,8 +2,11 @@
 // batch's earliest start is kept here, since the rest are worked out.
 import json { Json }
 import unicode
+import ./promises { planned_vessels }
 import ./recipe { Kind, Name, Recipe, Stage }
 import ./units { BatchId, RecipeId, VesselId, minutes_a_week }
+
+part proofs/plan
 
 // These limits keep the chart readable, and quick enough to work out again during a drag.
 pub const max_vessels = 16
@@ -98,8 +101,17 @@ pub fn Plan.vessels_for(self, stage: Stage) -> List<VesselId> {
 
 // The vessels that a batch's stage may take. There are none after its last.
 pub fn Plan.would_do(self, id: BatchId, stage: Int) -> List<VesselId> {
+  require @batches.has(id)
+  claim result == planned_vessels(self, id, stage)
+  claim (result.size > 0) == (0 <= stage < @batches[id].route.size)
+  claim never panics
+
   planned = @batch(id).route.get(stage) else return []
-  if planned is some(pin) { [pin] } else { @vessels_for(@recipe_of(id).stages[stage]) }
+  if planned is some(pin) { return [pin] }
+
+  needed = @recipe_of(id).stages[stage]
+  proof some_vessel_can_do(needed, @recipe_of(id), @vessels)
+  @vessels_for(needed)
 }
 
 pub fn Plan.is_first_free(self, id: BatchId, stage: Int) -> Bool { @batch(id).route[stage] is none }
@@ -146,11 +158,24 @@ pub fn Plan.add_all_purpose_vessel(edit self, kind: Kind) -> VesselId? {
   }
 
   id = try @add_vessel(kind)
-  for _, edit recipe in @recipes { recipe = open_to_vessel(recipe, id, kind) }
+  spec before = @recipes
+  for _, edit recipe in @recipes {
+    invariant every other, now in @recipes {
+      before.get(other) is some(was)
+        and (if _rest.has(other) { now == was } else { is_opened(was, now, id, kind) })
+    }
+
+    invariant every other, _ in before { @recipes.has(other) }
+
+    recipe = open_to_vessel(recipe, id, kind)
+  }
+
   id
 }
 
 fn open_to_vessel(recipe: Recipe, id: VesselId, kind: Kind) -> Recipe {
+  claim is_opened(recipe, result, id, kind)
+
   stages = recipe.stages.map(stage => Stage {
     ..stage,
     limited_to: stage.limited_to.map(limit => if stage.kind == kind {
@@ -175,13 +200,24 @@ pub fn Plan.is_last_of_its_kind(self, id: VesselId) -> Bool {
   not @vessels.any((other, vessel) => other != id and vessel.kind == @vessel(id).kind)
 }
 
+fn has_another(vessels: Map<VesselId, Vessel>, id: VesselId, stage: Stage) -> Bool {
+  vessels.any((other, _) => other != id and can_do(vessels, other, stage))
+}
+
 // The stages that no other vessel can do, each with its recipe's name.
 pub fn Plan.stages_needing(self, id: VesselId) -> List<(Name, Stage)> {
+  claim result.is_empty() == every _, recipe in @recipes {
+    every stage in recipe.stages { has_another(@vessels, id, stage) }
+  }
+
   var found = List<(Name, Stage)>()
   for _, recipe in @recipes {
-    for stage in recipe.stages {
-      if @vessels_for(stage).all(able => able == id) { found.push((recipe.name, stage)) }
+    invariant found.is_empty() == every other, done in @recipes {
+      _rest.has(other) or every stage in done.stages { has_another(@vessels, id, stage) }
     }
+
+    needing = recipe.stages.filter(stage => not has_another(@vessels, id, stage))
+    found += needing.map(stage => (recipe.name, stage))
   }
 
   found
@@ -192,6 +228,8 @@ pub fn Plan.can_remove(self, id: VesselId) -> Bool {
 }
 
 fn without_vessel(recipe: Recipe, id: VesselId) -> Recipe {
+  claim is_without(recipe, result, id)
+
   stages = recipe.stages.map(stage => Stage {
     ..stage,
     limited_to: stage.limited_to.map(limit => limit.filter(other => other != id)),
@@ -211,6 +249,8 @@ spec fn is_only_moved_from(vessel: VesselId, was: Batch, now: Batch) -> Bool {
 // The stages that were pinned to it become first free. It leaves every limit too, since a later
 // vessel may be given its id.
 pub fn Plan.remove_vessel(edit self, id: VesselId) {
+  claim if old @vessels.has(id) { @vessels.has(id) == not old @can_remove(id) }
+
   // No batch is lost or put off, and no other vessel's stage moves.
   claim if @vessels.has(id) {
     identical(self, old self)
@@ -223,19 +263,56 @@ pub fn Plan.remove_vessel(edit self, id: VesselId) {
   if not @can_remove(id) { return }
 
   @vessels.retain((other, _) => other != id)
-  for _, edit recipe in @recipes { recipe = without_vessel(recipe, id) }
+  for _, edit recipe in @recipes {
+    invariant every other, now in @recipes {
+      (old @recipes).get(other) is some(was)
+        and (if _rest.has(other) { now == was } else { is_without(was, now, id) })
+    }
+
+    invariant every other, _ in old @recipes { @recipes.has(other) }
+
+    recipe = without_vessel(recipe, id)
+  }
+
+  prove every other, now in @recipes { has_sound_limits(now, @vessels) } by {
+    limits_stay_sound(id, (old @recipes)[other], now, old @vessels, @vessels)
+  }
+
+  prove every _, was in old @batches {
+    @recipes.get(was.recipe) is some(made)
+      and made.stages.size == was.route.size
+      and every i, planned in was.route {
+        if planned is some(pin) { (pin != id) == can_do(@vessels, pin, made.stages[i]) }
+      }
+  } by {
+    only_its_own_pins_are_lost(
+      id,
+      was.route,
+      (old @recipes)[was.recipe],
+      @recipes[was.recipe],
+      old @vessels,
+      @vessels,
+    )
+  }
+
   for _, edit batch in @batches {
     invariant every other, it in @batches {
       @recipes.get(it.recipe) is some(recipe)
         and (_rest.has(other) or suits(it.route, recipe.stages, @vessels))
     }
 
+    invariant every other, _ in @batches { (old @batches).has(other) }
     invariant every other, was in old @batches {
       @batches.get(other) is some(now)
         and (if _rest.has(other) { now == was } else { is_only_moved_from(id, was, now) })
     }
 
-    batch.route = batch.route.map(planned => if planned == id { none } else { planned })
+    made = @recipes.get(batch.recipe) else panic("there's no such recipe")
+    prove made.stages.size == batch.route.size and every i, planned in batch.route {
+      if planned is some(pin) { (pin != id) == can_do(@vessels, pin, made.stages[i]) }
+    }
+
+    batch.route = fit_route(made.stages, batch.route, @vessels)
   }
 }
 

@@ -11,7 +11,7 @@ import ./units { BatchId, Length, Minute, VesselId, minutes_a_week }
 part proofs/schedule
 
 // One stage of a job. `vessels` are those that would do, in the order that they're preferred.
-pub data Need { vessels: List<VesselId>, work: Length, transfer: Length }
+pub data Need { vessels: List<VesselId>, work: Length, transfer: Length } where vessels.size > 0
 
 pub data Job { batch: BatchId, due: Minute, steps: List<Need> }
 
@@ -32,9 +32,7 @@ spec fn are_distinct(jobs: [Job]) -> Bool {
 
 spec fn fit_a_plan(jobs: [Job]) -> Bool {
   jobs.size <= max_batches and every job in jobs {
-    0 <= job.due <= minutes_a_week
-      and job.steps.size <= max_stages
-      and every need in job.steps { need.vessels.size > 0 }
+    0 <= job.due <= minutes_a_week and job.steps.size <= max_stages
   }
 }
 
@@ -190,6 +188,8 @@ fn any_empty_from(timeline: Timeline, vessels: [VesselId], due: Minute) -> Minut
     }
   }
 
+  claim never panics
+
   var soonest: Minute? = none
   for vessel in vessels {
     minute = timeline.empty_from(vessel, due) else continue
@@ -203,6 +203,22 @@ fn any_empty_from(timeline: Timeline, vessels: [VesselId], due: Minute) -> Minut
 // A mix stays where it is if that vessel would do, and otherwise takes the first that's empty when
 // it moves. This is none if it goes to be canned.
 fn next_step(timeline: Timeline, job: Job, progress: Progress, now: Minute) -> Step? {
+  proved require is_at(timeline.stays, job, progress) and move_time(timeline, job, progress) == now
+  claim (result is none) == (progress.stage == job.steps.size)
+  claim if result is some(step) {
+    need = job.steps[progress.stage]
+    need.vessels.has(step.vessel) and (step.work, step.transfer) == (need.work, need.transfer)
+  }
+
+  claim match progress.stay {
+    some(index) => timeline.exit_time(index, result) == now
+      and (result?.vessel == timeline.stays[index].step.vessel)
+        == vessels_at(job, progress.stage).has(timeline.stays[index].step.vessel)
+    none => result is some(step) and timeline.empty_from(step.vessel, job.due) == now
+  }
+
+  claim never panics
+
   need = try job.steps.get(progress.stage)
   here = progress.stay.map(index => timeline.stays[index].step.vessel)
   vessel = if here is some(own) and need.vessels.has(own) {
@@ -280,10 +296,16 @@ fn advance(edit timeline: Timeline, job: Job, edit progress: Progress) {
 
 fn stall(timeline: Timeline, job: Job, progress: Progress) -> Stall {
   proved require is_at(timeline.stays, job, progress) and not progress.is_canned
-  proved require move_time(timeline, job, progress) is none
+  proved require move_time(timeline, job, progress) is none and has_no_repeats(timeline.stays)
   claim result.stage == progress.stage and is_real(result, job, timeline.stays)
 
   vessels = job.steps[progress.stage].vessels
+  prove every vessel in vessels {
+    timeline.holder(vessel) is some(holder)
+      and holder != job.batch
+      and is_left_in(timeline.stays, holder, vessel)
+  }
+
   holders = vessels.map(vessel => {
     timeline.holder(vessel) else panic("a batch stopped although a vessel is free")
   })

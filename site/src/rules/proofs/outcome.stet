@@ -68,6 +68,11 @@ proof fn real_waits_give_the_real_circles(
     wait_only_on_each_other(plan, stays, batches) == is_closed(waits, batches)
   }
 
+  prove every id, holders in waits { waits_on(plan, stays, id, holders[0]) }
+  prove every batches: List<BatchId> {
+    is_circular_wait(plan, stays, batches) == is_circle(waits, batches)
+  }
+
   prove every batches: List<BatchId> {
     if is_circular_wait(plan, stays, batches) {
       any circle in found { have_same_batches(circle.batches, batches) }
@@ -83,9 +88,38 @@ proof fn circles_name_just_the_stuck(waits: Waits, found: [Circle]) {
     waits.has(id) == any circle in found { circle.batches.has(id) or circle.behind.has(id) }
   }
 
+  prove every circle in found {
+    every id in circle.behind { waits.has(id) }
+  } by {
+    if not waits.has(id) { circles.only_the_stuck_wait(waits, id, circle.batches[0]) }
+  }
+
   prove every id, _ in waits {
     any circle in found { circle.batches.has(id) or circle.behind.has(id) }
   } by {
     circles.every_wait_leads_to_a_circle(waits, id)
+  }
+}
+
+proof fn planned_vessels_are_able(plan: Plan, stays: [Stay]) {
+  require has_only_planned_stays(plan, stays)
+  claim uses_only_able_vessels(plan, stays)
+}
+
+proof fn waits_ignore_order(plan: Plan, played: [Stay], sorted: [Stay]) {
+  require (every stay in played { sorted.has(stay) }) and every stay in sorted { played.has(stay) }
+  require every minute: Minute { has_no_needless_wait(plan, played, minute) }
+  claim every minute: Minute { has_no_needless_wait(plan, sorted, minute) }
+
+  prove every minute: Minute {
+    every vessel: VesselId {
+      is_full(played, vessel, minute) == is_full(sorted, vessel, minute)
+    }
+  }
+
+  prove every minute: Minute {
+    every pump in 0..plan.pumps {
+      is_pumping(played, pump, minute) == is_pumping(sorted, pump, minute)
+    }
   }
 }

@@ -177,6 +177,7 @@ proof fn is_blocked_until_it_moves(
   minute: Minute,
 ) {
   require is_at(timeline.stays, job, progress)
+    and has_no_repeats(timeline.stays)
     and minute >= 0
     and all_begin_by(timeline.stays, minute)
   require if move_time(timeline, job, progress) is some(later) { minute < later }
