@@ -5,8 +5,8 @@ import ./holdups { Holdup }
 import ./outcome { Circle, Outcome }
 import ./plan { Plan }
 import ./reading {
-  are_full, are_left_in, has_no_repeats, has_started, has_stay, is_blocked, is_left_in, is_waiting,
-  waits_over,
+  are_full, are_left_in, has_no_repeats, has_started, has_stay, is_blocked, is_first_empty,
+  is_moved_in, is_left_in, is_waiting, waits_over,
 }
 import ./recipe { Stage }
 import ./schedule { Stall }
@@ -51,6 +51,20 @@ pub spec fn has_only_planned_stays(plan: Plan, stays: [Stay]) -> Bool {
 pub spec fn uses_only_able_vessels(plan: Plan, stays: [Stay]) -> Bool {
   every stay in stays {
     planned_stage(plan, stay) is some(stage) and is_able(plan, stay.step.vessel, stage)
+  }
+}
+
+// A mix that moves takes the topmost vessel that would do, and that's empty at that minute.
+pub spec fn takes_the_topmost(plan: Plan, stays: [Stay]) -> Bool {
+  every stay in stays {
+    if is_moved_in(stay) {
+      is_first_empty(
+        stays,
+        stay.step.vessel,
+        planned_vessels(plan, stay.batch, stay.stage),
+        stay.entry.from,
+      )
+    }
   }
 }
 

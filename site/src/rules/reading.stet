@@ -68,3 +68,18 @@ pub spec fn is_blocked(
     and (are_full(stays, next, minute)
       or every pump in 0..pumps { is_pumping(stays, pump, minute) })
 }
+
+// The vessel is one of these, and all those ahead of it are full.
+pub spec fn is_first_empty(
+  stays: [Stay],
+  vessel: VesselId,
+  vessels: [VesselId],
+  minute: Minute,
+) -> Bool {
+  any place in 0..vessels.size {
+    vessels[place] == vessel and every ahead in 0..place { is_full(stays, vessels[ahead], minute) }
+  }
+}
+
+// It was charged or pumped in, and isn't a later stage in the vessel that its mix was in.
+pub spec fn is_moved_in(stay: Stay) -> Bool { stay.stage == 0 or stay.entry.from < stay.entry.to }

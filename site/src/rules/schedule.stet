@@ -1,8 +1,8 @@
 // Plays batches through the plant, by always making whichever move can begin soonest.
 import ./plan { max_batches }
 import ./reading {
-  are_full, are_left_in, has_no_repeats, has_started, has_stay, is_blocked, is_full, is_left_in,
-  is_pumping, is_waiting,
+  are_full, are_left_in, has_no_repeats, has_started, has_stay, is_blocked, is_first_empty,
+  is_moved_in, is_full, is_left_in, is_pumping, is_waiting,
 }
 import ./recipe { max_stages }
 import ./timeline { Stay, Step, Timeline }
@@ -93,6 +93,14 @@ spec fn waits_only_if_blocked(stays: [Stay], pumps: Int, job: Job, minute: Minut
     }
 }
 
+spec fn takes_the_first_empty(stays: [Stay], job: Job) -> Bool {
+  every stay in stays {
+    if stay.batch == job.batch and is_moved_in(stay) {
+      is_first_empty(stays, stay.step.vessel, vessels_at(job, stay.stage), stay.entry.from)
+    }
+  }
+}
+
 pub fn run(jobs: [Job], pumps: Size) -> Schedule {
   proved require 1 <= pumps <= 4
   proved require are_distinct(jobs) and fit_a_plan(jobs)
@@ -128,6 +136,7 @@ pub fn run(jobs: [Job], pumps: Size) -> Schedule {
     }
   }
 
+  claim every job in jobs { takes_the_first_empty(result.timeline.stays, job) }
   claim result.timeline.pumps_idle_from.size == pumps
 
   spec var now: Minute = 0
@@ -135,6 +144,7 @@ pub fn run(jobs: [Job], pumps: Size) -> Schedule {
   var progress = jobs.map(job => Progress { ready: job.due, is_canned: job.steps.is_empty() })
   while next_to_move(timeline, jobs, progress) is some(index) {
     invariant is_played_to(now, timeline, jobs, progress) and timeline.pumps_idle_from.size == pumps
+    invariant every job in jobs { takes_the_first_empty(timeline.stays, job) }
     invariant now <= 2 * minutes_a_week * moves_made(progress)
     invariant moves_made(progress) <= max_batches * (max_stages + 1)
     decreases max_batches * (max_stages + 1) - moves_made(progress)
@@ -144,6 +154,7 @@ pub fn run(jobs: [Job], pumps: Size) -> Schedule {
     proof plant_is_still_until(soonest, now, timeline, jobs, progress, index)
     advance(edit timeline, jobs[index], edit progress[index])
     proof move_is_played(soonest, before, timeline, jobs, progress_before, progress, index)
+    proof choices_are_kept(soonest, before.stays, timeline.stays, jobs, index)
     proof moves_are_few(timeline.stays, jobs, progress)
     spec now = soonest
   }
@@ -217,6 +228,11 @@ fn next_step(timeline: Timeline, job: Job, progress: Progress, now: Minute) -> S
     none => result is some(step) and timeline.empty_from(step.vessel, job.due) == now
   }
 
+  claim if result is some(step) and all_begin_by(timeline.stays, now) {
+    (progress.stay is some(index) and timeline.stays[index].step.vessel == step.vessel)
+      or is_first_empty(timeline.stays, step.vessel, vessels_at(job, progress.stage), now)
+  }
+
   claim never panics
 
   need = try job.steps.get(progress.stage)
@@ -279,6 +295,8 @@ fn advance(edit timeline: Timeline, job: Job, edit progress: Progress) {
   claim has_no_repeats(timeline.stays)
   claim move_time(old timeline, job, old progress) is some(now)
     and only_moves(old timeline.stays, timeline.stays, job.batch, now)
+  claim move_time(old timeline, job, old progress) is some(now)
+    and chooses_the_first_empty(old timeline.stays, timeline.stays, job, now)
 
   minute = move_time(timeline, job, progress) else panic("the batch has nowhere to go")
   next = next_step(timeline, job, progress, minute)

@@ -106,10 +106,12 @@ proof fn planned_vessels_are_able(plan: Plan, stays: [Stay]) {
   claim uses_only_able_vessels(plan, stays)
 }
 
-proof fn waits_ignore_order(plan: Plan, played: [Stay], sorted: [Stay]) {
+proof fn order_is_ignored(plan: Plan, played: [Stay], sorted: [Stay]) {
   require (every stay in played { sorted.has(stay) }) and every stay in sorted { played.has(stay) }
   require every minute: Minute { has_no_needless_wait(plan, played, minute) }
+  require takes_the_topmost(plan, played)
   claim every minute: Minute { has_no_needless_wait(plan, sorted, minute) }
+  claim takes_the_topmost(plan, sorted)
 
   prove every minute: Minute {
     every vessel: VesselId {

@@ -35,6 +35,21 @@ spec fn only_moves(before: [Stay], after: [Stay], batch: BatchId, now: Minute) -
     }
 }
 
+// The stay that a move adds is in the first vessel that was empty, unless the mix stays put. No
+// vessel that was full by then has become empty.
+spec fn chooses_the_first_empty(before: [Stay], after: [Stay], job: Job, now: Minute) -> Bool {
+  (every i in before.size..after.size {
+    if all_begin_by(before, now) and is_moved_in(after[i]) {
+      is_first_empty(before, after[i].step.vessel, vessels_at(job, after[i].stage), now)
+    }
+  })
+    and every i, stay in before {
+      if stay.exit is none and after.get(i)?.exit is some(exit) and exit.span.to <= now {
+        before.size < after.size and after[before.size].step.vessel == stay.step.vessel
+      }
+    }
+}
+
 spec fn all_begin_by(stays: [Stay], now: Minute) -> Bool {
   every stay in stays {
     stay.entry.from <= now and (stay.exit?.span.from else now) <= now
@@ -129,6 +144,21 @@ proof fn move_is_played(
     }
   } by {
     the_past_is_kept(before.stays, after.stays, batch, now, pumps, job, minute)
+  }
+}
+
+// A vessel that was passed over for being full is still full at that minute after a move.
+proof fn choices_are_kept(now: Minute, before: [Stay], after: [Stay], jobs: [Job], index: Size) {
+  require are_distinct(jobs) and index < jobs.size and all_begin_by(before, now)
+  require only_moves(before, after, jobs[index].batch, now)
+  require chooses_the_first_empty(before, after, jobs[index], now)
+  require every job in jobs { takes_the_first_empty(before, job) }
+  claim every job in jobs { takes_the_first_empty(after, job) }
+
+  prove every vessel: VesselId {
+    every minute: Minute {
+      if minute <= now and is_full(before, vessel, minute) { is_full(after, vessel, minute) }
+    }
   }
 }
 
