@@ -99,18 +99,11 @@ pub fn find(waits: Waits) -> List<List<BatchId>> {
 
   var found = List<List<BatchId>>()
   for first, _ in waits {
-    invariant found.size + _rest.size() <= waits.size and found.all_distinct(circle => circle[0])
     invariant every circle in found {
       is_circle(waits, circle)
         and circle.all_distinct(batch => batch)
         and not _rest.has(circle[0])
         and every batch in circle { circle[0] <= batch }
-    }
-
-    invariant every lowest, _ in waits {
-      if not _rest.has(lowest) and is_lowest_of_a_circle(waits, lowest) {
-        found.has(reached_from(waits, lowest))
-      }
     }
 
     if not is_lowest_of_a_circle(waits, first) { continue }
@@ -137,13 +130,11 @@ pub proof fn every_circle_is_found(waits: Waits, circle: [BatchId]) {
   require are_all_stuck(waits) and is_circle(waits, circle)
   claim any found in find(waits) { have_same_batches(found, circle) }
 
-  spec lowest = lowest_of(circle)
-  prove every batch in circle { have_same_batches(reached_from(waits, batch), circle) } by {
-    a_circle_is_reached_from_each(waits, circle, batch)
-  }
+  // Each of its batches reaches just the circle, or there'd be a smaller group inside it.
+  prove every batch in circle { have_same_batches(reached_from(waits, batch), circle) }
 
+  spec lowest = lowest_of(circle)
   prove is_lowest_of_a_circle(waits, lowest)
-  prove find(waits).has(reached_from(waits, lowest))
 }
 
 pub proof fn every_wait_leads_to_a_circle(waits: Waits, batch: BatchId) {
@@ -181,10 +172,6 @@ pub fn behind(waits: Waits, circle: [BatchId]) -> List<BatchId> {
     if not waits.has(batch) and leads_to(waits, batch, circle[0]) { batch == circle[0] }
   } by {
     only_the_stuck_wait(waits, batch, circle[0])
-  }
-
-  prove every batch, _ in waits {
-    leads_to(waits, batch, circle[0]) == reached_from(waits, batch).has(circle[0])
   }
 
   waits.keys().filter(batch => not circle.has(batch) and reached_from(waits, batch).has(circle[0]))

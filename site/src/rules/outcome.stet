@@ -8,7 +8,7 @@ import ./promises {
   reports_every_circle, stalls_are_real, takes_the_topmost, transfers_have_pumps,
   transfers_join_stages, uses_only_able_vessels, wait_only_on_each_other, waits_on,
 }
-import ./reading { is_full, is_pumping }
+import ./reading { is_full }
 import ./schedule { Job, Need, Schedule, Stall }
 import ./timeline { Stay }
 import ./units { BatchId, Minute, VesselId }

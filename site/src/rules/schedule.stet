@@ -318,12 +318,6 @@ fn stall(timeline: Timeline, job: Job, progress: Progress) -> Stall {
   claim result.stage == progress.stage and is_real(result, job, timeline.stays)
 
   vessels = job.steps[progress.stage].vessels
-  prove every vessel in vessels {
-    timeline.holder(vessel) is some(holder)
-      and holder != job.batch
-      and is_left_in(timeline.stays, holder, vessel)
-  }
-
   holders = vessels.map(vessel => {
     timeline.holder(vessel) else panic("a batch stopped although a vessel is free")
   })

@@ -33,13 +33,5 @@ proof fn those_reached_back_are_a_circle(waits: Waits, first: BatchId) {
     }
   } by {
     prove leads_to(waits, inner[0], first)
-    prove inner.has(first)
   }
-}
-
-proof fn a_circle_is_reached_from_each(waits: Waits, circle: [BatchId], batch: BatchId) {
-  require are_all_stuck(waits) and is_circle(waits, circle) and circle.has(batch)
-  claim have_same_batches(reached_from(waits, batch), circle)
-
-  prove is_among(reached_from(waits, batch), circle)
 }

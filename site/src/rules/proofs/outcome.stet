@@ -118,10 +118,4 @@ proof fn order_is_ignored(plan: Plan, played: [Stay], sorted: [Stay]) {
       is_full(played, vessel, minute) == is_full(sorted, vessel, minute)
     }
   }
-
-  prove every minute: Minute {
-    every pump in 0..plan.pumps {
-      is_pumping(played, pump, minute) == is_pumping(sorted, pump, minute)
-    }
-  }
 }

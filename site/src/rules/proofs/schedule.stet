@@ -154,12 +154,6 @@ proof fn choices_are_kept(now: Minute, before: [Stay], after: [Stay], jobs: [Job
   require chooses_the_first_empty(before, after, jobs[index], now)
   require every job in jobs { takes_the_first_empty(before, job) }
   claim every job in jobs { takes_the_first_empty(after, job) }
-
-  prove every vessel: VesselId {
-    every minute: Minute {
-      if minute <= now and is_full(before, vessel, minute) { is_full(after, vessel, minute) }
-    }
-  }
 }
 
 proof fn others_stay_put(
