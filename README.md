@@ -12,10 +12,10 @@ It's written in Stet, whose pages are experimental. It has only been tried in Ch
 ## Using it
 
 - **Drag a recipe** onto a vessel to start a batch. Its later stages are given vessels for you. Or press its **+** to add a batch after the others.
-- **Drag a stage** sideways to change when its batch is due, or up and down to change its vessel. The arrow keys do the same, and so do the fields that open when you click it.
-- **Preview one more tank** draws the chart with it, beside the old figures, to keep or discard. **Find a fix** previews one move or delay that ends a problem.
+- **Drag a stage** sideways to change when its batch is due, or up and down to change its vessel. The arrow keys do the same, and so do the fields that open when you click it. Its vessel menu there can make it **first free**, which the chart shows by a dashed line.
+- **Preview one more tank** draws the chart with it, beside the old figures, to keep or discard. **Preview all first free** does the same for making every stage first free. **Find a fix** previews one change that ends a problem: it moves, pins or frees a stage, or delays a batch.
 - **Play**, or press the time axis, to see what's in each vessel at any minute.
-- **New recipe** and **Plant** describe your own works. The plan is saved in the browser, and can be downloaded and opened as a file. No two vessels may share a name.
+- **New recipe** and **Plant** describe your own works, including which vessels each stage is limited to. The plan is saved in the browser, and can be downloaded and opened as a file. No two vessels may share a name.
 - **Unsaved work.** The page asks before Escape or a reload loses a recipe's changes, and before a reload loses a preview. If another tab changes a recipe that you're editing, yours is saved as a new one. If another tab's change ends a preview, the page says so.
 - **A saved plan that can't be read** is offered as a download, byte for byte. The offer stays through edits and reloads, until you dismiss it, which deletes that text.
 
@@ -48,66 +48,72 @@ The brief leaves these open, and the page decides them as follows.
 
 - A **pinned** stage has one vessel, and waits for it even if another is free, so a circle can be reported while other mixers stand empty. A new batch's stages are pinned, as are all those in a plan that was saved before there was a choice.
 - A **first-free** stage stays in its batch's vessel, with no transfer, if that can do it. Otherwise, at the minute when it can move, it takes the chart's topmost empty vessel that can do it. While it waits for a vessel, reports name every vessel that would do, and the batches that held them.
-- Dropping it in the lane where it was picked up leaves it first free. Moving it to another lane, by a drag or a key, pins it there.
+- Dropping it in the lane where it was picked up leaves it first free. Moving it to another lane, by a drag or a key, pins it there. A batch's bar under "Not started" is in that lane, so dropping it on any vessel pins it. If it never starts, the up key pins it to the lowest vessel that can do the stage.
+- Freeing a stage never does better than pinning it to the vessel that it would take. So a fix only frees one in a plan that has first-free stages already, and otherwise moves it.
 - A stage that's added to an existing batch, or whose vessel is removed or can no longer do it, becomes first free in the same Undo step.
 - A stuck batch waits on the batch in each vessel that would do for it. A **circle** is a group of stuck batches that wait only on each other, with no smaller such group inside it. Every other stuck batch is listed behind each circle that its waits lead to.
-- **The previewed tank** can do every tank stage, and keeping it adds it to each limited one's vessels. The preview names the first-free stages that take it, with the pinned ones that it moves. An existing tank is only said to do as well if it can do all of those.
+- **The previewed tank** can do every tank stage, and keeping it adds it to each limited one's vessels. The preview names the first-free stages that take it, with the pinned ones that it moves. An existing tank is only said to do as well if it can do all of those, and pinning them to it is no worse.
 
 ## Harm
 
 A change **harms** a batch that's already in the plan if the batch gets stuck when it wasn't, or if it finishes and at some stage goes further past its hold limit than before. A stage that wasn't reached, or wasn't held too long, was 0 minutes past. A wait that never ended was further past than any other.
 
 - **The + button never harms a batch.** The new batch is due no earlier than the others. If it finds no harmless place within the week, it adds nothing and says why. It always finds one if the plant falls still within the week, and otherwise may miss one.
-- **A preview names every batch that keeping it would harm, and no other,** against the saved plan and lowest number first. The list follows each change, and a drag once it's dropped. The tank and a fix may still spoil one batch to save others.
+- **A preview names every batch that keeping it would harm, and no other,** against the saved plan and lowest number first. The list follows each change, and a drag once it's dropped. The tank, first free and a fix may still spoil one batch to save others.
 - Dragging may harm a batch, since you choose the place and watch the chart.
 
 ## Limits
 
-- The new tank only takes stages that need a tank, so it can't break a circle that's all mixers. Its search may miss two moves that only help together.
-- "Who waits for whom" only lists finished mixes. A batch that starts late says by how much, but not who had its vessel.
+- The new tank only takes stages that need a tank, so it can't break a circle that's all mixers. Its search may miss two moves that only help together. First-free stages take it even where that makes the plan worse.
+- "Who waits for whom" only lists finished mixes. A batch that starts late says by how much, and only says who had the vessels if its first stage is first free.
+- Batches that never start have a row each, but only a few rows show at once, and the rest scroll.
+- The page as it was before first-free stages can't read a plan that has one, and drops any limits.
 - A browser that's killed can lose its last minute of saves.
 
 ## What's proved
 
 These hold for every plan, of the `Outcome` that the chart and the reports are drawn from. They're the claims on `Outcome.new`, and site/src/rules/promises.stet spells them out.
 
-- **The chart follows the plan.** Each batch does each of its stages once and in order, up to any that it's stuck before, in the planned vessel and for the planned time. None starts before it's due, and nothing else is there.
+- **The chart follows the plan.** Each batch does each of its stages once and in order, up to any that it's stuck before, for the planned time, and in its pinned vessel if it has one. None starts before it's due, and nothing else is there.
+- **First free.** A mix stays in its vessel, with no transfer, just when that would do for its next stage. Otherwise it takes a vessel that would do, and every such vessel above that one is full at that minute.
 - **Rule 1.** No vessel has two batches at the same minute. Two that are in the plant together never each go straight into the other's vessel (timeline.stet).
 - **Rule 2.** A mix leaves one vessel and enters the next over the same minutes, through one of the plant's pumps that nothing else is using. A later stage is only entered in that way, or by staying in the same vessel.
-- **Rule 3.** At every minute that a finished mix waits, its next vessel is full or every pump is busy. It never waits for a stage in the vessel that it's in. A batch that's due only waits while its first vessel is full.
-- **Rule 4.** Each circle that's reported is a real one, in which every batch needs a vessel that the next never leaves. Each real one is reported once, with all its batches, from the minute when the last of them is ready. Those behind it are just the others whose waits lead into it. A batch is called stuck just when it never finishes, and then it's in or behind a reported circle.
-- **Holds.** Every wait of a finished mix is listed with its times, and is flagged just when it goes past its own stage's limit.
+- **Rule 3.** At every minute that a finished mix waits, every vessel that would do is full or every pump is busy. It never waits for a stage that its own vessel would do for. A batch that's due only waits while every vessel that would do is full.
+- **Rule 4.** Each circle that's reported is a real one: a group of stuck batches that wait only on each other, with no smaller such group inside it. Each stuck batch is given every vessel that would do, with the batch that never leaves it. Each real one is reported once, with all its batches, from the minute when the last of them is ready. Those behind it are just the others whose waits lead into it. A batch is called stuck just when it never finishes, and then it's in or behind a reported circle.
+- **Rule 5.** Every stage on the chart is in a vessel of its kind, and within any limit.
+- **Holds.** Every wait of a finished mix is listed with its times and the vessels that would do, and is flagged just when it goes past its own stage's limit.
 
 Harm is proved too, from the charts of the plan before and after a change (`is_harmed`, in promises.stet).
 
 - **The list of harmed batches** has every batch that the change harms, once and lowest number first, and no other (harm.stet).
 - **A batch that the + button adds harms no other** (placing.stet). That's because each place is checked against that list on every press. That it finds a place is only tested.
 
-The scheduler always ends, and never panics. After any edit, every stage of every batch has a vessel that exists and is of the right kind (plan.stet). Adding, moving or removing a batch leaves every other batch's time and vessels as they were planned, and changing or deleting a recipe does the same for other recipes' batches. Removing a vessel only moves its own stages.
+The scheduler always ends, and never panics. After any edit, every stage of every batch is first free or is pinned to a vessel that can do it, and every limit has some vessels, all of its stage's kind (plan.stet). Adding, moving or removing a batch leaves every other batch's time and vessels as they were planned, and changing or deleting a recipe does the same for other recipes' batches. A vessel is removed unless it's the last of its kind or the only one that can do some stage. The stages that were pinned to it become first free, and no other stage's pin changes. The vessel that the tank's preview adds can do every tank stage.
 
 The proofs stop in these places.
 
 - They end at the `Outcome` and the list of harmed batches. No claim says what a view draws from those, or which plans they're given.
 - The code that explains the waits, dates the circles and adds up the totals isn't proved to return. A panic there would give no outcome, and not a wrong one.
-- `stet prove` lists `move_time`, `expiry` and `Outcome.new` as assumed to return. The functions whose claims name them make those same calls.
+- `stet prove` lists `move_time`, `exit_time`, `expiry`, `can_remove` and `Outcome.new` as assumed to return. The functions whose claims name them make those same calls.
 - A saved or opened plan is checked at run time, as it's read, against the claims on `Plan`.
 
 ## What's only tested
 
-Generated plans have 1 to 4 pumps, up to 12 batches of up to 8 stages, and their own work, transfer and hold limit for each stage (drawn.tests).
+Generated plans have 1 to 4 pumps, up to 12 batches of up to 8 stages, and their own work, transfer and hold limit for each stage (drawn.tests). Some are all pinned, and the others have limits and first-free stages.
 
 - Who goes first in a tie. The scheduler is compared with a minute-by-minute model on generated jobs.
 - The batches that are named as the cause of each wait, that a wait is listed only once, and all the totals but the stuck batches. These are compared with a minute-by-minute watch of generated plans.
 - What's said of each harmed batch: that it's stuck or freed, its stages and their minutes. These are compared with a slow count (tally.tests).
 - That the + button finds a place whenever the plant falls still within the week, that its batch is due no earlier than the others, and that it changes nothing else in the plan.
 - The searches for vessels, for the new tank's stages and for fixes. They try one change at a time, so they can miss a better plan. They put fewer stuck batches first, then fewer overlong holds, so a preview can add waiting time. A batch that's held too long at two stages counts twice there, and once in the figures.
-- That a fix, for a circle or for a mix that's held too long, is one move or delay that ends it. No batch that wasn't stuck gets stuck, or is held too long at a stage where it wasn't, though it may wait longer, and its preview then says so. The search takes the best change to the first six batches that a problem names, and only tries the others if none of those works.
-- That a batch keeps its vessels when its own recipe's stages are changed, and that vessels' names differ.
+- That a fix, for a circle or for a mix that's held too long, is one change that ends it. No batch that wasn't stuck gets stuck, or is held too long at a stage where it wasn't, though it may wait longer, and its preview then says so. The search takes the best change to the first six batches that a problem names, and only tries the others if none of those works.
+- That a batch keeps its vessels, or else becomes first free, when its own recipe's stages are changed. That a new batch is pinned, that limits are otherwise kept through edits, and that vessels' names differ.
+- That an existing tank which is said to do as well really does, and that a plan which an earlier page saved is charted as it was.
 - Everything on the page: its drawings, words, dragging, undo and saving.
 
 ## Stet's parts
 
-It uses the look, icons, dialog, toasts, menus, tooltips, shortcuts, uploads, extra/data_table, extra/undo, and extra/sortable, both for a recipe's stages and for drags on the chart. It leaves out these.
+It uses the look, icons, dialog, toasts, menus, tooltips, shortcuts, the combobox's MultiSelect, uploads, extra/data_table, extra/undo, and extra/sortable, both for a recipe's stages and for drags on the chart. It leaves out these.
 
 - extra/zoomable scales a whole picture, but here only time should stretch.
 - Tabs and extra/panes would hide or crop the chart and its reports, which change together during a drag.
