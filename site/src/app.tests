@@ -1,5 +1,6 @@
 import test_tabs { css, open_tab }
 import ./pages { open_with }
+import ./rules/examples { Example }
 import ./rules/fixtures { largest_plan }
 
 with test_tabs
@@ -32,6 +33,16 @@ test "the largest plan is drawn and previewed" {
   expect tab.is_visible("The plant is full, at 16 vessels.")
 }
 
+test "the largest plan is made first free, and still takes a tank" {
+  set_time_limit(120s)
+  tab = open_with(largest_plan())
+  tab.click("Preview all first free")
+  tab.click("Keep first free")
+  expect tab.count(css(".bar.first-free")) == tab.count(css(".bar")) and tab.count(css(".bar")) > 0
+  tab.click("Preview one more tank")
+  expect tab.is_visible("Tank 8 can do every tank stage.")
+}
+
 test "the page fits a phone" {
   tab = open_tab("/")
   tab.resize(360, 740)
@@ -46,6 +57,11 @@ test "the page fits a phone" {
 test "random use breaks nothing" {
   set_time_limit(120s)
   open_tab("/").run_random_steps(60)
+}
+
+test "nor does random use of limits and first-free stages" {
+  set_time_limit(120s)
+  open_with(Example.one_mill.plan()).run_random_steps(60)
 }
 
 test "everything that has a tooltip can be reached with Tab" {

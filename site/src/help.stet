@@ -16,6 +16,9 @@ pub view Help(on.close) {
       <li>
         "A first-free stage stays in its batch’s vessel if that can do it, and otherwise takes the topmost empty one that can. Nothing is reserved."
       </li>
+      <li>
+        "A recipe can limit a stage to some of its kind of vessel, and no other is ever used."
+      </li>
       <li>"No vessel holds two batches, so two full vessels can’t trade contents."</li>
       <li>
         "If two could move at once, a mix in a vessel goes before a new batch, and then the longer wait goes first."

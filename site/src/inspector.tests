@@ -124,6 +124,8 @@ test "a stage is made first free in its menu, and the chart shows which are" {
 
   tab.click("B3 Mix")
   expect tab.texts(css(".stop :checked")) == ["First free", "Tank 1"]
+  expect tab.texts(css(".inspector li p"))[0]
+    .starts_with("Uses Mixer 1. Works from 07:00 to 07:30.")
 }
 
 test "a key only pins a first-free stage if it moves it to another lane" {

@@ -260,3 +260,16 @@ test "a limit that names a vessel twice shows it once" {
   tab.click("Save recipe")
   expect limits(tab)[1] is none
 }
+
+test "a stage that's added to a batch is first free, and one that's removed leaves the chart" {
+  tab = open_with(black_on_disperser_b())
+  tab.click("B1 Rest")
+  tab.click("Edit Black")
+  tab.click("Add a stage")
+  tab.type("Stage 4 name", "Tint")
+  tab.click("Save recipe")
+  expect saved_plan(tab).is_first_free(1, 3) and lane_of(tab, "#bar-1-3") == "Disperser A"
+
+  tab.click("Undo")
+  expect saved_plan(tab) == black_on_disperser_b() and tab.count(css(".bar")) == 3
+}

@@ -72,6 +72,10 @@ pub fn stage_story(plan: Plan, outcome: Outcome, batch: BatchId, stage: Int) -> 
     sentences.push(late_start(plan, outcome, batch, queued))
   }
 
+  if plan.is_first_free(batch, stage) {
+    sentences.push("Uses {plan.vessel(stay.step.vessel).name}.")
+  }
+
   sentences.push("Works from {clock.moment(stay.entry.to)} to {clock.moment(stay.ready)}.")
   if outcome.holdup(batch, stage) is some(holdup) {
     sentences.push("Waits {wait_length(holdup)} for {cause(plan, holdup)}.")
