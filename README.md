@@ -88,7 +88,7 @@ Harm is proved too, from the charts of the plan before and after a change (`is_h
 - **The list of harmed batches** has every batch that the change harms, once and lowest number first, and no other (harm.stet).
 - **A batch that the + button adds harms no other** (placing.stet). That's because each place is checked against that list on every press. That it finds a place is only tested.
 
-The scheduler always ends, and never panics. After any edit, every stage of every batch is first free or is pinned to a vessel that can do it, and every limit has some vessels, all of its stage's kind (plan.stet). Adding, moving or removing a batch leaves every other batch's time and vessels as they were planned, and changing or deleting a recipe does the same for other recipes' batches. A vessel is removed unless it's the last of its kind or the only one that can do some stage. The stages that were pinned to it become first free, and no other stage's pin changes. The vessel that the tank's preview adds can do every tank stage.
+The scheduler always ends, and never panics. After any edit, every stage of every batch is first free or is pinned to a vessel that can do it, and every limit has some vessels, all of its stage's kind (plan.stet). Adding, moving or removing a batch leaves every other batch's time and vessels as they were planned, and changing or deleting a recipe does the same for other recipes' batches. A vessel is removed unless it's the last of its kind or the only one that can do some stage. The stages that were pinned to it become first free, and no other stage's pin changes.
 
 The proofs stop in these places.
 
@@ -108,7 +108,7 @@ Generated plans have 1 to 4 pumps, up to 12 batches of up to 8 stages, and their
 - The searches for vessels, for the new tank's stages and for fixes. They try one change at a time, so they can miss a better plan. They put fewer stuck batches first, then fewer overlong holds, so a preview can add waiting time. A batch that's held too long at two stages counts twice there, and once in the figures.
 - That a fix, for a circle or for a mix that's held too long, is one change that ends it. No batch that wasn't stuck gets stuck, or is held too long at a stage where it wasn't, though it may wait longer, and its preview then says so. The search takes the best change to the first six batches that a problem names, and only tries the others if none of those works.
 - That a batch keeps its vessels, or else becomes first free, when its own recipe's stages are changed. That a new batch is pinned, that limits are otherwise kept through edits, and that vessels' names differ.
-- That an existing tank which is said to do as well really does, and that a plan which an earlier page saved is charted as it was.
+- That the previewed tank can do every tank stage, that an existing tank which is said to do as well really does, and that a plan which an earlier page saved is charted as it was.
 - Everything on the page: its drawings, words, dragging, undo and saving.
 
 ## Stet's parts

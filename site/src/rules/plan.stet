@@ -2,7 +2,7 @@
 // batch's earliest start is kept here, since the rest are worked out.
 import json { Json }
 import unicode
-import ./promises { planned_vessels }
+import ./promises { is_able, planned_vessels }
 import ./recipe { Kind, Name, Recipe, Stage }
 import ./units { BatchId, RecipeId, VesselId, minutes_a_week }
 
@@ -224,6 +224,16 @@ pub fn Plan.stages_needing(self, id: VesselId) -> List<(Name, Stage)> {
 }
 
 pub fn Plan.can_remove(self, id: VesselId) -> Bool {
+  claim if @vessels.get(id) is some(vessel) {
+    result
+      == ((any other, twin in @vessels { other != id and twin.kind == vessel.kind })
+        and every _, recipe in @recipes {
+          every stage in recipe.stages {
+            any other, _ in @vessels { other != id and is_able(self, other, stage) }
+          }
+        })
+  }
+
   not @is_last_of_its_kind(id) and @stages_needing(id).is_empty()
 }
 
