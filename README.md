@@ -15,7 +15,7 @@ It's written in Stet, whose pages are experimental. It has only been tried in Ch
 - **Drag a stage** sideways to change when its batch is due, or up and down to change its vessel. The arrow keys do the same, and so do the fields that open when you click it. Its vessel menu there can make it **first free**, which the chart shows by a dashed line.
 - **Preview one more tank** draws the chart with it, beside the old figures, to keep or discard. **Preview all first free** does the same for making every stage first free. **Find a fix** previews one change that ends a problem: it moves, pins or frees a stage, or delays a batch.
 - **Play**, or press the time axis, to see what's in each vessel at any minute.
-- **New recipe** and **Plant** describe your own works, including which vessels each stage is limited to. The plan is saved in the browser, and can be downloaded and opened as a file. No two vessels may share a name.
+- **New recipe** and **Plant** describe your own works, including which vessels each stage is limited to, and which are **in service**. The plan is saved in the browser, and can be downloaded and opened as a file. No two vessels may share a name.
 - **Unsaved work.** The page asks before Escape or a reload loses a recipe's changes, and before a reload loses a preview. If another tab changes a recipe that you're editing, yours is saved as a new one. If another tab's change ends a preview, the page says so.
 - **A saved plan that can't be read** is offered as a download, byte for byte. The offer stays through edits and reloads, until you dismiss it, which deletes that text.
 
@@ -26,6 +26,7 @@ It's written in Stet, whose pages are experimental. It has only been tried in Ch
 3. A stage is stretched until a vessel that would do for the next and a pump are free, and no longer.
 4. A circular wait is reported with every batch in the circle. Those stuck behind it are listed apart.
 5. No stage is ever planned or charted in a vessel that can't do it.
+6. No stage is ever planned or charted in a vessel that's out of service.
 
 The brief leaves these open, and the page decides them as follows.
 
@@ -43,6 +44,17 @@ The brief leaves these open, and the page decides them as follows.
 - Drops, drags, arrow keys, menus, + and fixes only use vessels that can do the stage. A refused drop names those that can.
 - A vessel can't be removed while it's the only one that can do some stage, even of a recipe that has no batches. The page says which. Any other leaves every limit when it's removed.
 - A file that breaks a limit, or has a limit with no vessel or an unsuitable one, is turned down.
+
+## Out of service
+
+**Open question:** what should happen when the only vessel that can do a stage goes down? The ticket doesn't say. A batch would then be stuck with no circle to explain it, and + would have no place for one, so the page keeps those rules and refuses, as it does for removing that vessel. To plan without it, first give the stage another vessel, or delete its recipe.
+
+- Unticking a vessel's **In service** box in Plant takes it out for the whole plan. Each tick or untick is one Undo step, and is saved, downloaded and opened with the plan. New vessels are in service, as are all those in a plan that was saved before there was a choice.
+- While it's out, it can do no stage. So nothing offers it, takes it or waits for it, and it's never said to do as well as a new tank. A drop on it is refused, saying that it's out of service.
+- The stages that were pinned to it become first free in the same step, and stay so when it's back. Taking it out or putting it back changes no recipe, no due time, and no pin to another vessel.
+- It keeps its name, its place in the order and its place in every limit. The recipe editor shows and offers it, and its lane and its picture on the floor stay, all marked "out of service". It can be renamed or removed, and counts toward the 16 vessels.
+- **Every stage of every recipe keeps a vessel in service that can do it,** even if the recipe has no batches. The last such vessel can't be taken out or removed, and Plant says which stages need it. A recipe isn't saved while one of its stages has none.
+- A file that pins a stage to a vessel that's out of service, or leaves a stage with no vessel in service, is turned down.
 
 ## Pinned and first free
 
