@@ -65,6 +65,41 @@ pub fn twin_tanks() -> Plan {
   plan
 }
 
+pub fn vessel_id(plan: Plan, name: Str) -> VesselId {
+  plan.vessel_named(name) else panic("there's no such vessel")
+}
+
+pub fn with_vessel_out(plan: Plan, name: Str) -> Plan {
+  var next = copy plan
+  next.set_in_service(vessel_id(plan, name), false)
+  if next == plan { panic("that vessel can't be taken out") }
+  next
+}
+
+// Three Reds share two mixers and three tanks, and are all first free. Rest is limited to those
+// tanks.
+pub fn triplet_tanks() -> Plan {
+  var plan = works(2, 3)
+  limit(edit plan, red, 1, plan.vessels_of(:tank))
+  for _ in 0..3 { add(edit plan, red, "06:00", [free, free]) }
+  plan
+}
+
+// Two Reds are pinned to the lower two of three mixers.
+pub fn top_mixer_idle() -> Plan {
+  var plan = works(3, 1)
+  add(edit plan, red, "06:00", ["Mixer 2", "Tank 1"])
+  add(edit plan, red, "08:00", ["Mixer 3", "Tank 1"])
+  plan
+}
+
+// A Red and a Blue are all first free, and only get past each other by way of the second tank.
+pub fn passing_place() -> Plan {
+  var plan = works(1, 2)
+  for recipe in [red, blue] { add(edit plan, recipe, "06:00", [free, free]) }
+  plan
+}
+
 // B1 is mixed while B2 and B3 take the tanks, and all are first free. B3 is Blue or Green.
 pub fn both_tanks_taken(third: RecipeId) -> Plan {
   var plan = works(1, 2)

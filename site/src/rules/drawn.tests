@@ -8,8 +8,8 @@ import ./recipe { Kind, Recipe, Stage, max_stages }
 pub type BatchCount = Int where 0 <= it <= 12
 
 // A draw with fewer batches has the same plant and the same first batches, so failures shrink.
-// Unless it `has_choices`, every stage is pinned and none is limited.
-pub data Draw { seed: u32, batches: BatchCount, has_choices: Bool }
+// Unless it `has_choices`, every stage is pinned, none is limited, and there are no outages.
+pub data Draw { seed: u32, batches: BatchCount, has_choices: Bool, has_outages: Bool }
 
 pub fn drawn_plan(draw: Draw) -> Plan {
   var rng = random.new(draw.seed)
@@ -39,7 +39,15 @@ pub fn drawn_plan(draw: Draw) -> Plan {
   // This leaves a gap, so that a batch's number isn't always its place in the plan.
   if draw.seed % 3 == 0 { plan.remove_batch(2) }
   if draw.has_choices { add_choices(edit plan, draw.seed) }
+  if draw.has_choices and draw.has_outages { add_outages(edit plan, draw.seed) }
   plan
+}
+
+fn add_outages(edit plan: Plan, seed: u32) {
+  var rng = random.new(u64(seed) + 2)
+  for id in plan.vessels.keys() {
+    if rng.chance(0.5) { plan.set_in_service(id, false) }
+  }
 }
 
 fn add_choices(edit plan: Plan, seed: u32) {
@@ -78,10 +86,11 @@ fn drawn_recipe(edit rng: Rng, tick: Int) -> Recipe {
 
 // The same busy plans on every run, for a test to try as well as those that are generated for it.
 pub fn fixed_draws() -> List<Draw> {
-  List.filled_by(450, seed => Draw {
+  List.filled_by(510, seed => Draw {
     seed: u32(seed),
     batches: 5 + seed % 8,
     has_choices: seed >= 300,
+    has_outages: seed >= 450,
   })
 }
 
@@ -120,4 +129,8 @@ test "the fixed draws have every kind of trouble" {
   expect outcomes.any(outcome => outcome.circles.any(circle => {
     circle.batches.any(batch => outcome.stalls[batch].holders.size > 1)
   }))
+
+  expect plans.any(plan => {
+    plan.vessels.count((_, it) => not it.in_service) > 1 and not Outcome(plan).circles.is_empty()
+  })
 }

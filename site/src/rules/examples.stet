@@ -63,6 +63,7 @@ fn mill_works() -> Plan {
     ],
   })
 
+  // allow(slow-guard): the example's plant is small.
   matt = plan.add_recipe(Recipe {
     name: "Ivory matt",
     paint: :ivory,

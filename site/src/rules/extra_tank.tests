@@ -1,4 +1,4 @@
-import ./choices { limit }
+import ./choices { limit, with_vessel_out }
 import ./drawn { Draw, drawn_plan, fixed_draws, losses }
 import ./fixtures {
   blue, circle_of_three, green, mixer_1, mixer_2, plan_with, queue_for_the_tank, red, tank_1,
@@ -85,6 +85,13 @@ test "an idle tank isn't pointed out if it can't do the stages" {
   plan.add_vessel(:tank)
   limit(edit plan, red, 1, [tank_1])
   expect Totals(enlarge(plan)).blocked == 40 and spare(plan, enlarge(plan)) is none
+}
+
+test "nor is one that's out of service" {
+  var plan = queue_for_the_tank()
+  plan.add_vessel(:tank)
+  down = with_vessel_out(plan, "Tank 2")
+  expect Totals(enlarge(down)).blocked == 40 and spare(down, enlarge(down)) is none
 }
 
 test "nor is a tank that could only do the pinned stages that use the new one" {

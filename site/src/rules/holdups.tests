@@ -43,9 +43,11 @@ fn watch(plan: Plan, stay: Stay, stays: [Stay]) -> Holdup? {
 fn vessels_that_would_do(plan: Plan, batch: BatchId, index: Int) -> List<VesselId> {
   stage = plan.recipe_of(batch).stages.get(index) else return []
   pin = plan.batch(batch).route[index]
-  plan.vessels_of(stage.kind).filter(
-    vessel => (pin is none or pin == vessel) and (stage.limited_to else [vessel]).has(vessel)
-  )
+  plan.vessels_of(stage.kind)
+    .filter(vessel => plan.vessel(vessel).in_service)
+    .filter(
+      vessel => (pin is none or pin == vessel) and (stage.limited_to else [vessel]).has(vessel)
+    )
 }
 
 fn still_from(stays: [Stay]) -> Minute {

@@ -1,5 +1,5 @@
 import json
-import ./choices { both_tanks_taken, twin_tanks }
+import ./choices { both_tanks_taken, triplet_tanks, twin_tanks, with_vessel_out }
 import ./drawn { Draw, drawn_plan }
 import ./fixtures {
   blue, circle_of_three, green, mixer_1, mixer_2, plan_with, queue_for_the_tank, red, tank_1,
@@ -98,15 +98,37 @@ test "the topmost vessel is the chart's, whatever its number is" {
   expect Outcome(json.decode<Plan>(text)).vessel(2, 0) == 9
 }
 
+test "first-free stages pass by a vessel that's out of service, and don't wait for it" {
+  plan = with_vessel_out(triplet_tanks(), "Tank 1")
+  expect entries(plan) == [
+    "B1 Mixer 1 0", "B1 Tank 2 30", "B2 Mixer 2 0", "B2 Tank 3 40", "B3 Mixer 1 40",
+    "B3 Tank 2 110",
+  ]
+  expect Outcome(plan).holdup(3, 0)?.wants == some(plan.vessels_of(:tank)[1..])
+}
+
 // The busy day, as the page saved it before there were limits or first-free stages.
 const earlier_save = `{"vessels":[[1,{"name":"Mixer 1","kind":"mixer"}],[2,{"name":"Tank 1","kind":"tank"}],[3,{"name":"Mixer 2","kind":"mixer"}],[4,{"name":"Mixer 3","kind":"mixer"}],[5,{"name":"Tank 2","kind":"tank"}]],"pumps":1,"recipes":[[1,{"name":"Oxide primer","paint":"oxide","stages":[{"name":"Disperse","kind":"mixer","work":70,"hold_limit":45,"transfer":15},{"name":"Let down","kind":"mixer","work":55,"hold_limit":90,"transfer":15},{"name":"Lab check","kind":"tank","work":60,"transfer":20}]}],[2,{"name":"Cobalt enamel","paint":"cobalt","stages":[{"name":"Grind","kind":"mixer","work":90,"hold_limit":30,"transfer":15},{"name":"Rest","kind":"tank","work":50,"hold_limit":120,"transfer":15},{"name":"Tint","kind":"mixer","work":45,"transfer":20}]}],[3,{"name":"Sage emulsion","paint":"sage","stages":[{"name":"Blend","kind":"mixer","work":55,"hold_limit":60,"transfer":20},{"name":"Deaerate","kind":"tank","work":90,"transfer":25}]}],[4,{"name":"Ochre epoxy","paint":"ochre","stages":[{"name":"Warm","kind":"tank","work":60,"transfer":15},{"name":"Pigment","kind":"mixer","work":60,"hold_limit":30,"transfer":20}]}]],"batches":[[1,{"recipe":1,"due":0,"route":[1,3,2]}],[2,{"recipe":3,"due":0,"route":[4,5]}],[3,{"recipe":2,"due":90,"route":[4,2,3]}],[4,{"recipe":3,"due":90,"route":[1,5]}],[5,{"recipe":1,"due":200,"route":[1,4,5]}],[6,{"recipe":3,"due":370,"route":[1,2]}],[7,{"recipe":4,"due":380,"route":[2,1]}]]}`
 
 test "an earlier save opens, and is charted as the earlier page charted it" {
   plan = json.decode_saved<Plan>(earlier_save)
-  expect json.encode(plan) == earlier_save
+  expect json.encode(plan).replace(`,"in_service":true`, "") == earlier_save
   expect entries(plan) == [
     "B1 Mixer 1 0", "B1 Mixer 2 75", "B1 Tank 1 145", "B2 Mixer 3 0", "B2 Tank 2 55",
     "B3 Mixer 3 90", "B3 Tank 1 240", "B3 Mixer 2 325", "B4 Mixer 1 90", "B4 Tank 2 190",
     "B5 Mixer 1 210", "B5 Mixer 3 280", "B5 Tank 2 350", "B6 Mixer 1 370", "B7 Tank 1 380",
+  ]
+}
+
+// A plan with a limit and first-free stages, as the page saved it before a vessel could be out.
+const save_without_service = `{"vessels":[[1,{"name":"Mixer 1","kind":"mixer"}],[2,{"name":"Tank 1","kind":"tank"}],[3,{"name":"Mixer 2","kind":"mixer"}],[4,{"name":"Tank 2","kind":"tank"}]],"pumps":1,"recipes":[[1,{"name":"Red","paint":"oxide","stages":[{"name":"Mix","kind":"mixer","work":30,"hold_limit":15,"transfer":10},{"name":"Rest","kind":"tank","work":60,"transfer":10,"limited_to":[2,4]}]}],[2,{"name":"Blue","paint":"cobalt","stages":[{"name":"Soak","kind":"tank","work":40,"transfer":10},{"name":"Tint","kind":"mixer","work":20,"transfer":10}]}],[3,{"name":"Green","paint":"sage","stages":[{"name":"Stand","kind":"tank","work":120,"transfer":10}]}]],"batches":[[1,{"recipe":1,"due":0,"route":[null,null]}],[2,{"recipe":1,"due":0,"route":[null,2]}],[3,{"recipe":1,"due":0,"route":[null,null]}]]}`
+
+test "a save from before vessels could be out has them all in service, and is charted as it was" {
+  plan = json.decode_saved<Plan>(save_without_service)
+  expect plan.vessels.all((_, vessel) => vessel.in_service)
+  expect plan == twin_tanks().with_vessel(2, 1, tank_1)
+  expect entries(plan) == [
+    "B1 Mixer 1 0", "B1 Tank 1 30", "B2 Mixer 2 0", "B2 Tank 1 110", "B3 Mixer 1 40",
+    "B3 Tank 2 70",
   ]
 }

@@ -15,13 +15,21 @@ pub const max_batches = 40
 pub type Pumps = Int where 1 <= it <= 4
 pub type Due = Int where 0 <= it <= minutes_a_week
 
-pub data Vessel { name: Name, kind: Kind }
+pub data Vessel { name: Name, kind: Kind, in_service: Bool = true }
 
 // `route` has the vessel that each of the recipe's stages is pinned to, or none if it's first free.
 pub data Batch { recipe: RecipeId, due: Due, route: List<VesselId?> }
 
 fn can_do(vessels: Map<VesselId, Vessel>, id: VesselId, stage: Stage) -> Bool {
-  vessels.get(id)?.kind == stage.kind and (stage.limited_to?.has(id) else true)
+  vessels.get(id) is some(vessel)
+    and vessel.in_service
+    and vessel.kind == stage.kind
+    and (stage.limited_to?.has(id) else true)
+}
+
+// Each stage has a vessel in service that can do it.
+pub fn can_be_made(recipe: Recipe, vessels: Map<VesselId, Vessel>) -> Bool {
+  recipe.stages.all(stage => vessels.any((id, _) => can_do(vessels, id, stage)))
 }
 
 // Each limit has some vessels, which exist and are of its stage's kind.
@@ -51,7 +59,10 @@ pub type Plan {
   claim every _, batch in @batches {
     @recipes.get(batch.recipe) is some(recipe) and suits(batch.route, recipe.stages, @vessels)
   }
-  // There's a mixer, a tank and each vessel that a limit names, so any recipe can be made.
+  // No stage is left with only vessels that are out of service.
+  // allow(slow-guard): it tries at most 16 vessels for each stage.
+  claim every _, recipe in @recipes { can_be_made(recipe, @vessels) }
+  // There's a mixer, a tank and each vessel that a limit names.
   // allow(slow-guard): it looks up each vessel that a limit names just once.
   claim every _, recipe in @recipes { has_sound_limits(recipe, @vessels) }
   claim @vessels.any((_, vessel) => vessel.kind == :mixer)
@@ -110,9 +121,10 @@ pub fn Plan.would_do(self, id: BatchId, stage: Int) -> List<VesselId> {
   if planned is some(pin) { return [pin] }
 
   needed = @recipe_of(id).stages[stage]
-  proof some_vessel_can_do(needed, @recipe_of(id), @vessels)
   @vessels_for(needed)
 }
+
+pub fn Plan.is_out_of_service(self, id: VesselId) -> Bool { @vessels.get(id)?.in_service == false }
 
 pub fn Plan.is_first_free(self, id: BatchId, stage: Int) -> Bool { @batch(id).route[stage] is none }
 
@@ -192,7 +204,7 @@ fn open_to_vessel(recipe: Recipe, id: VesselId, kind: Kind) -> Recipe {
 pub fn Plan.rename_vessel(edit self, id: VesselId, name: Name) -> Bool {
   if @vessel_named(name) is some(other) and other != id { return false }
 
-  @vessels[id] = Vessel { name, kind: @vessel(id).kind }
+  @vessels[id] = Vessel { ..@vessel(id), name }
   true
 }
 
@@ -223,6 +235,8 @@ pub fn Plan.stages_needing(self, id: VesselId) -> List<(Name, Stage)> {
   found
 }
 
+pub fn Plan.can_take_out(self, id: VesselId) -> Bool { @stages_needing(id).is_empty() }
+
 pub fn Plan.can_remove(self, id: VesselId) -> Bool {
   claim if @vessels.get(id) is some(vessel) {
     result
@@ -234,7 +248,7 @@ pub fn Plan.can_remove(self, id: VesselId) -> Bool {
         })
   }
 
-  not @is_last_of_its_kind(id) and @stages_needing(id).is_empty()
+  not @is_last_of_its_kind(id) and @can_take_out(id)
 }
 
 fn without_vessel(recipe: Recipe, id: VesselId) -> Recipe {
@@ -256,6 +270,18 @@ spec fn is_only_moved_from(vessel: VesselId, was: Batch, now: Batch) -> Bool {
     }
 }
 
+// The stages that were pinned to a vessel that's taken out become first free. Nothing changes if
+// some stage can't do without it.
+pub fn Plan.set_in_service(edit self, id: VesselId, in_service: Bool) {
+  if not in_service and not @can_take_out(id) { return }
+
+  if edit @vessels.get(id) is some(vessel) { vessel.in_service = in_service }
+  for _, edit batch in @batches {
+    made = @recipes.get(batch.recipe) else panic("there's no such recipe")
+    batch.route = fit_route(made.stages, batch.route, @vessels)
+  }
+}
+
 // The stages that were pinned to it become first free. It leaves every limit too, since a later
 // vessel may be given its id.
 pub fn Plan.remove_vessel(edit self, id: VesselId) {
@@ -272,6 +298,7 @@ pub fn Plan.remove_vessel(edit self, id: VesselId) {
 
   if not @can_remove(id) { return }
 
+  @set_in_service(id, false)
   @vessels.retain((other, _) => other != id)
   for _, edit recipe in @recipes {
     invariant every other, now in @recipes {
@@ -287,47 +314,10 @@ pub fn Plan.remove_vessel(edit self, id: VesselId) {
   prove every other, now in @recipes { has_sound_limits(now, @vessels) } by {
     limits_stay_sound(id, (old @recipes)[other], now, old @vessels, @vessels)
   }
-
-  prove every _, was in old @batches {
-    @recipes.get(was.recipe) is some(made)
-      and made.stages.size == was.route.size
-      and every i, planned in was.route {
-        if planned is some(pin) { (pin != id) == can_do(@vessels, pin, made.stages[i]) }
-      }
-  } by {
-    only_its_own_pins_are_lost(
-      id,
-      was.route,
-      (old @recipes)[was.recipe],
-      @recipes[was.recipe],
-      old @vessels,
-      @vessels,
-    )
-  }
-
-  for _, edit batch in @batches {
-    invariant every other, it in @batches {
-      @recipes.get(it.recipe) is some(recipe)
-        and (_rest.has(other) or suits(it.route, recipe.stages, @vessels))
-    }
-
-    invariant every other, _ in @batches { (old @batches).has(other) }
-    invariant every other, was in old @batches {
-      @batches.get(other) is some(now)
-        and (if _rest.has(other) { now == was } else { is_only_moved_from(id, was, now) })
-    }
-
-    made = @recipes.get(batch.recipe) else panic("there's no such recipe")
-    prove made.stages.size == batch.route.size and every i, planned in batch.route {
-      if planned is some(pin) { (pin != id) == can_do(@vessels, pin, made.stages[i]) }
-    }
-
-    batch.route = fit_route(made.stages, batch.route, @vessels)
-  }
 }
 
 pub fn Plan.add_recipe(edit self, take recipe: Recipe) -> ignorable RecipeId {
-  require has_sound_limits(recipe, @vessels)
+  require has_sound_limits(recipe, @vessels) and can_be_made(recipe, @vessels)
 
   id = unused_id(@recipes)
   @recipes[id] = recipe
@@ -362,7 +352,7 @@ fn fit_route(
 // `origins` has the place that each stage had in the old recipe, so that batches keep their vessels
 // when stages are added, removed or reordered.
 pub fn Plan.revise_recipe(edit self, id: RecipeId, take recipe: Recipe, origins: [Size?]) {
-  require has_sound_limits(recipe, @vessels)
+  require has_sound_limits(recipe, @vessels) and can_be_made(recipe, @vessels)
   claim @recipes.get(id) == recipe
   claim every other, was in old @recipes { other == id or @recipes.get(other) == was }
   claim every other, was in old @batches {

@@ -1,4 +1,6 @@
-import ./choices { black, black_on_disperser_b, disperser_a, limit, mill, mill_works }
+import ./choices {
+  black, black_on_disperser_b, disperser_a, disperser_b, limit, mill, mill_works, with_vessel_out,
+}
 
 fn recipe_in(kinds: [Kind]) -> Recipe {
   stages = kinds.map(kind => Stage { name: "Stir", kind, work: 30, hold_limit: none, transfer: 10 })
@@ -120,4 +122,52 @@ test "a new vessel that's given a removed one's id doesn't get its place in a li
 
 test "a file's limit needs a vessel even if no batch uses it" {
   expect json.try_decode<Plan>(json.encode(mill_works()).replace("[4]", each("[]", "[2]"))) is none
+}
+
+test "a vessel that's taken out loses its pins for good, and keeps its place in a limit" {
+  var plan = with_vessel_out(black_on_disperser_b(), "Disperser B")
+  expect plan.batch(1).route == [none, mill, 2] and plan.recipes == mill_works().recipes
+  expect plan.would_do(1, 0) == [disperser_a] and not plan.set_vessel(1, 0, disperser_b)
+
+  plan.set_in_service(disperser_b, true)
+  expect plan == black_on_disperser_b().with_vessel(1, 0, none)
+  expect plan.would_do(1, 0) == [disperser_a, disperser_b]
+}
+
+test "the last vessel in service that can do a stage is neither taken out nor removed" {
+  before = with_vessel_out(mill_works(), "Disperser B")
+  var plan = copy before
+  needed = each(disperser_a, mill, 2)
+  plan.set_in_service(needed, false)
+  plan.remove_vessel(needed)
+  expect plan == before
+}
+
+test "the only tank can be taken out if no recipe needs one, but still can't be removed" {
+  var plan = Plan()
+  plan.add_recipe(recipe_in([:mixer]))
+  plan.set_in_service(2, false)
+  plan.remove_vessel(2)
+  expect plan.is_out_of_service(2)
+}
+
+test "a vessel that's out stays so when it's renamed, counts toward the 16, and can be removed" {
+  var plan = with_vessel_out(mill_works(), "Disperser B")
+  expect plan.rename_vessel(disperser_b, "Spare") and plan.is_out_of_service(disperser_b)
+
+  for _ in 4..16 { expect plan.add_vessel(:tank) is not none }
+  expect plan.add_vessel(:tank) is none
+
+  plan.remove_vessel(disperser_b)
+  expect plan.vessels.size == 15 and plan.recipes[black].stages[0].limited_to == some([disperser_a])
+}
+
+test "a file can't leave a stage with no vessel in service, even if no batch uses it" {
+  plan = with_vessel_out(mill_works(), "Disperser B")
+  text = json.encode(plan)
+  expect json.try_decode<Plan>(text) == plan
+
+  needed = each(`A","kind":"mixer"`, `Mill","kind":"mixer"`, `1","kind":"tank"`)
+  stranded = text.replace(needed + `,"in_service":true`, needed + `,"in_service":false`)
+  expect json.try_decode<Plan>(stranded) is none
 }

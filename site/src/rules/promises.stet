@@ -21,6 +21,7 @@ pub spec fn planned_stage(plan: Plan, stay: Stay) -> Stage? {
 
 pub spec fn is_able(plan: Plan, vessel: VesselId, stage: Stage) -> Bool {
   plan.vessels.get(vessel)?.kind == stage.kind
+    and plan.vessels[vessel].in_service
     and (if stage.limited_to is some(limit) { limit.has(vessel) } else { true })
 }
 
