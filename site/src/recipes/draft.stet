@@ -74,10 +74,15 @@ pub fn DraftStage.has_lost_a_vessel(self, plan: Plan) -> Bool {
   (@limited_to else []).any(id => plan.vessels.get(id)?.kind != @kind)
 }
 
+pub fn DraftStage.has_none_in_service(self, plan: Plan) -> Bool {
+  (@limited_to else plan.vessels_of(@kind)).all(id => plan.is_out_of_service(id))
+}
+
 pub fn Draft.finish(self, plan: Plan) -> Recipe? {
   var stages = List<Stage>()
   for stage in @stages {
     if stage.has_mistyped_limit() or stage.has_lost_a_vessel(plan) { return none }
+    if stage.has_none_in_service(plan) { return none }
     stages.push(Stage {
       name: try Name.of(stage.name.trim()),
       kind: stage.kind,

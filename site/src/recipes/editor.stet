@@ -106,6 +106,10 @@ fn refusal(typed: Draft) -> Text {
     return "Stage {lost + 1} is limited to a vessel that another tab has removed. Take it off the list."
   }
 
+  if typed.stages.find_where(stage => stage.has_none_in_service(desk.plan)) is some(stranded) {
+    return "Every vessel that could do stage {stranded + 1} is out of service. Give it another, or put one back in Plant."
+  }
+
   index = typed.stages.find_where(stage => stage.has_mistyped_limit())
     else return "The recipe and each of its stages need a name."
   "Stage {index + 1} has to keep for 0 to 10,080 minutes. Enter just the number, or leave it blank."
@@ -249,8 +253,9 @@ view Limit(edit stage: DraftStage, number: Int) {
 
 fn option_for(id: VesselId, kind: Kind) -> combobox.Option {
   is_there = desk.plan.vessels.get(id)?.kind == kind
+  mark = if desk.plan.is_out_of_service(id) { " (out of service)" } else { "" }
   combobox.Option {
     value: "{id}",
-    label: if is_there { "{desk.plan.vessel(id).name}" } else { "Removed vessel" },
+    label: if is_there { "{desk.plan.vessel(id).name}{mark}" } else { "Removed vessel" },
   }
 }

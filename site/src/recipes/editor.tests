@@ -1,7 +1,9 @@
 import json
 import test_tabs { BrowserTab, css, open_tab, role }
 import ../pages { drawn_over, lane_of, open_with, saved_plan }
-import ../rules/choices { black, black_on_disperser_b, disperser_a, disperser_b, mill }
+import ../rules/choices {
+  black, black_on_disperser_b, disperser_a, disperser_b, mill, with_vessel_out,
+}
 import ../rules/examples { Example }
 import ../rules/fixtures { blue, mixer_2, plan_with, queue_for_the_tank, red }
 import ../rules/plan { Plan }
@@ -272,4 +274,37 @@ test "a stage that's added to a batch is first free, and one that's removed leav
 
   tab.click("Undo")
   expect saved_plan(tab) == black_on_disperser_b() and tab.count(css(".bar")) == 3
+}
+
+test "a vessel that's out of service is offered and marked, but can't be a stage's only one" {
+  tab = open_with(with_vessel_out(black_on_disperser_b(), "Disperser B"))
+  before = saved_plan(tab)
+  tab.click("Edit Black")
+  allow(tab, 2, "Disperser B (out of service)")
+  tab.click("Remove: Mill")
+  tab.click("Save recipe")
+  expect tab.texts(css("dialog [role=alert]")) == [
+    "Every vessel that could do stage 2 is out of service. Give it another, or put one back in Plant.",
+  ]
+  expect saved_plan(tab) == before
+
+  allow(tab, 2, "Mill")
+  tab.click("Save recipe")
+  expect limits(tab) == [some([disperser_a, disperser_b]), some([disperser_b, mill]), none]
+}
+
+test "a stage isn't saved if another tab has taken out the last vessel of its kind" {
+  tab = open_with(Plan())
+  tab.click("New recipe")
+  tab.type("Recipe name", "Varnish")
+
+  theirs = with_vessel_out(Plan(), "Tank 1")
+  tab.store(:local, "plan", json.encode(theirs))
+  tab.click("Save recipe")
+  expect tab.has_text(css("dialog [role=alert]"), "could do stage 2 is out of service")
+  expect saved_plan(tab) == theirs
+
+  tab.type("Stage 2 vessel", "Mixer")
+  tab.click("Save recipe")
+  expect saved_plan(tab).recipes.size == 1
 }
