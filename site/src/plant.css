@@ -7,7 +7,8 @@ p { color: var(--muted-foreground); font-size: 0.8rem; }
 .kind { display: grid; align-content: start; gap: 0.5rem; }
 .kind > button { justify-self: start; }
 .vessel { display: flex; flex-wrap: wrap; gap: 0 0.25rem; }
-.vessel input { flex: 1; width: 0; }
+.vessel > input { flex: 1; width: 0; }
+.vessel label { flex-basis: 100%; gap: 0.4rem; padding-block: 0.25rem; font-size: 0.85rem; font-weight: 400; }
 .vessel small { flex-basis: 100%; color: var(--muted-foreground); font-size: 0.75rem; overflow-wrap: anywhere; }
 
 footer { display: flex; align-items: center; justify-content: space-between; margin-top: 1rem; }

@@ -15,7 +15,9 @@ pub view PlantEditor(on.close) {
     <div class="kinds">
       for kind in Kind.all { <Vessels kind={kind}/> }
     </div>
-    <p>"A removed vessel’s stages become first free. One of each kind has to stay."</p>
+    <p>
+      "A vessel’s stages become first free when it’s removed or taken out of service. One of each kind has to stay."
+    </p>
     <footer>
       <label>
         "Transfer pumps"
@@ -75,6 +77,17 @@ view VesselRow(id: VesselId, vessel: Vessel) {
     >
       <Icon name={icons.trash_2}/>
     </button>
+    <label>
+      <input
+        type="checkbox"
+        aria-label="In service: {vessel.name}"
+        aria-describedby="needed-{id}"
+        checked={vessel.in_service}
+        disabled={not desk.plan.can_take_out(id)}
+        on.change={desk.change(plan => plan.set_in_service(id, checked))}
+      />
+      "In service"
+    </label>
     <small id="needed-{id}">{words.sole_use(desk.plan, id) else ""}</small>
   </div>
 }

@@ -1,7 +1,10 @@
-import test_tabs { css }
-import ./pages { lane_of, open_with, saved_plan }
-import ./rules/choices { black_on_disperser_b }
-import ./rules/fixtures { queue_for_the_tank }
+import test_tabs { BrowserTab, css }
+import ./pages { drawn_over, lane_of, open_with, saved_plan }
+import ./rules/choices {
+  black_on_disperser_b, top_mixer_idle, triplet_tanks, vessel_id, with_vessel_out,
+}
+import ./rules/examples { Example }
+import ./rules/fixtures { queue_for_the_tank, red }
 
 with test_tabs
 
@@ -51,4 +54,108 @@ test "a vessel stays while a stage needs it, and one that's added doesn't join a
 
   for _ in 0..2 { tab.click("Undo") }
   expect saved_plan(tab) == black_on_disperser_b()
+}
+
+fn toggle_service(tab: BrowserTab, vessel: Str) {
+  tab.click("Plant")
+  tab.click("In service: {vessel}")
+  tab.click("Done")
+}
+
+fn all_canned_by(tab: BrowserTab) -> Text { tab.texts(css(".figures strong"))[0] }
+
+test "the batches share the other tanks while one is out of service" {
+  tab = open_with(triplet_tanks())
+  expect all_canned_by(tab) == "08:30"
+
+  toggle_service(tab, "Tank 1")
+  expect ["#bar-1-1", "#bar-2-1"].map(bar => lane_of(tab, bar)) == ["Tank 2", "Tank 3"]
+  expect tab.texts(css(".held p")) == [
+    "It waits 40 min in Mixer 1 for Tank 2 or Tank 3 (held by B1 and B2). It keeps for 15 min, which runs out at 07:25.",
+  ]
+  expect drawn_over(tab, "#bar-3-0 .blocked") == (70, 85)
+  expect drawn_over(tab, "#bar-3-0 .overdue") == (85, 110)
+  expect all_canned_by(tab) == "09:10"
+}
+
+test "a tank stays out through a reload, and in its limit while the recipe is edited" {
+  tab = open_with(triplet_tanks())
+  toggle_service(tab, "Tank 1")
+  tab.reload()
+  tab.click("Edit Red")
+  for name in ["Tank 1 (out of service)", "Tank 2", "Tank 3"] {
+    expect tab.is_visible("Remove: {name}")
+  }
+
+  tab.type("Recipe name", "Crimson")
+  tab.click("Save recipe")
+  expect saved_plan(tab).recipes[red].name == "Crimson"
+  expect saved_plan(tab).recipes[red].stages == triplet_tanks().recipes[red].stages
+
+  tab.click("Plant")
+  expect not tab.is_checked("In service: Tank 1") and tab.is_checked("In service: Tank 2")
+  tab.click("In service: Tank 1")
+  tab.click("Done")
+  expect lane_of(tab, "#bar-1-1") == "Tank 1" and all_canned_by(tab) == "08:30"
+  expect tab.is_visible("Every batch gets through, and no mix is held too long.")
+}
+
+test "Undo gives a vessel its pins back, but ticking it again doesn't" {
+  tab = open_with(top_mixer_idle())
+  freed = top_mixer_idle().with_vessel(1, 0, none)
+  expect all_canned_by(tab) == "09:50"
+
+  toggle_service(tab, "Mixer 2")
+  expect saved_plan(tab).batches == freed.batches
+  expect lane_of(tab, "#bar-1-0") == "Mixer 1" and all_canned_by(tab) == "09:50"
+
+  tab.click("Undo")
+  expect saved_plan(tab) == top_mixer_idle() and tab.is_disabled("Undo")
+
+  for _ in 0..2 { toggle_service(tab, "Mixer 2") }
+  expect saved_plan(tab) == freed and lane_of(tab, "#bar-1-0") == "Mixer 1"
+  tab.click("Undo")
+  expect saved_plan(tab) == with_vessel_out(freed, "Mixer 2")
+}
+
+test "the last vessel in service for a stage has to stay, and says why" {
+  tab = open_with(black_on_disperser_b())
+  tab.click("Plant")
+  expect tab.is_disabled("In service: Mill") and tab.is_enabled("In service: Disperser A")
+
+  tab.click("In service: Disperser B")
+  expect tab.is_disabled("In service: Disperser A") and tab.is_disabled("Remove Disperser A")
+  expect tab.is_visible(
+    "Disperser A has to stay, since it’s the only vessel in service that can do Black’s Premix."
+  )
+
+  tab.type("Name of Disperser B", "Spare")
+  tab.press("enter")
+  expect not tab.is_checked("In service: Spare")
+  tab.click("Remove Spare")
+  tab.click("Add a mixer")
+  expect saved_plan(tab).vessel_named("Spare") is none and tab.is_checked("In service: Mixer 1")
+}
+
+test "a vessel is still out in a downloaded plan, which is turned down if it's given a pin" {
+  tab = open_with(top_mixer_idle())
+  toggle_service(tab, "Mixer 2")
+  (plan, bars) = (saved_plan(tab), tab.bounding_boxes(css(".bar")))
+  tab.click("Download the plan")
+  tab.click("Examples")
+  tab.click("A busy day")
+  tab.click("Replace")
+
+  text = tab.downloads()[0].body.utf8_lossy()
+  (second, third) = (vessel_id(plan, "Mixer 2"), vessel_id(plan, "Mixer 3"))
+  pinned = text.replace("\"route\":[{third},", "\"route\":[{second},")
+  tab.add_file("pinned.json", "application/json", pinned.bytes)
+  tab.type(css("input[type=file]"), "pinned.json")
+  expect tab.is_visible("pinned.json isn’t a plan that this page can read.")
+  expect saved_plan(tab) == Example.busy_day.plan()
+
+  tab.add_file("plan.json", "application/json", text.bytes)
+  tab.type(css("input[type=file]"), "plan.json")
+  expect saved_plan(tab) == plan and plan.is_out_of_service(second)
+  expect tab.bounding_boxes(css(".bar")) == bars
 }

@@ -21,11 +21,14 @@ pub fn vessel_choice(plan: Plan, vessels: [VesselId]) -> Text {
   listed(vessels.map(id => "{plan.vessel(id).name}"), "or")
 }
 
-// Why a vessel can't be removed, if that's because of some stage.
+// Why a vessel can't be removed or taken out of service, if that's because of some stage.
 pub fn sole_use(plan: Plan, vessel: VesselId) -> Text? {
   stages = plan.stages_needing(vessel).map(((recipe, stage)) => "{recipe}’s {stage.name}")
   if stages.is_empty() { return none }
-  "{plan.vessel(vessel).name} has to stay, since only it can do {listed(stages, "and")}."
+
+  is_a_twin_out = plan.vessels_of(plan.vessel(vessel).kind).any(id => plan.is_out_of_service(id))
+  who = if is_a_twin_out { "it’s the only vessel in service that" } else { "only it" }
+  "{plan.vessel(vessel).name} has to stay, since {who} can do {listed(stages, "and")}."
 }
 
 fn held_by(plan: Plan, vessels: [VesselId], holders: [BatchId]) -> Text {
