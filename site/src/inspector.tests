@@ -1,7 +1,8 @@
 import test_tabs { css }
 import ./pages { lane_of, open_with, saved_plan }
 import ./rules/choices {
-  black, black_on_disperser_b, disperser_a, limit, mill, twin_tanks, two_pairs,
+  black, black_on_disperser_b, disperser_a, limit, mill, top_mixer_idle, twin_tanks, two_pairs,
+  with_vessel_out,
 }
 import ./rules/fixtures { circle_of_three, mixer_1, mixer_2, queue_for_the_tank, tank_1 }
 import ./rules/trades { soak_behind_a_rest }
@@ -155,4 +156,18 @@ test "the keys and the menus only offer vessels that can do the stage" {
   other = open_with(plan)
   other.press_in("B1 Grind", "up")
   expect lane_of(other, "#bar-1-1") == "Disperser A"
+}
+
+test "the keys, the menus and + pass by a vessel that's out of service" {
+  plan = with_vessel_out(top_mixer_idle(), "Mixer 2")
+  tab = open_with(plan)
+  tab.click("B2 Mix")
+  expect tab.texts(css("[aria-label='Vessel for Mix'] option"))
+    == ["First free", "Mixer 1", "Mixer 3"]
+
+  tab.press_in("B2 Mix", "up")
+  expect saved_plan(tab) == plan.with_vessel(2, 0, mixer_1)
+
+  tab.click("Add a batch of Red")
+  expect saved_plan(tab).batch(3).route == [mixer_1, tank_1]
 }

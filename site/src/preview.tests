@@ -1,6 +1,6 @@
 import test_tabs { css, open_tab, wait }
 import ./pages { drawn_over, lane_of, open_with, pixels_a_minute, saved_plan }
-import ./rules/choices { a_tank_left_for_red, twin_tanks }
+import ./rules/choices { a_tank_left_for_red, twin_tanks, passing_place, with_vessel_out }
 import ./rules/drawn { drawn_plan, fixed_draws }
 import ./rules/fixtures { green, mixer_1, mixer_2, plan_with, queue_for_the_tank, red }
 import ./rules/tally { harmed_batches }
@@ -228,4 +228,23 @@ test "a fix adds to the first-free preview, which says what stays pinned" {
     "B2’s Stand is pinned to Tank 1. Every other stage of every batch is first free.",
     "No batch is harmed.",
   ]
+}
+
+test "a tank that's out of service isn't waited for, or said to do as well as a new one" {
+  expect open_with(passing_place()).texts(css(".figures strong"))[0] == "07:50"
+
+  tab = open_with(with_vessel_out(passing_place(), "Tank 2"))
+  expect tab.texts(css(".circle h3, .circle li")) == [
+    "Circular wait from 06:40: B1 and B2",
+    "B1 is in Mixer 1 and needs Tank 1, which holds B2",
+    "B2 is in Tank 1 and needs Mixer 1, which holds B1",
+  ]
+
+  tab.click("Preview one more tank")
+  expect tab.texts(css(".changes")) == ["B1’s Rest uses Tank 3."]
+  expect tab.texts(css(".figures strong"))[0] == "07:50"
+
+  tab.click("Keep the tank")
+  kept = saved_plan(tab)
+  expect kept.vessels_of(:tank).map(id => kept.is_out_of_service(id)) == [false, true, false]
 }

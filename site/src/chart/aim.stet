@@ -24,14 +24,14 @@ pub fn aim(plan: Plan, grip: Grip, spot: Spot) -> Aim {
 
 fn aim_recipe(plan: Plan, recipe: RecipeId, spot: Spot) -> Aim {
   made = plan.recipes.get(recipe) else return :outside
-  if plan.batches.size == max_batches { return :refused(chart_is_full) }
+  if plan.batches.size == max_batches { return refuse(plan, spot, chart_is_full) }
 
   if spot.vessel is not none
       and placing.place(plan, recipe, snap(spot.minute), spot.vessel) is some(placed) {
     return :lands(placed)
   }
 
-  :refused(needs(plan, made.stages[0]))
+  refuse(plan, spot, needs(plan, made.stages[0]))
 }
 
 fn aim_stage(plan: Plan, batch: BatchId, stage: Int, from: Spot, to: Spot) -> Aim {
@@ -41,7 +41,7 @@ fn aim_stage(plan: Plan, batch: BatchId, stage: Int, from: Spot, to: Spot) -> Ai
   var next = copy plan
   stays_free = plan.is_first_free(batch, stage) and to.vessel == from.vessel
   if not stays_free and to.vessel is some(id) and not next.set_vessel(batch, stage, id) {
-    return :refused(needs(plan, needed))
+    return refuse(plan, to, needs(plan, needed))
   }
 
   next.set_due(batch, plan.batch(batch).due + snap(to.minute - from.minute))
@@ -49,6 +49,14 @@ fn aim_stage(plan: Plan, batch: BatchId, stage: Int, from: Spot, to: Spot) -> Ai
 }
 
 pub const chart_is_full: Text = "The chart is full, at {max_batches} batches."
+
+fn refuse(plan: Plan, spot: Spot, reason: Str) -> Aim {
+  if spot.vessel is some(id) and plan.is_out_of_service(id) {
+    :refused("{plan.vessel(id).name} is out of service. {reason}")
+  } else {
+    :refused(reason)
+  }
+}
 
 fn needs(plan: Plan, stage: Stage) -> Text {
   able = words.vessel_choice(plan, plan.vessels_for(stage))

@@ -1,7 +1,9 @@
 import json
 import test_tabs { BrowserTab, css, wait }
 import ../pages { drawn_over, lane_of, open_with, pixels_a_minute, saved_plan }
-import ../rules/choices { black_on_disperser_b, mill_works, twin_tanks }
+import ../rules/choices {
+  black_on_disperser_b, mill_works, top_mixer_idle, twin_tanks, with_vessel_out,
+}
 import ../rules/examples { Example }
 import ../rules/fixtures { green, mixer_1, mixer_2, plan_with, queue_for_the_tank, red, tank_1 }
 import ../rules/plan { Plan }
@@ -203,4 +205,21 @@ test "a recipe is only dropped on a vessel that can do its first stage" {
   point(tab, 80.0, 27.0)
   tab.pointer_up()
   expect tab.is_visible("Grind is limited to Mill.") and saved_plan(tab) == black_on_disperser_b()
+}
+
+test "neither a recipe nor a stage is dropped on a vessel that's out of service" {
+  // The lanes are Mixer 1, Mixer 2 and Mixer 3.
+  plan = with_vessel_out(top_mixer_idle(), "Mixer 2")
+  tab = open_with(plan)
+  if each(true, false) {
+    carry_first_recipe(tab, 60.0, at_mixer_2)
+  } else {
+    point(tab, 130.0, 135.0)
+    tab.pointer_down()
+    point(tab, 150.0, at_mixer_2)
+  }
+
+  tab.pointer_up()
+  expect tab.is_visible("Mixer 2 is out of service. Mix needs a mixer: Mixer 1 or Mixer 3.")
+  expect saved_plan(tab) == plan
 }

@@ -1,3 +1,4 @@
+import ./choices { with_vessel_out }
 import ./drawn { Draw, drawn_plan, fixed_draws }
 import ./fixtures { blue, green, mixer_1, mixer_2, plan_with, red, tank_1 }
 import ./outcome { Outcome }
@@ -6,6 +7,13 @@ test "a free vessel is preferred to a delay" {
   plan = plan_with([(red, 0, [mixer_1, tank_1]), (blue, 0, [tank_1, mixer_1])])
   fixed = find(plan, :circle([1, 2])) else panic("there's no fix")
   expect Totals(fixed).stuck.is_empty() and fixed.last_due() == 0
+}
+
+test "but not one that's out of service" {
+  trade = plan_with([(red, 0, [mixer_1, tank_1]), (blue, 0, [tank_1, mixer_1])])
+  fixed = find(with_vessel_out(trade, "Mixer 2"), :circle([1, 2])) else panic("there's no fix")
+  expect Totals(fixed).stuck.is_empty() and fixed.last_due() > 0
+  expect Outcome(fixed).stays.all(stay => stay.step.vessel != mixer_2)
 }
 
 test "a delay is no longer than it has to be" {

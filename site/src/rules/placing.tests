@@ -1,4 +1,5 @@
 import json
+import ./choices { with_vessel_out }
 import ./drawn { Draw, drawn_plan, fixed_draws, losses }
 import ./fixtures { blue, green, mixer_1, mixer_2, plan_with, red, tank_1 }
 import ./tally { harmed_batches }
@@ -100,4 +101,11 @@ test "a batch that would free a circle, and so spoil a mix, waits until the plan
   plan.remove_vessel(mixer_2)
   expect expect_harmless_append(plan, green)
   expect append(plan, green).map(placed => placed.plan.batch(1).due) == 40
+}
+
+test "a new batch passes by the first vessel of its kind if that's out of service" {
+  plan = with_vessel_out(plan_with([]), "Mixer 1")
+  expect append(plan, red).map(placed => placed.plan.batch(1).route)
+    == some([some(mixer_2), some(tank_1)])
+  expect place(plan, red, 0, mixer_1) is none
 }
