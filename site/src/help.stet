@@ -19,6 +19,9 @@ pub view Help(on.close) {
       <li>
         "A recipe can limit a stage to some of its kind of vessel, and no other is ever used."
       </li>
+      <li>
+        "A vessel that’s out of service takes no batch. Untick its box in Plant to take it out."
+      </li>
       <li>"No vessel holds two batches, so two full vessels can’t trade contents."</li>
       <li>
         "If two could move at once, a mix in a vessel goes before a new batch, and then the longer wait goes first."

@@ -8,9 +8,11 @@
   display: flex; align-items: center; gap: 0.5rem; margin: 0; padding: 0 0.25rem 0 1rem;
   border-top: 1px solid var(--border); color: var(--muted-foreground); font-size: 0.75rem;
 }
-.lane-names span { overflow: hidden; max-height: 2.5em; line-height: 1.25; overflow-wrap: anywhere; }
+.lane-names span { display: block; overflow: hidden; max-height: 2.5em; line-height: 1.25; overflow-wrap: anywhere; }
 .lane-names .never { border: 0; color: var(--alarm); }
 .lane-names .vessel-name span { color: var(--foreground); font-size: 0.85rem; font-weight: 600; }
+.lane-names .vessel-name.out span { color: inherit; }
+.lane-names small { display: block; font-size: 0.68rem; line-height: 1.25; white-space: nowrap; }
 
 .axis { position: relative; height: var(--axis-height); color: var(--muted-foreground); font-size: 0.72rem; }
 .axis span { position: absolute; bottom: 3px; padding-left: 4px; line-height: 1.1; white-space: nowrap; }
@@ -23,6 +25,7 @@
 .lane { border-bottom: 1px solid var(--border); }
 .lane.tank { background: color-mix(in srgb, var(--foreground) 3%, transparent); }
 .lane.trial, .vessel-name.trial { background: var(--trial); }
+.lane.out, .lane-names .out { border-color: var(--card); background: color-mix(in srgb, var(--foreground) 10%, transparent); }
 .hour { position: absolute; inset-block: 0; margin-left: -1px; border-left: 1px solid var(--border); opacity: 0.55; }
 
 footer {

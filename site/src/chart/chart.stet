@@ -54,9 +54,17 @@ view LaneNames() {
   <ul class="lane-names" aria-label="Lanes">
     for id in @lanes.vessels {
       vessel = desk.plan.vessels.get(id) else continue
-      <li class="vessel-name" class.trial={is_on_trial(id)} style.height="{vessel_height}px">
+      <li
+        class="vessel-name"
+        class.trial={is_on_trial(id)}
+        class.out={not vessel.in_service}
+        style.height="{vessel_height}px"
+      >
         <KindIcon kind={vessel.kind}/>
-        <span>{vessel.name}</span>
+        <div>
+          <span>{vessel.name}</span>
+          if not vessel.in_service { <small>"out of service"</small> }
+        </div>
       </li>
     }
     for pump in 1..=@lanes.pumps {
@@ -106,6 +114,7 @@ view Grid() {
       role="presentation"
       on.click={desk.select(none)}
       class.trial={is_on_trial(id)}
+      class.out={desk.plan.is_out_of_service(id)}
       class.tank={desk.plan.vessels.get(id)?.kind == :tank}
       style.height="{vessel_height}px"
     ></div>

@@ -1,5 +1,6 @@
 import test_tabs { css }
 import ../pages { drawn_over, lane_of, open_with, saved_plan }
+import ../rules/choices { triplet_tanks, with_vessel_out }
 import ../rules/recipe { Recipe }
 import ../rules/fixtures {
   blue, circle_of_three, green, mixer_1, mixer_2, plan_with, queue_for_the_tank,
@@ -97,4 +98,16 @@ test "batches that never start scroll in their rows, and leave the reports on th
   expect drawn_over(tab, "#queued-40") == (120, 360)
   tab.click("Remove batch")
   expect not saved_plan(tab).batches.has(40)
+}
+
+test "a vessel that's out of service keeps its lane, which is empty and marked" {
+  tab = open_with(with_vessel_out(triplet_tanks(), "Tank 1"))
+  expect tab.texts(css(".vessel-name span")) == ["Mixer 1", "Mixer 2", "Tank 1", "Tank 2", "Tank 3"]
+  expect tab.texts(css(".vessel-name.out :is(span, small)")) == ["Tank 1", "out of service"]
+  expect tab.count(css(".vessel-name small")) == 1
+
+  lane = tab.bounding_box(css(".lane.out"))
+  expect lane == tab.bounding_boxes(css(".lane"))[2]
+  bars = tab.bounding_boxes(css(".bar"))
+  expect bars.size == 6 and bars.all(bar => not (lane.y <= bar.y < lane.y + lane.height))
 }

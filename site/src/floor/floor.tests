@@ -1,5 +1,6 @@
 import test_tabs { css, wait }
 import ../pages { drawn_over, open_with, pixels_a_minute }
+import ../rules/choices { triplet_tanks, with_vessel_out }
 import ../rules/fixtures { circle_of_three, queue_for_the_tank }
 
 with test_tabs
@@ -48,4 +49,12 @@ test "playing runs from the start, pauses, and stops at the end" {
   expect tab.is_visible("On the floor at 12:00")
     and tab.is_visible("Play")
     and tab.is_visible("3 of 3")
+}
+
+test "a vessel that's out of service stays on the floor, marked, and no wait points to it" {
+  tab = open_with(with_vessel_out(triplet_tanks(), "Tank 1"))
+  expect tab.texts(css("#floor .out text")) == ["Tank 1", "out of service"]
+  expect tab.texts(css("#floor .caption"))
+    == ["held too long", "empty", "out of service", "Rest", "Rest", "0 of 3"]
+  expect tab.count(css("#floor .wait")) == 2
 }

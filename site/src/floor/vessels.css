@@ -8,6 +8,9 @@ g { --steel: light-dark(#4c4943, #aaa59c); }
 
 text { fill: var(--foreground); font-size: 13px; font-weight: 600; text-anchor: middle; }
 .caption { fill: var(--muted-foreground); font-size: 12px; font-weight: 400; }
+.out, .out g { --steel: light-dark(#b4afa6, #5d5953); }
+.out .inside { fill: color-mix(in srgb, var(--foreground) 10%, var(--card)); }
+.out .name { fill: var(--muted-foreground); }
 .spoiling .wall { stroke: var(--alarm); }
 .spoiling .caption { fill: var(--alarm); font-weight: 600; }
 

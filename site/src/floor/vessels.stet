@@ -14,7 +14,14 @@ table outline(kind: Kind) -> Literal {
 }
 
 pub view VesselDrawing(vessel: Vessel, held: Contents?, x: Int, label_y: Int) {
-  <g class="vessel" class.spoiling={held?.phase == :overdue} transform="translate({x} 0)">
+  idle = if vessel.in_service { "empty" } else { "out of service" }
+
+  <g
+    class="vessel"
+    class.out={not vessel.in_service}
+    class.spoiling={held?.phase == :overdue}
+    transform="translate({x} 0)"
+  >
     <path class="inside" d={outline(vessel.kind)}/>
     if held is some(mix) { <Mix mix={mix} kind={vessel.kind}/> }
     if vessel.kind == :mixer {
@@ -26,7 +33,7 @@ pub view VesselDrawing(vessel: Vessel, held: Contents?, x: Int, label_y: Int) {
       <text class="batch" y="125">"B{mix.batch}"</text>
     }
     <text class="name" y={label_y}>{shortened(vessel.name)}</text>
-    <text class="caption" y={label_y + 16}>{shortened(held?.caption else "empty")}</text>
+    <text class="caption" y={label_y + 16}>{shortened(held?.caption else idle)}</text>
   </g>
 }
 
