@@ -4,9 +4,10 @@ import ./holdups { Holdup }
 import ./plan { Plan }
 import ./promises {
   closes_with_its_last_stall, has_no_needless_wait, has_only_planned_stays, is_circular_wait,
-  planned_vessels, leaves_nothing_out, lists_every_holdup, lists_those_behind, no_vessel_holds_two,
-  reports_every_circle, stalls_are_real, takes_the_topmost, transfers_have_pumps,
-  transfers_join_stages, uses_only_able_vessels, wait_only_on_each_other, waits_on,
+  keeps_to_vessels_in_service, planned_vessels, leaves_nothing_out, lists_every_holdup,
+  lists_those_behind, no_vessel_holds_two, reports_every_circle, stalls_are_real, takes_the_topmost,
+  transfers_have_pumps, transfers_join_stages, uses_only_able_vessels, wait_only_on_each_other,
+  waits_on,
 }
 import ./reading { is_full }
 import ./schedule { Job, Need, Schedule, Stall }
@@ -43,6 +44,7 @@ pub type Outcome {
 pub fn Outcome.new(plan: Plan) -> Outcome {
   claim has_only_planned_stays(plan, result.stays)
   claim uses_only_able_vessels(plan, result.stays)
+  claim keeps_to_vessels_in_service(plan, result.stays, result.holdups, result.stalls)
   claim takes_the_topmost(plan, result.stays)
   claim leaves_nothing_out(plan, result.stays, result.stalls)
   claim stalls_are_real(plan, result.stays, result.stalls)
@@ -68,15 +70,17 @@ pub fn Outcome.new(plan: Plan) -> Outcome {
   stays = played.timeline.stays.sorted_by(stay => (stay.batch, stay.stage))
   waits = waits_in(played.stalls)
   found = circles_in(waits, played.stalls)
+  listed = holdups_in(plan, played.timeline.stays)
   proof order_is_ignored(plan, played.timeline.stays, stays)
   proof planned_vessels_are_able(plan, stays)
+  proof planned_vessels_are_in_service(plan, stays, listed, played.stalls)
   proof stalls_give_the_real_waits(plan, stays, played.stalls, waits)
   proof real_waits_give_the_real_circles(plan, stays, waits, found)
   proof circles_name_just_the_stuck(waits, found)
   Outcome {
     stays,
     stalls: played.stalls,
-    holdups: holdups_in(plan, played.timeline.stays),
+    holdups: listed,
     circles: found,
     totals: add_up(plan, played),
   }

@@ -55,6 +55,21 @@ pub spec fn uses_only_able_vessels(plan: Plan, stays: [Stay]) -> Bool {
   }
 }
 
+// Rule 6. Nor does a batch wait for such a vessel.
+pub spec fn keeps_to_vessels_in_service(
+  plan: Plan,
+  stays: [Stay],
+  listed: [Holdup],
+  stalls: Map<BatchId, Stall>,
+) -> Bool {
+  every id, vessel in plan.vessels {
+    vessel.in_service
+      or ((every stay in stays { stay.step.vessel != id })
+        and (every holdup in listed { not holdup.wants.has(id) })
+        and every _, stall in stalls { not stall.vessels.has(id) })
+  }
+}
+
 // A mix that moves takes the topmost vessel that would do, and that's empty at that minute.
 pub spec fn takes_the_topmost(plan: Plan, stays: [Stay]) -> Bool {
   every stay in stays {

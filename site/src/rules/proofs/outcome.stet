@@ -106,6 +106,26 @@ proof fn planned_vessels_are_able(plan: Plan, stays: [Stay]) {
   claim uses_only_able_vessels(plan, stays)
 }
 
+proof fn planned_vessels_are_in_service(
+  plan: Plan,
+  stays: [Stay],
+  listed: [Holdup],
+  stalls: Map<BatchId, Stall>,
+) {
+  require has_only_planned_stays(plan, stays) and stalls_are_real(plan, stays, stalls)
+  require every holdup in listed {
+    holdup.wants == planned_vessels(plan, holdup.batch, holdup.stage + 1)
+  }
+
+  claim keeps_to_vessels_in_service(plan, stays, listed, stalls)
+
+  prove every batch: BatchId {
+    every stage: Int {
+      every id in planned_vessels(plan, batch, stage) { plan.vessels.get(id)?.in_service == true }
+    }
+  }
+}
+
 proof fn order_is_ignored(plan: Plan, played: [Stay], sorted: [Stay]) {
   require (every stay in played { sorted.has(stay) }) and every stay in sorted { played.has(stay) }
   require every minute: Minute { has_no_needless_wait(plan, played, minute) }

@@ -20,6 +20,20 @@ spec fn is_without(was: Recipe, now: Recipe, id: VesselId) -> Bool {
   }
 }
 
+proof fn no_pin_is_lost(
+  id: VesselId,
+  route: [VesselId?],
+  was: Recipe,
+  now: Recipe,
+  before: Map<VesselId, Vessel>,
+  after: Map<VesselId, Vessel>,
+) {
+  require suits(route, was.stages, before) and is_without(was, now, id)
+  require before.get(id)?.in_service == false
+    and every other, vessel in before { other == id or after.get(other) == vessel }
+  claim suits(route, now.stages, after)
+}
+
 proof fn limits_stay_sound(
   id: VesselId,
   was: Recipe,
@@ -31,4 +45,5 @@ proof fn limits_stay_sound(
   require every stage in was.stages { has_another(before, id, stage) }
   require every other, vessel in before { other == id or after.get(other) == vessel }
   claim has_sound_limits(now, after)
+  claim can_be_made(now, after)
 }
