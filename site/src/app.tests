@@ -1,5 +1,5 @@
 import test_tabs { css, open_tab }
-import ./pages { open_with }
+import ./pages { open_with, saved_plan }
 import ./rules/examples { Example }
 import ./rules/fixtures { largest_plan }
 
@@ -41,6 +41,22 @@ test "the largest plan is made first free, and still takes a tank" {
   expect tab.count(css(".bar.first-free")) == tab.count(css(".bar")) and tab.count(css(".bar")) > 0
   tab.click("Preview one more tank")
   expect tab.is_visible("Tank 8 can do every tank stage.")
+}
+
+test "a tank is taken out of the largest plan, and put back" {
+  set_time_limit(120s)
+  tab = open_with(largest_plan())
+
+  // Every other batch has its second stage there.
+  var freed = largest_plan()
+  for batch in 1..40 by 2 { freed.set_vessel(batch, 1, none) }
+
+  tab.click("Plant")
+  for lanes_out in [1, 0] {
+    tab.click("In service: Tank 1")
+    expect tab.count(css(".lane.out")) == lanes_out
+    expect saved_plan(tab).batches == freed.batches
+  }
 }
 
 test "the page fits a phone" {
