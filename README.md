@@ -42,7 +42,7 @@ The brief leaves these open, and the page decides them as follows.
 
 - A recipe's stage may be **limited** to one or more vessels of its kind. Otherwise any of its kind can do it, including those added later. Changing its kind lifts the limit, and renaming or reordering doesn't.
 - Drops, drags, arrow keys, menus, + and fixes only use vessels that can do the stage. A refused drop names those that can.
-- A vessel can't be removed while it's the only one that can do some stage, even of a recipe that has no batches. The page says which. Any other leaves every limit when it's removed.
+- A vessel can't be removed while it's the only one in service that can do some stage, even of a recipe that has no batches. The page says which. Any other leaves every limit when it's removed.
 - A file that breaks a limit, or has a limit with no vessel or an unsuitable one, is turned down.
 
 ## Out of service
@@ -80,6 +80,7 @@ A change **harms** a batch that's already in the plan if the batch gets stuck wh
 - "Who waits for whom" only lists finished mixes. A batch that starts late says by how much, and only says who had the vessels if its first stage is first free.
 - Batches that never start have a row each, but only a few rows show at once, and the rest scroll.
 - The page as it was before first-free stages can't read a plan that has one, and drops any limits.
+- The page as it was before vessels could be out of service puts them all back in.
 - A browser that's killed can lose its last minute of saves.
 
 ## What's proved
@@ -93,6 +94,7 @@ These hold for every plan, of the `Outcome` that the chart and the reports are d
 - **Rule 3.** At every minute that a finished mix waits, every vessel that would do is full or every pump is busy. It never waits for a stage that its own vessel would do for. A batch that's due only waits while every vessel that would do is full.
 - **Rule 4.** Each circle that's reported is a real one: a group of stuck batches that wait only on each other, with no smaller such group inside it. Each stuck batch is given every vessel that would do, with the batch that never leaves it. Each real one is reported once, with all its batches, from the minute when the last of them is ready. Those behind it are just the others whose waits lead into it. A batch is called stuck just when it never finishes, and then it's in or behind a reported circle.
 - **Rule 5.** Every stage on the chart is in a vessel of its kind, and within any limit.
+- **Rule 6.** No stage on the chart is in a vessel that's out of service, and no finished mix or stuck batch waits for one.
 - **Holds.** Every wait of a finished mix is listed with its times and the vessels that would do, and is flagged just when it goes past its own stage's limit.
 
 Harm is proved too, from the charts of the plan before and after a change (`is_harmed`, in promises.stet).
@@ -100,7 +102,9 @@ Harm is proved too, from the charts of the plan before and after a change (`is_h
 - **The list of harmed batches** has every batch that the change harms, once and lowest number first, and no other (harm.stet).
 - **A batch that the + button adds harms no other** (placing.stet). That's because each place is checked against that list on every press. That it finds a place is only tested.
 
-The scheduler always ends, and never panics. After any edit, every stage of every batch is first free or is pinned to a vessel that can do it, and every limit has some vessels, all of its stage's kind (plan.stet). Adding, moving or removing a batch leaves every other batch's time and vessels as they were planned, and changing or deleting a recipe does the same for other recipes' batches. A vessel is removed unless it's the last of its kind or the only one that can do some stage. The stages that were pinned to it become first free, and no other stage's pin changes.
+The scheduler always ends, and never panics. After any edit, every stage of every batch is first free or is pinned to a vessel in service that can do it, every limit has some vessels, all of its stage's kind, and every stage of every recipe has a vessel in service that can do it (plan.stet). Adding, moving or removing a batch leaves every other batch's time and vessels as they were planned, and changing or deleting a recipe does the same for other recipes' batches. A vessel is removed unless it's the last of its kind or the only one in service that can do some stage. The stages that were pinned to it become first free, and no other stage's pin changes.
+
+A vessel can always be put back, and is taken out unless it's the only one in service that can do some stage. The stages that were pinned to it then become first free. Neither step changes any other pin, a due time, a recipe, whether another vessel is in service, or any vessel's name, kind or place in the order.
 
 The proofs stop in these places.
 
@@ -111,7 +115,7 @@ The proofs stop in these places.
 
 ## What's only tested
 
-Generated plans have 1 to 4 pumps, up to 12 batches of up to 8 stages, and their own work, transfer and hold limit for each stage (drawn.tests). Some are all pinned, and the others have limits and first-free stages.
+Generated plans have 1 to 4 pumps, up to 12 batches of up to 8 stages, and their own work, transfer and hold limit for each stage (drawn.tests). Some are all pinned, and the others have limits and first-free stages. Some of those have vessels out of service.
 
 - Who goes first in a tie. The scheduler is compared with a minute-by-minute model on generated jobs.
 - The batches that are named as the cause of each wait, that a wait is listed only once, and all the totals but the stuck batches. These are compared with a minute-by-minute watch of generated plans.
@@ -119,8 +123,8 @@ Generated plans have 1 to 4 pumps, up to 12 batches of up to 8 stages, and their
 - That the + button finds a place whenever the plant falls still within the week, that its batch is due no earlier than the others, and that it changes nothing else in the plan.
 - The searches for vessels, for the new tank's stages and for fixes. They try one change at a time, so they can miss a better plan. They put fewer stuck batches first, then fewer overlong holds, so a preview can add waiting time. A batch that's held too long at two stages counts twice there, and once in the figures.
 - That a fix, for a circle or for a mix that's held too long, is one change that ends it. No batch that wasn't stuck gets stuck, or is held too long at a stage where it wasn't, though it may wait longer, and its preview then says so. The search takes the best change to the first six batches that a problem names, and only tries the others if none of those works.
-- That a batch keeps its vessels, or else becomes first free, when its own recipe's stages are changed. That a new batch is pinned, that limits are otherwise kept through edits, and that vessels' names differ.
-- That the previewed tank can do every tank stage, that an existing tank which is said to do as well really does, and that a plan which an earlier page saved is charted as it was.
+- That a batch keeps its vessels, or else becomes first free, when its own recipe's stages are changed. That a new batch is pinned, that limits are otherwise kept through edits, that a renamed vessel stays out of service, and that vessels' names differ.
+- That the previewed tank can do every tank stage, that an existing tank which is said to do as well really does and is in service, and that a plan which an earlier page saved has all its vessels in service and is charted as it was.
 - Everything on the page: its drawings, words, dragging, undo and saving.
 
 ## Stet's parts
