@@ -64,7 +64,7 @@ The brief leaves these open, and the page decides them as follows.
 - Freeing a stage never does better than pinning it to the vessel that it would take. So a fix only frees one in a plan that has first-free stages already, and otherwise moves it.
 - A stage that's added to an existing batch, or whose vessel is removed or can no longer do it, becomes first free in the same Undo step.
 - A stuck batch waits on the batch in each vessel that would do for it. A **circle** is a group of stuck batches that wait only on each other, with no smaller such group inside it. Every other stuck batch is listed behind each circle that its waits lead to.
-- **The previewed tank** can do every tank stage, and keeping it adds it to each limited one's vessels. The preview names the first-free stages that take it, with the pinned ones that it moves. An existing tank is only said to do as well if it can do all of those, and pinning them to it is no worse.
+- **The previewed tank** can do every tank stage, and keeping it adds it to each limited one's vessels. The preview names the first-free stages that take it, with the pinned ones that it moves. An existing tank is only said to do as well if it can do all of those, and pinning them to it is no worse. That's judged by the number of stuck batches, then the number of overlong holds, then the total wait, and last the finish. So it may still finish later, or spoil a different mix.
 
 ## Harm
 
@@ -85,33 +85,48 @@ A change **harms** a batch that's already in the plan if the batch gets stuck wh
 
 ## What's proved
 
-These hold for every plan, of the `Outcome` that the chart and the reports are drawn from. They're the claims on `Outcome.new`, and site/src/rules/promises.stet spells them out.
+A vessel **would do** for a stage if the stage is pinned to it, or is first free and the vessel can do it.
 
-- **The chart follows the plan.** Each batch does each of its stages once and in order, up to any that it's stuck before, for the planned time, and in its pinned vessel if it has one. None starts before it's due, and nothing else is there.
-- **First free.** A mix stays in its vessel, with no transfer, just when that would do for its next stage. Otherwise it takes a vessel that would do, and every such vessel above that one is full at that minute.
-- **Rule 1.** No vessel has two batches at the same minute. Two that are in the plant together never each go straight into the other's vessel (timeline.stet).
-- **Rule 2.** A mix leaves one vessel and enters the next over the same minutes, through one of the plant's pumps that nothing else is using. A later stage is only entered in that way, or by staying in the same vessel.
-- **Rule 3.** At every minute that a finished mix waits, every vessel that would do is full or every pump is busy. It never waits for a stage that its own vessel would do for. A batch that's due only waits while every vessel that would do is full.
-- **Rule 4.** Each circle that's reported is a real one: a group of stuck batches that wait only on each other, with no smaller such group inside it. Each stuck batch is given every vessel that would do, with the batch that never leaves it. Each real one is reported once, with all its batches, from the minute when the last of them is ready. Those behind it are just the others whose waits lead into it. A batch is called stuck just when it never finishes, and then it's in or behind a reported circle.
-- **Rule 5.** Every stage on the chart is in a vessel of its kind, and within any limit.
-- **Rule 6.** No stage on the chart is in a vessel that's out of service, and no finished mix or stuck batch waits for one.
-- **Holds.** Every wait of a finished mix is listed with its times and the vessels that would do, and is flagged just when it goes past its own stage's limit.
+### The chart
 
-Harm is proved too, from the charts of the plan before and after a change (`is_harmed`, in promises.stet).
+These hold for every plan. They're the claims on `Outcome.new`, which works out what the chart and the reports show, and site/src/rules/promises.stet spells them out.
 
-- **The list of harmed batches** has every batch that the change harms, once and lowest number first, and no other (harm.stet).
-- **A batch that the + button adds harms no other** (placing.stet). That's because each place is checked against that list on every press. That it finds a place is only tested.
+- **The chart follows the plan.** Each batch does its stages once each and in order, until it finishes or gets stuck. Each stage is worked for its planned time, in its pinned vessel if it has one. No batch starts before it's due, and nothing else is charted.
+- **First free.** A mix stays in its vessel, with no transfer, just when that would do for its next stage. Otherwise it takes the topmost vessel that would do and is empty at that minute.
+- **One batch to a vessel (rule 1).** No vessel has two batches at the same minute. Two that are in the plant together never each go straight into the other's vessel (timeline.stet).
+- **Transfers (rule 2).** A mix only changes vessel by a transfer. It leaves one and enters the next over the same minutes, through a pump that nothing else is using.
+- **No needless wait (rule 3).** A finished mix only waits while every vessel that would do is full, or every pump is busy. It never waits if its own vessel would do. A batch that's due only waits while every vessel that would do is full.
+- **Circles (rule 4).** Every circle is reported once, with all its batches, from the minute when the last of them is ready. Nothing else is reported as a circle. Those listed behind it are just the other batches whose waits lead into it.
+- **Stuck batches (rule 4).** A batch is called stuck just when it never finishes, and then it's in or behind a reported circle. It's listed with every vessel that would do, and the batch that never leaves each.
+- **The right vessel (rule 5).** Every stage on the chart is in a vessel of its kind, and within any limit.
+- **Out of service (rule 6).** No stage on the chart is in a vessel that's out of service, and no finished mix or stuck batch waits for one.
+- **Holds.** Every wait of a finished mix is listed with its times and the vessels that would do. It's flagged just when it goes past its own stage's hold limit.
 
-The scheduler always ends, and never panics. After any edit, every stage of every batch is first free or is pinned to a vessel in service that can do it, every limit has some vessels, all of its stage's kind, and every stage of every recipe has a vessel in service that can do it (plan.stet). Adding, moving or removing a batch leaves every other batch's time and vessels as they were planned, and changing or deleting a recipe does the same for other recipes' batches. A vessel is removed unless it's the last of its kind or the only one in service that can do some stage. The stages that were pinned to it become first free, and no other stage's pin changes.
+The scheduler always ends, and never panics.
 
-A vessel can always be put back, and is taken out unless it's the only one in service that can do some stage. The stages that were pinned to it then become first free. Neither step changes any other pin, a due time, a recipe, whether another vessel is in service, or any vessel's name, kind or place in the order.
+### Harm
 
-The proofs stop in these places.
+This is harm as it's defined above, so it only covers batches that were already in the plan (`is_harmed`, in promises.stet).
 
-- They end at the `Outcome` and the list of harmed batches. No claim says what a view draws from those, or which plans they're given.
-- The code that explains the waits, dates the circles and adds up the totals isn't proved to return. A panic there would give no outcome, and not a wrong one.
+- **The list of harmed batches** has every batch that a change harms, once and lowest number first, and no other (harm.stet).
+- **A batch that the + button adds harms no other** (placing.stet). That's because each place is checked against that list on every press. The new batch may itself be held too long, or get stuck.
+
+### Edits
+
+These are in plan.stet. They're about due times and pins, and not about where other batches end up on the chart.
+
+- **After any edit,** every stage of every batch is first free, or is pinned to a vessel in service that can do it. Every stage of every recipe has such a vessel. A stage's limit names at least one vessel, and only vessels of its kind.
+- **Adding, moving or removing a batch** changes no other batch's due time or pins. Nor does changing or deleting another recipe.
+- **A vessel is removed** unless it's the last of its kind, or the only one in service that can do some stage. The stages that were pinned to it become first free, and no other pin changes.
+- **A vessel is taken out of service** unless it's the only one in service that can do some stage, and the stages that were pinned to it become first free. It can always be put back. Neither step changes a recipe, a due time, any other pin, whether another vessel is in service, or any vessel's name, kind or place in the order.
+
+### Where the proofs stop
+
+- Nothing is proved of what the page draws or says, or of which plan it shows or saves.
+- Each edit is proved by itself. That a drop, a key, a menu, + or a preview makes the right edits, and no others, is only tested. So is that a move to a vessel that can do the stage is accepted.
+- A saved or opened plan is checked as it's read, against the rules under "After any edit".
+- The code that explains the waits, dates the circles and adds up the totals isn't proved to return. A panic there would give no chart, and not a wrong one.
 - `stet prove` lists `move_time`, `exit_time`, `expiry`, `can_remove` and `Outcome.new` as assumed to return. The functions whose claims name them make those same calls.
-- A saved or opened plan is checked at run time, as it's read, against the claims on `Plan`.
 
 ## What's only tested
 
@@ -124,7 +139,7 @@ Generated plans have 1 to 4 pumps, up to 12 batches of up to 8 stages, and their
 - The searches for vessels, for the new tank's stages and for fixes. They try one change at a time, so they can miss a better plan. They put fewer stuck batches first, then fewer overlong holds, so a preview can add waiting time. A batch that's held too long at two stages counts twice there, and once in the figures.
 - That a fix, for a circle or for a mix that's held too long, is one change that ends it. No batch that wasn't stuck gets stuck, or is held too long at a stage where it wasn't, though it may wait longer, and its preview then says so. The search takes the best change to the first six batches that a problem names, and only tries the others if none of those works.
 - That a batch keeps its vessels, or else becomes first free, when its own recipe's stages are changed. That a new batch is pinned, that limits are otherwise kept through edits, that a renamed vessel stays out of service, and that vessels' names differ.
-- That the previewed tank can do every tank stage, that an existing tank which is said to do as well really does and is in service, and that a plan which an earlier page saved has all its vessels in service and is charted as it was.
+- That the previewed tank can do every tank stage, that an existing tank which is said to do as well is in service and is no worse by the measure above, and that a plan which an earlier page saved has all its vessels in service and is charted as it was.
 - Everything on the page: its drawings, words, dragging, undo and saving.
 
 ## Stet's parts
