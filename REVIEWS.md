@@ -38,3 +38,41 @@ These look deliberate, or are gaps that README.md names. Each was seen, and coul
 - **A due time past the week's end is changed without a word.** Step a batch from 14:00 on day 7 to day 8 and back, and it's due at 06:00 on day 7.
 - **A killed browser loses recent saves.** It came back with an earlier plan, and no notice.
 - **A rollback puts every vessel back in service.** After one edit on the older page, they're still in service on the current one, with no notice.
+
+## 2027-01-08, a second look, at 6826422
+
+This looked where the review above didn't, and found two bugs, neither in the scheduling. The code hasn't changed since that review, so what it lists is still open. Red and Blue are as above, and there's one pump.
+
+### What was tried
+
+All of it was on the released page, in Chromium.
+
+- 3,950 random steps in 79 sessions: drags, canceled drags, keys, menus, Plant, recipe edits, previews, examples, Undo and Redo. Nothing panicked, and at 1,074 points the chart and the reports matched a fresh load of the saved plan.
+- 150 generated plans, against a separately written model. The floor agreed at 1,800 minutes, and so did all 276 rows of "Who waits for whom", with the batches that they blame. Each of 128 fixes was one change that ended its problem.
+- 260 tank previews. Those of pinned plans were compared with every pair of moves to the new tank.
+- Leaving a field half done by a click, a drag, Escape or a reload. Double clicks in Plant, touch drags at a phone's size, drags on a zoomed chart, and storage that's refused.
+- Dragging a recipe over 39 batches of 8 stages in 16 vessels, which took up to 0.35 seconds a move.
+
+### Bugs
+
+**1. After a due time is typed, dragging a stage straight to another vessel can also move its batch by hours.**
+
+- Input: open "A busy day", in a window 1,400 pixels wide. Click B7, and type 18:00 (06:00 PM) in Due, without pressing Enter. Then drag B5's Disperse straight down from Mixer 1 to Mixer 2, with no sideways movement.
+- Right answer: B7 is due at 18:00, and B5 is in Mixer 2 and still due at 09:20. README.md says that only a sideways drag changes when a batch is due. That's also what happens if Enter is pressed before the drag.
+- What it did: saved B5 as due at 13:05, which is 3 h 45 min later. The note by the pointer does show 13:05 during the drag. Undo takes it back, along with the change of vessel.
+
+**2. Two vessels can have names that read the same everywhere.** This one is small.
+
+- Input: in a plant with Tank 1 and Tank 2, rename Tank 2 to `Tank  1`, with two spaces.
+- Right answer: a refusal, as `tank 1` gets, or names that can be told apart. README.md says that no two vessels may share a name.
+- What it did: accepted it. Both lanes read "Tank 1", a stage's menu offers "Tank 1" twice, and "Who waits for whom" says "Tank 1" for either. Unlike the cut labels above, this reaches the menus and the reports.
+
+### For the owner to decide
+
+These look deliberate, or are gaps that README.md names. Each was seen, and could hurt a user.
+
+- **"No batch is harmed" can be said of a change that spoils one more mix,** if that batch was stuck already. Take two mixers and one tank, with every stage pinned to Mixer 1 or Tank 1. B1 is Red and due at 06:30, B2 is Blue and due at 06:00, and B3 is Red and due at 06:00. B1 never starts, so it spoils nothing. With Preview all first free, it's mixed and then waits forever. "Held too long" goes from 1 batch to 2, just above "No batch is harmed."
+- **The tank's preview can show no gain where a mix could be saved.** Green is Mix (mixer, 60/10), Thin (tank, 60/20, keeps 0) and Rest (tank, 90/30). B1 and B2 are Green, due at 06:00 and 08:10, and pinned to Mixer 1, Tank 1 and Tank 2. B2 is held too long, and the preview says "No stage uses the new tank. A pinned stage is only sent there if that helps." Moving both of B2's tank stages there by hand saves it, and ends 30 minutes sooner. The page then says that Tank 1 would do as well. README.md says that the search can miss two moves, but the page doesn't.
+- **A misspelled key in a file is dropped without a word.** With `"hold_limt": 15` in Red's Mix, the file opens with no hold limit. Two Reds due at 06:00, with two mixers and one tank, then give "no mix is held too long", though B2 waits 1 h 20 min.
+- **On a long plan, a slightly crooked change of lane changes the due time too.** With batches due from day 1 to day 7, in a window 1,400 pixels wide, a drift of 3 pixels made one 20 minutes later.
+- **A pinned batch that starts late doesn't say who had its vessel.** It only says "Starts 40 min late", and that wait isn't in "Who waits for whom".
