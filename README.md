@@ -27,6 +27,7 @@ It's written in Stet, whose pages are experimental. It has only been tried in Ch
 4. A circular wait is reported with every batch in the circle. Those stuck behind it are listed apart.
 5. No stage is ever planned or charted in a vessel that can't do it.
 6. No stage is ever planned or charted in a vessel that's out of service.
+7. The last vessel in service that can do a stage can't be taken out.
 
 The brief leaves these open, and the page decides them as follows.
 
@@ -47,13 +48,11 @@ The brief leaves these open, and the page decides them as follows.
 
 ## Out of service
 
-**Open question:** what should happen when the only vessel that can do a stage goes down? The ticket doesn't say. A batch would then be stuck with no circle to explain it, and + would have no place for one, so the page keeps those rules and refuses, as it does for removing that vessel. To plan without it, first give the stage another vessel, or delete its recipe.
-
 - Unticking a vessel's **In service** box in Plant takes it out for the whole plan. Each tick or untick is one Undo step, and is saved, downloaded and opened with the plan. New vessels are in service, as are all those in a plan that was saved before there was a choice.
 - While it's out, it can do no stage. So nothing offers it, takes it or waits for it, and it's never said to do as well as a new tank. A drop on it is refused, saying that it's out of service.
 - The stages that were pinned to it become first free in the same step, and stay so when it's back. Taking it out or putting it back changes no recipe, no due time, and no pin to another vessel.
 - It keeps its name, its place in the order and its place in every limit. The recipe editor shows and offers it, and its lane and its picture on the floor stay, all marked "out of service". It can be renamed or removed, and counts toward the 16 vessels.
-- **Every stage of every recipe keeps a vessel in service that can do it,** even if the recipe has no batches. The last such vessel can't be taken out or removed, and Plant says which stages need it. A recipe isn't saved while one of its stages has none.
+- **Every stage of every recipe keeps a vessel in service that can do it (rule 7),** even if the recipe has no batches. The last such vessel can't be taken out or removed, and Plant says which stages need it. To plan without it, first give the stage another vessel, or delete its recipe. A recipe isn't saved while one of its stages has none.
 - A file that pins a stage to a vessel that's out of service, or leaves a stage with no vessel in service, is turned down.
 
 ## Pinned and first free
@@ -118,7 +117,7 @@ These are in plan.stet. They're about due times and pins, and not about where ot
 - **After any edit,** every stage of every batch is first free, or is pinned to a vessel in service that can do it. Every stage of every recipe has such a vessel. A stage's limit names at least one vessel, and only vessels of its kind.
 - **Adding, moving or removing a batch** changes no other batch's due time or pins. Nor does changing or deleting another recipe.
 - **A vessel is removed** unless it's the last of its kind, or the only one in service that can do some stage. The stages that were pinned to it become first free, and no other pin changes.
-- **A vessel is taken out of service** unless it's the only one in service that can do some stage, and the stages that were pinned to it become first free. It can always be put back. Neither step changes a recipe, a due time, any other pin, whether another vessel is in service, or any vessel's name, kind or place in the order.
+- **A vessel is taken out of service (rule 7)** unless it's the only one in service that can do some stage, and the stages that were pinned to it become first free. It can always be put back. Neither step changes a recipe, a due time, any other pin, whether another vessel is in service, or any vessel's name, kind or place in the order.
 
 ### Where the proofs stop
 
