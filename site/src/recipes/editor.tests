@@ -2,11 +2,12 @@ import json
 import test_tabs { BrowserTab, css, open_tab, role }
 import ../pages { drawn_over, lane_of, open_with, saved_plan }
 import ../rules/choices {
-  black, black_on_disperser_b, disperser_a, disperser_b, mill, with_vessel_out,
+  black, black_on_disperser_b, disperser_a, disperser_b, mill, vessel_id, with_vessel_out, works,
 }
 import ../rules/examples { Example }
 import ../rules/fixtures { blue, mixer_2, plan_with, queue_for_the_tank, red }
 import ../rules/plan { Plan }
+import ../rules/trades { add }
 
 with test_tabs
 
@@ -307,4 +308,43 @@ test "a stage isn't saved if another tab has taken out the last vessel of its ki
   tab.type("Stage 2 vessel", "Mixer")
   tab.click("Save recipe")
   expect saved_plan(tab).recipes.size == 1
+}
+
+fn red_on_the_first_of_two_tanks() -> Plan {
+  var plan = works(1, 2)
+  add(edit plan, red, "06:00", ["Mixer 1", "Tank 1"])
+  plan
+}
+
+test "a vessel's name that's typed and not picked is saved as the limit, in one step" {
+  plan = red_on_the_first_of_two_tanks()
+  tab = open_with(plan)
+  tab.click("Edit Red")
+  tab.type("Stage 2 limited to", "tank 2")
+  tab.click("Save recipe")
+  expect saved_plan(tab).recipes[red].stages[1].limited_to == some([vessel_id(plan, "Tank 2")])
+  expect saved_plan(tab).is_first_free(1, 1) and lane_of(tab, "#bar-1-1") == "Tank 2"
+  expect tab.texts(css(".figures strong"))[0] == "07:50"
+
+  tab.click("Undo")
+  expect saved_plan(tab) == plan and tab.is_disabled("Undo")
+}
+
+test "any other text in a limit stops the save, until the box is emptied" {
+  text = each("Tank", "Mixer 1")
+  plan = red_on_the_first_of_two_tanks()
+  tab = open_with(plan)
+  tab.click("Edit Red")
+  tab.type("Stage 2 work", "45")
+  tab.type("Stage 2 limited to", text)
+  tab.click("Save recipe")
+  expect tab.texts(css("dialog [role=alert]")) == [
+    "Stage 2 has “{text}” in “Limited to”, which isn’t the name of a tank. Pick from the list, or empty the box.",
+  ]
+  expect saved_plan(tab) == plan
+
+  tab.type("Stage 2 limited to", "")
+  tab.click("Save recipe")
+  rest = saved_plan(tab).recipes[red].stages[1]
+  expect tab.count(css("dialog")) == 0 and rest.work == 45 and rest.limited_to is none
 }

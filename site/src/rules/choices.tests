@@ -45,7 +45,8 @@ pub fn black_on_disperser_b() -> Plan {
   plan
 }
 
-fn works(mixers: Int, tanks: Int) -> Plan {
+// The plant of the tickets' cases, with no batches.
+pub fn works(mixers: Int, tanks: Int) -> Plan {
   var plan = plant(
     mixers,
     tanks,
