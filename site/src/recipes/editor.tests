@@ -1,4 +1,5 @@
 import json
+import random { Rng }
 import test_tabs { BrowserTab, css, open_tab, role }
 import ../pages { drawn_over, lane_of, open_with, saved_plan }
 import ../rules/choices {
@@ -347,4 +348,75 @@ test "any other text in a limit stops the save, until the box is emptied" {
   tab.click("Save recipe")
   rest = saved_plan(tab).recipes[red].stages[1]
   expect tab.count(css("dialog")) == 0 and rest.work == 45 and rest.limited_to is none
+}
+
+// Types, picks, unpicks or changes something else in one of the editor's two stages.
+fn fiddle(tab: BrowserTab, edit rng: Rng) {
+  number = 1 + rng.below(2)
+  box = "Stage {number} limited to"
+  texts = ["", "  ", "Mixer 1", " mixer 2", "Tank 1", "TANK 2  ", "Tank 3", "Tank", "Tank 22", "2"]
+  tab.type(box, texts[rng.below(texts.size)])
+  match rng.below(6) {
+    0 | 1 => if tab.texts(css("[role=option]")).first() is some(name) {
+      tab.click(role(:option, name))
+    }
+    2 => tab.type("Stage {number} vessel", ["Mixer", "Tank"][rng.below(2)])
+    3 => for key in ["space", "down", "space"] {
+      tab.press_in(css(".stages > :first-child [aria-label^=Move]"), key)
+    }
+    4 => {
+      unpick = css("[aria-label='Stage {number}'] .chip:first-of-type .chip-remove")
+      if tab.count(unpick) > 0 { tab.click(unpick) }
+    }
+    else => {}
+  }
+
+  tab.focus("Recipe name")
+}
+
+fn vessel_in_chip(chip: Text) -> Text {
+  chip.replace("×", "").replace("(out of service)", "").trim().lower_ascii()
+}
+
+test "the limits that are saved are those that the editor shows, or else it says what's wrong" {
+  set_time_limit(480s)
+  plan = with_vessel_out(works(2, 3), "Tank 3")
+  var rng = random.new(1), saves = 0
+  tab = open_with(plan)
+  for _ in 0..40 {
+    tab.click("Edit Red")
+    for _ in 0..=rng.below(4) { fiddle(tab, edit rng) }
+
+    var shown = List<List<Text>>(), complaints = List<Text>()
+    for number in 1..=2 {
+      chips = tab.texts(css("[aria-label='Stage {number}'] .chip"))
+      var names = Set.of(chips.map(vessel_in_chip))
+      text = Text(tab.value("Stage {number} limited to").trim())
+      name = text.lower_ascii()
+      if name.starts_with(tab.value("Stage {number} vessel"))
+          and plan.vessel_named(name) is not none {
+        names.add(name)
+      } else if text != "" {
+        complaints.push("Stage {number} has “{text}”")
+      }
+
+      shown.push(names.map(it => it).sorted())
+    }
+
+    tab.click("Save recipe")
+    if complaints.is_empty() and not shown.has(["tank 3"]) {
+      limits_saved = saved_plan(tab).recipes[red].stages.map(stage => stage.limited_to else [])
+      expect limits_saved.map(ids => ids.map(id => plan.vessel(id).name.lower_ascii()).sorted())
+        == shown
+      expect tab.count(css("dialog")) == 0
+      saves += 1
+      if tab.is_enabled("Undo") { tab.click("Undo") }
+    } else {
+      alert = tab.texts(css("dialog [role=alert]")).join("")
+      expect alert != "" and complaints.all(it => alert.contains(it)) and saved_plan(tab) == plan
+      tab.click("Cancel")
+    }
+  }
+
+  expect 10 <= saves <= 30
 }
