@@ -42,6 +42,7 @@ The brief leaves these open, and the page decides them as follows.
 ## Which vessels can do a stage
 
 - A recipe's stage may be **limited** to one or more vessels of its kind. Otherwise any of its kind can do it, including those added later. Changing its kind lifts the limit, and renaming or reordering doesn't.
+- Text that's left in **Limited to** counts as picked if it's the whole name of a vessel of the stage's kind, ignoring case and spaces at its ends. With any other text but blanks, the recipe isn't saved, and the editor says which stage has what text.
 - Drops, drags, arrow keys, menus, + and fixes only use vessels that can do the stage. A refused drop names those that can.
 - A vessel can't be removed while it's the only one in service that can do some stage, even of a recipe that has no batches. The page says which. Any other leaves every limit when it's removed.
 - A file that breaks a limit, or has a limit with no vessel or an unsuitable one, is turned down.

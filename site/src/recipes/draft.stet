@@ -1,10 +1,12 @@
 // A recipe while it's being typed, when any of it may be missing.
+import unicode
 import ../rules/plan { Plan }
 import ../rules/recipe { HoldLimit, Kind, Name, Paint, Recipe, Stage, max_stages }
 import ../rules/units { Length, VesselId }
 
 // `origin` is the place that the stage has in the saved recipe. `hold_limit` is text, since a field
 // that's tied to an optional number gives none for a mistake too, and that would mean no limit.
+// `unpicked` is the text in the box that finds vessels for `limited_to`.
 pub data DraftStage {
   key id: Int,
   origin: Size? = none,
@@ -14,6 +16,7 @@ pub data DraftStage {
   hold_limit: Text = "",
   transfer: Length? = 15,
   limited_to: List<VesselId>? = none,
+  unpicked: Text = "",
 }
 
 pub data Draft { name: Text, paint: Paint, stages: List<DraftStage> }
@@ -69,27 +72,43 @@ pub fn DraftStage.has_mistyped_limit(self) -> Bool {
   not @hold_limit.is_blank() and read_limit(@hold_limit) is none
 }
 
+fn DraftStage.typed_vessel(self, plan: Plan) -> VesselId? {
+  id = try plan.vessel_named(@unpicked)
+  if plan.vessel(id).kind == @kind { id } else { none }
+}
+
+pub fn DraftStage.has_stray_text(self, plan: Plan) -> Bool {
+  not unicode.trim(@unpicked).is_empty() and @typed_vessel(plan) is none
+}
+
+// A vessel's whole name counts as picked.
+fn DraftStage.allowed(self, plan: Plan) -> List<VesselId>? {
+  typed = @typed_vessel(plan) else return @limited_to
+  picked = @limited_to else []
+  if picked.has(typed) { picked } else { picked + [typed] }
+}
+
 // Another tab can change the plant while a recipe is being typed.
 pub fn DraftStage.has_lost_a_vessel(self, plan: Plan) -> Bool {
   (@limited_to else []).any(id => plan.vessels.get(id)?.kind != @kind)
 }
 
 pub fn DraftStage.has_none_in_service(self, plan: Plan) -> Bool {
-  (@limited_to else plan.vessels_of(@kind)).all(id => plan.is_out_of_service(id))
+  (@allowed(plan) else plan.vessels_of(@kind)).all(id => plan.is_out_of_service(id))
 }
 
 pub fn Draft.finish(self, plan: Plan) -> Recipe? {
   var stages = List<Stage>()
   for stage in @stages {
     if stage.has_mistyped_limit() or stage.has_lost_a_vessel(plan) { return none }
-    if stage.has_none_in_service(plan) { return none }
+    if stage.has_stray_text(plan) or stage.has_none_in_service(plan) { return none }
     stages.push(Stage {
       name: try Name.of(stage.name.trim()),
       kind: stage.kind,
       work: try stage.work,
       hold_limit: read_limit(stage.hold_limit),
       transfer: try stage.transfer,
-      limited_to: stage.limited_to,
+      limited_to: stage.allowed(plan),
     })
   }
 

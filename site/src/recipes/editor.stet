@@ -102,6 +102,18 @@ fn first_draft(id: RecipeId?) -> Draft {
 
 // The browser stops a form whose other numbers are wrong.
 fn refusal(typed: Draft) -> Text {
+  var strays = List<Text>()
+  for index, stage in typed.stages {
+    if not stage.has_stray_text(desk.plan) { continue }
+    strays.push(
+      "Stage {index + 1} has “{stage.unpicked.trim()}” in “Limited to”, which isn’t the name of a {stage.kind.name}."
+    )
+  }
+
+  if not strays.is_empty() {
+    return "{strays.join(" ")} Pick from the list, or empty the box."
+  }
+
   if typed.stages.find_where(stage => stage.has_lost_a_vessel(desk.plan)) is some(lost) {
     return "Stage {lost + 1} is limited to a vessel that another tab has removed. Take it off the list."
   }
@@ -224,13 +236,11 @@ view StageFields(edit stage: DraftStage, number: Int, is_only: Bool, on.remove) 
 
 // Choosing no vessel lifts the limit.
 view Limit(edit stage: DraftStage, number: Int) {
-  var search = ""
-
   // A file that was written by hand can name a vessel twice.
   live chosen = Set.of(@stage.limited_to else []).map(id => option_for(id, @stage.kind))
   live offered = desk.plan.vessels_of(@stage.kind)
     .map(id => option_for(id, @stage.kind))
-    .filter(option => unicode.lower(option.label).contains(unicode.lower(@search.trim())))
+    .filter(option => unicode.lower(option.label).contains(unicode.lower(@stage.unpicked.trim())))
 
   fn choose(options: [combobox.Option]) {
     ids = options.map(option => option.value.to_int() else panic("that isn't a vessel"))
@@ -245,7 +255,7 @@ view Limit(edit stage: DraftStage, number: Int) {
       chosen={@chosen}
       options={@offered}
       no_options="No other {@stage.kind.name} matches."
-      on.search={@search = value}
+      on.search={@stage.unpicked = value}
       on.change={choose(value)}
     />
   </div>

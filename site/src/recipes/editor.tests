@@ -420,3 +420,16 @@ test "the limits that are saved are those that the editor shows, or else it says
 
   expect 10 <= saves <= 30
 }
+
+test "Escape asks before it loses text that's left in a limit, which still counts" {
+  plan = red_on_the_first_of_two_tanks()
+  tab = open_with(plan)
+  tab.click("Edit Red")
+  tab.type("Stage 2 limited to", "Tank 2")
+
+  // The first press only closes the list.
+  for _ in 0..2 { tab.press("escape") }
+  tab.click("Keep editing")
+  tab.press_in("Stage 2 limited to", "enter")
+  expect saved_plan(tab).recipes[red].stages[1].limited_to == some([vessel_id(plan, "Tank 2")])
+}
