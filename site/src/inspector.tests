@@ -1,9 +1,10 @@
-import test_tabs { css }
+import test_tabs { BrowserTab, css }
 import ./pages { lane_of, open_with, saved_plan }
 import ./rules/choices {
   black, black_on_disperser_b, disperser_a, limit, mill, top_mixer_idle, twin_tanks, two_pairs,
   with_vessel_out,
 }
+import ./rules/examples { Example }
 import ./rules/fixtures { circle_of_three, mixer_1, mixer_2, queue_for_the_tank, tank_1 }
 import ./rules/trades { soak_behind_a_rest }
 
@@ -170,4 +171,42 @@ test "the keys, the menus and + pass by a vessel that's out of service" {
 
   tab.click("Add a batch of Red")
   expect saved_plan(tab).batch(3).route == [mixer_1, tank_1]
+}
+
+fn busy_day_with_b7_typed(time: Str) -> BrowserTab {
+  tab = open_with(Example.busy_day.plan())
+  tab.click("B7 Warm")
+  tab.type("Due", time)
+  tab
+}
+
+// The pointer's places are in the window, since a mouse doesn't follow a bar that moves.
+fn drag_straight(tab: BrowserTab, target: Str, down: F64) {
+  bar = tab.bounding_box(target)
+  (x, y) = (bar.x + bar.width / 2.0, bar.y + bar.height / 2.0)
+  tab.point_at(css("html"), x, y)
+  tab.pointer_down()
+  for share in [0.5, 1.0] { tab.point_at(css("html"), x, y + down * share) }
+  tab.pointer_up()
+}
+
+fn due_time(tab: BrowserTab, batch: Int) -> Text { clock.moment(saved_plan(tab).batch(batch).due) }
+
+test "a stage that's dragged straight down after a time is typed keeps its own due time" {
+  tab = busy_day_with_b7_typed("18:00")
+  drag_straight(tab, "B5 Disperse", 54.0)
+  expect (due_time(tab, 7), due_time(tab, 5)) == ("18:00", "09:20")
+  expect lane_of(tab, "#bar-5-0") == "Mixer 2"
+}
+
+test "a click on a stage after a time is typed selects its batch" {
+  tab = busy_day_with_b7_typed("18:00")
+  drag_straight(tab, "B5 Disperse", 0.0)
+  expect due_time(tab, 7) == "18:00" and tab.texts(css(".inspector h2 .batch-tag")) == ["B5"]
+}
+
+test "one click on Close batch closes it after a time is typed" {
+  tab = busy_day_with_b7_typed("06:00")
+  drag_straight(tab, "Close batch", 0.0)
+  expect due_time(tab, 7) == "06:00" and tab.count(css(".inspector")) == 0
 }
