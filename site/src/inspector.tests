@@ -1,4 +1,4 @@
-import test_tabs { BrowserTab, css }
+import test_tabs { BrowserTab, css, wait }
 import ./pages { lane_of, open_with, saved_plan }
 import ./rules/choices {
   black, black_on_disperser_b, disperser_a, limit, mill, top_mixer_idle, twin_tanks, two_pairs,
@@ -209,4 +209,73 @@ test "one click on Close batch closes it after a time is typed" {
   tab = busy_day_with_b7_typed("06:00")
   drag_straight(tab, "Close batch", 0.0)
   expect due_time(tab, 7) == "06:00" and tab.count(css(".inspector")) == 0
+}
+
+// What a press has done: the saved plan, the selected batch, the preview and the figures.
+fn effects(tab: BrowserTab) -> (Text?, List<Text>) {
+  (
+    tab.stored(:local, "plan"),
+    tab.texts(css(".inspector h2, #preview, .figures, .axis, dialog h2")),
+  )
+}
+
+test "a press after a typed time does just what it would have done after Enter" {
+  set_time_limit(480s)
+  (time, in_preview) = each(("18:00", false), ("06:00", false), ("06:00", true))
+  others: List<Text> = if in_preview {
+    ["Keep the tank", "Discard"]
+  } else {
+    ["Remove batch", "Remove all batches", "Add a batch of Ochre epoxy", "Preview one more tank"]
+  }
+
+  for index, target in others + ["B1 Disperse", "B2 Deaerate", "Close batch", "Zoom in"] {
+    var seen = List<(Text?, List<Text>)>()
+    for presses_enter in [true, false] {
+      tab = open_with(Example.busy_day.plan())
+      if in_preview { tab.click("Preview one more tank") }
+      tab.click("B7 Warm")
+      tab.type("Due", time)
+      if presses_enter { tab.press("enter") }
+      if index % 2 == 0 { drag_straight(tab, target, 0.0) } else { tab.tap(target) }
+      seen.push(effects(tab))
+      tab.close()
+    }
+
+    expect (target, seen[1]) == (target, seen[0])
+  }
+}
+
+test "a press lands on something that the typed time takes away" {
+  tab = busy_day_with_b7_typed("18:00")
+  if each(true, false) {
+    drag_straight(tab, css(".circle li:first-child [aria-label='Show B6']"), 0.0)
+    expect tab.texts(css(".inspector h2 .batch-tag")) == ["B6"]
+  } else {
+    drag_straight(tab, "Find a fix for B6 and B7", 0.0)
+    expect tab.is_visible("The time that you typed has already ended this.")
+  }
+
+  expect due_time(tab, 7) == "18:00" and tab.count(css(".circle, #preview")) == 0
+}
+
+test "a typed time is kept, and then drawn, if the drag that follows it is canceled" {
+  tab = busy_day_with_b7_typed("18:00")
+  tab.point_at(css("#bar-5-0"), 20.0, 20.0)
+  tab.pointer_down()
+  expect tab.value("Due") == "18:00" and tab.count(css(".circle")) == 1
+  tab.point_at(css("#tracks"), 900.0, 27.0)
+  tab.press("escape")
+  tab.pointer_up()
+  expect (due_time(tab, 7), due_time(tab, 5)) == ("18:00", "09:20")
+  expect tab.count(css(".circle")) == 0
+}
+
+test "a typed time is drawn after a press that ends in no click" {
+  tab = busy_day_with_b7_typed("18:00")
+  tab.fire_event(css("h1"), "mousedown")
+  tab.focus("Play")
+  expect due_time(tab, 7) == "18:00" and tab.count(css(".circle")) == 1
+  tab.fire_event(css("h1"), "mouseup")
+  wait(100ms)
+  expect tab.count(css(".circle")) == 0
 }

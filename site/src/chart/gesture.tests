@@ -2,7 +2,7 @@ import json
 import test_tabs { BrowserTab, css, wait }
 import ../pages { drawn_over, lane_of, open_with, pixels_a_minute, saved_plan }
 import ../rules/choices {
-  black_on_disperser_b, mill_works, top_mixer_idle, twin_tanks, with_vessel_out,
+  black_on_disperser_b, mill_works, top_mixer_idle, twin_tanks, vessel_id, with_vessel_out,
 }
 import ../rules/examples { Example }
 import ../rules/fixtures { green, mixer_1, mixer_2, plan_with, queue_for_the_tank, red, tank_1 }
@@ -222,4 +222,52 @@ test "neither a recipe nor a stage is dropped on a vessel that's out of service"
   tab.pointer_up()
   expect tab.is_visible("Mixer 2 is out of service. Mix needs a mixer: Mixer 1 or Mixer 3.")
   expect saved_plan(tab) == plan
+}
+
+// What can move the time axis under a pointer that's only going up or down.
+type Upset = typed_time | typed_own_time | other_tab | tremble_at_the_edge
+
+test "a drag with no sideways movement never changes its batch's due time" {
+  set_time_limit(120s)
+  upset = Upset.all[each(0..Upset.all.size)]
+  by_finger = each(false, true)
+  var expected = Example.busy_day.plan()
+  tab = open_with(expected)
+  if upset is :typed_time | :typed_own_time {
+    batch = if upset == :typed_time { 7 } else { 5 }
+    tab.click(css("#bar-{batch}-0"))
+    tab.type("Due", "18:00")
+    expected.set_due(batch, 12 * 60)
+  }
+
+  // At this width, only the start of B5's Disperse is on the screen.
+  if upset == :tremble_at_the_edge { tab.resize(410, 1200) }
+
+  bar = tab.bounding_box(css("#bar-5-0"))
+  (x, y) = (bar.x + 10.0, bar.y + 20.0)
+  if by_finger {
+    tab.finger_down(css("html"), x, y)
+    wait(1s)
+  } else {
+    tab.point_at(css("html"), x, y)
+    tab.pointer_down()
+  }
+
+  if upset == :other_tab {
+    expected.set_due(7, 3000)
+    tab.store(:local, "plan", json.encode(expected))
+  }
+
+  (to_x, to_y) = (if upset == :tremble_at_the_edge { x + 1.0 } else { x }, y + 54.0)
+  if by_finger {
+    tab.finger_move(css("html"), to_x, to_y)
+  } else {
+    tab.point_at(css("html"), to_x, to_y)
+  }
+
+  wait(500ms)
+  if by_finger { tab.finger_up() } else { tab.pointer_up() }
+
+  expected.set_vessel(5, 0, vessel_id(expected, "Mixer 2"))
+  expect saved_plan(tab).batches == expected.batches
 }
