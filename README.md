@@ -38,6 +38,8 @@ The brief leaves these open, and the page decides them as follows.
 - A hold runs from the end of the work to the start of the transfer. A wait of exactly the limit is allowed.
 - A plan starts at 06:00. It has up to 16 vessels, 4 pumps and 40 batches of 8 stages, all due within a week, and at least one mixer and one tank.
 - A due time before 06:00 that's typed while the day is 1 means that night, on day 2.
+- A due time that's typed without Enter counts once something else is pressed, as its own Undo step. The page holds still until that press is over, so it acts on what was under the pointer.
+- **A drag with no sideways movement never changes its batch's due time.** A tremble of up to 2 pixels doesn't count as one.
 
 ## Which vessels can do a stage
 

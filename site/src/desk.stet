@@ -29,7 +29,13 @@ var previewed_from: Plan? = none
 pub live is_previewing = @preview is not none
 
 pub live saved_plan = @saved.value
-pub live resting_plan = @preview else @saved_plan
+pub live latest_plan = @preview else @saved_plan
+
+// The plan that stays on the page through a press, though `latest_plan` has changed (press.stet).
+var held: Plan? = none
+pub live is_held = @held is not none
+
+pub live resting_plan = @held else @latest_plan
 pub live resting_outcome = Outcome(@resting_plan)
 
 // These two are what the page shows.
@@ -47,6 +53,10 @@ pub fn select(batch: BatchId?) { @chosen = batch }
 
 pub fn show_dragged(take next: Plan?) { @dragged = next }
 
+pub fn hold_still() { @held = @resting_plan }
+
+pub fn catch_up() { @held = none }
+
 // Makes a change as one step for Undo.
 pub fn commit(next: Plan) {
   if @is_previewing {
@@ -58,7 +68,7 @@ pub fn commit(next: Plan) {
 }
 
 pub fn change(make_change: fn(edit Plan)) {
-  var next = copy @resting_plan
+  var next = copy @latest_plan
   make_change(edit next)
   commit(next)
 }

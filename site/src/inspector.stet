@@ -5,7 +5,7 @@ import ./report/tag { BatchTag }
 import ./report/words
 import ./rules/clock
 import ./rules/recipe { Stage }
-import ./rules/units { BatchId, minutes_a_day }
+import ./rules/units { BatchId, minutes_a_day, minutes_a_week }
 
 pub view Inspector(batch: BatchId) {
   due = desk.plan.batches.get(batch)?.due else return
@@ -44,14 +44,14 @@ view DueFields(due: Int, on.change: Int) {
   }
 
   fn enter() {
-    entered = clock.read(clock.day(due), @typed)
-    @typed = clock.time_of_day(due)
-    if entered is some(minute) and minute != due { on.change(minute) }
+    entered = min(clock.read(clock.day(due), @typed) else due, minutes_a_week)
+    @typed = clock.time_of_day(entered)
+    if entered != due { on.change(entered) }
   }
 
   <label class="due">
     "Due"
-    <input type="time" value={edit @typed} on.blur={enter()} on.keydown.enter={enter()}/>
+    <input id="due" type="time" value={edit @typed} on.blur={enter()} on.keydown.enter={enter()}/>
   </label>
   <select
     aria-label="Due day"

@@ -32,7 +32,7 @@ pub fn press(key: KeyEvent) {
 
 // The arrow keys move the stage that has the focus.
 pub fn press_on_stage(batch: BatchId, stage: Int, key: KeyEvent) {
-  if gesture.is_dragging or key.alt or key.ctrl or key.meta { return }
+  if gesture.is_dragging or desk.is_held or key.alt or key.ctrl or key.meta { return }
 
   minutes = if key.shift { 60 } else { snap_minutes }
   match key.key {

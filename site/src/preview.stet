@@ -29,7 +29,9 @@ fn all_first_free(plan: Plan) -> Plan {
 }
 
 fn preview_fix(problem: Problem) {
-  if fixes.find(desk.plan, problem) is some(fixed) {
+  if fixes.is_solved(problem, desk.outcome.totals) {
+    toasts.show("The time that you typed has already ended this.")
+  } else if fixes.find(desk.plan, problem) is some(fixed) {
     open(:fix, fixed)
   } else {
     toasts.show("No single move or delay was found that ends this and harms no other batch.")

@@ -4,10 +4,14 @@ import page
 import extra/sortable/dragging
 import widgets/toasts
 import ../desk
+import ../press
 import ../rules/clock
 import ../rules/units { BatchId, Minute, RecipeId, VesselId }
 import ./aim { Aim, Grip, Spot, aim }
 import ./layout { Layout, horizon_for }
+
+// No hand moves quite straight, so this many pixels don't count as going sideways.
+const tremble = 2.0
 
 // The axis ignores a drag, or it would slide about under the pointer.
 live horizon = horizon_for(desk.resting_plan, desk.resting_outcome)
@@ -15,6 +19,10 @@ pub live lanes = Layout(desk.plan, desk.outcome, @horizon)
 
 var grip: Grip? = none
 var aimed: Aim = :outside
+
+// The x and the minute where a stage was pressed. Until it's moved sideways, it stays at that
+// minute whatever happens to the axis.
+var upright: (F64, Minute)? = none
 
 // Nothing gets shorter during a drag. A shorter chart could leave the pointer outside it, and a
 // shorter page would scroll, and bring another lane under the pointer.
@@ -30,14 +38,16 @@ live drag = dragging.drag<Grip>(
 
 pub live is_dragging = @grip is not none
 
-pub fn press_recipe(recipe: RecipeId, press: PointerEvent) {
-  @drag.begin(:recipe(recipe), press.handle)
+pub fn press_recipe(recipe: RecipeId, pointer: PointerEvent) {
+  if @drag.begin(:recipe(recipe), pointer.handle) { @upright = none }
 }
 
 // `lane` is none for a bar in the queue.
-pub fn press_stage(batch: BatchId, stage: Int, lane: VesselId?, press: PointerEvent) {
-  grabbed_at = Spot { minute: minute_at(press.client_x) else return, vessel: lane }
-  @drag.begin(:stage(batch, stage, grabbed_at), press.handle)
+pub fn press_stage(batch: BatchId, stage: Int, lane: VesselId?, pointer: PointerEvent) {
+  grabbed_at = Spot { minute: minute_at(pointer.client_x) else return, vessel: lane }
+  if @drag.begin(:stage(batch, stage, grabbed_at), pointer.handle) {
+    @upright = (pointer.client_x, grabbed_at.minute)
+  }
 }
 
 fn minute_at(client_x: F64) -> Minute? {
@@ -54,7 +64,8 @@ fn spot_under_pointer() -> Spot? {
     return none
   }
 
-  Spot { minute: try minute_at(x), vessel: @lanes.vessel_at(try (y - tracks.y).floor().to_int()) }
+  minute = @upright?.1 else try minute_at(x)
+  Spot { minute, vessel: @lanes.vessel_at(try (y - tracks.y).floor().to_int()) }
 }
 
 fn height_of(selector: Str) -> F64 {
@@ -62,16 +73,18 @@ fn height_of(selector: Str) -> F64 {
 }
 
 fn lift(held: Grip) {
+  press.begin_drag()
   @grip = held
   follow()
 }
 
 fn follow() {
   held = @grip else return
+  if @upright is some((x, _)) and (@drag.pointer.x - x).abs() > tremble { @upright = none }
   @least_chart_height = height_of("#chart")
   @least_page_height = height_of(".app")
   @aimed = if spot_under_pointer() is some(spot) {
-    aim(desk.resting_plan, held, spot)
+    aim(desk.latest_plan, held, spot)
   } else {
     :outside
   }
@@ -101,6 +114,7 @@ fn let_go() {
   @least_chart_height = 0.0
   @least_page_height = 0.0
   desk.show_dragged(none)
+  desk.catch_up()
 }
 
 // A chart that doesn't fit scrolls while something is dragged near an edge.
@@ -111,7 +125,9 @@ pub fn scroll_during_drags(scroller: HTMLElement) {
     while @is_dragging {
       now = await Window.next_frame()
       before = page.rect("#tracks")
+      left = scroller.scroll_left
       @drag.scroll_near_edges(scroller, now - last_frame)
+      if @upright is not none { scroller.scroll_left = left }
       if page.rect("#tracks") != before { follow() }
       last_frame = now
     }

@@ -77,7 +77,7 @@ fn trials(plan: Plan, batch: BatchId, totals: Totals) -> List<Plan> {
   found
 }
 
-fn is_solved(problem: Problem, after: Totals) -> Bool {
+pub fn is_solved(problem: Problem, after: Totals) -> Bool {
   match problem {
     :circle(members) => not members.any(batch => after.stuck.has(batch))
     :held_too_long(holdup) => not after.stuck.has(holdup.batch)
