@@ -1,10 +1,12 @@
 import test_tabs { css, open_tab, wait }
 import ./pages { drawn_over, lane_of, open_with, pixels_a_minute, saved_plan }
-import ./rules/choices { a_tank_left_for_red, twin_tanks, passing_place, with_vessel_out }
+import ./rules/choices {
+  a_tank_left_for_red, all_free, twin_tanks, passing_place, with_vessel_out, works,
+}
 import ./rules/drawn { drawn_plan, fixed_draws }
-import ./rules/fixtures { green, mixer_1, mixer_2, plan_with, queue_for_the_tank, red }
+import ./rules/fixtures { blue, green, mixer_1, mixer_2, plan_with, queue_for_the_tank, red }
 import ./rules/tally { harmed_batches }
-import ./rules/trades { all_three_stuck, opposite_ways, soak_behind_a_rest, three_reds }
+import ./rules/trades { add, all_three_stuck, opposite_ways, soak_behind_a_rest, three_reds }
 
 with test_tabs
 
@@ -247,4 +249,37 @@ test "a tank that's out of service isn't waited for, or said to do as well as a 
   tab.click("Keep the tank")
   kept = saved_plan(tab)
   expect kept.vessels_of(:tank).map(id => kept.is_out_of_service(id)) == [false, true, false]
+}
+
+test "a tank that would spoil a mix for longer isn't said to do as well" {
+  tab = open_with(all_free(3, 2, [
+    (red, "06:10"),
+    (red, "07:00"),
+    (red, "07:00"),
+    (blue, "06:30"),
+    (blue, "06:00"),
+  ]))
+  tab.click("Preview one more tank")
+  expect tab.texts(css(".figures strong"))[0] == "09:10"
+  expect tab.texts(css(".changes")) == ["B1’s Rest uses Tank 3."]
+  expect tab.texts(css(".held h3")) == ["B3 Red is held too long after Mix"]
+  expect tab.has_text(css(".held"), "It waits 20 min")
+}
+
+test "nor is a tank that would finish later" {
+  tab = open_with(all_free(2, 2, [(red, "06:30"), (red, "06:00"), (blue, "06:20")]))
+  tab.click("Preview one more tank")
+  expect tab.texts(css(".figures strong"))[0] == "08:20"
+  expect tab.texts(css(".changes")) == ["B1’s Rest uses Tank 3."]
+}
+
+test "a tank that breaks a circle as soon as a new one is said to do as well" {
+  var plan = works(1, 2)
+  add(edit plan, red, "06:00", ["Mixer 1", "Tank 1"])
+  add(edit plan, blue, "06:00", ["Tank 1", "Mixer 1"])
+  tab = open_with(plan)
+  tab.click("Preview one more tank")
+  expect tab.texts(css(".figures strong"))[0] == "07:50"
+  expect tab.texts(css(".changes"))
+    == ["B1’s Rest moves to Tank 3. Tank 2 would do as well as a new tank."]
 }

@@ -130,3 +130,10 @@ pub fn a_tank_left_for_red() -> Plan {
   add(edit plan, red, "06:00", ["Mixer 1", "Tank 2"])
   plan
 }
+
+// Reds and Blues that are all first free.
+pub fn all_free(mixers: Int, tanks: Int, batches: [(RecipeId, Str)]) -> Plan {
+  var plan = works(mixers, tanks)
+  for (recipe, time) in batches { add(edit plan, recipe, time, [free, free]) }
+  plan
+}
