@@ -1,6 +1,7 @@
 // What one more tank would do for a plan.
 import ./outcome { Outcome, Totals }
 import ./plan { Plan }
+import ./promises { is_harmed }
 import ./steering { Steering, best_of }
 import ./units { BatchId, VesselId }
 
@@ -46,25 +47,44 @@ pub fn added_tank(plan: Plan, enlarged: Plan) -> VesselId? {
   enlarged.vessels.keys().first_where(id => not plan.vessels.has(id))
 }
 
-// A tank that the plant already has, and that could do the new one's work at least as well.
+// The topmost tank that the plant already has, and that could do the new one's work at least as
+// well.
 pub fn spare(plan: Plan, enlarged: Plan) -> VesselId? {
+  // Using it instead harms no batch, and doesn't delay the end of a plan that finishes.
+  claim if result is some(tank) {
+    previewed = Outcome(enlarged)
+    added_tank(plan, enlarged) is some(added)
+      and using_instead(enlarged, previewed, added, tank) is some(trial)
+      and (every id: BatchId { not is_harmed(enlarged, trial, id) })
+      and (if previewed.stalls.is_empty() { Totals(trial).last_move <= previewed.totals.last_move })
+  }
+
   added = try added_tank(plan, enlarged)
   outcome = Outcome(enlarged)
-  users = tank_stages(enlarged).filter(((batch, stage)) => {
-    enlarged.batch(batch).route[stage] == added or outcome.vessel(batch, stage) == added
-  })
-
-  if users.is_empty() { return none }
+  if users(enlarged, outcome, added).is_empty() { return none }
 
   plan.vessels_of(:tank).first_where(tank => {
-    var trial = copy enlarged
-    for (batch, stage) in users {
-      if not trial.set_vessel(batch, stage, tank) { return false }
-    }
-
-    // Otherwise other first-free stages could take it.
-    trial.remove_vessel(added)
+    trial = using_instead(enlarged, outcome, added, tank) else return false
     Totals(trial).trouble() <= outcome.totals.trouble()
+  })
+}
+
+// The plan without the added tank, and with its stages pinned to another. Returns none if that one
+// can't do them all.
+fn using_instead(enlarged: Plan, outcome: Outcome, added: VesselId, tank: VesselId) -> Plan? {
+  var trial = copy enlarged
+  for (batch, stage) in users(enlarged, outcome, added) {
+    if not trial.set_vessel(batch, stage, tank) { return none }
+  }
+
+  // Otherwise other first-free stages could take it.
+  trial.remove_vessel(added)
+  trial
+}
+
+fn users(plan: Plan, outcome: Outcome, tank: VesselId) -> List<(BatchId, Int)> {
+  tank_stages(plan).filter(((batch, stage)) => {
+    plan.batch(batch).route[stage] == tank or outcome.vessel(batch, stage) == tank
   })
 }
 

@@ -3,6 +3,7 @@ import ./drawn { Draw, drawn_plan, fixed_draws, losses }
 import ./fixtures {
   blue, circle_of_three, green, mixer_1, mixer_2, plan_with, queue_for_the_tank, red, tank_1,
 }
+import ./tally { finishes, harmed_batches }
 
 fn enlarge(plan: Plan) -> Plan { add(plan) else panic("the plant is full") }
 
@@ -131,4 +132,54 @@ test "a tank that's said to do as well does so in the plant as it is" {
   }
 
   expect count > 0
+}
+
+// When the last batch is canned, or none if some batch never is.
+fn finish(plan: Plan) -> Int? {
+  outcome = Outcome(plan)
+  if not plan.batches.all((id, _) => finishes(plan, outcome, id)) { return none }
+  outcome.stays.filter_map(stay => stay.exit?.span.to).max()
+}
+
+type Verdict = unused | unable | more_trouble | harms_a_batch | finishes_later | does_as_well
+
+// The README's conditions, tried in the plant as it is.
+fn judge(plan: Plan, enlarged: Plan, tank: VesselId) -> Verdict {
+  outcome = Outcome(enlarged)
+  var trial = copy plan, is_used = false
+  for id, batch in enlarged.batches {
+    for stage, pin in batch.route {
+      used = (if pin is none { outcome.vessel(id, stage) } else { pin }) else continue
+      if plan.vessels.has(used) { continue }
+      if not trial.set_vessel(id, stage, tank) { return :unable }
+      is_used = true
+    }
+  }
+
+  if not is_used { return :unused }
+  if Totals(trial).trouble() > outcome.totals.trouble() { return :more_trouble }
+  if not harmed_batches(enlarged, trial).is_empty() { return :harms_a_batch }
+  if finish(enlarged) is some(end) and (finish(trial) else Int.max_value()) > end {
+    return :finishes_later
+  }
+
+  :does_as_well
+}
+
+fn check_spare(plan: Plan) -> List<Verdict> {
+  enlarged = enlarge(plan)
+  tanks = plan.vessels_of(:tank)
+  verdicts = tanks.map(tank => judge(plan, enlarged, tank))
+  expect spare(plan, enlarged) == verdicts.find(:does_as_well).map(place => tanks[place])
+  verdicts
+}
+
+test "the topmost tank that passes every condition is named, or else none is" (draw: Draw) {
+  _ = check_spare(drawn_plan(draw))
+}
+
+test "the fixed draws' tanks are judged rightly, and fail each of the conditions" {
+  set_time_limit(120s)
+  verdicts = fixed_draws().flat_map(draw => check_spare(drawn_plan(draw)))
+  expect Verdict.all.filter(verdict => not verdicts.has(verdict)) == []
 }
