@@ -66,7 +66,8 @@ The brief leaves these open, and the page decides them as follows.
 - Freeing a stage never does better than pinning it to the vessel that it would take. So a fix only frees one in a plan that has first-free stages already, and otherwise moves it.
 - A stage that's added to an existing batch, or whose vessel is removed or can no longer do it, becomes first free in the same Undo step.
 - A stuck batch waits on the batch in each vessel that would do for it. A **circle** is a group of stuck batches that wait only on each other, with no smaller such group inside it. Every other stuck batch is listed behind each circle that its waits lead to.
-- **The previewed tank** can do every tank stage, and keeping it adds it to each limited one's vessels. The preview names the first-free stages that take it, with the pinned ones that it moves. An existing tank is only said to do as well if it can do all of those, and pinning them to it is no worse. That's judged by the number of stuck batches, then the number of overlong holds, then the total wait, and last the finish. So it may still finish later, or spoil a different mix.
+- **The previewed tank** can do every tank stage, and keeping it adds it to each limited one's vessels. The preview names the first-free stages that take it, with the pinned ones that it moves.
+- **An existing tank is only said to do as well** if it can do all of those stages, and pinning them to it is no worse than the plan as it's previewed. It must harm no batch, and if the preview cans every batch, it must finish no later. It must also rank no lower by the number of stuck batches, then the number of overlong holds, then the total wait, and last the finish. The topmost tank that passes is named.
 
 ## Harm
 
@@ -112,6 +113,7 @@ This is harm as it's defined above, so it only covers batches that were already 
 
 - **The list of harmed batches** has every batch that a change harms, once and lowest number first, and no other (harm.stet).
 - **A batch that the + button adds harms no other** (placing.stet). That's because each place is checked against that list on every press. The new batch may itself be held too long, or get stuck.
+- **A tank that's said to do as well as a new one** harms no batch, against the preview, and doesn't delay the end of a preview that finishes (extra_tank.stet). That's because each tank is checked for both. Making the plan that uses it instead, and adding up when a plan ends, are only tested.
 
 ### Edits
 
@@ -141,7 +143,7 @@ Generated plans have 1 to 4 pumps, up to 12 batches of up to 8 stages, and their
 - The searches for vessels, for the new tank's stages and for fixes. They try one change at a time, so they can miss a better plan. They put fewer stuck batches first, then fewer overlong holds, so a preview can add waiting time. A batch that's held too long at two stages counts twice there, and once in the figures.
 - That a fix, for a circle or for a mix that's held too long, is one change that ends it. No batch that wasn't stuck gets stuck, or is held too long at a stage where it wasn't, though it may wait longer, and its preview then says so. The search takes the best change to the first six batches that a problem names, and only tries the others if none of those works.
 - That a batch keeps its vessels, or else becomes first free, when its own recipe's stages are changed. That a new batch is pinned, that limits are otherwise kept through edits, that a renamed vessel stays out of service, and that vessels' names differ.
-- That the previewed tank can do every tank stage, that an existing tank which is said to do as well is in service and is no worse by the measure above, and that a plan which an earlier page saved has all its vessels in service and is charted as it was.
+- That the previewed tank can do every tank stage, that the tank which is said to do as well is the topmost that passes every condition above, and that a plan which an earlier page saved has all its vessels in service and is charted as it was.
 - Everything on the page: its drawings, words, dragging, undo and saving.
 
 ## Stet's parts

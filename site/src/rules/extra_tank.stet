@@ -1,4 +1,5 @@
 // What one more tank would do for a plan.
+import ./harm { harms }
 import ./outcome { Outcome, Totals }
 import ./plan { Plan }
 import ./promises { is_harmed }
@@ -65,7 +66,10 @@ pub fn spare(plan: Plan, enlarged: Plan) -> VesselId? {
 
   plan.vessels_of(:tank).first_where(tank => {
     trial = using_instead(enlarged, outcome, added, tank) else return false
-    Totals(trial).trouble() <= outcome.totals.trouble()
+    totals = Totals(trial)
+    totals.trouble() <= outcome.totals.trouble()
+      and (not outcome.stalls.is_empty() or totals.last_move <= outcome.totals.last_move)
+      and harms(enlarged, trial).is_empty()
   })
 }
 
