@@ -1,8 +1,11 @@
 import json
-import test_tabs { css, open_tab, role, wait }
-import ./rules/choices { black_on_disperser_b }
-import ./rules/fixtures { mixer_2, queue_for_the_tank }
+import test_tabs { BrowserTab, css, open_tab, role, wait }
+import ./pages { open_with }
+import ./rules/choices { black_on_disperser_b, vessel_id, works }
+import ./rules/fixtures { mixer_2, queue_for_the_tank, red }
+import ./rules/plan { Plan }
 import ./rules/recipe { Name }
+import ./rules/trades { add, free }
 
 with test_tabs
 
@@ -103,4 +106,49 @@ test "a file that breaks a limit, or has an empty or unsuitable one, is turned d
   tab.add_file("black.json", "application/json", text.bytes)
   tab.type(css("input[type=file]"), "black.json")
   expect tab.stored(:local, "plan") == text
+}
+
+// A plan's file, with its first two vessels, recipes or batches swapped.
+fn swapped(text: Str, part: Str) -> Text {
+  var file = json.try_decode<json.Tree>(text) else panic("that isn't JSON")
+  _ = file.edit_at([part], entries => if edit entries is :list(items) { items.swap(0, 1) })
+  json.encode(file)
+}
+
+fn download(tab: BrowserTab) -> Text {
+  tab.click("Download the plan")
+  tab.downloads()[0].body.utf8_lossy()
+}
+
+fn replace_with(tab: BrowserTab, file: Str) {
+  tab.add_file("plan.json", "application/json", file.bytes)
+  tab.type(css("input[type=file]"), "plan.json")
+  tab.click("Replace")
+}
+
+// The top lane, the time that vessels are blocked, and the late starts.
+fn top_lane_and_waits(tab: BrowserTab) -> List<Text> {
+  [tab.texts(css(".vessel-name"))[0]] + tab.texts(css(".figures strong"))[1..3]
+}
+
+test "a file that only has its vessels in another order replaces the plan, in one step" {
+  // Tank 1 is listed after both mixers.
+  var mine = works(2, 2)
+  mine.remove_vessel(vessel_id(mine, "Tank 1"))
+  _ = mine.rename_vessel(vessel_id(mine, "Tank 2"), "Tank 1")
+  add(edit mine, red, "06:00", [free, free])
+  add(edit mine, red, "06:00", ["Mixer 1", "Tank 1"])
+  tab = open_with(mine)
+  expect top_lane_and_waits(tab) == ["Mixer 1", "40 min", "40 min"]
+
+  file = swapped(download(tab), "vessels")
+  replace_with(tab, file)
+  expect top_lane_and_waits(tab) == ["Mixer 2", "1 h 20 min", "0 min"]
+  tab.click("Undo")
+  expect top_lane_and_waits(tab) == ["Mixer 1", "40 min", "40 min"] and tab.is_disabled("Undo")
+  tab.click("Redo")
+  expect top_lane_and_waits(tab) == ["Mixer 2", "1 h 20 min", "0 min"]
+  tab.reload()
+  expect top_lane_and_waits(tab) == ["Mixer 2", "1 h 20 min", "0 min"]
+  expect tab.stored(:local, "plan") == file
 }
