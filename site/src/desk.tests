@@ -152,3 +152,36 @@ test "a file that only has its vessels in another order replaces the plan, in on
   expect top_lane_and_waits(tab) == ["Mixer 2", "1 h 20 min", "0 min"]
   expect tab.stored(:local, "plan") == file
 }
+
+test "after Replace, the plan that's saved is exactly the file's" {
+  tab = open_with(queue_for_the_tank())
+  file = swapped(download(tab), each("vessels", "recipes", "batches"))
+  replace_with(tab, file)
+  expect tab.stored(:local, "plan") == file
+  tab.click("Undo")
+  expect tab.stored(:local, "plan") == json.encode(queue_for_the_tank())
+}
+
+test "that's so too if the file has the plan that's shown, which couldn't be saved before" {
+  tab = open_with(queue_for_the_tank())
+  tab.set_storage_full(true)
+  tab.click("Add a batch of Blue")
+  file = download(tab)
+  expect tab.stored(:local, "plan") != file
+
+  tab.set_storage_full(false)
+  replace_with(tab, file)
+  expect tab.stored(:local, "plan") == file
+}
+
+test "another tab's reordering is a change like any other" {
+  tab = open_tab("/")
+  tab.click("Preview one more tank")
+  tab.store(:local, "plan", swapped(json.encode(Example.busy_day.plan()), "recipes"))
+  expect tab.count(css("#preview")) == 0 and tab.texts(css(".recipe h3"))[0].starts_with("Cobalt")
+
+  // It's no longer an example, so it isn't replaced without a question.
+  tab.click("Examples")
+  tab.click("Two vessels try to trade")
+  expect tab.is_visible("Replace your plan?")
+}

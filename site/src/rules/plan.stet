@@ -71,6 +71,11 @@ pub type Plan {
 
 pub Plan is Json
 
+// The page takes a plan that's equal to the last one to be unchanged, so nothing may tell them apart.
+pub proof fn equal_plans_are_the_same(one: Plan, other: Plan) {
+  claim (one == other) == identical(one, other)
+}
+
 pub fn Plan.new() -> Plan {
   var vessels = Map<VesselId, Vessel>()
   vessels[1] = Vessel { name: "Mixer 1", kind: :mixer }
