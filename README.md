@@ -16,6 +16,7 @@ It's written in Stet, whose pages are experimental. It has only been tried in Ch
 - **Preview one more tank** draws the chart with it, beside the old figures, to keep or discard. **Preview all first free** does the same for making every stage first free. **Find a fix** previews one change that ends a problem: it moves, pins or frees a stage, or delays a batch.
 - **Play**, or press the time axis, to see what's in each vessel at any minute.
 - **New recipe** and **Plant** describe your own works, including which vessels each stage is limited to, and which are **in service**. The plan is saved in the browser, and can be downloaded and opened as a file. No two vessels may share a name.
+- **Opening a file** replaces the plan with exactly the file's, as one Undo step, even if only the order of its vessels, recipes or batches differs.
 - **Unsaved work.** The page asks before Escape or a reload loses a recipe's changes, and before a reload loses a preview. If another tab changes a recipe that you're editing, yours is saved as a new one. If another tab's change ends a preview, the page says so.
 - **A saved plan that can't be read** is offered as a download, byte for byte. The offer stays through edits and reloads, until you dismiss it, which deletes that text.
 
@@ -123,6 +124,7 @@ These are in plan.stet. They're about due times and pins, and not about where ot
 - **Adding, moving or removing a batch** changes no other batch's due time or pins. Nor does changing or deleting another recipe.
 - **A vessel is removed** unless it's the last of its kind, or the only one in service that can do some stage. The stages that were pinned to it become first free, and no other pin changes.
 - **A vessel is taken out of service (rule 7)** unless it's the only one in service that can do some stage, and the stages that were pinned to it become first free. It can always be put back. Neither step changes a recipe, a due time, any other pin, whether another vessel is in service, or any vessel's name, kind or place in the order.
+- **A plan only counts as unchanged** if it's the same in every way, including its order (`is_same_as`). That the page asks this, and doesn't use `==`, is only tested.
 
 ### Where the proofs stop
 

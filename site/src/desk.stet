@@ -61,8 +61,10 @@ pub fn catch_up() { @held = none }
 pub fn commit(next: Plan) {
   if @is_previewing {
     @preview = next
-  } else if next != @saved.value {
+  } else if not next.is_same_as(@saved.value) {
     @history.record(@saved.value)
+    @saved.set(next)
+  } else if @saved.has_failed {
     @saved.set(next)
   }
 }
@@ -120,7 +122,7 @@ fn follow_other_tab() {
   @history.clear()
 
   // A tab that replaces an unreadable save writes the same plan that this one has.
-  if not @is_previewing or @previewed_from == @saved.value { return }
+  if not @is_previewing or @previewed_from?.is_same_as(@saved.value) == true { return }
 
   discard_preview()
 

@@ -3,7 +3,6 @@ import test_tabs { BrowserTab, css, open_tab, role, wait }
 import ./pages { open_with }
 import ./rules/choices { black_on_disperser_b, vessel_id, works }
 import ./rules/fixtures { mixer_2, queue_for_the_tank, red }
-import ./rules/plan { Plan }
 import ./rules/recipe { Name }
 import ./rules/trades { add, free }
 

@@ -16,7 +16,7 @@ import ./rules/plan { Plan }
 action replace_plan(next: Plan) {
   skip if running
 
-  if not Example.all.any(example => example.plan() == desk.plan) {
+  if not Example.all.any(example => example.plan().is_same_as(desk.plan)) {
     detail = "Your vessels, recipes and batches will all be replaced."
     if not await dialog.confirm("Replace your plan?", detail: detail, accept: "Replace") { return }
   }

@@ -43,7 +43,7 @@ pub view UnreadNotice() {
 
   <div class="alert warning" role="alert">
     <p>
-      if desk.is_unreadable and desk.saved_plan == Example.busy_day.plan() {
+      if desk.is_unreadable and desk.saved_plan.is_same_as(Example.busy_day.plan()) {
         "The plan saved in this browser couldn’t be read, so this is an example."
       } else {
         "A plan that was saved in this browser couldn’t be read."

@@ -71,9 +71,16 @@ pub type Plan {
 
 pub Plan is Json
 
-// The page takes a plan that's equal to the last one to be unchanged, so nothing may tell them apart.
-pub proof fn equal_plans_are_the_same(one: Plan, other: Plan) {
-  claim (one == other) == identical(one, other)
+// Use this to ask whether a plan has changed. == ignores a Map's order, and the vessels' order
+// decides which one a first-free stage takes.
+pub fn Plan.is_same_as(self, other: Plan) -> Bool {
+  claim result == identical(self, other)
+
+  proof maps_go_by_entries()
+  self == other
+    and @vessels.keys() == other.vessels.keys()
+    and @recipes.keys() == other.recipes.keys()
+    and @batches.keys() == other.batches.keys()
 }
 
 pub fn Plan.new() -> Plan {
