@@ -16,6 +16,7 @@ It's written in Stet, whose pages are experimental. It has only been tried in Ch
 - **Preview one more tank** draws the chart with it, beside the old figures, to keep or discard. **Preview all first free** does the same for making every stage first free. **Find a fix** previews one change that ends a problem: it moves, pins or frees a stage, or delays a batch.
 - **Play**, or press the time axis, to see what's in each vessel at any minute.
 - **New recipe** and **Plant** describe your own works, including which vessels each stage is limited to, and which are **in service**. The plan is saved in the browser, and can be downloaded and opened as a file. No two vessels may share a name.
+- **A vessel's label,** on the chart and on the floor, is its whole name if that fits in three lines, or two in a lane that's out of service. Otherwise "…" marks each cut, and pointing at it or tapping it gives the whole name. A cut keeps what tells the name from the others. If even that won't fit, the label begins with the vessel's place from the top, as in "#3".
 - **Opening a file** replaces the plan with exactly the file's, as one Undo step, even if only the order of its vessels, recipes or batches differs.
 - **Unsaved work.** The page asks before Escape or a reload loses a recipe's changes, and before a reload loses a preview. If another tab changes a recipe that you're editing, yours is saved as a new one. If another tab's change ends a preview, the page says so.
 - **A saved plan that can't be read** is offered as a download, byte for byte. The offer stays through edits and reloads, until you dismiss it, which deletes that text.
@@ -82,6 +83,7 @@ A change **harms** a batch that's already in the plan if the batch gets stuck wh
 
 - The new tank only takes stages that need a tank, so it can't break a circle that's all mixers. Its search may miss two moves that only help together. First-free stages take it even where that makes the plan worse.
 - "Who waits for whom" only lists finished mixes. A batch that starts late says by how much, and only says who had the vessels if its first stage is first free.
+- Names that differ only in their spaces, such as `Tank 1` and `Tank  1`, are accepted, and can read the same.
 - Batches that never start have a row each, but only a few rows show at once, and the rest scroll.
 - The page as it was before first-free stages can't read a plan that has one, and drops any limits.
 - The page as it was before vessels could be out of service puts them all back in.
@@ -132,7 +134,7 @@ These are in plan.stet. They're about due times and pins, and not about where ot
 - Each edit is proved by itself. That a drop, a key, a menu, + or a preview makes the right edits, and no others, is only tested. So is that a move to a vessel that can do the stage is accepted.
 - A saved or opened plan is checked as it's read, against the rules under "After any edit".
 - The code that explains the waits, dates the circles and adds up the totals isn't proved to return. A panic there would give no chart, and not a wrong one.
-- `stet prove` lists `move_time`, `exit_time`, `expiry`, `can_remove` and `Outcome.new` as assumed to return. The functions whose claims name them make those same calls.
+- `stet prove` lists `move_time`, `exit_time`, `expiry`, `can_remove`, `using_instead`, `Totals.new` and `Outcome.new` as assumed to return. The functions whose claims name them make those same calls.
 
 ## What's only tested
 
@@ -146,7 +148,7 @@ Generated plans have 1 to 4 pumps, up to 12 batches of up to 8 stages, and their
 - That a fix, for a circle or for a mix that's held too long, is one change that ends it. No batch that wasn't stuck gets stuck, or is held too long at a stage where it wasn't, though it may wait longer, and its preview then says so. The search takes the best change to the first six batches that a problem names, and only tries the others if none of those works.
 - That a batch keeps its vessels, or else becomes first free, when its own recipe's stages are changed. That a new batch is pinned, that limits are otherwise kept through edits, that a renamed vessel stays out of service, and that vessels' names differ.
 - That the previewed tank can do every tank stage, that the tank which is said to do as well is the topmost that passes every condition above, and that a plan which an earlier page saved has all its vessels in service and is charted as it was.
-- Everything on the page: its drawings, words, dragging, undo and saving.
+- Everything on the page: its drawings, labels, words, dragging, undo and saving.
 
 ## Stet's parts
 

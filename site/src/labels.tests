@@ -105,6 +105,9 @@ test "a name is whole where it fits, and otherwise pointing at it gives the rest
     wait(1s)
     expect tab.texts(role(:tooltip)) == [name]
     tab.hover(css("h1"))
+    tab.tap(css(selector))
+    expect tab.has_text(css(".toast"), name)
+    tab.click("Dismiss")
     wait(1s)
   }
 }

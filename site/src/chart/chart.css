@@ -8,9 +8,14 @@
   display: flex; align-items: center; gap: 0.5rem; margin: 0; padding: 0 0.25rem 0 1rem;
   border-top: 1px solid var(--border); color: var(--muted-foreground); font-size: 0.75rem;
 }
-.lane-names span { display: block; overflow: hidden; max-height: 2.5em; line-height: 1.25; overflow-wrap: anywhere; }
+.lane-names span { display: block; line-height: 1.25; }
 .lane-names .never { border: 0; color: var(--alarm); }
-.lane-names .vessel-name span { color: var(--foreground); font-size: 0.85rem; font-weight: 600; }
+.lane-names .vessel-name div { flex: 1; min-width: 0; }
+/* Three lines fit a lane, even where text is enlarged. Digits have the widths that were measured. */
+.lane-names .vessel-name span {
+  color: var(--foreground); font-size: 0.85rem; font-weight: 600;
+  font-variant-numeric: normal; line-height: 17px; white-space: nowrap;
+}
 .lane-names .vessel-name.out span { color: inherit; }
 .lane-names small { display: block; font-size: 0.68rem; line-height: 1.25; white-space: nowrap; }
 

@@ -3,6 +3,7 @@ import browser
 import icons { Icon }
 import ../desk
 import ../floor/playhead
+import ../labels
 import ../rules/clock
 import ../rules/units { VesselId }
 import ../symbols { KindIcon }
@@ -51,9 +52,12 @@ pub view Chart() {
 }
 
 view LaneNames() {
+  live names = labels.fitted(:chart)
+
   <ul class="lane-names" aria-label="Lanes">
     for id in @lanes.vessels {
       vessel = desk.plan.vessels.get(id) else continue
+      label = @names.label(id)
       <li
         class="vessel-name"
         class.trial={is_on_trial(id)}
@@ -62,7 +66,16 @@ view LaneNames() {
       >
         <KindIcon kind={vessel.kind}/>
         <div>
-          <span>{vessel.name}</span>
+          <span
+            data-tip={label.tip}
+            tabindex={label.tip.map(_ => 0)}
+            on.pointerup={labels.show_if_tapped(label.tip, event)}
+          >
+            for index, line in label.lines key index {
+              if index > 0 { <br/> }
+              {line}
+            }
+          </span>
           if not vessel.in_service { <small>"out of service"</small> }
         </div>
       </li>

@@ -2,11 +2,12 @@
 // above them and a pipe for each pump below.
 import icons { Icon }
 import ../desk
+import ../labels
 import ../rules/clock
 import ../rules/units { VesselId }
 import ./playhead
 import ./scene { Flow }
-import ./vessels { Cans, VesselDrawing }
+import ./vessels { Cans, Rows, VesselDrawing, line_height }
 
 const column_width = 104
 const lid_y = 76
@@ -47,12 +48,15 @@ pub view Floor() {
 }
 
 view Drawing() {
+  live names = labels.fitted(:floor(column_width - 6))
+
   width = (@order.size + 1) * column_width
-  label_y = pipe_y(desk.plan.pumps) + 12
+  name_y = pipe_y(desk.plan.pumps) + 12
+  rows = Rows { name_y, caption_y: name_y + @names.tallest * line_height + 4 }
 
   <svg
     id="floor"
-    viewBox="0 0 {width} {label_y + 22}"
+    viewBox="0 0 {width} {rows.caption_y + 6}"
     style.min-width="{width - 3 * column_width}px"
     role="img"
     aria-label="The vessels and their contents"
@@ -72,7 +76,13 @@ view Drawing() {
     for flow in scene.flows(desk.outcome, playhead.minute) { <Stream flow={flow}/> }
     for id in @order {
       held = scene.contents(desk.plan, desk.outcome, id, playhead.minute)
-      <VesselDrawing vessel={desk.plan.vessel(id)} held={held} x={center(id)} label_y={label_y}/>
+      <VesselDrawing
+        vessel={desk.plan.vessel(id)}
+        label={@names.label(id)}
+        held={held}
+        x={center(id)}
+        rows={rows}
+      />
       mix = held else continue
       for next in mix.awaits {
         <WaitArrow
@@ -84,7 +94,7 @@ view Drawing() {
         />
       }
     }
-    <Cans x={center(none)} label_y={label_y} canned={scene.canned(desk.outcome, playhead.minute)}/>
+    <Cans x={center(none)} rows={rows} canned={scene.canned(desk.outcome, playhead.minute)}/>
   </svg>
 }
 

@@ -7,6 +7,7 @@ g { --steel: light-dark(#4c4943, #aaa59c); }
 .can { fill: var(--border); stroke: var(--steel); }
 
 text { fill: var(--foreground); font-size: 13px; font-weight: 600; text-anchor: middle; }
+.name { font-variant-numeric: normal; pointer-events: bounding-box; }
 .caption { fill: var(--muted-foreground); font-size: 12px; font-weight: 400; }
 .out, .out g { --steel: light-dark(#b4afa6, #5d5953); }
 .out .inside { fill: color-mix(in srgb, var(--foreground) 10%, var(--card)); }

@@ -1,19 +1,25 @@
 // The things that stand on the floor. Each is drawn around x = 0, and then moved to its column.
 import ../desk
+import ../labels
 import ../rules/plan { Vessel }
 import ../rules/recipe { Kind }
 import ../rules/units { BatchId }
+import ../shortening { Label }
 import ./playhead
 import ./scene { Contents }
 
 const most_cans_drawn = 12
+pub const line_height = 16
+
+// The baselines of the names' first lines, and of the captions under the longest name.
+pub data Rows { name_y: Int, caption_y: Int }
 
 table outline(kind: Kind) -> Literal {
   :mixer => "M -36 88 H 36 V 150 L 6 172 H -6 L -36 150 Z"
   :tank  => "M -36 98 C -36 78 36 78 36 98 V 157 C 36 177 -36 177 -36 157 Z"
 }
 
-pub view VesselDrawing(vessel: Vessel, held: Contents?, x: Int, label_y: Int) {
+pub view VesselDrawing(vessel: Vessel, label: Label, held: Contents?, x: Int, rows: Rows) {
   idle = if vessel.in_service { "empty" } else { "out of service" }
 
   <g
@@ -32,8 +38,17 @@ pub view VesselDrawing(vessel: Vessel, held: Contents?, x: Int, label_y: Int) {
       <rect class="plate" x="-18" y="110" width="36" height="21" rx="5"/>
       <text class="batch" y="125">"B{mix.batch}"</text>
     }
-    <text class="name" y={label_y}>{shortened(vessel.name)}</text>
-    <text class="caption" y={label_y + 16}>{shortened(held?.caption else idle)}</text>
+    <text
+      class="name"
+      data-tip={label.tip}
+      tabindex={label.tip.map(_ => 0)}
+      on.pointerup={labels.show_if_tapped(label.tip, event)}
+    >
+      for index, line in label.lines key index {
+        <tspan x="0" y={rows.name_y + index * line_height}>{line}</tspan>
+      }
+    </text>
+    <text class="caption" y={rows.caption_y}>{shortened(held?.caption else idle)}</text>
   </g>
 }
 
@@ -68,7 +83,7 @@ view Agitator(is_turning: Bool) {
   </g>
 }
 
-pub view Cans(canned: List<BatchId>, x: Int, label_y: Int) {
+pub view Cans(canned: List<BatchId>, x: Int, rows: Rows) {
   <g transform="translate({x} 0)">
     <rect class="agitator" x="-40" y="168" width="80" height="5" rx="2"/>
     for place, batch in canned[max(0, canned.size - most_cans_drawn)..] key batch {
@@ -77,7 +92,7 @@ pub view Cans(canned: List<BatchId>, x: Int, label_y: Int) {
         <rect y="5" width="22" height="14" fill={desk.plan.recipe_of(batch).paint.color}/>
       </g>
     }
-    <text class="name" y={label_y}>"Canned"</text>
-    <text class="caption" y={label_y + 16}>"{canned.size} of {desk.plan.batches.size}"</text>
+    <text class="name" y={rows.name_y}>"Canned"</text>
+    <text class="caption" y={rows.caption_y}>"{canned.size} of {desk.plan.batches.size}"</text>
   </g>
 }
