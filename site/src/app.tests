@@ -1,5 +1,5 @@
 import test_tabs { css, open_tab }
-import ./pages { open_with, saved_plan }
+import ./pages { Readings, figures, open_with, saved_plan }
 import ./rules/examples { Example }
 import ./rules/fixtures { largest_plan }
 
@@ -9,8 +9,16 @@ test "the page opens on a busy day" {
   tab = open_tab("/")
   expect tab.texts(css(".lane-names li"))
     == ["Mixer 1", "Mixer 2", "Mixer 3", "Tank 1", "Tank 2", "Pump 1", "Not started"]
-  expect tab.texts(css(".figures strong"))
-    == ["Never", "2 h 10 min + ∞", "10 min", "2 batches", "2 batches"]
+  expect tab.texts(css(".figures dt"))
+    == ["All canned by", "Vessels blocked", "Late starts", "Held too long", "Stuck"]
+  expect figures(tab) == Readings {
+    canned_by: "Never",
+    blocked: "2 h 10 min + ∞",
+    late: "10 min",
+    held_too_long: "2 batches",
+    stuck: "2 batches",
+  }
+
   expect tab.texts(css(".stalled")) == ["B6 waits for B7", "B7 waits for B6"]
 }
 

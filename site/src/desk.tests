@@ -1,6 +1,6 @@
 import json
 import test_tabs { BrowserTab, css, open_tab, role, wait }
-import ./pages { open_with }
+import ./pages { figures, open_file, open_with }
 import ./rules/choices { black_on_disperser_b, vessel_id, works }
 import ./rules/fixtures { mixer_2, queue_for_the_tank, red }
 import ./rules/recipe { Name }
@@ -54,22 +54,19 @@ test "a damaged save is reported" {
 test "a downloaded plan opens again, and any other file is turned down" {
   tab = open_tab("/")
   tab.click("Add a batch of Ochre epoxy")
-  tab.click("Download the plan")
+  file = download(tab)
 
   other = open_tab("/", browser: "laptop")
-  other.add_file("plan.json", "application/json", tab.downloads()[0].body)
-  other.add_file("notes.json", "application/json", "[]".bytes)
-  other.type(css("input[type=file]"), "notes.json")
+  open_file(other, "notes.json", "[]")
   expect other.is_visible("notes.json isn’t a plan that this page can read.")
-  other.type(css("input[type=file]"), "plan.json")
+  open_file(other, "plan.json", file)
   expect other.stored(:local, "plan") == tab.stored(:local, "plan") and other.is_visible("B8 Warm")
 }
 
 test "a file with two vessels of one name is turned down" {
   tab = open_tab("/")
   text = json.encode(queue_for_the_tank()).replace("Mixer 2", "Mixer 1")
-  tab.add_file("twins.json", "application/json", text.bytes)
-  tab.type(css("input[type=file]"), "twins.json")
+  open_file(tab, "twins.json", text)
   expect tab.stored(:local, "plan") is none
   expect tab.is_visible("twins.json has more than one vessel called Mixer 1.")
 }
@@ -81,8 +78,7 @@ test "a file may have just the vessel names that a rename would accept" {
     is_accepted = Name.of(name) is some(valid) and renamed.rename_vessel(mixer_2, valid)
 
     text = json.encode(queue_for_the_tank()).replace("Mixer 2", name)
-    tab.add_file("{index}.json", "application/json", text.bytes)
-    tab.type(css("input[type=file]"), "{index}.json")
+    open_file(tab, "{index}.json", text)
     expect (name, tab.is_visible("Edit Red")) == (name, is_accepted)
     if is_accepted { tab.click("Undo") }
   }
@@ -94,16 +90,14 @@ test "a file that breaks a limit, or has an empty or unsuitable one, is turned d
   for index, (right, wrong) in [
     ("[3,4,2]", "[3,1,2]"), ("[4]", "[]"), ("[4]", "[4,2]"), ("[4]", "[4,9]"),
   ] {
-    tab.add_file("{index}.json", "application/json", text.replace(right, wrong).bytes)
-    tab.type(css("input[type=file]"), "{index}.json")
+    open_file(tab, "{index}.json", text.replace(right, wrong))
     expect tab.is_visible("{index}.json isn’t a plan that this page can read.")
     tab.click("Dismiss")
     wait(1s)
   }
 
   expect tab.stored(:local, "plan") is none
-  tab.add_file("black.json", "application/json", text.bytes)
-  tab.type(css("input[type=file]"), "black.json")
+  open_file(tab, "black.json", text)
   expect tab.stored(:local, "plan") == text
 }
 
@@ -120,14 +114,13 @@ fn download(tab: BrowserTab) -> Text {
 }
 
 fn replace_with(tab: BrowserTab, file: Str) {
-  tab.add_file("plan.json", "application/json", file.bytes)
-  tab.type(css("input[type=file]"), "plan.json")
+  open_file(tab, "plan.json", file)
   tab.click("Replace")
 }
 
 // The top lane, the time that vessels are blocked, and the late starts.
 fn top_lane_and_waits(tab: BrowserTab) -> List<Text> {
-  [tab.texts(css(".vessel-name"))[0]] + tab.texts(css(".figures strong"))[1..3]
+  [tab.texts(css(".vessel-name"))[0], figures(tab).blocked, figures(tab).late]
 }
 
 test "a file that only has its vessels in another order replaces the plan, in one step" {

@@ -181,12 +181,24 @@ fn busy_day_with_b7_typed(time: Str) -> BrowserTab {
 }
 
 // The pointer's places are in the window, since a mouse doesn't follow a bar that moves.
-fn drag_straight(tab: BrowserTab, target: Str, down: F64) {
-  bar = tab.bounding_box(target)
-  (x, y) = (bar.x + bar.width / 2.0, bar.y + bar.height / 2.0)
+fn press_on(tab: BrowserTab, target: Str) -> (F64, F64) {
+  box = tab.bounding_box(target)
+  (x, y) = (box.x + box.width / 2.0, box.y + box.height / 2.0)
   tab.point_at(css("html"), x, y)
   tab.pointer_down()
-  for share in [0.5, 1.0] { tab.point_at(css("html"), x, y + down * share) }
+  (x, y)
+}
+
+fn drag_down(tab: BrowserTab, target: Str, pixels: F64) {
+  (x, y) = press_on(tab, target)
+  for share in [0.5, 1.0] { tab.point_at(css("html"), x, y + pixels * share) }
+  tab.pointer_up()
+}
+
+// The button comes up where it went down, whatever the page has put there meanwhile.
+fn click_in_place(tab: BrowserTab, target: Str) {
+  (x, y) = press_on(tab, target)
+  tab.point_at(css("html"), x, y)
   tab.pointer_up()
 }
 
@@ -194,20 +206,20 @@ fn due_time(tab: BrowserTab, batch: Int) -> Text { clock.moment(saved_plan(tab).
 
 test "a stage that's dragged straight down after a time is typed keeps its own due time" {
   tab = busy_day_with_b7_typed("18:00")
-  drag_straight(tab, "B5 Disperse", 54.0)
+  drag_down(tab, "B5 Disperse", 54.0)
   expect (due_time(tab, 7), due_time(tab, 5)) == ("18:00", "09:20")
   expect lane_of(tab, "#bar-5-0") == "Mixer 2"
 }
 
 test "a click on a stage after a time is typed selects its batch" {
   tab = busy_day_with_b7_typed("18:00")
-  drag_straight(tab, "B5 Disperse", 0.0)
+  click_in_place(tab, "B5 Disperse")
   expect due_time(tab, 7) == "18:00" and tab.texts(css(".inspector h2 .batch-tag")) == ["B5"]
 }
 
 test "one click on Close batch closes it after a time is typed" {
   tab = busy_day_with_b7_typed("06:00")
-  drag_straight(tab, "Close batch", 0.0)
+  click_in_place(tab, "Close batch")
   expect due_time(tab, 7) == "06:00" and tab.count(css(".inspector")) == 0
 }
 
@@ -236,7 +248,7 @@ test "a press after a typed time does just what it would have done after Enter" 
       tab.click("B7 Warm")
       tab.type("Due", time)
       if presses_enter { tab.press("enter") }
-      if index % 2 == 0 { drag_straight(tab, target, 0.0) } else { tab.tap(target) }
+      if index % 2 == 0 { click_in_place(tab, target) } else { tab.tap(target) }
       seen.push(effects(tab))
       tab.close()
     }
@@ -248,10 +260,10 @@ test "a press after a typed time does just what it would have done after Enter" 
 test "a press lands on something that the typed time takes away" {
   tab = busy_day_with_b7_typed("18:00")
   if each(true, false) {
-    drag_straight(tab, css(".circle li:first-child [aria-label='Show B6']"), 0.0)
+    click_in_place(tab, css(".circle li:first-child [aria-label='Show B6']"))
     expect tab.texts(css(".inspector h2 .batch-tag")) == ["B6"]
   } else {
-    drag_straight(tab, "Find a fix for B6 and B7", 0.0)
+    click_in_place(tab, "Find a fix for B6 and B7")
     expect tab.is_visible("The time that you typed has already ended this.")
   }
 

@@ -15,6 +15,33 @@ pub fn saved_plan(tab: BrowserTab) -> Plan {
   json.try_decode<Plan>(tab.stored(:local, "plan") else "") else panic("no plan is saved")
 }
 
+// This doesn't answer the question that the page may then ask.
+pub fn open_file(tab: BrowserTab, name: Str, text: Str) {
+  tab.add_file(name, "application/json", text.bytes)
+  tab.type(css("input[type=file]"), name)
+}
+
+// The figures above the chart.
+pub data Readings { canned_by: Text, blocked: Text, late: Text, held_too_long: Text, stuck: Text }
+
+pub fn figures(tab: BrowserTab) -> Readings { readings_in(tab, "strong") }
+
+// What a preview says under each figure, such as "was 2 h".
+pub fn former_figures(tab: BrowserTab) -> Readings { readings_in(tab, "small") }
+
+fn readings_in(tab: BrowserTab, tag: Str) -> Readings {
+  (labels, texts) = (tab.texts(css(".figures dt")), tab.texts(css(".figures {tag}")))
+  expect texts.size == labels.size
+  under = Map.of(List.filled_by(labels.size, i => i), i => (labels[i], texts[i]))
+  Readings {
+    canned_by: under["All canned by"],
+    blocked: under["Vessels blocked"],
+    late: under["Late starts"],
+    held_too_long: under["Held too long"],
+    stuck: under["Stuck"],
+  }
+}
+
 // This is read from the axis, whose labels are an hour apart in these tests.
 pub fn pixels_a_minute(tab: BrowserTab) -> F64 {
   labels = tab.bounding_boxes(css(".axis span"))

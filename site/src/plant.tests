@@ -1,5 +1,5 @@
 import test_tabs { BrowserTab, css }
-import ./pages { drawn_over, lane_of, open_with, saved_plan }
+import ./pages { drawn_over, figures, lane_of, open_file, open_with, saved_plan }
 import ./rules/choices {
   black_on_disperser_b, top_mixer_idle, triplet_tanks, vessel_id, with_vessel_out,
 }
@@ -62,11 +62,9 @@ fn toggle_service(tab: BrowserTab, vessel: Str) {
   tab.click("Done")
 }
 
-fn all_canned_by(tab: BrowserTab) -> Text { tab.texts(css(".figures strong"))[0] }
-
 test "the batches share the other tanks while one is out of service" {
   tab = open_with(triplet_tanks())
-  expect all_canned_by(tab) == "08:30"
+  expect figures(tab).canned_by == "08:30"
 
   toggle_service(tab, "Tank 1")
   expect ["#bar-1-1", "#bar-2-1"].map(bar => lane_of(tab, bar)) == ["Tank 2", "Tank 3"]
@@ -75,7 +73,7 @@ test "the batches share the other tanks while one is out of service" {
   ]
   expect drawn_over(tab, "#bar-3-0 .blocked") == (70, 85)
   expect drawn_over(tab, "#bar-3-0 .overdue") == (85, 110)
-  expect all_canned_by(tab) == "09:10"
+  expect figures(tab).canned_by == "09:10"
 }
 
 test "a tank stays out through a reload, and in its limit while the recipe is edited" {
@@ -96,18 +94,18 @@ test "a tank stays out through a reload, and in its limit while the recipe is ed
   expect not tab.is_checked("In service: Tank 1") and tab.is_checked("In service: Tank 2")
   tab.click("In service: Tank 1")
   tab.click("Done")
-  expect lane_of(tab, "#bar-1-1") == "Tank 1" and all_canned_by(tab) == "08:30"
+  expect lane_of(tab, "#bar-1-1") == "Tank 1" and figures(tab).canned_by == "08:30"
   expect tab.is_visible("Every batch gets through, and no mix is held too long.")
 }
 
 test "Undo gives a vessel its pins back, but ticking it again doesn't" {
   tab = open_with(top_mixer_idle())
   freed = top_mixer_idle().with_vessel(1, 0, none)
-  expect all_canned_by(tab) == "09:50"
+  expect figures(tab).canned_by == "09:50"
 
   toggle_service(tab, "Mixer 2")
   expect saved_plan(tab).batches == freed.batches
-  expect lane_of(tab, "#bar-1-0") == "Mixer 1" and all_canned_by(tab) == "09:50"
+  expect lane_of(tab, "#bar-1-0") == "Mixer 1" and figures(tab).canned_by == "09:50"
 
   tab.click("Undo")
   expect saved_plan(tab) == top_mixer_idle() and tab.is_disabled("Undo")
@@ -149,13 +147,11 @@ test "a vessel is still out in a downloaded plan, which is turned down if it's g
   text = tab.downloads()[0].body.utf8_lossy()
   (second, third) = (vessel_id(plan, "Mixer 2"), vessel_id(plan, "Mixer 3"))
   pinned = text.replace("\"route\":[{third},", "\"route\":[{second},")
-  tab.add_file("pinned.json", "application/json", pinned.bytes)
-  tab.type(css("input[type=file]"), "pinned.json")
+  open_file(tab, "pinned.json", pinned)
   expect tab.is_visible("pinned.json isn’t a plan that this page can read.")
   expect saved_plan(tab) == Example.busy_day.plan()
 
-  tab.add_file("plan.json", "application/json", text.bytes)
-  tab.type(css("input[type=file]"), "plan.json")
+  open_file(tab, "plan.json", text)
   expect saved_plan(tab) == plan and plan.is_out_of_service(second)
   expect tab.bounding_boxes(css(".bar")) == bars
 }

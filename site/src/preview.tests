@@ -1,5 +1,7 @@
 import test_tabs { css, open_tab, wait }
-import ./pages { drawn_over, lane_of, open_with, pixels_a_minute, saved_plan }
+import ./pages {
+  Readings, drawn_over, figures, former_figures, lane_of, open_with, pixels_a_minute, saved_plan,
+}
 import ./rules/choices {
   a_tank_left_for_red, all_free, twin_tanks, passing_place, with_vessel_out, works,
 }
@@ -15,9 +17,22 @@ test "a previewed tank is compared with the plan, and leaves no trace if it's di
   tab.click("Preview one more tank")
   expect tab.texts(css(".changes")) == ["B1’s Rest moves to Tank 2. B3’s Rest moves to Tank 2."]
   expect lane_of(tab, "#bar-1-1") == "Tank 2"
-  expect tab.texts(css(".figures strong")) == ["09:10", "40 min", "0 min", "None", "None"]
-  expect tab.texts(css(".figures small"))
-    == ["was 10:30", "was 2 h", "was 1 h", "was 2 batches", "no change"]
+  expect figures(tab) == Readings {
+    canned_by: "09:10",
+    blocked: "40 min",
+    late: "0 min",
+    held_too_long: "None",
+    stuck: "None",
+  }
+
+  expect former_figures(tab) == Readings {
+    canned_by: "was 10:30",
+    blocked: "was 2 h",
+    late: "was 1 h",
+    held_too_long: "was 2 batches",
+    stuck: "no change",
+  }
+
   expect tab.is_disabled("Preview one more tank") and tab.is_disabled("Add a batch of Red")
 
   tab.click("Discard")
@@ -75,7 +90,14 @@ test "a fix that ends two problems is preferred, and can be kept" {
 
   // B3 then goes second, and waits 20 minutes for the tank. B2 waits 10.
   expect tab.texts(css(".changes")) == ["B2 is due 2 h 30 min later, at 08:30."]
-  expect tab.texts(css(".figures strong")) == ["10:30", "30 min", "0 min", "None", "None"]
+  expect figures(tab) == Readings {
+    canned_by: "10:30",
+    blocked: "30 min",
+    late: "0 min",
+    held_too_long: "None",
+    stuck: "None",
+  }
+
   tab.click("Keep the fix")
   tab.reload()
   expect tab.is_visible("Every batch gets through, and no mix is held too long.")
@@ -190,7 +212,14 @@ test "first-free stages take the previewed tank, which joins their limit if it's
   expect tab.is_visible("Tank 3 can do every tank stage.")
   expect tab.texts(css(".changes, #harms")) == ["B3’s Rest uses Tank 3.", "No batch is harmed."]
   expect lane_of(tab, "#bar-3-1") == "Tank 3" and drawn_over(tab, "#bar-3-1").0 == 70
-  expect tab.texts(css(".figures strong")) == ["08:30", "10 min", "40 min", "None", "None"]
+  expect figures(tab) == Readings {
+    canned_by: "08:30",
+    blocked: "10 min",
+    late: "40 min",
+    held_too_long: "None",
+    stuck: "None",
+  }
+
   tab.click("Discard")
   expect saved_plan(tab) == twin_tanks()
 
@@ -203,12 +232,11 @@ test "first-free stages take the previewed tank, which joins their limit if it's
 
 test "making every stage first free is previewed, with the batch that pays for it" {
   tab = open_with(a_tank_left_for_red())
-  figures = tab.texts(css(".figures strong"))
-  expect (figures[0], figures[3]) == ("10:20", "None")
+  expect figures(tab).canned_by == "10:20" and figures(tab).held_too_long == "None"
 
   tab.click("Preview all first free")
   expect lane_of(tab, "#bar-2-0") == "Tank 2" and drawn_over(tab, "#bar-2-0").0 == 10
-  expect tab.texts(css(".figures strong"))[0] == "09:30"
+  expect figures(tab).canned_by == "09:30"
   expect tab.texts(css(".changes, #harms li")) == [
     "Every stage of every batch is first free.",
     "B3 is 1 h 25 min past its limit after Mix, where it was within it.",
@@ -233,7 +261,7 @@ test "a fix adds to the first-free preview, which says what stays pinned" {
 }
 
 test "a tank that's out of service isn't waited for, or said to do as well as a new one" {
-  expect open_with(passing_place()).texts(css(".figures strong"))[0] == "07:50"
+  expect figures(open_with(passing_place())).canned_by == "07:50"
 
   tab = open_with(with_vessel_out(passing_place(), "Tank 2"))
   expect tab.texts(css(".circle h3, .circle li")) == [
@@ -244,7 +272,7 @@ test "a tank that's out of service isn't waited for, or said to do as well as a 
 
   tab.click("Preview one more tank")
   expect tab.texts(css(".changes")) == ["B1’s Rest uses Tank 3."]
-  expect tab.texts(css(".figures strong"))[0] == "07:50"
+  expect figures(tab).canned_by == "07:50"
 
   tab.click("Keep the tank")
   kept = saved_plan(tab)
@@ -260,7 +288,7 @@ test "a tank that would spoil a mix for longer isn't said to do as well" {
     (blue, "06:00"),
   ]))
   tab.click("Preview one more tank")
-  expect tab.texts(css(".figures strong"))[0] == "09:10"
+  expect figures(tab).canned_by == "09:10"
   expect tab.texts(css(".changes")) == ["B1’s Rest uses Tank 3."]
   expect tab.texts(css(".held h3")) == ["B3 Red is held too long after Mix"]
   expect tab.has_text(css(".held"), "It waits 20 min")
@@ -269,7 +297,7 @@ test "a tank that would spoil a mix for longer isn't said to do as well" {
 test "nor is a tank that would finish later" {
   tab = open_with(all_free(2, 2, [(red, "06:30"), (red, "06:00"), (blue, "06:20")]))
   tab.click("Preview one more tank")
-  expect tab.texts(css(".figures strong"))[0] == "08:20"
+  expect figures(tab).canned_by == "08:20"
   expect tab.texts(css(".changes")) == ["B1’s Rest uses Tank 3."]
 }
 
@@ -279,7 +307,7 @@ test "a tank that breaks a circle as soon as a new one is said to do as well" {
   add(edit plan, blue, "06:00", ["Tank 1", "Mixer 1"])
   tab = open_with(plan)
   tab.click("Preview one more tank")
-  expect tab.texts(css(".figures strong"))[0] == "07:50"
+  expect figures(tab).canned_by == "07:50"
   expect tab.texts(css(".changes"))
     == ["B1’s Rest moves to Tank 3. Tank 2 would do as well as a new tank."]
 }

@@ -1,6 +1,6 @@
 import json
 import test_tabs { BrowserTab, css, wait }
-import ../pages { drawn_over, lane_of, open_with, pixels_a_minute, saved_plan }
+import ../pages { drawn_over, figures, lane_of, open_with, pixels_a_minute, saved_plan }
 import ../rules/choices {
   black_on_disperser_b, mill_works, top_mixer_idle, twin_tanks, vessel_id, with_vessel_out,
 }
@@ -198,7 +198,7 @@ test "a recipe is only dropped on a vessel that can do its first stage" {
   tab.pointer_up()
   expect saved_plan(tab) == black_on_disperser_b() and lane_of(tab, "#bar-1-1") == "Mill"
   expect drawn_over(tab, "#bar-1-1 .working") == (50, 110)
-  expect tab.texts(css(".figures strong"))[0] == "08:40"
+  expect figures(tab).canned_by == "08:40"
 
   point(tab, 80.0, 135.0)
   tab.pointer_down()

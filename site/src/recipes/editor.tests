@@ -1,7 +1,7 @@
 import json
 import random { Rng }
 import test_tabs { BrowserTab, css, open_tab, role }
-import ../pages { drawn_over, lane_of, open_with, saved_plan }
+import ../pages { drawn_over, figures, lane_of, open_with, saved_plan }
 import ../rules/choices {
   black, black_on_disperser_b, disperser_a, disperser_b, mill, vessel_id, with_vessel_out, works,
 }
@@ -201,8 +201,7 @@ test "a limit is lifted and set, and a stage that it shuts out becomes first fre
 
   tab.click("B1 Grind")
   tab.type("Vessel for Grind", "First free")
-  expect lane_of(tab, "#bar-1-1") == "Disperser B"
-    and tab.texts(css(".figures strong"))[0] == "08:30"
+  expect lane_of(tab, "#bar-1-1") == "Disperser B" and figures(tab).canned_by == "08:30"
 
   before = saved_plan(tab)
   tab.click("Edit Black")
@@ -211,7 +210,7 @@ test "a limit is lifted and set, and a stage that it shuts out becomes first fre
   tab.click("Save recipe")
   expect limits(tab)[0] == some([mill]) and saved_plan(tab).is_first_free(1, 0)
   expect ["#bar-1-0", "#bar-1-1"].map(bar => lane_of(tab, bar)) == ["Mill", "Mill"]
-  expect tab.texts(css(".figures strong"))[0] == "08:30"
+  expect figures(tab).canned_by == "08:30"
 
   tab.click("Undo")
   expect saved_plan(tab) == before
@@ -325,7 +324,7 @@ test "a vessel's name that's typed and not picked is saved as the limit, in one 
   tab.click("Save recipe")
   expect saved_plan(tab).recipes[red].stages[1].limited_to == some([vessel_id(plan, "Tank 2")])
   expect saved_plan(tab).is_first_free(1, 1) and lane_of(tab, "#bar-1-1") == "Tank 2"
-  expect tab.texts(css(".figures strong"))[0] == "07:50"
+  expect figures(tab).canned_by == "07:50"
 
   tab.click("Undo")
   expect saved_plan(tab) == plan and tab.is_disabled("Undo")

@@ -1,5 +1,5 @@
 import test_tabs { css }
-import ../pages { open_with, saved_plan }
+import ../pages { Readings, figures, open_with, saved_plan }
 import ../rules/fixtures { green, plan_with }
 import ../rules/trades { end_of_the_week, three_mixers }
 
@@ -10,7 +10,13 @@ test "a recipe's button adds one batch after another" {
   expect tab.texts(css(".recipe h3")) == ["Red 1 h 50 min", "Blue 1 h 20 min", "Green 1 h 20 min"]
   tab.click("Add a batch of Red")
   tab.click("Add a batch of Red")
-  expect tab.texts(css(".figures strong")) == ["09:40", "0 min", "0 min", "None", "None"]
+  expect figures(tab) == Readings {
+    canned_by: "09:40",
+    blocked: "0 min",
+    late: "0 min",
+    held_too_long: "None",
+    stuck: "None",
+  }
 }
 
 test "a full chart says why it takes no more" {

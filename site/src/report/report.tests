@@ -1,5 +1,5 @@
 import test_tabs { css, role, wait }
-import ../pages { open_with }
+import ../pages { Readings, figures, open_with }
 import ../rules/choices { both_tanks_taken, twin_tanks, two_pairs }
 import ../rules/fixtures {
   blue, circle_of_fifteen, circle_of_three, green, mixer_1, mixer_2, plan_with, queue_for_the_tank,
@@ -10,7 +10,14 @@ with test_tabs
 
 test "a queue for one tank is totaled, flagged and listed" {
   tab = open_with(queue_for_the_tank())
-  expect tab.texts(css(".figures strong")) == ["10:30", "2 h", "1 h", "2 batches", "None"]
+  expect figures(tab) == Readings {
+    canned_by: "10:30",
+    blocked: "2 h",
+    late: "1 h",
+    held_too_long: "2 batches",
+    stuck: "None",
+  }
+
   expect tab.texts(css(".held h3"))
     == ["B2 Red is held too long after Mix", "B3 Red is held too long after Mix"]
   expect tab.texts(css(".held p"))[0]
@@ -24,7 +31,14 @@ test "a queue for one tank is totaled, flagged and listed" {
 
 test "a circular wait names every batch in it, and those behind it" {
   tab = open_with(circle_of_three())
-  expect tab.texts(css(".figures strong")) == ["Never", "∞", "∞", "1 batch", "4 batches"]
+  expect figures(tab) == Readings {
+    canned_by: "Never",
+    blocked: "∞",
+    late: "∞",
+    held_too_long: "1 batch",
+    stuck: "4 batches",
+  }
+
   expect tab.texts(css(".circle h3")) == ["Circular wait from 06:45: B1, B2 and B3"]
   expect tab.texts(css(".circle li")) == [
     "B1 is in Mixer 1 and needs Tank 1, which holds B2",
@@ -70,7 +84,14 @@ test "a short wait for the pump is listed, but isn't a problem" {
 
 test "an empty chart says so" {
   tab = open_with(plan_with([]))
-  expect tab.texts(css(".figures strong")) == ["–", "0 min", "0 min", "None", "None"]
+  expect figures(tab) == Readings {
+    canned_by: "–",
+    blocked: "0 min",
+    late: "0 min",
+    held_too_long: "None",
+    stuck: "None",
+  }
+
   expect tab.is_visible("There are no batches yet.")
     and tab.is_visible("No finished mix has to wait.")
 }
@@ -96,7 +117,7 @@ test "a batch that's held too long at two stages is counted once" {
   plan.revise_recipe(red, fragile, [0, 1])
 
   tab = open_with(plan)
-  expect tab.count(css(".held")) == 2 and tab.texts(css(".figures strong"))[3] == "1 batch"
+  expect tab.count(css(".held")) == 2 and figures(tab).held_too_long == "1 batch"
 }
 
 test "the keyboard can find out what a figure's ∞ means" {
@@ -110,7 +131,14 @@ test "the keyboard can find out what a figure's ∞ means" {
 
 test "a first-free stage's wait names every vessel that would do, and who held them" {
   tab = open_with(twin_tanks())
-  expect tab.texts(css(".figures strong")) == ["09:10", "1 h", "40 min", "1 batch", "None"]
+  expect figures(tab) == Readings {
+    canned_by: "09:10",
+    blocked: "1 h",
+    late: "40 min",
+    held_too_long: "1 batch",
+    stuck: "None",
+  }
+
   expect tab.texts(css(".waits td")).chunks(6).map(row => row.join(" | ")) == [
     "B3 | Mix | Mixer 1 | 07:10 | 40 min | Tank 1 or Tank 2 (held by B1 and B2)",
     "B2 | Mix | Mixer 2 | 06:30 | 10 min | the pump (busy with B1)",
