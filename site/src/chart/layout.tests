@@ -1,4 +1,6 @@
-import ../rules/fixtures { green, mixer_1, plan_with, queue_for_the_tank }
+import ../fixtures/builders { add, plant, with_batches }
+import ../fixtures/plans { queue_for_the_tank }
+import ../fixtures/recipes { yellow }
 
 test "a blocked stay is split where its limit runs out" {
   stay = Outcome(queue_for_the_tank()).stay(2, 0) else panic("B2 never starts")
@@ -7,8 +9,13 @@ test "a blocked stay is split where its limit runs out" {
 }
 
 test "queued batches only share a row if they don't overlap" {
-  route: List<Int> = [mixer_1, mixer_1]
-  plan = plan_with([(green, 0, route), (green, 0, route), (green, 10, route), (green, 70, route)])
+  route: List<Text> = ["Mixer 1", "Mixer 1"]
+  plan = with_batches(plant(mixers: 2), [
+    (yellow, "06:00", route),
+    (yellow, "06:00", route),
+    (yellow, "06:10", route),
+    (yellow, "07:10", route),
+  ])
   layout = Layout(plan, Outcome(plan), 360)
   expect layout.queue.map(it => (it.batch, it.span.to, it.row))
     == [(2, 70, 0), (3, 140, 1), (4, 210, 0)]
@@ -22,7 +29,7 @@ test "a long axis has fewer labels" {
 }
 
 test "every late batch's row is shown, however many there are" {
-  var plan = plan_with([])
-  for _ in 0..10 { _ = plan.add_batch(green, 0) }
+  var plan = plant(mixers: 2)
+  for _ in 0..10 { add(edit plan, yellow, "06:00", ["Mixer 1", "Mixer 1"]) }
   expect Layout(plan, Outcome(plan), 900).queue_height() == 9 * 28
 }

@@ -1,4 +1,5 @@
-import ../rules/fixtures { mixer_1, mixer_2, queue_for_the_tank }
+import ../fixtures/builders { free, with_stage_in }
+import ../fixtures/plans { queue_for_the_tank }
 
 test "a harm gives each stage that got worse" {
   worse: List<Overstay> = [
@@ -10,8 +11,10 @@ test "a harm gives each stage that got worse" {
 }
 
 test "a change says whether a stage is moved, pinned or freed" {
-  before = queue_for_the_tank().with_vessel(2, 0, none)
-  after = before.with_vessel(1, 0, mixer_2).with_vessel(2, 0, mixer_1).with_vessel(3, 1, none)
+  before = with_stage_in(queue_for_the_tank(), 2, 0, free)
+  var after = with_stage_in(before, 1, 0, "Mixer 2")
+  after = with_stage_in(after, 2, 0, "Mixer 1")
+  after = with_stage_in(after, 3, 1, free)
   expect changes(before, after, Outcome(after)) == [
     "B1’s Mix moves to Mixer 2.",
     "B2’s Mix is pinned to Mixer 1.",

@@ -1,8 +1,7 @@
-import ./choices { limit, with_vessel_out }
+import ../fixtures/builders { free, limit, plant, revise, with_batches, with_vessel_out }
+import ../fixtures/plans { circle_of_three, queue_for_the_tank }
+import ../fixtures/recipes { blue, pink, yellow }
 import ./drawn { Draw, drawn_plan, fixed_draws, losses }
-import ./fixtures {
-  blue, circle_of_three, green, mixer_1, mixer_2, plan_with, queue_for_the_tank, red, tank_1,
-}
 import ./tally { finishes, harmed_batches }
 
 fn enlarge(plan: Plan) -> Plan { add(plan) else panic("the plant is full") }
@@ -25,7 +24,10 @@ test "a second tank clears a queue for the first" {
 test "a tank breaks a circle that goes through a tank, but not one of mixers" {
   expect Totals(enlarge(circle_of_three())).stuck.is_empty()
 
-  trade = plan_with([(green, 0, [mixer_1, mixer_2]), (green, 0, [mixer_2, mixer_1])])
+  trade = with_batches(plant(mixers: 2), [
+    (yellow, "06:00", ["Mixer 1", "Mixer 2"]),
+    (yellow, "06:00", ["Mixer 2", "Mixer 1"]),
+  ])
   expect enlarge(trade).batches == trade.batches
 }
 
@@ -53,15 +55,13 @@ test "the preview is never worse, and only sends stages to its one new tank" (dr
 
 test "a batch isn't started in the new tank just to spoil there" {
   // B1 and B2 have both mixers for good. B3 spoils in the tank, and B4 never starts.
-  var plan = plan_with([
-    (green, 0, [mixer_1, mixer_2]),
-    (green, 0, [mixer_2, mixer_1]),
-    (blue, 0, [tank_1, mixer_1]),
-    (blue, 0, [tank_1, mixer_1]),
+  var plan = with_batches(plant(mixers: 2), [
+    (yellow, "06:00", ["Mixer 1", "Mixer 2"]),
+    (yellow, "06:00", ["Mixer 2", "Mixer 1"]),
+    (blue, "06:00", ["Tank 1", "Mixer 1"]),
+    (blue, "06:00", ["Tank 1", "Mixer 1"]),
   ])
-  var fragile = copy plan.recipe_of(3)
-  fragile.stages[0].hold_limit = 30
-  plan.revise_recipe(blue, fragile, [0, 1])
+  revise(edit plan, blue, it => it.stages[0].hold_limit = 30)
   expect Totals(enlarge(plan)).held_too_long == [(3, 0)]
 }
 
@@ -84,7 +84,7 @@ test "each way of steering frees batches that the other leaves stuck" {
 test "an idle tank isn't pointed out if it can't do the stages" {
   var plan = queue_for_the_tank()
   plan.add_vessel(:tank)
-  limit(edit plan, red, 1, [tank_1])
+  limit(edit plan, pink, 1, ["Tank 1"])
   expect Totals(enlarge(plan)).blocked == 40 and spare(plan, enlarge(plan)) is none
 }
 
@@ -97,17 +97,16 @@ test "nor is one that's out of service" {
 
 test "nor is a tank that could only do the pinned stages that use the new one" {
   // B2's Rest and B4's Soak both use the new tank, and Soak is limited to Tank 1.
-  var plan = plan_with([
-    (red, 0, [mixer_1, tank_1]),
-    (red, 0, [mixer_2, tank_1]),
-    (blue, 500, [tank_1, mixer_1]),
-    (blue, 500, [tank_1, mixer_2]),
+  var plan = with_batches(plant(mixers: 2), [
+    (pink, "06:00", ["Mixer 1", "Tank 1"]),
+    (pink, "06:00", ["Mixer 2", "Tank 1"]),
+    (blue, "14:20", ["Tank 1", "Mixer 1"]),
+    (blue, "14:20", [free, "Mixer 2"]),
   ])
   idle = plan.add_vessel(:tank)
-  plan.set_vessel(4, 0, none)
   expect spare(plan, enlarge(plan)) == idle
 
-  limit(edit plan, blue, 0, [tank_1])
+  limit(edit plan, blue, 0, ["Tank 1"])
   expect spare(plan, enlarge(plan)) is none
 }
 

@@ -1,25 +1,28 @@
-import ./choices { with_vessel_out }
+import ../fixtures/builders {
+  free, plant, revise, vessel_id, with_batches, with_stage_in, with_vessel_out,
+}
+import ../fixtures/plans { second_pink_at, trade_beside_an_idle_mixer }
+import ../fixtures/recipes { blue, pink, yellow }
 import ./drawn { Draw, drawn_plan, fixed_draws }
-import ./fixtures { blue, green, mixer_1, mixer_2, plan_with, red, tank_1 }
 import ./outcome { Outcome }
 
 test "a free vessel is preferred to a delay" {
-  plan = plan_with([(red, 0, [mixer_1, tank_1]), (blue, 0, [tank_1, mixer_1])])
+  plan = trade_beside_an_idle_mixer()
   fixed = find(plan, :circle([1, 2])) else panic("there's no fix")
   expect Totals(fixed).stuck.is_empty() and fixed.last_due() == 0
 }
 
 test "but not one that's out of service" {
-  trade = plan_with([(red, 0, [mixer_1, tank_1]), (blue, 0, [tank_1, mixer_1])])
+  trade = trade_beside_an_idle_mixer()
   fixed = find(with_vessel_out(trade, "Mixer 2"), :circle([1, 2])) else panic("there's no fix")
   expect Totals(fixed).stuck.is_empty() and fixed.last_due() > 0
-  expect Outcome(fixed).stays.all(stay => stay.step.vessel != mixer_2)
+  expect Outcome(fixed).stays.all(stay => stay.step.vessel != vessel_id(trade, "Mixer 2"))
 }
 
 test "a delay is no longer than it has to be" {
-  plan = plan_with([(red, 0, [mixer_1, tank_1]), (red, 50, [mixer_2, tank_1])])
+  plan = second_pink_at("06:50")
   fixed = find(plan, :held_too_long(Outcome(plan).holdups[0]))
-  expect fixed == plan_with([(red, 0, [mixer_1, tank_1]), (red, 60, [mixer_2, tank_1])])
+  expect fixed == second_pink_at("07:00")
 }
 
 fn is_sound(outcome: Outcome, batch: BatchId) -> Bool {
@@ -39,7 +42,10 @@ test "a fix frees its whole circle, and ruins no batch that was sound" (draw: Dr
 
 test "a change that would only spoil another batch isn't offered" {
   // The week has five minutes left. Delaying B1 would let B2 go first, but B1 would then spoil.
-  plan = plan_with([(red, 10_075, [mixer_1, tank_1]), (red, 10_075, [mixer_2, tank_1])])
+  plan = with_batches(plant(mixers: 2), [
+    (pink, "05:55 day 8", ["Mixer 1", "Tank 1"]),
+    (pink, "05:55 day 8", ["Mixer 2", "Tank 1"]),
+  ])
   expect find(plan, :held_too_long(Outcome(plan).holdups[0])) is none
 }
 
@@ -147,10 +153,8 @@ test "that's true of every circle and every overlong hold in the fixed draws" {
 
 test "if no short delay will do, a batch is put off until the others have finished" {
   // B1 has the tank until minute 1,050, and B2 would be canned by 2,070.
-  var plan = plan_with([(red, 0, [mixer_1, tank_1]), (red, 0, [mixer_2, tank_1])])
-  var slow = copy plan.recipe_of(1)
-  slow.stages[1].work = 1000
-  plan.revise_recipe(red, slow, [0, 1])
+  var plan = second_pink_at("06:00")
+  revise(edit plan, pink, it => it.stages[1].work = 1000)
 
   fixed = find(plan, :held_too_long(Outcome(plan).holdups[0])) else panic("there's no fix")
   expect fixed.last_due() >= 1050 and Outcome(fixed).holdups.is_empty()
@@ -158,13 +162,11 @@ test "if no short delay will do, a batch is put off until the others have finish
 
 test "a batch that's put off to end a circle waits for the finish, and not just for the stall" {
   // The circle closes at minute 1,000. By itself, B2 would be canned by 1,040.
-  var plan = plan_with([(red, 0, [mixer_1, tank_1]), (blue, 0, [tank_1, mixer_1])])
-  plan.remove_vessel(mixer_2)
-  for batch in 1..=2 {
-    var slow = copy plan.recipe_of(batch)
-    slow.stages[0].work = 1000
-    plan.revise_recipe(plan.batch(batch).recipe, slow, [0, 1])
-  }
+  var plan = with_batches(plant(), [
+    (pink, "06:00", ["Mixer 1", "Tank 1"]),
+    (blue, "06:00", ["Tank 1", "Mixer 1"]),
+  ])
+  for made in [pink, blue] { revise(edit plan, made, it => it.stages[0].work = 1000) }
 
   fixed = find(plan, :circle([1, 2])) else panic("there's no fix")
   expect (fixed.batch(1).due, fixed.batch(2).due) == (1040, 0)
@@ -172,18 +174,14 @@ test "a batch that's put off to end a circle waits for the finish, and not just 
 
 test "a mix that's far behind a circle is freed by a change to the circle" {
   // B4 waits for B3's tank, and then needs both of the mixers that B1 and B2 are stuck in.
-  var plan = plan_with([
-    (green, 0, [mixer_1, mixer_2]),
-    (green, 0, [mixer_2, mixer_1]),
-    (blue, 0, [tank_1, mixer_1]),
-    (red, 0, [mixer_1, tank_1]),
+  var plan = with_batches(plant(mixers: 3), [
+    (yellow, "06:00", ["Mixer 1", "Mixer 2"]),
+    (yellow, "06:00", ["Mixer 2", "Mixer 1"]),
+    (blue, "06:00", ["Tank 1", "Mixer 1"]),
+    (pink, "06:00", ["Mixer 3", "Tank 1"]),
   ])
-  var longer = copy plan.recipe_of(4)
-  longer.stages += plan.recipe_of(1).stages
-  plan.revise_recipe(red, longer, [0, 1])
-  mixer_3 = plan.add_vessel(:mixer) else panic("the plant is full")
-  plan.set_vessel(4, 0, mixer_3)
-  plan.set_vessel(4, 3, mixer_2)
+  revise(edit plan, pink, it => it.stages += yellow.stages)
+  plan = with_stage_in(plan, 4, 3, "Mixer 2")
 
   holdup = Outcome(plan).holdup(4, 0) else panic("B4 isn't held up")
   expect find(plan, :held_too_long(holdup)).map(fixed => Totals(fixed).stuck.size) == 0
@@ -204,9 +202,9 @@ test "some fixes pin a first-free stage, and some free a pinned one" {
 }
 
 test "where freeing a stage would do, a plan that's all pinned gets a move" {
-  pinned = plan_with([(red, 0, [mixer_1, tank_1]), (blue, 0, [tank_1, mixer_1])])
-  expect find(pinned, :circle([1, 2])) == pinned.with_vessel(1, 0, mixer_2)
+  pinned = trade_beside_an_idle_mixer()
+  expect find(pinned, :circle([1, 2])) == with_stage_in(pinned, 1, 0, "Mixer 2")
 
-  mixed = pinned.with_vessel(1, 0, none)
-  expect find(mixed, :circle([2, 1])) == mixed.with_vessel(2, 1, none)
+  mixed = with_stage_in(pinned, 1, 0, free)
+  expect find(mixed, :circle([2, 1])) == with_stage_in(mixed, 2, 1, free)
 }

@@ -1,35 +1,33 @@
 import random
+import ../fixtures/builders { at, plant, with_batches }
+import ../fixtures/plans { second_pink_at }
+import ../fixtures/recipes { blue, pink, yellow }
 import ./drawn { Draw, drawn_plan, fixed_draws }
-import ./fixtures { blue, green, mixer_1, mixer_2, plan_with, red, tank_1 }
 import ./tally { finishes, harmed_batches, count_past }
 
-// B1 has the tank until minute 110, and B2 keeps for 20 minutes once it's mixed.
-fn second_red_at(due: u8) -> Plan {
-  plan_with([(red, 0, [mixer_1, tank_1]), (red, due, [mixer_2, tank_1])])
-}
-
 test "a hold only harms if it's past its limit, and further than before" {
-  expect harms(second_red_at(200), second_red_at(60)) == []
-  expect harms(second_red_at(60), second_red_at(59))
+  expect harms(second_pink_at("09:20"), second_pink_at("07:00")) == []
+  expect harms(second_pink_at("07:00"), second_pink_at("06:59"))
     == [Harm { batch: 2, fate: :held_longer([Overstay { stage: 0, now: 1, was: 0 }]) }]
-  expect harms(second_red_at(50), second_red_at(20))
+  expect harms(second_pink_at("06:50"), second_pink_at("06:20"))
     == [Harm { batch: 2, fate: :held_longer([Overstay { stage: 0, now: 40, was: 10 }]) }]
-  expect harms(second_red_at(20), second_red_at(each(20, 50))) == []
+  expect harms(second_pink_at("06:20"), second_pink_at(each("06:20", "06:50"))) == []
 }
 
 test "a batch that's new, or that stays stuck, isn't harmed" {
-  expect harms(plan_with([(red, 0, [mixer_1, tank_1])]), second_red_at(0)) == []
+  alone = with_batches(plant(mixers: 2), [(pink, "06:00", ["Mixer 1", "Tank 1"])])
+  expect harms(alone, second_pink_at("06:00")) == []
 
   // B1 can only spoil once it has started.
-  circle = plan_with([
-    (red, 100, [mixer_2, tank_1]),
-    (blue, 0, [tank_1, mixer_2]),
-    (green, 0, [mixer_2, mixer_1]),
-    (green, 0, [mixer_1, mixer_2]),
+  circle = with_batches(plant(mixers: 2), [
+    (pink, "07:40", ["Mixer 2", "Tank 1"]),
+    (blue, "06:00", ["Tank 1", "Mixer 2"]),
+    (yellow, "06:00", ["Mixer 2", "Mixer 1"]),
+    (yellow, "06:00", ["Mixer 1", "Mixer 2"]),
   ])
   var sooner = copy circle
-  sooner.set_due(1, 0)
-  expect Outcome(circle).stay(1, 0) is none and Outcome(sooner).holdup(1, 0)?.expiry == 50
+  sooner.set_due(1, at("06:00"))
+  expect Outcome(circle).stay(1, 0) is none and Outcome(sooner).holdup(1, 0)?.expiry == at("06:50")
   expect harms(circle, sooner) == []
 }
 

@@ -1,9 +1,10 @@
 import json
-import ./choices { both_tanks_taken, triplet_tanks, twin_tanks, with_vessel_out }
-import ./drawn { Draw, drawn_plan }
-import ./fixtures {
-  blue, circle_of_three, green, mixer_1, mixer_2, plan_with, queue_for_the_tank, red, tank_1,
+import ../fixtures/builders { at, plant, with_batches, with_stage_in, with_vessel_out }
+import ../fixtures/plans {
+  both_tanks_taken, circle_of_three, queue_for_the_tank, reds_sharing_tanks, second_pink_at,
 }
+import ../fixtures/recipes { blue, green, pink, yellow }
+import ./drawn { Draw, drawn_plan }
 
 test "a queue for one tank is added up, and each holdup names the batch in the way" {
   outcome = Outcome(queue_for_the_tank())
@@ -16,22 +17,22 @@ test "a queue for one tank is added up, and each holdup names the batch in the w
 }
 
 test "a mix may wait for exactly its limit, and not a minute more" {
-  due = each(59, 60)
-  totals = Totals(plan_with([(red, 0, [mixer_1, tank_1]), (red, due, [mixer_2, tank_1])]))
-  expect totals.blocked == 80 - due
-  expect totals.held_too_long.is_empty() == (due == 60)
+  due = each("06:59", "07:00")
+  totals = Totals(second_pink_at(due))
+  expect totals.blocked == at("07:20") - at(due)
+  expect totals.held_too_long.is_empty() == (due == "07:00")
 }
 
 test "a wait for a vessel and then for the pump names both batches" {
-  // B1 is pumped out of the tank by 110, and B2, which has waited longer than B3, then gets the
+  // B1 is pumped out of the tank by 07:50, and B2, which has waited longer than B3, then gets the
   // pump.
-  var plan = plan_with([
-    (red, 0, [mixer_1, tank_1]),
-    (green, 41, [mixer_2, mixer_2]),
-    (red, 75, [mixer_1, tank_1]),
+  var plan = with_batches(plant(mixers: 2), [
+    (pink, "06:00", ["Mixer 1", "Tank 1"]),
+    (yellow, "06:41", ["Mixer 2", "Mixer 2"]),
+    (pink, "07:15", ["Mixer 1", "Tank 1"]),
   ])
   holdup = Outcome(plan).holdup(3, 0) else panic("B3 isn't held up")
-  expect (holdup.from, holdup.to) == (105, 120)
+  expect (holdup.from, holdup.to) == (at("07:45"), some(at("08:00")))
   expect holdup.holders == [1] and holdup.pumpers == [2]
 
   plan.set_pumps(2)
@@ -65,7 +66,7 @@ test "every stuck batch is in or behind a circle, and every holdup has a cause" 
 }
 
 test "a tie goes to the lowest number, even if an opened file lists it last" {
-  text = json.encode(plan_with([(red, 0, [mixer_1, tank_1]), (red, 0, [mixer_2, tank_1])]))
+  text = json.encode(second_pink_at("06:00"))
   plan = json.decode<Plan>(text.replace(`"batches":[[1,`, `"batches":[[9,`))
   expect plan.batches.keys() == [9, 2]
   expect Outcome(plan).holdups.map(it => (it.batch, it.holders[0])) == [(9, 2)]
@@ -77,11 +78,11 @@ fn entries(plan: Plan) -> List<Text> {
 }
 
 test "first-free stages take whichever twin is empty" {
-  expect entries(twin_tanks()) == [
+  expect entries(reds_sharing_tanks(2)) == [
     "B1 Mixer 1 0", "B1 Tank 1 30", "B2 Mixer 2 0", "B2 Tank 2 40", "B3 Mixer 1 40",
     "B3 Tank 1 110",
   ]
-  expect Totals(twin_tanks())
+  expect Totals(reds_sharing_tanks(2))
     == Totals { held_too_long: [(3, 0)], blocked: 60, queued: 40, last_move: 190 }
 }
 
@@ -99,7 +100,7 @@ test "the topmost vessel is the chart's, whatever its number is" {
 }
 
 test "first-free stages pass by a vessel that's out of service, and don't wait for it" {
-  plan = with_vessel_out(triplet_tanks(), "Tank 1")
+  plan = with_vessel_out(reds_sharing_tanks(3), "Tank 1")
   expect entries(plan) == [
     "B1 Mixer 1 0", "B1 Tank 2 30", "B2 Mixer 2 0", "B2 Tank 3 40", "B3 Mixer 1 40",
     "B3 Tank 2 110",
@@ -126,7 +127,7 @@ const save_without_service = `{"vessels":[[1,{"name":"Mixer 1","kind":"mixer"}],
 test "a save from before vessels could be out has them all in service, and is charted as it was" {
   plan = json.decode_saved<Plan>(save_without_service)
   expect plan.vessels.all((_, vessel) => vessel.in_service)
-  expect plan == twin_tanks().with_vessel(2, 1, tank_1)
+  expect plan == with_stage_in(reds_sharing_tanks(2), 2, 1, "Tank 1")
   expect entries(plan) == [
     "B1 Mixer 1 0", "B1 Tank 1 30", "B2 Mixer 2 0", "B2 Tank 1 110", "B3 Mixer 1 40",
     "B3 Tank 2 70",

@@ -1,23 +1,33 @@
 import json
-import ./choices { with_vessel_out }
+import ../fixtures/builders {
+  at, plant, recipe_id, route_of, vessel_id, with_batches, with_vessel_out,
+}
+import ../fixtures/recipes { blue, pink, yellow }
 import ./drawn { Draw, drawn_plan, fixed_draws, losses }
-import ./fixtures { blue, green, mixer_1, mixer_2, plan_with, red, tank_1 }
 import ./tally { harmed_batches }
 import ./units { minutes_a_week }
 
-test "a dropped batch keeps its first vessel, and its later stages steer clear of a circle" {
-  placed =
-    place(plan_with([(red, 0, [mixer_1, tank_1])]), blue, 5, tank_1) else panic("it's refused")
-  expect placed.plan.batch(2).route == [tank_1, mixer_2]
-  expect placed.plan.batch(2).due == 5
+fn one_pink() -> Plan {
+  with_batches(plant(mixers: 2, recipes: [pink, blue]), [(pink, "06:00", ["Mixer 1", "Tank 1"])])
 }
 
-expect place(plan_with([]), red, 0, tank_1) is none
+test "a dropped batch keeps its first vessel, and its later stages steer clear of a circle" {
+  plan = one_pink()
+  placed = place(plan, recipe_id(plan, blue), at("06:05"), vessel_id(plan, "Tank 1"))
+    else panic("it's refused")
+  expect route_of(placed.plan, 2) == ["Tank 1", "Mixer 2"]
+  expect placed.plan.batch(2).due == at("06:05")
+}
+
+test "a batch isn't placed in a vessel that can't do its first stage" {
+  plan = plant(mixers: 2, recipes: [pink])
+  expect place(plan, recipe_id(plan, pink), at("06:00"), vessel_id(plan, "Tank 1")) is none
+}
 
 test "an appended batch waits for nothing" {
-  placed = append(plan_with([(red, 0, [mixer_1, tank_1])]), red) else panic("it's refused")
-  expect placed.plan.batch(2).due == 110
-  expect Totals(placed.plan) == Totals { last_move: 220 }
+  placed = append(one_pink(), recipe_id(one_pink(), pink)) else panic("it's refused")
+  expect placed.plan.batch(2).due == at("07:50")
+  expect Totals(placed.plan) == Totals { last_move: at("09:40") }
 }
 
 test "the vessels that are chosen never lose more than the first of each kind would" {
@@ -91,21 +101,21 @@ test "that's true of the fixed draws, of which some are refused at the end of th
 }
 
 test "a batch that would free a circle, and so spoil a mix, waits until the plant is still" {
-  // B2 and B3 are stuck from minute 40. Once they're freed, the other Red waits 40 minutes for the
+  // B2 and B3 are stuck from 06:40. Once they're freed, the other Pink waits 40 minutes for the
   // tank, and it only keeps for 20.
-  var plan = with_highest_number(plan_with([
-    (red, 10, [mixer_1, tank_1]),
-    (blue, 0, [tank_1, mixer_1]),
-    (red, 10, [mixer_1, tank_1]),
+  plan = with_highest_number(with_batches(plant(recipes: [pink, blue, yellow]), [
+    (pink, "06:10", ["Mixer 1", "Tank 1"]),
+    (blue, "06:00", ["Tank 1", "Mixer 1"]),
+    (pink, "06:10", ["Mixer 1", "Tank 1"]),
   ]))
-  plan.remove_vessel(mixer_2)
-  expect expect_harmless_append(plan, green)
-  expect append(plan, green).map(placed => placed.plan.batch(1).due) == 40
+  added = recipe_id(plan, yellow)
+  expect expect_harmless_append(plan, added)
+  expect append(plan, added).map(placed => placed.plan.batch(1).due) == at("06:40")
 }
 
 test "a new batch passes by the first vessel of its kind if that's out of service" {
-  plan = with_vessel_out(plan_with([]), "Mixer 1")
-  expect append(plan, red).map(placed => placed.plan.batch(1).route)
-    == some([some(mixer_2), some(tank_1)])
-  expect place(plan, red, 0, mixer_1) is none
+  plan = with_vessel_out(plant(mixers: 2, recipes: [pink]), "Mixer 1")
+  placed = append(plan, recipe_id(plan, pink)) else panic("it's refused")
+  expect route_of(placed.plan, 1) == ["Mixer 2", "Tank 1"]
+  expect place(plan, recipe_id(plan, pink), at("06:00"), vessel_id(plan, "Mixer 1")) is none
 }

@@ -1,6 +1,11 @@
-import ./choices {
-  black, black_on_disperser_b, disperser_a, disperser_b, limit, mill, mill_works, with_vessel_out,
-}
+import ../fixtures/builders { limit, recipe_id, vessel_id, with_vessel_out }
+import ../fixtures/plans { black_on_disperser_b, mill_works }
+import ../fixtures/recipes { black }
+
+// These tests call the edits themselves, and tamper with files, so they go by ids.
+const disperser_a = vessel_id(mill_works(), "Disperser A")
+const disperser_b = vessel_id(mill_works(), "Disperser B")
+const mill = vessel_id(mill_works(), "Mill")
 
 fn recipe_in(kinds: [Kind]) -> Recipe {
   stages = kinds.map(kind => Stage { name: "Stir", kind, work: 30, hold_limit: none, transfer: 10 })
@@ -114,7 +119,7 @@ test "a vessel that a recipe needs stays, though the recipe has no batches" {
 
 test "a new vessel that's given a removed one's id doesn't get its place in a limit" {
   var plan = black_on_disperser_b()
-  limit(edit plan, black, 1, [disperser_a, mill])
+  limit(edit plan, black, 1, ["Disperser A", "Mill"])
   plan.remove_vessel(mill)
   expect plan.add_vessel(:mixer) == mill
   expect plan.would_do(1, 1) == [disperser_a]
@@ -159,7 +164,8 @@ test "a vessel that's out stays so when it's renamed, counts toward the 16, and 
   expect plan.add_vessel(:tank) is none
 
   plan.remove_vessel(disperser_b)
-  expect plan.vessels.size == 15 and plan.recipes[black].stages[0].limited_to == some([disperser_a])
+  expect plan.vessels.size == 15
+    and plan.recipes[recipe_id(plan, black)].stages[0].limited_to == some([disperser_a])
 }
 
 test "a file can't leave a stage with no vessel in service, even if no batch uses it" {
