@@ -1,7 +1,7 @@
 import test_tabs { css, open_tab }
+import ./fixtures/plans { largest_plan }
 import ./pages { Readings, figures, open_with, saved_plan }
 import ./rules/examples { Example }
-import ./rules/fixtures { largest_plan }
 
 with test_tabs
 

@@ -1,10 +1,10 @@
 import json
 import test_tabs { BrowserTab, css, open_tab, role, wait }
+import ./fixtures/builders { add, free, plant, vessel_id }
+import ./fixtures/plans { black_on_disperser_b, queue_for_the_tank }
+import ./fixtures/recipes { red }
 import ./pages { figures, open_file, open_with }
-import ./rules/choices { black_on_disperser_b, vessel_id, works }
-import ./rules/fixtures { mixer_2, queue_for_the_tank, red }
 import ./rules/recipe { Name }
-import ./rules/trades { add, free }
 
 with test_tabs
 
@@ -75,11 +75,12 @@ test "a file may have just the vessel names that a rename would accept" {
   tab = open_tab("/")
   for index, name in ["Cowles", "Mixer 12", "mixer 2", "MIXER 1", " Tank 1 ", " "] {
     var renamed = queue_for_the_tank()
-    is_accepted = Name.of(name) is some(valid) and renamed.rename_vessel(mixer_2, valid)
+    second = vessel_id(renamed, "Mixer 2")
+    is_accepted = Name.of(name) is some(valid) and renamed.rename_vessel(second, valid)
 
     text = json.encode(queue_for_the_tank()).replace("Mixer 2", name)
     open_file(tab, "{index}.json", text)
-    expect (name, tab.is_visible("Edit Red")) == (name, is_accepted)
+    expect (name, tab.is_visible("Edit Pink")) == (name, is_accepted)
     if is_accepted { tab.click("Undo") }
   }
 }
@@ -125,7 +126,7 @@ fn top_lane_and_waits(tab: BrowserTab) -> List<Text> {
 
 test "a file that only has its vessels in another order replaces the plan, in one step" {
   // Tank 1 is listed after both mixers.
-  var mine = works(2, 2)
+  var mine = plant(mixers: 2, tanks: 2)
   mine.remove_vessel(vessel_id(mine, "Tank 1"))
   _ = mine.rename_vessel(vessel_id(mine, "Tank 2"), "Tank 1")
   add(edit mine, red, "06:00", [free, free])

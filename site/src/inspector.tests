@@ -1,12 +1,12 @@
 import test_tabs { BrowserTab, css, wait }
-import ./pages { lane_of, open_with, saved_plan }
-import ./rules/choices {
-  black, black_on_disperser_b, disperser_a, limit, mill, top_mixer_idle, twin_tanks, two_pairs,
-  with_vessel_out,
+import ./fixtures/builders { at, free, limit, route_of, with_stage_in, with_vessel_out }
+import ./fixtures/plans {
+  black_on_disperser_b, circle_of_three, queue_for_the_tank, reds_sharing_tanks, soak_behind_a_rest,
+  top_mixer_idle, two_pairs,
 }
+import ./fixtures/recipes { black }
+import ./pages { lane_of, open_with, saved_plan }
 import ./rules/examples { Example }
-import ./rules/fixtures { circle_of_three, mixer_1, mixer_2, queue_for_the_tank, tank_1 }
-import ./rules/trades { soak_behind_a_rest }
 
 with test_tabs
 
@@ -35,8 +35,8 @@ test "the fields move a batch" {
   tab.type("Due", "13:07")
   tab.press("enter")
   tab.type("Due day", "Day 2")
-  expect saved_plan(tab).batch(3).route == [mixer_1, tank_1]
-  expect saved_plan(tab).batch(3).due == 31 * 60 + 7
+  expect route_of(saved_plan(tab), 3) == ["Mixer 1", "Tank 1"]
+  expect saved_plan(tab).batch(3).due == at("13:07 day 2")
 }
 
 test "a time that's left typed goes to its own batch, and can't be outside the week" {
@@ -44,28 +44,28 @@ test "a time that's left typed goes to its own batch, and can't be outside the w
   tab.click("B3 Mix")
   tab.type("Due", "06:00")
   tab.click("B1 Mix")
-  expect saved_plan(tab).batch(3).due == 0
+  expect saved_plan(tab).batch(3).due == at("06:00")
   tab.type("Due", "05:00")
   tab.click(css("h1"))
-  expect saved_plan(tab).batch(1).due == 23 * 60
+  expect saved_plan(tab).batch(1).due == at("05:00 day 2")
   tab.type("Due day", "Day 1")
-  expect saved_plan(tab).batch(1).due == 0 and tab.value("Due") == "06:00"
+  expect saved_plan(tab).batch(1).due == at("06:00") and tab.value("Due") == "06:00"
 
   tab.type("Due day", "Day 8")
   tab.type("Due", "07:00")
   tab.press("enter")
-  expect saved_plan(tab).batch(1).due == 7 * 24 * 60 and tab.value("Due") == "06:00"
+  expect saved_plan(tab).batch(1).due == at("06:00 day 8") and tab.value("Due") == "06:00"
 }
 
 test "the keys move, remove and bring back a batch" {
   tab = open_with(queue_for_the_tank())
   tab.focus("B3 Mix")
   for key in ["up", "up", "shift+right", "left"] { tab.press(key) }
-  expect saved_plan(tab).batch(3).route == [mixer_1, tank_1] and tab.value("Due") == "07:55"
+  expect route_of(saved_plan(tab), 3) == ["Mixer 1", "Tank 1"] and tab.value("Due") == "07:55"
   tab.press("delete")
   expect saved_plan(tab).batches.size == 2
   tab.press("ctrl+z")
-  expect saved_plan(tab).batch(3).due == 115
+  expect saved_plan(tab).batch(3).due == at("07:55")
 }
 
 test "a typed time is kept when a press on the empty chart closes its field" {
@@ -75,7 +75,7 @@ test "a typed time is kept when a press on the empty chart closes its field" {
   tab.point_at(css("#tracks"), 1100.0, 27.0)
   tab.pointer_down()
   tab.pointer_up()
-  expect saved_plan(tab).batch(3).due == 180 and tab.count(css(".inspector")) == 0
+  expect saved_plan(tab).batch(3).due == at("09:00") and tab.count(css(".inspector")) == 0
 }
 
 test "a typed time is kept wherever the next click or tap is" {
@@ -111,7 +111,7 @@ test "a time before 06:00 that's typed on day 1 means that night" {
   tab.click("B2 Mix")
   tab.type("Due", "06:00")
   tab.press("enter")
-  expect saved_plan(tab).batch(2).due == 0
+  expect saved_plan(tab).batch(2).due == at("06:00")
 }
 
 test "a stage is made first free in its menu, and the chart shows which are" {
@@ -120,9 +120,9 @@ test "a stage is made first free in its menu, and the chart shows which are" {
   tab.click("B3 Mix")
   tab.type("Vessel for Mix", "First free")
   tab.reload()
-  expect saved_plan(tab).batch(3).route == [none, tank_1]
+  expect route_of(saved_plan(tab), 3) == [free, "Tank 1"]
   expect tab.count(css("#tracks .first-free")) == 1 and tab.count(css("#bar-3-0.first-free")) == 1
-  expect (tab.attribute(css("#bar-3-0"), "data-tip") else "").starts_with("Red, first free.")
+  expect (tab.attribute(css("#bar-3-0"), "data-tip") else "").starts_with("Pink, first free.")
 
   tab.click("B3 Mix")
   expect tab.texts(css(".stop :checked")) == ["First free", "Tank 1"]
@@ -131,11 +131,11 @@ test "a stage is made first free in its menu, and the chart shows which are" {
 }
 
 test "a key only pins a first-free stage if it moves it to another lane" {
-  tab = open_with(twin_tanks())
+  tab = open_with(reds_sharing_tanks(2))
   for key in ["down", "right", "left"] { tab.press_in("B2 Mix", key) }
-  expect saved_plan(tab) == twin_tanks()
+  expect saved_plan(tab) == reds_sharing_tanks(2)
   tab.press_in("B2 Mix", "up")
-  expect saved_plan(tab) == twin_tanks().with_vessel(2, 0, mixer_1)
+  expect saved_plan(tab) == with_stage_in(reds_sharing_tanks(2), 2, 0, "Mixer 1")
 }
 
 test "the up key takes a first-free batch that never starts to the lowest vessel that would do" {
@@ -143,7 +143,7 @@ test "the up key takes a first-free batch that never starts to the lowest vessel
   tab.press_in("B5 never starts", "down")
   expect saved_plan(tab) == two_pairs() and tab.count(css("#queued-5.first-free")) == 1
   tab.press_in("B5 never starts", "up")
-  expect saved_plan(tab).batch(5).route == [mixer_2, none]
+  expect route_of(saved_plan(tab), 5) == ["Mixer 2", free]
 }
 
 test "the keys and the menus only offer vessels that can do the stage" {
@@ -153,7 +153,7 @@ test "the keys and the menus only offer vessels that can do the stage" {
   expect tab.texts(css("[aria-label='Vessel for Grind'] option")) == ["First free", "Mill"]
 
   var plan = black_on_disperser_b()
-  limit(edit plan, black, 1, [mill, disperser_a])
+  limit(edit plan, black, 1, ["Mill", "Disperser A"])
   other = open_with(plan)
   other.press_in("B1 Grind", "up")
   expect lane_of(other, "#bar-1-1") == "Disperser A"
@@ -167,10 +167,10 @@ test "the keys, the menus and + pass by a vessel that's out of service" {
     == ["First free", "Mixer 1", "Mixer 3"]
 
   tab.press_in("B2 Mix", "up")
-  expect saved_plan(tab) == plan.with_vessel(2, 0, mixer_1)
+  expect saved_plan(tab) == with_stage_in(plan, 2, 0, "Mixer 1")
 
   tab.click("Add a batch of Red")
-  expect saved_plan(tab).batch(3).route == [mixer_1, tank_1]
+  expect route_of(saved_plan(tab), 3) == ["Mixer 1", "Tank 1"]
 }
 
 fn busy_day_with_b7_typed(time: Str) -> BrowserTab {

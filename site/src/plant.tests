@@ -1,10 +1,10 @@
 import test_tabs { BrowserTab, css }
-import ./pages { drawn_over, figures, lane_of, open_file, open_with, saved_plan }
-import ./rules/choices {
-  black_on_disperser_b, top_mixer_idle, triplet_tanks, vessel_id, with_vessel_out,
+import ./fixtures/builders { free, vessel_id, with_stage_in, with_vessel_out }
+import ./fixtures/plans {
+  black_on_disperser_b, queue_for_the_tank, reds_sharing_tanks, top_mixer_idle,
 }
+import ./pages { drawn_over, figures, lane_of, open_file, open_with, saved_plan }
 import ./rules/examples { Example }
-import ./rules/fixtures { queue_for_the_tank, red }
 
 with test_tabs
 
@@ -63,7 +63,7 @@ fn toggle_service(tab: BrowserTab, vessel: Str) {
 }
 
 test "the batches share the other tanks while one is out of service" {
-  tab = open_with(triplet_tanks())
+  tab = open_with(reds_sharing_tanks(3))
   expect figures(tab).canned_by == "08:30"
 
   toggle_service(tab, "Tank 1")
@@ -77,7 +77,7 @@ test "the batches share the other tanks while one is out of service" {
 }
 
 test "a tank stays out through a reload, and in its limit while the recipe is edited" {
-  tab = open_with(triplet_tanks())
+  tab = open_with(reds_sharing_tanks(3))
   toggle_service(tab, "Tank 1")
   tab.reload()
   tab.click("Edit Red")
@@ -87,8 +87,8 @@ test "a tank stays out through a reload, and in its limit while the recipe is ed
 
   tab.type("Recipe name", "Crimson")
   tab.click("Save recipe")
-  expect saved_plan(tab).recipes[red].name == "Crimson"
-  expect saved_plan(tab).recipes[red].stages == triplet_tanks().recipes[red].stages
+  expect saved_plan(tab).recipe_of(1).name == "Crimson"
+  expect saved_plan(tab).recipe_of(1).stages == reds_sharing_tanks(3).recipe_of(1).stages
 
   tab.click("Plant")
   expect not tab.is_checked("In service: Tank 1") and tab.is_checked("In service: Tank 2")
@@ -100,7 +100,7 @@ test "a tank stays out through a reload, and in its limit while the recipe is ed
 
 test "Undo gives a vessel its pins back, but ticking it again doesn't" {
   tab = open_with(top_mixer_idle())
-  freed = top_mixer_idle().with_vessel(1, 0, none)
+  freed = with_stage_in(top_mixer_idle(), 1, 0, free)
   expect figures(tab).canned_by == "09:50"
 
   toggle_service(tab, "Mixer 2")

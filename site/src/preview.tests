@@ -1,14 +1,16 @@
 import test_tabs { css, open_tab, wait }
+import ./fixtures/builders { add, at, free, plant, with_batches, with_vessel_out }
+import ./fixtures/plans {
+  a_tank_left_for_red, all_three_stuck, opposite_ways, passing_place, queue_for_the_tank,
+  reds_sharing_tanks, soak_behind_a_rest, two_spoiled_of_three,
+}
+import ./fixtures/recipes { blue, brown, red, yellow }
 import ./pages {
   Readings, drawn_over, figures, former_figures, lane_of, open_with, pixels_a_minute, saved_plan,
 }
-import ./rules/choices {
-  a_tank_left_for_red, all_free, twin_tanks, passing_place, with_vessel_out, works,
-}
+import ./rules/clock
 import ./rules/drawn { drawn_plan, fixed_draws }
-import ./rules/fixtures { blue, green, mixer_1, mixer_2, plan_with, queue_for_the_tank, red }
 import ./rules/tally { harmed_batches }
-import ./rules/trades { add, all_three_stuck, opposite_ways, soak_behind_a_rest, three_reds }
 
 with test_tabs
 
@@ -33,7 +35,7 @@ test "a previewed tank is compared with the plan, and leaves no trace if it's di
     stuck: "no change",
   }
 
-  expect tab.is_disabled("Preview one more tank") and tab.is_disabled("Add a batch of Red")
+  expect tab.is_disabled("Preview one more tank") and tab.is_disabled("Add a batch of Pink")
 
   tab.click("Discard")
   expect saved_plan(tab) == queue_for_the_tank() and tab.is_disabled("Undo")
@@ -49,13 +51,16 @@ test "moves in a preview are kept with it, as one step" {
   expect saved_plan(tab) == queue_for_the_tank()
 
   tab.click("Keep the tank")
-  expect saved_plan(tab).vessels.size == 4 and saved_plan(tab).batch(3).due == 120
+  expect saved_plan(tab).vessels.size == 4 and saved_plan(tab).batch(3).due == at("08:00")
   tab.click("Undo")
   expect saved_plan(tab) == queue_for_the_tank()
 }
 
 test "the preview says when a new tank is no use" {
-  tab = open_with(plan_with([(green, 0, [mixer_1, mixer_2]), (green, 0, [mixer_2, mixer_1])]))
+  tab = open_with(with_batches(plant(mixers: 2), [
+    (yellow, "06:00", ["Mixer 1", "Mixer 2"]),
+    (yellow, "06:00", ["Mixer 2", "Mixer 1"]),
+  ]))
   tab.click("Preview one more tank")
   expect tab.has_text(css(".changes"), "No stage uses the new tank.")
 }
@@ -125,7 +130,7 @@ test "the tank's preview names the batch that it spoils, until that move is take
 }
 
 test "a fix's preview names a spoiled mix that has to wait longer" {
-  tab = open_with(three_reds())
+  tab = open_with(two_spoiled_of_three())
   tab.click("Find a fix for B3’s Mix")
   expect tab.texts(css(".changes")) == ["B3 is due 3 h later, at 09:20."]
   expect tab.texts(css("#harms li"))
@@ -191,7 +196,10 @@ test "the list waits for a drop, so the chart holds still during a drag" {
 
 test "a long list scrolls just above the Keep button, and leaves a phone room for the chart" {
   var plan = opposite_ways()
-  for hour in 3..=40 { _ = plan.add_batch(red, hour * 120) }
+  for hour in 3..=40 {
+    add(edit plan, brown, clock.moment(hour * 120), ["Mixer 1", "Tank 1"])
+  }
+
   tab = open_with(plan)
   tab.resize(360, 740)
   tab.click("Preview one more tank")
@@ -207,7 +215,7 @@ test "a long list scrolls just above the Keep button, and leaves a phone room fo
 }
 
 test "first-free stages take the previewed tank, which joins their limit if it's kept" {
-  tab = open_with(twin_tanks())
+  tab = open_with(reds_sharing_tanks(2))
   tab.click("Preview one more tank")
   expect tab.is_visible("Tank 3 can do every tank stage.")
   expect tab.texts(css(".changes, #harms")) == ["B3’s Rest uses Tank 3.", "No batch is harmed."]
@@ -221,13 +229,13 @@ test "first-free stages take the previewed tank, which joins their limit if it's
   }
 
   tab.click("Discard")
-  expect saved_plan(tab) == twin_tanks()
+  expect saved_plan(tab) == reds_sharing_tanks(2)
 
   tab.click("Preview one more tank")
   tab.click("Keep the tank")
   kept = saved_plan(tab)
-  expect kept.recipes[red].stages.map(it => it.limited_to) == [none, some(kept.vessels_of(:tank))]
-  expect kept.vessels_of(:tank).size == 3 and kept.batches == twin_tanks().batches
+  expect kept.recipe_of(1).stages.map(it => it.limited_to) == [none, some(kept.vessels_of(:tank))]
+  expect kept.vessels_of(:tank).size == 3 and kept.batches == reds_sharing_tanks(2).batches
 }
 
 test "making every stage first free is previewed, with the batch that pays for it" {
@@ -280,12 +288,12 @@ test "a tank that's out of service isn't waited for, or said to do as well as a 
 }
 
 test "a tank that would spoil a mix for longer isn't said to do as well" {
-  tab = open_with(all_free(3, 2, [
-    (red, "06:10"),
-    (red, "07:00"),
-    (red, "07:00"),
-    (blue, "06:30"),
-    (blue, "06:00"),
+  tab = open_with(with_batches(plant(mixers: 3, tanks: 2), [
+    (red, "06:10", [free, free]),
+    (red, "07:00", [free, free]),
+    (red, "07:00", [free, free]),
+    (blue, "06:30", [free, free]),
+    (blue, "06:00", [free, free]),
   ]))
   tab.click("Preview one more tank")
   expect figures(tab).canned_by == "09:10"
@@ -295,17 +303,21 @@ test "a tank that would spoil a mix for longer isn't said to do as well" {
 }
 
 test "nor is a tank that would finish later" {
-  tab = open_with(all_free(2, 2, [(red, "06:30"), (red, "06:00"), (blue, "06:20")]))
+  tab = open_with(with_batches(plant(mixers: 2, tanks: 2), [
+    (red, "06:30", [free, free]),
+    (red, "06:00", [free, free]),
+    (blue, "06:20", [free, free]),
+  ]))
   tab.click("Preview one more tank")
   expect figures(tab).canned_by == "08:20"
   expect tab.texts(css(".changes")) == ["B1’s Rest uses Tank 3."]
 }
 
 test "a tank that breaks a circle as soon as a new one is said to do as well" {
-  var plan = works(1, 2)
-  add(edit plan, red, "06:00", ["Mixer 1", "Tank 1"])
-  add(edit plan, blue, "06:00", ["Tank 1", "Mixer 1"])
-  tab = open_with(plan)
+  tab = open_with(with_batches(plant(tanks: 2), [
+    (red, "06:00", ["Mixer 1", "Tank 1"]),
+    (blue, "06:00", ["Tank 1", "Mixer 1"]),
+  ]))
   tab.click("Preview one more tank")
   expect figures(tab).canned_by == "07:50"
   expect tab.texts(css(".changes"))

@@ -1,14 +1,14 @@
 // Work that isn't in the saved plan yet mustn't go without a question.
 import test_tabs { BrowserTab, css }
+import ./fixtures/plans { queue_for_the_tank }
 import ./pages { open_with }
-import ./rules/fixtures { queue_for_the_tank }
 
 with test_tabs
 
 type Work = nothing | name | paint | number | mistyped_limit | stages | move_in_a_preview
 
 fn begin(tab: BrowserTab, work: Work) {
-  tab.click(if work == :move_in_a_preview { "Preview one more tank" } else { "Edit Red" })
+  tab.click(if work == :move_in_a_preview { "Preview one more tank" } else { "Edit Pink" })
   match work {
     :nothing => {}
     :name => tab.type("Recipe name", "Crimson")

@@ -1,10 +1,8 @@
 import test_tabs { css }
+import ../fixtures/builders { add, plant, revise, with_batches, with_vessel_out }
+import ../fixtures/plans { circle_of_three, queue_for_the_tank, reds_sharing_tanks }
+import ../fixtures/recipes { blue, yellow }
 import ../pages { drawn_over, lane_of, open_with, saved_plan }
-import ../rules/choices { triplet_tanks, with_vessel_out }
-import ../rules/recipe { Recipe }
-import ../rules/fixtures {
-  blue, circle_of_three, green, mixer_1, mixer_2, plan_with, queue_for_the_tank,
-}
 
 with test_tabs
 
@@ -34,8 +32,10 @@ test "a stuck batch is hatched to the end of the chart" {
 }
 
 test "two transfers at once are on different pumps" {
-  var plan = plan_with([(green, 0, [mixer_1, mixer_1]), (green, 0, [mixer_2, mixer_2])])
-  plan.set_pumps(2)
+  plan = with_batches(plant(mixers: 2, pumps: 2), [
+    (yellow, "06:00", ["Mixer 1", "Mixer 1"]),
+    (yellow, "06:00", ["Mixer 2", "Mixer 2"]),
+  ])
   tab = open_with(plan)
   expect ["#transfer-1-1", "#transfer-2-1"].map(it => lane_of(tab, it)) == ["Pump 1", "Pump 2"]
 }
@@ -79,7 +79,7 @@ test "a blocked or stuck bar names its batch wherever that fits, though its work
 
 test "ivory is hatched in a darker shade in the light, on the chart and on the floor" {
   var plan = circle_of_three()
-  plan.revise_recipe(blue, Recipe { ..plan.recipes[blue], paint: :ivory }, [0, 1])
+  revise(edit plan, blue, it => it.paint = :ivory)
   tab = open_with(plan)
   expect (tab.attribute(css("#bar-2-0"), "style") else "").contains("--hatch: light-dark(#98834d")
   expect tab.count(css("#floor .mix [fill^='light-dark(#98834d']")) == 1
@@ -87,7 +87,7 @@ test "ivory is hatched in a darker shade in the light, on the chart and on the f
 
 test "batches that never start scroll in their rows, and leave the reports on the screen" {
   var plan = circle_of_three()
-  for _ in 4..40 { _ = plan.add_batch(green, 120) }
+  for _ in 4..40 { add(edit plan, yellow, "08:00", ["Mixer 1", "Mixer 1"]) }
   tab = open_with(plan)
   tab.resize(1400, 800)
   expect tab.count(css(".queued")) == 37 and tab.is_visible("37 never start")
@@ -101,7 +101,7 @@ test "batches that never start scroll in their rows, and leave the reports on th
 }
 
 test "a vessel that's out of service keeps its lane, which is empty and marked" {
-  tab = open_with(with_vessel_out(triplet_tanks(), "Tank 1"))
+  tab = open_with(with_vessel_out(reds_sharing_tanks(3), "Tank 1"))
   expect tab.texts(css(".vessel-name span")) == ["Mixer 1", "Mixer 2", "Tank 1", "Tank 2", "Tank 3"]
   expect tab.texts(css(".vessel-name.out :is(span, small)")) == ["Tank 1", "out of service"]
   expect tab.count(css(".vessel-name small")) == 1

@@ -1,11 +1,15 @@
 import json
 import test_tabs { BrowserTab, css, wait }
-import ../pages { drawn_over, figures, lane_of, open_with, pixels_a_minute, saved_plan }
-import ../rules/choices {
-  black_on_disperser_b, mill_works, top_mixer_idle, twin_tanks, vessel_id, with_vessel_out,
+import ../fixtures/builders {
+  free, plant, route_of, vessel_id, with_batches, with_stage_in, with_vessel_out,
 }
+import ../fixtures/plans {
+  black_on_disperser_b, mill_works, queue_for_the_tank, reds_sharing_tanks, second_pink_at,
+  top_mixer_idle,
+}
+import ../fixtures/recipes { blue, pink, yellow }
+import ../pages { drawn_over, figures, lane_of, open_with, pixels_a_minute, saved_plan }
 import ../rules/examples { Example }
-import ../rules/fixtures { green, mixer_1, mixer_2, plan_with, queue_for_the_tank, red, tank_1 }
 import ../rules/plan { Plan }
 
 with test_tabs
@@ -28,18 +32,18 @@ fn carry_first_recipe(tab: BrowserTab, minute: F64, y: F64) {
 }
 
 test "a recipe shows its holdups while it's dragged, and is only saved when it's dropped" {
-  tab = open_with(plan_with([(red, 0, [mixer_1, tank_1])]))
+  tab = open_with(with_batches(plant(mixers: 2), [(pink, "06:00", ["Mixer 1", "Tank 1"])]))
   carry_first_recipe(tab, 21.0, at_mixer_2)
   expect tab.is_visible("B2 due at 06:20")
   expect drawn_over(tab, "#bar-2-0 .overdue") == (70, 110)
   expect saved_plan(tab).batches.size == 1
 
   tab.pointer_up()
-  expect saved_plan(tab) == plan_with([(red, 0, [mixer_1, tank_1]), (red, 20, [mixer_2, tank_1])])
+  expect saved_plan(tab) == second_pink_at("06:20")
 }
 
 test "a drop on the wrong kind of vessel says why it's refused" {
-  tab = open_with(plan_with([]))
+  tab = open_with(plant(mixers: 2, recipes: [pink]))
   carry_first_recipe(tab, 60.0, each(at_tank_1, at_queue))
   tab.pointer_up()
   expect tab.is_visible("Mix needs a mixer: Mixer 1 or Mixer 2.") and tab.count(css(".bar")) == 0
@@ -93,7 +97,7 @@ test "a finger drags a stage after resting on it" {
 }
 
 test "a zoomed chart scrolls under a drag, and the drop is where the note said" {
-  tab = open_with(plan_with([]))
+  tab = open_with(plant(mixers: 2, recipes: [pink]))
   tab.click("Zoom in")
   carry_first_recipe(tab, 178.0, at_mixer_1)
   wait(4s)
@@ -107,15 +111,19 @@ test "a batch that another tab removes during a drag stays removed" {
   point(tab, 10.0, at_mixer_1)
   tab.pointer_down()
   point(tab, 250.0, at_mixer_1)
-  tab.store(:local, "plan", json.encode(plan_with([])))
+  tab.store(:local, "plan", json.encode(plant(mixers: 2, recipes: [pink, blue, yellow])))
   tab.pointer_up()
   expect saved_plan(tab).batches.is_empty() and tab.count(css(".bar")) == 0
 }
 
 // B2 and B3 have a row of the queue each.
 fn three_for_one_mixer() -> Plan {
-  route: List<Int> = [mixer_1, mixer_1]
-  plan_with([(green, 0, route), (green, 0, route), (green, 0, route)])
+  route: List<Text> = ["Mixer 1", "Mixer 1"]
+  with_batches(plant(mixers: 2), [
+    (yellow, "06:00", route),
+    (yellow, "06:00", route),
+    (yellow, "06:00", route),
+  ])
 }
 
 test "a batch can be dragged out of the queue's last row" {
@@ -165,7 +173,7 @@ test "the chart never moves or shrinks during a drag, and the drop is what it sh
 }
 
 test "a first-free stage that's dropped in its own lane stays first free, wherever it then runs" {
-  tab = open_with(twin_tanks())
+  tab = open_with(reds_sharing_tanks(2))
   point(tab, 10.0, at_mixer_2)
   tab.pointer_down()
   point(tab, 100.0, at_mixer_1)
@@ -173,17 +181,17 @@ test "a first-free stage that's dropped in its own lane stays first free, wherev
   expect lane_of(tab, "#bar-2-0") == "Mixer 1"
   point(tab, 210.0, at_mixer_2)
   tab.pointer_up()
-  expect saved_plan(tab).batch(2).route == [none, none] and saved_plan(tab).batch(2).due == 200
+  expect route_of(saved_plan(tab), 2) == [free, free] and saved_plan(tab).batch(2).due == 200
 }
 
 test "a first-free stage that's dragged to another lane is pinned there, even from the queue" {
   (batch, y) = each((2, at_mixer_2), (3, at_queue + 54.0))
-  tab = open_with(twin_tanks())
+  tab = open_with(reds_sharing_tanks(2))
   point(tab, 10.0, y)
   tab.pointer_down()
   point(tab, 10.0, at_mixer_1)
   tab.pointer_up()
-  expect saved_plan(tab) == twin_tanks().with_vessel(batch, 0, mixer_1)
+  expect saved_plan(tab) == with_stage_in(reds_sharing_tanks(2), batch, 0, "Mixer 1")
 }
 
 test "a recipe is only dropped on a vessel that can do its first stage" {

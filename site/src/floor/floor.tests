@@ -1,7 +1,7 @@
 import test_tabs { css, wait }
+import ../fixtures/builders { with_vessel_out }
+import ../fixtures/plans { circle_of_three, queue_for_the_tank, reds_sharing_tanks }
 import ../pages { drawn_over, open_with, pixels_a_minute }
-import ../rules/choices { triplet_tanks, with_vessel_out }
-import ../rules/fixtures { circle_of_three, queue_for_the_tank }
 
 with test_tabs
 
@@ -52,7 +52,7 @@ test "playing runs from the start, pauses, and stops at the end" {
 }
 
 test "a vessel that's out of service stays on the floor, marked, and no wait points to it" {
-  tab = open_with(with_vessel_out(triplet_tanks(), "Tank 1"))
+  tab = open_with(with_vessel_out(reds_sharing_tanks(3), "Tank 1"))
   expect tab.texts(css("#floor .out text")) == ["Tank 1", "out of service"]
   expect tab.texts(css("#floor .caption"))
     == ["held too long", "empty", "out of service", "Rest", "Rest", "0 of 3"]

@@ -1,19 +1,19 @@
 import json
 import random { Rng }
 import test_tabs { BrowserTab, css, open_tab, role }
-import ../pages { drawn_over, figures, lane_of, open_with, saved_plan }
-import ../rules/choices {
-  black, black_on_disperser_b, disperser_a, disperser_b, mill, vessel_id, with_vessel_out, works,
+import ../fixtures/builders {
+  free, plant, recipe_id, route_of, vessel_id, with_batches, with_vessel_out,
 }
+import ../fixtures/plans { black_on_disperser_b, queue_for_the_tank }
+import ../fixtures/recipes { blue, pink, red, yellow }
+import ../pages { drawn_over, figures, lane_of, open_with, saved_plan }
 import ../rules/examples { Example }
-import ../rules/fixtures { blue, mixer_2, plan_with, queue_for_the_tank, red }
 import ../rules/plan { Plan }
-import ../rules/trades { add }
 
 with test_tabs
 
 test "a new recipe's batch is drawn as it was typed" {
-  tab = open_with(plan_with([]))
+  tab = open_with(plant(mixers: 2, recipes: [pink, blue, yellow]))
   tab.click("New recipe")
   tab.type("Recipe name", " Varnish ")
   tab.click("Add a stage")
@@ -29,15 +29,15 @@ test "a new recipe's batch is drawn as it was typed" {
 
 test "a longer limit clears the flags that it covers" {
   tab = open_with(queue_for_the_tank())
-  tab.click("Edit Red")
+  tab.click("Edit Pink")
   tab.type("Stage 1 keeps for", "40")
   tab.click("Save recipe")
-  expect tab.texts(css(".held h3")) == ["B2 Red is held too long after Mix"]
+  expect tab.texts(css(".held h3")) == ["B2 Pink is held too long after Mix"]
 }
 
 test "batches keep their vessels when stages are reordered" {
   tab = open_with(queue_for_the_tank())
-  tab.click("Edit Red")
+  tab.click("Edit Pink")
   tab.focus("Move Mix")
   for key in ["space", "down", "space"] { tab.press(key) }
   tab.click("Save recipe")
@@ -49,13 +49,13 @@ test "a half-filled recipe isn't saved, and Cancel forgets it" {
   for (field, text) in [
     ("Stage 1 work", ""), ("Stage 2 pump out", "0"), ("Stage 1 keeps for", "soon"),
   ] {
-    tab.click("Edit Red")
+    tab.click("Edit Pink")
     tab.type(field, text)
     tab.click("Save recipe")
     tab.click("Cancel")
   }
 
-  tab.click("Edit Red")
+  tab.click("Edit Pink")
   tab.type("Recipe name", "  ")
   tab.click("Save recipe")
   expect tab.has_text(role(:alert), "need a name")
@@ -65,7 +65,7 @@ test "a half-filled recipe isn't saved, and Cancel forgets it" {
 test "deleting a recipe takes its batches, and can be undone" {
   tab = open_with(queue_for_the_tank())
   tab.click("B2 Mix")
-  tab.click("Edit Red")
+  tab.click("Edit Pink")
   tab.click("Delete recipe and its 3 batches")
   expect tab.count(css(".bar")) == 0 and tab.count(css(".recipe")) == 2
   tab.click("Undo")
@@ -74,7 +74,7 @@ test "deleting a recipe takes its batches, and can be undone" {
 
 test "a mistyped limit isn't saved as no limit" {
   tab = open_with(queue_for_the_tank())
-  tab.click("Edit Red")
+  tab.click("Edit Pink")
   tab.type("Stage 1 keeps for", "25 min")
   tab.click("Sky")
   tab.click("Save recipe")
@@ -88,7 +88,7 @@ test "text that's no number of minutes stops the save, whatever is pressed in be
   for field in ["work", "keeps for", "pump out"] {
     for text in ["2h", "1,5", "-5", "10081"] {
       for button in ["Rose", "Remove stage 2"] {
-        tab.click("Edit Red")
+        tab.click("Edit Pink")
         tab.type("Stage 1 {field}", text)
         tab.click(button)
         tab.click("Save recipe")
@@ -103,7 +103,7 @@ test "a limit is saved as it was typed, and only a blank one is none" {
   tab = open_with(queue_for_the_tank())
   cases: List<(Text, Int?)> = [("0", 0), ("", none), (" 45 ", 45), ("10,080", 10_080), (" ", none)]
   for (text, limit) in cases {
-    tab.click("Edit Red")
+    tab.click("Edit Pink")
     tab.type("Stage 1 keeps for", text)
     tab.click("Save recipe")
     expect saved_plan(tab).recipe_of(1).stages[0].hold_limit == limit
@@ -112,11 +112,11 @@ test "a limit is saved as it was typed, and only a blank one is none" {
 
 test "an editor that was left open doesn't overwrite another tab's new recipe" {
   tab = open_with(queue_for_the_tank())
-  tab.click("Edit Green")
+  tab.click("Edit Yellow")
 
-  // Varnish gets the id that Green had.
+  // Varnish gets the id that Yellow had.
   other = open_tab("/")
-  other.click("Edit Green")
+  other.click("Edit Yellow")
   other.click("Delete recipe")
   other.click("New recipe")
   other.type("Recipe name", "Varnish")
@@ -125,23 +125,23 @@ test "an editor that was left open doesn't overwrite another tab's new recipe" {
   warnings = tab.texts(css("dialog [role=alert]"))
   tab.click("Save recipe")
   expect saved_plan(tab).recipes.values().map(it => "{it.name}")
-    == ["Red", "Blue", "Varnish", "Green"]
+    == ["Pink", "Blue", "Varnish", "Yellow"]
   expect warnings
     == ["Another tab has changed or deleted this recipe, so yours will be saved as a new one."]
 }
 
-// What another tab can do while Red is open in this one.
-type Meanwhile = revises_red | deletes_red | replaces_plan | deletes_blue | moves_a_batch
+// What another tab can do while Pink is open in this one.
+type Meanwhile = revises_pink | deletes_pink | replaces_plan | deletes_blue | moves_a_batch
 
 fn plan_after(meanwhile: Meanwhile) -> Plan {
   var theirs = queue_for_the_tank()
-  var turned = copy theirs.recipe_of(1)
+  var turned = copy pink
   turned.stages.reverse()
   match meanwhile {
-    :revises_red => theirs.revise_recipe(red, turned, [1, 0])
-    :deletes_red => theirs.remove_recipe(red)
+    :revises_pink => theirs.revise_recipe(recipe_id(theirs, pink), turned, [1, 0])
+    :deletes_pink => theirs.remove_recipe(recipe_id(theirs, pink))
     :replaces_plan => theirs = Example.busy_day.plan()
-    :deletes_blue => theirs.remove_recipe(blue)
+    :deletes_blue => theirs.remove_recipe(recipe_id(theirs, blue))
     :moves_a_batch => theirs.set_due(1, 300)
   }
 
@@ -151,10 +151,10 @@ fn plan_after(meanwhile: Meanwhile) -> Plan {
 test "a save keeps both tabs' work, whatever the other has done meanwhile" {
   meanwhile = Meanwhile.all[each(0..Meanwhile.all.size)]
   theirs = plan_after(meanwhile)
-  is_red_untouched = meanwhile is :deletes_blue | :moves_a_batch
+  is_pink_untouched = meanwhile is :deletes_blue | :moves_a_batch
 
   tab = open_with(queue_for_the_tank())
-  tab.click("Edit Red")
+  tab.click("Edit Pink")
   tab.type("Recipe name", "Mine")
   tab.store(:local, "plan", json.encode(theirs))
   can_delete = tab.count(css("dialog .delete")) == 1
@@ -162,9 +162,9 @@ test "a save keeps both tabs' work, whatever the other has done meanwhile" {
 
   saved = saved_plan(tab)
   expect saved.recipes.values().filter(it => it.name != "Mine")
-    == theirs.recipes.values().filter(it => not (is_red_untouched and it.name == "Red"))
+    == theirs.recipes.values().filter(it => not (is_pink_untouched and it.name == "Pink"))
   expect saved.recipes.count((_, it) => it.name == "Mine") == 1
-  expect saved.batches == theirs.batches and can_delete == is_red_untouched
+  expect saved.batches == theirs.batches and can_delete == is_pink_untouched
 }
 
 test "Escape only throws a typed recipe away once its writer agrees" {
@@ -188,8 +188,11 @@ fn allow(tab: BrowserTab, stage: Int, vessel: Str) {
   tab.click(role(:option, vessel))
 }
 
-fn limits(tab: BrowserTab) -> List<List<Int>?> {
-  saved_plan(tab).recipes[black].stages.map(stage => stage.limited_to)
+// The vessels that each stage of the first recipe is limited to, as it's saved.
+fn limits(tab: BrowserTab) -> List<List<Text>?> {
+  plan = saved_plan(tab)
+  plan.recipes.values()[0].stages
+    .map(stage => stage.limited_to.map(ids => ids.map(id => "{plan.vessel(id).name}")))
 }
 
 test "a limit is lifted and set, and a stage that it shuts out becomes first free in one step" {
@@ -197,7 +200,7 @@ test "a limit is lifted and set, and a stage that it shuts out becomes first fre
   tab.click("Edit Black")
   tab.click("Remove: Mill")
   tab.click("Save recipe")
-  expect limits(tab)[1] is none and saved_plan(tab).batch(1).route[1] == mill
+  expect limits(tab)[1] is none and route_of(saved_plan(tab), 1)[1] == "Mill"
 
   tab.click("B1 Grind")
   tab.type("Vessel for Grind", "First free")
@@ -208,7 +211,7 @@ test "a limit is lifted and set, and a stage that it shuts out becomes first fre
   allow(tab, 1, "Mill")
   for name in ["Disperser A", "Disperser B"] { tab.click("Remove: {name}") }
   tab.click("Save recipe")
-  expect limits(tab)[0] == some([mill]) and saved_plan(tab).is_first_free(1, 0)
+  expect limits(tab)[0] == some(["Mill"]) and saved_plan(tab).is_first_free(1, 0)
   expect ["#bar-1-0", "#bar-1-1"].map(bar => lane_of(tab, bar)) == ["Mill", "Mill"]
   expect figures(tab).canned_by == "08:30"
 
@@ -226,25 +229,24 @@ test "a limit survives renaming and reordering, but not a change of kind" {
   tab.focus("Move Premix")
   for key in ["space", "down", "space"] { tab.press(key) }
   tab.click("Save recipe")
-  expect limits(tab) == [some([mill]), some([disperser_a, disperser_b]), none]
-  expect saved_plan(tab).batch(1).route
-    == black_on_disperser_b().batch(1).route[..2].reversed() + [2]
+  expect limits(tab) == [some(["Bead mill"]), some(["Disperser A", "Disperser B"]), none]
+  expect route_of(saved_plan(tab), 1) == ["Bead mill", "Disperser B", "Tank 1"]
 
   tab.click("Edit Black")
   tab.type("Stage 1 vessel", "Tank")
   tab.click("Save recipe")
-  expect limits(tab) == [none, some([disperser_a, disperser_b]), none]
-  expect saved_plan(tab).batch(1).route == [none, disperser_b, 2]
+  expect limits(tab) == [none, some(["Disperser A", "Disperser B"]), none]
+  expect route_of(saved_plan(tab), 1) == [free, "Disperser B", "Tank 1"]
 }
 
 test "a limit to a vessel that another tab removes is neither saved nor silently lifted" {
   tab = open_with(queue_for_the_tank())
-  tab.click("Edit Red")
+  tab.click("Edit Pink")
   allow(tab, 1, "Mixer 2")
 
   // The new tank gets the id that Mixer 2 had.
   var theirs = queue_for_the_tank()
-  theirs.remove_vessel(mixer_2)
+  theirs.remove_vessel(vessel_id(theirs, "Mixer 2"))
   theirs.add_vessel(:tank)
   tab.store(:local, "plan", json.encode(theirs))
   tab.click("Save recipe")
@@ -291,7 +293,7 @@ test "a vessel that's out of service is offered and marked, but can't be a stage
 
   allow(tab, 2, "Mill")
   tab.click("Save recipe")
-  expect limits(tab) == [some([disperser_a, disperser_b]), some([disperser_b, mill]), none]
+  expect limits(tab) == [some(["Disperser A", "Disperser B"]), some(["Disperser B", "Mill"]), none]
 }
 
 test "a stage isn't saved if another tab has taken out the last vessel of its kind" {
@@ -311,9 +313,7 @@ test "a stage isn't saved if another tab has taken out the last vessel of its ki
 }
 
 fn red_on_the_first_of_two_tanks() -> Plan {
-  var plan = works(1, 2)
-  add(edit plan, red, "06:00", ["Mixer 1", "Tank 1"])
-  plan
+  with_batches(plant(tanks: 2), [(red, "06:00", ["Mixer 1", "Tank 1"])])
 }
 
 test "a vessel's name that's typed and not picked is saved as the limit, in one step" {
@@ -322,7 +322,7 @@ test "a vessel's name that's typed and not picked is saved as the limit, in one 
   tab.click("Edit Red")
   tab.type("Stage 2 limited to", "tank 2")
   tab.click("Save recipe")
-  expect saved_plan(tab).recipes[red].stages[1].limited_to == some([vessel_id(plan, "Tank 2")])
+  expect limits(tab)[1] == some(["Tank 2"])
   expect saved_plan(tab).is_first_free(1, 1) and lane_of(tab, "#bar-1-1") == "Tank 2"
   expect figures(tab).canned_by == "07:50"
 
@@ -345,7 +345,7 @@ test "any other text in a limit stops the save, until the box is emptied" {
 
   tab.type("Stage 2 limited to", "")
   tab.click("Save recipe")
-  rest = saved_plan(tab).recipes[red].stages[1]
+  rest = saved_plan(tab).recipe_of(1).stages[1]
   expect tab.count(css("dialog")) == 0 and rest.work == 45 and rest.limited_to is none
 }
 
@@ -379,7 +379,7 @@ fn vessel_in_chip(chip: Text) -> Text {
 
 test "the limits that are saved are those that the editor shows, or else it says what's wrong" {
   set_time_limit(480s)
-  plan = with_vessel_out(works(2, 3), "Tank 3")
+  plan = with_vessel_out(plant(mixers: 2, tanks: 3, recipes: [red]), "Tank 3")
   var rng = random.new(1), saves = 0
   tab = open_with(plan)
   for _ in 0..40 {
@@ -404,9 +404,7 @@ test "the limits that are saved are those that the editor shows, or else it says
 
     tab.click("Save recipe")
     if complaints.is_empty() and not shown.has(["tank 3"]) {
-      limits_saved = saved_plan(tab).recipes[red].stages.map(stage => stage.limited_to else [])
-      expect limits_saved.map(ids => ids.map(id => plan.vessel(id).name.lower_ascii()).sorted())
-        == shown
+      expect limits(tab).map(names => (names else []).map(it => it.lower_ascii()).sorted()) == shown
       expect tab.count(css("dialog")) == 0
       saves += 1
       if tab.is_enabled("Undo") { tab.click("Undo") }
@@ -430,5 +428,5 @@ test "Escape asks before it loses text that's left in a limit, which still count
   for _ in 0..2 { tab.press("escape") }
   tab.click("Keep editing")
   tab.press_in("Stage 2 limited to", "enter")
-  expect saved_plan(tab).recipes[red].stages[1].limited_to == some([vessel_id(plan, "Tank 2")])
+  expect limits(tab)[1] == some(["Tank 2"])
 }

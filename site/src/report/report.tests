@@ -1,10 +1,11 @@
 import test_tabs { css, role, wait }
-import ../pages { Readings, figures, open_with }
-import ../rules/choices { both_tanks_taken, twin_tanks, two_pairs }
-import ../rules/fixtures {
-  blue, circle_of_fifteen, circle_of_three, green, mixer_1, mixer_2, plan_with, queue_for_the_tank,
-  red, tank_1,
+import ../fixtures/builders { plant, revise, with_batches }
+import ../fixtures/plans {
+  both_tanks_taken, circle_of_fifteen, circle_of_three, queue_for_the_tank, reds_sharing_tanks,
+  two_pairs,
 }
+import ../fixtures/recipes { blue, pink, yellow }
+import ../pages { Readings, figures, open_with }
 
 with test_tabs
 
@@ -19,7 +20,7 @@ test "a queue for one tank is totaled, flagged and listed" {
   }
 
   expect tab.texts(css(".held h3"))
-    == ["B2 Red is held too long after Mix", "B3 Red is held too long after Mix"]
+    == ["B2 Pink is held too long after Mix", "B3 Pink is held too long after Mix"]
   expect tab.texts(css(".held p"))[0]
     == "It waits 1 h 20 min in Mixer 2 for Tank 1 (held by B1)."
       + " It keeps for 20 min, which runs out at 06:50."
@@ -62,28 +63,28 @@ test "a long circle at a later stage is shown whole, with where each batch has g
 }
 
 test "two circles are reported apart" {
-  var plan = plan_with([
-    (red, 0, [mixer_1, tank_1]),
-    (blue, 0, [tank_1, mixer_1]),
-    (green, 0, [mixer_2, mixer_2]),
-    (green, 0, [mixer_2, mixer_2]),
+  plan = with_batches(plant(mixers: 3), [
+    (pink, "06:00", ["Mixer 1", "Tank 1"]),
+    (blue, "06:00", ["Tank 1", "Mixer 1"]),
+    (yellow, "06:00", ["Mixer 2", "Mixer 3"]),
+    (yellow, "06:00", ["Mixer 3", "Mixer 2"]),
   ])
-  mixer_3 = plan.add_vessel(:mixer) else panic("the plant is full")
-  plan.set_vessel(3, 1, mixer_3)
-  plan.set_vessel(4, 0, mixer_3)
   expect open_with(plan).texts(css(".circle h3"))
     == ["Circular wait from 06:40: B1 and B2", "Circular wait from 06:30: B3 and B4"]
 }
 
 test "a short wait for the pump is listed, but isn't a problem" {
-  tab = open_with(plan_with([(green, 0, [mixer_1, mixer_1]), (green, 3, [mixer_2, mixer_2])]))
+  tab = open_with(with_batches(plant(mixers: 2), [
+    (yellow, "06:00", ["Mixer 1", "Mixer 1"]),
+    (yellow, "06:03", ["Mixer 2", "Mixer 2"]),
+  ]))
   expect tab.texts(css(".waits td"))
     == ["B2", "Thin", "Mixer 2", "07:03", "7 min", "the pump (busy with B1)"]
   expect tab.is_visible("Every batch gets through, and no mix is held too long.")
 }
 
 test "an empty chart says so" {
-  tab = open_with(plan_with([]))
+  tab = open_with(plant(mixers: 2, recipes: [pink, blue, yellow]))
   expect figures(tab) == Readings {
     canned_by: "–",
     blocked: "0 min",
@@ -97,24 +98,22 @@ test "an empty chart says so" {
 }
 
 test "only waits that are past their limit are marked" {
-  tab = open_with(plan_with([
-    (red, 0, [mixer_1, tank_1]),
-    (red, 60, [mixer_2, tank_1]),
-    (red, 130, [mixer_1, tank_1]),
+  tab = open_with(with_batches(plant(mixers: 2), [
+    (pink, "06:00", ["Mixer 1", "Tank 1"]),
+    (pink, "07:00", ["Mixer 2", "Tank 1"]),
+    (pink, "08:10", ["Mixer 1", "Tank 1"]),
   ]))
   expect tab.is_visible("20 min") and tab.texts(css(".waits .alarm")) == ["30 min"]
 }
 
 test "a batch that's held too long at two stages is counted once" {
   // B2 waits for the tank after its first stage, and for the pump after its second.
-  var plan = plan_with([
-    (red, 0, [mixer_1, tank_1]),
-    (red, 0, [mixer_2, tank_1]),
-    (green, 115, [mixer_1, mixer_1]),
+  var plan = with_batches(plant(mixers: 2), [
+    (pink, "06:00", ["Mixer 1", "Tank 1"]),
+    (pink, "06:00", ["Mixer 2", "Tank 1"]),
+    (yellow, "07:55", ["Mixer 1", "Mixer 1"]),
   ])
-  var fragile = copy plan.recipe_of(1)
-  fragile.stages[1].hold_limit = 0
-  plan.revise_recipe(red, fragile, [0, 1])
+  revise(edit plan, pink, it => it.stages[1].hold_limit = 0)
 
   tab = open_with(plan)
   expect tab.count(css(".held")) == 2 and figures(tab).held_too_long == "1 batch"
@@ -122,7 +121,7 @@ test "a batch that's held too long at two stages is counted once" {
 
 test "the keyboard can find out what a figure's ∞ means" {
   tab = open_with(circle_of_three())
-  tab.focus("Edit Green")
+  tab.focus("Edit Yellow")
   for _ in 0..2 { tab.press("tab") }
   wait(1s)
   expect tab.texts(role(:tooltip))
@@ -130,7 +129,7 @@ test "the keyboard can find out what a figure's ∞ means" {
 }
 
 test "a first-free stage's wait names every vessel that would do, and who held them" {
-  tab = open_with(twin_tanks())
+  tab = open_with(reds_sharing_tanks(2))
   expect figures(tab) == Readings {
     canned_by: "09:10",
     blocked: "1 h",
