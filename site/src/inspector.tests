@@ -2,7 +2,7 @@ import test_tabs { BrowserTab, css, wait }
 import ./fixtures/builders { at, free, limit, route_of, with_stage_in, with_vessel_out }
 import ./fixtures/plans {
   black_on_disperser_b, circle_of_three, queue_for_the_tank, reds_sharing_tanks, soak_behind_a_rest,
-  top_mixer_idle, two_pairs,
+  three_whites_for_two_pumps, top_mixer_idle, two_pairs, two_reds_at,
 }
 import ./fixtures/recipes { black }
 import ./pages { lane_of, open_with, saved_plan }
@@ -16,6 +16,15 @@ test "a selected batch tells what happens at each stage" {
   expect tab.texts(css(".inspector li p")) == [
     "Starts 1 h late. Works from 08:00 to 08:30. Waits 40 min for Tank 1 (held by B2). Pumped out by 09:20.",
     "Works from 09:20 to 10:20. Pumped out by 10:30.",
+  ]
+}
+
+test "a batch's story says when it stays in its vessel, and who has the pumps" {
+  tab = open_with(three_whites_for_two_pumps())
+  tab.click("B3 Premix")
+  expect tab.texts(css(".inspector li p")) == [
+    "Works from 06:05 to 06:25. Stays here for its next stage.",
+    "Works from 06:25 to 06:55. Waits 5 min for a pump (busy with B1 and B2). Pumped out by 07:10.",
   ]
 }
 
@@ -171,6 +180,25 @@ test "the keys, the menus and + pass by a vessel that's out of service" {
 
   tab.click("Add a batch of Red")
   expect route_of(saved_plan(tab), 3) == ["Mixer 1", "Tank 1"]
+}
+
+test "a typed time and the vessel that's chosen after it are both kept, as two steps" {
+  tab = open_with(two_reds_at("06:00", "06:00"))
+  tab.click("B2 Mix")
+  tab.type("Due", "08:00")
+  tab.type("Vessel for Mix", "Mixer 1")
+  later = two_reds_at("06:00", "08:00")
+  expect saved_plan(tab) == with_stage_in(later, 2, 0, "Mixer 1")
+
+  tab.click("Undo")
+  expect saved_plan(tab) == later
+  tab.click("Undo")
+  expect saved_plan(tab) == two_reds_at("06:00", "06:00") and tab.is_disabled("Undo")
+
+  tab.press("ctrl+shift+z")
+  expect saved_plan(tab) == later and tab.count(css(".inspector")) == 1
+  tab.press("escape")
+  expect tab.count(css(".inspector")) == 0
 }
 
 fn busy_day_with_b7_typed(time: Str) -> BrowserTab {

@@ -88,6 +88,14 @@ test "any vessels' labels differ, keep apart, and are whole or else marked" with
   }
 }
 
+test "a label that gives a vessel's place counts the lanes from the top" with test_tabs {
+  tab = open_with(plant_of(List.filled_by(4, i => "m".repeat(37 + i)), false))
+  for selector in [".vessel-name span", "#floor .vessel .name"] {
+    expect tab.texts(css(selector)).map(label => Text(label.first_bytes(2)))
+      == ["#1", "#2", "#3", "#4"]
+  }
+}
+
 test "a name is whole where it fits, and otherwise pointing at it gives the rest" with test_tabs {
   tab = open_with(plant_of(look_alikes, false))
   for selector in [".vessel-name span", "#floor .vessel .name"] {

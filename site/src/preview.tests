@@ -2,7 +2,7 @@ import test_tabs { css, open_tab, wait }
 import ./fixtures/builders { add, at, free, plant, with_batches, with_vessel_out }
 import ./fixtures/plans {
   a_tank_left_for_red, all_three_stuck, opposite_ways, passing_place, queue_for_the_tank,
-  reds_sharing_tanks, soak_behind_a_rest, two_spoiled_of_three,
+  reds_sharing_tanks, soak_behind_a_rest, two_reds_at, two_spoiled_of_three,
 }
 import ./fixtures/recipes { blue, brown, red, yellow }
 import ./pages {
@@ -106,6 +106,36 @@ test "a fix that ends two problems is preferred, and can be kept" {
   tab.click("Keep the fix")
   tab.reload()
   expect tab.is_visible("Every batch gets through, and no mix is held too long.")
+}
+
+test "a fix that's moved back to where it began leaves nothing to undo when it's kept" {
+  plan = two_reds_at("06:00", "07:00")
+  tab = open_with(plan)
+  tab.click("Find a fix for B2’s Mix")
+  expect tab.texts(css("#preview h2, .changes"))
+    == ["Preview of a fix", "B2 is due 5 min later, at 07:05."]
+
+  tab.press_in("B2 Mix", "left")
+  expect tab.texts(css(".changes, #harms")) == ["Nothing is changed.", "No batch is harmed."]
+
+  tab.press_in("B2 Mix", "left")
+  expect tab.texts(css(".changes, #harms li")) == [
+    "B2 is due 5 min earlier, at 06:55.",
+    "B2 is 10 min past its limit after Mix, where it was 5 min past.",
+  ]
+
+  tab.press_in("B2 Mix", "right")
+  tab.click("Keep the fix")
+  expect tab.count(css("#preview")) == 0 and saved_plan(tab) == plan and tab.is_disabled("Undo")
+}
+
+test "Find a fix says so if it finds none, and opens no preview" {
+  tab = open_with(two_reds_at("05:55 day 8", "05:55 day 8"))
+  tab.click("Find a fix for B2’s Mix")
+  expect tab.is_visible(
+    "No single move or delay was found that ends this and harms no other batch."
+  )
+  expect tab.count(css("#preview")) == 0 and tab.is_disabled("Undo")
 }
 
 test "the undo key can't change the plan behind a preview" {

@@ -1,8 +1,10 @@
+import json
 import test_tabs { css }
-import ../fixtures/builders { add, plant, revise, with_batches, with_vessel_out }
+import ../fixtures/builders { add, free, plant, revise, with_batches, with_vessel_out }
 import ../fixtures/plans { circle_of_three, queue_for_the_tank, reds_sharing_tanks }
-import ../fixtures/recipes { blue, yellow }
-import ../pages { drawn_over, lane_of, open_with, saved_plan }
+import ../fixtures/recipes { blue, red, yellow }
+import ../pages { drawn_over, figures, lane_of, open_with, saved_plan }
+import ../rules/plan { Plan }
 
 with test_tabs
 
@@ -110,4 +112,21 @@ test "a vessel that's out of service keeps its lane, which is empty and marked" 
   expect lane == tab.bounding_boxes(css(".lane"))[2]
   bars = tab.bounding_boxes(css(".bar"))
   expect bars.size == 6 and bars.all(bar => not (lane.y <= bar.y < lane.y + lane.height))
+}
+
+test "the chart and the floor both have the mixers and then the tanks, each in the plan's order" {
+  plan = with_batches(plant(mixers: 2, tanks: 2), [(red, "06:00", [free, free])])
+  var file = json.decode<json.Tree>(json.encode(plan))
+  _ = file.edit_at(["vessels"], entries => if edit entries is :list(items) { items.reverse() })
+  turned = json.decode<Plan>(json.encode(file))
+  expect turned.vessels.values().map(it => "{it.name}")
+    == ["Tank 2", "Mixer 2", "Tank 1", "Mixer 1"]
+
+  tab = open_with(turned)
+  for names in [".vessel-name span", "#floor .vessel .name"] {
+    expect tab.texts(css(names)) == ["Mixer 2", "Mixer 1", "Tank 2", "Tank 1"]
+  }
+
+  expect ["#bar-1-0", "#bar-1-1"].map(bar => lane_of(tab, bar)) == ["Mixer 2", "Tank 2"]
+  expect figures(tab).canned_by == "07:50"
 }

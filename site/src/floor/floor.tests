@@ -1,6 +1,8 @@
 import test_tabs { css, wait }
-import ../fixtures/builders { with_vessel_out }
-import ../fixtures/plans { circle_of_three, queue_for_the_tank, reds_sharing_tanks }
+import ../fixtures/builders { at, with_vessel_out }
+import ../fixtures/plans {
+  circle_of_three, queue_for_the_tank, reds_sharing_tanks, three_whites_for_two_pumps,
+}
 import ../pages { drawn_over, open_with, pixels_a_minute }
 
 with test_tabs
@@ -57,4 +59,14 @@ test "a vessel that's out of service stays on the floor, marked, and no wait poi
   expect tab.texts(css("#floor .caption"))
     == ["held too long", "empty", "out of service", "Rest", "Rest", "0 of 3"]
   expect tab.count(css("#floor .wait")) == 2
+}
+
+test "a long caption is cut, and a mix that only waits for a pump says so" {
+  tab = open_with(three_whites_for_two_pumps())
+  tab.type("Time", "{at("06:30")}")
+  expect tab.texts(css("#floor .vessel .caption"))
+    == ["High-speed di…", "High-speed di…", "High-speed di…", "empty"]
+  tab.type("Time", "{at("06:57")}")
+  expect tab.texts(css("#floor .vessel .caption"))
+    == ["emptying", "emptying", "needs a pump", "empty"]
 }

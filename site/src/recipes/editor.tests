@@ -12,6 +12,8 @@ import ../rules/plan { Plan }
 
 with test_tabs
 
+fn alerts(tab: BrowserTab) -> List<Text> { tab.texts(css("dialog [role=alert]")) }
+
 test "a new recipe's batch is drawn as it was typed" {
   tab = open_with(plant(mixers: 2, recipes: [pink, blue, yellow]))
   tab.click("New recipe")
@@ -122,7 +124,7 @@ test "an editor that was left open doesn't overwrite another tab's new recipe" {
   other.type("Recipe name", "Varnish")
   other.click("Save recipe")
 
-  warnings = tab.texts(css("dialog [role=alert]"))
+  warnings = alerts(tab)
   tab.click("Save recipe")
   expect saved_plan(tab).recipes.values().map(it => "{it.name}")
     == ["Pink", "Blue", "Varnish", "Yellow"]
@@ -286,7 +288,7 @@ test "a vessel that's out of service is offered and marked, but can't be a stage
   allow(tab, 2, "Disperser B (out of service)")
   tab.click("Remove: Mill")
   tab.click("Save recipe")
-  expect tab.texts(css("dialog [role=alert]")) == [
+  expect alerts(tab) == [
     "Every vessel that could do stage 2 is out of service. Give it another, or put one back in Plant.",
   ]
   expect saved_plan(tab) == before
@@ -338,7 +340,7 @@ test "any other text in a limit stops the save, until the box is emptied" {
   tab.type("Stage 2 work", "45")
   tab.type("Stage 2 limited to", text)
   tab.click("Save recipe")
-  expect tab.texts(css("dialog [role=alert]")) == [
+  expect alerts(tab) == [
     "Stage 2 has “{text}” in “Limited to”, which isn’t the name of a tank. Pick from the list, or empty the box.",
   ]
   expect saved_plan(tab) == plan
@@ -347,6 +349,40 @@ test "any other text in a limit stops the save, until the box is emptied" {
   tab.click("Save recipe")
   rest = saved_plan(tab).recipe_of(1).stages[1]
   expect tab.count(css("dialog")) == 0 and rest.work == 45 and rest.limited_to is none
+}
+
+test "a refused recipe's message follows each correction, with no further click on Save" {
+  plan = with_vessel_out(plant(tanks: 2, recipes: [red]), "Tank 2")
+  tab = open_with(plan)
+  tab.click("Edit Red")
+  tab.type("Recipe name", "  ")
+  tab.type("Stage 1 keeps for", "2h")
+  tab.type("Stage 1 limited to", "Vat")
+  tab.type("Stage 2 limited to", "Tank")
+  tab.click("Save recipe")
+  expect alerts(tab) == [
+    "Stage 1 has “Vat” in “Limited to”, which isn’t the name of a mixer."
+      + " Stage 2 has “Tank” in “Limited to”, which isn’t the name of a tank."
+      + " Pick from the list, or empty the box.",
+  ]
+
+  tab.type("Stage 1 limited to", "")
+  tab.type("Stage 2 limited to", "Tank 2")
+  expect alerts(tab) == [
+    "Every vessel that could do stage 2 is out of service. Give it another, or put one back in Plant.",
+  ]
+
+  tab.type("Stage 2 limited to", "")
+  expect alerts(tab)
+    == ["Stage 1 has to keep for 0 to 10,080 minutes. Enter just the number, or leave it blank."]
+
+  tab.type("Stage 1 keeps for", "15")
+  expect alerts(tab) == ["The recipe and each of its stages need a name."]
+
+  tab.type("Recipe name", "Red")
+  expect alerts(tab) == []
+  tab.click("Save recipe")
+  expect tab.count(css("dialog")) == 0 and tab.is_disabled("Undo") and saved_plan(tab) == plan
 }
 
 // Types, picks, unpicks or changes something else in one of the editor's two stages.
@@ -409,7 +445,7 @@ test "the limits that are saved are those that the editor shows, or else it says
       saves += 1
       if tab.is_enabled("Undo") { tab.click("Undo") }
     } else {
-      alert = tab.texts(css("dialog [role=alert]")).join("")
+      alert = alerts(tab).join("")
       expect alert != "" and complaints.all(it => alert.contains(it)) and saved_plan(tab) == plan
       tab.click("Cancel")
     }
