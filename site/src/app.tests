@@ -83,7 +83,7 @@ test "random use breaks nothing" {
   open_tab("/").run_random_steps(60)
 }
 
-test "nor does random use of limits and first-free stages" {
+test "random use of limits and first-free stages breaks nothing" {
   set_time_limit(120s)
   open_with(Example.one_mill.plan()).run_random_steps(60)
 }

@@ -1,5 +1,5 @@
 import json
-import test_tabs { BrowserTab, css, open_tab, role, wait }
+import test_tabs { BrowserTab, css, open_tab, wait }
 import ./fixtures/builders { add, free, plant, vessel_id }
 import ./fixtures/plans { black_on_disperser_b, queue_for_the_tank }
 import ./fixtures/recipes { red }
@@ -42,13 +42,6 @@ test "Undo can't erase what another tab has saved" {
   tab.click("Two vessels try to trade")
   other.click("Remove all batches")
   expect tab.count(css(".bar")) == 0 and tab.is_disabled("Undo")
-}
-
-test "a damaged save is reported" {
-  tab = open_tab("/")
-  tab.store(:local, "plan", "[")
-  tab.reload()
-  expect tab.has_text(role(:alert), "couldn’t be read")
 }
 
 test "a downloaded plan opens again, and any other file is turned down" {
@@ -155,7 +148,7 @@ test "after Replace, the plan that's saved is exactly the file's" {
   expect tab.stored(:local, "plan") == json.encode(queue_for_the_tank())
 }
 
-test "that's so too if the file has the plan that's shown, which couldn't be saved before" {
+test "Replace saves a file that has the plan that's shown, if that couldn't be saved before" {
   tab = open_with(queue_for_the_tank())
   tab.set_storage_full(true)
   tab.click("Add a batch of Blue")

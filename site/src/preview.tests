@@ -332,7 +332,7 @@ test "a tank that would spoil a mix for longer isn't said to do as well" {
   expect tab.has_text(css(".held"), "It waits 20 min")
 }
 
-test "nor is a tank that would finish later" {
+test "a tank that would finish later isn't said to do as well" {
   tab = open_with(with_batches(plant(mixers: 2, tanks: 2), [
     (red, "06:30", [free, free]),
     (red, "06:00", [free, free]),

@@ -1,4 +1,4 @@
-import test_tabs { BrowserTab, css, open_blank_tab, open_tab, wait }
+import test_tabs { BrowserTab, css, open_blank_tab, open_tab, role, wait }
 import ./pages { saved_plan }
 
 with test_tabs
@@ -22,6 +22,7 @@ test "an unreadable save is offered byte for byte, through edits and reloads, un
   set_time_limit(120s)
   text = each("[oops", "", "\u{feff} \"é\\🎨\r\n\0\n", `{"vessels":[]}`)
   tab = open_damaged(text)
+  expect tab.has_text(role(:alert), "couldn’t be read")
   expect tab.has_text(css(".alert"), "so this is an example") and offered(tab) == [text.bytes]
 
   tab.click("Add a batch of Ochre epoxy")

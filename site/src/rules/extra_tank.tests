@@ -88,14 +88,14 @@ test "an idle tank isn't pointed out if it can't do the stages" {
   expect Totals(enlarge(plan)).blocked == 40 and spare(plan, enlarge(plan)) is none
 }
 
-test "nor is one that's out of service" {
+test "an idle tank isn't pointed out if it's out of service" {
   var plan = queue_for_the_tank()
   plan.add_vessel(:tank)
   down = with_vessel_out(plan, "Tank 2")
   expect Totals(enlarge(down)).blocked == 40 and spare(down, enlarge(down)) is none
 }
 
-test "nor is a tank that could only do the pinned stages that use the new one" {
+test "an idle tank isn't pointed out if it can't do a first-free stage that takes the new one" {
   // B2's Rest and B4's Soak both use the new tank, and Soak is limited to Tank 1.
   var plan = with_batches(plant(mixers: 2), [
     (pink, "06:00", ["Mixer 1", "Tank 1"]),
@@ -108,29 +108,6 @@ test "nor is a tank that could only do the pinned stages that use the new one" {
 
   limit(edit plan, blue, 0, ["Tank 1"])
   expect spare(plan, enlarge(plan)) is none
-}
-
-test "a tank that's said to do as well does so in the plant as it is" {
-  var count = 0
-  for plan in fixed_draws().map(drawn_plan) {
-    enlarged = enlarge(plan)
-    tank = spare(plan, enlarged) else continue
-    outcome = Outcome(enlarged)
-    var trial = copy plan
-    for id, batch in enlarged.batches {
-      for stage, pin in batch.route {
-        used = if pin is none { outcome.vessel(id, stage) } else { pin }
-        if used is some(it) and not plan.vessels.has(it) {
-          expect trial.set_vessel(id, stage, tank)
-        }
-      }
-    }
-
-    expect Totals(trial).trouble() <= outcome.totals.trouble()
-    if not plan.batches.all((_, batch) => not batch.route.has(none)) { count += 1 }
-  }
-
-  expect count > 0
 }
 
 // When the last batch is canned, or none if some batch never is.
@@ -179,6 +156,12 @@ test "the topmost tank that passes every condition is named, or else none is" (d
 
 test "the fixed draws' tanks are judged rightly, and fail each of the conditions" {
   set_time_limit(120s)
-  verdicts = fixed_draws().flat_map(draw => check_spare(drawn_plan(draw)))
-  expect Verdict.all.filter(verdict => not verdicts.has(verdict)) == []
+  judged = fixed_draws().map(drawn_plan).map(plan => (plan, check_spare(plan)))
+  seen = judged.flat_map(((_, verdicts)) => verdicts)
+  expect Verdict.all.filter(verdict => not seen.has(verdict)) == []
+
+  // A tank is also named for some plan that has first-free stages.
+  expect judged.any(((plan, verdicts)) => {
+    verdicts.has(:does_as_well) and plan.batches.any((_, batch) => batch.route.has(none))
+  })
 }

@@ -12,7 +12,7 @@ test "a free vessel is preferred to a delay" {
   expect Totals(fixed).stuck.is_empty() and fixed.last_due() == 0
 }
 
-test "but not one that's out of service" {
+test "a fix delays a batch if the only free vessel is out of service" {
   trade = trade_beside_an_idle_mixer()
   fixed = find(with_vessel_out(trade, "Mixer 2"), :circle([1, 2])) else panic("there's no fix")
   expect Totals(fixed).stuck.is_empty() and fixed.last_due() > 0
@@ -143,7 +143,7 @@ test "a fix is one change that ends its problem, and no plain change does better
   if not problems.is_empty() { expect_best_fix(plan, problems[Int(pick) % problems.size]) }
 }
 
-test "that's true of every circle and every overlong hold in the fixed draws" {
+test "no plain change does better than the fix, for any circle or overlong hold in the fixed draws" {
   set_time_limit(120s)
   for draw in fixed_draws() {
     plan = drawn_plan(draw)

@@ -74,7 +74,7 @@ test "each harm is as the slow model counts it" (draw: Draw, seed: u32) {
   _ = expect_harms_as_tallied(plan, disturbed(plan, seed))
 }
 
-test "that's true of the fixed draws, which have every kind of harm" {
+test "the fixed draws have every kind of harm, and each is as the slow model counts it" {
   found = fixed_draws().flat_map(draw => {
     plan = drawn_plan(draw)
     other = disturbed(plan, draw.seed)

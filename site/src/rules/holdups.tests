@@ -100,6 +100,6 @@ test "holdups name just the batches that were in the way, and the totals add the
   expect_watched_holdups(drawn_plan(draw))
 }
 
-test "the holdups and totals of the fixed draws are right too" {
+test "the fixed draws' holdups and totals are as a minute-by-minute watch finds them" {
   for draw in fixed_draws() { expect_watched_holdups(drawn_plan(draw)) }
 }

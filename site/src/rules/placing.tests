@@ -87,7 +87,7 @@ test "an appended batch harms no other, and is only refused if the plant runs pa
   }
 }
 
-test "that's true of the fixed draws, of which some are refused at the end of the week" {
+test "a batch that's appended to a fixed draw harms no other, and some are refused as the week ends" {
   set_time_limit(120s)
   var added_late = List<Bool>()
   for index, plan in fixed_draws().map(drawn_plan) {

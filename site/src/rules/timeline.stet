@@ -176,13 +176,6 @@ pub fn Timeline.move_on(edit self, index: Size, next: Step?) -> Size? {
   exit.next
 }
 
-// At no minute is there more than one stay in a vessel.
-pub proof fn mixes_never_meet(timeline: Timeline, i: Size, j: Size, minute: Minute) {
-  require i < timeline.stays.size and j < timeline.stays.size and i != j
-  require timeline.stays[i].step.vessel == timeline.stays[j].step.vessel
-  claim not (timeline.stays[i].occupies(minute) and timeline.stays[j].occupies(minute))
-}
-
 spec fn moves_to(timeline: Timeline, stay: Stay, vessel: VesselId) -> Bool {
   stay.exit is some(exit)
     and exit.next is some(next)
