@@ -1,11 +1,16 @@
 // Everything that the engineer decides: the plant, the recipes and the batches. No time but a
-// batch's earliest start is kept here, since the rest are worked out.
+// batch's earliest start is kept here, since the rest are worked out. This file has the Plan and
+// its lookups, and its parts in edits/ change it.
 import json { Json }
 import unicode
 import ./promises { is_able, planned_vessels }
 import ./recipe { Kind, Name, Recipe, Stage }
 import ./units { BatchId, RecipeId, VesselId, minutes_a_week }
 
+part edits/batches
+part edits/recipes
+part edits/vessels
+part edits/withdrawing
 part proofs/plan
 
 // These limits keep the chart readable, and quick enough to work out again during a drag.
@@ -142,7 +147,9 @@ pub fn Plan.is_first_free(self, id: BatchId, stage: Int) -> Bool { @batch(id).ro
 
 pub fn Plan.last_due(self) -> Int { @batches.values().map(batch => batch.due).max() else 0 }
 
-pub fn Plan.set_pumps(edit self, pumps: Pumps) { @pumps = pumps }
+pub fn Plan.has_pins(self) -> Bool {
+  @batches.any((_, batch) => batch.route.any(planned => planned is not none))
+}
 
 pub fn Plan.vessel_named(self, name: Str) -> VesselId? {
   @vessels.keys().first_where(id => unicode.name_key(@vessel(id).name) == unicode.name_key(name))
@@ -155,384 +162,4 @@ pub fn Plan.repeated_name(self) -> Name? {
   }
 
   none
-}
-
-fn Plan.unused_name(self, kind: Kind) -> Name {
-  var number = 1
-  while @vessel_named("{kind.label} {number}") is not none { number += 1 }
-  "{kind.label} {number}"
-}
-
-// Returns none if the plant is full.
-pub fn Plan.add_vessel(edit self, kind: Kind) -> ignorable VesselId? {
-  if @vessels.size == max_vessels { return none }
-
-  id = unused_id(@vessels)
-  @vessels[id] = Vessel { name: @unused_name(kind), kind }
-  id
-}
-
-// Adds a vessel that can do every stage of its kind, and so joins those stages' limits.
-pub fn Plan.add_all_purpose_vessel(edit self, kind: Kind) -> VesselId? {
-  claim identical(@batches, old @batches)
-  claim if result is some(id) {
-    every _, recipe in @recipes {
-      every stage in recipe.stages { can_do(@vessels, id, stage) == (stage.kind == kind) }
-    }
-  }
-
-  id = try @add_vessel(kind)
-  spec before = @recipes
-  for _, edit recipe in @recipes {
-    invariant every other, now in @recipes {
-      before.get(other) is some(was)
-        and (if _rest.has(other) { now == was } else { is_opened(was, now, id, kind) })
-    }
-
-    invariant every other, _ in before { @recipes.has(other) }
-
-    recipe = open_to_vessel(recipe, id, kind)
-  }
-
-  id
-}
-
-fn open_to_vessel(recipe: Recipe, id: VesselId, kind: Kind) -> Recipe {
-  claim is_opened(recipe, result, id, kind)
-
-  stages = recipe.stages.map(stage => Stage {
-    ..stage,
-    limited_to: stage.limited_to.map(limit => if stage.kind == kind {
-      limit + [id]
-    } else {
-      limit
-    }),
-  })
-
-  Recipe { ..recipe, stages }
-}
-
-// Returns false if another vessel has that name, since reports couldn't tell the two apart.
-pub fn Plan.rename_vessel(edit self, id: VesselId, name: Name) -> Bool {
-  if @vessel_named(name) is some(other) and other != id { return false }
-
-  @vessels[id] = Vessel { ..@vessel(id), name }
-  true
-}
-
-pub fn Plan.is_last_of_its_kind(self, id: VesselId) -> Bool {
-  not @vessels.any((other, vessel) => other != id and vessel.kind == @vessel(id).kind)
-}
-
-fn has_another(vessels: Map<VesselId, Vessel>, id: VesselId, stage: Stage) -> Bool {
-  vessels.any((other, _) => other != id and can_do(vessels, other, stage))
-}
-
-// The stages that no other vessel can do, each with its recipe's name.
-pub fn Plan.stages_needing(self, id: VesselId) -> List<(Name, Stage)> {
-  claim result.is_empty() == every _, recipe in @recipes {
-    every stage in recipe.stages { has_another(@vessels, id, stage) }
-  }
-
-  var found = List<(Name, Stage)>()
-  for _, recipe in @recipes {
-    invariant found.is_empty() == every other, done in @recipes {
-      _rest.has(other) or every stage in done.stages { has_another(@vessels, id, stage) }
-    }
-
-    needing = recipe.stages.filter(stage => not has_another(@vessels, id, stage))
-    found += needing.map(stage => (recipe.name, stage))
-  }
-
-  found
-}
-
-pub fn Plan.can_take_out(self, id: VesselId) -> Bool {
-  claim result == every _, recipe in @recipes {
-    every stage in recipe.stages {
-      any other, _ in @vessels { other != id and is_able(self, other, stage) }
-    }
-  }
-
-  @stages_needing(id).is_empty()
-}
-
-pub fn Plan.can_remove(self, id: VesselId) -> Bool {
-  claim if @vessels.get(id) is some(vessel) {
-    result
-      == ((any other, twin in @vessels { other != id and twin.kind == vessel.kind })
-        and every _, recipe in @recipes {
-          every stage in recipe.stages {
-            any other, _ in @vessels { other != id and is_able(self, other, stage) }
-          }
-        })
-  }
-
-  not @is_last_of_its_kind(id) and @can_take_out(id)
-}
-
-fn without_vessel(recipe: Recipe, id: VesselId) -> Recipe {
-  claim is_without(recipe, result, id)
-
-  stages = recipe.stages.map(stage => Stage {
-    ..stage,
-    limited_to: stage.limited_to.map(limit => limit.filter(other => other != id)),
-  })
-
-  Recipe { ..recipe, stages }
-}
-
-spec fn is_only_moved_from(vessel: VesselId, was: Batch, now: Batch) -> Bool {
-  (now.recipe, now.due) == (was.recipe, was.due)
-    and now.route.size == was.route.size
-    and every i, planned in was.route {
-      now.route[i] == (if planned == vessel { none } else { planned })
-    }
-}
-
-// The stages that were pinned to a vessel that's taken out become first free. Nothing changes if
-// some stage can't do without it.
-pub fn Plan.set_in_service(edit self, id: VesselId, in_service: Bool) {
-  claim identical(@recipes, old @recipes) and @pumps == old @pumps
-  claim @vessels.keys() == old @vessels.keys() and @batches.keys() == old @batches.keys()
-  claim every other, was in old @vessels {
-    @vessels.get(other) is some(now)
-      and (now.name, now.kind) == (was.name, was.kind)
-      and now.in_service
-        == (if other == id { in_service or not old @can_take_out(id) } else { was.in_service })
-  }
-
-  // No batch is put off, and no other vessel's stage moves.
-  claim every other, was in old @batches {
-    @batches.get(other) is some(now)
-      and (if @is_out_of_service(id) { is_only_moved_from(id, was, now) } else { now == was })
-  }
-
-  if not in_service and not @can_take_out(id) { return }
-
-  if edit @vessels.get(id) is some(vessel) { vessel.in_service = in_service }
-  if in_service { return }
-
-  prove every _, was in old @batches {
-    @recipes.get(was.recipe) is some(made)
-      and made.stages.size == was.route.size
-      and every i, planned in was.route {
-        if planned is some(pin) { (pin != id) == can_do(@vessels, pin, made.stages[i]) }
-      }
-  }
-
-  for _, edit batch in @batches {
-    invariant every other, it in @batches {
-      @recipes.get(it.recipe) is some(recipe)
-        and (_rest.has(other) or suits(it.route, recipe.stages, @vessels))
-    }
-
-    invariant every other, _ in @batches { (old @batches).has(other) }
-    invariant every other, was in old @batches {
-      @batches.get(other) is some(now)
-        and (if _rest.has(other) { now == was } else { is_only_moved_from(id, was, now) })
-    }
-
-    made = @recipes.get(batch.recipe) else panic("there's no such recipe")
-    prove made.stages.size == batch.route.size and every i, planned in batch.route {
-      if planned is some(pin) { (pin != id) == can_do(@vessels, pin, made.stages[i]) }
-    }
-
-    batch.route = fit_route(made.stages, batch.route, @vessels)
-  }
-}
-
-// The stages that were pinned to it become first free. It leaves every limit too, since a later
-// vessel may be given its id.
-pub fn Plan.remove_vessel(edit self, id: VesselId) {
-  claim if old @vessels.has(id) { @vessels.has(id) == not old @can_remove(id) }
-
-  // No batch is lost or put off, and no other vessel's stage moves.
-  claim if @vessels.has(id) {
-    identical(self, old self)
-  } else {
-    every other, was in old @batches {
-      @batches.get(other) is some(now) and is_only_moved_from(id, was, now)
-    }
-  }
-
-  if not @can_remove(id) { return }
-
-  @set_in_service(id, false)
-  prove @vessels.get(id)?.in_service == false
-  spec emptied = @vessels
-  @vessels.retain((other, _) => other != id)
-  for _, edit recipe in @recipes {
-    invariant every other, now in @recipes {
-      (old @recipes).get(other) is some(was)
-        and (if _rest.has(other) { now == was } else { is_without(was, now, id) })
-    }
-
-    invariant every other, _ in old @recipes { @recipes.has(other) }
-
-    recipe = without_vessel(recipe, id)
-  }
-
-  prove every other, now in @recipes {
-    has_sound_limits(now, @vessels) and can_be_made(now, @vessels)
-  } by {
-    limits_stay_sound(id, (old @recipes)[other], now, old @vessels, @vessels)
-  }
-
-  prove every _, batch in @batches {
-    @recipes.get(batch.recipe) is some(made) and suits(batch.route, made.stages, @vessels)
-  } by {
-    no_pin_is_lost(
-      id,
-      batch.route,
-      (old @recipes)[batch.recipe],
-      @recipes[batch.recipe],
-      emptied,
-      @vessels,
-    )
-  }
-}
-
-pub fn Plan.add_recipe(edit self, take recipe: Recipe) -> ignorable RecipeId {
-  require has_sound_limits(recipe, @vessels) and can_be_made(recipe, @vessels)
-
-  id = unused_id(@recipes)
-  @recipes[id] = recipe
-  id
-}
-
-// A route for these stages, which has the wanted vessel wherever that can do it, and is otherwise
-// first free.
-fn fit_route(
-  stages: [Stage],
-  wanted: [VesselId?],
-  vessels: Map<VesselId, Vessel>,
-) -> List<VesselId?> {
-  claim suits(result, stages, vessels)
-  claim every i, stage in stages {
-    if (wanted.get(i) else none) is some(id) and can_do(vessels, id, stage) {
-      result[i] == id
-    } else {
-      result[i] is none
-    }
-  }
-
-  List.filled_by(stages.size, i => {
-    if (wanted.get(i) else none) is some(id) and can_do(vessels, id, stages[i]) {
-      some(id)
-    } else {
-      none
-    }
-  })
-}
-
-// `origins` has the place that each stage had in the old recipe, so that batches keep their vessels
-// when stages are added, removed or reordered.
-pub fn Plan.revise_recipe(edit self, id: RecipeId, take recipe: Recipe, origins: [Size?]) {
-  require has_sound_limits(recipe, @vessels) and can_be_made(recipe, @vessels)
-  claim @recipes.get(id) == recipe
-  claim every other, was in old @recipes { other == id or @recipes.get(other) == was }
-  claim every other, was in old @batches {
-    @batches.get(other) is some(now)
-      and (now.recipe, now.due) == (was.recipe, was.due)
-      and (was.recipe == id or now.route == was.route)
-  }
-
-  for _, edit batch in @batches {
-    if batch.recipe != id { continue }
-    kept = origins.map(origin => try batch.route.get(try origin))
-    batch.route = fit_route(recipe.stages, kept, @vessels)
-  }
-
-  @recipes[id] = recipe
-}
-
-// Its batches go with it.
-pub fn Plan.remove_recipe(edit self, id: RecipeId) {
-  claim not @recipes.has(id)
-  claim every other, was in old @recipes { other == id or @recipes.get(other) == was }
-  claim every other, was in old @batches { was.recipe == id or @batches.get(other) == was }
-
-  @batches.retain((_, batch) => batch.recipe != id)
-  @recipes.retain((other, _) => other != id)
-}
-
-// Each stage is pinned to the first vessel that can do it. Returns none if the chart is full.
-pub fn Plan.add_batch(edit self, recipe: RecipeId, due: Due) -> BatchId? {
-  claim every id, batch in old @batches { @batches.get(id) == batch }
-  claim (result is none) == (old @batches.size == max_batches or not @recipes.has(recipe))
-  claim if result is some(id) {
-    not old @batches.has(id)
-      and @batches.get(id) is some(it)
-      and (it.recipe, it.due) == (recipe, due)
-  }
-
-  if @batches.size == max_batches { return none }
-
-  made = try @recipes.get(recipe)
-  route = made.stages.map(stage => some(@vessels_for(stage)[0]))
-  id = unused_id(@batches)
-  @batches[id] = Batch { recipe, due, route }
-  id
-}
-
-pub fn Plan.remove_batch(edit self, id: BatchId) {
-  claim not @batches.has(id)
-  claim every other, was in old @batches { other == id or @batches.get(other) == was }
-
-  @batches.retain((other, _) => other != id)
-}
-
-pub fn Plan.clear_batches(edit self) { @batches = Map() }
-
-// A time that's outside the week goes to its nearer end.
-pub fn Plan.set_due(edit self, id: BatchId, due: Int) {
-  claim every other, was in old @batches {
-    @batches.get(other) is some(now)
-      and now.recipe == was.recipe
-      and now.route == was.route
-      and now.due == (if other == id { max(0, min(due, minutes_a_week)) } else { was.due })
-  }
-
-  if edit @batches.get(id) is some(batch) { batch.due = due.clamp(0, minutes_a_week) }
-}
-
-// Pins a stage, or with none makes it first free. Returns false, and changes nothing, if the vessel
-// can't do it.
-pub fn Plan.set_vessel(edit self, id: BatchId, stage: Int, vessel: VesselId?) -> ignorable Bool {
-  claim if not result { identical(self, old self) }
-  claim every other, was in old @batches {
-    @batches.get(other) is some(now)
-      and (now.recipe, now.due) == (was.recipe, was.due)
-      and every i, planned in was.route {
-        now.route.get(i)
-          == some(if result and (other, i) == (id, stage) { vessel } else { planned })
-      }
-  }
-
-  needed = @recipe_of(id).stages[stage]
-  if vessel is some(pin) and not can_do(@vessels, pin, needed) { return false }
-
-  if edit @batches.get(id) is some(batch) { batch.route[stage] = vessel }
-  true
-}
-
-pub fn Plan.free_every_stage(edit self) {
-  claim every id, was in old @batches {
-    @batches.get(id) is some(now)
-      and (now.recipe, now.due) == (was.recipe, was.due)
-      and every planned in now.route { planned is none }
-  }
-
-  for _, edit batch in @batches { batch.route = List.filled(batch.route.size, none) }
-}
-
-pub fn Plan.has_pins(self) -> Bool {
-  @batches.any((_, batch) => batch.route.any(planned => planned is not none))
-}
-
-pub fn Plan.with_vessel(self, id: BatchId, stage: Int, vessel: VesselId?) -> Plan {
-  var plan = copy self
-  plan.set_vessel(id, stage, vessel)
-  plan
 }
