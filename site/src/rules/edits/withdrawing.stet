@@ -28,12 +28,17 @@ pub fn Plan.stages_needing(self, id: VesselId) -> List<(Name, Stage)> {
   found
 }
 
-pub fn Plan.can_take_out(self, id: VesselId) -> Bool {
-  claim result == every _, recipe in @recipes {
+// Every stage of every recipe has some other vessel in service that can do it.
+spec fn can_do_without(plan: Plan, id: VesselId) -> Bool {
+  every _, recipe in plan.recipes {
     every stage in recipe.stages {
-      any other, _ in @vessels { other != id and is_able(self, other, stage) }
+      any other, _ in plan.vessels { other != id and is_able(plan, other, stage) }
     }
   }
+}
+
+pub fn Plan.can_take_out(self, id: VesselId) -> Bool {
+  claim result == can_do_without(self, id)
 
   @stages_needing(id).is_empty()
 }
@@ -42,28 +47,14 @@ pub fn Plan.can_remove(self, id: VesselId) -> Bool {
   claim if @vessels.get(id) is some(vessel) {
     result
       == ((any other, twin in @vessels { other != id and twin.kind == vessel.kind })
-        and every _, recipe in @recipes {
-          every stage in recipe.stages {
-            any other, _ in @vessels { other != id and is_able(self, other, stage) }
-          }
-        })
+        and can_do_without(self, id))
   }
 
   not @is_last_of_its_kind(id) and @can_take_out(id)
 }
 
-fn without_vessel(recipe: Recipe, id: VesselId) -> Recipe {
-  claim is_without(recipe, result, id)
-
-  stages = recipe.stages.map(stage => Stage {
-    ..stage,
-    limited_to: stage.limited_to.map(limit => limit.filter(other => other != id)),
-  })
-
-  Recipe { ..recipe, stages }
-}
-
-spec fn is_only_moved_from(vessel: VesselId, was: Batch, now: Batch) -> Bool {
+// The stages that were pinned to the vessel are first free, and nothing else has changed.
+spec fn is_only_freed_from(vessel: VesselId, was: Batch, now: Batch) -> Bool {
   (now.recipe, now.due) == (was.recipe, was.due)
     and now.route.size == was.route.size
     and every i, planned in was.route {
@@ -83,43 +74,26 @@ pub fn Plan.set_in_service(edit self, id: VesselId, in_service: Bool) {
         == (if other == id { in_service or not old @can_take_out(id) } else { was.in_service })
   }
 
-  // No batch is put off, and no other vessel's stage moves.
+  // No batch is put off, and no other pin changes.
   claim every other, was in old @batches {
     @batches.get(other) is some(now)
-      and (if @is_out_of_service(id) { is_only_moved_from(id, was, now) } else { now == was })
+      and (if @is_out_of_service(id) { is_only_freed_from(id, was, now) } else { now == was })
   }
 
   if not in_service and not @can_take_out(id) { return }
 
   if edit @vessels.get(id) is some(vessel) { vessel.in_service = in_service }
-  if in_service { return }
+  if not in_service { free_stages_from(edit @batches, id) }
+}
 
-  prove every _, was in old @batches {
-    @recipes.get(was.recipe) is some(made)
-      and made.stages.size == was.route.size
-      and every i, planned in was.route {
-        if planned is some(pin) { (pin != id) == can_do(@vessels, pin, made.stages[i]) }
-      }
+fn free_stages_from(edit batches: Map<BatchId, Batch>, vessel: VesselId) {
+  claim batches.keys() == old batches.keys()
+  claim every id, was in old batches {
+    batches.get(id) is some(now) and is_only_freed_from(vessel, was, now)
   }
 
-  for _, edit batch in @batches {
-    invariant every other, it in @batches {
-      @recipes.get(it.recipe) is some(recipe)
-        and (_rest.has(other) or suits(it.route, recipe.stages, @vessels))
-    }
-
-    invariant every other, _ in @batches { (old @batches).has(other) }
-    invariant every other, was in old @batches {
-      @batches.get(other) is some(now)
-        and (if _rest.has(other) { now == was } else { is_only_moved_from(id, was, now) })
-    }
-
-    made = @recipes.get(batch.recipe) else panic("there's no such recipe")
-    prove made.stages.size == batch.route.size and every i, planned in batch.route {
-      if planned is some(pin) { (pin != id) == can_do(@vessels, pin, made.stages[i]) }
-    }
-
-    batch.route = fit_route(made.stages, batch.route, @vessels)
+  for _, edit batch in batches {
+    batch.route = batch.route.map(pin => if pin == vessel { none } else { pin })
   }
 }
 
@@ -128,48 +102,46 @@ pub fn Plan.set_in_service(edit self, id: VesselId, in_service: Bool) {
 pub fn Plan.remove_vessel(edit self, id: VesselId) {
   claim if old @vessels.has(id) { @vessels.has(id) == not old @can_remove(id) }
 
-  // No batch is lost or put off, and no other vessel's stage moves.
+  // No batch is lost or put off, and no other pin changes.
   claim if @vessels.has(id) {
     identical(self, old self)
   } else {
     every other, was in old @batches {
-      @batches.get(other) is some(now) and is_only_moved_from(id, was, now)
+      @batches.get(other) is some(now) and is_only_freed_from(id, was, now)
     }
   }
 
   if not @can_remove(id) { return }
 
   @set_in_service(id, false)
-  prove @vessels.get(id)?.in_service == false
-  spec emptied = @vessels
+  spec withdrawn = self
   @vessels.retain((other, _) => other != id)
-  for _, edit recipe in @recipes {
-    invariant every other, now in @recipes {
-      (old @recipes).get(other) is some(was)
-        and (if _rest.has(other) { now == was } else { is_without(was, now, id) })
+  drop_from_limits(edit @recipes, id)
+  proof removal_leaves_a_sound_plan(withdrawn, id, @vessels, @recipes)
+}
+
+fn drop_from_limits(edit recipes: Map<RecipeId, Recipe>, vessel: VesselId) {
+  claim are_all_without(old recipes, recipes, vessel)
+
+  for _, edit recipe in recipes {
+    invariant every id, now in recipes {
+      (old recipes).get(id) is some(was)
+        and (if _rest.has(id) { now == was } else { is_without(was, now, vessel) })
     }
 
-    invariant every other, _ in old @recipes { @recipes.has(other) }
+    invariant every id, _ in old recipes { recipes.has(id) }
 
-    recipe = without_vessel(recipe, id)
+    recipe = without_vessel(recipe, vessel)
   }
+}
 
-  prove every other, now in @recipes {
-    has_sound_limits(now, @vessels) and can_be_made(now, @vessels)
-  } by {
-    limits_stay_sound(id, (old @recipes)[other], now, old @vessels, @vessels)
-  }
+fn without_vessel(recipe: Recipe, id: VesselId) -> Recipe {
+  claim is_without(recipe, result, id)
 
-  prove every _, batch in @batches {
-    @recipes.get(batch.recipe) is some(made) and suits(batch.route, made.stages, @vessels)
-  } by {
-    no_pin_is_lost(
-      id,
-      batch.route,
-      (old @recipes)[batch.recipe],
-      @recipes[batch.recipe],
-      emptied,
-      @vessels,
-    )
-  }
+  stages = recipe.stages.map(stage => Stage {
+    ..stage,
+    limited_to: stage.limited_to.map(limit => limit.filter(other => other != id)),
+  })
+
+  Recipe { ..recipe, stages }
 }

@@ -20,6 +20,46 @@ spec fn is_without(was: Recipe, now: Recipe, id: VesselId) -> Bool {
   }
 }
 
+spec fn are_all_without(
+  before: Map<RecipeId, Recipe>,
+  after: Map<RecipeId, Recipe>,
+  id: VesselId,
+) -> Bool {
+  (every key, _ in before { after.has(key) })
+    and every key, now in after { before.get(key) is some(was) and is_without(was, now, id) }
+}
+
+// A vessel that's out of service can leave the plant and its limits, and Plan's claims still hold.
+proof fn removal_leaves_a_sound_plan(
+  plan: Plan,
+  id: VesselId,
+  vessels: Map<VesselId, Vessel>,
+  recipes: Map<RecipeId, Recipe>,
+) {
+  require plan.vessels.get(id)?.in_service == false and are_all_without(plan.recipes, recipes, id)
+  require every other, vessel in plan.vessels { other == id or vessels.get(other) == vessel }
+  claim every _, recipe in recipes {
+    has_sound_limits(recipe, vessels) and can_be_made(recipe, vessels)
+  }
+
+  claim every _, batch in plan.batches {
+    recipes.get(batch.recipe) is some(made) and suits(batch.route, made.stages, vessels)
+  }
+
+  prove every key, now in recipes {
+    has_sound_limits(now, vessels) and can_be_made(now, vessels)
+  } by {
+    limits_stay_sound(id, plan.recipes[key], now, plan.vessels, vessels)
+  }
+
+  prove every _, batch in plan.batches {
+    recipes.get(batch.recipe) is some(made) and suits(batch.route, made.stages, vessels)
+  } by {
+    (was, now) = (plan.recipes[batch.recipe], recipes[batch.recipe])
+    no_pin_is_lost(id, batch.route, was, now, plan.vessels, vessels)
+  }
+}
+
 proof fn no_pin_is_lost(
   id: VesselId,
   route: [VesselId?],
