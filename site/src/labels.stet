@@ -2,6 +2,7 @@
 import browser
 import page
 import widgets/toasts
+import ./chart/layout { drawing_order }
 import ./desk
 import ./rules/units { VesselId }
 import ./shortening { Label }
@@ -11,16 +12,15 @@ const most_lines = 3
 // `width` is in the drawing's own units.
 pub type Place = chart | floor(width: Int)
 
-// In the order that they're drawn.
-live vessels =
-  (desk.plan.vessels_of(:mixer) + desk.plan.vessels_of(:tank)).map(id => (id, desk.plan.vessel(id)))
+live order = drawing_order(desk.plan)
+live vessels = desk.plan.vessels
 
 pub helper fitted(place: Place) {
   var labels = Map<VesselId, Label>()
 
   // A narrow window has other widths and fonts.
   task refit {
-    restart on @vessels
+    restart on @order, @vessels
 
     loop {
       await next_draw()
@@ -45,11 +45,16 @@ fn fit(place: Place) -> Map<VesselId, Label> {
   }
 
   pen = pen_like(sample)
-  names = @vessels.map(((_, vessel)) => Text(vessel.name))
+  names = @order.map(id => Text(@vessels[id].name))
   var found = Map<VesselId, Label>()
-  for index, (id, vessel) in @vessels {
+  for index, id in @order {
     // In a lane, "out of service" takes a line.
-    lines = if place == :chart and not vessel.in_service { most_lines - 1 } else { most_lines }
+    lines = if place == :chart and not @vessels[id].in_service {
+      most_lines - 1
+    } else {
+      most_lines
+    }
+
     found[id] = shortening.label(names, index, lines, line => pen.measure_text(line).width <= width)
   }
 

@@ -13,8 +13,13 @@ pub data Queued { key batch: BatchId, span: Span, row: Int, never_starts: Bool }
 // From the top, the lanes are the mixers, the tanks, the pumps and the queue.
 pub data Layout { vessels: List<VesselId>, pumps: Int, queue: List<Queued>, horizon: Minute }
 
+// The chart's lanes and the floor's columns are in this order, and a label's "#3" counts along it.
+pub fn drawing_order(plan: Plan) -> List<VesselId> {
+  plan.vessels_of(:mixer) + plan.vessels_of(:tank)
+}
+
 pub fn Layout.new(plan: Plan, outcome: Outcome, horizon: Minute) -> Layout {
-  vessels = plan.vessels_of(:mixer) + plan.vessels_of(:tank)
+  vessels = drawing_order(plan)
   Layout { vessels, pumps: plan.pumps, queue: queue_of(plan, outcome, horizon), horizon }
 }
 

@@ -1,6 +1,7 @@
 // A drawing of the plant at the playhead's minute. The vessels stand in a row, with waits as arrows
 // above them and a pipe for each pump below.
 import icons { Icon }
+import ../chart/layout { drawing_order }
 import ../desk
 import ../labels
 import ../rules/clock
@@ -13,7 +14,7 @@ const column_width = 104
 const lid_y = 76
 const outlet_y = 172
 
-live order = desk.plan.vessels_of(:mixer) + desk.plan.vessels_of(:tank)
+live order = drawing_order(desk.plan)
 
 // The filling line has the column after the last vessel.
 fn center(vessel: VesselId?) -> Int {

@@ -48,12 +48,12 @@ pub view VesselDrawing(vessel: Vessel, label: Label, held: Contents?, x: Int, ro
         <tspan x="0" y={rows.name_y + index * line_height}>{line}</tspan>
       }
     </text>
-    <text class="caption" y={rows.caption_y}>{shortened(held?.caption else idle)}</text>
+    <text class="caption" y={rows.caption_y}>{cut_caption(held?.caption else idle)}</text>
   </g>
 }
 
-// SVG text doesn't wrap, and would run into the next column.
-fn shortened(text: Str) -> Text {
+// SVG text doesn't wrap, so a long caption would run into the next column.
+fn cut_caption(text: Str) -> Text {
   if text.char_count() <= 14 { return text }
 
   var start = ""
