@@ -5,7 +5,7 @@ import ./pages { open_with }
 
 with test_tabs
 
-type Work = nothing | name | paint | number | mistyped_limit | stages | move_in_a_preview
+type Work = nothing | name | paint | number | mistyped_hold_limit | stages | move_in_a_preview
 
 fn begin(tab: BrowserTab, work: Work) {
   tab.click(if work == :move_in_a_preview { "Preview one more tank" } else { "Edit Pink" })
@@ -14,7 +14,7 @@ fn begin(tab: BrowserTab, work: Work) {
     :name => tab.type("Recipe name", "Crimson")
     :paint => tab.click("Rose")
     :number => tab.type("Stage 2 work", "75")
-    :mistyped_limit => tab.type("Stage 2 keeps for", "2h")
+    :mistyped_hold_limit => tab.type("Stage 2 keeps for", "2h")
     :stages => tab.click("Add a stage")
     :move_in_a_preview => tab.press_in("B3 Mix", "right")
   }

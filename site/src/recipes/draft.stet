@@ -5,7 +5,7 @@ import ../rules/recipe { HoldLimit, Kind, Name, Paint, Recipe, Stage, max_stages
 import ../rules/units { Length, VesselId }
 
 // `origin` is the place that the stage has in the saved recipe. `hold_limit` is text, since a field
-// that's tied to an optional number gives none for a mistake too, and that would mean no limit.
+// that's tied to an optional number gives none for a mistake too, and that would keep for good.
 // `unpicked` is the text in the box that finds vessels for `limited_to`.
 pub data DraftStage {
   key id: Int,
@@ -61,15 +61,15 @@ pub fn Draft.add_stage(edit self) {
   @stages.push(DraftStage { id, kind: if @stages.last()?.kind == :mixer { :tank } else { :mixer } })
 }
 
-fn read_limit(text: Str) -> HoldLimit? {
+fn read_hold_limit(text: Str) -> HoldLimit? {
   typed = text.trim()
   minutes = try typed.replace(",", "").to_int()
   if typed.has(',') and typed != minutes.with_commas() { return none }
   HoldLimit.of(minutes)
 }
 
-pub fn DraftStage.has_mistyped_limit(self) -> Bool {
-  not @hold_limit.is_blank() and read_limit(@hold_limit) is none
+pub fn DraftStage.has_mistyped_hold_limit(self) -> Bool {
+  not @hold_limit.is_blank() and read_hold_limit(@hold_limit) is none
 }
 
 fn DraftStage.typed_vessel(self, plan: Plan) -> VesselId? {
@@ -77,7 +77,7 @@ fn DraftStage.typed_vessel(self, plan: Plan) -> VesselId? {
   if plan.vessel(id).kind == @kind { id } else { none }
 }
 
-pub fn DraftStage.has_stray_text(self, plan: Plan) -> Bool {
+fn DraftStage.has_stray_text(self, plan: Plan) -> Bool {
   not unicode.trim(@unpicked).is_empty() and @typed_vessel(plan) is none
 }
 
@@ -89,29 +89,56 @@ fn DraftStage.allowed(self, plan: Plan) -> List<VesselId>? {
 }
 
 // Another tab can change the plant while a recipe is being typed.
-pub fn DraftStage.has_lost_a_vessel(self, plan: Plan) -> Bool {
+fn DraftStage.has_lost_a_vessel(self, plan: Plan) -> Bool {
   (@limited_to else []).any(id => plan.vessels.get(id)?.kind != @kind)
 }
 
-pub fn DraftStage.has_none_in_service(self, plan: Plan) -> Bool {
+fn DraftStage.has_none_in_service(self, plan: Plan) -> Bool {
   (@allowed(plan) else plan.vessels_of(@kind)).all(id => plan.is_out_of_service(id))
 }
 
-pub fn Draft.finish(self, plan: Plan) -> Recipe? {
-  var stages = List<Stage>()
-  for stage in @stages {
-    if stage.has_mistyped_limit() or stage.has_lost_a_vessel(plan) { return none }
-    if stage.has_stray_text(plan) or stage.has_none_in_service(plan) { return none }
-    stages.push(Stage {
-      name: try Name.of(stage.name.trim()),
-      kind: stage.kind,
-      work: try stage.work,
-      hold_limit: read_limit(stage.hold_limit),
-      transfer: try stage.transfer,
-      limited_to: stage.allowed(plan),
-    })
+// Why a draft can't be saved. Each Size is a stage's place. `bad_number` is for a time that's blank
+// or out of range, or for too many stages or too few.
+pub type Refusal =
+  | stray_text(List<Size>)
+  | lost_vessel(Size)
+  | none_in_service(Size)
+  | mistyped_hold_limit(Size)
+  | bad_name
+  | bad_number
+
+// If several things are wrong, this fails with the first that it checks.
+pub fn Draft.finish(self, plan: Plan) -> Recipe {
+  var strays = List<Size>()
+  for place, stage in @stages {
+    if stage.has_stray_text(plan) { strays.push(place) }
   }
 
-  if not (1 <= stages.size <= max_stages) { return none }
-  Recipe { name: try Name.of(@name.trim()), paint: @paint, stages }
+  if not strays.is_empty() { fail Refusal.stray_text(strays) }
+  if @stages.find_where(stage => stage.has_lost_a_vessel(plan)) is some(place) {
+    fail Refusal.lost_vessel(place)
+  }
+
+  if @stages.find_where(stage => stage.has_none_in_service(plan)) is some(place) {
+    fail Refusal.none_in_service(place)
+  }
+
+  if @stages.find_where(stage => stage.has_mistyped_hold_limit()) is some(place) {
+    fail Refusal.mistyped_hold_limit(place)
+  }
+
+  name = read_name(@name)
+  stages = @stages.map(stage => Stage {
+    name: read_name(stage.name),
+    kind: stage.kind,
+    work: stage.work else fail Refusal.bad_number,
+    hold_limit: read_hold_limit(stage.hold_limit),
+    transfer: stage.transfer else fail Refusal.bad_number,
+    limited_to: stage.allowed(plan),
+  })
+
+  if not (1 <= stages.size <= max_stages) { fail Refusal.bad_number }
+  Recipe { name, paint: @paint, stages }
 }
+
+fn read_name(text: Str) -> Name { Name.of(text.trim()) else fail Refusal.bad_name }

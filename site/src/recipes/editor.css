@@ -9,9 +9,9 @@ h2 { font-size: 1.15rem; }
 .stage { display: grid; flex: 1; grid-template-columns: 2fr 1.2fr 1fr 1fr 1fr auto; align-items: end; gap: 0.5rem; padding-block: 0.15rem 0.35rem; }
 .stage label { min-width: 0; margin: 0; gap: 0.15rem; font-size: 0.75rem; }
 .stage input, .stage select { width: 100%; min-width: 0; font-size: 0.9rem; }
-.limit { display: flex; grid-column: 1 / -2; align-items: center; gap: 0.5rem; font-size: 0.75rem; }
-.limit > span { flex: none; font-weight: 500; }
-.limit :global(.multi-select) { flex: 1; min-width: 0; font-size: 0.9rem; }
+.limited-to { display: flex; grid-column: 1 / -2; align-items: center; gap: 0.5rem; font-size: 0.75rem; }
+.limited-to > span { flex: none; font-weight: 500; }
+.limited-to :global(.multi-select) { flex: 1; min-width: 0; font-size: 0.9rem; }
 input:user-invalid, input[aria-invalid="true"] { border-color: var(--alarm); }
 
 .more { display: flex; flex-wrap: wrap; align-items: center; gap: 0.4rem 0.8rem; }
@@ -21,5 +21,5 @@ input:user-invalid, input[aria-invalid="true"] { border-color: var(--alarm); }
 @media (max-width: 640px) {
   .stage { grid-template-columns: 1fr 1fr 1fr auto; }
   .stage label:nth-child(-n + 2) { grid-column: span 2; }
-  .limit { grid-column: 1 / -1; }
+  .limited-to { grid-column: 1 / -1; }
 }

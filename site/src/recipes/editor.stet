@@ -7,7 +7,7 @@ import widgets/dialog
 import ../desk
 import ../rules/recipe { Kind, Paint, Recipe, max_stages }
 import ../rules/units { RecipeId, VesselId }
-import ./draft { Draft, DraftStage, blank }
+import ./draft { Draft, DraftStage, Refusal, blank }
 
 // `id` is none for a new recipe.
 pub view RecipeEditor(id: RecipeId?, on.close) {
@@ -33,7 +33,7 @@ pub view RecipeEditor(id: RecipeId?, on.close) {
   }
 
   fn save() {
-    made = @typed.finish(desk.plan) else {
+    made = @typed.finish(desk.plan) catch _ {
       @was_refused = true
       return
     }
@@ -61,8 +61,8 @@ pub view RecipeEditor(id: RecipeId?, on.close) {
       <label>"Recipe name" <input required maxlength="40" value={edit @typed.name}/></label>
       <Paints chosen={edit @typed.paint}/>
       <Stages typed={edit @typed}/>
-      if @was_refused and @typed.finish(desk.plan) is none {
-        <p class="alarm" role="alert">{refusal(@typed)}</p>
+      if @was_refused and complaint(@typed) is some(text) {
+        <p class="alarm" role="alert">{text}</p>
       }
       if @target != id {
         <p class="alert warning" role="alert">
@@ -100,31 +100,29 @@ fn first_draft(id: RecipeId?) -> Draft {
   blank(desk.plan.recipes.values())
 }
 
-// The browser stops a form whose other numbers are wrong.
-fn refusal(typed: Draft) -> Text {
-  var strays = List<Text>()
-  for index, stage in typed.stages {
-    if not stage.has_stray_text(desk.plan) { continue }
-    strays.push(
-      "Stage {index + 1} has “{stage.unpicked.trim()}” in “Limited to”, which isn’t the name of a {stage.kind.name}."
-    )
-  }
+fn complaint(typed: Draft) -> Text? {
+  _ = typed.finish(desk.plan) catch refusal { return explain(refusal, typed) }
+  none
+}
 
-  if not strays.is_empty() {
-    return "{strays.join(" ")} Pick from the list, or empty the box."
-  }
+fn explain(refusal: Refusal, typed: Draft) -> Text {
+  match refusal {
+    :stray_text(places) => {
+      strays = places.map(place => {
+        stage = typed.stages[place]
+        "Stage {place + 1} has “{stage.unpicked.trim()}” in “Limited to”, which isn’t the name of a {stage.kind.name}."
+      })
 
-  if typed.stages.find_where(stage => stage.has_lost_a_vessel(desk.plan)) is some(lost) {
-    return "Stage {lost + 1} is limited to a vessel that another tab has removed. Take it off the list."
+      "{strays.join(" ")} Pick from the list, or empty the box."
+    }
+    :lost_vessel(place) =>
+      "Stage {place + 1} is limited to a vessel that another tab has removed. Take it off the list."
+    :none_in_service(place) => "Every vessel that could do stage {place + 1} is out of service. Give it another, or put one back in Plant."
+    :mistyped_hold_limit(place) => "Stage {place + 1} has to keep for 0 to 10,080 minutes. Enter just the number, or leave it blank."
+    // A bad number has no words of its own. The browser stops such a form before Save is reached,
+    // so it only gets here if it's typed after another refusal.
+    :bad_name | :bad_number => "The recipe and each of its stages need a name."
   }
-
-  if typed.stages.find_where(stage => stage.has_none_in_service(desk.plan)) is some(stranded) {
-    return "Every vessel that could do stage {stranded + 1} is out of service. Give it another, or put one back in Plant."
-  }
-
-  index = typed.stages.find_where(stage => stage.has_mistyped_limit())
-    else return "The recipe and each of its stages need a name."
-  "Stage {index + 1} has to keep for 0 to 10,080 minutes. Enter just the number, or leave it blank."
 }
 
 view Paints(edit chosen: Paint) {
@@ -206,7 +204,7 @@ view StageFields(edit stage: DraftStage, number: Int, is_only: Bool, on.remove) 
       "Keeps for"
       <input
         aria-label="Stage {number} keeps for"
-        aria-invalid={@stage.has_mistyped_limit()}
+        aria-invalid={@stage.has_mistyped_hold_limit()}
         placeholder="no limit"
         inputmode="numeric"
         value={edit @stage.hold_limit}
@@ -230,12 +228,12 @@ view StageFields(edit stage: DraftStage, number: Int, is_only: Bool, on.remove) 
     >
       <Icon name={icons.x}/>
     </button>
-    <Limit stage={edit @stage} number={number}/>
+    <LimitedTo stage={edit @stage} number={number}/>
   </div>
 }
 
-// Choosing no vessel lifts the limit.
-view Limit(edit stage: DraftStage, number: Int) {
+// The vessels that may do the stage. With none chosen, any of its kind may.
+view LimitedTo(edit stage: DraftStage, number: Int) {
   // A file that was written by hand can name a vessel twice.
   live chosen = Set.of(@stage.limited_to else []).map(id => option_for(id, @stage.kind))
   live offered = desk.plan.vessels_of(@stage.kind)
@@ -247,7 +245,7 @@ view Limit(edit stage: DraftStage, number: Int) {
     @stage.limited_to = if ids.is_empty() { none } else { ids }
   }
 
-  <div class="limit">
+  <div class="limited-to">
     <span>"Limited to"</span>
     <combobox.MultiSelect
       aria-label="Stage {number} limited to"

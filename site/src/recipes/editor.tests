@@ -29,7 +29,7 @@ test "a new recipe's batch is drawn as it was typed" {
   expect drawn_over(tab, "#bar-1-1") == (25, 105) and lane_of(tab, "#bar-1-1") == "Mixer 1"
 }
 
-test "a longer limit clears the flags that it covers" {
+test "a longer hold limit clears the flags that it covers" {
   tab = open_with(queue_for_the_tank())
   tab.click("Edit Pink")
   tab.type("Stage 1 keeps for", "40")
@@ -74,7 +74,7 @@ test "deleting a recipe takes its batches, and can be undone" {
   expect saved_plan(tab) == queue_for_the_tank()
 }
 
-test "a mistyped limit isn't saved as no limit" {
+test "a mistyped hold limit isn't saved as no limit" {
   tab = open_with(queue_for_the_tank())
   tab.click("Edit Pink")
   tab.type("Stage 1 keeps for", "25 min")
@@ -101,14 +101,14 @@ test "text that's no number of minutes stops the save, whatever is pressed in be
   }
 }
 
-test "a limit is saved as it was typed, and only a blank one is none" {
+test "a hold limit is saved as it was typed, and only a blank one is none" {
   tab = open_with(queue_for_the_tank())
   cases: List<(Text, Int?)> = [("0", 0), ("", none), (" 45 ", 45), ("10,080", 10_080), (" ", none)]
-  for (text, limit) in cases {
+  for (text, minutes) in cases {
     tab.click("Edit Pink")
     tab.type("Stage 1 keeps for", text)
     tab.click("Save recipe")
-    expect saved_plan(tab).recipe_of(1).stages[0].hold_limit == limit
+    expect saved_plan(tab).recipe_of(1).stages[0].hold_limit == minutes
   }
 }
 
