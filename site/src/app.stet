@@ -41,7 +41,7 @@ view Page() {
         aria-label="Chart of vessels"
       >
         <header><Figures/><div class="row"><FirstFreeButton/><TankButton/></div></header>
-        if desk.is_previewing { <PreviewBanner/> }
+        if desk.preview_kind is some(kind) { <PreviewBanner kind={kind}/> }
         <Chart/>
         if desk.selected is some(batch) { <Inspector key={batch} batch={batch}/> }
       </section>

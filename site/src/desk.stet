@@ -10,11 +10,14 @@ import ./rules/units { BatchId }
 pub const plan_key = "plan"
 
 // What a preview began with.
-pub table Trial | title: Str                            | keep: Str {
-  tank          | "Preview with one more tank"          | "Keep the tank"
-  fix           | "Preview of a fix"                    | "Keep the fix"
-  first_free    | "Preview with every stage first free" | "Keep first free"
+pub table PreviewKind | title: Str                            | keep: Str {
+  tank                | "Preview with one more tank"          | "Keep the tank"
+  fix                 | "Preview of a fix"                    | "Keep the fix"
+  first_free          | "Preview with every stage first free" | "Keep first free"
 }
+
+// A plan that's being tried. `based_on` is the saved plan that it would replace.
+data Preview { kind: PreviewKind, plan: Plan, based_on: Plan }
 
 live saved = storage.slot(plan_key, Example.busy_day.plan(), on.outside_change: follow_other_tab())
 var history = undo.History<Plan>.new(max_steps: 200)
@@ -22,14 +25,13 @@ var history = undo.History<Plan>.new(max_steps: 200)
 // The plan as it would be if what's being dragged were let go now.
 var dragged: Plan? = none
 
-// A plan that's being tried. While there's one, changes go to it and nothing is saved.
-var preview: Plan? = none
-pub var previewed = Trial.fix
-var previewed_from: Plan? = none
+// While there's a preview, changes go to it and nothing is saved.
+var preview: Preview? = none
+pub live preview_kind = @preview?.kind
 pub live is_previewing = @preview is not none
 
 pub live saved_plan = @saved.value
-pub live latest_plan = @preview else @saved_plan
+pub live latest_plan = @preview?.plan else @saved_plan
 
 // The plan that stays on the page through a press, though `latest_plan` has changed (press.stet).
 var held: Plan? = none
@@ -57,14 +59,15 @@ pub fn hold_still() { @held = @resting_plan }
 
 pub fn catch_up() { @held = none }
 
-// Makes a change as one step for Undo.
+// Makes a change as one step for Undo. `next` must be made from `latest_plan`, or replace it whole.
 pub fn commit(next: Plan) {
-  if @is_previewing {
-    @preview = next
+  if edit @preview is some(open) {
+    open.plan = next
   } else if not next.is_same_as(@saved.value) {
     @history.record(@saved.value)
     @saved.set(next)
   } else if @saved.has_failed {
+    // There's nothing to undo, but the browser doesn't have this plan yet, so try saving it again.
     @saved.set(next)
   }
 }
@@ -76,17 +79,15 @@ pub fn change(make_change: fn(edit Plan)) {
 }
 
 // A fix that's found during a preview adds to it.
-pub fn begin_preview(kind: Trial, take trial: Plan) {
-  if not @is_previewing { @previewed = kind }
+pub fn begin_preview(kind: PreviewKind, take next: Plan) {
   @chosen = none
-  @preview = trial
-  @previewed_from = @saved.value
+  @preview = Preview { kind: @preview_kind else kind, plan: next, based_on: @saved.value }
 }
 
 pub fn discard_preview() { @preview = none }
 
 pub fn keep_preview() {
-  if @preview.take() is some(trial) { commit(trial) }
+  if @preview.take() is some(kept) { commit(kept.plan) }
 }
 
 // A preview keeps the same batches, or its figures couldn't be compared with the plan's.
@@ -122,7 +123,8 @@ fn follow_other_tab() {
   @history.clear()
 
   // A tab that replaces an unreadable save writes the same plan that this one has.
-  if not @is_previewing or @previewed_from?.is_same_as(@saved.value) == true { return }
+  based_on = @preview?.based_on else return
+  if based_on.is_same_as(@saved.value) { return }
 
   discard_preview()
 

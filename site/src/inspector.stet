@@ -71,7 +71,7 @@ view Stop(batch: BatchId, index: Int, stage: Stage) {
       <select
         aria-label="Vessel for {stage.name}"
         value={vessel}
-        on.change={desk.commit(desk.plan.with_vessel(batch, index, value))}
+        on.change={desk.change(plan => plan.set_vessel(batch, index, value))}
       >
         <option value="">"First free"</option>
         for id in desk.plan.vessels_for(stage) {

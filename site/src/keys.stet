@@ -58,5 +58,5 @@ fn change_lane(batch: BatchId, stage: Int, step: Int) {
   lane = if pin is none { desk.outcome.vessel(batch, stage) } else { pin }
   neighbor =
     choices.get((choices.find_where(id => id == lane) else choices.size) + step) else return
-  desk.commit(desk.plan.with_vessel(batch, stage, neighbor))
+  desk.change(plan => plan.set_vessel(batch, stage, neighbor))
 }

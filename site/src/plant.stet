@@ -52,7 +52,7 @@ view Vessels(kind: Kind) {
 
 fn rename(id: VesselId, typed: Str) {
   name = Name.of(typed.trim()) else return toasts.show("A vessel needs a name.")
-  var next = copy desk.plan
+  var next = copy desk.latest_plan
   if next.rename_vessel(id, name) {
     desk.commit(next)
   } else {

@@ -2,15 +2,15 @@
 import icons { Icon }
 import router
 import widgets/toasts
-import ./desk
+import ./desk { PreviewKind }
 import ./report/words
 import ./rules/extra_tank
 import ./rules/fixes { Problem }
 import ./rules/harm { harms }
 import ./rules/plan { Plan, max_vessels }
 
-fn open(kind: desk.Trial, trial: Plan) {
-  desk.begin_preview(kind, trial)
+fn open(kind: PreviewKind, plan: Plan) {
+  desk.begin_preview(kind, plan)
   Window.focus("preview")
 }
 
@@ -56,9 +56,9 @@ pub view TankButton() {
   </button>
 }
 
-pub view PreviewBanner() {
+pub view PreviewBanner(kind: PreviewKind) {
   live new_tank = extra_tank.added_tank(desk.saved_plan, desk.resting_plan)
-  live frees_all = desk.previewed == :first_free
+  live frees_all = kind == :first_free
 
   // Freeing every stage takes one sentence, so only the changes on top of that are listed.
   live base = if @frees_all { all_first_free(desk.saved_plan) } else { desk.saved_plan }
@@ -71,7 +71,7 @@ pub view PreviewBanner() {
 
   <section id="preview" tabindex="-1" aria-label="Preview">
     <div>
-      <h2>{desk.previewed.title}</h2>
+      <h2>{kind.title}</h2>
       if @new_tank is some(tank) {
         <p>"{desk.resting_plan.vessel(tank).name} can do every tank stage."</p>
       }
@@ -97,7 +97,7 @@ pub view PreviewBanner() {
       <div class="row">
         <button on.click={desk.discard_preview()}>"Discard"</button>
         <button class="primary" aria-describedby="harms" on.click={desk.keep_preview()}>
-          {desk.previewed.keep}
+          {kind.keep}
         </button>
       </div>
     </footer>

@@ -279,3 +279,15 @@ test "a drag with no sideways movement never changes its batch's due time" {
   expected.set_vessel(5, 0, vessel_id(expected, "Mixer 2"))
   expect saved_plan(tab).batches == expected.batches
 }
+
+test "an edit that's made during a drag doesn't save the drag with it" {
+  tab = open_with(queue_for_the_tank())
+  tab.click("B1 Mix")
+  point(tab, 10.0, at_mixer_1)
+  tab.pointer_down()
+  point(tab, 250.0, at_mixer_1)
+  tab.type("Vessel for Rest", "First free")
+  tab.press("escape")
+  tab.pointer_up()
+  expect saved_plan(tab) == with_stage_in(queue_for_the_tank(), 1, 1, free)
+}

@@ -17,9 +17,9 @@ type Editing = nothing | new_recipe | recipe(RecipeId)
 var editing = Editing.nothing
 
 fn add_batch(recipe: RecipeId) {
-  if placing.append(desk.plan, recipe) is some(placed) {
+  if placing.append(desk.latest_plan, recipe) is some(placed) {
     desk.commit(placed.plan)
-  } else if desk.plan.batches.size == max_batches {
+  } else if desk.latest_plan.batches.size == max_batches {
     toasts.show(chart_is_full)
   } else {
     toasts.show("Nothing was added. No place was found within the week that harms no other batch.")
