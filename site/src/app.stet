@@ -13,6 +13,7 @@ import ./recipes/shelf { Shelf }
 import ./report/figures { Figures }
 import ./report/problems { Problems }
 import ./report/waits { Waits }
+import ./selection
 import ./toolbar { Toolbar }
 import ./unread { UnreadNotice }
 
@@ -43,7 +44,7 @@ view Page() {
         <header><Figures/><div class="row"><FirstFreeButton/><TankButton/></div></header>
         if desk.preview_kind is some(kind) { <PreviewBanner kind={kind}/> }
         <Chart/>
-        if desk.selected is some(batch) { <Inspector key={batch} batch={batch}/> }
+        if selection.batch is some(batch) { <Inspector key={batch} batch={batch}/> }
       </section>
       <div class="pair"><Problems/><Floor/></div>
       <Waits/>

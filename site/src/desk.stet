@@ -1,11 +1,14 @@
-// The plan that's being worked on, and what comes of it.
+// The plan that's being worked on, and how it's changed, previewed, undone and saved.
+//
+//   saved_plan   is the one that's kept in the browser, and that Undo steps through.
+//   latest_plan  is the preview's while there is one, and otherwise the saved one. Edits go to it.
+//
+// What the page draws can lag behind that or run ahead of it, and is in shown.stet.
 import storage
 import extra/undo
 import widgets/toasts
 import ./rules/examples { Example }
-import ./rules/outcome { Outcome }
 import ./rules/plan { Plan }
-import ./rules/units { BatchId }
 
 pub const plan_key = "plan"
 
@@ -22,9 +25,6 @@ data Preview { kind: PreviewKind, plan: Plan, based_on: Plan }
 live saved = storage.slot(plan_key, Example.busy_day.plan(), on.outside_change: follow_other_tab())
 var history = undo.History<Plan>.new(max_steps: 200)
 
-// The plan as it would be if what's being dragged were let go now.
-var dragged: Plan? = none
-
 // While there's a preview, changes go to it and nothing is saved.
 var preview: Preview? = none
 pub live preview_kind = @preview?.kind
@@ -33,31 +33,9 @@ pub live is_previewing = @preview is not none
 pub live saved_plan = @saved.value
 pub live latest_plan = @preview?.plan else @saved_plan
 
-// The plan that stays on the page through a press, though `latest_plan` has changed (press.stet).
-var held: Plan? = none
-pub live is_held = @held is not none
-
-pub live resting_plan = @held else @latest_plan
-pub live resting_outcome = Outcome(@resting_plan)
-
-// These two are what the page shows.
-pub live plan = @dragged else @resting_plan
-pub live outcome = if @dragged is some(moved) { Outcome(moved) } else { @resting_outcome }
-
-var chosen: BatchId? = none
-pub live selected = if @chosen is some(batch) and @plan.batches.has(batch) { @chosen } else { none }
-
 pub live is_unreadable = @saved.is_unreadable
 pub live can_undo = @history.can_undo() and not @is_previewing
 pub live can_redo = @history.can_redo() and not @is_previewing
-
-pub fn select(batch: BatchId?) { @chosen = batch }
-
-pub fn show_dragged(take next: Plan?) { @dragged = next }
-
-pub fn hold_still() { @held = @resting_plan }
-
-pub fn catch_up() { @held = none }
 
 // Makes a change as one step for Undo. `next` must be made from `latest_plan`, or replace it whole.
 pub fn commit(next: Plan) {
@@ -80,7 +58,6 @@ pub fn change(make_change: fn(edit Plan)) {
 
 // A fix that's found during a preview adds to it.
 pub fn begin_preview(kind: PreviewKind, take next: Plan) {
-  @chosen = none
   @preview = Preview { kind: @preview_kind else kind, plan: next, based_on: @saved.value }
 }
 
@@ -88,14 +65,6 @@ pub fn discard_preview() { @preview = none }
 
 pub fn keep_preview() {
   if @preview.take() is some(kept) { commit(kept.plan) }
-}
-
-// A preview keeps the same batches, or its figures couldn't be compared with the plan's.
-pub fn remove_selected() {
-  if @is_previewing { return }
-  batch = @selected else return
-  change(next => next.remove_batch(batch))
-  @chosen = none
 }
 
 pub fn step_back() {

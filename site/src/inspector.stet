@@ -6,10 +6,12 @@ import ./report/words
 import ./rules/clock
 import ./rules/recipe { Stage }
 import ./rules/units { BatchId, minutes_a_day, minutes_a_week }
+import ./selection
+import ./shown
 
 pub view Inspector(batch: BatchId) {
-  due = desk.plan.batches.get(batch)?.due else return
-  made = desk.plan.recipe_of(batch)
+  due = shown.plan.batches.get(batch)?.due else return
+  made = shown.plan.recipe_of(batch)
 
   <section class="inspector" aria-label="Selected batch" style.--paint={made.paint.color}>
     <header>
@@ -18,11 +20,11 @@ pub view Inspector(batch: BatchId) {
       <button
         class="ghost small remove"
         disabled={desk.is_previewing}
-        on.click={desk.remove_selected()}
+        on.click={selection.remove()}
       >
         <Icon name={icons.trash_2}/>"Remove batch"
       </button>
-      <button class="ghost icon small" aria-label="Close batch" on.click={desk.select(none)}>
+      <button class="ghost icon small" aria-label="Close batch" on.click={selection.clear()}>
         <Icon name={icons.x}/>
       </button>
     </header>
@@ -63,7 +65,7 @@ view DueFields(due: Int, on.change: Int) {
 }
 
 view Stop(batch: BatchId, index: Int, stage: Stage) {
-  vessel = desk.plan.batches.get(batch)?.route.get(index) else return
+  vessel = shown.plan.batches.get(batch)?.route.get(index) else return
 
   <li>
     <div class="stop">
@@ -74,11 +76,11 @@ view Stop(batch: BatchId, index: Int, stage: Stage) {
         on.change={desk.change(plan => plan.set_vessel(batch, index, value))}
       >
         <option value="">"First free"</option>
-        for id in desk.plan.vessels_for(stage) {
-          <option value={id}>{desk.plan.vessel(id).name}</option>
+        for id in shown.plan.vessels_for(stage) {
+          <option value={id}>{shown.plan.vessel(id).name}</option>
         }
       </select>
     </div>
-    <p>{words.stage_story(desk.plan, desk.outcome, batch, index)}</p>
+    <p>{words.stage_story(shown.plan, shown.outcome, batch, index)}</p>
   </li>
 }

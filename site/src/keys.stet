@@ -3,6 +3,8 @@ import ./chart/aim { snap_minutes }
 import ./chart/gesture
 import ./desk
 import ./rules/units { BatchId }
+import ./selection
+import ./shown
 
 pub type Shortcut = undo | redo | remove | deselect
 
@@ -25,14 +27,15 @@ pub fn press(key: KeyEvent) {
   match shortcut {
     :undo => desk.step_back()
     :redo => desk.step_forward()
-    :remove => desk.remove_selected()
-    :deselect => desk.select(none)
+    :remove => selection.remove()
+    :deselect => selection.clear()
   }
 }
 
-// The arrow keys move the stage that has the focus.
+// The arrow keys move the stage that has the focus. They go by what's drawn, so they're ignored
+// while that may not be the latest plan.
 pub fn press_on_stage(batch: BatchId, stage: Int, key: KeyEvent) {
-  if gesture.is_dragging or desk.is_held or key.alt or key.ctrl or key.meta { return }
+  if not shown.is_settled or key.alt or key.ctrl or key.meta { return }
 
   minutes = if key.shift { 60 } else { snap_minutes }
   match key.key {
@@ -44,7 +47,7 @@ pub fn press_on_stage(batch: BatchId, stage: Int, key: KeyEvent) {
   }
 
   key.prevent_default()
-  desk.select(batch)
+  selection.choose(batch)
 }
 
 fn shift(batch: BatchId, minutes: Int) {
@@ -53,9 +56,9 @@ fn shift(batch: BatchId, minutes: Int) {
 
 // A first-free stage that never starts is only in the queue, which is below every vessel.
 fn change_lane(batch: BatchId, stage: Int, step: Int) {
-  choices = desk.plan.vessels_for(desk.plan.recipe_of(batch).stages[stage])
-  pin = desk.plan.batch(batch).route[stage]
-  lane = if pin is none { desk.outcome.vessel(batch, stage) } else { pin }
+  choices = shown.plan.vessels_for(shown.plan.recipe_of(batch).stages[stage])
+  pin = shown.plan.batch(batch).route[stage]
+  lane = if pin is none { shown.outcome.vessel(batch, stage) } else { pin }
   neighbor =
     choices.get((choices.find_where(id => id == lane) else choices.size) + step) else return
   desk.change(plan => plan.set_vessel(batch, stage, neighbor))

@@ -3,17 +3,17 @@ import browser
 import page
 import widgets/toasts
 import ./chart/layout { drawing_order }
-import ./desk
 import ./rules/units { VesselId }
 import ./shortening { Label }
+import ./shown
 
 const most_lines = 3
 
 // `width` is in the drawing's own units.
 pub type Place = chart | floor(width: Int)
 
-live order = drawing_order(desk.plan)
-live vessels = desk.plan.vessels
+live order = drawing_order(shown.plan)
+live vessels = shown.plan.vessels
 
 pub helper fitted(place: Place) {
   var labels = Map<VesselId, Label>()
@@ -31,7 +31,7 @@ pub helper fitted(place: Place) {
 
   // A name is whole until it has been measured.
   pub fn label(id: VesselId) -> Label {
-    @labels.get(id) else Label { lines: [desk.plan.vessel(id).name] }
+    @labels.get(id) else Label { lines: [shown.plan.vessel(id).name] }
   }
 
   pub live tallest = @labels.values().map(it => it.lines.size).max() else 1

@@ -7,6 +7,7 @@ import ./report/words
 import ./rules/plan { Pumps, Vessel, max_vessels }
 import ./rules/recipe { Kind, Name }
 import ./rules/units { VesselId }
+import ./shown
 import ./symbols { KindIcon }
 
 pub view PlantEditor(on.close) {
@@ -21,7 +22,7 @@ pub view PlantEditor(on.close) {
     <footer>
       <label>
         "Transfer pumps"
-        <select value={Int(desk.plan.pumps)} on.change={set_pumps(value)}>
+        <select value={Int(shown.plan.pumps)} on.change={set_pumps(value)}>
           for count in 1..=4 { <option value={count}>"{count}"</option> }
         </select>
       </label>
@@ -37,12 +38,12 @@ fn set_pumps(count: Int) {
 view Vessels(kind: Kind) {
   <div class="kind">
     <h3><KindIcon kind={kind}/>"{kind.label}s"</h3>
-    for id, vessel in desk.plan.vessels key id {
+    for id, vessel in shown.plan.vessels key id {
       if vessel.kind == kind { <VesselRow id={id} vessel={vessel}/> }
     }
     <button
       class="small"
-      disabled={desk.plan.vessels.size == max_vessels}
+      disabled={shown.plan.vessels.size == max_vessels}
       on.click={desk.change(plan => _ = plan.add_vessel(kind))}
     >
       <Icon name={icons.plus}/>"Add a {kind.name}"
@@ -72,7 +73,7 @@ view VesselRow(id: VesselId, vessel: Vessel) {
       class="ghost icon"
       aria-label="Remove {vessel.name}"
       aria-describedby="needed-{id}"
-      disabled={not desk.plan.can_remove(id)}
+      disabled={not shown.plan.can_remove(id)}
       on.click={desk.change(plan => plan.remove_vessel(id))}
     >
       <Icon name={icons.trash_2}/>
@@ -83,11 +84,11 @@ view VesselRow(id: VesselId, vessel: Vessel) {
         aria-label="In service: {vessel.name}"
         aria-describedby="needed-{id}"
         checked={vessel.in_service}
-        disabled={not desk.plan.can_take_out(id)}
+        disabled={not shown.plan.can_take_out(id)}
         on.change={desk.change(plan => plan.set_in_service(id, checked))}
       />
       "In service"
     </label>
-    <small id="needed-{id}">{words.sole_use(desk.plan, id) else ""}</small>
+    <small id="needed-{id}">{words.sole_use(shown.plan, id) else ""}</small>
   </div>
 }

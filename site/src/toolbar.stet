@@ -11,17 +11,19 @@ import ./help { Help }
 import ./plant { PlantEditor }
 import ./rules/examples { Example }
 import ./rules/plan { Plan }
+import ./selection
+import ./shown
 
 // Undo would bring the old plan back, but not after a reload, so this asks before losing any work.
 action replace_plan(next: Plan) {
   skip if running
 
-  if not Example.all.any(example => example.plan().is_same_as(desk.plan)) {
+  if not Example.all.any(example => example.plan().is_same_as(shown.plan)) {
     detail = "Your vessels, recipes and batches will all be replaced."
     if not await dialog.confirm("Replace your plan?", detail: detail, accept: "Replace") { return }
   }
 
-  desk.select(none)
+  selection.clear()
   playhead.reset()
   desk.commit(next)
 }

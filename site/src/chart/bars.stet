@@ -1,42 +1,43 @@
 // What's drawn on the lanes: stays, transfers and the queue.
-import ../desk
 import ../keys
 import ../report/words
 import ../rules/clock
 import ../rules/recipe { Recipe }
 import ../rules/timeline { Stay }
 import ../rules/units { BatchId }
+import ../selection
+import ../shown
 import ./gesture
 import ./layout { Layout, Queued, segments, thin_height }
 
 // A drag is about what happens to the other batches, so they don't fade during one.
 fn is_faded(batch: BatchId) -> Bool {
-  desk.selected is not none and desk.selected != batch and not gesture.is_dragging
+  selection.batch is not none and selection.batch != batch and not gesture.is_dragging
 }
 
 pub view Bars(lanes: Layout) {
-  for stay in desk.outcome.stays key (stay.batch, stay.stage) {
-    made = desk.plan.recipe_of(stay.batch)
+  for stay in shown.outcome.stays key (stay.batch, stay.stage) {
+    made = shown.plan.recipe_of(stay.batch)
     <Transfer stay={stay} made={made} lanes={lanes}/>
     <StayBar stay={stay} made={made} lanes={lanes}/>
   }
   <div class="queue" style.top="{lanes.queue_top()}px" style.height="{lanes.queue_height()}px">
     <div style.height="{lanes.full_queue_height()}px">
       for queued in lanes.queue {
-        <QueueBar queued={queued} made={desk.plan.recipe_of(queued.batch)} lanes={lanes}/>
+        <QueueBar queued={queued} made={shown.plan.recipe_of(queued.batch)} lanes={lanes}/>
       }
     </div>
   </div>
 }
 
 view StayBar(stay: Stay, made: Recipe, lanes: Layout) {
-  live holdup = desk.outcome.holdup(stay.batch, stay.stage)
+  live holdup = shown.outcome.holdup(stay.batch, stay.stage)
   live parts = segments(stay, @holdup?.expiry, lanes.horizon)
 
   stage = made.stages.get(stay.stage) else return
-  story = words.stage_story(desk.plan, desk.outcome, stay.batch, stay.stage)
+  story = words.stage_story(shown.plan, shown.outcome, stay.batch, stay.stage)
   minutes = @parts.sum(part => part.span.minutes())
-  is_first_free = desk.plan.is_first_free(stay.batch, stay.stage)
+  is_first_free = shown.plan.is_first_free(stay.batch, stay.stage)
   title = if is_first_free { "{made.name}, first free" } else { "{made.name}" }
 
   <button
@@ -55,7 +56,7 @@ view StayBar(stay: Stay, made: Recipe, lanes: Layout) {
     style.left="{lanes.percent(stay.entry.from)}%"
     style.width="{lanes.percent(minutes)}%"
     on.pointerdown={gesture.press_stage(stay.batch, stay.stage, stay.step.vessel, event)}
-    on.click={desk.select(stay.batch)}
+    on.click={selection.choose(stay.batch)}
     on.keydown={keys.press_on_stage(stay.batch, stay.stage, event)}
   >
     for part in @parts {
@@ -66,7 +67,7 @@ view StayBar(stay: Stay, made: Recipe, lanes: Layout) {
     if @holdup is not none {
       <div class="over-work"><b class="name-tag">"B{stay.batch}"</b></div>
     }
-    if stay.exit is none and desk.outcome.stalls.get(stay.batch) is some(stall) {
+    if stay.exit is none and shown.outcome.stalls.get(stay.batch) is some(stall) {
       <em class="stalled">"B{stay.batch} waits for {words.batch_choice(stall.holders)}"</em>
     }
   </button>
@@ -76,7 +77,7 @@ view StayBar(stay: Stay, made: Recipe, lanes: Layout) {
 view Transfer(stay: Stay, made: Recipe, lanes: Layout) {
   exit = stay.exit else return
   pump = exit.pump else return
-  destination = desk.outcome.vessel(stay.batch, stay.stage + 1) else stay.step.vessel
+  destination = shown.outcome.vessel(stay.batch, stay.stage + 1) else stay.step.vessel
   top = min(lanes.vessel_top(stay.step.vessel), lanes.vessel_top(destination))
 
   <div
@@ -94,7 +95,7 @@ view Transfer(stay: Stay, made: Recipe, lanes: Layout) {
 view QueueBar(queued: Queued, made: Recipe, lanes: Layout) {
   <button
     class="queued plain"
-    class.first-free={desk.plan.is_first_free(queued.batch, 0)}
+    class.first-free={shown.plan.is_first_free(queued.batch, 0)}
     class.faded={is_faded(queued.batch)}
     id="queued-{queued.batch}"
     style.--paint={made.paint.color}
@@ -102,7 +103,7 @@ view QueueBar(queued: Queued, made: Recipe, lanes: Layout) {
     style.left="{lanes.percent(queued.span.from)}%"
     style.width="{lanes.percent(queued.span.minutes())}%"
     on.pointerdown={gesture.press_stage(queued.batch, 0, none, event)}
-    on.click={desk.select(queued.batch)}
+    on.click={selection.choose(queued.batch)}
     on.keydown={keys.press_on_stage(queued.batch, 0, event)}
   >
     <b>"B{queued.batch} "</b>

@@ -6,6 +6,8 @@ import ../floor/playhead
 import ../labels
 import ../rules/clock
 import ../rules/units { VesselId }
+import ../selection
+import ../shown
 import ../symbols { KindIcon }
 import ./bars { Bars }
 import ./gesture
@@ -30,7 +32,7 @@ pub view Chart() {
         <div id="tracks" style.height="{@lanes.height()}px">
           <Grid/>
           <Bars lanes={@lanes}/>
-          for circle in desk.outcome.circles key circle.batches[0] {
+          for circle in shown.outcome.circles key circle.batches[0] {
             <Loop circle={circle} lanes={@lanes}/>
           }
           <div class="playhead" style.left="{@lanes.percent(playhead.minute)}%"></div>
@@ -42,7 +44,7 @@ pub view Chart() {
     <Legend/>
     <button
       class="ghost small"
-      disabled={desk.is_previewing or desk.plan.batches.is_empty()}
+      disabled={desk.is_previewing or shown.plan.batches.is_empty()}
       on.click={desk.change(plan => plan.clear_batches())}
     >
       "Remove all batches"
@@ -56,7 +58,7 @@ view LaneNames() {
 
   <ul class="lane-names" aria-label="Lanes">
     for id in @lanes.vessels {
-      vessel = desk.plan.vessels.get(id) else continue
+      vessel = shown.plan.vessels.get(id) else continue
       label = @names.label(id)
       <li
         class="vessel-name"
@@ -125,10 +127,10 @@ view Grid() {
     <div
       class="lane"
       role="presentation"
-      on.click={desk.select(none)}
+      on.click={selection.clear()}
       class.trial={is_on_trial(id)}
-      class.out={desk.plan.is_out_of_service(id)}
-      class.tank={desk.plan.vessels.get(id)?.kind == :tank}
+      class.out={shown.plan.is_out_of_service(id)}
+      class.tank={shown.plan.vessels.get(id)?.kind == :tank}
       style.height="{vessel_height}px"
     ></div>
   }

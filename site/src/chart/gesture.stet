@@ -4,9 +4,9 @@ import page
 import extra/sortable/dragging
 import widgets/toasts
 import ../desk
-import ../press
 import ../rules/clock
 import ../rules/units { BatchId, Minute, RecipeId, VesselId }
+import ../shown
 import ./aim { Aim, Grip, Spot, aim }
 import ./layout { Layout, horizon_for }
 
@@ -14,8 +14,8 @@ import ./layout { Layout, horizon_for }
 const tremble = 2.0
 
 // The axis ignores a drag, or it would slide about under the pointer.
-live horizon = horizon_for(desk.resting_plan, desk.resting_outcome)
-pub live lanes = Layout(desk.plan, desk.outcome, @horizon)
+live horizon = horizon_for(shown.resting_plan, shown.resting_outcome)
+pub live lanes = Layout(shown.plan, shown.outcome, @horizon)
 
 var grip: Grip? = none
 var aimed: Aim = :outside
@@ -72,24 +72,24 @@ fn height_of(selector: Str) -> F64 {
   page.rect(selector)?.height else panic("that part of the page is missing")
 }
 
-fn lift(held: Grip) {
-  press.begin_drag()
-  @grip = held
+fn lift(carried: Grip) {
+  shown.begin_drag()
+  @grip = carried
   follow()
 }
 
 fn follow() {
-  held = @grip else return
+  carried = @grip else return
   if @upright is some((x, _)) and (@drag.pointer.x - x).abs() > tremble { @upright = none }
   @least_chart_height = height_of("#chart")
   @least_page_height = height_of(".app")
   @aimed = if spot_under_pointer() is some(spot) {
-    aim(desk.latest_plan, held, spot)
+    aim(desk.latest_plan, carried, spot)
   } else {
     :outside
   }
 
-  desk.show_dragged(if @aimed is :lands(placed) { placed.plan } else { none })
+  shown.follow_drag(if @aimed is :lands(placed) { placed.plan } else { none })
 }
 
 fn drop() {
@@ -113,8 +113,7 @@ fn let_go() {
   @aimed = :outside
   @least_chart_height = 0.0
   @least_page_height = 0.0
-  desk.show_dragged(none)
-  desk.catch_up()
+  shown.end_drag()
 }
 
 // A chart that doesn't fit scrolls while something is dragged near an edge.

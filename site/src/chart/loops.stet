@@ -1,6 +1,6 @@
 // A circular wait, drawn where it closes as arrows from each vessel to those that it wants.
-import ../desk
 import ../rules/outcome { Circle }
+import ../shown
 import ./layout { Layout, vessel_height }
 
 pub view Loop(circle: Circle, lanes: Layout) {
@@ -12,8 +12,8 @@ pub view Loop(circle: Circle, lanes: Layout) {
     aria-hidden="true"
   >
     for batch in circle.batches {
-      stall = desk.outcome.stalls.get(batch) else continue
-      here = desk.outcome.vessel(batch, stall.stage - 1) else continue
+      stall = shown.outcome.stalls.get(batch) else continue
+      here = shown.outcome.vessel(batch, stall.stage - 1) else continue
       for wanted in stall.vessels {
         <Arrow
           from={lanes.vessel_top(here) + vessel_height / 2}

@@ -2,10 +2,10 @@
 // above them and a pipe for each pump below.
 import icons { Icon }
 import ../chart/layout { drawing_order }
-import ../desk
 import ../labels
 import ../rules/clock
 import ../rules/units { VesselId }
+import ../shown
 import ./playhead
 import ./scene { Flow }
 import ./vessels { Cans, Rows, VesselDrawing, line_height }
@@ -14,7 +14,7 @@ const column_width = 104
 const lid_y = 76
 const outlet_y = 172
 
-live order = drawing_order(desk.plan)
+live order = drawing_order(shown.plan)
 
 // The filling line has the column after the last vessel.
 fn center(vessel: VesselId?) -> Int {
@@ -52,7 +52,7 @@ view Drawing() {
   live names = labels.fitted(:floor(column_width - 6))
 
   width = (@order.size + 1) * column_width
-  name_y = pipe_y(desk.plan.pumps) + 12
+  name_y = pipe_y(shown.plan.pumps) + 12
   rows = Rows { name_y, caption_y: name_y + @names.tallest * line_height + 4 }
 
   <svg
@@ -74,37 +74,37 @@ view Drawing() {
       </pattern>
     </defs>
     <Pipes/>
-    for flow in scene.flows(desk.outcome, playhead.minute) { <Stream flow={flow}/> }
+    for flow in scene.flows(shown.outcome, playhead.minute) { <Stream flow={flow}/> }
     for id in @order {
-      held = scene.contents(desk.plan, desk.outcome, id, playhead.minute)
+      contents = scene.contents(shown.plan, shown.outcome, id, playhead.minute)
       <VesselDrawing
-        vessel={desk.plan.vessel(id)}
+        vessel={shown.plan.vessel(id)}
         label={@names.label(id)}
-        held={held}
+        contents={contents}
         x={center(id)}
         rows={rows}
       />
-      mix = held else continue
+      mix = contents else continue
       for next in mix.awaits {
         <WaitArrow
           from={id}
           to={next}
-          is_circular={desk.outcome.circles.any(
+          is_circular={shown.outcome.circles.any(
             it => it.batches.has(mix.batch) and it.closes_at <= playhead.minute
           )}
         />
       }
     }
-    <Cans x={center(none)} rows={rows} canned={scene.canned(desk.outcome, playhead.minute)}/>
+    <Cans x={center(none)} rows={rows} canned={scene.canned(shown.outcome, playhead.minute)}/>
   </svg>
 }
 
 view Pipes() {
-  lowest = pipe_y(desk.plan.pumps - 1)
+  lowest = pipe_y(shown.plan.pumps - 1)
 
   <g class="pipes">
     for id in @order { <path d="M {center(id)} {outlet_y} V {lowest}"/> }
-    for pump in 0..desk.plan.pumps {
+    for pump in 0..shown.plan.pumps {
       <path d="M {column_width / 2} {pipe_y(pump)} H {center(none)} V {outlet_y}"/>
     }
   </g>
@@ -114,7 +114,7 @@ view Stream(flow: Flow) {
   <path
     class="stream"
     class.running={playhead.is_playing}
-    stroke={desk.plan.recipe_of(flow.batch).paint.color}
+    stroke={shown.plan.recipe_of(flow.batch).paint.color}
     d="M {center(flow.from)} {outlet_y} V {pipe_y(flow.pump)} H {center(flow.to)} V {outlet_y}"
   />
 }
@@ -126,7 +126,7 @@ view WaitArrow(from: VesselId, to: VesselId, is_circular: Bool) {
   top = if center(from) < center(to) { 24 } else { -14 }
 
   <g class="wait" class.circular={is_circular}>
-    <title>"{desk.plan.vessel(from).name} waits for {desk.plan.vessel(to).name}"</title>
+    <title>"{shown.plan.vessel(from).name} waits for {shown.plan.vessel(to).name}"</title>
     <path d="M {start} {lid_y} C {start} {top} {end} {top} {end} {lid_y - 8}"/>
     <polygon points="{end - 5},{lid_y - 8} {end + 5},{lid_y - 8} {end},{lid_y + 3}"/>
   </g>

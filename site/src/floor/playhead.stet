@@ -1,7 +1,7 @@
 // The minute that the floor shows, and that the chart marks.
 import ../chart/layout { horizon_for }
-import ../desk
 import ../rules/units { Minute }
+import ../shown
 import ./scene
 
 // A whole chart plays in this many milliseconds, however long it is.
@@ -11,10 +11,10 @@ const play_time = 24_000.0
 var position: F64? = none
 pub var is_playing = false
 
-pub live end = horizon_for(desk.resting_plan, desk.resting_outcome)
+pub live end = horizon_for(shown.resting_plan, shown.resting_outcome)
 
 pub live minute =
-  (@position else F64(scene.telling_minute(desk.resting_outcome))).to_int_clamped(0, @end)
+  (@position else F64(scene.telling_minute(shown.resting_outcome))).to_int_clamped(0, @end)
 
 pub fn move_to(target: Minute) {
   @is_playing = false

@@ -1,10 +1,10 @@
 // The things that stand on the floor. Each is drawn around x = 0, and then moved to its column.
-import ../desk
 import ../labels
 import ../rules/plan { Vessel }
 import ../rules/recipe { Kind }
 import ../rules/units { BatchId }
 import ../shortening { Label }
+import ../shown
 import ./playhead
 import ./scene { Contents }
 
@@ -19,22 +19,22 @@ table outline(kind: Kind) -> Literal {
   :tank  => "M -36 98 C -36 78 36 78 36 98 V 157 C 36 177 -36 177 -36 157 Z"
 }
 
-pub view VesselDrawing(vessel: Vessel, label: Label, held: Contents?, x: Int, rows: Rows) {
+pub view VesselDrawing(vessel: Vessel, label: Label, contents: Contents?, x: Int, rows: Rows) {
   idle = if vessel.in_service { "empty" } else { "out of service" }
 
   <g
     class="vessel"
     class.out={not vessel.in_service}
-    class.spoiling={held?.phase == :overdue}
+    class.spoiling={contents?.phase == :overdue}
     transform="translate({x} 0)"
   >
     <path class="inside" d={outline(vessel.kind)}/>
-    if held is some(mix) { <Mix mix={mix} kind={vessel.kind}/> }
+    if contents is some(mix) { <Mix mix={mix} kind={vessel.kind}/> }
     if vessel.kind == :mixer {
-      <Agitator is_turning={held?.phase == :working and playhead.is_playing}/>
+      <Agitator is_turning={contents?.phase == :working and playhead.is_playing}/>
     }
     <path class="wall" d={outline(vessel.kind)}/>
-    if held is some(mix) {
+    if contents is some(mix) {
       <rect class="plate" x="-18" y="110" width="36" height="21" rx="5"/>
       <text class="batch" y="125">"B{mix.batch}"</text>
     }
@@ -48,7 +48,7 @@ pub view VesselDrawing(vessel: Vessel, label: Label, held: Contents?, x: Int, ro
         <tspan x="0" y={rows.name_y + index * line_height}>{line}</tspan>
       }
     </text>
-    <text class="caption" y={rows.caption_y}>{cut_caption(held?.caption else idle)}</text>
+    <text class="caption" y={rows.caption_y}>{cut_caption(contents?.caption else idle)}</text>
   </g>
 }
 
@@ -65,7 +65,7 @@ fn cut_caption(text: Str) -> Text {
 }
 
 view Mix(mix: Contents, kind: Kind) {
-  paint = desk.plan.recipe_of(mix.batch).paint
+  paint = shown.plan.recipe_of(mix.batch).paint
   is_hatched = mix.phase is :blocked | :overdue
 
   // Even a full vessel has some room at the top.
@@ -89,10 +89,10 @@ pub view Cans(canned: List<BatchId>, x: Int, rows: Rows) {
     for place, batch in canned[max(0, canned.size - most_cans_drawn)..] key batch {
       <g transform="translate({place % 3 * 25 - 36} {144 - place / 3 * 24})">
         <rect class="can" width="22" height="23" rx="2"/>
-        <rect y="5" width="22" height="14" fill={desk.plan.recipe_of(batch).paint.color}/>
+        <rect y="5" width="22" height="14" fill={shown.plan.recipe_of(batch).paint.color}/>
       </g>
     }
     <text class="name" y={rows.name_y}>"Canned"</text>
-    <text class="caption" y={rows.caption_y}>"{canned.size} of {desk.plan.batches.size}"</text>
+    <text class="caption" y={rows.caption_y}>"{canned.size} of {shown.plan.batches.size}"</text>
   </g>
 }

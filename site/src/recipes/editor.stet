@@ -7,6 +7,7 @@ import widgets/dialog
 import ../desk
 import ../rules/recipe { Kind, Paint, Recipe, max_stages }
 import ../rules/units { RecipeId, VesselId }
+import ../shown
 import ./draft { Draft, DraftStage, Refusal, blank }
 
 // `id` is none for a new recipe.
@@ -33,7 +34,7 @@ pub view RecipeEditor(id: RecipeId?, on.close) {
   }
 
   fn save() {
-    made = @typed.finish(desk.plan) catch _ {
+    made = @typed.finish(shown.plan) catch _ {
       @was_refused = true
       return
     }
@@ -71,7 +72,7 @@ pub view RecipeEditor(id: RecipeId?, on.close) {
       }
       <footer>
         if @target is some(known) {
-          count = desk.plan.batches.count((_, batch) => batch.recipe == known)
+          count = shown.plan.batches.count((_, batch) => batch.recipe == known)
           <button type="button" class="ghost danger delete" on.click={remove(known)}>
             "Delete recipe"
             if count > 0 { " and its {count.with_noun("batch", "batches")}" }
@@ -93,15 +94,15 @@ fn confirm_discard() -> Bool {
   )
 }
 
-fn saved_recipe(id: RecipeId?) -> Recipe? { desk.plan.recipes.get(try id) }
+fn saved_recipe(id: RecipeId?) -> Recipe? { shown.plan.recipes.get(try id) }
 
 fn first_draft(id: RecipeId?) -> Draft {
   if saved_recipe(id) is some(saved) { return Draft(saved) }
-  blank(desk.plan.recipes.values())
+  blank(shown.plan.recipes.values())
 }
 
 fn complaint(typed: Draft) -> Text? {
-  _ = typed.finish(desk.plan) catch refusal { return explain(refusal, typed) }
+  _ = typed.finish(shown.plan) catch refusal { return explain(refusal, typed) }
   none
 }
 
@@ -236,7 +237,7 @@ view StageFields(edit stage: DraftStage, number: Int, is_only: Bool, on.remove) 
 view LimitedTo(edit stage: DraftStage, number: Int) {
   // A file that was written by hand can name a vessel twice.
   live chosen = Set.of(@stage.limited_to else []).map(id => option_for(id, @stage.kind))
-  live offered = desk.plan.vessels_of(@stage.kind)
+  live offered = shown.plan.vessels_of(@stage.kind)
     .map(id => option_for(id, @stage.kind))
     .filter(option => unicode.lower(option.label).contains(unicode.lower(@stage.unpicked.trim())))
 
@@ -260,10 +261,10 @@ view LimitedTo(edit stage: DraftStage, number: Int) {
 }
 
 fn option_for(id: VesselId, kind: Kind) -> combobox.Option {
-  is_there = desk.plan.vessels.get(id)?.kind == kind
-  mark = if desk.plan.is_out_of_service(id) { " (out of service)" } else { "" }
+  is_there = shown.plan.vessels.get(id)?.kind == kind
+  mark = if shown.plan.is_out_of_service(id) { " (out of service)" } else { "" }
   combobox.Option {
     value: "{id}",
-    label: if is_there { "{desk.plan.vessel(id).name}{mark}" } else { "Removed vessel" },
+    label: if is_there { "{shown.plan.vessel(id).name}{mark}" } else { "Removed vessel" },
   }
 }

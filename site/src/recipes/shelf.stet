@@ -9,6 +9,7 @@ import ../rules/placing
 import ../rules/plan { max_batches }
 import ../rules/recipe { Recipe }
 import ../rules/units { RecipeId }
+import ../shown
 import ../symbols { KindIcon }
 import ./editor { RecipeEditor }
 
@@ -31,7 +32,7 @@ pub view Shelf() {
     <header>
       <h2>"Recipes"</h2>
       <p>
-        if desk.plan.recipes.is_empty() {
+        if shown.plan.recipes.is_empty() {
           "Write one to make batches from."
         } else {
           "Drag one onto a vessel to start a batch."
@@ -42,7 +43,7 @@ pub view Shelf() {
       </button>
     </header>
     <ul>
-      for id, made in desk.plan.recipes key id { <Chip id={id} made={made}/> }
+      for id, made in shown.plan.recipes key id { <Chip id={id} made={made}/> }
     </ul>
   </fieldset>
   match @editing {

@@ -1,6 +1,7 @@
 import ../desk
 import ../rules/clock
 import ../rules/outcome { Totals }
+import ../shown
 
 table Figure | label: Str        | tip: Str {
   finish     | "All canned by"   | "When the last batch has been pumped out to the filling line"
@@ -44,10 +45,10 @@ pub view Figures() {
 
   <dl class="figures">
     for figure in Figure.all {
-      now = reading(figure, desk.outcome.totals)
+      now = reading(figure, shown.outcome.totals)
       <div tabindex="0" data-tip={figure.tip}>
         <dt>{figure.label}</dt>
-        <dd><strong class.alarm={is_alarming(figure, desk.outcome.totals)}>{now}</strong></dd>
+        <dd><strong class.alarm={is_alarming(figure, shown.outcome.totals)}>{now}</strong></dd>
         if @before.map(totals => reading(figure, totals)) is some(was) {
           <dd>
             <small>

@@ -1,23 +1,23 @@
 // The circular waits and the mixes that are held too long.
 import icons { Icon }
-import ../desk
 import ../preview { FixButton }
 import ../rules/clock
 import ../rules/holdups { Holdup }
 import ../rules/outcome { Circle }
+import ../shown
 import ./tag { BatchTag }
 import ./words
 
 pub view Problems() {
-  live overdue = desk.outcome.holdups.filter(holdup => holdup.expiry is not none)
+  live overdue = shown.outcome.holdups.filter(holdup => holdup.expiry is not none)
 
   <section class="sheet panel" aria-label="What goes wrong">
     <h2>"What goes wrong"</h2>
-    for circle in desk.outcome.circles key circle.batches[0] { <CircularWait circle={circle}/> }
+    for circle in shown.outcome.circles key circle.batches[0] { <CircularWait circle={circle}/> }
     for holdup in @overdue key (holdup.batch, holdup.stage) { <HeldTooLong holdup={holdup}/> }
-    if desk.plan.batches.is_empty() {
+    if shown.plan.batches.is_empty() {
       <p class="calm muted">"There are no batches yet."</p>
-    } else if desk.outcome.circles.is_empty() and @overdue.is_empty() {
+    } else if shown.outcome.circles.is_empty() and @overdue.is_empty() {
       <p class="calm">
         <Icon name={icons.circle_check}/>"Every batch gets through, and no mix is held too long."
       </p>
@@ -36,14 +36,14 @@ view CircularWait(circle: Circle) {
     </header>
     <ul>
       for batch in circle.batches {
-        stall = desk.outcome.stalls.get(batch) else continue
-        here = desk.outcome.vessel(batch, stall.stage - 1) else continue
+        stall = shown.outcome.stalls.get(batch) else continue
+        here = shown.outcome.vessel(batch, stall.stage - 1) else continue
         <li>
           <BatchTag batch={batch}/>
-          " is in {desk.plan.vessel(here).name} and needs "
+          " is in {shown.plan.vessel(here).name} and needs "
           for index, wanted in stall.vessels key wanted {
             if index > 0 { ", or " }
-            "{desk.plan.vessel(wanted).name}, which holds "
+            "{shown.plan.vessel(wanted).name}, which holds "
             <BatchTag batch={stall.holders[index]}/>
           }
         </li>
@@ -61,7 +61,7 @@ view CircularWait(circle: Circle) {
 }
 
 view HeldTooLong(holdup: Holdup) {
-  made = desk.plan.recipe_of(holdup.batch)
+  made = shown.plan.recipe_of(holdup.batch)
   stage = made.stages[holdup.stage]
 
   <article class="held">
@@ -73,6 +73,6 @@ view HeldTooLong(holdup: Holdup) {
       </h3>
       <FixButton problem={:held_too_long(holdup)} subject="B{holdup.batch}’s {stage.name}"/>
     </header>
-    <p>{words.overstay(desk.plan, holdup) else ""}</p>
+    <p>{words.overstay(shown.plan, holdup) else ""}</p>
   </article>
 }

@@ -1,9 +1,10 @@
-import ../desk
 import ../rules/units { BatchId }
+import ../selection
+import ../shown
 
 // A batch's number, on a dab of its paint. Pressing it picks the batch out on the chart.
 pub view BatchTag(batch: BatchId) {
-  paint = desk.plan.recipe_of(batch).paint
+  paint = shown.plan.recipe_of(batch).paint
 
   <button
     class="plain batch-tag"
@@ -17,6 +18,6 @@ pub view BatchTag(batch: BatchId) {
 }
 
 fn show(batch: BatchId) {
-  desk.select(batch)
+  selection.choose(batch)
   Window.scroll_into_view("chart")
 }

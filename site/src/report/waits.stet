@@ -1,10 +1,10 @@
 // A table of every holdup.
 import fields
 import extra/data_table { column }
-import ../desk
 import ../rules/clock
 import ../rules/holdups { Holdup }
 import ../rules/plan { Plan }
+import ../shown
 import ./tag { BatchTag }
 import ./words
 
@@ -36,7 +36,7 @@ fn row_for(plan: Plan, holdup: Holdup) -> Row {
 }
 
 pub view Waits() {
-  live rows = desk.outcome.holdups.map(holdup => row_for(desk.plan, holdup))
+  live rows = shown.outcome.holdups.map(holdup => row_for(shown.plan, holdup))
   live columns = [
     column("batch", "Batch", width: 90),
     column("stage", "After", width: 190),
