@@ -22,6 +22,43 @@ test "the page opens on a busy day" {
   expect tab.texts(css(".stalled")) == ["B6 waits for B7", "B7 waits for B6"]
 }
 
+test "the README's example finds the circular wait, previews a tank and keeps a fix" {
+  tab = open_tab("/")
+  expect tab.texts(css(".circle h3, .circle li")) == [
+    "Circular wait from 13:20: B6 and B7",
+    "B6 is in Mixer 1 and needs Tank 1, which holds B7",
+    "B7 is in Tank 1 and needs Mixer 1, which holds B6",
+  ]
+
+  tab.click("Preview one more tank")
+  expect tab.texts(css(".changes, #harms"))
+    == ["B1’s Lab check moves to Tank 3. B6’s Deaerate moves to Tank 3.", "No batch is harmed."]
+  expect figures(tab) == Readings {
+    canned_by: "15:40",
+    blocked: "2 h 35 min",
+    late: "10 min",
+    held_too_long: "None",
+    stuck: "None",
+  }
+
+  tab.click("Discard")
+  tab.click("Find a fix for B6 and B7")
+  expect tab.texts(css(".changes")) == ["B6’s Blend moves to Mixer 2."]
+  expect tab.texts(css(".held h3")) == ["B3 Cobalt enamel is held too long after Grind"]
+
+  tab.click("Keep the fix")
+  expect figures(tab) == Readings {
+    canned_by: "15:55",
+    blocked: "2 h 15 min",
+    late: "45 min",
+    held_too_long: "1 batch",
+    stuck: "None",
+  }
+
+  tab.click("Undo")
+  expect saved_plan(tab) == Example.busy_day.plan()
+}
+
 test "the help gives the rules" {
   tab = open_tab("/")
   tab.click("Help")
